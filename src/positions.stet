@@ -1,0 +1,128 @@
+// The personnel system's version of the organization: a tree of positions, each in an official
+// team, which the code calls a unit.
+import ./names
+import ./sheet { InvalidInput }
+
+pub type PositionId = index of Tree.positions
+pub type UnitId = index of Tree.units
+
+pub data Holder { employee: Text, name: Text }
+pub data Position { code: Text, parent: PositionId?, unit: UnitId, holder: Holder? }
+pub data Unit { name: Text }
+
+// The positions are in depth-first order, so those below a position come straight after it.
+pub type Tree {
+  pub readonly positions: List<Position> = [],
+  pub readonly units: List<Unit> = [],
+  last_below: SideTable<PositionId, PositionId> = SideTable.new(),
+  by_code: Map<Text, PositionId> = Map(),
+  by_spelling: Map<Text, UnitId> = Map(),
+}
+
+pub fn Tree.find(self, code: Str) -> PositionId? { @by_code.get(code) }
+
+pub fn Tree.find_unit(self, name: Str) -> UnitId? { @by_spelling.get(names.spelling(name)) }
+
+// Returns true if `lower` reports to `upper`, directly or not.
+pub fn Tree.is_above(self, upper: PositionId, lower: PositionId) -> Bool {
+  upper < lower <= @last_below[upper]
+}
+
+// A position as the file gives it.
+type Entry { line: Int, code: Text, reports_to: Text?, team: Text, holder: Holder? }
+
+// Reads the positions file, which has to describe one or more trees.
+pub fn parse(text: Str) -> Tree {
+  entries = read_entries(text)
+  var tree = Tree {}
+  for code in top_down(entries) { tree.add(entries[code]) }
+
+  for code, _ in entries {
+    if tree.find(code) is none { fail loop_above(entries, code) }
+  }
+
+  for at in reverse 0..tree.positions.size {
+    id = PositionId.at(tree.positions, at)
+    parent = tree.positions[id].parent else continue
+    tree.last_below[parent] = max(tree.last_below[parent], tree.last_below[id])
+  }
+
+  tree
+}
+
+fn read_entries(text: Str) -> Map<Text, Entry> {
+  var entries = Map<Text, Entry>(), held = Map<Text, Text>()
+  sheet.each_row(text, ["position", "reports_to", "team", "employee", "name"], row => {
+    code = row.required("position")
+    if entries.get(code) is some(first) {
+      fail row.invalid("position {code} is already on line {first.line}")
+    }
+
+    var holder: Holder? = none
+    if row.optional("employee") is some(employee) {
+      if held.get(employee) is some(other) {
+        fail row.invalid("employee {employee} already holds position {other}")
+      }
+
+      held[employee] = code
+      holder = Holder { employee, name: row.required("name") }
+    }
+
+    reports_to = row.optional("reports_to")
+    entries[code] = Entry { line: row.line, code, reports_to, team: row.required("team"), holder }
+  })
+
+  entries
+}
+
+// Returns the positions' codes in depth-first order, without those that are in or under a loop.
+fn top_down(entries: Map<Text, Entry>) -> List<Text> {
+  var below = Map<Text, List<Text>>(), pending = List<Text>(), order = List<Text>()
+  for code, entry in entries {
+    parent = entry.reports_to else {
+      pending.push(code)
+      continue
+    }
+
+    if not entries.has(parent) {
+      fail InvalidInput { line: entry.line, problem: "there's no position {parent} to report to" }
+    }
+
+    below.get_or_insert(parent, []).push(code)
+  }
+
+  pending.reverse()
+  while pending.pop() is some(code) {
+    if below.get(code) is some(reports) { pending.append(reports.reversed()) }
+    order.push(code)
+  }
+
+  order
+}
+
+// Names a position on the loop that keeps `start` from reaching the top.
+fn loop_above(entries: Map<Text, Entry>, start: Str) -> InvalidInput {
+  var seen = Set<Text>(), code = copy start
+  while not seen.has(code) {
+    seen.add(code)
+    code = entries[code].reports_to else panic("a position that reaches the top is in the tree")
+  }
+
+  InvalidInput { line: entries[code].line, problem: "position {code} is in a reporting loop" }
+}
+
+fn Tree.add(edit self, entry: Entry) {
+  unit = @find_unit(entry.team) else @add_unit(entry.team)
+  parent = entry.reports_to.map(code => @by_code[code])
+  id = PositionId(@positions.size)
+  @positions.push(Position { code: entry.code, parent, unit, holder: entry.holder })
+  @last_below.push(id)
+  @by_code[entry.code] = id
+}
+
+fn Tree.add_unit(edit self, name: Str) -> UnitId {
+  unit = UnitId(@units.size)
+  @units.push(Unit { name })
+  @by_spelling[names.spelling(name)] = unit
+  unit
+}

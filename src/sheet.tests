@@ -1,0 +1,28 @@
+fn start_dates(text: Str) -> List<Text> {
+  var found = List<Text>()
+  each_row(text, ["who", "start_date"], row => {
+    found.push("{row.line} {row.required("who")} {row.date("start_date")}")
+  })
+
+  found
+}
+
+test "a spreadsheet's export is read, whatever its separator, headings and blank rows" {
+  text = "\u{feff}Phone;Start Date; WHO\r\n1;2027-01-02;\" Roy; Ann \"\r\n;;\r\n2;2027-03-04;Bo\r\n"
+  expect start_dates(text) == ["2 Roy; Ann 2027-01-02", "4 Bo 2027-03-04"]
+}
+
+test "a mistake is reported with its line" {
+  expect start_dates("") fails InvalidInput { line: 1, problem: "there's no column called who" }
+  expect start_dates("who,start_date\n ,2027-01-01") fails InvalidInput {
+    line: 2,
+    problem: "who is blank",
+  }
+
+  expect start_dates("who,start_date\nAnn,2027-02-30") fails InvalidInput {
+    line: 2,
+    problem: "start_date isn't a date such as 2027-03-31",
+  }
+
+  expect start_dates("who,start_date\n\nAnn,2027-01-01,x") fails InvalidInput { line: 3, .. }
+}
