@@ -1,0 +1,160 @@
+// Who works where on one day, by the personnel system and the assignments in force.
+import time { Date }
+import ./assignments { Assignment }
+import ./positions { PositionId, Tree, UnitId }
+import ./sheet { InvalidInput }
+
+pub type PersonId = index of Staffing.people
+
+// A place to work: a unit, and the position that the person reports to there.
+pub data Seat { unit: UnitId, under: PositionId?, is_temporary: Bool }
+
+// A person has a second seat while they act or are on loan inside the department. It comes first.
+pub data Person { employee: Text, name: Text, seats: List<Seat>, assignment: Assignment? }
+
+pub fn Person.current_seat(self) -> Seat { @seats[0] }
+
+pub fn Person.seat_in(self, unit: UnitId) -> Seat? { @seats.first_where(seat => seat.unit == unit) }
+
+pub fn Person.is_lent_outside(self) -> Bool { @assignment?.role is some(:lent_outside) }
+
+// The people are in order from the top down, so each comes after their current manager.
+pub type Staffing {
+  pub readonly tree: Tree,
+  pub readonly day: Date,
+  pub readonly people: List<Person>,
+  by_employee: Map<Text, PersonId>,
+  actors: Map<PositionId, Text>,
+}
+
+// Fails, with a line of the assignments file, if those in force on `day` can't all be true.
+pub fn Staffing.new(take tree: Tree, all: [Assignment], day: Date) -> Staffing {
+  var people = holders(tree), actors = Map<PositionId, Text>()
+  for assignment in assignments.in_force(all, day) {
+    if is_superseded(tree, people, assignment) { continue }
+
+    assign(edit people, tree, assignment)
+    if assignment.role is :acting_in(code) {
+      position = position_of(tree, code, assignment)
+      if actors.get(position) is some(other) {
+        fail invalid(assignment, "employee {other} is already acting in position {code} on {day}")
+      }
+
+      actors[position] = assignment.employee
+    }
+  }
+
+  top_down =
+    people.values().sorted_by(person => person.current_seat().under.map(id => Int(id)) else -1)
+  var by_employee = Map<Text, PersonId>()
+  for at, person in top_down { by_employee[person.employee] = PersonId(at) }
+
+  Staffing { tree, day, people: top_down, by_employee, actors }
+}
+
+fn holders(tree: Tree) -> Map<Text, Person> {
+  var people = Map<Text, Person>()
+  for position in tree.positions {
+    holder = position.holder else continue
+    seat = Seat { unit: position.unit, under: position.parent, is_temporary: false }
+    people[holder.employee] = Person {
+      employee: holder.employee,
+      name: holder.name,
+      seats: [seat],
+      assignment: none,
+    }
+  }
+
+  people
+}
+
+// An assignment's dates may outlast it: the person was given the position that they acted in, or
+// left for good while on loan.
+fn is_superseded(tree: Tree, people: Map<Text, Person>, assignment: Assignment) -> Bool {
+  match assignment.role {
+    :acting_in(code) => tree.find(code) is some(id) and id.holder?.employee == assignment.employee
+    :lent_under(_) => false
+    :lent_outside => not people.has(assignment.employee)
+  }
+}
+
+fn assign(edit people: Map<Text, Person>, tree: Tree, assignment: Assignment) {
+  employee = assignment.employee
+  if not people.has(employee) {
+    // Without this, a mistyped employee number would add a person to the headcount.
+    name = assignment.name else fail invalid(
+      assignment,
+      "employee {employee} holds no position. If they're from another department, give their name",
+    )
+    people[employee] = Person { employee, name, seats: [], assignment: none }
+  }
+
+  edit person = people[employee]
+  if person.assignment is some(other) {
+    fail invalid(
+      assignment,
+      "employee {employee} has another assignment then, on line {other.line}",
+    )
+  }
+
+  person.assignment = assignment
+  if temporary_seat(tree, assignment) is some(seat) { person.seats.insert(0, seat) }
+}
+
+// Returns none for a loan to another department, and fails if the position doesn't exist.
+fn temporary_seat(tree: Tree, assignment: Assignment) -> Seat? {
+  match assignment.role {
+    :acting_in(code) => {
+      position = position_of(tree, code, assignment)
+      Seat { unit: position.unit, under: position.parent, is_temporary: true }
+    }
+    :lent_under(code) => {
+      host = position_of(tree, code, assignment)
+      Seat { unit: host.unit, under: host, is_temporary: true }
+    }
+    :lent_outside => none
+  }
+}
+
+fn position_of(tree: Tree, code: Str, assignment: Assignment) -> PositionId {
+  tree.find(code) else fail invalid(assignment, "there's no position {code}")
+}
+
+fn invalid(assignment: Assignment, problem: Str) -> InvalidInput {
+  InvalidInput { line: assignment.line, problem }
+}
+
+pub fn Staffing.find(self, employee: Str) -> PersonId? { @by_employee.get(employee) }
+
+pub fn Staffing.holder_of(self, position: PositionId) -> PersonId? {
+  @by_employee[try position.holder?.employee]
+}
+
+pub fn Staffing.actor_in(self, position: PositionId) -> PersonId? {
+  @by_employee[try @actors.get(position)]
+}
+
+// Returns whoever is doing a position's job today.
+pub fn Staffing.head_of(self, position: PositionId) -> PersonId? {
+  if @actor_in(position) is some(actor) { return actor }
+  holder = try @holder_of(position)
+  if holder.assignment is none { holder } else { none }
+}
+
+// Returns the first person who is doing a job at or above `start`.
+pub fn Staffing.first_head(self, start: PositionId?) -> PersonId? {
+  var next = start
+  while next is some(position) {
+    if @head_of(position) is some(head) { return head }
+    next = position.parent
+  }
+
+  none
+}
+
+pub fn Staffing.current_manager(self, person: PersonId) -> PersonId? {
+  @first_head(@people[person].current_seat().under)
+}
+
+// The number of people who work in the department today.
+pub fn Staffing.headcount(self) -> Int { @people.count(person => not person.is_lent_outside()) }
