@@ -1,0 +1,48 @@
+// Decides which managers the directory may show for a person, and why.
+import ./positions { PositionId }
+import ./staffing { PersonId, Seat, Staffing }
+
+// What explains a difference from the personnel system. An assignment is known by whose it is.
+pub type Explanation = vacancy(PositionId) | assignment(PersonId)
+
+// A reporting line. It needs no explanation if it's the one in the personnel system.
+pub data Line { manager: PersonId?, explanation: Explanation? }
+
+// Returns the line by which `person` may report to `manager`, if there is one. If the usual seat
+// gives one, that's preferred, since it needs less explaining.
+pub fn find(staff: Staffing, person: PersonId, manager: PersonId?) -> Line? {
+  if manager == person { return none }
+
+  for _, seat in reverse staff.people[person].seats {
+    if from_seat(staff, person, seat).first_where(line => line.manager == manager) is some(line) {
+      return line
+    }
+  }
+
+  none
+}
+
+// Returns the lines that go up from a seat, nearest first. They go past a position whose holder is
+// missing or away even if someone acts in it, since the directory needn't show who is acting.
+pub fn from_seat(staff: Staffing, person: PersonId, seat: Seat) -> List<Line> {
+  var found = List<Line>(), next = seat.under
+  var explanation: Explanation? = if seat.is_temporary { :assignment(person) } else { none }
+  while next is some(position) {
+    if staff.actor_in(position) is some(actor) {
+      found.push(Line { manager: actor, explanation: :assignment(actor) })
+    }
+
+    if staff.holder_of(position) is some(holder) {
+      found.push(Line { manager: holder, explanation })
+      if holder.assignment is none { return found }
+      explanation = :assignment(holder)
+    } else if explanation is none {
+      explanation = :vacancy(position)
+    }
+
+    next = staff.tree.positions[position].parent
+  }
+
+  found.push(Line { manager: none, explanation })
+  found
+}
