@@ -1,0 +1,107 @@
+// Who reports to whom once the corrections are made. People are numbered from 0.
+//
+// A line that's acceptable by itself may close a loop with others. If Di acts as Cy's boss, then Cy
+// may report to Di, and Di to Cy, but not both.
+
+// `level` counts the managers above a person.
+pub data Place { manager: Size?, level: Size }
+
+// A chart can't hold a loop, since every line leads to a smaller level.
+pub type Chart { pub readonly places: List<Place?> }
+  claim every place in @places { leads_up(@places, place) }
+
+spec fn leads_up(places: [Place?], place: Place?) -> Bool {
+  if place is some(Place { manager: some(manager), level }) {
+    manager < places.size and places[manager] is some(above) and above.level < level
+  } else {
+    true
+  }
+}
+
+// `chain` has people who each report to the next.
+spec fn is_chain(places: [Place?], chain: [Size]) -> Bool {
+  every at in 1..chain.size {
+    chain[at - 1] < places.size and places[chain[at - 1]]?.manager == chain[at]
+  }
+}
+
+// However far you go up from someone, you never come back to them.
+pub proof fn has_no_loop(chart: Chart, chain: [Size]) {
+  require chain.size >= 2 and is_chain(chart.places, chain)
+  claim chain[0] != chain[chain.size - 1]
+
+  levels_fall(chart, chain, chain.size - 1)
+}
+
+proof fn levels_fall(chart: Chart, chain: [Size], steps: Int) {
+  require 1 <= steps < chain.size and is_chain(chart.places, chain)
+  claim chain[steps] < chart.places.size
+    and chart.places[chain[0]] is some(first)
+    and chart.places[chain[steps]] is some(last)
+    and last.level < first.level
+
+  if steps > 1 { levels_fall(chart, chain, steps - 1) }
+}
+
+fn Chart.has(self, person: Size) -> Bool { @places[person] is not none }
+
+pub fn Chart.place_of(self, person: Size) -> Place {
+  @places[person] else panic("settle places everyone")
+}
+
+// Places a person, unless they have a place already or their manager has none yet.
+fn Chart.try_place(edit self, person: Size, manager: Size?) {
+  if @has(person) { return }
+
+  level = if manager is some(boss) { (@places[boss] else return).level + 1 } else { 0 }
+  @places[person] = Place { manager, level }
+}
+
+// Gives each person the manager that's `wanted` for them. Where that leads into a loop, the person
+// with the lowest number takes their `fallback`, which must be someone with a lower number still.
+pub fn settle(wanted: [Size?], fallback: [Size?]) -> Chart {
+  require fallback.size == wanted.size
+  require every person in 0..fallback.size {
+    if fallback[person] is some(boss) { boss < person }
+  }
+
+  claim result.places.size == wanted.size
+  claim every person in 0..wanted.size {
+    result.places[person] is some(place)
+      and (place.manager == wanted[person] or place.manager == fallback[person])
+  }
+
+  var chart = Chart { places: List.filled(wanted.size, none) }
+  for person in 0..wanted.size {
+    invariant is_settled_below(chart.places, person, wanted, fallback)
+
+    for _, member in reverse unplaced_chain(chart, wanted, person) {
+      invariant is_settled_below(chart.places, person, wanted, fallback)
+
+      chart.try_place(member, wanted[member])
+    }
+
+    chart.try_place(person, fallback[person])
+  }
+
+  chart
+}
+
+spec fn is_settled_below(places: [Place?], end: Int, wanted: [Size?], fallback: [Size?]) -> Bool {
+  places.size == wanted.size and places.size == fallback.size and every person in 0..places.size {
+    match places[person] {
+      some(place) => place.manager == wanted[person] or place.manager == fallback[person]
+      none => person >= end
+    }
+  }
+}
+
+// Follows the wanted lines up from `person`, for as long as they lead to new people with no place.
+fn unplaced_chain(chart: Chart, wanted: [Size?], person: Size) -> List<Size> {
+  var chain = Set<Size>(), next: Size? = person
+  while next is some(member) and not chart.has(member) and chain.add(member) {
+    next = wanted[member]
+  }
+
+  chain.keys()
+}

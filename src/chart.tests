@@ -1,0 +1,26 @@
+fn managers(chart: Chart) -> List<Size?> {
+  List.filled_by(chart.places.size, person => chart.place_of(person).manager)
+}
+
+test "a loop is broken at its most senior member" {
+  expect managers(settle([none, 3, 1, 2], [none, 0, 0, 0])) == [none, 0, 1, 2]
+  expect managers(settle([0], [none])) == [none]
+}
+
+fn reaches_top(lines: [Size?], person: Size) -> Bool {
+  var at = person
+  for _ in 0..lines.size { at = lines[at] else return true }
+  false
+}
+
+test "for all lines among four people, no loop is left, and those that reach the top are kept" {
+  choices: List<Size?> = [none, 0, 1, 2, 3]
+  for code in 0..625 {
+    wanted = [1, 5, 25, 125].map(weight => choices[code / weight % 5])
+    settled = managers(settle(wanted, [none, 0, 1, 1]))
+    for person in 0..4 {
+      expect reaches_top(settled, person)
+      if reaches_top(wanted, person) { expect settled[person] == wanted[person] }
+    }
+  }
+}
