@@ -1,0 +1,36 @@
+const terms = """
+  English,French
+  Financial,financiers
+  Financial,financière
+  Planning,Planification
+  Human Resources,Ressources humaines
+  Resources,Moyens
+  Access to Information,Accès à l'information
+  Minister,ministre
+  Office,Cabinet
+  """
+
+fn are_same(first: Str, second: Str) -> Bool {
+  glossary = parse(terms)
+  glossary.meaning(first) == glossary.meaning(second)
+}
+
+test "a name is recognized by its terms, in any order" {
+  expect are_same("Financial Services", "Services financiers")
+  expect are_same("Financial Planning", "Planification financière")
+  expect are_same("Human Resources Planning", "Planification des ressources humaines")
+  expect are_same("Access to Information", "ACCES A L’INFORMATION")
+  expect are_same("Minister's Office", "Cabinet du ministre")
+}
+
+test "different teams stay different" {
+  expect not are_same("Financial Services", "Financial Planning")
+  expect not are_same("Financial Services", "Services")
+  expect not are_same("D Division", "L Division")
+  expect not are_same("Planning A", "Planning D")
+  expect not are_same("EN", "DE")
+}
+
+test "with no glossary, nothing is translated" {
+  expect Glossary.empty().meaning("Planning") != Glossary.empty().meaning("Planification")
+}
