@@ -34,3 +34,12 @@ pub fn staffing_with(assigned: Str, day: Str = "2027-01-08") -> Staffing {
 pub fn person(staff: Staffing, employee: Str) -> PersonId {
   staff.find(employee) else panic("the test names an employee")
 }
+
+pub const terms = """
+  english,french
+  Head Office,Administration centrale
+  Financial,financiers
+  Payroll,Paie
+  Audit,Vérification
+  Policy,Politiques
+  """

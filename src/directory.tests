@@ -1,0 +1,35 @@
+import ./samples { date, staffing_with, terms }
+
+// Describes each team in a directory, with the official unit that it names.
+fn teams_in(rows: Str, staff: Staffing, glossary_text: Str) -> List<Text> {
+  parse("employee,name,team,manager\n{rows}", staff, glossary.parse(glossary_text)).teams
+    .map(team => {
+      "{team.labels.join(" / ")}: {team.unit.map(unit => staff.tree.units[unit].name) else "none"}"
+    })
+}
+
+test "a team's English and French names are one team, whether or not it's official" {
+  rows = """
+    cy,Cy,Paie,bo
+    di,Di,PAYROLL,cy
+    bo,Bo,Services financiers,ann
+    ivy,Ivy,Audit Policy,ann
+    jo,Jo,Politiques de vérification,ivy
+    """
+  expect teams_in(rows, staffing_with(""), terms) == [
+    "Paie / PAYROLL: Payroll",
+    "Services financiers: Financial Services",
+    "Audit Policy / Politiques de vérification: none",
+  ]
+}
+
+test "a name that translates two official names is settled by its members" {
+  tree = positions.parse("""
+    position,reports_to,team,employee,name
+    A,,Audit Policy,ann,Ann
+    B,,Policy Audit,bo,Bo
+    """)
+  rows = "bo,Bo,Vérification des politiques,\nann,Ann,Politiques de vérification,"
+  expect teams_in(rows, Staffing(tree, [], date("2027-01-08")), terms)
+    == ["Vérification des politiques: Policy Audit", "Politiques de vérification: Audit Policy"]
+}
