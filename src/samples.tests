@@ -1,6 +1,9 @@
 // Helpers that several modules' tests share.
 import time { Date }
 import ./assignments
+import ./comparison { Comparison }
+import ./directory
+import ./glossary
 import ./positions
 import ./staffing { PersonId, Staffing }
 
@@ -43,3 +46,33 @@ pub const terms = """
   Audit,Vérification
   Policy,Politiques
   """
+
+// The directory that agrees with `department`, partly in French.
+const agreeing_rows: List<Text> = [
+  "ann,Ann,Head Office,",
+  "bo,Bo,Services financiers,ann",
+  "cy,Cy,Payroll,bo",
+  "di,Di,Paie,cy",
+  "ed,Ed,Payroll,cy",
+  "flo,Flo,Audit,bo",
+  "gus,Gus,Audit,bo",
+  "hal,Hal,Audit,bo",
+  "ivy,Ivy,Policy,ann",
+  "jo,Jo,Policy,ivy",
+]
+
+// Returns that directory with some people's rows replaced, in place, by those in `changes`. A row
+// with just an employee's number leaves them out, and rows for anyone else go at the end.
+pub fn directory_with(changes: [Str]) -> Text {
+  var rows = agreeing_rows.group_by(row => copy row.cut(',').0)
+  for employee, replacements in changes.group_by(row => copy row.cut(',').0) {
+    rows[employee] = replacements.filter(row => row.has(',')).map(row => copy row)
+  }
+
+  "employee,name,team,manager\n{rows.values().join([]).join("\n")}\n"
+}
+
+pub fn compare(changes: [Str], assigned: Str = "", day: Str = "2027-01-08") -> Comparison {
+  staff = staffing_with(assigned, day)
+  Comparison(staff, directory.parse(directory_with(changes), staff, glossary.parse(terms)))
+}
