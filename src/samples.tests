@@ -4,7 +4,9 @@ import ./assignments
 import ./comparison { Comparison }
 import ./directory
 import ./glossary
+import ./plan
 import ./positions
+import ./report
 import ./staffing { PersonId, Staffing }
 
 pub fn date(text: Str) -> Date { Date.parse(text) else panic("the test gives a real date") }
@@ -75,4 +77,10 @@ pub fn directory_with(changes: [Str]) -> Text {
 pub fn compare(changes: [Str], assigned: Str = "", day: Str = "2027-01-08") -> Comparison {
   staff = staffing_with(assigned, day)
   Comparison(staff, directory.parse(directory_with(changes), staff, glossary.parse(terms)))
+}
+
+// Returns the report's entry for each step, in order.
+pub fn findings(changes: [Str], assigned: Str = "", day: Str = "2027-01-08") -> List<Text> {
+  both = compare(changes, assigned, day)
+  plan.make(both).steps.map(step => report.describe(both, step))
 }

@@ -1,0 +1,104 @@
+// Works out the steps that bring the directory into line with the personnel system.
+import ./chart { Chart }
+import ./comparison { Comparison }
+import ./directory { ListingId }
+import ./staffing { PersonId }
+
+// A change to one row of the directory.
+pub type Edit =
+  | add(PersonId, label: Text, manager: PersonId?)
+  | set_team(ListingId, label: Text)
+  | set_manager(ListingId, manager: PersonId?)
+  | remove(ListingId)
+
+pub type Finding = individual(PersonId) | departed(ListingId)
+
+// One entry in the report, and the edits that it calls for.
+pub data Step { finding: Finding, edits: List<Edit> }
+
+pub data Plan { steps: List<Step> }
+
+// The steps go from the top of the chart down. So when one gives a person a manager, all the lines
+// above that manager are already final, and it can't close a loop.
+pub fn make(both: Comparison) -> Plan {
+  settled = settle_lines(both)
+  to_add = missing_people(both, settled)
+
+  var steps = List<Step>()
+  for person in top_down(both, settled) {
+    edits = if to_add.has(person) {
+      [:add(person, current_label(both, person), manager_in(settled, person))]
+    } else {
+      corrections(both, settled, person)
+    }
+
+    if not edits.is_empty() { steps.push(Step { finding: :individual(person), edits }) }
+  }
+
+  // By now, nobody reports to these.
+  for listing in both.departed {
+    steps.push(Step { finding: :departed(listing), edits: [:remove(listing)] })
+  }
+
+  Plan { steps }
+}
+
+// Keeps the lines that are accepted, and gives everyone else their current manager.
+fn settle_lines(both: Comparison) -> Chart {
+  var wanted = List<Size?>(), fallback = List<Size?>()
+  for person: PersonId, _ in both.staff.people {
+    current = both.staff.current_manager(person)
+    manager = if both.accepted_line(person) is some(line) { line.manager } else { current }
+    wanted.push(manager.map(id => Size(id)))
+    fallback.push(current.map(id => Size(id)))
+  }
+
+  chart.settle(wanted, fallback)
+}
+
+fn manager_in(settled: Chart, person: PersonId) -> PersonId? {
+  settled.place_of(Size(person)).manager.map(number => PersonId(number))
+}
+
+fn top_down(both: Comparison, settled: Chart) -> List<PersonId> {
+  List
+    .filled_by(both.staff.people.size, number => PersonId(number))
+    .sorted_by(person => settled.place_of(Size(person)).level)
+}
+
+// Returns the people whom the directory lacks. It needn't show a loan, so it needn't list someone
+// from another department, unless they have people reporting to them.
+fn missing_people(both: Comparison, settled: Chart) -> Set<PersonId> {
+  var missing = Set<PersonId>(), managers = Set<PersonId>()
+  for _, person in reverse top_down(both, settled) {
+    if not both.matches.has(person) {
+      is_visitor = both.staff.people[person].seats.all(seat => seat.is_temporary)
+      if both.is_gone_on_loan(person) or (is_visitor and not managers.has(person)) { continue }
+      missing.add(person)
+    }
+
+    if manager_in(settled, person) is some(manager) { managers.add(manager) }
+  }
+
+  missing
+}
+
+fn current_label(both: Comparison, person: PersonId) -> Text {
+  both.directory.label_for(both.staff, both.staff.people[person].current_seat().unit)
+}
+
+// Returns the edits that a person's listings need.
+fn corrections(both: Comparison, settled: Chart, person: PersonId) -> List<Edit> {
+  found = both.matches.get(person) else return []
+  var edits = found.duplicates.map(listing => Edit.remove(listing))
+  if not both.names_own_unit(person, found.listing) {
+    edits.push(:set_team(found.listing, current_label(both, person)))
+  }
+
+  manager = manager_in(settled, person)
+  if both.listing(found.listing).manager != manager.map(id => both.staff.people[id].employee) {
+    edits.push(:set_manager(found.listing, manager))
+  }
+
+  edits
+}
