@@ -2,6 +2,7 @@
 import ./chart { Chart }
 import ./comparison { Comparison }
 import ./directory { ListingId }
+import ./pairing { Pairing, Regrouping, Transfer }
 import ./staffing { PersonId }
 
 // A change to one row of the directory.
@@ -11,7 +12,7 @@ pub type Edit =
   | set_manager(ListingId, manager: PersonId?)
   | remove(ListingId)
 
-pub type Finding = individual(PersonId) | departed(ListingId)
+pub type Finding = regrouped(Regrouping) | individual(PersonId) | departed(ListingId)
 
 // One entry in the report, and the edits that it calls for.
 pub data Step { finding: Finding, edits: List<Edit> }
@@ -21,15 +22,16 @@ pub data Plan { steps: List<Step> }
 // The steps go from the top of the chart down. So when one gives a person a manager, all the lines
 // above that manager are already final, and it can't close a loop.
 pub fn make(both: Comparison) -> Plan {
+  paired = pairing.pair(both)
   settled = settle_lines(both)
   to_add = missing_people(both, settled)
 
-  var steps = List<Step>()
+  var steps = paired.regroupings.map(regrouping => regrouping_step(both, regrouping))
   for person in top_down(both, settled) {
     edits = if to_add.has(person) {
       [:add(person, current_label(both, person), manager_in(settled, person))]
     } else {
-      corrections(both, settled, person)
+      corrections(both, paired, settled, person)
     }
 
     if not edits.is_empty() { steps.push(Step { finding: :individual(person), edits }) }
@@ -37,10 +39,27 @@ pub fn make(both: Comparison) -> Plan {
 
   // By now, nobody reports to these.
   for listing in both.departed {
+    if paired.removed.has(listing) { continue }
     steps.push(Step { finding: :departed(listing), edits: [:remove(listing)] })
   }
 
   Plan { steps }
+}
+
+fn regrouping_step(both: Comparison, regrouping: Regrouping) -> Step {
+  edits = match regrouping {
+    :renamed(transfer) => relabel(both, transfer)
+    :merged(_, _, transfers) | :split(_, transfers) =>
+      transfers.flat_map(each => relabel(both, each))
+    :closed(_, to_remove) => to_remove.map(listing => Edit.remove(listing))
+  }
+
+  Step { finding: :regrouped(regrouping), edits }
+}
+
+fn relabel(both: Comparison, transfer: Transfer) -> List<Edit> {
+  label = both.directory.label_for(both.staff, transfer.unit)
+  transfer.people.map(person => Edit.set_team(both.matches[person].listing, label))
 }
 
 // Keeps the lines that are accepted, and gives everyone else their current manager.
@@ -87,11 +106,13 @@ fn current_label(both: Comparison, person: PersonId) -> Text {
   both.directory.label_for(both.staff, both.staff.people[person].current_seat().unit)
 }
 
-// Returns the edits that a person's listings need.
-fn corrections(both: Comparison, settled: Chart, person: PersonId) -> List<Edit> {
+// Returns the edits that a person's listings need, apart from those that go with their team.
+fn corrections(both: Comparison, paired: Pairing, settled: Chart, person: PersonId) -> List<Edit> {
   found = both.matches.get(person) else return []
-  var edits = found.duplicates.map(listing => Edit.remove(listing))
-  if not both.names_own_unit(person, found.listing) {
+  var edits = found.duplicates
+    .filter(listing => not paired.removed.has(listing))
+    .map(listing => Edit.remove(listing))
+  if not paired.unit_shown.has(person) {
     edits.push(:set_team(found.listing, current_label(both, person)))
   }
 

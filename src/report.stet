@@ -1,17 +1,27 @@
 // Words a plan for the administrators who will carry it out.
 import printf
 import ./comparison { Comparison }
-import ./directory { ListingId }
+import ./directory { ListingId, TeamId }
+import ./pairing { Regrouping, Transfer }
 import ./plan { Edit, Plan, Step }
+import ./positions { UnitId }
 import ./staffing { PersonId }
 
 pub fn render(both: Comparison, plan: Plan) -> Text {
   var out = "The directory against the personnel system on {both.staff.day}\n"
   out.add("Headcount: {both.staff.headcount().with_commas()}\n")
 
-  var individuals = List<Text>()
-  for at, step in plan.steps { individuals.push("{at + 1}. {describe(both, step)}") }
+  var teams = List<Text>(), individuals = List<Text>()
+  for at, step in plan.steps {
+    edit section = match step.finding {
+      :regrouped(_) => teams
+      :individual(_) | :departed(_) => individuals
+    }
 
+    section.push("{at + 1}. {describe(both, step)}")
+  }
+
+  add_section(edit out, "Teams", teams)
   add_section(edit out, "Individual corrections", individuals)
   out.add(
     if plan.steps.is_empty() {
@@ -32,12 +42,42 @@ fn add_section(edit out: Text, title: Str, entries: [Text]) {
 
 pub fn describe(both: Comparison, step: Step) -> Text {
   match step.finding {
+    :regrouped(regrouping) => describe_regrouping(both, regrouping)
     :individual(person) => {
       "{name_of(both, person)}: {step.edits.map(change => instruction(both, change)).join("; ")}."
     }
     :departed(id) => {
       listing = both.listing(id)
       "{listing.name} ({listing.employee}): remove line {listing.line}. They hold no position."
+    }
+  }
+}
+
+fn describe_regrouping(both: Comparison, regrouping: Regrouping) -> Text {
+  match regrouping {
+    :renamed(Transfer { team, unit, people }) => {
+      "Outdated: {team_name(both, team)} has the members of {unit_name(both, unit)}. "
+        + "List {head_count(people.size)} under that name."
+    }
+    :merged(unit, teams, transfers) => {
+      "Merged: {series(teams.map(team => team_name(both, team)))} are one team. "
+        + "List {head_count(transfers.sum(each => each.people.size))} under {unit_name(both, unit)}."
+    }
+    :split(team, transfers) => {
+      parts =
+        transfers.map(each => "{head_count(each.people.size)} under {unit_name(both, each.unit)}")
+      "Split: {team_name(both, team)} combines separate teams. List {series(parts)}."
+    }
+    :closed(team, to_remove) => {
+      lines = to_remove.map(id => "{both.listing(id).line}")
+      removal = if lines.is_empty() {
+        "Its people are corrected one by one."
+      } else {
+        "Remove {if lines.size == 1 { "line" } else { "lines" }} {series(lines)}, "
+          + "for people who have left or are listed elsewhere."
+      }
+
+      "Outdated: {team_name(both, team)} matches no official team. {removal}"
     }
   }
 }
@@ -61,4 +101,20 @@ fn name_of(both: Comparison, person: PersonId?) -> Text {
 fn listed_manager(both: Comparison, listing: ListingId) -> Text {
   employee = both.listing(listing).manager else return "nobody"
   name_of(both, both.staff.find(employee) else return "employee {employee}")
+}
+
+fn team_name(both: Comparison, team: TeamId) -> Text {
+  both.directory.teams[team].labels.map(label => "\"{label}\"").join(" / ")
+}
+
+fn unit_name(both: Comparison, unit: UnitId) -> Text {
+  "\"{both.directory.label_for(both.staff, unit)}\""
+}
+
+fn head_count(count: Int) -> Text { count.with_noun("person", "people") }
+
+// Joins items as in "a, b and c".
+fn series(items: [Text]) -> Text {
+  if items.size <= 2 { return items.join(" and ") }
+  "{items[..items.size - 1].join(", ")} and {items[items.size - 1]}"
 }

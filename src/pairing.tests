@@ -1,0 +1,52 @@
+import ./samples { findings, january }
+
+test "a team with an old name is paired by its members" {
+  expect findings(["cy,Cy,Pay Office,bo", "di,Di,Pay Office,cy", "ed,Ed,PAY OFFICE,cy"]) == [
+    `Outdated: "Pay Office" / "PAY OFFICE" has the members of "Payroll". List 3 people under that name.`,
+  ]
+}
+
+test "members outweigh a name that belongs to another team" {
+  changes = [
+    "ivy,Ivy,Audit,ann", "jo,Jo,Audit,ivy", "flo,Flo,Policy,bo", "gus,Gus,Policy,bo",
+    "hal,Hal,Policy,bo",
+  ]
+  expect findings(changes) == [
+    `Outdated: "Policy" has the members of "Audit". List 3 people under that name.`,
+    `Outdated: "Audit" has the members of "Policy". List 2 people under that name.`,
+  ]
+}
+
+test "teams that are officially one are reported as merged" {
+  expect findings(["flo,Flo,Reviews,bo", "gus,Gus,Reviews,bo", "hal,Hal,Inspections,bo"])
+    == [`Merged: "Reviews" and "Inspections" are one team. List 3 people under "Audit".`]
+  expect findings(["flo,Flo,Reviews,bo", "gus,Gus,Reviews,bo", "hal,Hal,Vérification,bo"])
+    == [`Merged: "Reviews" and "Vérification" are one team. List 2 people under "Vérification".`]
+}
+
+test "a team that is officially two is reported as split" {
+  expect findings(["flo,Flo,Paie,bo", "gus,Gus,Paie,bo", "hal,Hal,Paie,bo"])
+    == [`Split: "Payroll" / "Paie" combines separate teams. List 3 people under "Audit".`]
+}
+
+test "a team that no longer exists is removed in one step, and its survivor is corrected" {
+  changes = ["x,X,Y2K,ann", "y,Y,Y2K,x", "jo,Jo,Y2K,ivy", "ed,Ed,Y2K,x", "ed,Ed,Payroll,cy"]
+  expect findings(changes) == [
+    `Outdated: "Y2K" matches no official team. Remove lines 6, 13 and 14, for people who have left or are listed elsewhere.`,
+    `Jo (jo): change team from "Y2K" to "Policy".`,
+  ]
+}
+
+test "a stray in a renamed team is corrected alone" {
+  changes = ["flo,Flo,Reviews,bo", "gus,Gus,Reviews,bo", "hal,Hal,Reviews,bo", "jo,Jo,Reviews,ivy"]
+  expect findings(changes) == [
+    `Outdated: "Reviews" has the members of "Audit". List 3 people under that name.`,
+    `Jo (jo): change team from "Reviews" to "Policy".`,
+  ]
+}
+
+test "someone on loan to a renamed team goes with it" {
+  changes = ["ivy,Ivy,Plans,ann", "jo,Jo,Plans,ivy", "ed,Ed,Plans,ivy"]
+  expect findings(changes, "ed,loan,POL,{january},")
+    == [`Outdated: "Plans" has the members of "Policy". List 3 people under that name.`]
+}
