@@ -19,6 +19,7 @@ pub data Pairing {
   // The unit that each person's listing stands for. Someone who is in the wrong team alone has
   // none.
   unit_shown: Map<PersonId, UnitId> = Map(),
+  unit_sizes: Map<UnitId, Int>,  // How many listings are evidence for each unit.
   removed: Set<ListingId> = Set(),
 }
 
@@ -39,7 +40,7 @@ pub fn pair(both: Comparison) -> Pairing {
     for unit, votes in members.votes { unit_sizes.get_or_insert(unit, 0) += votes }
   }
 
-  var pairing = Pairing {}, absorbed = Map<UnitId, List<Transfer>>()
+  var pairing = Pairing { unit_sizes }, absorbed = Map<UnitId, List<Transfer>>()
   for team, members in members_of {
     named = both.directory.teams[team].unit
     transfers = pairing.assign(both, team, members, destinations(named, members, unit_sizes))

@@ -2,6 +2,7 @@
 import ./chart { Chart }
 import ./comparison { Comparison }
 import ./directory { ListingId }
+import ./moves { Move }
 import ./pairing { Pairing, Regrouping, Transfer }
 import ./staffing { PersonId }
 
@@ -12,7 +13,7 @@ pub type Edit =
   | set_manager(ListingId, manager: PersonId?)
   | remove(ListingId)
 
-pub type Finding = regrouped(Regrouping) | individual(PersonId) | departed(ListingId)
+pub type Finding = regrouped(Regrouping) | moved(Move) | individual(PersonId) | departed(ListingId)
 
 // One entry in the report, and the edits that it calls for.
 pub data Step { finding: Finding, edits: List<Edit> }
@@ -23,15 +24,28 @@ pub data Plan { steps: List<Step> }
 // above that manager are already final, and it can't close a loop.
 pub fn make(both: Comparison) -> Plan {
   paired = pairing.pair(both)
-  settled = settle_lines(both)
+  var team_moves = moves.find(both, paired)
+  settled = settle_lines(both, team_moves)
   to_add = missing_people(both, settled)
+
+  var move_of = Map<PersonId, Size>()
+  for at, edit move in team_moves {
+    // Someone whose line had to change again to avoid a loop is corrected alone.
+    move.people.retain(person => manager_in(settled, person) == move.route.to)
+    for person in move.people { move_of[person] = at }
+  }
 
   var steps = paired.regroupings.map(regrouping => regrouping_step(both, regrouping))
   for person in top_down(both, settled) {
+    // All of a move's people are at one level, so any of them can stand for it.
+    if move_of.get(person) is some(at) and team_moves[at].people[0] == person {
+      steps.push(move_step(both, team_moves[at]))
+    }
+
     edits = if to_add.has(person) {
       [:add(person, current_label(both, person), manager_in(settled, person))]
     } else {
-      corrections(both, paired, settled, person)
+      corrections(both, paired, settled, person, is_moved: move_of.has(person))
     }
 
     if not edits.is_empty() { steps.push(Step { finding: :individual(person), edits }) }
@@ -62,14 +76,24 @@ fn relabel(both: Comparison, transfer: Transfer) -> List<Edit> {
   transfer.people.map(person => Edit.set_team(both.matches[person].listing, label))
 }
 
-// Keeps the lines that are accepted, and gives everyone else their current manager.
-fn settle_lines(both: Comparison) -> Chart {
+fn move_step(both: Comparison, move: Move) -> Step {
+  edits = move.people.map(person => Edit.set_manager(both.matches[person].listing, move.route.to))
+  Step { finding: :moved(move), edits }
+}
+
+// Keeps the lines that are accepted, makes the moves, and gives everyone else their current
+// manager.
+fn settle_lines(both: Comparison, team_moves: [Move]) -> Chart {
   var wanted = List<Size?>(), fallback = List<Size?>()
   for person: PersonId, _ in both.staff.people {
     current = both.staff.current_manager(person)
     manager = if both.accepted_line(person) is some(line) { line.manager } else { current }
     wanted.push(manager.map(id => Size(id)))
     fallback.push(current.map(id => Size(id)))
+  }
+
+  for move in team_moves {
+    for person in move.people { wanted[Size(person)] = move.route.to.map(id => Size(id)) }
   }
 
   chart.settle(wanted, fallback)
@@ -107,7 +131,13 @@ fn current_label(both: Comparison, person: PersonId) -> Text {
 }
 
 // Returns the edits that a person's listings need, apart from those that go with their team.
-fn corrections(both: Comparison, paired: Pairing, settled: Chart, person: PersonId) -> List<Edit> {
+fn corrections(
+  both: Comparison,
+  paired: Pairing,
+  settled: Chart,
+  person: PersonId,
+  is_moved: Bool,
+) -> List<Edit> {
   found = both.matches.get(person) else return []
   var edits = found.duplicates
     .filter(listing => not paired.removed.has(listing))
@@ -117,7 +147,8 @@ fn corrections(both: Comparison, paired: Pairing, settled: Chart, person: Person
   }
 
   manager = manager_in(settled, person)
-  if both.listing(found.listing).manager != manager.map(id => both.staff.people[id].employee) {
+  employee = manager.map(id => both.staff.people[id].employee)
+  if not is_moved and both.listing(found.listing).manager != employee {
     edits.push(:set_manager(found.listing, manager))
   }
 

@@ -36,10 +36,12 @@ test "people on loan may be left out, unless someone reports to them" {
     == [`Zed (zed): add to "Policy", reporting to Ann (ann).`]
 }
 
-test "two people who are the wrong way round are corrected from the top" {
-  expect findings(["bo,Bo,Financial Services,cy", "cy,Cy,Payroll,di", "di,Di,Payroll,bo"])
-      .map(step => step[..2])
-    == ["Bo", "Cy", "Di"]
+test "people who are the wrong way round are corrected from the top" {
+  expect findings(["bo,Bo,Financial Services,cy", "cy,Cy,Payroll,di", "di,Di,Payroll,bo"]) == [
+    `Moved: 1 person in "Financial Services", from Cy (cy) to Ann (ann). Change the manager of Bo (bo).`,
+    "Cy (cy): change manager from Di (di) to Bo (bo).",
+    "Di (di): change manager from Bo (bo) to Cy (cy).",
+  ]
 }
 
 test "a correction doesn't close a loop with a line that an acting appointment allows" {

@@ -1,7 +1,8 @@
 // Words a plan for the administrators who will carry it out.
 import printf
 import ./comparison { Comparison }
-import ./directory { ListingId, TeamId }
+import ./directory { TeamId }
+import ./moves { Move }
 import ./pairing { Regrouping, Transfer }
 import ./plan { Edit, Plan, Step }
 import ./positions { UnitId }
@@ -14,7 +15,7 @@ pub fn render(both: Comparison, plan: Plan) -> Text {
   var teams = List<Text>(), individuals = List<Text>()
   for at, step in plan.steps {
     edit section = match step.finding {
-      :regrouped(_) => teams
+      :regrouped(_) | :moved(_) => teams
       :individual(_) | :departed(_) => individuals
     }
 
@@ -43,6 +44,7 @@ fn add_section(edit out: Text, title: Str, entries: [Text]) {
 pub fn describe(both: Comparison, step: Step) -> Text {
   match step.finding {
     :regrouped(regrouping) => describe_regrouping(both, regrouping)
+    :moved(move) => describe_move(both, move)
     :individual(person) => {
       "{name_of(both, person)}: {step.edits.map(change => instruction(both, change)).join("; ")}."
     }
@@ -82,12 +84,20 @@ fn describe_regrouping(both: Comparison, regrouping: Regrouping) -> Text {
   }
 }
 
+fn describe_move(both: Comparison, move: Move) -> Text {
+  teams = move.teams.map((unit, size) => "{head_count(size)} in {unit_name(both, unit)}")
+  heading = if move.route.is_internal { "New manager" } else { "Moved" }
+  (from, to) = (listed_name(both, move.route.from), name_of(both, move.route.to))
+  whose = if move.people is [only] { name_of(both, only) } else { "{move.people.size} of them" }
+  "{heading}: {series(teams)}, from {from} to {to}. Change the manager of {whose}."
+}
+
 fn instruction(both: Comparison, change: Edit) -> Text {
   match change {
     :add(_, label, manager) => "add to \"{label}\", reporting to {name_of(both, manager)}"
     :set_team(id, label) => "change team from \"{both.listing(id).label}\" to \"{label}\""
     :set_manager(id, manager) => {
-      "change manager from {listed_manager(both, id)} to {name_of(both, manager)}"
+      "change manager from {listed_name(both, both.listing(id).manager)} to {name_of(both, manager)}"
     }
     :remove(id) => "remove the duplicate on line {both.listing(id).line}"
   }
@@ -98,8 +108,8 @@ fn name_of(both: Comparison, person: PersonId?) -> Text {
   "{found.name} ({found.employee})"
 }
 
-fn listed_manager(both: Comparison, listing: ListingId) -> Text {
-  employee = both.listing(listing).manager else return "nobody"
+fn listed_name(both: Comparison, manager: Text?) -> Text {
+  employee = manager else return "nobody"
   name_of(both, both.staff.find(employee) else return "employee {employee}")
 }
 

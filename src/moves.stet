@@ -1,0 +1,103 @@
+// Finds the teams that moved together, so that each is reported once and not member by member.
+import ./comparison { Comparison }
+import ./directory { ListingId, TeamId }
+import ./lines
+import ./pairing { Pairing, is_majority }
+import ./positions { PositionId, UnitId }
+import ./staffing { PersonId, Seat, Staffing }
+
+// A change of manager. `from` is the employee number that the directory shows. It's internal if
+// either manager belongs to the team, which then has a new manager but may be where it was.
+pub data Route { from: Text?, to: PersonId?, is_internal: Bool }
+
+// `people` are those whose own manager changes. The rest of each team follows them.
+pub data Move { route: Route, teams: Map<UnitId, Int> = Map(), people: List<PersonId> = [] }
+
+// The people who are together in both versions: in one team of the directory, and in one unit.
+type Cohort { team: TeamId, unit: UnitId, people: Set<PersonId> }
+
+// Teams that took the same route are one move.
+pub fn find(both: Comparison, paired: Pairing) -> List<Move> {
+  var listed = Set<(TeamId, Text)>()
+  for id: ListingId, listing in both.directory.listings {
+    listed.add((both.directory.team_of(id), listing.employee))
+  }
+
+  var moves = Map<Route, Move>()
+  for _, cohort in cohorts(both, paired) {
+    // One person only makes a team if their unit has nobody else.
+    if cohort.people.size == 1 and paired.unit_sizes[cohort.unit] > 1 { continue }
+
+    (route, people) = common_route(both, cohort, listed) else continue
+    edit move = moves.get_or_insert(route, Move { route })
+    move.teams.get_or_insert(cohort.unit, 0) += cohort.people.size
+    move.people.extend(people)
+  }
+
+  moves.values()
+}
+
+fn cohorts(both: Comparison, paired: Pairing) -> Map<(TeamId, UnitId), Cohort> {
+  var found = Map<(TeamId, UnitId), Cohort>()
+  for person, unit in paired.unit_shown {
+    team = both.directory.team_of(both.matches[person].listing)
+    found.get_or_insert((team, unit), Cohort { team, unit, people: Set() }).people.add(person)
+  }
+
+  found
+}
+
+// A cohort hangs from the lines that lead out of it: its manager's, or if that position is vacant,
+// everyone's. It has moved if most of those lines need the same change.
+fn common_route(
+  both: Comparison,
+  cohort: Cohort,
+  listed: Set<(TeamId, Text)>,
+) -> (Route, List<PersonId>)? {
+  var lines_out = 0, by_route = Map<Route, List<PersonId>>()
+  for person in cohort.people {
+    if both.accepted_line(person) is some(line) {
+      if not (line.manager is some(manager) and cohort.people.has(manager)) { lines_out += 1 }
+      continue
+    }
+
+    from = both.listing(both.matches[person].listing).manager
+    is_from_inside = from is some(employee) and listed.has((cohort.team, employee))
+    to = new_manager(both.staff, person, cohort.unit, is_from_inside)
+    is_to_inside =
+      to is some(manager) and both.staff.people[manager].current_seat().unit == cohort.unit
+    if is_to_inside and to is some(manager) and cohort.people.has(manager) { continue }
+
+    lines_out += 1
+    route = Route { from, to, is_internal: is_from_inside or is_to_inside }
+    by_route.get_or_insert(route, []).push(person)
+  }
+
+  best = try by_route.entry_list().max_by(entry => entry.value.size)
+  is_lone_change = best.key.is_internal and best.value.size == 1
+  if is_lone_change or not is_majority(best.value.size, lines_out) { return none }
+
+  (best.key, best.value)
+}
+
+// Returns the manager that a person should have as a member of `unit`. A line that left the team
+// still does, if it may, so that an acting manager whom the directory doesn't show stays unshown.
+fn new_manager(staff: Staffing, person: PersonId, unit: UnitId, is_from_inside: Bool) -> PersonId? {
+  seat = staff.people[person].seat_in(unit) else panic("people are shown in a unit of their own")
+  preferred = if is_from_inside { seat.under } else { position_outside(staff, seat) }
+  for start in [preferred, seat.under] {
+    if lines.find(staff, person, staff.first_head(start)) is some(line) { return line.manager }
+  }
+
+  staff.current_manager(person)
+}
+
+// Returns the first position above a seat that's in another unit.
+fn position_outside(staff: Staffing, seat: Seat) -> PositionId? {
+  var next = seat.under
+  while next is some(position) and staff.tree.positions[position].unit == seat.unit {
+    next = staff.tree.positions[position].parent
+  }
+
+  next
+}
