@@ -2,6 +2,7 @@
 import ./chart { Chart }
 import ./comparison { Comparison }
 import ./directory { ListingId }
+import ./lines { Explanation }
 import ./moves { Move }
 import ./pairing { Pairing, Regrouping, Transfer }
 import ./staffing { PersonId }
@@ -18,7 +19,8 @@ pub type Finding = regrouped(Regrouping) | moved(Move) | individual(PersonId) | 
 // One entry in the report, and the edits that it calls for.
 pub data Step { finding: Finding, edits: List<Edit> }
 
-pub data Plan { steps: List<Step> }
+// `explained` counts the people whose difference needs no correction, by what explains it.
+pub data Plan { steps: List<Step>, explained: Map<Explanation, Int> }
 
 // The steps go from the top of the chart down. So when one gives a person a manager, all the lines
 // above that manager are already final, and it can't close a loop.
@@ -57,7 +59,25 @@ pub fn make(both: Comparison) -> Plan {
     steps.push(Step { finding: :departed(listing), edits: [:remove(listing)] })
   }
 
-  Plan { steps }
+  Plan { steps, explained: count_explained(both, paired, settled) }
+}
+
+fn count_explained(both: Comparison, paired: Pairing, settled: Chart) -> Map<Explanation, Int> {
+  var counts = Map<Explanation, Int>()
+  for id: PersonId, person in both.staff.people {
+    var explanations = Set<Explanation>()
+    if both.accepted_line(id) is some(line) and line.manager == manager_in(settled, id) {
+      if line.explanation is some(explanation) { explanations.add(explanation) }
+    }
+
+    is_shown_away = paired.unit_shown.get(id) is some(unit)
+      and person.seats.all(seat => seat.is_temporary or seat.unit != unit)
+    if is_shown_away or both.is_gone_on_loan(id) { explanations.add(:assignment(id)) }
+
+    for explanation in explanations { counts.increment(explanation) }
+  }
+
+  counts
 }
 
 fn regrouping_step(both: Comparison, regrouping: Regrouping) -> Step {

@@ -2,6 +2,7 @@
 import printf
 import ./comparison { Comparison }
 import ./directory { TeamId }
+import ./lines { Explanation }
 import ./moves { Move }
 import ./pairing { Regrouping, Transfer }
 import ./plan { Edit, Plan, Step }
@@ -24,6 +25,7 @@ pub fn render(both: Comparison, plan: Plan) -> Text {
 
   add_section(edit out, "Teams", teams)
   add_section(edit out, "Individual corrections", individuals)
+  add_section(edit out, "Explained, with nothing to correct", explanations(both, plan.explained))
   out.add(
     if plan.steps.is_empty() {
       "\nThere's nothing to correct.\n"
@@ -90,6 +92,38 @@ fn describe_move(both: Comparison, move: Move) -> Text {
   (from, to) = (listed_name(both, move.route.from), name_of(both, move.route.to))
   whose = if move.people is [only] { name_of(both, only) } else { "{move.people.size} of them" }
   "{heading}: {series(teams)}, from {from} to {to}. Change the manager of {whose}."
+}
+
+// Gives each assignment an entry, and all the vacancies one.
+pub fn explanations(both: Comparison, explained: Map<Explanation, Int>) -> List<Text> {
+  var entries = List<Text>(), vacant = List<Text>(), under_vacant = 0
+  for explanation, count in explained {
+    match explanation {
+      :vacancy(position) => {
+        vacant.push(both.staff.tree.positions[position].code)
+        under_vacant += count
+      }
+      :assignment(person) =>
+        entries.push("{describe_assignment(both, person)} ({head_count(count)}).")
+    }
+  }
+
+  if not vacant.is_empty() {
+    entries.push("Levels skipped for a vacancy in {series(vacant)} ({head_count(under_vacant)}).")
+  }
+
+  entries
+}
+
+fn describe_assignment(both: Comparison, person: PersonId) -> Text {
+  assignment = both.staff.people[person].assignment else panic("only an assignment explains this")
+  role = match assignment.role {
+    :acting_in(code) => "is acting in {code}"
+    :lent_under(code) => "is on loan under {code}"
+    :lent_outside => "is on loan to another department"
+  }
+
+  "{name_of(both, person)} {role} from {assignment.start} to {assignment.end}"
 }
 
 fn instruction(both: Comparison, change: Edit) -> Text {

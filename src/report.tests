@@ -1,0 +1,32 @@
+import ./samples { compare, january }
+
+fn report_on(changes: [Str], assigned: Str) -> Text {
+  both = compare(changes, assigned)
+  render(both, plan.make(both))
+}
+
+test "the report has teams, then individuals, then what's explained" {
+  changes = ["cy,Cy,Payroll,ivy", "di", "ed,Ed,Policy,ann", "jo,Jo,Policy,ed", "x,X,Audit,bo"]
+  expect report_on(changes, "ed,acting,POL,{january},\ndi,loan,,{january},") == """
+    The directory against the personnel system on 2027-01-08
+    Headcount: 9
+
+    Teams
+      1. Moved: 1 person in "Payroll", from Ivy (ivy) to Bo (bo). Change the manager of Cy (cy).
+
+    Individual corrections
+      2. X (x): remove line 11. They hold no position.
+
+    Explained, with nothing to correct
+      Ed (ed) is acting in POL from 2027-01-01 to 2027-01-31 (2 people).
+      Di (di) is on loan to another department from 2027-01-01 to 2027-01-31 (1 person).
+      Levels skipped for a vacancy in AUD (3 people).
+
+    Make the changes in the order of their numbers, so that none creates a reporting loop.
+
+    """
+}
+
+test "an assignment that the directory doesn't show has nothing to explain" {
+  expect not report_on([], "ed,acting,POL,{january},").contains("acting")
+}
