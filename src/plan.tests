@@ -40,14 +40,14 @@ test "people who are the wrong way round are corrected from the top" {
   expect findings(["bo,Bo,Financial Services,cy", "cy,Cy,Payroll,di", "di,Di,Payroll,bo"]) == [
     `Moved: 1 person in "Financial Services", from Cy (cy) to Ann (ann). Change the manager of Bo (bo).`,
     "Cy (cy): change manager from Di (di) to Bo (bo).",
-    "Di (di): change manager from Bo (bo) to Cy (cy).",
+    "Di (di): change manager from Bo (bo) to Cy (cy). The directory skips a level that isn't vacant.",
   ]
 }
 
 test "a correction doesn't close a loop with a line that an acting appointment allows" {
   // Di acts as Cy's boss, and is still listed under Cy. Correcting just Cy would close a loop.
   expect findings(["cy,Cy,Payroll,ed"], "di,acting,FIN,{january},") == [
-    "Di (di): change manager from Cy (cy) to Ann (ann).",
+    "Di (di): change manager from Cy (cy) to Ann (ann). Their usual line would lead into a loop while an assignment lasts.",
     "Cy (cy): change manager from Ed (ed) to Di (di).",
   ]
 }

@@ -7,6 +7,7 @@ import ./moves { Move }
 import ./pairing { Regrouping, Transfer }
 import ./plan { Edit, Plan, Step }
 import ./positions { UnitId }
+import ./reasons { Reason }
 import ./staffing { PersonId }
 
 pub fn render(both: Comparison, plan: Plan) -> Text {
@@ -44,6 +45,26 @@ fn add_section(edit out: Text, title: Str, entries: [Text]) {
 }
 
 pub fn describe(both: Comparison, step: Step) -> Text {
+  finding = describe_finding(both, step)
+  "{finding} {describe_reason(both, reasons.for_step(both, step) else return finding)}"
+}
+
+fn describe_reason(both: Comparison, reason: Reason) -> Text {
+  match reason {
+    :outside_dates(assignment) => {
+      subject = "The {assignment.kind().noun} of {listed_name(both, assignment.employee)}"
+      if assignment.end < both.staff.day {
+        "{subject} ended on {assignment.end}."
+      } else {
+        "{subject} doesn't start until {assignment.start}."
+      }
+    }
+    :skipped_level => "The directory skips a level that isn't vacant."
+    :would_loop => "Their usual line would lead into a loop while an assignment lasts."
+  }
+}
+
+fn describe_finding(both: Comparison, step: Step) -> Text {
   match step.finding {
     :regrouped(regrouping) => describe_regrouping(both, regrouping)
     :moved(move) => describe_move(both, move)

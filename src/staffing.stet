@@ -6,8 +6,9 @@ import ./sheet { InvalidInput }
 
 pub type PersonId = index of Staffing.people
 
-// A place to work: a unit, and the position that the person reports to there.
-pub data Seat { unit: UnitId, under: PositionId?, is_temporary: Bool }
+// A place to work: a unit, and the position that the person reports to there. Someone on loan
+// fills no position.
+pub data Seat { position: PositionId?, unit: UnitId, under: PositionId?, is_temporary: Bool }
 
 // A person has a second seat while they act or are on loan inside the department. It comes first.
 pub data Person { employee: Text, name: Text, seats: List<Seat>, assignment: Assignment? }
@@ -25,6 +26,7 @@ pub type Staffing {
   pub readonly people: List<Person>,
   by_employee: Map<Text, PersonId>,
   actors: Map<PositionId, Text>,
+  other_days: Map<Text, List<Assignment>>,
 }
 
 // Fails, with a line of the assignments file, if those in force on `day` can't all be true.
@@ -35,7 +37,7 @@ pub fn Staffing.new(take tree: Tree, all: [Assignment], day: Date) -> Staffing {
 
     assign(edit people, tree, assignment)
     if assignment.role is :acting_in(code) {
-      position = position_of(tree, code, assignment)
+      position = tree.find(code) else panic("assign checks the position")
       if actors.get(position) is some(other) {
         fail invalid(assignment, "employee {other} is already acting in position {code} on {day}")
       }
@@ -49,18 +51,18 @@ pub fn Staffing.new(take tree: Tree, all: [Assignment], day: Date) -> Staffing {
   var by_employee = Map<Text, PersonId>()
   for at, person in top_down { by_employee[person.employee] = PersonId(at) }
 
-  Staffing { tree, day, people: top_down, by_employee, actors }
+  other_days = all.filter(each => not each.covers(day)).group_by(each => each.employee)
+  Staffing { tree, day, people: top_down, by_employee, actors, other_days }
 }
 
 fn holders(tree: Tree) -> Map<Text, Person> {
   var people = Map<Text, Person>()
-  for position in tree.positions {
+  for id: PositionId, position in tree.positions {
     holder = position.holder else continue
-    seat = Seat { unit: position.unit, under: position.parent, is_temporary: false }
     people[holder.employee] = Person {
       employee: holder.employee,
       name: holder.name,
-      seats: [seat],
+      seats: [seat_at(tree, id, is_temporary: false)],
       assignment: none,
     }
   }
@@ -98,26 +100,27 @@ fn assign(edit people: Map<Text, Person>, tree: Tree, assignment: Assignment) {
   }
 
   person.assignment = assignment
-  if temporary_seat(tree, assignment) is some(seat) { person.seats.insert(0, seat) }
+  if assignment.role is :acting_in(code) | :lent_under(code) {
+    seat =
+      temporary_seat(tree, assignment) else fail invalid(assignment, "there's no position {code}")
+    person.seats.insert(0, seat)
+  }
 }
 
-// Returns none for a loan to another department, and fails if the position doesn't exist.
-fn temporary_seat(tree: Tree, assignment: Assignment) -> Seat? {
+// Returns none for a loan to another department, or a position that doesn't exist.
+pub fn temporary_seat(tree: Tree, assignment: Assignment) -> Seat? {
   match assignment.role {
-    :acting_in(code) => {
-      position = position_of(tree, code, assignment)
-      Seat { unit: position.unit, under: position.parent, is_temporary: true }
-    }
+    :acting_in(code) => seat_at(tree, try tree.find(code), is_temporary: true)
     :lent_under(code) => {
-      host = position_of(tree, code, assignment)
-      Seat { unit: host.unit, under: host, is_temporary: true }
+      host = try tree.find(code)
+      Seat { position: none, unit: host.unit, under: host, is_temporary: true }
     }
     :lent_outside => none
   }
 }
 
-fn position_of(tree: Tree, code: Str, assignment: Assignment) -> PositionId {
-  tree.find(code) else fail invalid(assignment, "there's no position {code}")
+fn seat_at(tree: Tree, position: PositionId, is_temporary: Bool) -> Seat {
+  Seat { position, unit: position.unit, under: position.parent, is_temporary }
 }
 
 fn invalid(assignment: Assignment, problem: Str) -> InvalidInput {
@@ -125,6 +128,11 @@ fn invalid(assignment: Assignment, problem: Str) -> InvalidInput {
 }
 
 pub fn Staffing.find(self, employee: Str) -> PersonId? { @by_employee.get(employee) }
+
+// Returns an employee's past and future assignments.
+pub fn Staffing.not_in_force(self, employee: Str) -> [Assignment] {
+  @other_days.get(employee) else []
+}
 
 pub fn Staffing.holder_of(self, position: PositionId) -> PersonId? {
   @by_employee[try position.holder?.employee]

@@ -1,0 +1,95 @@
+// Says why a listing is wrong, where that would help an administrator to trust the correction.
+import time
+import ./assignments { Assignment }
+import ./comparison { Comparison }
+import ./directory { ListingId }
+import ./lines
+import ./plan { Edit, Step }
+import ./staffing { PersonId, Seat, Staffing, temporary_seat }
+
+pub type Reason =
+  | outside_dates(Assignment)  // It would explain the difference on another day.
+  | skipped_level
+  | would_loop
+
+pub fn for_step(both: Comparison, step: Step) -> Reason? {
+  match step.finding {
+    :regrouped(_) => none
+    :moved(move) => for_manager(both, move.people[0], both.matches[move.people[0]].listing)
+    :individual(person) => step.edits.filter_map(change => for_edit(both, person, change)).first()
+    :departed(listing) => outside_dates(
+      both.staff,
+      both.listing(listing).employee,
+      own => own.role is not :lent_outside,
+    )
+  }
+}
+
+fn for_edit(both: Comparison, person: PersonId, change: Edit) -> Reason? {
+  match change {
+    :add(_, _, _) => outside_dates(
+      both.staff,
+      both.staff.people[person].employee,
+      own => own.role is :lent_outside,
+    )
+    :set_team(listing, _) => for_team(both, listing)
+    :set_manager(listing, _) => for_manager(both, person, listing)
+    :remove(_) => none
+  }
+}
+
+fn for_manager(both: Comparison, person: PersonId, listing: ListingId) -> Reason? {
+  // The only reason to change an accepted line is that the chart couldn't take it.
+  if both.accepted_line(person) is not none { return :would_loop }
+
+  staff = both.staff
+  employee = try both.listing(listing).manager
+  seat = staff.people[person].current_seat()
+  manager = staff.find(employee)
+
+  outside_dates(staff, employee, theirs => would_manage(staff, theirs, seat))
+    else outside_dates(staff, staff.people[person].employee, own => {
+      temporary_seat(staff.tree, own) is some(away)
+        and manager is not none
+        and lines.from_seat(staff, person, away).any(line => line.manager == manager)
+    })
+    else if is_further_up(staff, try manager, seat) { Reason.skipped_level } else { none }
+}
+
+fn for_team(both: Comparison, listing: ListingId) -> Reason? {
+  unit = try both.directory.named_unit(listing)
+  outside_dates(
+    both.staff,
+    both.listing(listing).employee,
+    own => temporary_seat(both.staff.tree, own)?.unit == unit,
+  )
+}
+
+// Finds the nearest in time of an employee's past and future assignments that `would_explain`.
+fn outside_dates(staff: Staffing, employee: Str, would_explain: fn(Assignment) -> Bool) -> Reason? {
+  nearest = try staff.not_in_force(employee).filter(would_explain).min_by(assignment => {
+    max(
+      time.days_between(assignment.end, staff.day),
+      time.days_between(staff.day, assignment.start),
+    )
+  })
+
+  :outside_dates(nearest)
+}
+
+// Returns true if an acting appointment is in a position that the seat reports to.
+fn would_manage(staff: Staffing, assignment: Assignment, seat: Seat) -> Bool {
+  :acting_in(code) = assignment.role else return false
+  (some(position), some(under)) = (staff.tree.find(code), seat.under) else return false
+  position == under
+    or (staff.tree.is_above(position, under)
+      and staff.first_head(under) == staff.first_head(position))
+}
+
+// Returns true if `manager` is at work in a position above the seat's own manager.
+fn is_further_up(staff: Staffing, manager: PersonId, seat: Seat) -> Bool {
+  position = staff.people[manager].current_seat().position else return false
+  staff.head_of(position) == manager
+    and seat.under is some(under)
+    and staff.tree.is_above(position, under)
+}
