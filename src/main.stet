@@ -6,6 +6,7 @@ import time { Date }
 import zone
 import ./assignments
 import ./comparison { Comparison }
+import ./corrected
 import ./directory
 import ./glossary { Glossary }
 import ./plan
@@ -22,6 +23,7 @@ data Options {
   glossary: cli.File?,     // CSV with english and french
   assignments: cli.File?,  // CSV with employee, kind (acting or loan), position, start and end
   on: Date?,               // the day to compare, such as 2027-03-31 (default: today)
+  corrected: Bool,         // print the corrected directory in place of the report
 }
 
 Options is cli.Cli {
@@ -60,11 +62,18 @@ fn run(options: Options) -> u8 {
     none => Glossary.empty()
   }
 
-  listed = load(options.directory, text => directory.parse(text, staff, terms))
+  (original, listed) =
+    load(options.directory, text => (copy text, directory.parse(text, staff, terms)))
 
   both = Comparison(staff, listed)
   planned = plan.make(both)
-  io.with_stdout(add => add(report.render(both, planned))) catch e {
+  output = if options.corrected {
+    corrected.apply(original, both, planned.steps)
+  } else {
+    report.render(both, planned)
+  }
+
+  io.with_stdout(add => add(output)) catch e {
     fail Trouble { message: "the output is incomplete: {e.unquoted()}" }
   }
 

@@ -28,6 +28,16 @@ test "the exit code says whether there's anything to correct on the day" with sc
   })
 }
 
+test "the corrected directory needs no more corrections" with scenarios {
+  with_files(["cy,Cy,Payroll,ivy", "jo", "x,X,Y2K,ann"], () => {
+    first = run_command("{all_files} --on 2027-02-01 --corrected")
+    expect first == CommandResult { exit_code: 1, stdout: directory_with([]) }
+
+    write_file("directory.csv", first.stdout)
+    expect run_command("{all_files} --on 2027-02-01").exit_code == 0
+  })
+}
+
 test "without a date, the day is today" with scenarios {
   with_files([], () => {
     printed = run_command("positions.csv directory.csv --glossary glossary.csv").stdout

@@ -1,0 +1,43 @@
+// Makes a plan's edits to the directory file, and leaves its other cells and columns as they are.
+import csv
+import ./comparison { Comparison }
+import ./plan { Edit, Step }
+import ./sheet
+import ./staffing { PersonId }
+
+// `text` has to be the file that the comparison's directory was read from.
+pub fn apply(text: Str, both: Comparison, steps: [Step]) -> Text {
+  {
+    columns = sheet.reader(text).names
+    changes = steps.flat_map(step => step.edits.map(change => to_csv(both, columns, change)))
+    csv.with_changes(text, csv.Writer.for_programs(csv.guess_separator(text)), changes)
+  } catch _ {
+    panic("the directory was read from this text")
+  }
+}
+
+fn to_csv(both: Comparison, columns: [Text], change: Edit) -> csv.Change {
+  match change {
+    :add(id, label, manager) => {
+      person = both.staff.people[id]
+      var cells = List<Text>.filled(columns.size, "")
+      cells[column(columns, "employee")] = person.employee
+      cells[column(columns, "name")] = person.name
+      cells[column(columns, "team")] = label
+      cells[column(columns, "manager")] = manager_cell(both, manager)
+      :append(cells)
+    }
+    :set_team(id, label) => :set(both.listing(id).row_number, column(columns, "team"), label)
+    :set_manager(id, manager) =>
+      :set(both.listing(id).row_number, column(columns, "manager"), manager_cell(both, manager))
+    :remove(id) => :remove(both.listing(id).row_number)
+  }
+}
+
+fn column(columns: [Text], name: Str) -> Size {
+  columns.find_where(each => each == name) else panic("a directory has all four columns")
+}
+
+fn manager_cell(both: Comparison, manager: PersonId?) -> Text {
+  both.staff.people[manager else return ""].employee
+}
