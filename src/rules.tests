@@ -1,0 +1,147 @@
+// Tries each rule in NOTES.md on random departments, from the files in to the corrected file out.
+import random
+import ./assignments
+import ./comparison { Comparison }
+import ./corrected
+import ./directory
+import ./glossary
+import ./plan { Step }
+import ./positions
+import ./report
+import ./samples { date }
+import ./staffing { Staffing }
+import ./worlds { Entry, World }
+
+type Run { file: Text, both: Comparison, steps: List<Step> }
+
+fn run(world: World) -> Run {
+  tree = positions.parse(world.positions_file())
+  staff = Staffing(tree, assignments.parse(world.assignments_file()), date(worlds.today))
+  file = world.directory_file()
+  both = Comparison(staff, directory.parse(file, staff, glossary.parse(worlds.glossary_file)))
+  planned = plan.make(both)
+  expect report.render(both, planned).contains("nothing to correct.") == planned.steps.is_empty()
+  Run { file, both, steps: planned.steps }
+}
+
+fn Run.after(self, step_count: Int) -> List<Entry> {
+  worlds.entries_in(corrected.apply(@file, @both, @steps[..step_count]))
+}
+
+fn Run.result(self) -> List<Entry> { @after(@steps.size) }
+
+fn messy_world(seed: u64) -> World {
+  var rng = random.new(seed), world = worlds.tidy_world(edit rng)
+  world.add_postings(edit rng)
+  world.damage(edit rng)
+  world
+}
+
+// Returns the lines that are part of a loop. Every row counts, even a duplicate.
+fn looping_lines(entries: [Entry]) -> Set<(Text, Text)> {
+  Set.of(
+    entries
+      .filter(entry => {
+        var above = Set.of([entry.manager])
+        for _ in entries {
+          for other in entries {
+            if above.has(other.employee) { above.add(other.manager) }
+          }
+        }
+
+        above.has(entry.employee)
+      })
+      .map(entry => (entry.employee, entry.manager))
+  )
+}
+
+test "a team that moved intact is reported once" (seed: u64) {
+  var rng = random.new(seed), world = worlds.tidy_world(edit rng)
+
+  // A unit's number is that of its top position, and no earlier position is under that.
+  top = world.jobs[rng.below(world.jobs.size)].unit
+  if top == 0 { return }
+  world.jobs[top].parent = rng.below(top)
+
+  steps = run(world).steps
+  has_changed = world.entries.any(
+    entry => entry.manager
+      != world.official_manager(entry.employee[1..].to_int() else panic("it's en"))
+  )
+  expect steps.size == if has_changed { 1 } else { 0 }
+  expect steps.all(step => step.finding is :moved(move) and not move.route.is_internal)
+}
+
+test "an assignment outside its dates changes no correction" (seed: u64) {
+  world = messy_world(seed)
+  without = World { ..world, postings: world.postings.filter(posting => posting.is_in_force) }
+  expect run(world).steps.map(step => step.edits) == run(without).steps.map(step => step.edits)
+}
+
+test "with no assignment in force, the corrected directory is the personnel system's" (seed: u64) {
+  var world = messy_world(seed)
+  for edit posting in world.postings { posting.is_in_force = false }
+
+  var expected = List<Text>()
+  for at, job in world.jobs {
+    if job.is_filled {
+      expected.push("e{at} Team {job.unit} {world.official_manager(at)}")
+    }
+  }
+
+  found = run(world)
+    .result()
+    .map(entry => "{entry.employee} {entry.team.replace("Équipe", "Team")} {entry.manager}")
+  expect found.sorted() == expected.sorted()
+}
+
+test "no step creates a loop, and none is left at the end" (seed: u64) {
+  done = run(messy_world(seed))
+  for count in 0..done.steps.size {
+    expect looping_lines(done.after(count)).has_all(looping_lines(done.after(count + 1)))
+  }
+
+  expect looping_lines(done.result()).is_empty()
+}
+
+test "nobody is counted or listed twice, and every manager is listed" (seed: u64) {
+  world = messy_world(seed)
+  var at_work = Set<Text>()
+  for at, job in world.jobs {
+    if job.is_filled { at_work.add("e{at}") }
+  }
+
+  for posting in world.postings.filter(each => each.is_in_force) {
+    if posting.position is none {
+      _ = at_work.swap_remove(posting.employee)
+    } else {
+      at_work.add(posting.employee)
+    }
+  }
+
+  done = run(world)
+  expect done.both.staff.headcount() == at_work.size
+
+  entries = done.result()
+  listed = Set.of(entries.map(entry => entry.employee))
+  expect listed.size == entries.size
+  expect entries.all(entry => entry.manager == "" or listed.has(entry.manager))
+}
+
+test "a second run finds nothing to correct" (seed: u64) {
+  world = messy_world(seed)
+  expect run(World { ..world, entries: run(world).result() }).steps.is_empty()
+}
+
+test "a directory that agrees gets no corrections, whatever the assignments" (seed: u64) {
+  var rng = random.new(seed), world = worlds.tidy_world(edit rng)
+  world.add_postings(edit rng)
+  expect run(world).steps.is_empty()
+}
+
+test "nor does one that shows every assignment in force" (seed: u64) {
+  var rng = random.new(seed), world = worlds.tidy_world(edit rng)
+  world.add_postings(edit rng)
+  world.entries = world.entries_as_assigned()
+  expect run(world).steps.is_empty()
+}

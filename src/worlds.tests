@@ -1,0 +1,167 @@
+// Makes small random departments for the tests of the rules, using none of the program's code.
+import random { Rng }
+
+pub const today = "2027-01-08"
+
+// Position n is called Pn, and its holder, if it has one, is employee en.
+pub data Job { parent: Int?, unit: Int, is_filled: Bool }
+
+// A row of the assignments file. A loan with no position is to another department.
+pub data Posting { employee: Text, is_acting: Bool, position: Int?, is_in_force: Bool }
+
+pub data Entry { employee: Text, team: Text, manager: Text }
+
+pub data World { jobs: List<Job>, postings: List<Posting> = [], entries: List<Entry> = [] }
+
+pub const glossary_file = "english,french\nTeam,Équipe\n"
+
+// Returns a tree in which each unit is a connected part, and a directory that agrees with it.
+pub fn tidy_world(edit rng: Rng) -> World {
+  var world = World { jobs: [] }
+  for at in 0..2 + rng.below(11) {
+    parent: Int? = if at == 0 { none } else { rng.below(at) }
+    unit = if parent is some(above) and rng.below(3) > 0 { world.jobs[above].unit } else { at }
+    world.jobs.push(Job { parent, unit, is_filled: rng.below(4) > 0 })
+  }
+
+  for at, job in world.jobs {
+    if not job.is_filled { continue }
+    team = if rng.below(2) == 0 { "Team {job.unit}" } else { "Équipe {job.unit}" }
+    world.entries.push(Entry { employee: "e{at}", team, manager: world.official_manager(at) })
+  }
+
+  world
+}
+
+// The holder of the nearest filled position above, or "" if there's none.
+pub fn World.official_manager(self, at: Int) -> Text {
+  parent = @jobs[at].parent else return ""
+  if @jobs[parent].is_filled { "e{parent}" } else { @official_manager(parent) }
+}
+
+// Adds assignments, with at most one in force for each person and each position acted in.
+pub fn World.add_postings(edit self, edit rng: Rng) {
+  for _ in 0..rng.below(5) {
+    is_acting = rng.below(3) > 0
+    position: Int? = if is_acting or rng.below(2) == 0 { rng.below(@jobs.size) } else { none }
+    employee = @anyone(edit rng)
+    clashes = @postings.any(
+      other => other.employee == employee
+        or (is_acting and other.is_acting and other.position == position)
+    )
+    @postings.push(Posting {
+      employee,
+      is_acting,
+      position,
+      is_in_force: not clashes and rng.below(4) > 0,
+    })
+  }
+}
+
+// Returns the directory that has everyone where they work today.
+pub fn World.entries_as_assigned(self) -> List<Entry> {
+  var entries = List<Entry>()
+  for number in 0..=@jobs.size {
+    employee = "e{number}"
+    posting = @postings.first_where(each => each.is_in_force and each.employee == employee)
+    holds_one = number < @jobs.size and @jobs[number].is_filled
+    position = if posting is some(found) {
+      found.position
+    } else if holds_one {
+      number
+    } else {
+      none
+    }
+
+    at = position else continue
+    is_loan = posting is some(found) and not found.is_acting
+    manager = @working_at_or_above(if is_loan { at } else { @jobs[at].parent })
+    entries.push(Entry { employee, team: "Team {@jobs[at].unit}", manager })
+  }
+
+  entries
+}
+
+fn World.working_at_or_above(self, position: Int?) -> Text {
+  at = position else return ""
+  in_force = @postings.filter(posting => posting.is_in_force)
+  if in_force.first_where(posting => posting.is_acting and posting.position == at) is some(acting) {
+    return acting.employee
+  }
+
+  is_there = @jobs[at].is_filled and not in_force.any(posting => posting.employee == "e{at}")
+  if is_there { "e{at}" } else { @working_at_or_above(@jobs[at].parent) }
+}
+
+// This may be an employee who holds no position.
+fn World.anyone(self, edit rng: Rng) -> Text { "e{rng.below(@jobs.size + 1)}" }
+
+fn World.any_team(self, edit rng: Rng) -> Text {
+  if rng.below(3) == 0 { "Old {rng.below(2)}" } else { "Team {rng.below(@jobs.size)}" }
+}
+
+// Puts mistakes in the directory, both to single rows and to whole teams.
+pub fn World.damage(edit self, edit rng: Rng) {
+  for _ in 0..rng.below(9) {
+    (team, manager) = (@any_team(edit rng), if rng.below(8) == 0 { "" } else { @anyone(edit rng) })
+    kind = rng.below(7)
+    if kind == 0 or @entries.is_empty() {
+      @entries.push(Entry { employee: @anyone(edit rng), team, manager })
+      continue
+    }
+
+    at = rng.below(@entries.size)
+    chosen = copy @entries[at]
+    match kind {
+      1 => _ = @entries.remove(at)
+      2 => @entries[at].team = team
+      3 | 4 => @entries[at].manager = manager
+      5 => for edit entry in @entries {
+        if entry.team == chosen.team { entry.team = team }
+      }
+      else => for edit entry in @entries {
+        if entry.manager == chosen.manager { entry.manager = manager }
+      }
+    }
+  }
+
+  rng.shuffle(edit @entries)
+}
+
+pub fn World.positions_file(self) -> Text {
+  var text = "position,reports_to,team,employee,name\n"
+  for at, job in @jobs {
+    holder = if job.is_filled { "e{at},Person {at}" } else { "," }
+    text.add("P{at},{code(job.parent)},Team {job.unit},{holder}\n")
+  }
+
+  text
+}
+
+// Each assignment begins or ends right beside today.
+pub fn World.assignments_file(self) -> Text {
+  in_force = ["2027-01-08,2027-01-08", "2026-01-01,2027-01-08", "2027-01-08,2028-01-01"]
+  not_in_force = ["2026-01-01,2027-01-07", "2027-01-09,2028-01-01"]
+  var text = "employee,kind,position,start,end,name\n"
+  for at, posting in @postings {
+    dates = if posting.is_in_force { in_force[at % 3] } else { not_in_force[at % 2] }
+    kind = if posting.is_acting { "acting" } else { "loan" }
+    text.add("{posting.employee},{kind},{code(posting.position)},{dates},Visitor\n")
+  }
+
+  text
+}
+
+pub fn World.directory_file(self) -> Text {
+  rows = @entries.map(entry => "{entry.employee},Someone,{entry.team},{entry.manager}\n")
+  "employee,name,team,manager\n{rows.join("")}"
+}
+
+pub fn entries_in(directory_file: Str) -> List<Entry> {
+  directory_file.lines()[1..].map(line => {
+    cells = line.split(',').list()
+    Entry { employee: cells[0], team: cells[2], manager: cells[3] }
+  })
+}
+
+fn code(position: Int?) -> Text { "P{position else return ""}" }
