@@ -1,7 +1,7 @@
 // Finds the teams that moved together, so that each is reported once and not member by member.
 import ./comparison { Comparison }
 import ./directory { ListingId, TeamId }
-import ./lines
+import ./lines { Line }
 import ./pairing { Pairing, is_majority }
 import ./positions { PositionId, UnitId }
 import ./staffing { PersonId, Seat, Staffing }
@@ -28,7 +28,7 @@ pub fn find(both: Comparison, paired: Pairing) -> List<Move> {
     // One person only makes a team if their unit has nobody else.
     if cohort.people.size == 1 and paired.unit_sizes[cohort.unit] > 1 { continue }
 
-    (route, people) = common_route(both, cohort, listed) else continue
+    (route, people) = common_route(both, paired, cohort, listed) else continue
     edit move = moves.get_or_insert(route, Move { route })
     move.teams.get_or_insert(cohort.unit, 0) += cohort.people.size
     move.people.extend(people)
@@ -51,21 +51,21 @@ fn cohorts(both: Comparison, paired: Pairing) -> Map<(TeamId, UnitId), Cohort> {
 // everyone's. It has moved if most of those lines need the same change.
 fn common_route(
   both: Comparison,
+  paired: Pairing,
   cohort: Cohort,
   listed: Set<(TeamId, Text)>,
 ) -> (Route, List<PersonId>)? {
   var lines_out = 0, by_route = Map<Route, List<PersonId>>()
   for person in cohort.people {
     if both.accepted_line(person) is some(line) {
-      if not (line.manager is some(manager) and cohort.people.has(manager)) { lines_out += 1 }
+      if holds_up(both.staff, cohort, person, line.manager) { lines_out += 1 }
       continue
     }
 
     from = both.listing(both.matches[person].listing).manager
     is_from_inside = from is some(employee) and listed.has((cohort.team, employee))
-    to = new_manager(both.staff, person, cohort.unit, is_from_inside)
-    is_to_inside =
-      to is some(manager) and both.staff.people[manager].current_seat().unit == cohort.unit
+    to = new_manager(both, paired, person, cohort.unit, is_from_inside)
+    is_to_inside = to is some(manager) and unit_managed_from(both, paired, manager) == cohort.unit
     if is_to_inside and to is some(manager) and cohort.people.has(manager) { continue }
 
     lines_out += 1
@@ -80,16 +80,58 @@ fn common_route(
   (best.key, best.value)
 }
 
+// Returns true if an accepted line leads out of the cohort, and isn't due to a seat in another
+// unit.
+fn holds_up(staff: Staffing, cohort: Cohort, person: PersonId, manager: PersonId?) -> Bool {
+  if manager is some(id) and cohort.people.has(id) { return false }
+
+  staff.people[person].seats.any(
+    seat => seat.unit == cohort.unit
+      and lines.from_seat(staff, person, seat).any(line => line.manager == manager)
+  )
+}
+
 // Returns the manager that a person should have as a member of `unit`. A line that left the team
-// still does, if it may, so that an acting manager whom the directory doesn't show stays unshown.
-fn new_manager(staff: Staffing, person: PersonId, unit: UnitId, is_from_inside: Bool) -> PersonId? {
+// still does, if it may.
+fn new_manager(
+  both: Comparison,
+  paired: Pairing,
+  person: PersonId,
+  unit: UnitId,
+  is_from_inside: Bool,
+) -> PersonId? {
+  staff = both.staff
   seat = staff.people[person].seat_in(unit) else panic("people are shown in a unit of their own")
   preferred = if is_from_inside { seat.under } else { position_outside(staff, seat) }
-  for start in [preferred, seat.under] {
-    if lines.find(staff, person, staff.first_head(start)) is some(line) { return line.manager }
+  for under in [preferred, seat.under] {
+    for line in lines.from_seat(staff, person, Seat { ..seat, under }) {
+      if fits_directory(both, paired, line)
+          and lines.find(staff, person, line.manager) is not none {
+        return line.manager
+      }
+    }
   }
 
   staff.current_manager(person)
+}
+
+// A team goes to an acting manager only if the directory shows them acting, and to an absent one
+// only if it doesn't show them away. Otherwise a team that moved under the position in which one of
+// its members acts would need that member corrected too.
+fn fits_directory(both: Comparison, paired: Pairing, line: Line) -> Bool {
+  manager = line.manager else return true
+  is_acting = line.explanation == :assignment(manager)
+  is_acting == is_shown_assigned(both, paired, manager)
+}
+
+fn is_shown_assigned(both: Comparison, paired: Pairing, person: PersonId) -> Bool {
+  paired.shows_away(both, person) or both.accepted_line(person)?.explanation == :assignment(person)
+}
+
+// Returns the unit of the seat in which the directory shows a manager.
+fn unit_managed_from(both: Comparison, paired: Pairing, manager: PersonId) -> UnitId {
+  seats = both.staff.people[manager].seats
+  seats[if is_shown_assigned(both, paired, manager) { 0 } else { seats.size - 1 }].unit
 }
 
 // Returns the first position above a seat that's in another unit.

@@ -20,7 +20,31 @@ test "so is a team with no manager, in two languages, even if someone is acting 
     == [`Moved: 3 people in "Audit", from Ivy (ivy) to Bo (bo). Change the manager of 3 of them.`]
 }
 
-test "so is a team of one" {
+test "so is a team that moved under the position in which one of its members acts" {
+  expect findings(audit_under_ivy, "flo,acting,FIN,{january},")
+    == [`Moved: 3 people in "Audit", from Ivy (ivy) to Bo (bo). Change the manager of 3 of them.`]
+  expect findings(["cy,Cy,Payroll,ivy"], "di,acting,FIN,{january},")
+    == [`Moved: 3 people in "Payroll", from Ivy (ivy) to Bo (bo). Change the manager of Cy (cy).`]
+}
+
+test "a team goes to an acting manager whom the directory shows" {
+  expect findings(["cy,Cy,Payroll,ivy", "jo,Jo,Financial Services,ann"], "jo,acting,FIN,{january},")
+    == [`Moved: 3 people in "Payroll", from Ivy (ivy) to Jo (jo). Change the manager of Cy (cy).`]
+
+  // Flo's own line, to Ann, shows that she's acting.
+  changes = ["flo,Flo,Audit,ann", "gus,Gus,Audit,ann", "hal,Hal,Audit,ann"]
+  expect findings(changes, "flo,acting,FIN,{january},").map(step => copy step.cut('.').0)
+    == [`Moved: 3 people in "Audit", from Ann (ann) to Flo (flo)`]
+}
+
+test "a member whose line is explained by acting elsewhere doesn't count against a move" {
+  changes = ["flo,Flo,Audit,ann", "gus,Gus,Audit,ann", "hal,Hal,Audit,ann"]
+  assigned = "flo,acting,POL,{january},\ngus,loan,DM,{january},"
+  expect findings(changes, assigned).map(step => copy step.cut('.').0)
+    == [`Moved: 3 people in "Audit", from Ann (ann) to Bo (bo)`]
+}
+
+test "a unit of one person can move" {
   expect findings(["bo,Bo,Financial Services,ivy"]) == [
     `Moved: 1 person in "Financial Services", from Ivy (ivy) to Ann (ann). Change the manager of Bo (bo).`,
   ]

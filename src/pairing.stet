@@ -23,6 +23,13 @@ pub data Pairing {
   removed: Set<ListingId> = Set(),
 }
 
+// Returns true if the directory has someone in their assignment's team, or has dropped them for a
+// loan to another department.
+pub fn Pairing.shows_away(self, both: Comparison, person: PersonId) -> Bool {
+  unit = @unit_shown.get(person) else return both.is_gone_on_loan(person)
+  both.staff.people[person].seats.all(seat => seat.is_temporary or seat.unit != unit)
+}
+
 // Who is in one of the directory's teams.
 type Members {
   employees: Set<Text> = Set(),

@@ -64,15 +64,13 @@ pub fn make(both: Comparison) -> Plan {
 
 fn count_explained(both: Comparison, paired: Pairing, settled: Chart) -> Map<Explanation, Int> {
   var counts = Map<Explanation, Int>()
-  for id: PersonId, person in both.staff.people {
+  for id: PersonId, _ in both.staff.people {
     var explanations = Set<Explanation>()
     if both.accepted_line(id) is some(line) and line.manager == manager_in(settled, id) {
       if line.explanation is some(explanation) { explanations.add(explanation) }
     }
 
-    is_shown_away = paired.unit_shown.get(id) is some(unit)
-      and person.seats.all(seat => seat.is_temporary or seat.unit != unit)
-    if is_shown_away or both.is_gone_on_loan(id) { explanations.add(:assignment(id)) }
+    if paired.shows_away(both, id) { explanations.add(:assignment(id)) }
 
     for explanation in explanations { counts.increment(explanation) }
   }

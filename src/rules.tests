@@ -58,6 +58,8 @@ fn looping_lines(entries: [Entry]) -> Set<(Text, Text)> {
 test "a team that moved intact is reported once" (seed: u64) {
   var rng = random.new(seed), world = worlds.tidy_world(edit rng)
 
+  world.add_postings(edit rng)
+
   // A unit's number is that of its top position, and no earlier position is under that.
   top = world.jobs[rng.below(world.jobs.size)].unit
   if top == 0 { return }
@@ -68,8 +70,13 @@ test "a team that moved intact is reported once" (seed: u64) {
     entry => entry.manager
       != world.official_manager(entry.employee[1..].to_int() else panic("it's en"))
   )
-  expect steps.size == if has_changed { 1 } else { 0 }
-  expect steps.all(step => step.finding is :moved(move) and not move.route.is_internal)
+  if world.postings.any(posting => posting.is_in_force) {
+    // An assignment may explain the old lines, and leave one person's to correct, or none.
+    expect steps.size <= if has_changed { 1 } else { 0 }
+  } else {
+    expect steps.size == if has_changed { 1 } else { 0 }
+    expect steps.all(step => step.finding is :moved(move) and not move.route.is_internal)
+  }
 }
 
 test "an assignment outside its dates changes no correction" (seed: u64) {
