@@ -28,11 +28,29 @@ pub type Staffing {
   actors: Map<PositionId, Text>,
   other_days: Map<Text, List<Assignment>>,
 }
+  // Nobody is here twice, so the headcount can't count anyone twice.
+  claim @people.all_distinct(person => person.employee)
+  // Nobody is acting or on loan outside the assignment's dates.
+  claim every person in @people { is_within_dates(person, @day) }
+
+spec fn is_within_dates(person: Person, day: Date) -> Bool {
+  if person.assignment is some(assignment) {
+    assignment.start <= day <= assignment.end
+  } else {
+    true
+  }
+}
+
+spec fn is_sound(people: Map<Text, Person>, day: Date) -> Bool {
+  every employee, person in people { person.employee == employee and is_within_dates(person, day) }
+}
 
 // Fails, with a line of the assignments file, if those in force on `day` can't all be true.
 pub fn Staffing.new(take tree: Tree, all: [Assignment], day: Date) -> Staffing {
   var people = holders(tree), actors = Map<PositionId, Text>()
   for assignment in assignments.in_force(all, day) {
+    invariant is_sound(people, day)
+
     if is_superseded(tree, people, assignment) { continue }
 
     assign(edit people, tree, assignment)
@@ -46,8 +64,7 @@ pub fn Staffing.new(take tree: Tree, all: [Assignment], day: Date) -> Staffing {
     }
   }
 
-  top_down =
-    people.values().sorted_by(person => person.current_seat().under.map(id => Int(id)) else -1)
+  top_down = sorted_top_down(people)
   var by_employee = Map<Text, PersonId>()
   for at, person in top_down { by_employee[person.employee] = PersonId(at) }
 
@@ -55,7 +72,24 @@ pub fn Staffing.new(take tree: Tree, all: [Assignment], day: Date) -> Staffing {
   Staffing { tree, day, people: top_down, by_employee, actors, other_days }
 }
 
+// A manager's seat is under an earlier position than those of the people who report to them.
+fn sorted_top_down(people: Map<Text, Person>) -> List<Person> {
+  proved require every employee, person in people { person.employee == employee }
+  claim result.all_distinct(person => person.employee)
+  claim is_permutation(result, people.values())
+
+  sorted =
+    people.values().sorted_by(person => person.current_seat().under.map(id => Int(id)) else -1)
+  prove people.values().all_distinct(person => person.employee)
+  proof permutation_distinct(people.values(), sorted, person => person.employee)
+  sorted
+}
+
 fn holders(tree: Tree) -> Map<Text, Person> {
+  claim every employee, person in result {
+    person.employee == employee and person.assignment is none
+  }
+
   var people = Map<Text, Person>()
   for id: PositionId, position in tree.positions {
     holder = position.holder else continue
