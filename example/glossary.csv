@@ -1,0 +1,8 @@
+english,french
+Deputy Minister,sous-ministre
+Office,Cabinet
+Financial,financiers
+Audit,Vérification
+Internal,interne
+Policy,Politique
+Strategic,stratégique
