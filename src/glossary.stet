@@ -14,6 +14,10 @@ pub fn parse(text: Str) -> Glossary {
   sheet.each_row(text, ["english", "french"], row => {
     [english, french] = ["english", "french"].map(column => {
       term = main_words(row.required(column))
+
+      // A placeholder such as a dash would make synonyms of all the terms beside it.
+      if term.is_empty() { fail row.invalid("{column} has no words") }
+
       longest_term = max(longest_term, term.size)
       numbers.get_or_insert(term, numbers.size)
     }) else panic("there's a number for each column")

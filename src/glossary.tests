@@ -34,3 +34,10 @@ test "different teams stay different" {
 test "with no glossary, nothing is translated" {
   expect Glossary.empty().meaning("Planning") != Glossary.empty().meaning("Planification")
 }
+
+test "a placeholder for a missing translation is refused" {
+  expect parse("english,french\nAudit,-\nPolicy,-") fails sheet.InvalidInput {
+    line: 2,
+    problem: "french has no words",
+  }
+}
