@@ -5,6 +5,7 @@
 - **Is a skipped level an error?** We allow it when the skipped manager's position is vacant, or its holder is acting elsewhere or on loan. Skipping a manager who is there gets a correction.
 - **Must the directory show an acting appointment or a loan?** We say no. Between its dates, either the temporary or the usual arrangement is accepted.
 - **How is a person recognized in both files?** By an employee number that both have. Names aren't compared.
+- **May a person be listed once in each language?** We say no: the second listing is a duplicate.
 - **Who is in the headcount?** The people who work in the department that day: those on loan from elsewhere count, and those on loan to elsewhere don't.
 
 ## Rules that must always hold
@@ -14,3 +15,28 @@
 4. Nobody is counted twice in the headcount, or listed twice in the corrected directory.
 5. The corrections are complete: once they're made, a second run finds nothing to correct.
 6. A directory that agrees with the personnel system, in either language, gets no corrections.
+
+## Other rules
+Names
+- Case, accents and punctuation never matter in a team's name. Positions with the same team name are one official team, wherever they are.
+- A directory name that's spelled like an official one means that team. Otherwise the glossary is tried, ignoring word order and linking words such as "of" and "de". If that fits several teams, the members decide.
+- A correction names a team by the first name that the directory has for it, or else by its official one. The report is in English.
+
+Teams
+- People change teams as a group if they're more than half of their directory team, or more than half of their official team's listed people. That takes at least two, unless the directory's name matches no official team.
+- A directory team that goes as a whole to one official team is outdated, or merged if another directory team has that team's people too. One that keeps people of its own, or goes to several teams, is split.
+- A team has moved if more than half of the lines that lead out of it need the same change of manager. Teams with the same change share a finding. One person is a team only if nobody else in their official team is listed.
+- That finding is called "New manager" if the old or the new manager is in the team itself.
+- A team that was both renamed and moved has a finding for each.
+- A team that moved goes to an acting manager if the directory shows them acting. An individual is corrected to whoever is doing the manager's job that day.
+
+People
+- Of a person's listings, we keep the one with the right team, then the right manager, then the first.
+- Someone on loan to another department may be left out of the directory, but then can't be anyone's manager. Someone from another department has to be listed only if people report to them.
+- If lines that are each acceptable form a loop, as when someone acts above their own boss, people in or under the loop get that day's managers, the most senior first, until it's broken.
+- Steps are numbered in one safe order across both sections. Line numbers are those of the original file.
+
+Input
+- The positions file is refused if it has a loop, a repeated position, an unknown `reports_to`, or one employee in two positions.
+- An assignment needs both dates. One in force is refused if it names an unknown position, or shares its person or its acting position with another in force.
+- An acting appointment in the person's own position is ignored, and so is a loan to another department of someone who holds no position.
