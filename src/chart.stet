@@ -73,8 +73,6 @@ pub fn settle(wanted: [Size?], fallback: [Size?]) -> Chart {
 
   var chart = Chart { places: List.filled(wanted.size, none) }
   for person in 0..wanted.size {
-    invariant is_settled_below(chart.places, person, wanted, fallback)
-
     for _, member in reverse unplaced_chain(chart, wanted, person) {
       invariant is_settled_below(chart.places, person, wanted, fallback)
 

@@ -78,11 +78,7 @@ fn sorted_top_down(people: Map<Text, Person>) -> List<Person> {
   claim result.all_distinct(person => person.employee)
   claim is_permutation(result, people.values())
 
-  sorted =
-    people.values().sorted_by(person => person.current_seat().under.map(id => Int(id)) else -1)
-  prove people.values().all_distinct(person => person.employee)
-  proof permutation_distinct(people.values(), sorted, person => person.employee)
-  sorted
+  people.values().sorted_by(person => person.current_seat().under.map(id => Int(id)) else -1)
 }
 
 fn holders(tree: Tree) -> Map<Text, Person> {
