@@ -44,7 +44,7 @@ If a correct translation is reported as outdated or merged, add it to the glossa
 
 ## What's proved, and what's tested
 Proved:
-- The chart of who reports to whom after the corrections has a place for everyone, and no loop (src/chart.stet). That the numbered steps lead to that chart, with no loop on the way, is only tested.
+- The chart of who reports to whom after the corrections has a place for everyone, and no loop (src/chart.stet). It needs the people in top-down order, which is checked on every run. That the numbered steps lead to that chart, with no loop on the way, is only tested.
 - The list of people that the headcount is taken from has no employee number twice (src/staffing.stet). Who is on it and who counts is only tested.
 - Nobody on that list has an acting appointment or a loan outside its dates (src/staffing.stet). Which differences an assignment explains is only tested.
 
