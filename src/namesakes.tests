@@ -1,0 +1,136 @@
+// Examples in which East and West each have a team called "Administration".
+import ./assignments
+import ./comparison { Comparison }
+import ./directory
+import ./glossary
+import ./plan
+import ./positions
+import ./report
+import ./samples { date }
+import ./staffing { Staffing }
+
+const branch_positions = """
+  position,reports_to,team,employee,name
+  DM,,Head Office,1,Hélène
+  E,DM,East,2,Omar
+  W,DM,West,3,Sara
+  N,DM,North,4,Nia
+  """
+
+const branch_listings = """
+  employee,name,team,manager
+  1,Hélène,Head Office,
+  2,Omar,East,1
+  3,Sara,West,1
+  4,Nia,North,1
+  """
+
+const east = """
+  EA,E,Administration,10,Al
+  EA1,EA,Administration,11,Bea
+  EA2,EA,Administration,12,Cal
+  """
+
+const west = """
+  WA,W,Administration,20,Dee
+  WA1,WA,Administration,21,Eli
+  WA2,WA,Administration,22,Fay
+  """
+
+// Returns a team with its manager's position vacant.
+fn vacant(team: Str) -> Text { team.replace("10,Al", ",").replace("20,Dee", ",") }
+
+// Returns the directory's rows for some people, each given as "employee>manager".
+fn listed(label: Str, people: Str) -> Text {
+  people.words().map(pair => pair.replace(">", ",Someone,{label},")).join("\n")
+}
+
+const east_listed: Text = listed("Administration", "10>2 11>10 12>10")
+const west_listed: Text = listed("Administration", "20>3 21>20 22>20")
+
+fn compare(teams: [Str], listings: [Str], assigned: Str = "") -> Comparison {
+  tree = positions.parse("{branch_positions}\n{teams.join("\n")}")
+  all = assignments.parse("employee,kind,position,start,end\n{assigned}")
+  staff = Staffing(tree, all, date("2027-01-08"))
+  terms = glossary.parse("english,french\nClient,clientèle")
+  Comparison(staff, directory.parse("{branch_listings}\n{listings.join("\n")}", staff, terms))
+}
+
+fn findings(teams: [Str], listings: [Str], assigned: Str = "") -> List<Text> {
+  both = compare(teams, listings, assigned)
+  plan.make(both).steps.map(step => report.describe(both, step))
+}
+
+test "a team with no manager has moved, though its namesake hasn't" {
+  both = compare([vacant(east), vacant(west)], [listed("Administration", "11>4 12>4 21>3 22>3")])
+  expect report.render(both, plan.make(both)) == """
+    The directory against the personnel system on 2027-01-08
+    Headcount: 8
+
+    Teams
+      1. Moved: 2 people in "Administration", from Nia (4) to Omar (2). Change the manager of 2 of them.
+
+    Explained, with nothing to correct
+      Levels skipped for a vacancy in WA (2 people).
+
+    Make the changes in the order of their numbers, so that none creates a reporting loop.
+
+    """
+}
+
+test "so has a team with its manager in place" {
+  expect findings([east, west], [listed("Administration", "10>4 11>10 12>10"), west_listed]) == [
+    `Moved: 3 people in "Administration", from Nia (4) to Omar (2). Change the manager of Al (10).`,
+  ]
+}
+
+test "so has a team with no manager's position" {
+  teams: List<Str> = [
+    "EA1,E,Administration,11,Bea", "EA2,E,Administration,12,Cal", "WA1,W,Administration,21,Eli",
+    "WA2,W,Administration,22,Fay",
+  ]
+  expect findings(teams, [listed("Administration", "11>4 12>4 21>3 22>3")]) == [
+    `Moved: 2 people in "Administration", from Nia (4) to Omar (2). Change the manager of 2 of them.`,
+  ]
+}
+
+test "a move counts only the team's own people, in either language" {
+  teams = "{vacant(east)}\n{west}".replace("Administration", "Client Services")
+  listings = [
+    listed("Services à la clientèle", "11>4 12>4"),
+    listed("Client Services", "20>3 21>20 22>20"),
+  ]
+  expect findings([teams], [listings.join("\n")]) == [
+    `Moved: 2 people in "Services à la clientèle", from Nia (4) to Omar (2). Change the manager of 2 of them.`,
+  ]
+}
+
+test "namesakes that changed places have each moved" {
+  listings = listed("Administration", "10>3 11>10 12>10 20>2 21>20 22>20")
+  expect findings([east, west], [listings]) == [
+    `Moved: 3 people in "Administration", from Sara (3) to Omar (2). Change the manager of Al (10).`,
+    `Moved: 3 people in "Administration", from Omar (2) to Sara (3). Change the manager of Dee (20).`,
+  ]
+}
+
+test "a team with an old name hasn't merged with its namesake" {
+  expect findings([east, west], [listed("Office Support", "10>2 11>10 12>10"), west_listed]) == [
+    `Outdated: "Office Support" has the members of "Administration". List 3 people under that name.`,
+  ]
+}
+
+test "one old name for both is one finding" {
+  listings = listed("Office Support", "10>2 11>10 12>10 20>3 21>20 22>20")
+  expect findings([east, west], [listings]) == [
+    `Outdated: "Office Support" has the members of "Administration". List 6 people under that name.`,
+  ]
+}
+
+test "someone under the namesake's manager needs only a change of manager" {
+  expect findings([east, west], [listed("Administration", "10>2 11>10 12>20"), west_listed])
+    == ["Cal (12): change manager from Dee (20) to Al (10)."]
+}
+
+test "namesakes that are listed rightly need nothing" {
+  expect findings([east, west], [east_listed, west_listed]).is_empty()
+}
