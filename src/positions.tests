@@ -1,3 +1,5 @@
+import random
+
 fn tree_of(rows: Str) -> Tree { parse("position,reports_to,team,employee,name\n{rows}") }
 
 fn Tree.id(self, code: Str) -> PositionId { @find(code) else panic("the test names a position") }
@@ -16,6 +18,33 @@ test "a position is above exactly those that report to it" {
   (upper, lower) = (each("A", "B", "C", "D", "E"), each("A", "B", "C", "D", "E"))
   expect tree.is_above(tree.id(upper), tree.id(lower))
     == (upper + lower is "AB" | "AC" | "AD" | "BD")
+}
+
+test "positions are in one unit just if a chain of links of one name joins them" (seed: u64) {
+  var rng = random.new(seed), parents = List<Text>(), teams = List<Text>(), rows = List<Text>()
+  for at in 0..10 {
+    parents.push(if at == 0 or rng.below(6) == 0 { "" } else { "{rng.below(at)}" })
+    teams.push(["pay", "PAY", "audit", "law"][rng.below(4)])
+    rows.push("{at},{parents[at]},{teams[at]},,")
+  }
+
+  // Each position takes the lowest number that it's linked to, until that has had time to spread.
+  var lowest = List.filled_by(10, at => at)
+  for _ in 0..10 {
+    for a in 0..10 {
+      for b in 0..10 {
+        is_linked = parents[a] == "{b}" or parents[b] == "{a}" or parents[a] == parents[b]
+        if is_linked and teams[a].equals_no_case_ascii(teams[b]) {
+          lowest[a] = min(lowest[a], lowest[b])
+        }
+      }
+    }
+  }
+
+  rng.shuffle(edit rows)
+  tree = tree_of(rows.join("\n"))
+  units = List.filled_by(10, at => tree.positions[tree.id("{at}")].unit)
+  expect units.map(unit => units.find(unit)) == lowest.map(at => some(at))
 }
 
 test "a file that isn't a tree of positions is refused" {

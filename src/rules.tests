@@ -30,9 +30,10 @@ fn Run.after(self, step_count: Int) -> List<Entry> {
 
 fn Run.result(self) -> List<Entry> { @after(@steps.size) }
 
-fn messy_world(seed: u64) -> World {
+fn messy_world(seed: u64, has_namesakes: Bool) -> World {
   var rng = random.new(seed), world = worlds.tidy_world(edit rng)
   world.add_postings(edit rng)
+  if has_namesakes { world.share_names(edit rng) }
   world.damage(edit rng)
   world
 }
@@ -55,44 +56,96 @@ fn looping_lines(entries: [Entry]) -> Set<(Text, Text)> {
   )
 }
 
-test "a team that moved intact is reported once" (seed: u64) {
+test "a team that moved intact is reported once, whatever other teams are called" (seed: u64) {
   var rng = random.new(seed), world = worlds.tidy_world(edit rng)
 
   world.add_postings(edit rng)
 
-  // A unit's number is that of its top position, and no earlier position is under that.
+  // No earlier position is under a unit's top one.
   top = world.jobs[rng.below(world.jobs.size)].unit
   if top == 0 { return }
   world.jobs[top].parent = rng.below(top)
+  if each(false, true) { world.share_names(edit rng) }
 
-  steps = run(world).steps
-  has_changed = world.entries.any(
-    entry => entry.manager
-      != world.official_manager(entry.employee[1..].to_int() else panic("it's en"))
-  )
+  done = run(world)
+  steps = done.steps
+  has_changed =
+    world.entries.any(entry => entry.manager != world.official_manager(entry.position()))
   if world.postings.any(posting => posting.is_in_force) {
     // An assignment may explain the old lines, and leave one person's to correct, or none.
     expect steps.size <= if has_changed { 1 } else { 0 }
   } else {
     expect steps.size == if has_changed { 1 } else { 0 }
     expect steps.all(step => step.finding is :moved(move) and not move.route.is_internal)
+
+    // Teams under a vacancy in this one may have moved with it.
+    for step in steps {
+      :moved(move) = step.finding else continue
+      movers = move.people.map(person => done.both.staff.people[person].employee)
+      units = Set.of(
+        world.entries.filter(entry => movers.has(entry.employee)).map(entry => world.unit_of(entry))
+      )
+      sizes = units.map(unit => world.entries.count(entry => world.unit_of(entry) == unit))
+      expect move.teams.values().sorted() == sizes.sorted()
+    }
   }
 }
 
+test "teams are judged on their own people, whether or not they share names" (seed: u64) {
+  var rng = random.new(seed), world = worlds.tidy_world(edit rng)
+  for _ in 0..1 + rng.below(4) {
+    (chosen, manager) = (world.anyone(edit rng), world.anyone(edit rng))
+    is_by_manager = rng.below(2) == 0
+    for edit entry in world.entries {
+      if chosen == if is_by_manager { entry.manager } else { entry.employee } {
+        entry.manager = manager
+      }
+    }
+  }
+
+  apart = run(world).steps
+  world.share_names(edit rng)
+  expect run(world).steps == apart
+}
+
+test "an old name is one outdated finding, however many namesakes it covers" (seed: u64) {
+  var rng = random.new(seed), world = worlds.tidy_world(edit rng)
+  world.share_names(edit rng)
+
+  // Each unit keeps its name, or has one of two old forms of it.
+  forms = world.jobs.map(_ => rng.below(3))
+  var sizes = Map<Text, Int>()
+  for edit entry in world.entries {
+    job = world.jobs[entry.position()]
+    if forms[job.unit] == 0 { continue }
+    entry.team = "Old{forms[job.unit]} {job.name}"
+    sizes.increment(entry.team)
+  }
+
+  done = run(world)
+  found = done.steps.map(step => report.describe(done.both, step).replace("Équipe", "Team"))
+  expected = sizes.map((label, size) => {
+    "Outdated: \"{label}\" has the members of \"Team {label[5..]}\". "
+      + "List {size.with_noun("person", "people")} under that name."
+  })
+
+  expect found.sorted() == expected.sorted()
+}
+
 test "an assignment outside its dates changes no correction" (seed: u64) {
-  world = messy_world(seed)
+  world = messy_world(seed, has_namesakes: each(false, true))
   without = World { ..world, postings: world.postings.filter(posting => posting.is_in_force) }
   expect run(world).steps.map(step => step.edits) == run(without).steps.map(step => step.edits)
 }
 
 test "with no assignment in force, the corrected directory is the personnel system's" (seed: u64) {
-  var world = messy_world(seed)
+  var world = messy_world(seed, has_namesakes: each(false, true))
   for edit posting in world.postings { posting.is_in_force = false }
 
   var expected = List<Text>()
   for at, job in world.jobs {
     if job.is_filled {
-      expected.push("e{at} Team {job.unit} {world.official_manager(at)}")
+      expected.push("e{at} Team {job.name} {world.official_manager(at)}")
     }
   }
 
@@ -103,7 +156,7 @@ test "with no assignment in force, the corrected directory is the personnel syst
 }
 
 test "no step creates a loop, and none is left at the end" (seed: u64) {
-  done = run(messy_world(seed))
+  done = run(messy_world(seed, has_namesakes: each(false, true)))
   for count in 0..done.steps.size {
     expect looping_lines(done.after(count)).has_all(looping_lines(done.after(count + 1)))
   }
@@ -112,7 +165,7 @@ test "no step creates a loop, and none is left at the end" (seed: u64) {
 }
 
 test "nobody is counted or listed twice, and every manager is listed" (seed: u64) {
-  world = messy_world(seed)
+  world = messy_world(seed, has_namesakes: each(false, true))
   var at_work = Set<Text>()
   for at, job in world.jobs {
     if job.is_filled { at_work.add("e{at}") }
@@ -136,19 +189,21 @@ test "nobody is counted or listed twice, and every manager is listed" (seed: u64
 }
 
 test "a second run finds nothing to correct" (seed: u64) {
-  world = messy_world(seed)
+  world = messy_world(seed, has_namesakes: each(false, true))
   expect run(World { ..world, entries: run(world).result() }).steps.is_empty()
 }
 
 test "a directory that agrees gets no corrections, whatever the assignments" (seed: u64) {
   var rng = random.new(seed), world = worlds.tidy_world(edit rng)
   world.add_postings(edit rng)
+  if each(false, true) { world.share_names(edit rng) }
   expect run(world).steps.is_empty()
 }
 
 test "nor does one that shows every assignment in force" (seed: u64) {
   var rng = random.new(seed), world = worlds.tidy_world(edit rng)
   world.add_postings(edit rng)
+  if each(false, true) { world.share_names(edit rng) }
   world.entries = world.entries_as_assigned()
   expect run(world).steps.is_empty()
 }

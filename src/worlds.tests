@@ -3,8 +3,9 @@ import random { Rng }
 
 pub const today = "2027-01-08"
 
-// Position n is called Pn, and its holder, if it has one, is employee en.
-pub data Job { parent: Int?, unit: Int, is_filled: Bool }
+// Position n is called Pn, and its holder, if it has one, is employee en. A unit's number is that
+// of its top position, and `name` is the number in its name.
+pub data Job { parent: Int?, unit: Int, name: Int, is_filled: Bool }
 
 // A row of the assignments file. A loan with no position is to another department.
 pub data Posting { employee: Text, is_acting: Bool, position: Int?, is_in_force: Bool }
@@ -21,7 +22,7 @@ pub fn tidy_world(edit rng: Rng) -> World {
   for at in 0..2 + rng.below(11) {
     parent: Int? = if at == 0 { none } else { rng.below(at) }
     unit = if parent is some(above) and rng.below(3) > 0 { world.jobs[above].unit } else { at }
-    world.jobs.push(Job { parent, unit, is_filled: rng.below(4) > 0 })
+    world.jobs.push(Job { parent, unit, name: unit, is_filled: rng.below(4) > 0 })
   }
 
   for at, job in world.jobs {
@@ -32,6 +33,40 @@ pub fn tidy_world(edit rng: Rng) -> World {
 
   world
 }
+
+// Gives most units the name of an earlier one, in both files, wherever that leaves them separate.
+// The directory can't have been damaged yet.
+pub fn World.share_names(edit self, edit rng: Rng) {
+  for unit in 1..@jobs.size {
+    free = @jobs[..unit].map(job => job.name).filter(name => not @touches(unit, name))
+    if free.is_empty() or rng.below(4) == 0 { continue }
+
+    name = free[rng.below(free.size)]
+    for edit job in @jobs {
+      if job.unit == unit { job.name = name }
+    }
+  }
+
+  for edit entry in @entries {
+    entry.team = "{entry.team.cut(' ').0} {@jobs[entry.position()].name}"
+  }
+}
+
+// Returns true if a position with that name is directly above, below or beside one in the unit.
+fn World.touches(self, unit: Int, name: Int) -> Bool {
+  for at, job in @jobs {
+    for other_at, other in @jobs {
+      is_linked = job.parent == other_at or other.parent == at or job.parent == other.parent
+      if job.unit == unit and other.name == name and is_linked { return true }
+    }
+  }
+
+  false
+}
+
+pub fn Entry.position(self) -> Int { @employee[1..].to_int() else panic("it's en") }
+
+pub fn World.unit_of(self, entry: Entry) -> Int { @jobs[entry.position()].unit }
 
 // The holder of the nearest filled position above, or "" if there's none.
 pub fn World.official_manager(self, at: Int) -> Text {
@@ -76,7 +111,7 @@ pub fn World.entries_as_assigned(self) -> List<Entry> {
     at = position else continue
     is_loan = posting is some(found) and not found.is_acting
     manager = @working_at_or_above(if is_loan { at } else { @jobs[at].parent })
-    entries.push(Entry { employee, team: "Team {@jobs[at].unit}", manager })
+    entries.push(Entry { employee, team: "Team {@jobs[at].name}", manager })
   }
 
   entries
@@ -94,7 +129,7 @@ fn World.working_at_or_above(self, position: Int?) -> Text {
 }
 
 // This may be an employee who holds no position.
-fn World.anyone(self, edit rng: Rng) -> Text { "e{rng.below(@jobs.size + 1)}" }
+pub fn World.anyone(self, edit rng: Rng) -> Text { "e{rng.below(@jobs.size + 1)}" }
 
 fn World.any_team(self, edit rng: Rng) -> Text {
   if rng.below(3) == 0 { "Old {rng.below(2)}" } else { "Team {rng.below(@jobs.size)}" }
@@ -132,7 +167,7 @@ pub fn World.positions_file(self) -> Text {
   var text = "position,reports_to,team,employee,name\n"
   for at, job in @jobs {
     holder = if job.is_filled { "e{at},Person {at}" } else { "," }
-    text.add("P{at},{code(job.parent)},Team {job.unit},{holder}\n")
+    text.add("P{at},{code(job.parent)},Team {job.name},{holder}\n")
   }
 
   text
