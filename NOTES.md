@@ -9,24 +9,26 @@
 - **Who is in the headcount?** The people who work in the department that day: those on loan from elsewhere count, and those on loan to elsewhere don't.
 
 ## Rules that must always hold
-1. A team that moved intact is reported once, with no finding for each member.
+1. A team that moved intact is reported once, as moved, with its own number of people and no finding for each member, whatever other teams are called.
 2. An acting appointment or a loan explains a difference only between its dates, both included.
 3. Corrections never create a reporting loop, even partway through them.
 4. Nobody is counted twice in the headcount, or listed twice in the corrected directory.
 5. The corrections are complete: once they're made, a second run finds nothing to correct.
-6. A directory that agrees with the personnel system, in either language, gets no corrections.
+6. A directory that agrees with the personnel system, in either language, gets no corrections, also where teams share a name.
 
 ## Other rules
 Names
-- Case, accents and punctuation never matter in a team's name. Positions with the same team name are one official team, wherever they are.
-- A directory name that's spelled like an official one means that team. Otherwise the glossary is tried, ignoring word order and linking words such as "of" and "de". If that fits several teams, the members decide.
-- A correction names a team by the first name that the directory has for it, or else by its official one. The report is in English.
+- Case, accents and punctuation never matter in a team's name.
+- Positions with the same team name are one official team if one reports directly to the other, both report directly to the same position, or both are at the top. These links chain, and vacant positions count. Otherwise they're separate teams that share a name, which we call namesakes.
+- A directory name that's spelled like an official one means that name. Otherwise the glossary is tried, ignoring word order and linking words such as "of" and "de". If that fits several official names, the members decide. The name is then right for the members of every team that has it.
+- A correction names a team by the first name that the directory has for it, or else by its official one. Namesakes are all called the same. The report is in English.
 
 Teams
 - People change teams as a group if they're more than half of their directory team, or more than half of their official team's listed people. That takes at least two, unless the directory's name matches no official team.
 - A directory team that goes as a whole to one official team is outdated, or merged if another directory team has that team's people too. One that keeps people of its own, or goes to several teams, is split.
+- Each namesake is judged and counted on its own people, and sharing a name never makes teams merged or split. One old name that covers several is one outdated finding, even if each has one person. Those that are merged from the same directory teams share a finding too, and a split gives one number for them all.
 - A team has moved if more than half of the lines that lead out of it need the same change of manager. Teams with the same change share a finding. One person is a team only if nobody else in their official team is listed.
-- That finding is called "New manager" if the old or the new manager is in the team itself.
+- That finding is called "New manager" if the old or the new manager is in the team itself, and not in a namesake.
 - A team that was both renamed and moved has a finding for each.
 - A team that moved goes to an acting manager if the directory shows them acting. An individual is corrected to whoever is doing the manager's job that day.
 

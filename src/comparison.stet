@@ -40,7 +40,7 @@ pub fn Comparison.listing(self, id: ListingId) -> read Listing { @directory.list
 
 // Returns true if a listing's team is named for a unit in which the person has a seat.
 pub fn Comparison.names_own_unit(self, person: PersonId, listing: ListingId) -> Bool {
-  @directory.named_unit(listing) is some(unit) and @staff.people[person].seat_in(unit) is not none
+  @directory.official_name(listing) is some(name) and @staff.works_in(person, name)
 }
 
 fn Comparison.line_shown(self, person: PersonId, listing: ListingId) -> Line? {

@@ -1,6 +1,6 @@
 // The directory's version of the organization: people listed under the names of teams.
 import ./glossary { Glossary }
-import ./positions { UnitId }
+import ./positions { NameId }
 import ./sheet
 import ./staffing { Staffing }
 
@@ -17,48 +17,51 @@ pub data Listing {
   manager: Text?,
 }
 
-// The labels that mean the same thing, and the official unit that they name, if any.
-pub data Team { labels: List<Text>, unit: UnitId? }
+// The labels that mean the same thing, and the official name that they stand for, if any. They're
+// right for every unit of that name.
+pub data Team { labels: List<Text>, name: NameId? }
 
 pub type Directory {
   pub readonly listings: List<Listing>,
   pub readonly teams: List<Team> = [],
   by_label: Map<Text, TeamId> = Map(),
-  by_unit: Map<UnitId, TeamId> = Map(),
+  by_name: Map<NameId, TeamId> = Map(),
 }
 
 pub fn Directory.team_of(self, listing: ListingId) -> TeamId { @by_label[listing.label] }
 
-pub fn Directory.named_unit(self, listing: ListingId) -> UnitId? { @teams[@team_of(listing)].unit }
+pub fn Directory.official_name(self, listing: ListingId) -> NameId? {
+  @teams[@team_of(listing)].name
+}
 
-pub fn Directory.team_named_for(self, unit: UnitId) -> TeamId? { @by_unit.get(unit) }
+pub fn Directory.team_named(self, name: NameId) -> TeamId? { @by_name.get(name) }
 
-// Returns the name to list a unit's people under: one that the directory already has for the unit,
-// or else its official one.
-pub fn Directory.label_for(self, staff: Staffing, unit: UnitId) -> Text {
-  if @team_named_for(unit) is some(team) { team.labels[0] } else { staff.tree.units[unit].name }
+// Returns the label to list people under: one that the directory already has for an official name,
+// or else that name itself.
+pub fn Directory.label_for(self, staff: Staffing, name: NameId) -> Text {
+  if @team_named(name) is some(team) { team.labels[0] } else { staff.tree.unit_names[name] }
 }
 
 pub fn parse(text: Str, staff: Staffing, glossary: Glossary) -> Directory {
   var directory = Directory { listings: read_listings(text) }
 
-  var units_by_meaning = Map<Text, List<UnitId>>(), unnamed_teams = Map<Text, TeamId>()
-  for id: UnitId, unit in staff.tree.units {
-    units_by_meaning.get_or_insert(glossary.meaning(unit.name), []).push(id)
+  var names_by_meaning = Map<Text, List<NameId>>(), unnamed_teams = Map<Text, TeamId>()
+  for id: NameId, name in staff.tree.unit_names {
+    names_by_meaning.get_or_insert(glossary.meaning(name), []).push(id)
   }
 
   for label, members in directory.listings.group_by(listing => listing.label) {
     meaning = glossary.meaning(label)
-    unit = staff.tree.find_unit(label)
-      else choose_unit(staff, units_by_meaning.get(meaning) else [], members)
+    name = staff.tree.find_name(label)
+      else choose_name(staff, names_by_meaning.get(meaning) else [], members)
 
     new_team = TeamId(directory.teams.size)
-    team = match unit {
-      some(named) => directory.by_unit.get_or_insert(named, new_team)
+    team = match name {
+      some(named) => directory.by_name.get_or_insert(named, new_team)
       none => unnamed_teams.get_or_insert(meaning, new_team)
     }
 
-    if team == new_team { directory.teams.push(Team { labels: [], unit }) }
+    if team == new_team { directory.teams.push(Team { labels: [], name }) }
     directory.teams[team].labels.push(label)
     directory.by_label[label] = team
   }
@@ -82,8 +85,8 @@ fn read_listings(text: Str) -> List<Listing> {
   listings
 }
 
-// If a label could be a translation of several units' names, its members decide among them.
-fn choose_unit(staff: Staffing, candidates: [UnitId], members: [Listing]) -> UnitId? {
+// If a label could be a translation of several official names, its members decide among them.
+fn choose_name(staff: Staffing, candidates: [NameId], members: [Listing]) -> NameId? {
   people = members.filter_map(listing => staff.find(listing.employee))
-  candidates.max_by(unit => people.count(person => staff.people[person].seat_in(unit) is not none))
+  candidates.max_by(name => people.count(person => staff.works_in(person, name)))
 }

@@ -1,10 +1,10 @@
 import ./samples { date, staffing_with, terms }
 
-// Describes each team in a directory, with the official unit that it names.
+// Describes each team in a directory, with the official name that it stands for.
 fn teams_in(rows: Str, staff: Staffing, glossary_text: Str) -> List<Text> {
   parse("employee,name,team,manager\n{rows}", staff, glossary.parse(glossary_text)).teams
     .map(team => {
-      "{team.labels.join(" / ")}: {team.unit.map(unit => staff.tree.units[unit].name) else "none"}"
+      "{team.labels.join(" / ")}: {team.name.map(name => staff.tree.unit_names[name]) else "none"}"
     })
 }
 

@@ -63,7 +63,9 @@ fn common_route(
     }
 
     from = both.listing(both.matches[person].listing).manager
-    is_from_inside = from is some(employee) and listed.has((cohort.team, employee))
+    is_from_inside = from is some(employee)
+      and listed.has((cohort.team, employee))
+      and not is_in_namesake(both, paired, employee, cohort.unit)
     to = new_manager(both, paired, person, cohort.unit, is_from_inside)
     is_to_inside = to is some(manager) and unit_managed_from(both, paired, manager) == cohort.unit
     if is_to_inside and to is some(manager) and cohort.people.has(manager) { continue }
@@ -78,6 +80,13 @@ fn common_route(
   if is_lone_change or not is_majority(best.value.size, lines_out) { return none }
 
   (best.key, best.value)
+}
+
+// Returns true if the directory shows an employee in another unit of the same name.
+fn is_in_namesake(both: Comparison, paired: Pairing, employee: Str, unit: UnitId) -> Bool {
+  person = both.staff.find(employee) else return false
+  shown = paired.unit_shown.get(person) else return false
+  shown != unit and both.staff.tree.name_of(shown) == both.staff.tree.name_of(unit)
 }
 
 // Returns true if an accepted line leads out of the cohort, and isn't due to a seat in another

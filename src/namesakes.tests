@@ -134,3 +134,50 @@ test "someone under the namesake's manager needs only a change of manager" {
 test "namesakes that are listed rightly need nothing" {
   expect findings([east, west], [east_listed, west_listed]).is_empty()
 }
+
+test "a team that was under its namesake's manager has moved, and has no new manager of its own" {
+  expect findings([east, west], [listed("Administration", "10>20 11>10 12>10"), west_listed]) == [
+    `Moved: 3 people in "Administration", from Dee (20) to Omar (2). Change the manager of Al (10).`,
+  ]
+}
+
+test "a team's old name doesn't take in a stray from its namesake" {
+  old = listed("Office Support", "10>2 11>10 12>10 22>20")
+  expect findings([east, west], [old, listed("Administration", "20>3 21>20")]) == [
+    `Outdated: "Office Support" has the members of "Administration". List 3 people under that name.`,
+    `Fay (22): change team from "Office Support" to "Administration".`,
+  ]
+}
+
+test "a stray from each namesake doesn't make a merger" {
+  rest = listed("Administration", "10>2 11>10 20>3 21>20")
+  expect findings([east, west], [rest, listed("Office Support", "12>10 22>20")]) == [
+    `Outdated: "Office Support" matches no official team. Its people are corrected one by one.`,
+    `Cal (12): change team from "Office Support" to "Administration".`,
+    `Fay (22): change team from "Office Support" to "Administration".`,
+  ]
+}
+
+test "under one old name, only the namesake that has people under another is merged" {
+  old = listed("Office Support", "10>2 11>10 12>10 20>3 21>20")
+  expect findings([east, west], [old, listed("Administration", "22>20")]) == [
+    `Outdated: "Office Support" has the members of "Administration". List 3 people under that name.`,
+    `Merged: "Office Support" and "Administration" are one team. List 2 people under "Administration".`,
+  ]
+}
+
+test "a team that is split from namesakes has one change for both" {
+  expect findings([east, west], [listed("North", "10>2 11>10 12>10 20>3 21>20 22>20")])
+    == [`Split: "North" combines separate teams. List 6 people under "Administration".`]
+}
+
+test "namesakes of one person each go together from an old name, but don't split a team" {
+  teams: List<Str> = ["EA,E,Administration,10,Al", "WA,W,Administration,20,Dee"]
+  expect findings(teams, [listed("Office Support", "10>2 20>3")]) == [
+    `Outdated: "Office Support" has the members of "Administration". List 2 people under that name.`,
+  ]
+  expect findings(teams, [listed("North", "10>2 20>3")]) == [
+    `Al (10): change team from "North" to "Administration".`,
+    `Dee (20): change team from "North" to "Administration".`,
+  ]
+}

@@ -2,15 +2,15 @@
 // were renamed, merged, split or closed.
 import ./comparison { Comparison }
 import ./directory { ListingId, TeamId }
-import ./positions { UnitId }
+import ./positions { NameId, Tree, UnitId }
 import ./staffing { PersonId }
 
-// People in one of the directory's teams who belong together under another unit's name.
-pub data Transfer { team: TeamId, unit: UnitId, people: List<PersonId> }
+// People in one of the directory's teams who belong together under another official name.
+pub data Transfer { team: TeamId, name: NameId, people: List<PersonId> }
 
 pub type Regrouping =
   | renamed(Transfer)
-  | merged(UnitId, teams: List<TeamId>, List<Transfer>)
+  | merged(NameId, teams: List<TeamId>, List<Transfer>)
   | split(TeamId, List<Transfer>)
   | closed(TeamId, to_remove: List<ListingId>)
 
@@ -33,9 +33,10 @@ pub fn Pairing.shows_away(self, both: Comparison, person: PersonId) -> Bool {
 // Who is in one of the directory's teams.
 type Members {
   employees: Set<Text> = Set(),
-  people: List<PersonId> = [],
+  people: List<(PersonId, UnitId?)> = [],  // Each has the unit that they count for, if any.
   to_remove: List<ListingId> = [],
   votes: Map<UnitId, Int> = Map(),
+  votes_by_name: Map<NameId, Int> = Map(),
 }
 
 pub fn is_majority(part: Int, whole: Int) -> Bool { part > whole - part }
@@ -49,30 +50,62 @@ pub fn pair(both: Comparison) -> Pairing {
 
   var pairing = Pairing { unit_sizes }, absorbed = Map<UnitId, List<Transfer>>()
   for team, members in members_of {
-    named = both.directory.teams[team].unit
-    transfers = pairing.assign(both, team, members, destinations(named, members, unit_sizes))
-    if transfers is [only] and is_whole_team(named, members, only.unit) {
-      absorbed.get_or_insert(only.unit, []).push(only)
-    } else if not transfers.is_empty() {
-      pairing.regroupings.push(:split(team, transfers))
-    } else if named is none {
+    named = both.directory.teams[team].name
+    successor = successor_name(named, members)
+    units = destinations(both.staff.tree, named, successor, members, unit_sizes)
+    leaving = pairing.assign(both, team, members, units)
+    if leaving.is_empty() {
+      if named is not none { continue }
       pairing.regroupings.push(:closed(team, members.to_remove))
       pairing.removed.extend(members.to_remove)
+    } else if leaving.all((_, transfer) => transfer.name == successor) {
+      for unit, transfer in leaving { absorbed.get_or_insert(unit, []).push(transfer) }
+    } else {
+      pairing.regroupings.push(:split(team, combined(leaving.values())))
     }
   }
 
+  pairing.regroupings.append(renamed_or_merged(both, members_of, absorbed))
+  pairing
+}
+
+// A unit is merged if its own people are in several teams. Namesakes that are in the same team or
+// teams share a finding.
+fn renamed_or_merged(
+  both: Comparison,
+  members_of: Map<TeamId, Members>,
+  absorbed: Map<UnitId, List<Transfer>>,
+) -> List<Regrouping> {
+  var alike = Map<(NameId, List<TeamId>), List<Transfer>>()
   for unit, transfers in absorbed {
+    name = both.staff.tree.name_of(unit)
     var teams = transfers.map(transfer => transfer.team)
-    if both.directory.team_named_for(unit) is some(own) and members_of[own].votes.has(unit) {
+    if both.directory.team_named(name) is some(own) and members_of[own].votes.has(unit) {
       teams.push(own)
     }
 
-    pairing.regroupings.push(
-      if teams.size > 1 { :merged(unit, teams, transfers) } else { :renamed(transfers[0]) }
-    )
+    alike.get_or_insert((name, teams), []).extend(transfers)
   }
 
-  pairing
+  alike.map(((name, teams), parts) => {
+    transfers = combined(parts)
+    if teams.size > 1 {
+      Regrouping.merged(name, teams, transfers)
+    } else {
+      Regrouping.renamed(transfers[0])
+    }
+  })
+}
+
+// Joins the transfers that go from one team to namesakes, since they call for the same change.
+fn combined(transfers: [Transfer]) -> List<Transfer> {
+  transfers
+    .group_by(transfer => (transfer.team, transfer.name))
+    .map(((team, name), parts) => Transfer {
+      team,
+      name,
+      people: parts.flat_map(part => part.people),
+    })
 }
 
 fn gather(both: Comparison) -> Map<TeamId, Members> {
@@ -81,8 +114,11 @@ fn gather(both: Comparison) -> Map<TeamId, Members> {
     edit members = members_of.get_or_insert(both.directory.team_of(id), Members {})
     members.employees.add(listing.employee)
     if both.staff.find(listing.employee) is some(person) and both.matches[person].listing == id {
-      members.people.push(person)
-      if vote(both, person, id) is some(unit) { members.votes.increment(unit) }
+      voted = vote(both, person, id)
+      members.people.push((person, voted))
+      unit = voted else continue
+      members.votes.increment(unit)
+      members.votes_by_name.increment(both.staff.tree.name_of(unit))
     } else {
       members.to_remove.push(id)
     }
@@ -92,32 +128,48 @@ fn gather(both: Comparison) -> Map<TeamId, Members> {
 }
 
 // Returns the unit that a listing is evidence for. Someone with seats in two units could be listed
-// for either, so they only count if the team's name says which.
+// for either, so they only count if the team's name says which. Of two namesakes, they count for
+// their usual one.
 fn vote(both: Comparison, person: PersonId, listing: ListingId) -> UnitId? {
-  if both.names_own_unit(person, listing) { return both.directory.named_unit(listing) }
-
+  tree = both.staff.tree
   seats = both.staff.people[person].seats
-  if seats.all(seat => seat.unit == seats[0].unit) { seats[0].unit } else { none }
+  usual = seats[seats.size - 1].unit
+  if seats.all(seat => tree.name_of(seat.unit) == tree.name_of(usual)) { return usual }
+
+  named = both.directory.official_name(listing)
+  seats.first_where(seat => tree.name_of(seat.unit) == named)?.unit
 }
 
-// Returns the other units that have most of a team's people, or most of whose people are in it. One
-// person is only enough if the team's name means nothing.
-fn destinations(named: UnitId?, members: Members, unit_sizes: Map<UnitId, Int>) -> Set<UnitId> {
+// Returns the official name that most of a team's people have, if none of them has the team's own.
+fn successor_name(named: NameId?, members: Members) -> NameId? {
+  if named is some(own) and members.votes_by_name.has(own) { return none }
+
+  total = members.votes.values().sum()
+  members.votes_by_name.entry_list().first_where(entry => is_majority(entry.value, total))?.key
+}
+
+// Returns the units of other names that have most of a team's people, or most of whose people are
+// in it. One person is only enough if the team's name means nothing, or if the team goes as a whole
+// to their unit and its namesakes.
+fn destinations(
+  tree: Tree,
+  named: NameId?,
+  successor: NameId?,
+  members: Members,
+  unit_sizes: Map<UnitId, Int>,
+) -> Set<UnitId> {
   var units = Set<UnitId>()
   for unit, votes in members.votes {
-    if unit == named { continue }
+    name = tree.name_of(unit)
+    if name == named { continue }
 
+    together = if name == successor { members.votes_by_name[name] } else { votes }
     is_most_of_team = is_majority(votes, members.employees.size) and (votes > 1 or named is none)
-    is_most_of_unit = is_majority(votes, unit_sizes[unit]) and votes > 1
+    is_most_of_unit = is_majority(votes, unit_sizes[unit]) and together > 1
     if is_most_of_team or is_most_of_unit { units.add(unit) }
   }
 
   units
-}
-
-fn is_whole_team(named: UnitId?, members: Members, unit: UnitId) -> Bool {
-  keeps_anyone = named is some(own) and members.votes.has(own)
-  not keeps_anyone and is_majority(members.votes[unit], members.votes.values().sum())
 }
 
 // Records which unit each of a team's people is shown in, and returns those who go to `units`.
@@ -127,17 +179,21 @@ fn Pairing.assign(
   team: TeamId,
   members: Members,
   units: Set<UnitId>,
-) -> List<Transfer> {
-  var leaving = Map<UnitId, List<PersonId>>()
-  for person in members.people {
-    found = both.staff.people[person]
-    if both.directory.teams[team].unit is some(named) and found.seat_in(named) is not none {
-      @unit_shown[person] = named
-    } else if found.seats.first_where(seat => units.has(seat.unit)) is some(seat) {
-      @unit_shown[person] = seat.unit
-      leaving.get_or_insert(seat.unit, []).push(person)
+) -> Map<UnitId, Transfer> {
+  var leaving = Map<UnitId, Transfer>()
+  for (person, voted) in members.people {
+    if voted is some(own) and both.staff.tree.name_of(own) == both.directory.teams[team].name {
+      @unit_shown[person] = own
+      continue
     }
+
+    // Someone with two seats goes with the unit that they count for, or else with either.
+    seats = both.staff.people[person].seats.filter(seat => units.has(seat.unit))
+    unit = seats.max_by(seat => seat.unit == voted)?.unit else continue
+    name = both.staff.tree.name_of(unit)
+    @unit_shown[person] = unit
+    leaving.get_or_insert(unit, Transfer { team, name, people: [] }).people.push(person)
   }
 
-  leaving.map((unit, people) => Transfer { team, unit, people })
+  leaving
 }

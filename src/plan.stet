@@ -90,7 +90,7 @@ fn regrouping_step(both: Comparison, regrouping: Regrouping) -> Step {
 }
 
 fn relabel(both: Comparison, transfer: Transfer) -> List<Edit> {
-  label = both.directory.label_for(both.staff, transfer.unit)
+  label = both.directory.label_for(both.staff, transfer.name)
   transfer.people.map(person => Edit.set_team(both.matches[person].listing, label))
 }
 
@@ -145,7 +145,8 @@ fn missing_people(both: Comparison, settled: Chart) -> Set<PersonId> {
 }
 
 fn current_label(both: Comparison, person: PersonId) -> Text {
-  both.directory.label_for(both.staff, both.staff.people[person].current_seat().unit)
+  unit = both.staff.people[person].current_seat().unit
+  both.directory.label_for(both.staff, both.staff.tree.name_of(unit))
 }
 
 // Returns the edits that a person's listings need, apart from those that go with their team.

@@ -1,27 +1,32 @@
 // The personnel system's version of the organization: a tree of positions, each in an official
-// team, which the code calls a unit.
+// team, which the code calls a unit. Separate units that share a name are namesakes.
 import ./names
 import ./sheet { InvalidInput }
 
 pub type PositionId = index of Tree.positions
 pub type UnitId = index of Tree.units
+pub type NameId = index of Tree.unit_names
 
 pub data Holder { employee: Text, name: Text }
 pub data Position { code: Text, parent: PositionId?, unit: UnitId, holder: Holder? }
-pub data Unit { name: Text }
+pub data Unit { name: NameId }
 
 // The positions are in depth-first order, so those below a position come straight after it.
 pub type Tree {
   pub readonly positions: List<Position> = [],
   pub readonly units: List<Unit> = [],
+  pub readonly unit_names: List<Text> = [],
   last_below: SideTable<PositionId, PositionId> = SideTable.new(),
   by_code: Map<Text, PositionId> = Map(),
-  by_spelling: Map<Text, UnitId> = Map(),
+  by_spelling: Map<Text, NameId> = Map(),
+  units_under: Map<(PositionId?, NameId), UnitId> = Map(),
 }
 
 pub fn Tree.find(self, code: Str) -> PositionId? { @by_code.get(code) }
 
-pub fn Tree.find_unit(self, name: Str) -> UnitId? { @by_spelling.get(names.spelling(name)) }
+pub fn Tree.find_name(self, name: Str) -> NameId? { @by_spelling.get(names.spelling(name)) }
+
+pub fn Tree.name_of(self, unit: UnitId) -> NameId { @units[unit].name }
 
 // Returns true if `lower` reports to `upper`, directly or not.
 pub fn Tree.is_above(self, upper: PositionId, lower: PositionId) -> Bool {
@@ -112,17 +117,32 @@ fn loop_above(entries: Map<Text, Entry>, start: Str) -> InvalidInput {
 }
 
 fn Tree.add(edit self, entry: Entry) {
-  unit = @find_unit(entry.team) else @add_unit(entry.team)
+  name = @find_name(entry.team) else @add_name(entry.team)
   parent = entry.reports_to.map(code => @by_code[code])
+  unit = @find_unit(parent, name) else @add_unit(parent, name)
   id = PositionId(@positions.size)
   @positions.push(Position { code: entry.code, parent, unit, holder: entry.holder })
   @last_below.push(id)
   @by_code[entry.code] = id
 }
 
-fn Tree.add_unit(edit self, name: Str) -> UnitId {
+fn Tree.add_name(edit self, name: Str) -> NameId {
+  id = NameId(@unit_names.size)
+  @unit_names.push(name)
+  @by_spelling[names.spelling(name)] = id
+  id
+}
+
+// A position joins the unit of its parent or of a sibling, if that has its team's name. Those at
+// the top are siblings.
+fn Tree.find_unit(self, parent: PositionId?, name: NameId) -> UnitId? {
+  if parent is some(above) and @name_of(above.unit) == name { return above.unit }
+  @units_under.get((parent, name))
+}
+
+fn Tree.add_unit(edit self, parent: PositionId?, name: NameId) -> UnitId {
   unit = UnitId(@units.size)
   @units.push(Unit { name })
-  @by_spelling[names.spelling(name)] = unit
+  @units_under[(parent, name)] = unit
   unit
 }

@@ -7,10 +7,10 @@ fn Tree.id(self, code: Str) -> PositionId { @find(code) else panic("the test nam
 test "positions may come in any order, and may be vacant" {
   tree = tree_of("C,B,Pay,3,Cy\nD,A,Audit,4,Di\nB,A,PAY,,\nA,,Office,1,Ann")
   expect tree.positions.map(position => position.code) == ["A", "D", "B", "C"]
-  expect tree.units.map(unit => unit.name) == ["Office", "Audit", "PAY"]
+  expect tree.units.map(unit => tree.unit_names[unit.name]) == ["Office", "Audit", "PAY"]
   expect tree.positions[tree.id("B")].holder is none
     and tree.positions[tree.id("C")].parent == tree.id("B")
-  expect tree.find_unit("pay") == tree.positions[tree.id("C")].unit
+  expect tree.find_name("pay") == tree.name_of(tree.positions[tree.id("C")].unit)
 }
 
 test "a position is above exactly those that report to it" {

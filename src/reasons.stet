@@ -57,11 +57,12 @@ fn for_manager(both: Comparison, person: PersonId, listing: ListingId) -> Reason
 }
 
 fn for_team(both: Comparison, listing: ListingId) -> Reason? {
-  unit = try both.directory.named_unit(listing)
+  name = try both.directory.official_name(listing)
   outside_dates(
     both.staff,
     both.listing(listing).employee,
-    own => temporary_seat(both.staff.tree, own)?.unit == unit,
+    own => temporary_seat(both.staff.tree, own) is some(seat)
+      and both.staff.tree.name_of(seat.unit) == name,
   )
 }
 

@@ -6,7 +6,7 @@ import ./lines { Explanation }
 import ./moves { Move }
 import ./pairing { Regrouping, Transfer }
 import ./plan { Edit, Plan, Step }
-import ./positions { UnitId }
+import ./positions { NameId }
 import ./reasons { Reason }
 import ./staffing { PersonId }
 
@@ -80,17 +80,17 @@ fn describe_finding(both: Comparison, step: Step) -> Text {
 
 fn describe_regrouping(both: Comparison, regrouping: Regrouping) -> Text {
   match regrouping {
-    :renamed(Transfer { team, unit, people }) => {
-      "Outdated: {team_name(both, team)} has the members of {unit_name(both, unit)}. "
+    :renamed(Transfer { team, name, people }) => {
+      "Outdated: {team_name(both, team)} has the members of {unit_name(both, name)}. "
         + "List {head_count(people.size)} under that name."
     }
-    :merged(unit, teams, transfers) => {
+    :merged(name, teams, transfers) => {
       "Merged: {series(teams.map(team => team_name(both, team)))} are one team. "
-        + "List {head_count(transfers.sum(each => each.people.size))} under {unit_name(both, unit)}."
+        + "List {head_count(transfers.sum(each => each.people.size))} under {unit_name(both, name)}."
     }
     :split(team, transfers) => {
       parts =
-        transfers.map(each => "{head_count(each.people.size)} under {unit_name(both, each.unit)}")
+        transfers.map(each => "{head_count(each.people.size)} under {unit_name(both, each.name)}")
       "Split: {team_name(both, team)} combines separate teams. List {series(parts)}."
     }
     :closed(team, to_remove) => {
@@ -108,7 +108,10 @@ fn describe_regrouping(both: Comparison, regrouping: Regrouping) -> Text {
 }
 
 fn describe_move(both: Comparison, move: Move) -> Text {
-  teams = move.teams.map((unit, size) => "{head_count(size)} in {unit_name(both, unit)}")
+  teams = move.teams.map((unit, size) => {
+    "{head_count(size)} in {unit_name(both, both.staff.tree.name_of(unit))}"
+  })
+
   heading = if move.route.is_internal { "New manager" } else { "Moved" }
   (from, to) = (listed_name(both, move.route.from), name_of(both, move.route.to))
   whose = if move.people is [only] { name_of(both, only) } else { "{move.people.size} of them" }
@@ -172,8 +175,8 @@ fn team_name(both: Comparison, team: TeamId) -> Text {
   both.directory.teams[team].labels.map(label => "\"{label}\"").join(" / ")
 }
 
-fn unit_name(both: Comparison, unit: UnitId) -> Text {
-  "\"{both.directory.label_for(both.staff, unit)}\""
+fn unit_name(both: Comparison, name: NameId) -> Text {
+  "\"{both.directory.label_for(both.staff, name)}\""
 }
 
 fn head_count(count: Int) -> Text { count.with_noun("person", "people") }

@@ -1,7 +1,7 @@
 // Who works where on one day, by the personnel system and the assignments in force.
 import time { Date }
 import ./assignments { Assignment }
-import ./positions { PositionId, Tree, UnitId }
+import ./positions { NameId, PositionId, Tree, UnitId }
 import ./sheet { InvalidInput }
 
 pub type PersonId = index of Staffing.people
@@ -158,6 +158,11 @@ fn invalid(assignment: Assignment, problem: Str) -> InvalidInput {
 }
 
 pub fn Staffing.find(self, employee: Str) -> PersonId? { @by_employee.get(employee) }
+
+// Returns true if a person has a seat in any unit of that name.
+pub fn Staffing.works_in(self, person: PersonId, name: NameId) -> Bool {
+  @people[person].seats.any(seat => @tree.name_of(seat.unit) == name)
+}
 
 // Returns an employee's past and future assignments.
 pub fn Staffing.not_in_force(self, employee: Str) -> [Assignment] {
