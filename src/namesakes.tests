@@ -6,7 +6,7 @@ import ./glossary
 import ./plan
 import ./positions
 import ./report
-import ./samples { date }
+import ./samples { date, january }
 import ./staffing { Staffing }
 
 const branch_positions = """
@@ -180,4 +180,51 @@ test "namesakes of one person each go together from an old name, but don't split
     `Al (10): change team from "North" to "Administration".`,
     `Dee (20): change team from "North" to "Administration".`,
   ]
+}
+
+// In the rest, someone from East's team is at West's for now, so their label is right for either.
+test "someone who is still listed in their usual team moves with it" {
+  assigned = each("11,acting,WA,{january}", "11,acting,WA1,{january}", "11,loan,WA,{january}")
+  expect findings(
+    [vacant(east), west],
+    [listed("Administration", "11>4 12>4"), west_listed],
+    assigned,
+  )
+    == [
+      `Moved: 2 people in "Administration", from Nia (4) to Omar (2). Change the manager of 2 of them.`,
+    ]
+}
+
+test "someone whose line shows them at the namesake counts there" {
+  listings = listed("Administration", "10>4 11>20 12>10 20>4 21>20 22>20")
+  expect findings([east, west], [listings], "11,loan,WA,{january}") == [
+    `Moved: 2 people in "Administration", from Nia (4) to Omar (2). Change the manager of Al (10).`,
+    `Moved: 4 people in "Administration", from Nia (4) to Sara (3). Change the manager of Dee (20).`,
+  ]
+}
+
+test "someone who is listed beside the namesake's people moves with them" {
+  listings = listed("Administration", "10>2 12>10 11>4 21>4 22>4")
+  expect findings([east, vacant(west)], [listings], "11,loan,WA,{january}") == [
+    `Moved: 3 people in "Administration", from Nia (4) to Sara (3). Change the manager of 3 of them.`,
+  ]
+}
+
+test "so does someone who is listed as their manager" {
+  listings = listed("Administration", "10>2 12>10 11>4 21>11 22>11")
+  expect findings([east, vacant(west)], [listings], "11,acting,WA,{january}") == [
+    `Moved: 3 people in "Administration", from Nia (4) to Sara (3). Change the manager of Bea (11).`,
+  ]
+}
+
+test "someone who is listed at the namesake doesn't merge it with their own team" {
+  old = listed("Office Support", "10>2 12>10")
+  expect findings(
+    [east, west],
+    [old, west_listed, listed("Administration", "11>20")],
+    "11,loan,WA,{january}",
+  )
+    == [
+      `Outdated: "Office Support" has the members of "Administration". List 2 people under that name.`,
+    ]
 }
