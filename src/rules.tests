@@ -10,7 +10,7 @@ import ./positions
 import ./report
 import ./samples { date }
 import ./staffing { Staffing }
-import ./worlds { Entry, World }
+import ./worlds { Entry, Posting, World }
 
 type Run { file: Text, both: Comparison, steps: List<Step> }
 
@@ -106,6 +106,44 @@ test "teams are judged on their own people, whether or not they share names" (se
   apart = run(world).steps
   world.share_names(edit rng)
   expect run(world).steps == apart
+}
+
+test "someone on loan to a namesake moves with the team that the directory has them in" (
+  seed: u64,
+) {
+  var rng = random.new(seed), world = worlds.tidy_world(edit rng, has_vacancies: false)
+  top = world.jobs[rng.below(world.jobs.size)].unit
+  if top == 0 { return }
+  was_under = world.jobs[top].parent
+  now_under = rng.below(top)
+  world.jobs[top].parent = now_under
+  world.share_names(edit rng)
+
+  // The loan is into the team or out of it, of someone whom nobody reports to in either version.
+  for lent, usual in world.jobs {
+    if lent == was_under or lent == usual.unit or world.jobs.any(job => job.parent == lent) {
+      continue
+    }
+
+    for host, away in world.jobs {
+      if usual.name != away.name or usual.unit == away.unit { continue }
+
+      for is_shown in [false, true] {
+        var lending = copy world
+        lending.postings = [
+          Posting { employee: "e{lent}", is_acting: false, position: host, is_in_force: true },
+        ]
+        if is_shown { lending.entries[lent].manager = "e{host}" }
+
+        counted = if is_shown { away.unit } else { usual.unit }
+        size =
+          world.jobs.count(job => job.unit == top) - Int(usual.unit == top) + Int(counted == top)
+        sizes = run(lending).steps
+          .map(step => if step.finding is :moved(move) { move.teams.values() } else { [] })
+        expect sizes == if was_under == now_under { [] } else { [[size]] }
+      }
+    }
+  }
 }
 
 test "an old name is one outdated finding, however many namesakes it covers" (seed: u64) {

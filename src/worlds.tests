@@ -17,12 +17,12 @@ pub data World { jobs: List<Job>, postings: List<Posting> = [], entries: List<En
 pub const glossary_file = "english,french\nTeam,Équipe\n"
 
 // Returns a tree in which each unit is a connected part, and a directory that agrees with it.
-pub fn tidy_world(edit rng: Rng) -> World {
+pub fn tidy_world(edit rng: Rng, has_vacancies: Bool = true) -> World {
   var world = World { jobs: [] }
   for at in 0..2 + rng.below(11) {
     parent: Int? = if at == 0 { none } else { rng.below(at) }
     unit = if parent is some(above) and rng.below(3) > 0 { world.jobs[above].unit } else { at }
-    world.jobs.push(Job { parent, unit, name: unit, is_filled: rng.below(4) > 0 })
+    world.jobs.push(Job { parent, unit, name: unit, is_filled: rng.below(4) > 0 or not has_vacancies })
   }
 
   for at, job in world.jobs {
