@@ -22,6 +22,11 @@ pub fn find(staff: Staffing, person: PersonId, manager: PersonId?) -> Line? {
   none
 }
 
+// Returns true if `person` may report to `manager` from this one of their seats.
+pub fn allows(staff: Staffing, person: PersonId, seat: Seat, manager: PersonId?) -> Bool {
+  from_seat(staff, person, seat).any(line => line.manager == manager)
+}
+
 // Returns the lines that go up from a seat, nearest first. They go past a position whose holder is
 // missing or away even if someone acts in it, since the directory needn't show who is acting.
 pub fn from_seat(staff: Staffing, person: PersonId, seat: Seat) -> List<Line> {

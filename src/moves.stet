@@ -85,8 +85,7 @@ fn common_route(
 // Returns true if the directory shows an employee in another unit of the same name.
 fn is_in_namesake(both: Comparison, paired: Pairing, employee: Str, unit: UnitId) -> Bool {
   person = both.staff.find(employee) else return false
-  shown = paired.unit_shown.get(person) else return false
-  shown != unit and both.staff.tree.name_of(shown) == both.staff.tree.name_of(unit)
+  paired.unit_shown.get(person) is some(shown) and both.staff.tree.are_namesakes(shown, unit)
 }
 
 // Returns true if an accepted line leads out of the cohort, and isn't due to a seat in another
@@ -95,8 +94,7 @@ fn holds_up(staff: Staffing, cohort: Cohort, person: PersonId, manager: PersonId
   if manager is some(id) and cohort.people.has(id) { return false }
 
   staff.people[person].seats.any(
-    seat => seat.unit == cohort.unit
-      and lines.from_seat(staff, person, seat).any(line => line.manager == manager)
+    seat => seat.unit == cohort.unit and lines.allows(staff, person, seat, manager)
   )
 }
 

@@ -2,6 +2,7 @@
 // were renamed, merged, split or closed.
 import ./comparison { Comparison }
 import ./directory { ListingId, TeamId }
+import ./namesakes
 import ./positions { NameId, Tree, UnitId }
 import ./staffing { PersonId }
 
@@ -109,12 +110,13 @@ fn combined(transfers: [Transfer]) -> List<Transfer> {
 }
 
 fn gather(both: Comparison) -> Map<TeamId, Members> {
+  placed = namesakes.place(both)
   var members_of = Map<TeamId, Members>()
   for id: ListingId, listing in both.directory.listings {
     edit members = members_of.get_or_insert(both.directory.team_of(id), Members {})
     members.employees.add(listing.employee)
     if both.staff.find(listing.employee) is some(person) and both.matches[person].listing == id {
-      voted = vote(both, person, id)
+      voted = placed.get(person) else vote(both, person, id)
       members.people.push((person, voted))
       unit = voted else continue
       members.votes.increment(unit)
@@ -128,16 +130,13 @@ fn gather(both: Comparison) -> Map<TeamId, Members> {
 }
 
 // Returns the unit that a listing is evidence for. Someone with seats in two units could be listed
-// for either, so they only count if the team's name says which. Of two namesakes, they count for
-// their usual one.
+// for either, so they only count if the team's name says which.
 fn vote(both: Comparison, person: PersonId, listing: ListingId) -> UnitId? {
-  tree = both.staff.tree
   seats = both.staff.people[person].seats
-  usual = seats[seats.size - 1].unit
-  if seats.all(seat => tree.name_of(seat.unit) == tree.name_of(usual)) { return usual }
+  if seats.all(seat => seat.unit == seats[0].unit) { return seats[0].unit }
 
   named = both.directory.official_name(listing)
-  seats.first_where(seat => tree.name_of(seat.unit) == named)?.unit
+  seats.first_where(seat => both.staff.tree.name_of(seat.unit) == named)?.unit
 }
 
 // Returns the official name that most of a team's people have, if none of them has the team's own.

@@ -28,6 +28,10 @@ pub fn Tree.find_name(self, name: Str) -> NameId? { @by_spelling.get(names.spell
 
 pub fn Tree.name_of(self, unit: UnitId) -> NameId { @units[unit].name }
 
+pub fn Tree.are_namesakes(self, a: UnitId, b: UnitId) -> Bool {
+  a != b and @name_of(a) == @name_of(b)
+}
+
 // Returns true if `lower` reports to `upper`, directly or not.
 pub fn Tree.is_above(self, upper: PositionId, lower: PositionId) -> Bool {
   upper < lower <= @last_below[upper]

@@ -51,7 +51,7 @@ fn for_manager(both: Comparison, person: PersonId, listing: ListingId) -> Reason
     else outside_dates(staff, staff.people[person].employee, own => {
       temporary_seat(staff.tree, own) is some(away)
         and manager is not none
-        and lines.from_seat(staff, person, away).any(line => line.manager == manager)
+        and lines.allows(staff, person, away, manager)
     })
     else if is_further_up(staff, try manager, seat) { Reason.skipped_level } else { none }
 }

@@ -22,7 +22,12 @@ pub fn tidy_world(edit rng: Rng, has_vacancies: Bool = true) -> World {
   for at in 0..2 + rng.below(11) {
     parent: Int? = if at == 0 { none } else { rng.below(at) }
     unit = if parent is some(above) and rng.below(3) > 0 { world.jobs[above].unit } else { at }
-    world.jobs.push(Job { parent, unit, name: unit, is_filled: rng.below(4) > 0 or not has_vacancies })
+    world.jobs.push(Job {
+      parent,
+      unit,
+      name: unit,
+      is_filled: rng.below(4) > 0 or not has_vacancies,
+    })
   }
 
   for at, job in world.jobs {
