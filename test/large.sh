@@ -1,5 +1,6 @@
 #!/bin/sh
 # Reconciles 200,000 positions, as a bushy tree and as one long chain, with a mistake in most teams.
+# Then does so with 10,000 teams of one name.
 set -eu
 
 # Each team of ten has a manager, who reports to the manager of team (n - 1) / $1.
@@ -18,6 +19,31 @@ generate() {
       if (team % 5 == 2 && is_manager) boss = n + 10
       if (team % 5 == 3 && n % 10 == 1) print n ",acting," team * 10 ",2026-01-01,2026-12-31" > "assignments.csv"
       if (team % 5 == 3 && n % 10 == 2) boss = n - 1
+      print n ",Person " n "," label "," boss > "directory.csv"
+    }
+  }'
+}
+
+# Each branch of twenty has ten people of its own, and ten in a team called Administration.
+generate_namesakes() {
+  awk 'BEGIN {
+    print "position,reports_to,team,employee,name" > "positions.csv"
+    print "employee,name,team,manager" > "directory.csv"
+    print "employee,kind,position,start,end" > "assignments.csv"
+    for (n = 0; n < 200000; n++) {
+      branch = int(n / 20)
+      seat = n % 20
+      boss = n == 0 ? "" : seat == 0 ? 0 : seat <= 10 ? n - seat : n - seat + 10
+      label = seat < 10 ? "Team " branch : "Administration"
+      print n "," boss "," label "," n ",Person " n > "positions.csv"
+
+      if (branch % 5 == 1 && seat >= 10) label = "Office Support"
+      if (branch % 5 == 2 && seat == 10) boss = n + 20
+      if (branch % 5 == 3 && seat == 11) {
+        boss = n - 61
+        print n ",loan," boss ",2027-01-01,2027-12-31" > "assignments.csv"
+      }
+      if (branch % 5 == 4 && seat >= 10) label = "Old " branch
       print n ",Person " n "," label "," boss > "directory.csv"
     }
   }'
@@ -43,3 +69,14 @@ for fanout in 6 1; do
   run directory.csv --corrected > corrected.csv || [ $? = 1 ]
   run corrected.csv > report
 done
+
+generate_namesakes
+run directory.csv > report || [ $? = 1 ]
+[ "$(grep -c '^  [0-9]*\. ' report)" = 4001 ]
+[ "$(grep -c 'Outdated: "Office Support" .* List 20,000 people' report)" = 1 ]
+[ "$(grep -c 'Outdated: "Old .* List 10 people' report)" = 2000 ]
+[ "$(grep -c 'Moved: 10 people in "Administration"' report)" = 2000 ]
+[ "$(grep -c 'is on loan under' report)" = 2000 ]
+
+run directory.csv --corrected > corrected.csv || [ $? = 1 ]
+run corrected.csv > report
