@@ -91,6 +91,13 @@ test "a team that moved intact is reported once, whatever other teams are called
   }
 }
 
+// A move has its people in the order of the directory's labels, and its first decides its place.
+fn unordered(take step: Step) -> Step {
+  if edit step.finding is :moved(move) { move.people.sort() }
+  step.edits.sort_by(change => "{change}")
+  step
+}
+
 test "teams are judged on their own people, whether or not they share names" (seed: u64) {
   var rng = random.new(seed), world = worlds.tidy_world(edit rng)
   for _ in 0..1 + rng.below(4) {
@@ -103,9 +110,10 @@ test "teams are judged on their own people, whether or not they share names" (se
     }
   }
 
-  apart = run(world).steps
+  apart = run(world).steps.map(step => unordered(step))
   world.share_names(edit rng)
-  expect run(world).steps == apart
+  sharing = run(world).steps.map(step => unordered(step))
+  expect sharing.size == apart.size and apart.all(step => sharing.has(step))
 }
 
 test "someone on loan to a namesake moves with the team that the directory has them in" (
