@@ -182,6 +182,30 @@ test "namesakes of one person each go together from an old name, but don't split
   ]
 }
 
+test "a team has moved from under its namesake's manager, even if that manager has left" {
+  listings = listed("Administration", "10>20 11>10 12>10")
+  expect findings([east, vacant(west)], [listings, west_listed]) == [
+    `Moved: 3 people in "Administration", from employee 20 to Omar (2). Change the manager of Al (10).`,
+    `New manager: 2 people in "Administration", from employee 20 to Sara (3). Change the manager of 2 of them.`,
+    "Someone (20): remove line 9. They hold no position.",
+  ]
+}
+
+test "or from under another member of its namesake who has left" {
+  listings = listed("Administration", "11>23 12>23 23>20")
+  expect findings([vacant(east), west], [listings, west_listed]) == [
+    `Moved: 2 people in "Administration", from employee 23 to Omar (2). Change the manager of 2 of them.`,
+    "Someone (23): remove line 8. They hold no position.",
+  ]
+}
+
+test "a team whose own manager has left hasn't moved" {
+  expect findings([vacant(east), west], [east_listed, west_listed]) == [
+    `New manager: 2 people in "Administration", from employee 10 to Omar (2). Change the manager of 2 of them.`,
+    "Someone (10): remove line 6. They hold no position.",
+  ]
+}
+
 // In the rest, someone from East's team is at West's for now, so their label is right for either.
 test "someone who is still listed in their usual team moves with it" {
   assigned = each("11,acting,WA,{january}", "11,acting,WA1,{january}", "11,loan,WA,{january}")
