@@ -1,9 +1,10 @@
 // Finds the teams that moved together, so that each is reported once and not member by member.
 import ./comparison { Comparison }
-import ./directory { ListingId, TeamId }
+import ./directory { TeamId }
 import ./lines { Line }
 import ./pairing { Pairing, is_majority }
 import ./positions { PositionId, UnitId }
+import ./roster { Roster }
 import ./staffing { PersonId, Seat, Staffing }
 
 // A change of manager. `from` is the employee number that the directory shows. It's internal if
@@ -18,11 +19,7 @@ type Cohort { team: TeamId, unit: UnitId, people: Set<PersonId> }
 
 // Teams that took the same route are one move.
 pub fn find(both: Comparison, paired: Pairing) -> List<Move> {
-  var listed = Set<(TeamId, Text)>()
-  for id: ListingId, listing in both.directory.listings {
-    listed.add((both.directory.team_of(id), listing.employee))
-  }
-
+  listed = Roster(both, paired)
   var moves = Map<Route, Move>()
   for _, cohort in cohorts(both, paired) {
     // One person only makes a team if their unit has nobody else.
@@ -53,7 +50,7 @@ fn common_route(
   both: Comparison,
   paired: Pairing,
   cohort: Cohort,
-  listed: Set<(TeamId, Text)>,
+  listed: Roster,
 ) -> (Route, List<PersonId>)? {
   var lines_out = 0, by_route = Map<Route, List<PersonId>>()
   for person in cohort.people {
@@ -63,9 +60,8 @@ fn common_route(
     }
 
     from = both.listing(both.matches[person].listing).manager
-    is_from_inside = from is some(employee)
-      and listed.has((cohort.team, employee))
-      and not is_in_namesake(both, paired, employee, cohort.unit)
+    is_from_inside =
+      from is some(employee) and listed.has(both, paired, cohort.team, cohort.unit, employee)
     to = new_manager(both, paired, person, cohort.unit, is_from_inside)
     is_to_inside = to is some(manager) and unit_managed_from(both, paired, manager) == cohort.unit
     if is_to_inside and to is some(manager) and cohort.people.has(manager) { continue }
@@ -80,12 +76,6 @@ fn common_route(
   if is_lone_change or not is_majority(best.value.size, lines_out) { return none }
 
   (best.key, best.value)
-}
-
-// Returns true if the directory shows an employee in another unit of the same name.
-fn is_in_namesake(both: Comparison, paired: Pairing, employee: Str, unit: UnitId) -> Bool {
-  person = both.staff.find(employee) else return false
-  paired.unit_shown.get(person) is some(shown) and both.staff.tree.are_namesakes(shown, unit)
 }
 
 // Returns true if an accepted line leads out of the cohort, and isn't due to a seat in another
