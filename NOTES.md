@@ -1,12 +1,8 @@
 # Notes
 
 ## Open questions about the spec
-- **Which version is right?** We take the personnel system as the authority, so every correction is to the directory.
-- **Is a skipped level an error?** We allow it when the skipped manager's position is vacant, or its holder is acting elsewhere or on loan. Skipping a manager who is there gets a correction.
-- **Must the directory show an acting appointment or a loan?** We say no. Between its dates, either the temporary or the usual arrangement is accepted.
-- **How is a person recognized in both files?** By an employee number that both have. Names aren't compared.
-- **May a person be listed once in each language?** We say no: the second listing is a duplicate.
-- **Who is in the headcount?** The people who work in the department that day: those on loan from elsewhere count, and those on loan to elsewhere don't.
+- **Do two teams share a name if the personnel system has one in English and one in French?** We say no: official names are compared by spelling, so each team has to be listed under its own.
+- **What if one old name covers several namesakes, and one of them also has people under another name?** We judge each on its own people: that one is reported as merged, and the rest as one outdated finding.
 
 ## Rules that must always hold
 1. A team that moved intact is reported once, as moved, with its own number of people and no finding for each member, whatever other teams are called.
@@ -17,10 +13,15 @@
 6. A directory that agrees with the personnel system, in either language, gets no corrections, also where teams share a name.
 
 ## Other rules
+Authority
+- The personnel system is the authority, so every correction is to the directory.
+- A skipped level is allowed when the skipped manager's position is vacant, or its holder is acting elsewhere or on loan. Skipping a manager who is there gets a correction.
+- The directory needn't show an acting appointment or a loan. Between its dates, either the temporary or the usual arrangement is accepted.
+
 Names
 - Case, accents and punctuation never matter in a team's name.
 - Positions with the same team name are one official team if one reports directly to the other, both report directly to the same position, or both are at the top. These links chain, and vacant positions count. Otherwise they're separate teams that share a name, which we call namesakes.
-- A directory name that's spelled like an official one means that name. Otherwise the glossary is tried, ignoring word order and linking words such as "of" and "de". If that fits several official names, the members decide. The name is then right for the members of every team that has it.
+- A directory name that's spelled like an official one stands for it. Otherwise the glossary is tried, ignoring word order and linking words such as "of" and "de". If that fits several official names, the members decide. The name is then right for the members of every team that has it.
 - A correction names a team by the first name that the directory has for it, or else by its official one. Namesakes are all called the same. The report is in English.
 
 Teams
@@ -33,6 +34,9 @@ Teams
 - A team that moved goes to an acting manager if the directory shows them acting. An individual is corrected to whoever is doing the manager's job that day.
 
 People
+- A person is recognized by an employee number that both files have. Names aren't compared.
+- A second listing is a duplicate, even if it's in the other language.
+- The headcount is the people who work in the department that day: those on loan from elsewhere count, and those on loan to elsewhere don't.
 - Of a person's listings, we keep the one with the right team, then the right manager, then the first.
 - Someone who is acting or on loan in a namesake of their usual team counts in the one that allows their line. If that doesn't decide it, they count in the one with their manager, a peer or someone under them in their directory team, and failing that in their usual one.
 - Someone on loan to another department may be left out of the directory, but then can't be anyone's manager. Someone from another department has to be listed only if people report to them.

@@ -40,6 +40,8 @@ Each is CSV in UTF-8, with a header row. Semicolons or tabs will do too, and oth
 | Glossary (optional) | `english`, `french` | Words, phrases or whole names. Give each form of a word, such as a plural, its own row. |
 | Assignments (optional) | `employee`, `kind`, `position`, `start`, `end` | `kind` is `acting` or `loan`. `position` is the one acted in, or the one that a borrowed person reports to. It's blank for a loan to another department. Someone who comes from another department also needs a `name`. |
 
+Separate teams may share a name, as when each branch has its own "Administration". They're told apart by where their positions are in the tree, and each is judged on its own people.
+
 If a correct translation is reported as outdated or merged, add it to the glossary. NOTES.md has the finer rules.
 
 ## What's proved, and what's tested
@@ -48,10 +50,11 @@ Proved:
 - The list of people that the headcount is taken from has no employee number twice (src/staffing.stet). Who is on it and who counts is only tested.
 - Nobody on that list has an acting appointment or a loan outside its dates (src/staffing.stet). Which differences an assignment explains is only tested.
 
-Tested on random departments (src/rules.tests), as well as by examples:
-- A team that moved intact is reported once.
+Tested on random departments (src/rules.tests), with and without teams that share a name, as well as by examples:
+- A team that moved intact is reported once, with its own number of people.
+- With no assignments, and only managers wrong, sharing names changes no finding. An old name for several teams of one name is one outdated finding.
 - An assignment outside its dates changes no correction, and with none in force, the corrected directory matches the personnel system.
 - The corrected directory lists nobody twice, and a second run finds nothing to correct.
 - A directory that agrees gets no corrections, in either language, and whether it shows all the assignments or none.
 
-The glossary, the telling apart of merged, split and outdated teams, and the report's wording are tested by examples. test/large.sh runs 200,000 positions, which take a second or two.
+Which positions form a team is tested on random trees (src/positions.tests). The glossary, the telling apart of merged, split and outdated teams, and the report's wording are tested by examples. test/large.sh runs 200,000 positions, also with 10,000 teams of one name, which take a second or two.
