@@ -252,3 +252,15 @@ test "someone who is listed at the namesake doesn't merge it with their own team
       `Outdated: "Office Support" has the members of "Administration". List 2 people under that name.`,
     ]
 }
+
+test "a wrong line to or from the namesake's people doesn't show someone to be there" {
+  // Al is a team of one, which was under Dee or beside her.
+  assigned = each("10,loan,WA1,{january}", "20,loan,EA,{january}")
+  (line, from) = each(("10>20", "Dee (20)"), ("10>3", "Sara (3)"))
+  teams: List<Str> = ["EA,E,Administration,10,Al", west]
+  expect findings(teams, [listed("Administration", line), west_listed], assigned) == [
+    `Moved: 1 person in "Administration", from `
+      + from
+      + " to Omar (2). Change the manager of Al (10).",
+  ]
+}
