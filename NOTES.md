@@ -38,7 +38,7 @@ People
 - A second listing is a duplicate, even if it's in the other language.
 - The headcount is the people who work in the department that day: those on loan from elsewhere count, and those on loan to elsewhere don't.
 - Of a person's listings, we keep the one with the right team, then the right manager, then the first.
-- Someone who is acting or on loan in a namesake of their usual team counts in the one that allows their line. If that doesn't decide it, they count in the one with their manager, a peer or someone under them in their directory team, and failing that in their usual one.
+- Someone who is acting or on loan in a namesake of their usual team counts in the usual one, unless the directory shows them at the other: only the assignment allows their line, or else only the other team has someone listed just as they are, or rightly under them. A line that a usual colleague also has, and has to change, shows nothing.
 - Someone on loan to another department may be left out of the directory, but then can't be anyone's manager. Someone from another department has to be listed only if people report to them.
 - If lines that are each acceptable form a loop, as when someone acts above their own boss, people in or under the loop get that day's managers, the most senior first, until it's broken.
 - Steps are numbered in one safe order across both sections. Line numbers are those of the original file.

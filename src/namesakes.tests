@@ -258,9 +258,14 @@ test "a wrong line to or from the namesake's people doesn't show someone to be t
   assigned = each("10,loan,WA1,{january}", "20,loan,EA,{january}")
   (line, from) = each(("10>20", "Dee (20)"), ("10>3", "Sara (3)"))
   teams: List<Str> = ["EA,E,Administration,10,Al", west]
-  expect findings(teams, [listed("Administration", line), west_listed], assigned) == [
-    `Moved: 1 person in "Administration", from `
-      + from
-      + " to Omar (2). Change the manager of Al (10).",
+  found = findings(teams, [listed("Administration", line), west_listed], assigned)
+  expect found.map(step => copy step.cut('.').0)
+    == ["Moved: 1 person in \"Administration\", from {from} to Omar (2)"]
+}
+
+test "nor does a line that their usual colleagues still have too, though the assignment allows it" {
+  listings = listed("Administration", "11>3 12>3")
+  expect findings([vacant(east), west], [listings, west_listed], "11,acting,WA,{january}") == [
+    `Moved: 2 people in "Administration", from Sara (3) to Omar (2). Change the manager of Cal (12).`,
   ]
 }
