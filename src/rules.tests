@@ -1,60 +1,9 @@
 // Tries each rule in NOTES.md on random departments, from the files in to the corrected file out.
 import random
-import ./assignments
-import ./comparison { Comparison }
-import ./corrected
-import ./directory
-import ./glossary
 import ./plan { Step }
-import ./positions
 import ./report
-import ./samples { date }
-import ./staffing { Staffing }
-import ./worlds { Entry, Posting, World }
-
-type Run { file: Text, both: Comparison, steps: List<Step> }
-
-fn run(world: World) -> Run {
-  tree = positions.parse(world.positions_file())
-  staff = Staffing(tree, assignments.parse(world.assignments_file()), date(worlds.today))
-  file = world.directory_file()
-  both = Comparison(staff, directory.parse(file, staff, glossary.parse(worlds.glossary_file)))
-  planned = plan.make(both)
-  expect report.render(both, planned).contains("nothing to correct.") == planned.steps.is_empty()
-  Run { file, both, steps: planned.steps }
-}
-
-fn Run.after(self, step_count: Int) -> List<Entry> {
-  worlds.entries_in(corrected.apply(@file, @both, @steps[..step_count]))
-}
-
-fn Run.result(self) -> List<Entry> { @after(@steps.size) }
-
-fn messy_world(seed: u64, has_namesakes: Bool) -> World {
-  var rng = random.new(seed), world = worlds.tidy_world(edit rng)
-  world.add_postings(edit rng)
-  if has_namesakes { world.share_names(edit rng) }
-  world.damage(edit rng)
-  world
-}
-
-// Returns the lines that are part of a loop. Every row counts, even a duplicate.
-fn looping_lines(entries: [Entry]) -> Set<(Text, Text)> {
-  Set.of(
-    entries
-      .filter(entry => {
-        var above = Set.of([entry.manager])
-        for _ in entries {
-          for other in entries {
-            if above.has(other.employee) { above.add(other.manager) }
-          }
-        }
-
-        above.has(entry.employee)
-      })
-      .map(entry => (entry.employee, entry.manager))
-  )
-}
+import ./runs { run }
+import ./worlds { Entry, Posting, World, looping_lines, messy_world }
 
 test "a team that moved intact is reported once, whatever other teams are called" (seed: u64) {
   var rng = random.new(seed), world = worlds.tidy_world(edit rng)
@@ -199,6 +148,40 @@ test "with no assignment in force, the corrected directory is the personnel syst
     .result()
     .map(entry => "{entry.employee} {entry.team.replace("Équipe", "Team")} {entry.manager}")
   expect found.sorted() == expected.sorted()
+}
+
+test "a line is corrected just if nothing allows it that day, or it leads into a loop" (seed: u64) {
+  var rng = random.new(seed), world = worlds.tidy_world(edit rng)
+  world.add_postings(edit rng)
+  if each(false, true) { world.entries = world.entries_as_assigned() }
+  away = world.postings
+    .map(posting => posting.employee)
+    .filter(employee => world.is_lent_outside(employee) and rng.below(2) == 0)
+  world.entries.retain(entry => not away.has(entry.employee))
+  for at in 0..world.entries.size {
+    manager = world.anyone(edit rng)
+    if rng.below(3) == 0 { world.entries[at].manager = manager }
+  }
+
+  after = run(world).result()
+  expect after.all(entry => world.allows(entry))
+
+  // The loop may go through a line that would replace a wrong one, or be given to a visitor.
+  everyone = List.filled_by(world.jobs.size + 1, number => "e{number}")
+  possible = everyone.flat_map(employee => {
+    listed = world.entries.filter(entry => entry.employee == employee and world.is_right(entry))
+    lines = everyone.map(manager => Entry { employee, team: "", manager })
+    if listed.is_empty() { lines.filter(line => world.allows(line)) } else { listed }
+  })
+
+  for entry in world.entries {
+    is_kept = after.any(row => row.employee == entry.employee and row.manager == entry.manager)
+    if not world.is_right(entry) {
+      expect not is_kept
+    } else if not is_kept {
+      expect not looping_lines(possible).is_empty()
+    }
+  }
 }
 
 test "no step creates a loop, and none is left at the end" (seed: u64) {

@@ -133,6 +133,55 @@ fn World.working_at_or_above(self, position: Int?) -> Text {
   if is_there { "e{at}" } else { @working_at_or_above(@jobs[at].parent) }
 }
 
+// Returns the assignment that an employee is on today. One that events have overtaken is ignored.
+pub fn World.posting_of(self, employee: Str) -> Posting? {
+  held = @position_held(employee)
+  @postings.first_where(posting => {
+    is_overtaken = posting.position == held and (posting.is_acting or held is none)
+    posting.employee == employee and posting.is_in_force and not is_overtaken
+  })
+}
+
+pub fn World.position_held(self, employee: Str) -> Int? {
+  at = try (try employee.strip_prefix("e")).to_int()
+  if (try @jobs.get(at)).is_filled { at } else { none }
+}
+
+pub fn World.is_lent_outside(self, employee: Str) -> Bool {
+  @posting_of(employee) is some(Posting { position: none, .. })
+}
+
+// Returns true if an entry's line may stay. Someone who was left out for a loan can't be a manager.
+pub fn World.is_right(self, entry: Entry) -> Bool {
+  is_listed = @entries.any(other => other.employee == entry.manager)
+  @allows(entry) and (is_listed or not @is_lent_outside(entry.manager))
+}
+
+// Returns true if NOTES.md accepts an entry's line, from the person's usual or temporary place.
+pub fn World.allows(self, entry: Entry) -> Bool {
+  if entry.manager == entry.employee { return false }
+  if @position_held(entry.employee) is some(at) and @may_manage(@jobs[at].parent, entry.manager) {
+    return true
+  }
+
+  posting = @posting_of(entry.employee) else return false
+  at = posting.position else return false
+  @may_manage(if posting.is_acting { @jobs[at].parent } else { at }, entry.manager)
+}
+
+// Returns true if those who report to a position may be listed under `manager`.
+pub fn World.may_manage(self, position: Int?, manager: Str) -> Bool {
+  at = position else return manager == ""
+  if @posting_of(manager) is some(posting) and posting.is_acting and posting.position == at {
+    return true
+  }
+
+  if @jobs[at].is_filled and manager == "e{at}" { return true }
+
+  is_there = @jobs[at].is_filled and @posting_of("e{at}") is none
+  not is_there and @may_manage(@jobs[at].parent, manager)
+}
+
 // This may be an employee who holds no position.
 pub fn World.anyone(self, edit rng: Rng) -> Text { "e{rng.below(@jobs.size + 1)}" }
 
@@ -166,6 +215,32 @@ pub fn World.damage(edit self, edit rng: Rng) {
   }
 
   rng.shuffle(edit @entries)
+}
+
+pub fn messy_world(seed: u64, has_namesakes: Bool) -> World {
+  var rng = random.new(seed), world = tidy_world(edit rng)
+  world.add_postings(edit rng)
+  if has_namesakes { world.share_names(edit rng) }
+  world.damage(edit rng)
+  world
+}
+
+// Returns the lines that are part of a loop. Every row counts, even a duplicate.
+pub fn looping_lines(entries: [Entry]) -> Set<(Text, Text)> {
+  Set.of(
+    entries
+      .filter(entry => {
+        var above = Set.of([entry.manager])
+        for _ in entries {
+          for other in entries {
+            if above.has(other.employee) { above.add(other.manager) }
+          }
+        }
+
+        above.has(entry.employee)
+      })
+      .map(entry => (entry.employee, entry.manager))
+  )
 }
 
 pub fn World.positions_file(self) -> Text {

@@ -1,0 +1,31 @@
+// Runs the program on a random department, from the files in to the report and corrected file out.
+import ./assignments
+import ./comparison { Comparison }
+import ./corrected
+import ./directory
+import ./glossary
+import ./plan { Step }
+import ./positions
+import ./report
+import ./samples { date }
+import ./staffing { Staffing }
+import ./worlds { Entry, World }
+
+pub data Run { file: Text, both: Comparison, steps: List<Step>, printed: Text }
+
+pub fn run(world: World) -> Run {
+  tree = positions.parse(world.positions_file())
+  staff = Staffing(tree, assignments.parse(world.assignments_file()), date(worlds.today))
+  file = world.directory_file()
+  both = Comparison(staff, directory.parse(file, staff, glossary.parse(worlds.glossary_file)))
+  planned = plan.make(both)
+  printed = report.render(both, planned)
+  expect printed.contains("nothing to correct.") == planned.steps.is_empty()
+  Run { file, both, steps: planned.steps, printed }
+}
+
+pub fn Run.after(self, step_count: Int) -> List<Entry> {
+  worlds.entries_in(corrected.apply(@file, @both, @steps[..step_count]))
+}
+
+pub fn Run.result(self) -> List<Entry> { @after(@steps.size) }
