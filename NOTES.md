@@ -29,7 +29,8 @@ Teams
 - A directory team that goes as a whole to one official team is outdated, or merged if another directory team has that team's people too. One that keeps people of its own, or goes to several teams, is split.
 - Each namesake is judged and counted on its own people, and sharing a name never makes teams merged or split. One old name that covers several is one outdated finding, even if each has one person. Those that are merged from the same directory teams share a finding too, and a split gives one number for them all.
 - A team has moved if more than half of the lines that lead out of it need the same change of manager. Teams with the same change share a finding. One person is a team only if nobody else in their official team is listed.
-- That finding is called "New manager" if the old or the new manager is in the team itself, and not in a namesake. An old manager who has left or is in the wrong team is placed among namesakes by whom they're listed under.
+- A line to a colleague who is listed elsewhere for an assignment doesn't lead out of the team, unless those who need the change could report to that colleague too.
+- That finding is called "New manager" if the old or the new manager is in the team itself, and not in a namesake. If only one person needs such a change, it's an individual correction. An old manager who has left or is in the wrong team is placed among namesakes by whom they're listed under.
 - A team that was both renamed and moved has a finding for each.
 - A team that moved goes to an acting manager if the directory shows them acting. An individual is corrected to whoever is doing the manager's job that day.
 

@@ -52,10 +52,17 @@ fn common_route(
   cohort: Cohort,
   listed: Roster,
 ) -> (Route, List<PersonId>)? {
-  var lines_out = 0, by_route = Map<Route, List<PersonId>>()
+  var lines_out = 0, by_route = Map<Route, List<PersonId>>(), to_colleagues = List<PersonId>()
   for person in cohort.people {
     if both.accepted_line(person) is some(line) {
-      if holds_up(both.staff, cohort, person, line.manager) { lines_out += 1 }
+      if not holds_up(both.staff, cohort, person, line.manager) { continue }
+
+      if line.manager is some(manager) and is_assigned_colleague(both.staff, cohort, manager) {
+        to_colleagues.push(manager)
+      } else {
+        lines_out += 1
+      }
+
       continue
     }
 
@@ -72,6 +79,7 @@ fn common_route(
   }
 
   best = try by_route.entry_list().max_by(entry => entry.value.size)
+  lines_out += count_above(both.staff, cohort, best.value, to_colleagues)
   is_lone_change = best.key.is_internal and best.value.size == 1
   if is_lone_change or not is_majority(best.value.size, lines_out) { return none }
 
@@ -86,6 +94,25 @@ fn holds_up(staff: Staffing, cohort: Cohort, person: PersonId, manager: PersonId
   staff.people[person].seats.any(
     seat => seat.unit == cohort.unit and lines.allows(staff, person, seat, manager)
   )
+}
+
+fn is_assigned_colleague(staff: Staffing, cohort: Cohort, id: PersonId) -> Bool {
+  person = staff.people[id]
+  person.assignment is not none and person.seat_in(cohort.unit) is not none
+}
+
+// A line to a colleague who is listed elsewhere for an assignment is still inside the team. It only
+// counts against a move if those who moved could be listed under that colleague too.
+fn count_above(staff: Staffing, cohort: Cohort, movers: [PersonId], colleagues: [PersonId]) -> Int {
+  if colleagues.is_empty() { return 0 }
+
+  var above = Set<PersonId>()
+  for person in movers {
+    seat = staff.people[person].seat_in(cohort.unit) else panic("a cohort is in one unit")
+    above.extend(lines.from_seat(staff, person, seat).filter_map(line => line.manager))
+  }
+
+  colleagues.count(colleague => above.has(colleague))
 }
 
 // Returns the manager that a person should have as a member of `unit`. A line that left the team

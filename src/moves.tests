@@ -1,4 +1,8 @@
-import ./samples { findings, january }
+import ./assignments
+import ./glossary { Glossary }
+import ./plan
+import ./report
+import ./samples { date, findings, january }
 
 const audit_under_ivy: [Str] = [
   "flo,Flo,Audit,ivy", "gus,Gus,Vérification,ivy", "hal,Hal,Audit,ivy",
@@ -42,6 +46,41 @@ test "a member whose line is explained by acting elsewhere doesn't count against
   assigned = "flo,acting,POL,{january},\ngus,loan,DM,{january},"
   expect findings(changes, assigned).map(step => copy step.cut('.').0)
     == [`Moved: 3 people in "Audit", from Ann (ann) to Bo (bo)`]
+}
+
+test "nor does a line to a colleague who is listed elsewhere for an assignment" {
+  // Di and Ed are still listed under Cy, and Cy is listed at Policy.
+  tree = positions.parse("""
+    position,reports_to,team,employee,name
+    A,,Office,ann,Ann
+    B,A,Policy,bo,Bo
+    P,A,Pay,,
+    C,P,Pay,cy,Cy
+    D,C,Pay,di,Di
+    E,C,Pay,ed,Ed
+    F,P,Pay,flo,Flo
+    G,P,Pay,gus,Gus
+    """)
+  all = assignments.parse("employee,kind,position,start,end\ncy,loan,B,{january}")
+  staff = Staffing(tree, all, date("2027-01-08"))
+  text = """
+    employee,name,team,manager
+    ann,Ann,Office,
+    bo,Bo,Policy,ann
+    cy,Cy,Policy,bo
+    di,Di,Pay,cy
+    ed,Ed,Pay,cy
+    flo,Flo,Pay,bo
+    gus,Gus,Pay,bo
+    """
+  both = Comparison(staff, directory.parse(text, staff, Glossary.empty()))
+  expect plan.make(both).steps.map(step => report.describe(both, step))
+    == [`Moved: 4 people in "Pay", from Bo (bo) to Ann (ann). Change the manager of 2 of them.`]
+}
+
+test "but it does if that colleague is the team's own manager" {
+  expect findings(["cy,Cy,Policy,ivy", "di,Di,Payroll,jo"], "cy,loan,POL,{january},")
+    == ["Di (di): change manager from Jo (jo) to Bo (bo)."]
 }
 
 test "a unit of one person can move" {
