@@ -1,6 +1,7 @@
 # Notes
 
 ## Open questions about the spec
+- **Is a team that moved beside one of its name still a team of its own?** We say no, since the rule for names makes the two one official team. So rule 1 doesn't cover it: if its lines are more than half of those that lead out of the two, the move counts the people of both, and otherwise each wrong line is an individual correction.
 - **Do two teams share a name if the personnel system has one in English and one in French?** We say no: official names are compared by spelling, so each team has to be listed under its own.
 - **What if one old name covers several namesakes, and one of them also has people under another name?** We judge each on its own people: that one is reported as merged, and the rest as one outdated finding.
 

@@ -29,3 +29,15 @@ pub fn Run.after(self, step_count: Int) -> List<Entry> {
 }
 
 pub fn Run.result(self) -> List<Entry> { @after(@steps.size) }
+
+// Returns the report's numbered entries in the order of their numbers, which have to run from 1.
+pub fn Run.numbered(self) -> List<Text> {
+  numbered = @printed.lines().filter_map(line => {
+    (number, rest) = line.trim().cut_text(". ")
+    (try number.to_int(), copy (try rest))
+  })
+
+  in_order = numbered.sorted()
+  expect in_order.map(entry => entry.0) == List.filled_by(@steps.size, at => at + 1)
+  in_order.map(entry => entry.1)
+}

@@ -17,9 +17,9 @@ pub data World { jobs: List<Job>, postings: List<Posting> = [], entries: List<En
 pub const glossary_file = "english,french\nTeam,Équipe\n"
 
 // Returns a tree in which each unit is a connected part, and a directory that agrees with it.
-pub fn tidy_world(edit rng: Rng, has_vacancies: Bool = true) -> World {
+pub fn tidy_world(edit rng: Rng, has_vacancies: Bool = true, max_size: Int = 12) -> World {
   var world = World { jobs: [] }
-  for at in 0..2 + rng.below(11) {
+  for at in 0..2 + rng.below(max_size - 1) {
     parent: Int? = if at == 0 { none } else { rng.below(at) }
     unit = if parent is some(above) and rng.below(3) > 0 { world.jobs[above].unit } else { at }
     world.jobs.push(Job {
@@ -37,6 +37,13 @@ pub fn tidy_world(edit rng: Rng, has_vacancies: Bool = true) -> World {
   }
 
   world
+}
+
+// Moves a unit in the personnel system, with all that's under it, and leaves the directory behind.
+pub fn World.move_a_unit(edit self, edit rng: Rng) {
+  // No earlier position is under a unit's top one.
+  top = @jobs[rng.below(@jobs.size)].unit
+  if top > 0 { @jobs[top].parent = rng.below(top) }
 }
 
 // Gives most units the name of an earlier one, in both files, wherever that leaves them separate.
@@ -145,6 +152,13 @@ pub fn World.posting_of(self, employee: Str) -> Posting? {
 pub fn World.position_held(self, employee: Str) -> Int? {
   at = try (try employee.strip_prefix("e")).to_int()
   if (try @jobs.get(at)).is_filled { at } else { none }
+}
+
+// Returns what the report should call an employee, or a blank manager.
+pub fn World.called(self, employee: Str) -> Text {
+  if employee == "" { return "nobody" }
+  if @position_held(employee) is some(at) { return "Person {at} ({employee})" }
+  if @posting_of(employee) is none { "employee {employee}" } else { "Visitor ({employee})" }
 }
 
 pub fn World.is_lent_outside(self, employee: Str) -> Bool {
@@ -280,3 +294,7 @@ pub fn entries_in(directory_file: Str) -> List<Entry> {
 }
 
 fn code(position: Int?) -> Text { "P{position else return ""}" }
+
+pub fn head_count(count: Int) -> Text {
+  if count == 1 { "1 person" } else { "{count} people" }
+}

@@ -1,0 +1,174 @@
+// Tries rule 1 of NOTES.md on random departments: a team that moved intact is reported once.
+import random { Rng }
+import ./runs { Run, run }
+import ./worlds { Entry, Posting, World, head_count }
+
+// A department after some of its teams have moved, with a directory that was right before they did.
+// `shown` has the assignments that the directory shows.
+type Scene { world: World, shown: List<Posting> }
+
+fn scene_after_moves(edit rng: Rng, has_postings: Bool) -> Scene {
+  var world = worlds.tidy_world(edit rng, max_size: 40)
+  if has_postings { world.add_postings(edit rng) }
+
+  parents = world.jobs.map(job => job.parent)
+  for _ in 0..1 + rng.below(5) { world.move_a_unit(edit rng) }
+  if rng.below(2) == 0 { world.share_names(edit rng) }
+
+  shown = world.postings.filter(posting => can_show(world, posting) and rng.below(3) > 0)
+  var before = World { ..world, postings: shown }
+  for at, parent in parents { before.jobs[at].parent = parent }
+  world.entries = before.entries_as_assigned()
+  rng.shuffle(edit world.entries)
+  Scene { world, shown }
+}
+
+// Between namesakes, a listing may not say where someone is. rules.tests tries those loans.
+fn can_show(world: World, posting: Posting) -> Bool {
+  world.posting_of(posting.employee) == posting
+    and posting.position != world.position_held(posting.employee)
+    and not is_at_namesake(world, posting.employee)
+}
+
+fn is_at_namesake(world: World, employee: Str) -> Bool {
+  usual = world.jobs[world.position_held(employee) else return false]
+  away = world.jobs[world.posting_of(employee)?.position else return false]
+  usual.unit != away.unit and usual.name == away.name
+}
+
+// Someone's old line may be just what it would be if the directory showed them at a namesake: the
+// assignment allows it, or someone there has it too. NOTES.md then lets them count there.
+fn Scene.seems_to_show_more(self) -> Bool {
+  @world.entries.any(entry => {
+    if not is_at_namesake(@world, entry.employee) { return false }
+
+    away = @world.jobs[@world.posting_of(entry.employee)?.position else return false].unit
+    not @world.may_manage(@world.jobs[entry.position()].parent, entry.manager)
+      and (@world.allows(entry) or @members(away).any(other => other.manager == entry.manager))
+  })
+}
+
+fn Scene.unit_of(self, entry: Entry) -> Int {
+  posting = @shown.first_where(each => each.employee == entry.employee)
+  @world.jobs[posting?.position else entry.position()].unit
+}
+
+fn Scene.members(self, unit: Int) -> List<Entry> {
+  @world.entries.filter(entry => @unit_of(entry) == unit)
+}
+
+fn Scene.stale(self) -> List<Entry> { @world.entries.filter(entry => not @world.is_right(entry)) }
+
+// Gives some teams an old name, and returns the finding that each should get.
+fn Scene.rename_some(edit self, edit rng: Rng) -> List<Text> {
+  var expected = List<Text>()
+  for unit in 0..@world.jobs.size {
+    members = @members(unit)
+    is_known_by_members =
+      not members.is_empty() and members.all(entry => @world.posting_of(entry.employee) is none)
+    if not is_known_by_members or rng.below(3) > 0 { continue }
+
+    for edit entry in @world.entries {
+      if members.has(entry) { entry.team = "Old {unit}" }
+    }
+
+    expected.push(
+      "Outdated: \"Old {unit}\" has the members of \"Team {@world.jobs[unit].name}\". "
+        + "List {head_count(members.size)} under that name."
+    )
+  }
+
+  expected
+}
+
+// Returns the findings for the teams of `stale`, given the corrected directory.
+fn Scene.moves(self, stale: [Entry], after: [Entry]) -> List<Text> {
+  by_route = stale.group_by(entry => (entry.manager, manager_in(after, entry.employee)))
+  units = by_route.values().flat_map(movers => Set.of(movers.map(each => @unit_of(each))).keys())
+  expect Set.of(units).size == units.size  // No team is in two findings.
+
+  by_route.map(((from, to), movers) => {
+    teams = Set.of(movers.map(entry => @unit_of(entry)))
+      .map(unit => "{head_count(@members(unit).size)} in \"Team {@world.jobs[unit].name}\"")
+    whose = if movers is [only] { @world.called(only.employee) } else { "{movers.size} of them" }
+    "Moved: {teams.sorted().join(", ")}, from {@world.called(from)} to {@world.called(to)}. "
+      + "Change the manager of {whose}."
+  })
+}
+
+fn manager_in(entries: [Entry], employee: Str) -> Text {
+  entries.first_where(entry => entry.employee == employee)?.manager else panic("they stay listed")
+}
+
+// Returns the findings in English and without their reasons, and with a move's teams sorted.
+fn findings(done: Run) -> List<Text> {
+  done.numbered()
+    .map(entry => {
+      finding = entry.replace("Équipe", "Team").cut_text(" The ").0.replace(" and ", ", ")
+      (teams, some(rest)) = finding.cut_text(", from ") else return finding
+      (heading, some(list)) = teams.cut_text(": ") else return finding
+      "{heading}: {list.split_text(", ").sorted().join(", ")}, from {rest}"
+    })
+    .sorted()
+}
+
+fn check_moves(seed: u64, has_postings: Bool) {
+  var rng = random.new(seed), scene = scene_after_moves(edit rng, has_postings)
+  if scene.seems_to_show_more() { return }
+
+  renames = scene.rename_some(edit rng)
+  done = run(scene.world)
+  after = done.result()
+  expect after.all(entry => scene.world.allows(entry))
+  expect findings(done) == (renames + scene.moves(scene.stale(), after)).sorted()
+}
+
+test "teams that moved intact are each reported once, and again if they were renamed" (seed: u64) {
+  check_moves(seed, has_postings: false)
+}
+
+test "that's so whichever assignments the directory shows, unless one allows the old line" (
+  seed: u64,
+) {
+  check_moves(seed, has_postings: true)
+}
+
+// See the first open question in NOTES.md.
+test "a team that moved beside one of its name is judged with it, as one team" (seed: u64) {
+  var rng = random.new(seed), world = worlds.tidy_world(edit rng, max_size: 20)
+  tops = Set.of(world.jobs.map(job => job.unit)).keys().filter(top => top > 0)
+  if tops.size < 2 { return }
+
+  at = 1 + rng.below(tops.size - 1)
+  (mover, host) = (tops[at], tops[rng.below(at)])
+  world.jobs[mover].parent = world.jobs[host].parent
+  for edit job in world.jobs {
+    if job.unit == mover { job = worlds.Job { ..job, unit: host, name: host } }
+  }
+
+  for edit entry in world.entries { entry.team = "Team {world.jobs[entry.position()].name}" }
+
+  scene = Scene { world, shown: [] }
+  members = scene.members(host)
+
+  // If it was under the other team's people, that's a change of manager inside the one team.
+  if scene.stale().any(entry => members.any(boss => boss.employee == entry.manager)) { return }
+
+  lines_out = members.count(entry => {
+    not members.any(boss => boss.employee == world.official_manager(entry.position()))
+  })
+
+  var together = scene.stale(), alone = together.filter(entry => members.has(entry))
+  if 2 * alone.size > lines_out { alone.clear() }
+  together.retain(entry => not alone.has(entry))
+
+  corrections = alone.map(entry => {
+    (from, to) =
+      (world.called(entry.manager), world.called(world.official_manager(entry.position())))
+    "{world.called(entry.employee)}: change manager from {from} to {to}."
+  })
+
+  done = run(world)
+  expect done.result().all(entry => world.allows(entry))
+  expect findings(done) == (corrections + scene.moves(together, done.result())).sorted()
+}
