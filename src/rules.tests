@@ -174,13 +174,10 @@ test "a line is corrected just if nothing allows it that day, or it leads into a
     if listed.is_empty() { lines.filter(line => world.allows(line)) } else { listed }
   })
 
+  has_loop = not looping_lines(possible).is_empty()
   for entry in world.entries {
     is_kept = after.any(row => row.employee == entry.employee and row.manager == entry.manager)
-    if not world.is_right(entry) {
-      expect not is_kept
-    } else if not is_kept {
-      expect not looping_lines(possible).is_empty()
-    }
+    expect if world.is_right(entry) { is_kept or has_loop } else { not is_kept }
   }
 }
 

@@ -281,9 +281,14 @@ pub fn World.assignments_file(self) -> Text {
   text
 }
 
+// Each row's name is its line, so that it can be followed through the corrections.
 pub fn World.directory_file(self) -> Text {
-  rows = @entries.map(entry => "{entry.employee},Someone,{entry.team},{entry.manager}\n")
-  "employee,name,team,manager\n{rows.join("")}"
+  var text = "employee,name,team,manager\n"
+  for at, entry in @entries {
+    text.add("{entry.employee},Line {at + 2},{entry.team},{entry.manager}\n")
+  }
+
+  text
 }
 
 pub fn entries_in(directory_file: Str) -> List<Entry> {
