@@ -1,7 +1,7 @@
 // Tries rule 1 of NOTES.md on random departments: a team that moved intact is reported once.
 import random { Rng }
 import ./runs { Run, run }
-import ./worlds { Entry, Posting, World, head_count }
+import ./worlds { Entry, Posting, World, english, head_count }
 
 // A department after some of its teams have moved, with a directory that was right before they did.
 // `shown` has the assignments that the directory shows.
@@ -104,7 +104,7 @@ fn manager_in(entries: [Entry], employee: Str) -> Text {
 fn findings(done: Run) -> List<Text> {
   done.numbered()
     .map(entry => {
-      finding = entry.replace("Équipe", "Team").cut_text(" The ").0.replace(" and ", ", ")
+      finding = english(entry).cut_text(" The ").0.replace(" and ", ", ")
       (teams, some(rest)) = finding.cut_text(", from ") else return finding
       (heading, some(list)) = teams.cut_text(": ") else return finding
       "{heading}: {list.split_text(", ").sorted().join(", ")}, from {rest}"

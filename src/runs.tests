@@ -41,3 +41,9 @@ pub fn Run.numbered(self) -> List<Text> {
   expect in_order.map(entry => entry.0) == List.filled_by(@steps.size, at => at + 1)
   in_order.map(entry => entry.1)
 }
+
+// Returns the items of a series such as "a, b and c", which lies between two phrases.
+pub fn series_between(text: Str, start: Str, end: Str) -> List<Text> {
+  list = (text.cut_text(start).1 else "").cut_text(end).0
+  list.replace(" and ", ", ").split_text(", ").map(item => copy item).sorted()
+}

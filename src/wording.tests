@@ -1,7 +1,7 @@
 // Checks, on random departments, that each step in the report says just what it does to the file.
 import ./corrected
-import ./runs { Run, run }
-import ./worlds { World, head_count, messy_world }
+import ./runs { Run, run, series_between }
+import ./worlds { World, english, head_count, messy_world }
 
 // Each row of the original file is named for its line, and a new one has its person's name.
 type Row { employee: Text, name: Text, team: Text, manager: Text }
@@ -42,18 +42,10 @@ fn changes_in(done: Run, step: Int) -> Changes {
   }
 }
 
-fn english(label: Str) -> Text { label.replace("Équipe", "Team") }
-
 // Returns all the original directory's labels for a team, as the report should quote them.
 fn team_called(world: World, label: Str) -> Text {
   labels = world.entries.map(entry => entry.team).filter(each => english(each) == english(label))
   Set.of(labels).map(each => "\"{each}\"").join(" / ")
-}
-
-// Returns the items of a series such as "a, b and c", which lies between two phrases.
-fn series_between(text: Str, start: Str, end: Str) -> List<Text> {
-  list = (text.cut_text(start).1 else "").cut_text(end).0
-  list.replace(" and ", ", ").split_text(", ").map(item => copy item).sorted()
 }
 
 fn only(values: [Text]) -> Text {

@@ -303,3 +303,5 @@ fn code(position: Int?) -> Text { "P{position else return ""}" }
 pub fn head_count(count: Int) -> Text {
   if count == 1 { "1 person" } else { "{count} people" }
 }
+
+pub fn english(label: Str) -> Text { label.replace("Équipe", "Team") }
