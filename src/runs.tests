@@ -9,15 +9,17 @@ import ./positions
 import ./report
 import ./samples { date }
 import ./staffing { Staffing }
-import ./worlds { Entry, World }
+import ./worlds { Entry, Files, World }
 
 pub data Run { file: Text, both: Comparison, steps: List<Step>, printed: Text }
 
-pub fn run(world: World) -> Run {
-  tree = positions.parse(world.positions_file())
-  staff = Staffing(tree, assignments.parse(world.assignments_file()), date(worlds.today))
-  file = world.directory_file()
-  both = Comparison(staff, directory.parse(file, staff, glossary.parse(worlds.glossary_file)))
+pub fn run(world: World) -> Run { run_files(world.files()) }
+
+pub fn run_files(files: Files) -> Run {
+  tree = positions.parse(files.positions)
+  staff = Staffing(tree, assignments.parse(files.assignments), date(worlds.today))
+  file = files.directory
+  both = Comparison(staff, directory.parse(file, staff, glossary.parse(files.glossary)))
   planned = plan.make(both)
   printed = report.render(both, planned)
   expect printed.contains("nothing to correct.") == planned.steps.is_empty()
@@ -27,6 +29,8 @@ pub fn run(world: World) -> Run {
 pub fn Run.after(self, step_count: Int) -> List<Entry> {
   worlds.entries_in(corrected.apply(@file, @both, @steps[..step_count]))
 }
+
+pub fn Run.corrected_file(self) -> Text { corrected.apply(@file, @both, @steps) }
 
 pub fn Run.result(self) -> List<Entry> { @after(@steps.size) }
 

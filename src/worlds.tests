@@ -14,7 +14,7 @@ pub data Entry { employee: Text, team: Text, manager: Text }
 
 pub data World { jobs: List<Job>, postings: List<Posting> = [], entries: List<Entry> = [] }
 
-pub const glossary_file = "english,french\nTeam,Équipe\n"
+pub data Files { positions: Text, assignments: Text, directory: Text, glossary: Text }
 
 // Returns a tree in which each unit is a connected part, and a directory that agrees with it.
 pub fn tidy_world(edit rng: Rng, has_vacancies: Bool = true, max_size: Int = 12) -> World {
@@ -257,7 +257,16 @@ pub fn looping_lines(entries: [Entry]) -> Set<(Text, Text)> {
   )
 }
 
-pub fn World.positions_file(self) -> Text {
+pub fn World.files(self) -> Files {
+  Files {
+    positions: @positions_file(),
+    assignments: @assignments_file(),
+    directory: @directory_file(),
+    glossary: "english,french\nTeam,Équipe\n",
+  }
+}
+
+fn World.positions_file(self) -> Text {
   var text = "position,reports_to,team,employee,name\n"
   for at, job in @jobs {
     holder = if job.is_filled { "e{at},Person {at}" } else { "," }
@@ -268,7 +277,7 @@ pub fn World.positions_file(self) -> Text {
 }
 
 // Each assignment begins or ends right beside today.
-pub fn World.assignments_file(self) -> Text {
+fn World.assignments_file(self) -> Text {
   in_force = ["2027-01-08,2027-01-08", "2026-01-01,2027-01-08", "2027-01-08,2028-01-01"]
   not_in_force = ["2026-01-01,2027-01-07", "2027-01-09,2028-01-01"]
   var text = "employee,kind,position,start,end,name\n"
@@ -282,7 +291,7 @@ pub fn World.assignments_file(self) -> Text {
 }
 
 // Each row's name is its line, so that it can be followed through the corrections.
-pub fn World.directory_file(self) -> Text {
+fn World.directory_file(self) -> Text {
   var text = "employee,name,team,manager\n"
   for at, entry in @entries {
     text.add("{entry.employee},Line {at + 2},{entry.team},{entry.manager}\n")
