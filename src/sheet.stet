@@ -27,16 +27,22 @@ pub fn Row.date(self, column: Str) -> time.Date {
 pub fn Row.invalid(self, problem: Str) -> InvalidInput { InvalidInput { line: @line, problem } }
 
 // Returns a reader that's past the header, and knows a heading such as "Reports To" as reports_to.
-pub fn reader(text: Str) -> csv.Reader {
-  var rows = csv.named_reader(text, csv.guess_separator(text))
-  rows.rename_columns(heading => names.words(heading).join("_"))
+// Headings may read alike, as "Region" and "Région" do, unless they're `required`. The first
+// counts.
+pub fn reader(text: Str, required: [Str] = []) -> csv.Reader {
+  var rows = csv.named_reader(text, csv.guess_separator(text)), seen = Set<Text>()
+  rows.rename_columns(heading => {
+    name = names.words(heading).join("_")
+    if seen.add(name) or required.has(name) { name } else { "" }
+  })
+
   rows
 }
 
 // Calls `visit` with each row that isn't blank. The file must have `columns`, and may have others.
 pub fn each_row(text: Str, columns: [Str], visit: fn(Row) fails InvalidInput) {
   {
-    var rows = reader(text)
+    var rows = reader(text, columns)
     for column in columns {
       if not rows.names.any(name => name == column) {
         fail InvalidInput { line: rows.line, problem: "there's no column called {column}" }

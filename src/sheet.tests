@@ -26,3 +26,12 @@ test "a mistake is reported with its line" {
 
   expect start_dates("who,start_date\n\nAnn,2027-01-01,x") fails InvalidInput { line: 3, .. }
 }
+
+test "other columns may have headings that read alike, but a needed one may not" {
+  expect start_dates("Region,who,Région,start_date\nEast,Ann,Est,2027-01-02")
+    == ["2 Ann 2027-01-02"]
+  expect start_dates("Who,WHO,start_date\nAnn,Bo,2027-01-02") fails InvalidInput {
+    line: 1,
+    problem: "two columns have the same name",
+  }
+}
