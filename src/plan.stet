@@ -133,7 +133,7 @@ fn missing_people(both: Comparison, settled: Chart) -> Set<PersonId> {
   var missing = Set<PersonId>(), managers = Set<PersonId>()
   for _, person in reverse top_down(both, settled) {
     if not both.matches.has(person) {
-      is_visitor = both.staff.people[person].seats.all(seat => seat.is_temporary)
+      is_visitor = both.staff.people[person].is_visitor()
       if both.is_gone_on_loan(person) or (is_visitor and not managers.has(person)) { continue }
       missing.add(person)
     }

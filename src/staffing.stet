@@ -17,6 +17,9 @@ pub fn Person.current_seat(self) -> Seat { @seats[0] }
 
 pub fn Person.seat_in(self, unit: UnitId) -> Seat? { @seats.first_where(seat => seat.unit == unit) }
 
+// Returns true if they come from another department, and so hold no position.
+pub fn Person.is_visitor(self) -> Bool { @seats.all(seat => seat.is_temporary) }
+
 pub fn Person.is_lent_outside(self) -> Bool { @assignment?.role is some(:lent_outside) }
 
 // The people are in order from the top down, so each comes after their current manager.
@@ -106,7 +109,7 @@ fn is_superseded(tree: Tree, people: Map<Text, Person>, assignment: Assignment) 
   match assignment.role {
     :acting_in(code) => tree.find(code) is some(id) and id.holder?.employee == assignment.employee
     :lent_under(_) => false
-    :lent_outside => not people.has(assignment.employee)
+    :lent_outside => (people.get(assignment.employee) else return true).is_visitor()
   }
 }
 

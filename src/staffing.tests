@@ -37,6 +37,11 @@ test "an assignment that events have overtaken is ignored" {
   expect staff.people.size == 10 and staff.people.all(each => each.assignment is none)
 }
 
+test "so is a visitor's loan to another department, whichever of their rows comes first" {
+  (visit, loan) = ("zed,acting,AUD,{january},Zed", "zed,loan,,{january},Zed")
+  expect staffing_with(each("{visit}\n{loan}", "{loan}\n{visit}")).headcount() == 11
+}
+
 test "assignments that can't all be true are refused, but only while they're in force" {
   (rows, line, problem) = each(
     (
