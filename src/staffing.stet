@@ -3,6 +3,7 @@ import time { Date }
 import ./assignments { Assignment }
 import ./positions { NameId, PositionId, Tree, UnitId }
 import ./sheet { InvalidInput }
+import ./staffing_rules { acts_in, has_own_assignment, has_rightful_seats, is_within_dates }
 
 pub type PersonId = index of Staffing.people
 
@@ -33,26 +34,50 @@ pub type Staffing {
 }
   // Nobody is here twice, so the headcount can't count anyone twice.
   claim @people.all_distinct(person => person.employee)
+  // An employee number finds that person, and nobody else.
+  claim is_index(@by_employee, @people)
   // Nobody is acting or on loan outside the assignment's dates.
   claim every person in @people { is_within_dates(person, @day) }
-
-spec fn is_within_dates(person: Person, day: Date) -> Bool {
-  if person.assignment is some(assignment) {
-    assignment.start <= day <= assignment.end
-  } else {
-    true
+  // Each seat is the person's own position, or is where that assignment puts them.
+  claim every person in @people { has_rightful_seats(@tree, person) }
+  // Whoever is on record as acting in a position has that appointment.
+  claim every position, employee in @actors {
+    @by_employee.get(employee) is some(id) and acts_in(@tree, @people[id], position)
   }
+
+spec fn is_index(by_employee: Map<Text, PersonId>, people: [Person]) -> Bool {
+  (every employee, id in by_employee {
+    Int(id) < people.size and people[Int(id)].employee == employee
+  })
+    and every at, person in people {
+      by_employee.get(person.employee) is some(id) and Int(id) == at
+    }
 }
 
-spec fn is_sound(people: Map<Text, Person>, day: Date) -> Bool {
-  every employee, person in people { person.employee == employee and is_within_dates(person, day) }
+spec fn is_sound(tree: Tree, people: Map<Text, Person>, all: [Assignment], day: Date) -> Bool {
+  every employee, person in people {
+    person.employee == employee
+      and is_within_dates(person, day)
+      and has_rightful_seats(tree, person)
+      and has_own_assignment(person, all)
+  }
 }
 
 // Fails, with a line of the assignments file, if those in force on `day` can't all be true.
 pub fn Staffing.new(take tree: Tree, all: [Assignment], day: Date) -> Staffing {
+  claim if succeeds { result.day == day and identical(result.tree, old tree) }
+
+  // A person's assignment is one of their own rows in the file.
+  claim if succeeds {
+    every person in result.people { has_own_assignment(person, all) }
+  }
+
   var people = holders(tree), actors = Map<PositionId, Text>()
   for assignment in assignments.in_force(all, day) {
-    invariant is_sound(people, day)
+    invariant is_sound(tree, people, all, day)
+    invariant every position, employee in actors {
+      people.get(employee) is some(person) and acts_in(tree, person, position)
+    }
 
     if is_superseded(tree, people, assignment) { continue }
 
@@ -68,9 +93,7 @@ pub fn Staffing.new(take tree: Tree, all: [Assignment], day: Date) -> Staffing {
   }
 
   top_down = sorted_top_down(people)
-  var by_employee = Map<Text, PersonId>()
-  for at, person in top_down { by_employee[person.employee] = PersonId(at) }
-
+  by_employee = index_by_employee(top_down)
   other_days = all.filter(each => not each.covers(day)).group_by(each => each.employee)
   Staffing { tree, day, people: top_down, by_employee, actors, other_days }
 }
@@ -84,9 +107,23 @@ fn sorted_top_down(people: Map<Text, Person>) -> List<Person> {
   people.values().sorted_by(person => person.current_seat().under.map(id => Int(id)) else -1)
 }
 
+fn index_by_employee(people: [Person]) -> Map<Text, PersonId> {
+  proved require people.all_distinct(person => person.employee)
+  claim is_index(result, people)
+
+  var by_employee = Map<Text, PersonId>()
+  for at, person in people {
+    invariant is_index(by_employee, people[..at])
+
+    by_employee[person.employee] = PersonId(at)
+  }
+
+  by_employee
+}
+
 fn holders(tree: Tree) -> Map<Text, Person> {
   claim every employee, person in result {
-    person.employee == employee and person.assignment is none
+    person.employee == employee and person.assignment is none and has_rightful_seats(tree, person)
   }
 
   var people = Map<Text, Person>()

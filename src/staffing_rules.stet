@@ -1,0 +1,63 @@
+// What the positions and the assignments allow on a day. Only claims use these definitions.
+import time { Date }
+import ./assignments { Assignment, Role }
+import ./positions { PositionId, Tree }
+import ./staffing { Person, Seat }
+
+pub spec fn is_within_dates(person: Person, day: Date) -> Bool {
+  if person.assignment is some(assignment) {
+    assignment.start <= day <= assignment.end
+  } else {
+    true
+  }
+}
+
+pub spec fn has_rightful_seats(tree: Tree, person: Person) -> Bool {
+  every seat in person.seats {
+    if seat.is_temporary {
+      person.assignment is some(assignment) and is_seat_for(tree, seat, assignment.role)
+    } else {
+      seat.position is some(id)
+        and is_seat_at(tree, seat, id)
+        and is_held_by(tree, id, person.employee)
+    }
+  }
+}
+
+spec fn is_seat_for(tree: Tree, seat: Seat, role: Role) -> Bool {
+  match role {
+    :acting_in(code) => tree.find(code) is some(id) and is_seat_at(tree, seat, id)
+    :lent_under(code) => tree.find(code) is some(host)
+      and seat.position is none
+      and seat.under == host
+      and tree.positions.get(Int(host))?.unit == seat.unit
+    :lent_outside => false
+  }
+}
+
+spec fn is_seat_at(tree: Tree, seat: Seat, id: PositionId) -> Bool {
+  tree.positions.get(Int(id)) is some(position)
+    and seat.position == id
+    and seat.under == position.parent
+    and seat.unit == position.unit
+}
+
+pub spec fn is_held_by(tree: Tree, id: PositionId, employee: Text) -> Bool {
+  tree.positions.get(Int(id)) is some(position)
+    and position.holder is some(holder)
+    and holder.employee == employee
+}
+
+pub spec fn acts_in(tree: Tree, person: Person, position: PositionId) -> Bool {
+  person.assignment is some(assignment)
+    and assignment.role is :acting_in(code)
+    and tree.find(code) == position
+}
+
+pub spec fn has_own_assignment(person: Person, all: [Assignment]) -> Bool {
+  if person.assignment is some(assignment) {
+    all.has(assignment) and assignment.employee == person.employee
+  } else {
+    true
+  }
+}
