@@ -1,6 +1,7 @@
 // Decides which managers the directory may show for a person, and why.
 import ./positions { PositionId }
 import ./staffing { PersonId, Seat, Staffing }
+import ./staffing_rules { employee_of, first_holder, is_assigned, is_explained, is_explained_from }
 
 // What explains a difference from the personnel system. An assignment is known by whose it is.
 pub type Explanation = vacancy(PositionId) | assignment(PersonId)
@@ -11,6 +12,10 @@ pub data Line { manager: PersonId?, explanation: Explanation? }
 // Returns the line by which `person` may report to `manager`, if there is one. If the usual seat
 // gives one, that's preferred, since it needs less explaining.
 pub fn find(staff: Staffing, person: PersonId, manager: PersonId?) -> Line? {
+  claim if result is some(line) {
+    line.manager == manager and is_explained(staff, person, manager)
+  }
+
   if manager == person { return none }
 
   for _, seat in reverse staff.people[person].seats {
@@ -30,9 +35,15 @@ pub fn allows(staff: Staffing, person: PersonId, seat: Seat, manager: PersonId?)
 // Returns the lines that go up from a seat, nearest first. They go past a position whose holder is
 // missing or away even if someone acts in it, since the directory needn't show who is acting.
 pub fn from_seat(staff: Staffing, person: PersonId, seat: Seat) -> List<Line> {
+  claim every line in result { is_explained_from(staff, seat.under, line.manager) }
+
   var found = List<Line>(), next = seat.under
   var explanation: Explanation? = if seat.is_temporary { :assignment(person) } else { none }
   while next is some(position) {
+    invariant every line in found { is_explained_from(staff, seat.under, line.manager) }
+    invariant first_holder(staff.tree, next) == first_holder(staff.tree, seat.under)
+      or is_assigned(staff, first_holder(staff.tree, seat.under))
+
     if staff.actor_in(position) is some(actor) {
       found.push(Line { manager: actor, explanation: :assignment(actor) })
     }

@@ -21,6 +21,14 @@ pub type Tree {
   by_spelling: Map<Text, NameId> = Map(),
   units_under: Map<(PositionId?, NameId), UnitId> = Map(),
 }
+  // A position comes after the one that it reports to, so there's no loop.
+  claim every at, position in @positions {
+    if position.parent is some(parent) { Int(parent) < at }
+  }
+  // A code finds the position that has it.
+  claim every code, id in @by_code {
+    Int(id) < @positions.size and @positions[Int(id)].code == code
+  }
 
 pub fn Tree.find(self, code: Str) -> PositionId? { @by_code.get(code) }
 

@@ -3,7 +3,10 @@ import time { Date }
 import ./assignments { Assignment }
 import ./positions { NameId, PositionId, Tree, UnitId }
 import ./sheet { InvalidInput }
-import ./staffing_rules { acts_in, has_own_assignment, has_rightful_seats, is_within_dates }
+import ./staffing_rules {
+  acts_in, has_own_assignment, has_rightful_seats, is_assigned, is_explained, is_explained_from,
+  first_holder, is_within_dates,
+}
 
 pub type PersonId = index of Staffing.people
 
@@ -226,8 +229,13 @@ pub fn Staffing.head_of(self, position: PositionId) -> PersonId? {
 
 // Returns the first person who is doing a job at or above `start`.
 pub fn Staffing.first_head(self, start: PositionId?) -> PersonId? {
+  claim is_explained_from(self, start, result)
+
   var next = start
   while next is some(position) {
+    invariant first_holder(@tree, next) == first_holder(@tree, start)
+      or is_assigned(self, first_holder(@tree, start))
+
     if @head_of(position) is some(head) { return head }
     next = position.parent
   }
@@ -236,6 +244,8 @@ pub fn Staffing.first_head(self, start: PositionId?) -> PersonId? {
 }
 
 pub fn Staffing.current_manager(self, person: PersonId) -> PersonId? {
+  claim is_explained(self, person, result)
+
   @first_head(@people[person].current_seat().under)
 }
 

@@ -2,7 +2,7 @@
 import time { Date }
 import ./assignments { Assignment, Role }
 import ./positions { PositionId, Tree }
-import ./staffing { Person, Seat }
+import ./staffing { Person, PersonId, Seat, Staffing }
 
 pub spec fn is_within_dates(person: Person, day: Date) -> Bool {
   if person.assignment is some(assignment) {
@@ -59,5 +59,44 @@ pub spec fn has_own_assignment(person: Person, all: [Assignment]) -> Bool {
     all.has(assignment) and assignment.employee == person.employee
   } else {
     true
+  }
+}
+
+// A line can only differ from the personnel system's if an assignment covers the day: that of the
+// person, of the manager in the line, or of the manager that the personnel system gives them.
+pub spec fn is_explained(staff: Staffing, person: PersonId, manager: PersonId?) -> Bool {
+  staff.people.get(Int(person)) is some(found)
+    and (is_assigned(staff, found.employee) or any seat in found.seats {
+      not seat.is_temporary and is_explained_from(staff, seat.under, manager)
+    })
+}
+
+pub spec fn is_explained_from(staff: Staffing, under: PositionId?, manager: PersonId?) -> Bool {
+  official = first_holder(staff.tree, under)
+  shown = employee_of(staff, manager)
+  shown == official or is_assigned(staff, shown) or is_assigned(staff, official)
+}
+
+// The employee in the nearest filled position at or above `start`.
+pub spec fn first_holder(tree: Tree, start: PositionId?) -> Text? {
+  decreases if start is some(id) { Int(id) + 1 } else { 0 }
+
+  position = try tree.positions.get(Int(try start))
+  if position.holder is some(holder) {
+    holder.employee
+  } else {
+    first_holder(tree, position.parent)
+  }
+}
+
+pub spec fn employee_of(staff: Staffing, person: PersonId?) -> Text? {
+  (try staff.people.get(Int(try person))).employee
+}
+
+pub spec fn is_assigned(staff: Staffing, employee: Text?) -> Bool {
+  any person in staff.people {
+    person.employee == employee
+      and person.assignment is some(assignment)
+      and assignment.start <= staff.day <= assignment.end
   }
 }
