@@ -207,6 +207,7 @@ test "nobody is counted or listed twice, and every manager is listed" (seed: u64
 
   done = run(world)
   expect done.both.staff.headcount() == at_work.size
+  expect done.printed.lines()[1] == "Headcount: {at_work.size}"
 
   entries = done.result()
   listed = Set.of(entries.map(entry => entry.employee))

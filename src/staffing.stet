@@ -5,7 +5,7 @@ import ./positions { NameId, PositionId, Tree, UnitId }
 import ./sheet { InvalidInput }
 import ./staffing_rules {
   acts_in, has_own_assignment, has_rightful_seats, is_assigned, is_explained, is_explained_from,
-  first_holder, is_within_dates,
+  first_holder, is_within_dates, holds_position, works_here,
 }
 
 pub type PersonId = index of Staffing.people
@@ -66,6 +66,41 @@ spec fn is_sound(tree: Tree, people: Map<Text, Person>, all: [Assignment], day: 
   }
 }
 
+spec fn has_holders_and_visitors(tree: Tree, people: Map<Text, Person>) -> Bool {
+  (every position in tree.positions {
+    if position.holder is some(holder) {
+      people.get(holder.employee) is some(person) and not person.is_visitor()
+    }
+  })
+    and every _, person in people {
+      if person.is_visitor() {
+        person.assignment is some(visit) and visit.role is not :lent_outside
+      }
+    }
+}
+
+// An assignment is either the person's, or makes no difference to whether they work here.
+spec fn is_taken_in(tree: Tree, people: Map<Text, Person>, assignment: Assignment) -> Bool {
+  people.get(assignment.employee)?.assignment == assignment
+    or holds_position(tree, assignment.employee) != (assignment.role is :lent_outside)
+}
+
+proof fn counts_if_at_work(
+  tree: Tree,
+  people: Map<Text, Person>,
+  all: [Assignment],
+  day: Date,
+  employee: Text,
+) {
+  require is_sound(tree, people, all, day) and has_holders_and_visitors(tree, people)
+  require every row in all {
+    if row.start <= day <= row.end { is_taken_in(tree, people, row) }
+  }
+
+  claim works_here(tree, all, day, employee)
+    == (people.get(employee) is some(person) and not person.is_lent_outside())
+}
+
 // Fails, with a line of the assignments file, if those in force on `day` can't all be true.
 pub fn Staffing.new(take tree: Tree, all: [Assignment], day: Date) -> Staffing {
   claim if succeeds { result.day == day and identical(result.tree, old tree) }
@@ -75,8 +110,20 @@ pub fn Staffing.new(take tree: Tree, all: [Assignment], day: Date) -> Staffing {
     every person in result.people { has_own_assignment(person, all) }
   }
 
+  // Those who count are just those who work here.
+  claim if succeeds {
+    every employee: Text {
+      works_here(result.tree, all, day, employee) == any person in result.people {
+        person.employee == employee and not person.is_lent_outside()
+      }
+    }
+  }
+
   var people = holders(tree), actors = Map<PositionId, Text>()
-  for assignment in assignments.in_force(all, day) {
+  in_force = assignments.in_force(all, day)
+  for at, assignment in in_force {
+    invariant has_holders_and_visitors(tree, people)
+    invariant every earlier in in_force[..at] { is_taken_in(tree, people, earlier) }
     invariant is_sound(tree, people, all, day)
     invariant every position, employee in actors {
       people.get(employee) is some(person) and acts_in(tree, person, position)
@@ -96,6 +143,19 @@ pub fn Staffing.new(take tree: Tree, all: [Assignment], day: Date) -> Staffing {
   }
 
   top_down = sorted_top_down(people)
+  prove every row in all {
+    if row.start <= day <= row.end { is_taken_in(tree, people, row) }
+  }
+
+  prove every employee: Text {
+    works_here(tree, all, day, employee)
+      == any person in top_down { person.employee == employee and not person.is_lent_outside() }
+  } by {
+    counts_if_at_work(tree, people, all, day, employee)
+    prove if people.get(employee) is some(person) { top_down.has(person) }
+    prove every person in top_down { people.get(person.employee) == person }
+  }
+
   by_employee = index_by_employee(top_down)
   other_days = all.filter(each => not each.covers(day)).group_by(each => each.employee)
   Staffing { tree, day, people: top_down, by_employee, actors, other_days }
@@ -128,6 +188,8 @@ fn holders(tree: Tree) -> Map<Text, Person> {
   claim every employee, person in result {
     person.employee == employee and person.assignment is none and has_rightful_seats(tree, person)
   }
+
+  claim has_holders_and_visitors(tree, result)
 
   var people = Map<Text, Person>()
   for id: PositionId, position in tree.positions {

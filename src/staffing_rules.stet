@@ -100,3 +100,43 @@ pub spec fn is_assigned(staff: Staffing, employee: Text?) -> Bool {
       and assignment.start <= staff.day <= assignment.end
   }
 }
+
+// Someone works here if they hold a position and aren't on loan to another department, or hold none
+// and are acting or on loan here.
+pub spec fn works_here(tree: Tree, all: [Assignment], day: Date, employee: Text) -> Bool {
+  if holds_position(tree, employee) {
+    not any row in all {
+      is_in_force_for(row, day, employee) and row.role is :lent_outside
+    }
+  } else {
+    any row in all {
+      is_in_force_for(row, day, employee) and row.role is not :lent_outside
+    }
+  }
+}
+
+pub spec fn holds_position(tree: Tree, employee: Text) -> Bool {
+  any position in tree.positions {
+    position.holder is some(holder) and holder.employee == employee
+  }
+}
+
+spec fn is_in_force_for(assignment: Assignment, day: Date, employee: Text) -> Bool {
+  assignment.employee == employee and assignment.start <= day <= assignment.end
+}
+
+// The headcount is the size of a list that has each employee who works here, just once.
+pub proof fn headcount_is_exact(tree: Tree, all: [Assignment], day: Date, employees: [Text]) {
+  require employees.all_distinct(employee => employee)
+  require every employee: Text {
+    employees.has(employee) == works_here(tree, all, day, employee)
+  }
+
+  claim if Staffing(tree, all, day) returns staff { staff.headcount() == employees.size }
+
+  if Staffing(tree, all, day) returns staff {
+    counted = staff.people.filter(person => not person.is_lent_outside())
+    pigeonhole(counted, person => person.employee, employees)
+    pigeonhole(employees, employee => employee, counted.map(person => person.employee))
+  }
+}
