@@ -2,6 +2,7 @@
 import ./directory { Directory, Listing, ListingId }
 import ./lines { Line }
 import ./staffing { PersonId, Staffing }
+import ./staffing_rules { is_explained }
 
 // The listing that stands for a person, and their others, which have to go.
 pub data Match { listing: ListingId, duplicates: List<ListingId> }
@@ -9,52 +10,128 @@ pub data Match { listing: ListingId, duplicates: List<ListingId> }
 pub type Comparison {
   pub readonly staff: Staffing,
   pub readonly directory: Directory,
-  pub readonly matches: Map<PersonId, Match> = Map(),
-  pub readonly departed: List<ListingId> = [],  // These are for nobody who works here.
+  pub readonly matches: Map<PersonId, Match>,
+  pub readonly departed: List<ListingId>,  // These are for nobody who works here.
 }
-
-pub fn Comparison.new(take staff: Staffing, take directory: Directory) -> Comparison {
-  var both = Comparison { staff, directory }, listings_of = Map<PersonId, List<ListingId>>()
-  for id: ListingId, listing in both.directory.listings {
-    match both.staff.find(listing.employee) {
-      some(person) => listings_of.get_or_insert(person, []).push(id)
-      none => both.departed.push(id)
+  // A match has the person's own listings, and the one that's kept isn't among those to go.
+  claim every person, found in @matches { is_match_for(@staff, @directory, person, found) }
+  claim every id in @departed { is_listing_for(@staff, @directory, id, none) }
+  // No listing is overlooked.
+  claim every id: ListingId, listing in @directory.listings {
+    match @staff.find(listing.employee) {
+      some(person) =>
+        @matches.get(person) is some(found) and (found.listing == id or found.duplicates.has(id))
+      none => @departed.has(id)
     }
   }
 
-  for person, listings in listings_of {
-    best = listings.max_by(listing => both.accuracy(person, listing))
-      else panic("a person is only entered with a listing")
-    both.matches[person] = Match { listing: best, duplicates: listings.filter(id => id != best) }
-  }
-
-  both
+spec fn is_listing_for(
+  staff: Staffing,
+  directory: Directory,
+  id: ListingId,
+  person: PersonId?,
+) -> Bool {
+  directory.listings.get(Int(id)) is some(listing) and staff.find(listing.employee) == person
 }
 
-// Ranks a person's listings: first by whether the team is right, and then the manager.
-fn Comparison.accuracy(self, person: PersonId, listing: ListingId) -> (Bool, Bool) {
-  (@names_own_unit(person, listing), @line_shown(person, listing) is not none)
+spec fn is_match_for(
+  staff: Staffing,
+  directory: Directory,
+  person: PersonId,
+  found: Match,
+) -> Bool {
+  is_listing_for(staff, directory, found.listing, person) and every id in found.duplicates {
+    id != found.listing and is_listing_for(staff, directory, id, person)
+  }
+}
+
+pub fn Comparison.new(take staff: Staffing, take directory: Directory) -> Comparison {
+  claim identical(result.staff, old staff) and identical(result.directory, old directory)
+
+  var listings_of = Map<PersonId, List<ListingId>>(), departed = List<ListingId>()
+  for id: ListingId, listing in directory.listings {
+    invariant every person, listings in listings_of {
+      every each in listings { is_listing_for(staff, directory, each, person) }
+    }
+
+    invariant every each in departed { is_listing_for(staff, directory, each, none) }
+    invariant every earlier: ListingId, row in directory.listings {
+      Int(earlier) >= id or match staff.find(row.employee) {
+        some(person) => listings_of.get(person) is some(listings) and listings.has(earlier)
+        none => departed.has(earlier)
+      }
+    }
+
+    match staff.find(listing.employee) {
+      some(person) => listings_of.get_or_insert(person, []).push(id)
+      none => departed.push(id)
+    }
+  }
+
+  var matches = Map<PersonId, Match>()
+  for person, listings in listings_of {
+    invariant every other, found in matches { is_match_for(staff, directory, other, found) }
+    invariant every other, theirs in listings_of {
+      _rest.has(other)
+        or (matches.get(other) is some(found)
+          and every id in theirs { id == found.listing or found.duplicates.has(id) })
+    }
+
+    matches[person] = best_match(staff, directory, person, listings)
+  }
+
+  Comparison { staff, directory, matches, departed }
+}
+
+fn best_match(
+  staff: Staffing,
+  directory: Directory,
+  person: PersonId,
+  listings: [ListingId],
+) -> Match {
+  claim listings.has(result.listing)
+  claim every id in result.duplicates { id != result.listing and listings.has(id) }
+  claim every id in listings { id == result.listing or result.duplicates.has(id) }
+
+  best = listings.max_by(listing => accuracy(staff, directory, person, listing))
+    else panic("a person is only entered with a listing")
+  Match { listing: best, duplicates: listings.filter(id => id != best) }
+}
+
+// Ranks a person's listings: first by whether the team is named for a unit in which they have a
+// seat, and then by whether the manager is right.
+fn accuracy(
+  staff: Staffing,
+  directory: Directory,
+  person: PersonId,
+  id: ListingId,
+) -> (Bool, Bool) {
+  is_own_team = directory.official_name(id) is some(name) and staff.works_in(person, name)
+  (is_own_team, line_shown(staff, person, directory.listings[id]) is not none)
+}
+
+fn line_shown(staff: Staffing, person: PersonId, listing: Listing) -> Line? {
+  manager: PersonId? = match listing.manager {
+    some(employee) => try staff.find(employee)
+    none => none
+  }
+
+  lines.find(staff, person, manager)
 }
 
 pub fn Comparison.listing(self, id: ListingId) -> read Listing { @directory.listings[id] }
 
-// Returns true if a listing's team is named for a unit in which the person has a seat.
-pub fn Comparison.names_own_unit(self, person: PersonId, listing: ListingId) -> Bool {
-  @directory.official_name(listing) is some(name) and @staff.works_in(person, name)
-}
-
-fn Comparison.line_shown(self, person: PersonId, listing: ListingId) -> Line? {
-  manager: PersonId? = match @listing(listing).manager {
-    some(employee) => try @staff.find(employee)
-    none => none
-  }
-
-  lines.find(@staff, person, manager)
+// True of a duplicate, and of a listing for nobody who works here.
+pub spec fn Comparison.is_surplus(self, id: ListingId) -> Bool {
+  @directory.listings.get(Int(id)) is some(listing)
+    and not (@staff.find(listing.employee) is some(person) and @matches.get(person)?.listing == id)
 }
 
 // Returns the line that the directory shows for a person, if it may stay.
 pub fn Comparison.accepted_line(self, person: PersonId) -> Line? {
-  line = try @line_shown(person, (try @matches.get(person)).listing)
+  claim if result is some(found) { is_explained(@staff, person, found.manager) }
+
+  line = try line_shown(@staff, person, @listing((try @matches.get(person)).listing))
   if line.manager is some(manager) and @is_gone_on_loan(manager) { none } else { line }
 }
 

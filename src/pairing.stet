@@ -42,7 +42,21 @@ type Members {
 
 pub fn is_majority(part: Int, whole: Int) -> Bool { part > whole - part }
 
+// A closed team only loses listings that are surplus, and `removed` has no others.
+pub spec fn Pairing.removes_surplus(self, both: Comparison) -> Bool {
+  (every regrouping in @regroupings {
+    if regrouping is :closed(_, to_remove) {
+      every id in to_remove { both.is_surplus(id) }
+    }
+  })
+    and every id in @removed {
+      any regrouping in @regroupings { regrouping is :closed(_, to_remove) and to_remove.has(id) }
+    }
+}
+
 pub fn pair(both: Comparison) -> Pairing {
+  claim result.removes_surplus(both)
+
   members_of = gather(both)
   var unit_sizes = Map<UnitId, Int>()
   for _, members in members_of {
@@ -51,6 +65,8 @@ pub fn pair(both: Comparison) -> Pairing {
 
   var pairing = Pairing { unit_sizes }, absorbed = Map<UnitId, List<Transfer>>()
   for team, members in members_of {
+    invariant pairing.removes_surplus(both)
+
     named = both.directory.teams[team].name
     successor = successor_name(named, members)
     units = destinations(both.staff.tree, named, successor, members, unit_sizes)
@@ -77,6 +93,8 @@ fn renamed_or_merged(
   members_of: Map<TeamId, Members>,
   absorbed: Map<UnitId, List<Transfer>>,
 ) -> List<Regrouping> {
+  claim every regrouping in result { regrouping is not :closed(_, _) }
+
   var alike = Map<(NameId, List<TeamId>), List<Transfer>>()
   for unit, transfers in absorbed {
     name = both.staff.tree.name_of(unit)
@@ -110,6 +128,10 @@ fn combined(transfers: [Transfer]) -> List<Transfer> {
 }
 
 fn gather(both: Comparison) -> Map<TeamId, Members> {
+  claim every _, members in result {
+    every id in members.to_remove { both.is_surplus(id) }
+  }
+
   placed = namesakes.place(both)
   var members_of = Map<TeamId, Members>()
   for id: ListingId, listing in both.directory.listings {
@@ -179,6 +201,8 @@ fn Pairing.assign(
   members: Members,
   units: Set<UnitId>,
 ) -> Map<UnitId, Transfer> {
+  claim identical(@regroupings, old @regroupings) and identical(@removed, old @removed)
+
   var leaving = Map<UnitId, Transfer>()
   for (person, voted) in members.people {
     if voted is some(own) and both.staff.tree.name_of(own) == both.directory.teams[team].name {
