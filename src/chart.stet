@@ -11,11 +11,9 @@ pub type Chart { pub readonly places: List<Place?> }
   claim every place in @places { leads_up(@places, place) }
 
 spec fn leads_up(places: [Place?], place: Place?) -> Bool {
-  if place is some(Place { manager: some(manager), level }) {
-    manager < places.size and places[manager] is some(above) and above.level < level
-  } else {
-    true
-  }
+  some(Place { manager, level }) = place else return true
+  boss = manager else return level == 0
+  boss < places.size and places[boss] is some(above) and level == above.level + 1
 }
 
 // `chain` has people who each report to the next.

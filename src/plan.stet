@@ -1,10 +1,16 @@
 // Works out the steps that bring the directory into line with the personnel system.
+part proofs/plan
+
 import ./chart { Chart }
 import ./comparison { Comparison }
 import ./directory { ListingId }
 import ./lines { Explanation }
 import ./moves { Move }
 import ./pairing { Pairing, Regrouping, Transfer }
+import ./plan_rules {
+  are_in_order, are_right, edits_in, given_a_manager, is_dealt_with, is_listed_if_due, is_right,
+  leads_to, level_of, manager_of, owner_of, places_everyone, whose_line,
+}
 import ./staffing { PersonId }
 
 // A change to one row of the directory.
@@ -19,47 +25,156 @@ pub type Finding = regrouped(Regrouping) | moved(Move) | individual(PersonId) | 
 // One entry in the report, and the edits that it calls for.
 pub data Step { finding: Finding, edits: List<Edit> }
 
-// `explained` counts the people whose difference needs no correction, by what explains it.
-pub data Plan { steps: List<Step>, explained: Map<Explanation, Int> }
+// `chart` is where the steps lead. `explained` counts the people whose difference needs no
+// correction, by what explains it.
+pub data Plan { steps: List<Step>, chart: Chart, explained: Map<Explanation, Int> }
 
 // The steps go from the top of the chart down. So when one gives a person a manager, all the lines
 // above that manager are already final, and it can't close a loop.
 pub fn make(both: Comparison) -> Plan {
-  paired = pairing.pair(both)
-  var team_moves = moves.find(both, paired)
-  settled = settle_lines(both, team_moves)
-  to_add = missing_people(both, settled)
+  claim leads_to(both, result.chart, edits_in(result.steps))
 
-  var move_of = Map<PersonId, Size>()
-  for at, edit move in team_moves {
+  paired = pairing.pair(both)
+  team_moves = moves.find(both, paired)
+  settled = settle_lines(both, team_moves)
+
+  first = regrouping_steps(both, paired)
+  middle = top_down_steps(both, paired, settled, schedule(settled, team_moves))
+  last = departure_steps(both, paired)  // By then, nobody reports to these.
+  proof parts_lead_to(
+    both,
+    settled,
+    paired.removed,
+    edits_in(first),
+    edits_in(middle),
+    edits_in(last),
+  )
+  prove edits_in(first + middle + last) == edits_in(first) + edits_in(middle) + edits_in(last)
+
+  explained = count_explained(both, paired, settled)
+  Plan { steps: first + middle + last, chart: settled, explained }
+}
+
+// Each move is under its first person. All of its people are at one level, so any could stand for
+// it.
+type Schedule { moves_at: Map<PersonId, List<Move>> = Map(), moved: Set<PersonId> = Set() }
+
+fn schedule(settled: Chart, take team_moves: List<Move>) -> Schedule {
+  claim result.fits(settled)
+
+  var planned = Schedule {}
+  for edit move in team_moves {
+    invariant planned.fits(settled)
+
     // Someone whose line had to change again to avoid a loop is corrected alone.
     move.people.retain(person => manager_in(settled, person) == move.route.to)
-    for person in move.people { move_of[person] = at }
+    first = move.people.first() else continue
+    planned.moved.extend(move.people)
+    planned.moves_at.get_or_insert(first, []).push(move)
   }
 
-  var steps = paired.regroupings.map(regrouping => regrouping_step(both, regrouping))
-  for person in top_down(both, settled) {
-    // All of a move's people are at one level, so any of them can stand for it.
-    if move_of.get(person) is some(at) and team_moves[at].people[0] == person {
-      steps.push(move_step(both, team_moves[at]))
+  planned
+}
+
+fn top_down_steps(
+  both: Comparison,
+  paired: Pairing,
+  settled: Chart,
+  planned: Schedule,
+) -> List<Step> {
+  proved require places_everyone(both, settled) and planned.fits(settled)
+  claim are_right(both, settled, edits_in(result)) and are_in_order(both, settled, edits_in(result))
+  claim every person: PersonId, _ in both.staff.people {
+    is_corrected(both, settled, paired.removed, edits_in(result), person)
+  }
+
+  to_add = missing_people(both, settled)
+  order = top_down(both, settled)
+  var steps = List<Step>()
+  for at, person in order {
+    invariant has_reached(both, settled, edits_in(steps), order[..at])
+    invariant every earlier in order[..at] {
+      has_had_turn(both, settled, paired.removed, planned, edits_in(steps), earlier)
     }
 
-    edits = if to_add.has(person) {
-      [:add(person, current_label(both, person), manager_in(settled, person))]
-    } else {
-      corrections(both, paired, settled, person, is_moved: move_of.has(person))
-    }
-
-    if not edits.is_empty() { steps.push(Step { finding: :individual(person), edits }) }
+    next = steps_at(both, paired, settled, planned, person, is_missing: to_add.has(person))
+    proof stays_in_order(both, settled, edits_in(steps), order, at, edits_in(next))
+    proof turns_stay_had(both, settled, paired.removed, planned, edits_in(steps), edits_in(next))
+    prove edits_in(steps + next) == edits_in(steps) + edits_in(next)
+    steps.append(next)
   }
 
-  // By now, nobody reports to these.
-  for listing in both.departed {
-    if paired.removed.has(listing) { continue }
-    steps.push(Step { finding: :departed(listing), edits: [:remove(listing)] })
+  proof all_are_corrected(both, settled, paired.removed, planned, edits_in(steps), order)
+  steps
+}
+
+// Returns the steps that are taken when it's a person's turn: their team's move, and their own.
+fn steps_at(
+  both: Comparison,
+  paired: Pairing,
+  settled: Chart,
+  planned: Schedule,
+  person: PersonId,
+  is_missing: Bool,
+) -> List<Step> {
+  proved require places_everyone(both, settled)
+    and planned.fits(settled)
+    and Int(person) < both.staff.people.size
+  proved require if is_missing {
+    not both.matches.has(person)
+  } else {
+    is_listed_if_due(both, [], person)
   }
 
-  Plan { steps, explained: count_explained(both, paired, settled) }
+  claim is_turn_of(both, settled, edits_in(result), person)
+  claim has_had_turn(both, settled, paired.removed, planned, edits_in(result), person)
+
+  var steps = List<Step>()
+  if planned.moves_at.get(person) is some(listed) {
+    steps = move_steps(both, settled, listed, person)
+  }
+
+  edits = if is_missing {
+    [:add(person, current_label(both, person), manager_in(settled, person))]
+  } else {
+    corrections(both, paired, settled, person, is_moved: planned.moved.has(person))
+  }
+
+  spec all = edits_in(steps) + edits
+  if not edits.is_empty() { steps.push(Step { finding: :individual(person), edits }) }
+  prove edits_in(steps) == all
+  steps
+}
+
+fn move_steps(both: Comparison, settled: Chart, listed: [Move], first: PersonId) -> List<Step> {
+  proved require places_everyone(both, settled)
+  proved require every move in listed { move.people.has(first) and agrees_with(settled, move) }
+  claim every change in edits_in(result) {
+    change is :set_manager(_, _) and is_at_level(both, settled, change, first)
+  }
+
+  claim every move in listed {
+    every person in move.people { gets_manager(both, settled, edits_in(result), person) }
+  }
+
+  listed.map(move => move_step(both, move))
+}
+
+fn regrouping_steps(both: Comparison, paired: Pairing) -> List<Step> {
+  proved require paired.removes_surplus(both)
+  claim only_regroup(both, edits_in(result))
+  claim every id in paired.removed { edits_in(result).has(:remove(id)) }
+
+  paired.regroupings.map(regrouping => regrouping_step(both, regrouping))
+}
+
+fn departure_steps(both: Comparison, paired: Pairing) -> List<Step> {
+  claim only_remove_departed(both, edits_in(result))
+  claim every id in both.departed { paired.removed.has(id) or edits_in(result).has(:remove(id)) }
+
+  both.departed
+    .filter(listing => not paired.removed.has(listing))
+    .map(listing => Step { finding: :departed(listing), edits: [:remove(listing)] })
 }
 
 fn count_explained(both: Comparison, paired: Pairing, settled: Chart) -> Map<Explanation, Int> {
@@ -102,6 +217,8 @@ fn move_step(both: Comparison, move: Move) -> Step {
 // Keeps the lines that are accepted, makes the moves, and gives everyone else their current
 // manager.
 fn settle_lines(both: Comparison, team_moves: [Move]) -> Chart {
+  claim places_everyone(both, result)
+
   var wanted = List<Size?>(), fallback = List<Size?>()
   for person: PersonId, _ in both.staff.people {
     current = both.staff.current_manager(person)
@@ -118,10 +235,14 @@ fn settle_lines(both: Comparison, team_moves: [Move]) -> Chart {
 }
 
 fn manager_in(settled: Chart, person: PersonId) -> PersonId? {
+  claim Int(person) < settled.places.size and result == manager_of(settled, person)
+
   settled.place_of(Size(person)).manager.map(number => PersonId(number))
 }
 
 fn top_down(both: Comparison, settled: Chart) -> List<PersonId> {
+  claim is_top_down(both, settled, result)
+
   List
     .filled_by(both.staff.people.size, number => PersonId(number))
     .sorted_by(person => settled.place_of(Size(person)).level)
@@ -130,8 +251,17 @@ fn top_down(both: Comparison, settled: Chart) -> List<PersonId> {
 // Returns the people whom the directory lacks. It needn't show a loan, so it needn't list someone
 // from another department, unless they have people reporting to them.
 fn missing_people(both: Comparison, settled: Chart) -> Set<PersonId> {
+  claim every person in result { not both.matches.has(person) }
+  claim every id: PersonId, _ in both.staff.people {
+    result.has(id) or is_listed_if_due(both, [], id)
+  }
+
   var missing = Set<PersonId>(), managers = Set<PersonId>()
-  for _, person in reverse top_down(both, settled) {
+  order = top_down(both, settled)
+  for at, person in reverse order {
+    invariant every other in missing { not both.matches.has(other) }
+    invariant every other in order[at..] { missing.has(other) or is_listed_if_due(both, [], other) }
+
     if not both.matches.has(person) {
       is_visitor = both.staff.people[person].is_visitor()
       if both.is_gone_on_loan(person) or (is_visitor and not managers.has(person)) { continue }
@@ -157,6 +287,13 @@ fn corrections(
   person: PersonId,
   is_moved: Bool,
 ) -> List<Edit> {
+  claim every change in result {
+    change is not :add(_, _, _) and is_at_level(both, settled, change, person)
+  }
+
+  claim loses_duplicates(both, paired.removed, result, person)
+  claim is_moved or gets_manager(both, settled, result, person)
+
   found = both.matches.get(person) else return []
   var edits = found.duplicates
     .filter(listing => not paired.removed.has(listing))
