@@ -16,7 +16,8 @@ pub type Comparison {
   // A match has the person's own listings, and the one that's kept isn't among those to go.
   claim every person, found in @matches { is_match_for(@staff, @directory, person, found) }
   claim every id in @departed { is_listing_for(@staff, @directory, id, none) }
-  // No listing is overlooked.
+  // No listing is overlooked. Each has an id, and those have 32 bits.
+  claim @directory.listings.size <= 1 << 32
   claim every id: ListingId, listing in @directory.listings {
     match @staff.find(listing.employee) {
       some(person) =>
