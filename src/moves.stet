@@ -6,6 +6,7 @@ import ./pairing { Pairing, is_majority }
 import ./positions { PositionId, UnitId }
 import ./roster { Roster }
 import ./staffing { PersonId, Seat, Staffing }
+import ./staffing_rules { is_explained }
 
 // A change of manager. `from` is the employee number that the directory shows. It's internal if
 // either manager belongs to the team, which then has a new manager but may be where it was.
@@ -17,11 +18,21 @@ pub data Move { route: Route, teams: Map<UnitId, Int> = Map(), people: List<Pers
 // The people who are together in both versions: in one team of the directory, and in one unit.
 type Cohort { team: TeamId, unit: UnitId, people: Set<PersonId> }
 
+pub spec fn may_take(staff: Staffing, route: Route, people: [PersonId]) -> Bool {
+  every person in people { is_explained(staff, person, route.to) }
+}
+
 // Teams that took the same route are one move.
 pub fn find(both: Comparison, paired: Pairing) -> List<Move> {
+  claim every move in result { may_take(both.staff, move.route, move.people) }
+
   listed = Roster(both, paired)
   var moves = Map<Route, Move>()
   for _, cohort in cohorts(both, paired) {
+    invariant every route, move in moves {
+      move.route == route and may_take(both.staff, route, move.people)
+    }
+
     // One person only makes a team if their unit has nobody else.
     if cohort.people.size == 1 and paired.unit_sizes[cohort.unit] > 1 { continue }
 
@@ -52,8 +63,12 @@ fn common_route(
   cohort: Cohort,
   listed: Roster,
 ) -> (Route, List<PersonId>)? {
+  claim if result is some((route, people)) { may_take(both.staff, route, people) }
+
   var lines_out = 0, by_route = Map<Route, List<PersonId>>(), to_colleagues = List<PersonId>()
   for person in cohort.people {
+    invariant every route, people in by_route { may_take(both.staff, route, people) }
+
     if both.accepted_line(person) is some(line) {
       if not holds_up(both.staff, cohort, person, line.manager) { continue }
 
@@ -124,6 +139,8 @@ fn new_manager(
   unit: UnitId,
   is_from_inside: Bool,
 ) -> PersonId? {
+  claim is_explained(both.staff, person, result)
+
   staff = both.staff
   seat = staff.people[person].seat_in(unit) else panic("people are shown in a unit of their own")
   preferred = if is_from_inside { seat.under } else { position_outside(staff, seat) }

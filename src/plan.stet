@@ -12,6 +12,7 @@ import ./plan_rules {
   leads_to, level_of, manager_of, owner_of, places_everyone, whose_line,
 }
 import ./staffing { PersonId }
+import ./staffing_rules { is_explained }
 
 // A change to one row of the directory.
 pub type Edit =
@@ -33,6 +34,11 @@ pub data Plan { steps: List<Step>, chart: Chart, explained: Map<Explanation, Int
 // above that manager are already final, and it can't close a loop.
 pub fn make(both: Comparison) -> Plan {
   claim leads_to(both, result.chart, edits_in(result.steps))
+
+  // Whether a line is kept or corrected, only an assignment in force lets it differ.
+  claim every person: PersonId, _ in both.staff.people {
+    is_explained(both.staff, person, manager_of(result.chart, person))
+  }
 
   paired = pairing.pair(both)
   team_moves = moves.find(both, paired)
@@ -217,10 +223,17 @@ fn move_step(both: Comparison, move: Move) -> Step {
 // Keeps the lines that are accepted, makes the moves, and gives everyone else their current
 // manager.
 fn settle_lines(both: Comparison, team_moves: [Move]) -> Chart {
+  proved require every move in team_moves { moves.may_take(both.staff, move.route, move.people) }
   claim places_everyone(both, result)
+  claim every person: PersonId, _ in both.staff.people {
+    is_explained(both.staff, person, manager_of(result, person))
+  }
 
   var wanted = List<Size?>(), fallback = List<Size?>()
   for person: PersonId, _ in both.staff.people {
+    invariant wanted.size == Int(person) and are_explained(both, wanted)
+    invariant fallback.size == Int(person) and are_explained(both, fallback)
+
     current = both.staff.current_manager(person)
     manager = if both.accepted_line(person) is some(line) { line.manager } else { current }
     wanted.push(manager.map(id => Size(id)))
@@ -228,7 +241,13 @@ fn settle_lines(both: Comparison, team_moves: [Move]) -> Chart {
   }
 
   for move in team_moves {
-    for person in move.people { wanted[Size(person)] = move.route.to.map(id => Size(id)) }
+    invariant wanted.size == fallback.size and are_explained(both, wanted)
+
+    for person in move.people {
+      invariant wanted.size == fallback.size and are_explained(both, wanted)
+
+      wanted[Size(person)] = move.route.to.map(id => Size(id))
+    }
   }
 
   chart.settle(wanted, fallback)

@@ -197,3 +197,13 @@ proof fn all_are_corrected(
 
   prove every person in planned.moved { gets_manager(both, settled, edits, person) }
 }
+
+// `managers` has a number for each person's manager, as a chart does.
+spec fn are_explained(both: Comparison, managers: [Size?]) -> Bool {
+  every person: PersonId, _ in both.staff.people {
+    Int(person) >= managers.size or match managers[Int(person)] {
+      some(number) => number < 1 << 32 and is_explained(both.staff, person, PersonId(number))
+      none => is_explained(both.staff, person, none)
+    }
+  }
+}
