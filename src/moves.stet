@@ -72,7 +72,7 @@ fn common_route(
     if both.accepted_line(person) is some(line) {
       if not holds_up(both.staff, cohort, person, line.manager) { continue }
 
-      if line.manager is some(manager) and is_assigned_colleague(both.staff, cohort, manager) {
+      if line.manager is some(manager) and is_away_from(both, paired, cohort, manager) {
         to_colleagues.push(manager)
       } else {
         lines_out += 1
@@ -111,9 +111,10 @@ fn holds_up(staff: Staffing, cohort: Cohort, person: PersonId, manager: PersonId
   )
 }
 
-fn is_assigned_colleague(staff: Staffing, cohort: Cohort, id: PersonId) -> Bool {
-  person = staff.people[id]
-  person.assignment is not none and person.seat_in(cohort.unit) is not none
+// Returns true if someone's own position is in the cohort's unit, but they're shown on assignment.
+fn is_away_from(both: Comparison, paired: Pairing, cohort: Cohort, person: PersonId) -> Bool {
+  both.staff.people[person].seats.any(seat => seat.unit == cohort.unit and not seat.is_temporary)
+    and paired.shows_away(both, person)
 }
 
 // A line to a colleague who is listed elsewhere for an assignment is still inside the team. It only

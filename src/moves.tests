@@ -83,6 +83,12 @@ test "but it does if that colleague is the team's own manager" {
     == ["Di (di): change manager from Jo (jo) to Bo (bo)."]
 }
 
+test "or is acting as its manager, and has yet to be listed in it" {
+  changes = ["cy,Cy,Payroll,ivy", "di,Di,Payroll,jo", "ed,Ed,Payroll,jo"]
+  expect findings(changes, "jo,acting,PAY,{january},")
+    == ["Cy (cy): change manager from Ivy (ivy) to Bo (bo)."]
+}
+
 test "a unit of one person can move" {
   expect findings(["bo,Bo,Financial Services,ivy"]) == [
     `Moved: 1 person in "Financial Services", from Ivy (ivy) to Ann (ann). Change the manager of Bo (bo).`,
