@@ -55,7 +55,6 @@ pub fn Comparison.new(take staff: Staffing, take directory: Directory) -> Compar
       every each in listings { is_listing_for(staff, directory, each, person) }
     }
 
-    invariant every each in departed { is_listing_for(staff, directory, each, none) }
     invariant every earlier: ListingId, row in directory.listings {
       Int(earlier) >= id or match staff.find(row.employee) {
         some(person) => listings_of.get(person) is some(listings) and listings.has(earlier)

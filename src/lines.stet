@@ -1,7 +1,7 @@
 // Decides which managers the directory may show for a person, and why.
 import ./positions { PositionId }
 import ./staffing { PersonId, Seat, Staffing }
-import ./staffing_rules { employee_of, first_holder, is_assigned, is_explained, is_explained_from }
+import ./staffing_rules { first_holder, is_assigned, is_explained, is_explained_from }
 
 // What explains a difference from the personnel system. An assignment is known by whose it is.
 pub type Explanation = vacancy(PositionId) | assignment(PersonId)

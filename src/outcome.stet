@@ -6,8 +6,8 @@ import ./comparison { Comparison }
 import ./directory { ListingId }
 import ./plan { Edit }
 import ./plan_rules {
-  are_right, edits_in, given_a_manager, is_dealt_with, is_listed_if_due, is_right, leads_to,
-  level_of, manager_of, may_follow, owner_of, places_everyone, whose_line,
+  are_in_order, are_right, edits_in, given_a_manager, is_right, leads_to, level_of, manager_of,
+  owner_of, places_everyone, whose_line,
 }
 import ./staffing { PersonId }
 import ./staffing_rules { employee_of }

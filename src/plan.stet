@@ -8,8 +8,8 @@ import ./lines { Explanation }
 import ./moves { Move }
 import ./pairing { Pairing, Regrouping, Transfer }
 import ./plan_rules {
-  are_in_order, are_right, edits_in, given_a_manager, is_dealt_with, is_listed_if_due, is_right,
-  leads_to, level_of, manager_of, owner_of, places_everyone, whose_line,
+  are_in_order, are_right, edits_in, is_dealt_with, is_listed_if_due, is_right, leads_to, level_of,
+  manager_of, places_everyone, whose_line,
 }
 import ./staffing { PersonId }
 import ./staffing_rules { is_explained }
@@ -55,7 +55,6 @@ pub fn make(both: Comparison) -> Plan {
     edits_in(middle),
     edits_in(last),
   )
-  prove edits_in(first + middle + last) == edits_in(first) + edits_in(middle) + edits_in(last)
 
   explained = count_explained(both, paired, settled)
   Plan { steps: first + middle + last, chart: settled, explained }
@@ -98,6 +97,7 @@ fn top_down_steps(
   order = top_down(both, settled)
   var steps = List<Step>()
   for at, person in order {
+    // The edits so far are in a safe order, and those whose turn is over need no more.
     invariant has_reached(both, settled, edits_in(steps), order[..at])
     invariant every earlier in order[..at] {
       has_had_turn(both, settled, paired.removed, planned, edits_in(steps), earlier)
@@ -106,7 +106,6 @@ fn top_down_steps(
     next = steps_at(both, paired, settled, planned, person, is_missing: to_add.has(person))
     proof stays_in_order(both, settled, edits_in(steps), order, at, edits_in(next))
     proof turns_stay_had(both, settled, paired.removed, planned, edits_in(steps), edits_in(next))
-    prove edits_in(steps + next) == edits_in(steps) + edits_in(next)
     steps.append(next)
   }
 
@@ -243,11 +242,7 @@ fn settle_lines(both: Comparison, team_moves: [Move]) -> Chart {
   for move in team_moves {
     invariant wanted.size == fallback.size and are_explained(both, wanted)
 
-    for person in move.people {
-      invariant wanted.size == fallback.size and are_explained(both, wanted)
-
-      wanted[Size(person)] = move.route.to.map(id => Size(id))
-    }
+    for person in move.people { wanted[Size(person)] = move.route.to.map(id => Size(id)) }
   }
 
   chart.settle(wanted, fallback)

@@ -4,8 +4,8 @@ import ./assignments { Assignment }
 import ./positions { NameId, PositionId, Tree, UnitId }
 import ./sheet { InvalidInput }
 import ./staffing_rules {
-  acts_in, has_own_assignment, has_rightful_seats, is_assigned, is_explained, is_explained_from,
-  first_holder, is_within_dates, holds_position, works_here,
+  acts_in, first_holder, has_own_assignment, has_rightful_seats, holds_position, is_assigned,
+  is_explained, is_explained_from, is_within_dates, works_here,
 }
 
 pub type PersonId = index of Staffing.people
@@ -175,11 +175,7 @@ fn index_by_employee(people: [Person]) -> Map<Text, PersonId> {
   claim is_index(result, people)
 
   var by_employee = Map<Text, PersonId>()
-  for at, person in people {
-    invariant is_index(by_employee, people[..at])
-
-    by_employee[person.employee] = PersonId(at)
-  }
+  for at, person in people { by_employee[person.employee] = PersonId(at) }
 
   by_employee
 }

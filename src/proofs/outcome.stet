@@ -42,17 +42,11 @@ proof fn describe_rows(both: Comparison, chart: Chart, edits: [Edit]) {
   require are_right(both, chart, edits)
   claim are_rows_after(both, chart, edits, rows_after(both, edits))
 
-  if edits.last() is some(last) {
-    before = edits[..edits.size - 1]
-    describe_rows(both, chart, before)
-    prove edits == before + [last]
-    prove is_right(both, chart, last)
-    prove every change: Edit { edits.has(change) == (before.has(change) or change == last) }
-  }
+  if edits.size > 0 { describe_rows(both, chart, edits[..edits.size - 1]) }
 }
 
 proof fn adds_nobody_twice(both: Comparison, chart: Chart, edits: [Edit]) {
-  require plan_rules.are_in_order(both, chart, edits)
+  require are_in_order(both, chart, edits)
   claim added_by(edits).all_distinct(person => person)
 
   if edits.size > 0 { adds_nobody_twice(both, chart, edits[..edits.size - 1]) }
@@ -67,8 +61,6 @@ proof fn originals_end_right(both: Comparison, chart: Chart, edits: [Edit], id: 
     owner_of(both, id) is some(person)
       and original_after(both, chart, edits, id) == row_in(both, chart, person)
   }
-
-  prove is_dealt_with(both, chart, edits, id)
 }
 
 // Returns the person whose row this is at the end.
@@ -91,7 +83,6 @@ proof fn row_ends_right(both: Comparison, chart: Chart, edits: [Edit], at: Int) 
   }
 
   describe_rows(both, chart, edits)
-  if at < both.directory.listings.size { originals_end_right(both, chart, edits, ListingId(at)) }
 }
 
 proof fn ends_at_chart(both: Comparison, chart: Chart, edits: [Edit]) {
@@ -109,13 +100,8 @@ proof fn ends_at_chart(both: Comparison, chart: Chart, edits: [Edit]) {
   prove every id: PersonId, person in both.staff.people {
     person.is_visitor() or person.is_lent_outside() or rows.has(row_in(both, chart, id))
   } by {
-    prove is_listed_if_due(both, edits, id)
     if both.matches.get(id) is some(found) {
       originals_end_right(both, chart, edits, found.listing)
-    }
-
-    if added_by(edits).find(id) is some(at) {
-      prove rows[both.directory.listings.size + at] == row_in(both, chart, id)
     }
   }
 }
@@ -152,7 +138,6 @@ proof fn are_different_people(
     or person_at(both, edits, earlier) != person_at(both, edits, later)
 
   adds_nobody_twice(both, chart, edits)
-  prove every person in added_by(edits) { not both.matches.has(person) }
 }
 
 spec fn is_above(both: Comparison, chart: Chart, employee: Text?, level: Int) -> Bool {
@@ -182,10 +167,6 @@ proof fn row_leads_up(both: Comparison, chart: Chart, person: PersonId, level: I
   claim row_in(both, chart, person).manager is none
     or level_of(chart, person) > level
     or is_above(both, chart, row_in(both, chart, person).manager, level)
-
-  if manager_of(chart, person) is some(manager) {
-    prove level_of(chart, manager) < level_of(chart, person)
-  }
 }
 
 proof fn stays_above(
@@ -202,10 +183,7 @@ proof fn stays_above(
   claim is_above(both, chart, chain[to], level)
   decreases to
 
-  if from < to {
-    stays_above(both, chart, rows, chain, level, from, to - 1)
-    prove rows.has(Row { employee: chain[to - 1], manager: chain[to] })
-  }
+  if from < to { stays_above(both, chart, rows, chain, level, from, to - 1) }
 }
 
 // A loop that went through a chart's row would have to come back down from the levels above it.
@@ -238,7 +216,6 @@ proof fn ends_with_no_loop(both: Comparison, chart: Chart, edits: [Edit], chain:
   if is_loop(rows, chain) and rows.find(Row { employee: chain[0], manager: chain[1] }) is some(at) {
     row_ends_right(both, chart, edits, at)
     if person_at(both, edits, at) is some(person) {
-      prove edits[..edits.size] == edits
       is_final_above(both, chart, edits, edits.size, level_of(chart, person))
       is_in_no_loop(both, chart, rows, chain, person, 1)
     }
@@ -281,9 +258,6 @@ proof fn is_final_above(both: Comparison, chart: Chart, edits: [Edit], count: In
   } by {
     if at < both.directory.listings.size {
       original_is_final(both, chart, edits, count, level, ListingId(at))
-      if owner_of(both, ListingId(at)) is some(person) { row_leads_up(both, chart, person, level) }
-    } else {
-      row_leads_up(both, chart, added_by(done)[at - both.directory.listings.size], level)
     }
   }
 }
@@ -303,16 +277,6 @@ proof fn original_is_final(
       and is_above(both, chart, row.employee, level) {
     owner_of(both, id) is some(person) and row == row_in(both, chart, person)
   }
-
-  originals_end_right(both, chart, edits, id)
-  if owner_of(both, id) is some(person) {
-    row_leads_up(both, chart, person, level)
-    if level_of(chart, person) < level {
-      prove edits.has(:remove(id)) == edits[..count].has(:remove(id))
-      prove edits.has(:set_manager(id, manager_of(chart, person)))
-        == edits[..count].has(:set_manager(id, manager_of(chart, person)))
-    }
-  }
 }
 
 // The only row that an edit can bring in is the chart's row for the person it gives a manager.
@@ -325,7 +289,6 @@ proof fn brings_in_one_row(both: Comparison, chart: Chart, before: [Edit], chang
       and row == row_in(both, chart, person))
 
   describe_rows(both, chart, before)
-  prove (before + [change])[..before.size] == before
 }
 
 proof fn closes_no_loop(both: Comparison, chart: Chart, edits: [Edit], count: Int, chain: [Text]) {
@@ -336,7 +299,6 @@ proof fn closes_no_loop(both: Comparison, chart: Chart, edits: [Edit], count: In
 
   after = rows_after(both, edits[..count + 1])
   if is_loop(after, chain) {
-    prove edits[..count + 1] == edits[..count] + [edits[count]]
     prove every at in 1..chain.size {
       rows_after(both, edits[..count]).has(Row { employee: chain[at - 1], manager: chain[at] })
     } by {
@@ -346,10 +308,6 @@ proof fn closes_no_loop(both: Comparison, chart: Chart, edits: [Edit], count: In
       })
 
       if given_a_manager(both, edits[count]) is some(person) {
-        prove every later in count + 1..edits.size {
-          may_follow(both, chart, edits[count], edits[later])
-        }
-
         is_final_above(both, chart, edits, count + 1, level_of(chart, person))
         is_in_no_loop(both, chart, after, chain, person, at)
       }

@@ -23,10 +23,7 @@ proof fn parts_lead_to(
   claim leads_to(both, settled, first + middle + last)
 
   all = first + middle + last
-  prove are_right(both, settled, all)
   prove are_in_order(both, settled, all)
-  prove every id: ListingId, _ in both.directory.listings { is_dealt_with(both, settled, all, id) }
-  prove every person: PersonId, _ in both.staff.people { is_listed_if_due(both, all, person) }
 }
 
 spec fn only_regroup(both: Comparison, edits: [Edit]) -> Bool {
