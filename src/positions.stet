@@ -30,7 +30,13 @@ pub type Tree {
     Int(id) < @positions.size and @positions[Int(id)].code == code
   }
 
-pub fn Tree.find(self, code: Str) -> PositionId? { @by_code.get(code) }
+pub fn Tree.find(self, code: Str) -> PositionId? {
+  claim if result is some(id) {
+    @positions.get(Int(id)) is some(found) and found.code == code
+  }
+
+  @by_code.get(code)
+}
 
 pub fn Tree.find_name(self, name: Str) -> NameId? { @by_spelling.get(names.spelling(name)) }
 

@@ -110,6 +110,12 @@ pub fn Staffing.new(take tree: Tree, all: [Assignment], day: Date) -> Staffing {
     every person in result.people { has_own_assignment(person, all) }
   }
 
+  claim if succeeds {
+    every person in result.people {
+      person.is_visitor() != holds_position(result.tree, person.employee)
+    }
+  }
+
   // Those who count are just those who work here.
   claim if succeeds {
     every employee: Text {
@@ -258,7 +264,14 @@ fn invalid(assignment: Assignment, problem: Str) -> InvalidInput {
   InvalidInput { line: assignment.line, problem }
 }
 
-pub fn Staffing.find(self, employee: Str) -> PersonId? { @by_employee.get(employee) }
+pub fn Staffing.find(self, employee: Str) -> PersonId? {
+  claim match result {
+    some(id) => @people.get(Int(id)) is some(person) and person.employee == employee
+    none => every person in @people { person.employee != employee }
+  }
+
+  @by_employee.get(employee)
+}
 
 // Returns true if a person has a seat in any unit of that name.
 pub fn Staffing.works_in(self, person: PersonId, name: NameId) -> Bool {
