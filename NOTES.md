@@ -2,6 +2,7 @@
 
 ## Open questions about the spec
 - **Is a team that moved beside one of its name still a team of its own?** We say no, since the rule for names makes the two one official team. So rule 1 doesn't cover it: if its lines are more than half of those that lead out of the two, the move counts the people of both, and otherwise each wrong line is an individual correction.
+- **Has a team moved intact if the directory shows only half of an assignment in it?** For example, its old manager now acts in it and is listed there, but its people are still listed under them. We go by the rules for teams below, which may give a "New manager" finding or individual corrections.
 - **Do two teams share a name if the personnel system has one in English and one in French?** We say no: official names are compared by spelling, so each team has to be listed under its own.
 - **What if one old name covers several namesakes, and one of them also has people under another name?** We judge each on its own people: that one is reported as merged, and the rest as one outdated finding.
 
@@ -30,8 +31,8 @@ Teams
 - A directory team that goes as a whole to one official team is outdated, or merged if another directory team has that team's people too. One that keeps people of its own, or goes to several teams, is split.
 - Each namesake is judged and counted on its own people, and sharing a name never makes teams merged or split. One old name that covers several is one outdated finding, even if each has one person. Those that are merged from the same directory teams share a finding too, and a split gives one number for them all.
 - A team has moved if more than half of the lines that lead out of it need the same change of manager. Teams with the same change share a finding. One person is a team only if nobody else in their official team is listed.
-- A line to a colleague who is listed elsewhere for an assignment doesn't lead out of the team, unless those who need the change could report to that colleague too.
-- That finding is called "New manager" if the old or the new manager is in the team itself, and not in a namesake. If only one person needs such a change, it's an individual correction. An old manager who has left or is in the wrong team is placed among namesakes by whom they're listed under.
+- A line to one of the team's own people who is shown away on assignment doesn't lead out of it, unless those who need the change could report to that person too.
+- That finding is called "New manager" if the old or the new manager is in the team itself, and not in a namesake. If only one person needs a "New manager" change, it's an individual correction. An old manager who has left or is in the wrong team is placed among namesakes by whom they're listed under.
 - A team that was both renamed and moved has a finding for each.
 - A team that moved goes to an acting manager if the directory shows them acting. An individual is corrected to whoever is doing the manager's job that day.
 

@@ -45,16 +45,30 @@ Separate teams may share a name, as when each branch has its own "Administration
 If a correct translation is reported as outdated or merged, add it to the glossary. NOTES.md has the finer rules.
 
 ## What's proved, and what's tested
-Proved:
-- The chart of who reports to whom after the corrections has a place for everyone, and no loop (src/chart.stet). It needs the people in top-down order, which is checked on every run. That the numbered steps lead to that chart, with no loop on the way, is only tested.
-- The list of people that the headcount is taken from has no employee number twice (src/staffing.stet). Who is on it and who counts is only tested.
-- Nobody on that list has an acting appointment or a loan outside its dates (src/staffing.stet). Which differences an assignment explains is only tested.
+The proofs start from the files as they were read, and are about runs that finish. Reading the files, wording the report and writing the corrected file are only tested.
 
-Tested on random departments (src/rules.tests), with and without teams that share a name, as well as by examples:
-- A team that moved intact is reported once, with its own number of people.
+Proved of the changes that the numbered steps make, taken in order (src/outcome.stet):
+- No change creates a reporting loop, even in the middle of a step, and no loop is left at the end.
+- At the end, nobody is listed twice, and every row is for someone who holds a position, or is acting or on loan here. Everyone who holds a position is listed, unless they're on loan to another department.
+- Each row then has the manager in the plan's chart, which has no loop (src/chart.stet). Making that chart needs the people in top-down order, which is checked on every run.
+
+These are about a model of each row's employee and manager. That the corrected file has the model's rows, that its teams are right, and that every manager is listed, are only tested.
+
+Proved of the headcount and the dates (src/staffing.stet and src/staffing_rules.stet):
+- The headcount is exactly the number of different employees who work here that day: those who hold a position and aren't on loan to another department, and visitors who are acting or on loan here.
+- A person's assignment is one of their own rows, and covers the day. Every place that they're taken to work in is their own position, or is where that assignment puts them. Whoever is taken to be acting in a position has that appointment.
+- A person's line that is accepted, or that the corrections end with, is the personnel system's, past any vacancies. The only exception is when an assignment covers the day for them, for that manager or for their official manager. Which lines it then allows, and that those are left alone, are only tested.
+
+Tested on random departments, most with and without teams that share a name, as well as by examples:
+- Teams that moved intact are each reported once, with their own number of people, and again if they were renamed (src/intact.tests). There are up to five moves among 40 positions, and each assignment is either shown in full or not at all. Of those between teams of one name, only a loan with one move is tried as shown (src/rules.tests). A team that moved beside one of its name is judged with it as one team. NOTES.md has open questions on what's left.
+- Merged, split and outdated teams are told apart, and each has its own people (src/regrouping.tests, with no assignments).
+- Each step's wording and numbers agree with what it does to the file (src/wording.tests).
+- A line is corrected just if a plain model of the rules doesn't allow it that day, or there's a loop to break (src/rules.tests, as are the next four).
 - With no assignments, and only managers wrong, sharing names changes no finding. An old name for several teams of one name is one outdated finding.
 - An assignment outside its dates changes no correction, and with none in force, the corrected directory matches the personnel system.
-- The corrected directory lists nobody twice, and a second run finds nothing to correct.
+- A second run finds nothing to correct.
 - A directory that agrees gets no corrections, in either language, and whether it shows all the assignments or none.
+- The glossary matches two names just if they have the same terms, in any order, case or language (src/translation.tests).
+- The corrected file keeps its layout and its other columns, byte for byte (src/layout.tests).
 
-Which positions form a team is tested on random trees (src/positions.tests). The glossary, the telling apart of merged, split and outdated teams, and the report's wording are tested by examples. test/large.sh runs 200,000 positions, also with 10,000 teams of one name, which take a second or two.
+Which positions form a team is tested on random trees (src/positions.tests). The report's explained differences, and most of its reasons, are tested by examples. test/large.sh runs 200,000 positions, also with 10,000 teams of one name, which take a second or two.
