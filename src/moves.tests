@@ -108,6 +108,13 @@ test "what a move doesn't explain remains as an individual correction" {
   ]
 }
 
+test "someone who is listed in another team isn't counted in the move" {
+  expect findings(["cy,Cy,Payroll,ivy", "ed,Ed,Policy,cy"]) == [
+    `Moved: 2 people in "Payroll", from Ivy (ivy) to Bo (bo). Change the manager of Cy (cy).`,
+    `Ed (ed): change team from "Policy" to "Payroll".`,
+  ]
+}
+
 test "a minority hasn't moved the team" {
   expect findings(["flo,Flo,Audit,ivy"]) == ["Flo (flo): change manager from Ivy (ivy) to Bo (bo)."]
 }
