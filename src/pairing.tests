@@ -50,3 +50,11 @@ test "someone on loan to a renamed team goes with it" {
   expect findings(changes, "ed,loan,POL,{january},")
     == [`Outdated: "Plans" has the members of "Policy". List 3 people under that name.`]
 }
+
+test "a team that was renamed and moved stays together, though one of its two people is acting" {
+  changes = ["ivy,Ivy,Plans,cy", "jo,Jo,Plans,ivy"]
+  expect findings(changes, each("", "jo,acting,AUD,{january},")) == [
+    `Outdated: "Plans" has the members of "Policy". List 2 people under that name.`,
+    `Moved: 2 people in "Policy", from Cy (cy) to Ann (ann). Change the manager of Ivy (ivy).`,
+  ]
+}
