@@ -59,14 +59,24 @@ fn Scene.members(self, unit: Int) -> List<Entry> {
 
 fn Scene.stale(self) -> List<Entry> { @world.entries.filter(entry => not @world.is_right(entry)) }
 
+// Returns false if a team has nobody, or if its people all have a place in one other team too.
+fn Scene.is_known_by_members(self, unit: Int) -> Bool {
+  places = @members(unit).map(entry => {
+    [@world.position_held(entry.employee), @world.posting_of(entry.employee)?.position].filter_map(
+      position => @world.jobs[try position].unit
+    )
+  })
+
+  first = places.first() else return false
+  first.all(other => other == unit or not places.all(units => units.has(other)))
+}
+
 // Gives some teams an old name, and returns the finding that each should get.
 fn Scene.rename_some(edit self, edit rng: Rng) -> List<Text> {
   var expected = List<Text>()
   for unit in 0..@world.jobs.size {
     members = @members(unit)
-    is_known_by_members =
-      not members.is_empty() and members.all(entry => @world.posting_of(entry.employee) is none)
-    if not is_known_by_members or rng.below(3) > 0 { continue }
+    if not @is_known_by_members(unit) or rng.below(3) > 0 { continue }
 
     for edit entry in @world.entries {
       if members.has(entry) { entry.team = "Old {unit}" }
