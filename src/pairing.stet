@@ -133,12 +133,13 @@ fn gather(both: Comparison) -> Map<TeamId, Members> {
   }
 
   placed = namesakes.place(both)
+  seated = count_seated(both)
   var members_of = Map<TeamId, Members>()
   for id: ListingId, listing in both.directory.listings {
     edit members = members_of.get_or_insert(both.directory.team_of(id), Members {})
     members.employees.add(listing.employee)
     if both.staff.find(listing.employee) is some(person) and both.matches[person].listing == id {
-      voted = placed.get(person) else vote(both, person, id)
+      voted = placed.get(person) else vote(both, seated, person, id)
       members.people.push((person, voted))
       unit = voted else continue
       members.votes.increment(unit)
@@ -151,14 +152,36 @@ fn gather(both: Comparison) -> Map<TeamId, Members> {
   members_of
 }
 
+// Counts the people in each of the directory's teams who have a seat in each unit.
+fn count_seated(both: Comparison) -> Map<(TeamId, UnitId), Int> {
+  var seated = Map<(TeamId, UnitId), Int>()
+  for person, found in both.matches {
+    team = both.directory.team_of(found.listing)
+    seats = both.staff.people[person].seats
+    seated.increment((team, seats[0].unit))
+    if seats is [away, usual] and away.unit != usual.unit { seated.increment((team, usual.unit)) }
+  }
+
+  seated
+}
+
 // Returns the unit that a listing is evidence for. Someone with seats in two units could be listed
-// for either, so they only count if the team's name says which.
-fn vote(both: Comparison, person: PersonId, listing: ListingId) -> UnitId? {
+// for either, so they only count if the team's name says which, or else its other people do.
+fn vote(
+  both: Comparison,
+  seated: Map<(TeamId, UnitId), Int>,
+  person: PersonId,
+  listing: ListingId,
+) -> UnitId? {
   seats = both.staff.people[person].seats
   if seats.all(seat => seat.unit == seats[0].unit) { return seats[0].unit }
 
-  named = both.directory.official_name(listing)
-  seats.first_where(seat => both.staff.tree.name_of(seat.unit) == named)?.unit
+  (team, named) = (both.directory.team_of(listing), both.directory.official_name(listing))
+  [away, usual] = seats.map(seat => {
+    (both.staff.tree.name_of(seat.unit) == named, seated[(team, seat.unit)])
+  }) else panic("they have two seats")
+
+  if away > usual { seats[0].unit } else if usual > away { seats[1].unit } else { none }
 }
 
 // Returns the official name that most of a team's people have, if none of them has the team's own.
