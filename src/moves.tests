@@ -130,3 +130,32 @@ test "a move waits for the correction that keeps it from closing a loop" {
   expect findings(["cy,Cy,Payroll,ann", "bo,Bo,Policy,di"]).map(step => step[..5])
     == ["Bo (b", "Moved"]
 }
+
+test "a team goes to an acting manager who is listed under another acting manager" {
+  // Flo acts as the head of Audit, and Gus as her deputy, to whom Pay now reports.
+  tree = positions.parse("""
+    position,reports_to,team,employee,name
+    A,,Office,ann,Ann
+    HEAD,A,Audit,,
+    DEPUTY,HEAD,Audit,,
+    F,HEAD,Audit,flo,Flo
+    H,HEAD,Audit,hal,Hal
+    G,H,Audit,gus,Gus
+    C,DEPUTY,Pay,cy,Cy
+    """)
+  rows = "flo,acting,HEAD,{january}\ngus,acting,DEPUTY,{january}"
+  all = assignments.parse("employee,kind,position,start,end\n{rows}")
+  staff = Staffing(tree, all, date("2027-01-08"))
+  text = """
+    employee,name,team,manager
+    ann,Ann,Office,
+    flo,Flo,Audit,ann
+    gus,Gus,Audit,flo
+    hal,Hal,Audit,flo
+    cy,Cy,Pay,hal
+    """
+  both = Comparison(staff, directory.parse(text, staff, Glossary.empty()))
+  printed = report.render(both, plan.make(both))
+  expect printed.contains(`1. Moved: 1 person in "Pay", from Hal (hal) to Gus (gus).`)
+  expect printed.contains("Gus (gus) is acting in DEPUTY")
+}
