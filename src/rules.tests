@@ -181,6 +181,34 @@ test "a line is corrected just if nothing allows it that day, or it leads into a
   }
 }
 
+test "an assignment that a listing shows is explained, and a moved team follows it" (seed: u64) {
+  var rng = random.new(seed), world = worlds.tidy_world(edit rng)
+  for _ in 0..4 { world.add_postings(edit rng) }
+  world.entries = world.entries_as_assigned()
+  world.move_a_unit(edit rng)
+
+  done = run(world)
+  after = done.result()
+  for entry in world.entries {
+    posting = world.posting_of(entry.employee) else continue
+    usual = world.position_held(entry.employee).map(at => world.jobs[at])
+    is_shown = usual is not some(job)
+      or entry.team != "Team {job.name}"
+      or not world.may_manage(job.parent, entry.manager)
+    if not is_shown or not after.has(entry) { continue }
+
+    expect done.printed.contains("\n  {world.called(entry.employee)} is ")
+    for other in world.entries {
+      is_due = posting.is_acting
+        and world.posting_of(other.employee) is none
+        and world.jobs[other.position()].parent == posting.position
+      if is_due and not world.is_right(other) {
+        expect after.has(Entry { ..other, manager: entry.employee })
+      }
+    }
+  }
+}
+
 test "no step creates a loop, and none is left at the end" (seed: u64) {
   done = run(messy_world(seed, has_namesakes: each(false, true)))
   for count in 0..done.steps.size {
