@@ -163,17 +163,13 @@ fn new_manager(
 fn fits_directory(both: Comparison, paired: Pairing, line: Line) -> Bool {
   manager = line.manager else return true
   is_acting = line.explanation == :assignment(manager)
-  is_acting == is_shown_assigned(both, paired, manager)
-}
-
-fn is_shown_assigned(both: Comparison, paired: Pairing, person: PersonId) -> Bool {
-  paired.shows_away(both, person) or both.accepted_line(person)?.explanation == :assignment(person)
+  is_acting == paired.shows_assigned(both, manager)
 }
 
 // Returns the unit of the seat in which the directory shows a manager.
 fn unit_managed_from(both: Comparison, paired: Pairing, manager: PersonId) -> UnitId {
   seats = both.staff.people[manager].seats
-  seats[if is_shown_assigned(both, paired, manager) { 0 } else { seats.size - 1 }].unit
+  seats[if paired.shows_assigned(both, manager) { 0 } else { seats.size - 1 }].unit
 }
 
 // Returns the first position above a seat that's in another unit.

@@ -2,6 +2,7 @@
 // were renamed, merged, split or closed.
 import ./comparison { Comparison }
 import ./directory { ListingId, TeamId }
+import ./lines
 import ./namesakes
 import ./positions { NameId, Tree, UnitId }
 import ./staffing { PersonId }
@@ -29,6 +30,17 @@ pub data Pairing {
 pub fn Pairing.shows_away(self, both: Comparison, person: PersonId) -> Bool {
   unit = @unit_shown.get(person) else return both.is_gone_on_loan(person)
   both.staff.people[person].seats.all(seat => seat.is_temporary or seat.unit != unit)
+}
+
+// Returns true if only a person's assignment accounts for their team or their line.
+pub fn Pairing.shows_assigned(self, both: Comparison, person: PersonId) -> Bool {
+  if both.staff.people[person].assignment is none { return false }
+  if @shows_away(both, person) { return true }
+
+  line = both.accepted_line(person) else return false
+  both.staff.people[person].seats.all(
+    seat => seat.is_temporary or not lines.allows(both.staff, person, seat, line.manager)
+  )
 }
 
 // Who is in one of the directory's teams.

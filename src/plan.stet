@@ -190,7 +190,7 @@ fn count_explained(both: Comparison, paired: Pairing, settled: Chart) -> Map<Exp
       if line.explanation is some(explanation) { explanations.add(explanation) }
     }
 
-    if paired.shows_away(both, id) { explanations.add(:assignment(id)) }
+    if paired.shows_assigned(both, id) { explanations.add(:assignment(id)) }
 
     for explanation in explanations { counts.increment(explanation) }
   }
