@@ -159,3 +159,13 @@ test "a team goes to an acting manager who is listed under another acting manage
   expect printed.contains(`1. Moved: 1 person in "Pay", from Hal (hal) to Gus (gus).`)
   expect printed.contains("Gus (gus) is acting in DEPUTY")
 }
+
+test "or who acts as the head of their own team, and has its people listed under them" {
+  tree = positions.parse(samples.department.replace("POL,DM", "POL,AUD"))
+  all = assignments.parse("employee,kind,position,start,end\nflo,acting,AUD,{january}")
+  staff = Staffing(tree, all, date("2027-01-08"))
+  text = samples.directory_with(["gus,Gus,Audit,flo", "hal,Hal,Audit,flo"])
+  both = Comparison(staff, directory.parse(text, staff, glossary.parse(samples.terms)))
+  expect plan.make(both).steps.map(step => copy report.describe(both, step).cut('.').0)
+    == [`Moved: 2 people in "Policy", from Ann (ann) to Flo (flo)`]
+}
