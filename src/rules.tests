@@ -181,12 +181,33 @@ test "a line is corrected just if nothing allows it that day, or it leads into a
   }
 }
 
-test "an assignment that a listing shows is explained, and a moved team follows it" (seed: u64) {
-  var rng = random.new(seed), world = worlds.tidy_world(edit rng)
-  for _ in 0..4 { world.add_postings(edit rng) }
-  world.entries = world.entries_as_assigned()
-  world.move_a_unit(edit rng)
+// Many people act, often as their own manager, and the directory shows it. Then some teams move
+// under the positions that they act in.
+fn world_of_acting_managers(seed: u64) -> World {
+  var rng = random.new(seed), world = worlds.tidy_world(edit rng, max_size: 24)
+  for at, job in copy world.jobs {
+    is_free = job.parent is not none and world.postings.all(other => other.position != job.parent)
+    if not is_free or rng.below(4) > 0 { continue }
+    world.postings.push(Posting {
+      employee: "e{at}",
+      is_acting: true,
+      position: job.parent,
+      is_in_force: true,
+    })
+  }
 
+  world.add_postings(edit rng)
+  world.entries = world.entries_as_assigned()
+  for posting in world.postings {
+    top = world.jobs[rng.below(world.jobs.size)].unit
+    if posting.position is some(at) and at < top { world.jobs[top].parent = at }
+  }
+
+  world
+}
+
+test "an assignment that is shown is explained, and a moved team follows it" (seed: u64) {
+  world = world_of_acting_managers(seed)
   done = run(world)
   after = done.result()
   for entry in world.entries {
@@ -195,17 +216,23 @@ test "an assignment that a listing shows is explained, and a moved team follows 
     is_shown = usual is not some(job)
       or entry.team != "Team {job.name}"
       or not world.may_manage(job.parent, entry.manager)
-    if not is_shown or not after.has(entry) { continue }
+    if not after.has(entry) { continue }
 
-    expect done.printed.contains("\n  {world.called(entry.employee)} is ")
-    for other in world.entries {
-      is_due = posting.is_acting
+    reports = world.entries.filter(other => {
+      posting.is_acting
         and world.posting_of(other.employee) is none
         and world.jobs[other.position()].parent == posting.position
-      if is_due and not world.is_right(other) {
-        expect after.has(Entry { ..other, manager: entry.employee })
-      }
-    }
+    })
+
+    is_leading = reports.any(other => other.manager == entry.employee and after.has(other))
+      and posting.position is some(at)
+      and world.may_manage(world.jobs[at].parent, entry.manager)
+    if not is_shown and not is_leading { continue }
+
+    expect done.printed.contains("\n  {world.called(entry.employee)} is ")
+    expect reports.all(other => {
+      world.is_right(other) or after.has(Entry { ..other, manager: entry.employee })
+    })
   }
 }
 
