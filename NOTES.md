@@ -35,7 +35,7 @@ Teams
 - A line to one of the team's own people who is shown away on assignment doesn't lead out of it, unless those who need the change could report to that person too.
 - That finding is called "New manager" if the old or the new manager is in the team itself, and not in a namesake. If only one person needs a "New manager" change, it's an individual correction. An old manager who has left or is in the wrong team is placed among namesakes by whom they're listed under.
 - A team that was both renamed and moved has a finding for each.
-- A team that moved goes to an acting manager if the directory shows them acting. An individual is corrected to whoever is doing the manager's job that day.
+- A team that moved goes to an acting manager if the directory shows them acting: their listing needs the appointment, or it fits the appointment and someone is listed under them because of it. An individual is corrected to whoever is doing the manager's job that day.
 
 People
 - A person is recognized by an employee number that both files have. Names aren't compared.

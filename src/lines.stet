@@ -9,6 +9,10 @@ pub type Explanation = vacancy(PositionId) | assignment(PersonId)
 // A reporting line. It needs no explanation if it's the one in the personnel system.
 pub data Line { manager: PersonId?, explanation: Explanation? }
 
+pub fn Line.is_to_actor(self) -> Bool {
+  @manager is some(manager) and @explanation == :assignment(manager)
+}
+
 // Returns the line by which `person` may report to `manager`, if there is one. If the usual seat
 // gives one, that's preferred, since it needs less explaining.
 pub fn find(staff: Staffing, person: PersonId, manager: PersonId?) -> Line? {

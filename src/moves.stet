@@ -162,14 +162,24 @@ fn new_manager(
 // its members acts would need that member corrected too.
 fn fits_directory(both: Comparison, paired: Pairing, line: Line) -> Bool {
   manager = line.manager else return true
-  is_acting = line.explanation == :assignment(manager)
-  is_acting == paired.shows_assigned(both, manager)
+  line.is_to_actor() == is_shown_assigned(both, paired, manager)
+}
+
+// Where someone's own listing fits both of their seats, the people under them may show which it is.
+fn is_shown_assigned(both: Comparison, paired: Pairing, person: PersonId) -> Bool {
+  if paired.shows_assigned(both, person) { return true }
+
+  seat = both.staff.people[person].current_seat()
+  paired.acting_managers.has(person)
+    and paired.unit_shown.get(person) == seat.unit
+    and both.accepted_line(person) is some(line)
+    and lines.allows(both.staff, person, seat, line.manager)
 }
 
 // Returns the unit of the seat in which the directory shows a manager.
 fn unit_managed_from(both: Comparison, paired: Pairing, manager: PersonId) -> UnitId {
   seats = both.staff.people[manager].seats
-  seats[if paired.shows_assigned(both, manager) { 0 } else { seats.size - 1 }].unit
+  seats[if is_shown_assigned(both, paired, manager) { 0 } else { seats.size - 1 }].unit
 }
 
 // Returns the first position above a seat that's in another unit.

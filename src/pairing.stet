@@ -23,6 +23,7 @@ pub data Pairing {
   unit_shown: Map<PersonId, UnitId> = Map(),
   unit_sizes: Map<UnitId, Int>,  // How many listings are evidence for each unit.
   removed: Set<ListingId> = Set(),
+  acting_managers: Set<PersonId>,  // Those whose acting appointment explains a line to them.
 }
 
 // Returns true if the directory has someone in their assignment's team, or has dropped them for a
@@ -75,7 +76,8 @@ pub fn pair(both: Comparison) -> Pairing {
     for unit, votes in members.votes { unit_sizes.get_or_insert(unit, 0) += votes }
   }
 
-  var pairing = Pairing { unit_sizes }, absorbed = Map<UnitId, List<Transfer>>()
+  var pairing = Pairing { unit_sizes, acting_managers: acting_managers(both) }
+  var absorbed = Map<UnitId, List<Transfer>>()
   for team, members in members_of {
     invariant pairing.removes_surplus(both)
 
@@ -96,6 +98,16 @@ pub fn pair(both: Comparison) -> Pairing {
 
   pairing.regroupings.append(renamed_or_merged(both, members_of, absorbed))
   pairing
+}
+
+fn acting_managers(both: Comparison) -> Set<PersonId> {
+  var managers = Set<PersonId>()
+  for person, _ in both.matches {
+    line = both.accepted_line(person) else continue
+    if line.is_to_actor() and line.manager is some(manager) { managers.add(manager) }
+  }
+
+  managers
 }
 
 // A unit is merged if its own people are in several teams. Namesakes that are in the same team or
