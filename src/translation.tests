@@ -2,7 +2,7 @@
 import random { Rng }
 import unicode
 import ./glossary
-import ./runs { run_files }
+import ./runs { Run, run_files }
 import ./worlds { Files }
 
 // Each concept has its English and French forms. Some phrases hold a shorter term, and "Services"
@@ -90,4 +90,40 @@ test "a second run finds nothing to correct, even if a label fits several names"
   files = translated(edit rng, world.files(), world.jobs.map(_ => few[rng.below(few.size)]))
 
   expect run_files(Files { ..files, directory: run_files(files).corrected_file() }).steps.is_empty()
+}
+
+test "listing people in French changes no finding, whichever teams share a translation" (
+  seed: u64,
+) {
+  var rng = random.new(seed), world = worlds.tidy_world(edit rng)
+  world.move_a_unit(edit rng)
+  for edit entry in world.entries { entry.team = worlds.english(entry.team) }
+  expected = run_files(world.files())
+
+  french = world.jobs.map(_ => "Équipe {rng.below(2)}")
+  for edit entry in world.entries {
+    if rng.below(3) > 0 { entry.team = french[world.jobs[entry.position()].name] }
+  }
+
+  var files = Files { ..world.files(), glossary: "english,french\n" }
+  for number, name in french { files.glossary.add("Team {number},{name}\n") }
+
+  // The personnel system may have one of them in French too.
+  number = rng.below(french.size)
+  files.positions = files.positions.replace(",Team {number},", ",{french[number]},")
+  expect without_team_names(run_files(files)) == without_team_names(expected)
+}
+
+// Returns the words of each finding, sorted, since a move may have its teams in any order.
+fn without_team_names(done: Run) -> List<List<Text>> {
+  done.numbered()
+    .map(finding => {
+      var words = List<Text>()
+      for at, part in finding.split('"').list() {
+        if at % 2 == 0 { words.append(part.words().map(word => copy word)) }
+      }
+
+      words.sorted()
+    })
+    .sorted()
 }
