@@ -3,7 +3,7 @@
 ## Open questions about the spec
 - **Is a team that moved beside one of its name still a team of its own?** We say no, since the rule for names makes the two one official team. So rule 1 doesn't cover it: if its lines are more than half of those that lead out of the two, the move counts the people of both, and otherwise each wrong line is an individual correction.
 - **Has a team moved intact if the directory shows only half of an assignment in it?** For example, its old manager now acts in it and is listed there, but its people are still listed under them. We go by the rules for teams below, which may give a "New manager" finding or individual corrections.
-- **Do two teams share a name if the personnel system has one in English and one in French?** We say no: official names are compared by spelling, so each team has to be listed under its own.
+- **Are linked positions one team if the personnel system has some in English and some in French?** We say no: official names are compared by spelling, so they're judged and counted as two. Either name is accepted for the people of both.
 - **What if one old name covers several namesakes, and one of them also has people under another name?** We judge each on its own people: that one is reported as merged, and the rest as one outdated finding.
 
 ## Rules that must always hold
@@ -23,7 +23,8 @@ Authority
 Names
 - Case, accents and punctuation never matter in a team's name.
 - Positions with the same team name are one official team if one reports directly to the other, both report directly to the same position, or both are at the top. These links chain, and vacant positions count. Otherwise they're separate teams that share a name, which we call namesakes.
-- A directory name that's spelled like an official one stands for it. Otherwise the glossary is tried, ignoring word order and linking words such as "of" and "de". If that fits several official names, the members decide. The name is then right for the members of every team that has it.
+- A directory name that's spelled like an official one stands for it. Otherwise the glossary is tried, ignoring word order and linking words such as "of" and "de". The name is then right for the members of every team that has it.
+- A name that translates several official ones is right for the members of each, as "Sécurité" is for "Safety" and "Security". If those only differ in word order or linking words, the members decide on one. An official name is only right for another if the glossary has them in different languages. Under such a name, someone who works in both teams counts in the one that allows their line, or else the one spelled so, or else their usual one, and a manager who has left counts with the first person under them.
 - A correction names a team by the first name that the directory has for it, or else by its official one. Namesakes are all called the same. The report is in English.
 
 Teams

@@ -107,16 +107,7 @@ fn accuracy(
   id: ListingId,
 ) -> (Bool, Bool) {
   is_own_team = directory.official_name(id) is some(name) and staff.works_in(person, name)
-  (is_own_team, line_shown(staff, person, directory.listings[id]) is not none)
-}
-
-fn line_shown(staff: Staffing, person: PersonId, listing: Listing) -> Line? {
-  manager: PersonId? = match listing.manager {
-    some(employee) => try staff.find(employee)
-    none => none
-  }
-
-  lines.find(staff, person, manager)
+  (is_own_team, lines.find_listed(staff, person, directory.listings[id].manager) is not none)
 }
 
 pub fn Comparison.listing(self, id: ListingId) -> read Listing { @directory.listings[id] }
@@ -131,7 +122,8 @@ pub spec fn Comparison.is_surplus(self, id: ListingId) -> Bool {
 pub fn Comparison.accepted_line(self, person: PersonId) -> Line? {
   claim if result is some(found) { is_explained(@staff, person, found.manager) }
 
-  line = try line_shown(@staff, person, @listing((try @matches.get(person)).listing))
+  listing = @listing((try @matches.get(person)).listing)
+  line = try lines.find_listed(@staff, person, listing.manager)
   if line.manager is some(manager) and @is_gone_on_loan(manager) { none } else { line }
 }
 

@@ -1,5 +1,6 @@
 // The directory's version of the organization: people listed under the names of teams.
 import ./glossary { Glossary }
+import ./labels
 import ./positions { NameId }
 import ./sheet
 import ./staffing { Staffing }
@@ -18,17 +19,17 @@ pub data Listing {
 }
 
 // The labels that mean the same thing, and the official name that they stand for, if any. They're
-// right for every unit of that name.
+// right for every unit of that name. A label that translates several names may be in several teams.
 pub data Team { labels: List<Text>, name: NameId? }
 
 pub type Directory {
   pub readonly listings: List<Listing>,
   pub readonly teams: List<Team> = [],
-  by_label: Map<Text, TeamId> = Map(),
+  by_listing: SideTable<ListingId, TeamId> = SideTable.new(),
   by_name: Map<NameId, TeamId> = Map(),
 }
 
-pub fn Directory.team_of(self, listing: ListingId) -> TeamId { @by_label[listing.label] }
+pub fn Directory.team_of(self, listing: ListingId) -> TeamId { @by_listing[listing] }
 
 pub fn Directory.official_name(self, listing: ListingId) -> NameId? {
   @teams[@team_of(listing)].name
@@ -44,26 +45,20 @@ pub fn Directory.label_for(self, staff: Staffing, name: NameId) -> Text {
 
 pub fn parse(text: Str, staff: Staffing, glossary: Glossary) -> Directory {
   var directory = Directory { listings: read_listings(text) }
+  var by_label = Map<(Text, NameId?), TeamId>(), unnamed_teams = Map<Text, TeamId>()
+  for at, name in labels.official_names(staff, glossary, directory.listings) {
+    label = directory.listings[at].label
+    directory.by_listing.push(by_label.get_or_insert_by((label, name), () => {
+      new_team = TeamId(directory.teams.size)
+      team = match name {
+        some(named) => directory.by_name.get_or_insert(named, new_team)
+        none => unnamed_teams.get_or_insert(glossary.meaning(label), new_team)
+      }
 
-  var names_by_meaning = Map<Text, List<NameId>>(), unnamed_teams = Map<Text, TeamId>()
-  for id: NameId, name in staff.tree.unit_names {
-    names_by_meaning.get_or_insert(glossary.meaning(name), []).push(id)
-  }
-
-  for label, members in directory.listings.group_by(listing => listing.label) {
-    meaning = glossary.meaning(label)
-    name = staff.tree.find_name(label)
-      else choose_name(staff, names_by_meaning.get(meaning) else [], members)
-
-    new_team = TeamId(directory.teams.size)
-    team = match name {
-      some(named) => directory.by_name.get_or_insert(named, new_team)
-      none => unnamed_teams.get_or_insert(meaning, new_team)
-    }
-
-    if team == new_team { directory.teams.push(Team { labels: [], name }) }
-    directory.teams[team].labels.push(label)
-    directory.by_label[label] = team
+      if team == new_team { directory.teams.push(Team { labels: [], name }) }
+      directory.teams[team].labels.push(label)
+      team
+    }))
   }
 
   directory
@@ -83,10 +78,4 @@ fn read_listings(text: Str) -> List<Listing> {
   })
 
   listings
-}
-
-// If a label could be a translation of several official names, its members decide among them.
-fn choose_name(staff: Staffing, candidates: [NameId], members: [Listing]) -> NameId? {
-  people = members.filter_map(listing => staff.find(listing.employee))
-  candidates.max_by(name => people.count(person => staff.works_in(person, name)))
 }

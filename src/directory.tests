@@ -1,3 +1,4 @@
+import ./assignments
 import ./samples { date, staffing_with, terms }
 import ./runs { run_files }
 import ./worlds { Files }
@@ -60,4 +61,35 @@ test "a name is right for the members of each team that it translates" {
   })
 
   expect done.numbered() == []
+}
+
+const safety_and_security = """
+  position,reports_to,team,employee,name
+  A,,Safety,ann,Ann
+  A1,A,Safety,bo,Bo
+  B,,Security,,
+  B1,B,Security,cy,Cy
+  """
+
+// Returns the official name that the last row's label stands for.
+fn last_name(rows: Str, assigned: Str = "") -> Text? {
+  all = assignments.parse("employee,kind,position,start,end\n{assigned}")
+  staff = Staffing(positions.parse(safety_and_security), all, date("2027-01-08"))
+  shared = glossary.parse("english,french\nSafety,Sécurité\nSecurity,Sécurité")
+  listed = parse("employee,name,team,manager\nann,Ann,Sécurité,\n{rows}", staff, shared)
+  staff.tree.unit_names[try listed.official_name(ListingId(listed.listings.size - 1))]
+}
+
+test "sharing a translation doesn't make one official name right for the other's people" {
+  expect last_name("cy,Cy,Safety,") == "Safety"
+}
+
+test "under a shared translation, a manager who has left is in the team of their people" {
+  expect last_name("cy,Cy,Sécurité,x\nx,X,Sécurité,") == "Security"
+}
+
+test "and someone on loan between the two is in the usual one, unless their line shows the loan" {
+  loan = "bo,loan,B1,{samples.january}"
+  expect last_name("bo,Bo,Sécurité,{each("ann", "x")}", loan) == "Safety"
+  expect last_name("bo,Bo,Sécurité,cy", loan) == "Security"
 }

@@ -3,32 +3,39 @@ import graph
 import ./names
 import ./sheet
 
-// Terms that translate each other, directly or through other terms, have the same concept number.
-pub type Glossary { concepts: Map<List<Text>, Int>, longest_term: Int }
+// These are also the names of the file's columns.
+pub type Language = english | french
 
-pub fn Glossary.empty() -> Glossary { Glossary { concepts: Map(), longest_term: 0 } }
+// Terms that translate each other, directly or through other terms, have the same concept number.
+// One that's in both columns has no language.
+type Term { concept: Int, language: Language? }
+
+pub type Glossary { terms: Map<List<Text>, Term>, longest_term: Int }
+
+pub fn Glossary.empty() -> Glossary { Glossary { terms: Map(), longest_term: 0 } }
 
 // A term may be a word, a phrase or a whole name, and may be on several rows.
 pub fn parse(text: Str) -> Glossary {
-  var numbers = Map<List<Text>, Int>(), synonyms = graph.UnionFind.new(), longest_term = 0
+  var terms = Map<List<Text>, Term>(), synonyms = graph.UnionFind.new(), longest_term = 0
   sheet.each_row(text, ["english", "french"], row => {
-    [english, french] = ["english", "french"].map(column => {
-      term = main_words(row.required(column))
+    [english, french] = Language.all.map(language => {
+      words = main_words(row.required(language.name))
 
       // A placeholder such as a dash would make synonyms of all the terms beside it.
-      if term.is_empty() { fail row.invalid("{column} has no words") }
+      if words.is_empty() { fail row.invalid("{language.name} has no words") }
 
-      longest_term = max(longest_term, term.size)
-      numbers.get_or_insert(term, numbers.size)
+      longest_term = max(longest_term, words.size)
+      edit term = terms.get_or_insert(words, Term { concept: terms.size, language })
+      if term.language != language { term.language = none }
+      term.concept
     }) else panic("there's a number for each column")
 
     _ = synonyms.union(english, french)
   })
 
-  var concepts = Map<List<Text>, Int>()
-  for term, number in numbers { concepts[term] = synonyms.find(number) }
+  for _, edit term in terms { term.concept = synonyms.find(term.concept) }
 
-  Glossary { concepts, longest_term }
+  Glossary { terms, longest_term }
 }
 
 const linking_words: List<Text> = [
@@ -52,26 +59,38 @@ fn main_words(name: Str) -> List<Text> {
   if kept.is_empty() { words } else { kept }
 }
 
-// Returns a key that a name shares with its translations. The order of its terms is left out, since
-// English and French put them in different orders.
-pub fn Glossary.meaning(self, name: Str) -> Text {
+// What the glossary makes of a name. It shares its `meaning` with its translations. Order is left
+// out, since English and French put terms in different orders.
+pub data Reading { meaning: Text, sorted_words: List<Text>, language: Language? }
+
+pub fn Glossary.reading(self, name: Str) -> Reading {
   words = main_words(name)
-  var terms = List<Text>(), at = 0
+  var concepts = List<Text>(), languages = List<Language>(), at = 0
   while at < words.size {
-    (term, size) = @first_term(words[at..])
-    terms.push(term)
-    at += size
+    if @first_term(words[at..]) is some((term, size)) {
+      concepts.push("#{term.concept}")
+      if term.language is some(language) { _ = languages.push_unique(language) }
+      at += size
+    } else {
+      concepts.push(words[at])  // An unknown word stands for itself.
+      at += 1
+    }
   }
 
-  terms.sorted().join(" ")
+  Reading {
+    meaning: concepts.sorted().join(" "),
+    sorted_words: words.sorted(),
+    language: if languages is [only] { only } else { none },
+  }
 }
 
-// Returns the longest term that `words` begins with, and its size. An unknown word stands for
-// itself.
-fn Glossary.first_term(self, words: [Text]) -> (Text, Int) {
+pub fn Glossary.meaning(self, name: Str) -> Text { @reading(name).meaning }
+
+// Returns the longest term that `words` begins with, and its size.
+fn Glossary.first_term(self, words: [Text]) -> (Term, Int)? {
   for size in reverse 1..min(@longest_term, words.size) + 1 {
-    if @concepts.get(words[..size]) is some(concept) { return ("#{concept}", size) }
+    if @terms.get(words[..size]) is some(term) { return (term, size) }
   }
 
-  (words[0], 1)
+  none
 }

@@ -31,6 +31,18 @@ pub fn find(staff: Staffing, person: PersonId, manager: PersonId?) -> Line? {
   none
 }
 
+// The same, for the employee number in a listing, who may not work here.
+pub fn find_listed(staff: Staffing, person: PersonId, listed: Text?) -> Line? {
+  claim if result is some(line) { is_explained(staff, person, line.manager) }
+
+  manager: PersonId? = match listed {
+    some(employee) => try staff.find(employee)
+    none => none
+  }
+
+  find(staff, person, manager)
+}
+
 // Returns true if `person` may report to `manager` from this one of their seats.
 pub fn allows(staff: Staffing, person: PersonId, seat: Seat, manager: PersonId?) -> Bool {
   from_seat(staff, person, seat).any(line => line.manager == manager)

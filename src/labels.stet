@@ -1,0 +1,91 @@
+// Decides which official name each listing's label stands for. One label may stand for several, as
+// "Sécurité" does for "Safety" and "Security".
+import ./directory { Listing }
+import ./glossary { Glossary, Reading }
+import ./lines
+import ./positions { NameId }
+import ./staffing { Staffing }
+
+// `name` is what a label stands for unless its person works in another team that it translates.
+type Label { name: NameId, is_official_spelling: Bool }
+
+type Labels { known: Map<Text, Label> = Map(), readings: SideTable<NameId, Reading> }
+
+// Returns a name for each listing, or none if its label matches no official name.
+pub fn official_names(staff: Staffing, glossary: Glossary, listings: [Listing]) -> List<NameId?> {
+  labels = Labels(staff, glossary, listings)
+  own_names = listings.map(listing => labels.own_name(staff, listing))
+
+  // Someone who has left, or is in the wrong team, goes by the first person listed under them.
+  var names_led = Map<Text, NameId>()
+  for at, listing in listings {
+    (some(manager), some(name)) = (listing.manager, own_names[at]) else continue
+    _ = names_led.get_or_insert(manager, name)
+  }
+
+  List.filled_by(listings.size, at => {
+    if own_names[at] is some(own) { return some(own) }
+
+    label = try labels.known.get(listings[at].label)
+    led = names_led.get(listings[at].employee) else label.name
+    if labels.fits(label, led) { led } else { label.name }
+  })
+}
+
+fn Labels.new(staff: Staffing, glossary: Glossary, listings: [Listing]) -> Labels {
+  var labels = Labels {
+    readings: SideTable.filled_by(staff.tree.unit_names, name => glossary.reading(name)),
+  }
+
+  var names_by_meaning = Map<Text, List<NameId>>()
+  for id: NameId, _ in staff.tree.unit_names {
+    names_by_meaning.get_or_insert(labels.readings[id].meaning, []).push(id)
+  }
+
+  for label, members in listings.group_by(listing => listing.label) {
+    spelled = staff.tree.find_name(label)
+    name = spelled
+      else choose_name(staff, names_by_meaning.get(glossary.meaning(label)) else [], members)
+      else continue
+    labels.known[label] = Label { name, is_official_spelling: spelled is not none }
+  }
+
+  labels
+}
+
+// If a label could be a translation of several official names, its members decide among them.
+fn choose_name(staff: Staffing, candidates: [NameId], members: [Listing]) -> NameId? {
+  people = members.filter_map(listing => staff.find(listing.employee))
+  candidates.max_by(name => people.count(person => staff.works_in(person, name)))
+}
+
+// A label only fits one of "Audit Policy" and "Policy Audit". One that's an official name doesn't
+// fit its synonyms in the same language, so "Safety" isn't right for "Security".
+fn Labels.fits(self, label: Label, name: NameId) -> Bool {
+  if name == label.name { return true }
+
+  first = @readings[label.name]
+  other = @readings[name]
+  is_other_language = (first.language, other.language) is (some(a), some(b)) and a != b
+  first.meaning == other.meaning
+    and first.sorted_words != other.sorted_words
+    and (is_other_language or not label.is_official_spelling)
+}
+
+// Returns the name of the person's own team, if their label fits it. If it fits both of their
+// teams, their line decides, then its spelling, and otherwise it's the usual one.
+fn Labels.own_name(self, staff: Staffing, listing: Listing) -> NameId? {
+  label = try @known.get(listing.label)
+  person = try staff.find(listing.employee)
+  seats = staff.people[person].seats.filter(seat => @fits(label, staff.tree.name_of(seat.unit)))
+  if seats is [only] { return staff.tree.name_of(only.unit) }
+
+  shown = lines.find_listed(staff, person, listing.manager)
+  best = try seats.max_by(seat => {
+    allows_line = shown is some(line) and lines.allows(staff, person, seat, line.manager)
+    is_spelled = label.is_official_spelling and staff.tree.name_of(seat.unit) == label.name
+    (allows_line, is_spelled, not seat.is_temporary)
+  })
+
+  staff.tree.name_of(best.unit)
+}
