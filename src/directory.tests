@@ -93,3 +93,18 @@ test "and someone on loan between the two is in the usual one, unless their line
   expect last_name("bo,Bo,Sécurité,{each("ann", "x")}", loan) == "Safety"
   expect last_name("bo,Bo,Sécurité,cy", loan) == "Security"
 }
+
+test "a letter that tells teams apart isn't taken for a linking word, nor the other way round" {
+  (official, label, is_right) = each(
+    ("Sector A Support", "Soutien du secteur A", true),
+    ("Sector D Support", "Sector A Support", false),
+    ("The Support Team", "L’équipe de soutien", true),
+    ("Home Support", "SOUTIEN A DOMICILE", true),
+    ("Soutien à domicile", "Home Support", true),
+    ("Team Support", "Soutien d equipe", true),
+  )
+  tree = positions.parse("position,reports_to,team,employee,name\nA,,{official},ann,Ann")
+  words = "english,french\nSector,secteur\nSupport,soutien\nTeam,équipe\nHome,domicile"
+  expect teams_in("ann,Ann,{label},", Staffing(tree, [], date("2027-01-08")), words)
+    == ["{label}: {if is_right { official } else { "none" }}"]
+}
