@@ -127,3 +127,27 @@ fn without_team_names(done: Run) -> List<List<Text>> {
     })
     .sorted()
 }
+
+// Writes a name with a sector's letter before, among or after its other terms.
+fn with_letter(edit rng: Rng, meaning: [Int], letter: Str) -> Text {
+  var parts = meaning.map(concept => written(edit rng, [concept]))
+  parts.insert(rng.below(parts.size + 1), "{pick(edit rng, ["Sector", "secteur"])} {letter}")
+  pick(edit rng, ["", "The ", "L’"]) + parts.join(" ")
+}
+
+test "names that have a letter match just if it's the same one" (seed: u64) {
+  var rng = random.new(seed)
+  meaning = any_meaning(edit rng)
+  letters: List<Text> = ["A", "B", "D", "L", "S"]
+  (official, listed) = (pick(edit rng, letters), pick(edit rng, letters))
+  name = with_letter(edit rng, meaning, official)
+  label = with_letter(edit rng, meaning, listed)
+  done = run_files(Files {
+    positions: "position,reports_to,team,employee,name\nP,,{name},ann,Ann",
+    directory: "employee,name,team,manager\nann,Ann,{label},",
+    glossary: "{glossary_file(edit rng)}\nSector,secteur",
+    assignments: "employee,kind,position,start,end",
+  })
+
+  expect done.steps.is_empty() == (official == listed)
+}
