@@ -24,6 +24,7 @@ Names
 - Case, accents and punctuation never matter in a team's name.
 - Positions with the same team name are one official team if one reports directly to the other, both report directly to the same position, or both are at the top. These links chain, and vacant positions count. Otherwise they're separate teams that share a name, which we call namesakes.
 - A directory name that's spelled like an official one stands for it. Otherwise the glossary is tried, ignoring word order and linking words such as "of" and "de". The name is then right for the members of every team that has it.
+- A lone A, D, L or S inside a name is part of it. It's only taken for a linking word if nothing else matches, and then in just one of the two names. So "Sector A Support" isn't right for "Sector D Support", though "Sector Support" is.
 - A name that translates several official ones is right for the members of each, as "Sécurité" is for "Safety" and "Security". If those only differ in word order or linking words, the members decide on one. An official name is only right for another if the glossary has them in different languages. Under such a name, someone who works in both teams counts in the one that allows their line, or else the one spelled so, or else their usual one, and a manager who has left counts with the first person under them.
 - A correction names a team by the first name that the directory has for it, or else by its official one. Namesakes are all called the same. The report is in English.
 

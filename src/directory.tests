@@ -98,6 +98,7 @@ test "a letter that tells teams apart isn't taken for a linking word, nor the ot
   (official, label, is_right) = each(
     ("Sector A Support", "Soutien du secteur A", true),
     ("Sector D Support", "Sector A Support", false),
+    ("Sector ‘D’ Support", "Sector ‘A’ Support", false),
     ("The Support Team", "L’équipe de soutien", true),
     ("Home Support", "SOUTIEN A DOMICILE", true),
     ("Soutien à domicile", "Home Support", true),

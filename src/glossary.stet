@@ -46,25 +46,40 @@ const linking_words: List<Text> = [
 // These link words in "Accès à l'information" and "Minister's Office", but not in "D Division".
 const linking_letters: List<Text> = ["a", "d", "l", "s"]
 
-// Returns a name's words without the small ones that link them, unless it has no others.
+// Returns a name's words without the small ones that surely link them, unless it has no others. A
+// letter only does if an apostrophe joins it to a word, or it starts "à la" or "à l'".
 fn main_words(name: Str) -> List<Text> {
-  words = names.words(name)
+  words = names.words_with_joins(name)
   var kept = List<Text>()
-  for at, word in words {
-    is_inside = 0 < at < words.size - 1
-    if linking_words.has(word) or (is_inside and linking_letters.has(word)) { continue }
-    kept.push(word)
+  for at, (word, is_joined) in words {
+    is_before_article = word == "a" and words.get(at + 1) is some(("la" | "l", _))
+    is_elided = is_joined and linking_letters.has(word)
+    if not (linking_words.has(word) or is_elided or is_before_article) { kept.push(word) }
   }
 
-  if kept.is_empty() { words } else { kept }
+  if kept.is_empty() { names.words(name) } else { kept }
 }
 
 // What the glossary makes of a name. It shares its `meaning` with its translations. Order is left
 // out, since English and French put terms in different orders.
 pub data Reading { meaning: Text, sorted_words: List<Text>, language: Language? }
 
-pub fn Glossary.reading(self, name: Str) -> Reading {
+pub fn Glossary.reading(self, name: Str) -> Reading { @read_words(main_words(name)) }
+
+pub fn Glossary.meaning(self, name: Str) -> Text { @reading(name).meaning }
+
+// Returns what a name means if the letters inside it link its words, as in "Soutien à domicile".
+pub fn Glossary.loose_meaning(self, name: Str) -> Text {
   words = main_words(name)
+  var kept = List<Text>()
+  for at, word in words {
+    if not (0 < at < words.size - 1 and linking_letters.has(word)) { kept.push(word) }
+  }
+
+  @read_words(kept).meaning
+}
+
+fn Glossary.read_words(self, words: [Text]) -> Reading {
   var concepts = List<Text>(), languages = List<Language>(), at = 0
   while at < words.size {
     if @first_term(words[at..]) is some((term, size)) {
@@ -83,8 +98,6 @@ pub fn Glossary.reading(self, name: Str) -> Reading {
     language: if languages is [only] { only } else { none },
   }
 }
-
-pub fn Glossary.meaning(self, name: Str) -> Text { @reading(name).meaning }
 
 // Returns the longest term that `words` begins with, and its size.
 fn Glossary.first_term(self, words: [Text]) -> (Term, Int)? {

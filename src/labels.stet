@@ -37,17 +37,26 @@ fn Labels.new(staff: Staffing, glossary: Glossary, listings: [Listing]) -> Label
     readings: SideTable.filled_by(staff.tree.unit_names, name => glossary.reading(name)),
   }
 
-  var names_by_meaning = Map<Text, List<NameId>>()
-  for id: NameId, _ in staff.tree.unit_names {
-    names_by_meaning.get_or_insert(labels.readings[id].meaning, []).push(id)
+  var by_meaning = Map<Text, List<NameId>>(), by_loose_meaning = Map<Text, List<NameId>>()
+  for id: NameId, name in staff.tree.unit_names {
+    by_meaning.get_or_insert(labels.readings[id].meaning, []).push(id)
+    by_loose_meaning.get_or_insert(glossary.loose_meaning(name), []).push(id)
   }
 
   for label, members in listings.group_by(listing => listing.label) {
-    spelled = staff.tree.find_name(label)
-    name = spelled
-      else choose_name(staff, names_by_meaning.get(glossary.meaning(label)) else [], members)
-      else continue
-    labels.known[label] = Label { name, is_official_spelling: spelled is not none }
+    if staff.tree.find_name(label) is some(name) {
+      labels.known[label] = Label { name, is_official_spelling: true }
+      continue
+    }
+
+    // Only one side may lose its letters, or "Sector A Support" would be "Sector D Support".
+    meaning = glossary.meaning(label)
+    candidates = by_meaning.get(meaning)
+      else by_meaning.get(glossary.loose_meaning(label))
+      else by_loose_meaning.get(meaning)
+      else []
+    name = choose_name(staff, candidates, members) else continue
+    labels.known[label] = Label { name, is_official_spelling: false }
   }
 
   labels
