@@ -35,3 +35,11 @@ test "other columns may have headings that read alike, but a needed one may not"
     problem: "two columns have the same name",
   }
 }
+
+test "other columns are ignored, even if they share a heading or are full of commas" {
+  text = each(
+    "Phone,who,Phone,start_date\n1,Ann,2,2027-01-02",
+    "who;start_date;Room, floor, building, city\nAnn;2027-01-02;B, 2nd, Main, Hull",
+  )
+  expect start_dates(text) == ["2 Ann 2027-01-02"]
+}
