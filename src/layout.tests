@@ -7,7 +7,11 @@ import ./worlds { Files }
 // `columns` has the file's order for the four usual columns, numbered from 0, and the others.
 type Layout { separator: Text, line_end: Text, start: Text, columns: List<Int> }
 
-const headings: List<Text> = ["Employee", "NAME", " team", "Manager", "Region", "Région", "", "#"]
+const usual_headings: List<Text> = ["Employee", "NAME", " team", "Manager"]
+
+const other_headings: List<Text> = [
+  "Region", "Région", "", "#", "a,b,c,d,e,f,g,h,i", "a;b;c;d;e;f;g;h;i",
+]
 
 const other_values: List<Text> = [
   "", "555-0100", " padded ", "a,b", "a;b", "a\tb", "two\nlines", "say \"hi\"", "=1+1", "007",
@@ -29,10 +33,10 @@ fn Layout.row(self, cells: [Text]) -> Text {
 }
 
 // Returns a row's other cells as they're written. Some have quotes that they don't need.
-fn other_cells(edit rng: Rng) -> List<Text> {
+fn Layout.other_cells(self, edit rng: Rng, values: [Text]) -> List<Text> {
   List.filled_by(4, _ => {
-    value = other_values[rng.below(other_values.size)]
-    needs_quotes = value.bytes.any(byte => byte is ',' | ';' | '\t' | '\n' | '"')
+    value = values[rng.below(values.size)]
+    needs_quotes = value.contains(@separator) or value.bytes.any(byte => byte is '\n' | '"')
     if needs_quotes or rng.below(4) == 0 { "\"{value.replace("\"", "\"\"")}\"" } else { value }
   })
 }
@@ -63,10 +67,11 @@ test "the corrected file keeps its layout and its other columns, byte for byte" 
   plain = run(world)
   corrected_rows = rows_in(plain.corrected_file())
 
+  headings = usual_headings + layout.other_cells(edit rng, other_headings)
   var file = layout.start + layout.row(headings), expected = copy file, lines = List<Int>()
   for cells in rows_in(plain.file) {
     gap = ["", "", layout.line_end, layout.row(List<Text>.filled(8, ""))][rng.below(4)]
-    others = other_cells(edit rng)
+    others = layout.other_cells(edit rng, other_values)
     file.add(gap)
     lines.push(file.count("\n") + 1)
     file.add(layout.row(cells + others))
