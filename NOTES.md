@@ -50,7 +50,7 @@ People
 - Steps are numbered in one safe order across both sections. Line numbers are those of the original file.
 
 Input
-- Case, accents and punctuation don't matter in a heading. A file is refused if it has a needed column twice, or two headings that are exactly the same and not blank.
+- Case, accents and punctuation don't matter in a heading. A file is refused if it has a needed column twice, or a row that isn't blank and has more or fewer cells than the header.
 - The positions file is refused if it has a loop, a repeated position, an unknown `reports_to`, or one employee in two positions.
 - An assignment needs both dates. One in force is refused if it names an unknown position, or shares its person or its acting position with another in force.
 - An acting appointment in the person's own position is ignored, and so is a loan to another department of someone who holds no position.

@@ -1,6 +1,7 @@
 // Makes a plan's edits to the directory file, and leaves its other cells and columns as they are.
 import csv
 import ./comparison { Comparison }
+import ./directory
 import ./plan { Edit, Step }
 import ./sheet
 import ./staffing { PersonId }
@@ -8,9 +9,10 @@ import ./staffing { PersonId }
 // `text` has to be the file that the comparison's directory was read from.
 pub fn apply(text: Str, both: Comparison, steps: [Step]) -> Text {
   {
-    columns = sheet.reader(text).names
-    changes = steps.flat_map(step => step.edits.map(change => to_csv(both, columns, change)))
-    csv.with_changes(text, csv.Writer.for_programs(csv.guess_separator(text)), changes)
+    layout = sheet.layout(text, directory.columns)
+    changes =
+      steps.flat_map(step => step.edits.map(change => to_csv(both, layout.headings, change)))
+    csv.with_changes(text, csv.Writer.for_programs(layout.separator), changes)
   } catch _ {
     panic("the directory was read from this text")
   }

@@ -8,6 +8,8 @@ import ./staffing { Staffing }
 pub type ListingId = index of Directory.listings
 pub type TeamId = index of Directory.teams
 
+pub const columns: [Str] = ["employee", "name", "team", "manager"]
+
 // One row of the file. `label` is the team's name as it's written there.
 pub data Listing {
   line: Int,
@@ -66,7 +68,7 @@ pub fn parse(text: Str, staff: Staffing, glossary: Glossary) -> Directory {
 
 fn read_listings(text: Str) -> List<Listing> {
   var listings = List<Listing>()
-  sheet.each_row(text, ["employee", "name", "team", "manager"], row => {
+  sheet.each_row(text, columns, row => {
     listings.push(Listing {
       line: row.line,
       row_number: row.number,

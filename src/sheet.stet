@@ -8,11 +8,11 @@ import ./names
 pub data InvalidInput { line: Int, problem: Text }
 
 // One row of a file. `line` is where it starts, and `number` is what a spreadsheet shows beside it.
-pub type Row { pub readonly line: Int, pub readonly number: Size, reader: read csv.Reader }
+pub type Row { pub readonly line: Int, pub readonly number: Size, headings: [Text], cells: [Text] }
 
 // Returns a cell without the space around it, or none if it's blank.
 pub fn Row.optional(self, column: Str) -> Text? {
-  cell = unicode.trim(try @reader.get(column))
+  cell = unicode.trim(@cells[try @headings.find_where(heading => heading == column)])
   if cell.is_empty() { none } else { copy cell }
 }
 
@@ -26,32 +26,52 @@ pub fn Row.date(self, column: Str) -> time.Date {
 
 pub fn Row.invalid(self, problem: Str) -> InvalidInput { InvalidInput { line: @line, problem } }
 
-// Returns a reader that's past the header, and knows a heading such as "Reports To" as reports_to.
-// Headings may read alike, as "Region" and "Région" do, unless they're `required`. The first
-// counts.
-pub fn reader(text: Str, required: [Str] = []) -> csv.Reader {
-  var rows = csv.named_reader(text, csv.guess_separator(text)), seen = Set<Text>()
-  rows.rename_columns(heading => {
-    name = names.words(heading).join("_")
-    if seen.add(name) or required.has(name) { name } else { "" }
-  })
-
-  rows
+// Returns the headings, with one such as "Reports To" as reports_to, and moves past them.
+fn read_headings(edit rows: csv.Reader) -> List<Text> {
+  if rows.next() { rows.row.map(heading => names.words(heading).join("_")) } else { [] }
 }
 
-// Calls `visit` with each row that isn't blank. The file must have `columns`, and may have others.
+pub data Layout { separator: csv.Separator, headings: List<Text> }
+
+// The separator is the one that gives the header most of `columns`, since the other columns can
+// mislead a guess.
+pub fn layout(text: Str, columns: [Str]) -> Layout {
+  separators: List<csv.Separator> = [csv.guess_separator(text), ',', ';', '\t']
+  layouts = separators.map(separator => {
+    var rows = csv.reader(text, separator)
+
+    // Quotes can make a header unreadable with the wrong separator.
+    headings = read_headings(edit rows) catch csv.ParseError(_) { [] }
+    Layout { separator, headings }
+  })
+
+  layouts.max_by(each => columns.count(column => each.headings.any(heading => heading == column)))
+    else panic("there's a layout for each separator")
+}
+
+// Calls `visit` with each row that isn't blank. The file must have each of `columns` once, and may
+// have any others.
 pub fn each_row(text: Str, columns: [Str], visit: fn(Row) fails InvalidInput) {
   {
-    var rows = reader(text, columns)
+    var rows = csv.reader(text, layout(text, columns).separator)
+    headings = read_headings(edit rows)
     for column in columns {
-      if not rows.names.any(name => name == column) {
-        fail InvalidInput { line: rows.line, problem: "there's no column called {column}" }
+      match headings.count(heading => heading == column) {
+        0 => fail InvalidInput { line: rows.line, problem: "there's no column called {column}" }
+        1 => {}
+        else => fail InvalidInput { line: rows.line, problem: "two columns have the same name" }
       }
     }
 
     while rows.next() {
       if rows.row.all(cell => unicode.trim(cell).is_empty()) { continue }
-      visit(Row { line: rows.line, number: rows.row_number, reader: rows })
+
+      row = Row { line: rows.line, number: rows.row_number, headings, cells: rows.row }
+      if row.cells.size != headings.size {
+        fail row.invalid("a row has a different number of cells than the header")
+      }
+
+      visit(row)
     }
   } catch csv.ParseError(e) {
     fail InvalidInput { line: e.line, problem: "{e.kind.message()}" }
