@@ -116,6 +116,14 @@ pub fn Staffing.new(take tree: Tree, all: [Assignment], day: Date) -> Staffing {
     }
   }
 
+  // So that a leaver's loan to another department can't keep them in the directory.
+  claim if succeeds {
+    every person in result.people {
+      holds_position(result.tree, person.employee)
+        or works_here(result.tree, all, day, person.employee)
+    }
+  }
+
   // Those who count are just those who work here.
   claim if succeeds {
     every employee: Text {
