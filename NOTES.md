@@ -1,8 +1,11 @@
 # Notes
 
 ## Open questions about the spec
-- **Is a team that moved beside one of its name still a team of its own?** We say no, since the rule for names makes the two one official team. So rule 1 doesn't cover it: if its lines are more than half of those that lead out of the two, the move counts the people of both, and otherwise each wrong line is an individual correction.
-- **Has a team moved intact if the directory shows only half of an assignment in it?** For example, its old manager now acts in it and is listed there, but its people are still listed under them. We go by the rules for teams below, which may give a "New manager" finding or individual corrections.
+- **Is a team that moved beside one of its name still a team of its own?** We say no, since the rule for names makes the two one official team. So rule 1 doesn't cover it: if its lines are more than half of those that lead out of the two, the move counts the people of both, and otherwise each wrong line is an individual correction. The alternative is to report a move for part of a team.
+- **Has a team moved intact if an assignment mixes up who is in it and who is above it?** For example, its old manager now acts in it, one of its people acts above it, or some are listed under an acting head who is still listed in another team. We go by the rules for teams below, which may give a "New manager" finding or individual corrections. The alternative is to call these moves, which would do the same to some real changes of manager.
+- **Are 099 and 99 one employee?** We say no: numbers are compared as text. So if a spreadsheet drops the zero in the directory, the person is removed and added again. If it does so in an assignment that has a `name`, they're taken for a visitor and counted twice. The alternative is to ignore leading zeros.
+- **Should a team get one "New manager" finding when its new manager is already listed in it?** We say no: each person under them gets an individual correction.
+- **Should a phrase in the glossary also match word by word?** We say no: the longest term wins, from the left. So with a row for "Internal Audit" and "Audit interne", "Vérification interne" needs a row too, even if both of its words have one.
 - **Are linked positions one team if the personnel system has some in English and some in French?** We say no: official names are compared by spelling, so they're judged and counted as two. Either name is accepted for the people of both.
 - **What if one old name covers several namesakes, and one of them also has people under another name?** We judge each on its own people: that one is reported as merged, and the rest as one outdated finding.
 
@@ -21,7 +24,8 @@ Authority
 - The directory needn't show an acting appointment or a loan. Between its dates, either the temporary or the usual arrangement is accepted.
 
 Names
-- Case, accents and punctuation never matter in a team's name.
+- Case and accents never matter in a team's name, and punctuation counts as a space. So "I.T." isn't "IT".
+- Glossary rows chain: two terms that share a translation mean the same.
 - Positions with the same team name are one official team if one reports directly to the other, both report directly to the same position, or both are at the top. These links chain, and vacant positions count. Otherwise they're separate teams that share a name, which we call namesakes.
 - A directory name that's spelled like an official one stands for it. Otherwise the glossary is tried, ignoring word order and linking words such as "of" and "de". The name is then right for the members of every team that has it.
 - A lone A, D, L or S inside a name is part of it. It's only taken for a linking word if nothing else matches, and then in just one of the two names. So "Sector A Support" isn't right for "Sector D Support", though "Sector Support" is.
@@ -36,7 +40,7 @@ Teams
 - A team has moved if more than half of the lines that lead out of it need the same change of manager. Teams with the same change share a finding. One person is a team only if nobody else in their official team is listed.
 - A line to one of the team's own people who is shown away on assignment doesn't lead out of it, unless those who need the change could report to that person too.
 - That finding is called "New manager" if the old or the new manager is in the team itself, and not in a namesake. If only one person needs a "New manager" change, it's an individual correction. An old manager who has left or is in the wrong team is placed among namesakes by whom they're listed under.
-- A team that was both renamed and moved has a finding for each.
+- A team that was both renamed and moved has a finding for each. But if all of its people also work in one other team, nothing says which team it was, and they're corrected one by one.
 - A team that moved goes to an acting manager if the directory shows them acting: their listing needs the appointment, or it fits the appointment and someone is listed under them because of it. An individual is corrected to whoever is doing the manager's job that day.
 
 People
@@ -47,7 +51,7 @@ People
 - Someone who is acting or on loan in a namesake of their usual team counts in the usual one, unless the directory shows them at the other: only the assignment allows their line, or else only the other team has someone listed just as they are, or rightly under them. A line that a usual colleague also has, and has to change, shows nothing.
 - Someone on loan to another department may be left out of the directory, but then can't be anyone's manager. Someone from another department has to be listed only if people report to them.
 - If lines that are each acceptable form a loop, as when someone acts above their own boss, people in or under the loop get that day's managers, the most senior first, until it's broken.
-- Steps are numbered in one safe order across both sections. Line numbers are those of the original file.
+- Steps are numbered in one safe order across both sections.
 
 Input
 - Case, accents and punctuation don't matter in a heading. A file is refused if it has a needed column twice, or a row that isn't blank and has more or fewer cells than the header.

@@ -28,10 +28,12 @@ It prints:
 
     Make the changes in the order of their numbers, so that none creates a reporting loop.
 
+Line numbers are those of the original file. If you make the changes by hand, blank a line and don't delete it, or the later numbers will be for other people.
+
 `--on` defaults to today. `--corrected` prints the corrected directory in place of the report, with its other columns untouched. Redirect that to a new file, and not to the directory itself. The exit code is 0 if there's nothing to correct, 1 if there is, and 2 for a bad file or option.
 
 ## The files
-Each is CSV in UTF-8, with a header row. Semicolons or tabs will do too, and other columns are ignored.
+Each is CSV in UTF-8, with a header row. Semicolons or tabs will do too, and other columns are ignored. An employee number has to be written the same way in every file, leading zeros included.
 
 | File | Columns | |
 |-|-|-|
@@ -45,7 +47,7 @@ Separate teams may share a name, as when each branch has its own "Administration
 If a correct translation is reported as outdated or merged, add it to the glossary. NOTES.md has the finer rules.
 
 ## What's proved, and what's tested
-The proofs start from the files as they were read, and are about runs that finish. Reading the files, wording the report and writing the corrected file are only tested.
+The proofs start from the files as they were read, and are about runs that finish. Reading the files, which of them are refused, wording the report and writing the corrected file are only tested.
 
 Proved of the changes that the numbered steps make, taken in order (src/outcome.stet):
 - No change creates a reporting loop, even in the middle of a step, and no loop is left at the end.
@@ -55,20 +57,21 @@ Proved of the changes that the numbered steps make, taken in order (src/outcome.
 These are about a model of each row's employee and manager. That the corrected file has the model's rows, that its teams are right, and that every manager is listed, are only tested.
 
 Proved of the headcount and the dates (src/staffing.stet and src/staffing_rules.stet):
-- The headcount is exactly the number of different employees who work here that day: those who hold a position and aren't on loan to another department, and visitors who are acting or on loan here.
-- A person's assignment is one of their own rows, and covers the day. Every place that they're taken to work in is their own position, or is where that assignment puts them. Whoever is taken to be acting in a position has that appointment.
+- The headcount is exactly the number of different employee numbers among those who work here that day: those who hold a position and aren't on loan to another department, and visitors who are acting or on loan here.
+- A person's assignment is one of their own rows, and covers the day. Every place that they're taken to work in is their own position, or is where that assignment puts them. Whoever is taken to be acting in a position has that appointment. That no assignment inside the department is overlooked is only tested.
 - A person's line that is accepted, or that the corrections end with, is the personnel system's, past any vacancies. The only exception is when an assignment covers the day for them, for that manager or for their official manager. Which lines it then allows, and that those are left alone, are only tested.
 
 Tested on random departments, most with and without teams that share a name, as well as by examples:
 - Teams that moved intact are each reported once, with their own number of people, and again if they were renamed (src/intact.tests). There are up to five moves among 40 positions, and each assignment is either shown in full or not at all. Of those between teams of one name, only a loan with one move is tried as shown (src/rules.tests). A team that moved beside one of its name is judged with it as one team. NOTES.md has open questions on what's left.
 - Merged, split and outdated teams are told apart, and each has its own people (src/regrouping.tests, with no assignments).
 - Each step's wording and numbers agree with what it does to the file (src/wording.tests).
-- A line is corrected just if a plain model of the rules doesn't allow it that day, or there's a loop to break (src/rules.tests, as are the next four).
+- A line is corrected just if a plain model of the rules doesn't allow it that day, or there's a loop to break (src/rules.tests, as are the next five).
 - With no assignments, and only managers wrong, sharing names changes no finding. An old name for several teams of one name is one outdated finding.
 - An assignment outside its dates changes no correction, and with none in force, the corrected directory matches the personnel system.
+- An assignment that the directory shows is named as explained, and a team that moved under a shown acting manager goes to them.
 - A second run finds nothing to correct.
 - A directory that agrees gets no corrections, in either language, and whether it shows all the assignments or none.
-- The glossary matches two names just if they have the same terms, in any order, case or language (src/translation.tests).
+- The glossary matches two names just if they have the same terms, in any order, case or language, and tells "Sector A" from "Sector D". With one move and no assignments, teams that share a translation get the same findings as in English (src/translation.tests). Phrases that overlap aren't tried.
 - The corrected file keeps its layout and its other columns, byte for byte (src/layout.tests).
 
-Which positions form a team is tested on random trees (src/positions.tests). The report's explained differences, and most of its reasons, are tested by examples. test/large.sh runs 200,000 positions, also with 10,000 teams of one name, which take a second or two.
+Which positions form a team is tested on random trees (src/positions.tests). The numbers in the report's explained differences, and most of its reasons, are tested by examples. test/large.sh runs 200,000 positions, also with 10,000 teams of one name, which take a second or two.
