@@ -8,6 +8,7 @@ import ./plan
 import ./positions
 import ./report
 import ./staffing { PersonId, Staffing }
+import ./worlds { Files }
 
 pub fn date(text: Str) -> Date { Date.parse(text) else panic("the test gives a real date") }
 
@@ -83,4 +84,28 @@ pub fn compare(changes: [Str], assigned: Str = "", day: Str = "2027-01-08") -> C
 pub fn findings(changes: [Str], assigned: Str = "", day: Str = "2027-01-08") -> List<Text> {
   both = compare(changes, assigned, day)
   plan.make(both).steps.map(step => report.describe(both, step))
+}
+
+// Returns the files of a department that has these rows as well as its head office, East and West.
+pub fn branch_files(position_rows: Str, listing_rows: Str, assigned: Str = "") -> Files {
+  Files {
+    positions: """
+      position,reports_to,team,employee,name
+      DM,,Head Office,1,Hélène
+      E,DM,East,2,Omar
+      W,DM,West,3,Sara
+      {position_rows}
+
+      """,
+    directory: """
+      employee,name,team,manager
+      1,Hélène,Head Office,
+      2,Omar,East,1
+      3,Sara,West,1
+      {listing_rows}
+
+      """,
+    assignments: "employee,kind,position,start,end,name\n{assigned}\n",
+    glossary: "english,french\n",
+  }
 }
