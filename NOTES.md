@@ -3,7 +3,6 @@
 ## Open questions about the spec
 - **Is a team that moved beside one of its name still a team of its own?** We say no, since the rule for names makes the two one official team. So rule 1 doesn't cover it: if its lines are more than half of those that lead out of the two, the move counts the people of both, and otherwise each wrong line is an individual correction. The alternative is to report a move for part of a team.
 - **Has a team moved intact if an assignment mixes up who is in it and who is above it?** For example, its old manager now acts in it, one of its people acts above it, or some are listed under an acting head who is still listed in another team. We go by the rules for teams below, which may give a "New manager" finding or individual corrections. The alternative is to call these moves, which would do the same to some real changes of manager.
-- **Are 099 and 99 one employee?** We say no: numbers are compared as text. So if a spreadsheet drops the zero in the directory, the person is removed and added again. If it does so in an assignment that has a `name`, they're taken for a visitor and counted twice. The alternative is to ignore leading zeros.
 - **Should a team get one "New manager" finding when its new manager is already listed in it?** We say no: each person under them gets an individual correction.
 - **Should a phrase in the glossary also match word by word?** We say no: the longest term wins, from the left. So with a row for "Internal Audit" and "Audit interne", "Vérification interne" needs a row too, even if both of its words have one.
 - **Are linked positions one team if the personnel system has some in English and some in French?** We say no: official names are compared by spelling, so they're judged and counted as two. Either name is accepted for the people of both.
@@ -16,6 +15,7 @@
 4. Nobody is counted twice in the headcount, or listed twice in the corrected directory.
 5. The corrections are complete: once they're made, a second run finds nothing to correct.
 6. A directory that agrees with the personnel system, in either language, gets no corrections, also where teams share a name.
+7. Adding or dropping leading zeros changes nothing but how a number is written.
 
 ## Other rules
 Authority
@@ -45,6 +45,8 @@ Teams
 
 People
 - A person is recognized by an employee number that both files have. Names aren't compared.
+- A lost or extra zero needs no correction, and the corrected directory leaves that cell alone.
+- The report, and any cell that's changed or added, write a number as the positions file does, or else as the assignment in force does, unless it's ignored, or else as the directory does. There the person's first listing decides, or else the first listing under them.
 - A second listing is a duplicate, even if it's in the other language.
 - The headcount is the people who work in the department that day: those on loan from elsewhere count, and those on loan to elsewhere don't.
 - Of a person's listings, we keep the one with the right team, then the right manager, then the first.

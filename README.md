@@ -33,7 +33,7 @@ Line numbers are those of the original file. If you make the changes by hand, bl
 `--on` defaults to today. `--corrected` prints the corrected directory in place of the report, with its other columns untouched. Redirect that to a new file, and not to the directory itself. The exit code is 0 if there's nothing to correct, 1 if there is, and 2 for a bad file or option.
 
 ## The files
-Each is CSV in UTF-8, with a header row. Semicolons or tabs will do too, and other columns are ignored. An employee number has to be written the same way in every file, leading zeros included.
+Each is CSV in UTF-8, with a header row. Semicolons or tabs will do too, and other columns are ignored. Employee numbers that are all digits are the same if they differ only in leading zeros, as 099 and 99 do. Other numbers, such as E07 and E7, and position codes, are compared as text.
 
 | File | Columns | |
 |-|-|-|

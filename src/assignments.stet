@@ -1,5 +1,6 @@
 // Acting appointments and loans, which put a person somewhere else for a time.
 import time { Date }
+import ./employees { Number }
 import ./sheet
 
 pub table Kind | noun: Str {
@@ -13,8 +14,9 @@ pub type Role = acting_in(Text) | lent_under(Text) | lent_outside
 
 pub data Assignment {
   line: Int,
-  employee: Text,
-  name: Text?,  // Only needed for someone who comes from another department.
+  employee: Number,
+  written: Text,  // The number as this row has it.
+  name: Text?,    // Only needed for someone who comes from another department.
   role: Role,
   start: Date,
   end: Date,
@@ -54,8 +56,9 @@ pub fn parse(text: Str) -> List<Assignment> {
     (start, end) = (row.date("start"), row.date("end"))
     if end < start { fail row.invalid("it ends before it starts") }
 
-    employee = row.required("employee")
-    all.push(Assignment { line: row.line, employee, name: row.optional("name"), role, start, end })
+    (written, name) = (row.required("employee"), row.optional("name"))
+    employee = employees.number(written)
+    all.push(Assignment { line: row.line, employee, written, name, role, start, end })
   })
 
   all

@@ -23,7 +23,7 @@ fn to_csv(both: Comparison, columns: [Text], change: Edit) -> csv.Change {
     :add(id, label, manager) => {
       person = both.staff.people[id]
       var cells = List<Text>.filled(columns.size, "")
-      cells[column(columns, "employee")] = person.employee
+      cells[column(columns, "employee")] = person.written
       cells[column(columns, "name")] = person.name
       cells[column(columns, "team")] = label
       cells[column(columns, "manager")] = manager_cell(both, manager)
@@ -41,5 +41,5 @@ fn column(columns: [Text], name: Str) -> Size {
 }
 
 fn manager_cell(both: Comparison, manager: PersonId?) -> Text {
-  both.staff.people[manager else return ""].employee
+  both.staff.people[manager else return ""].written
 }

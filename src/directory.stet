@@ -1,4 +1,5 @@
 // The directory's version of the organization: people listed under the names of teams.
+import ./employees { Number }
 import ./glossary { Glossary }
 import ./labels
 import ./positions { NameId }
@@ -14,10 +15,10 @@ pub const columns: [Str] = ["employee", "name", "team", "manager"]
 pub data Listing {
   line: Int,
   row_number: Size,
-  employee: Text,
+  employee: Number,
   name: Text,
   label: Text,
-  manager: Text?,
+  manager: Number?,
 }
 
 // The labels that mean the same thing, and the official name that they stand for, if any. They're
@@ -27,6 +28,7 @@ pub data Team { labels: List<Text>, name: NameId? }
 pub type Directory {
   pub readonly listings: List<Listing>,
   pub readonly teams: List<Team> = [],
+  others_written: Map<Number, Text>,
   by_listing: SideTable<ListingId, TeamId> = SideTable.new(),
   by_name: Map<NameId, TeamId> = Map(),
 }
@@ -45,8 +47,12 @@ pub fn Directory.label_for(self, staff: Staffing, name: NameId) -> Text {
   if @team_named(name) is some(team) { team.labels[0] } else { staff.tree.unit_names[name] }
 }
 
+// Returns the number of someone who isn't on the staff, as their first listing has it, or else as
+// the first listing under them does.
+pub fn Directory.written(self, employee: Str) -> Text { @others_written[employee] }
+
 pub fn parse(text: Str, staff: Staffing, glossary: Glossary) -> Directory {
-  var directory = Directory { listings: read_listings(text) }
+  var directory = read_listings(text, staff)
   var by_label = Map<(Text, NameId?), TeamId>(), unnamed_teams = Map<Text, TeamId>()
   for at, name in labels.official_names(staff, glossary, directory.listings) {
     label = directory.listings[at].label
@@ -66,18 +72,29 @@ pub fn parse(text: Str, staff: Staffing, glossary: Glossary) -> Directory {
   directory
 }
 
-fn read_listings(text: Str) -> List<Listing> {
+// Returns a directory that has yet to be divided into teams.
+fn read_listings(text: Str, staff: Staffing) -> Directory {
   var listings = List<Listing>()
+  var others = Map<Number, Text>(), other_managers = Map<Number, Text>()
   sheet.each_row(text, columns, row => {
     listings.push(Listing {
       line: row.line,
       row_number: row.number,
-      employee: row.required("employee"),
+      employee: read_number(row.required("employee"), staff, edit others),
       name: row.required("name"),
       label: row.required("team"),
-      manager: row.optional("manager"),
+      manager: row.optional("manager").map(cell => read_number(cell, staff, edit other_managers)),
     })
   })
 
-  listings
+  for manager, written in other_managers { _ = others.get_or_insert(manager, written) }
+
+  Directory { listings, others_written: others }
+}
+
+// Records how a number is first written, unless it's that of someone on the staff.
+fn read_number(cell: Str, staff: Staffing, edit written: Map<Number, Text>) -> Number {
+  employee = employees.number(cell)
+  if staff.find(employee) is none { _ = written.get_or_insert(employee, cell) }
+  employee
 }

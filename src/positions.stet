@@ -1,5 +1,6 @@
 // The personnel system's version of the organization: a tree of positions, each in an official
 // team, which the code calls a unit. Separate units that share a name are namesakes.
+import ./employees { Number }
 import ./names
 import ./sheet { InvalidInput }
 
@@ -7,7 +8,7 @@ pub type PositionId = index of Tree.positions
 pub type UnitId = index of Tree.units
 pub type NameId = index of Tree.unit_names
 
-pub data Holder { employee: Text, name: Text }
+pub data Holder { employee: Number, written: Text, name: Text }
 pub data Position { code: Text, parent: PositionId?, unit: UnitId, holder: Holder? }
 pub data Unit { name: NameId }
 
@@ -74,7 +75,7 @@ pub fn parse(text: Str) -> Tree {
 }
 
 fn read_entries(text: Str) -> Map<Text, Entry> {
-  var entries = Map<Text, Entry>(), held = Map<Text, Text>()
+  var entries = Map<Text, Entry>(), held = Map<Number, Text>()
   sheet.each_row(text, ["position", "reports_to", "team", "employee", "name"], row => {
     code = row.required("position")
     if entries.get(code) is some(first) {
@@ -82,13 +83,14 @@ fn read_entries(text: Str) -> Map<Text, Entry> {
     }
 
     var holder: Holder? = none
-    if row.optional("employee") is some(employee) {
+    if row.optional("employee") is some(written) {
+      employee = employees.number(written)
       if held.get(employee) is some(other) {
-        fail row.invalid("employee {employee} already holds position {other}")
+        fail row.invalid("employee {written} already holds position {other}")
       }
 
       held[employee] = code
-      holder = Holder { employee, name: row.required("name") }
+      holder = Holder { employee, written, name: row.required("name") }
     }
 
     reports_to = row.optional("reports_to")

@@ -73,7 +73,8 @@ fn describe_finding(both: Comparison, step: Step) -> Text {
     }
     :departed(id) => {
       listing = both.listing(id)
-      "{listing.name} ({listing.employee}): remove line {listing.line}. They hold no position."
+      number = both.directory.written(listing.employee)
+      "{listing.name} ({number}): remove line {listing.line}. They hold no position."
     }
   }
 }
@@ -163,12 +164,13 @@ fn instruction(both: Comparison, change: Edit) -> Text {
 
 fn name_of(both: Comparison, person: PersonId?) -> Text {
   found = both.staff.people[person else return "nobody"]
-  "{found.name} ({found.employee})"
+  "{found.name} ({found.written})"
 }
 
 fn listed_name(both: Comparison, manager: Text?) -> Text {
   employee = manager else return "nobody"
-  name_of(both, both.staff.find(employee) else return "employee {employee}")
+  if both.staff.find(employee) is some(person) { return name_of(both, person) }
+  "employee {both.directory.written(employee)}"
 }
 
 fn team_name(both: Comparison, team: TeamId) -> Text {

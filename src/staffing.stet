@@ -1,6 +1,7 @@
 // Who works where on one day, by the personnel system and the assignments in force.
 import time { Date }
 import ./assignments { Assignment }
+import ./employees { Number }
 import ./positions { NameId, PositionId, Tree, UnitId }
 import ./sheet { InvalidInput }
 import ./staffing_rules {
@@ -15,7 +16,13 @@ pub type PersonId = index of Staffing.people
 pub data Seat { position: PositionId?, unit: UnitId, under: PositionId?, is_temporary: Bool }
 
 // A person has a second seat while they act or are on loan inside the department. It comes first.
-pub data Person { employee: Text, name: Text, seats: List<Seat>, assignment: Assignment? }
+pub data Person {
+  employee: Number,
+  written: Text,  // The number as their position has it, or else their assignment.
+  name: Text,
+  seats: List<Seat>,
+  assignment: Assignment?,
+}
 
 pub fn Person.current_seat(self) -> Seat { @seats[0] }
 
@@ -33,7 +40,7 @@ pub type Staffing {
   pub readonly people: List<Person>,
   by_employee: Map<Text, PersonId>,
   actors: Map<PositionId, Text>,
-  other_days: Map<Text, List<Assignment>>,
+  other_days: Map<Number, List<Assignment>>,
 }
   // Nobody is here twice, so the headcount can't count anyone twice.
   claim @people.all_distinct(person => person.employee)
@@ -149,7 +156,8 @@ pub fn Staffing.new(take tree: Tree, all: [Assignment], day: Date) -> Staffing {
     if assignment.role is :acting_in(code) {
       position = tree.find(code) else panic("assign checks the position")
       if actors.get(position) is some(other) {
-        fail invalid(assignment, "employee {other} is already acting in position {code} on {day}")
+        actor = people[other].written
+        fail invalid(assignment, "employee {actor} is already acting in position {code} on {day}")
       }
 
       actors[position] = assignment.employee
@@ -206,6 +214,7 @@ fn holders(tree: Tree) -> Map<Text, Person> {
     holder = position.holder else continue
     people[holder.employee] = Person {
       employee: holder.employee,
+      written: holder.written,
       name: holder.name,
       seats: [seat_at(tree, id, is_temporary: false)],
       assignment: none,
@@ -226,22 +235,19 @@ fn is_superseded(tree: Tree, people: Map<Text, Person>, assignment: Assignment) 
 }
 
 fn assign(edit people: Map<Text, Person>, tree: Tree, assignment: Assignment) {
-  employee = assignment.employee
+  (employee, written) = (assignment.employee, assignment.written)
   if not people.has(employee) {
     // Without this, a mistyped employee number would add a person to the headcount.
     name = assignment.name else fail invalid(
       assignment,
-      "employee {employee} holds no position. If they're from another department, give their name",
+      "employee {written} holds no position. If they're from another department, give their name",
     )
-    people[employee] = Person { employee, name, seats: [], assignment: none }
+    people[employee] = Person { employee, written, name, seats: [], assignment: none }
   }
 
   edit person = people[employee]
   if person.assignment is some(other) {
-    fail invalid(
-      assignment,
-      "employee {employee} has another assignment then, on line {other.line}",
-    )
+    fail invalid(assignment, "employee {written} has another assignment then, on line {other.line}")
   }
 
   person.assignment = assignment
