@@ -1,0 +1,121 @@
+// Examples in which East's Administration has gone to West, which has one already. The two are then
+// sections of one team.
+import ./runs { run_files }
+import ./samples { branch_files, january }
+
+const east = """
+  EA,W,Administration,10,Al
+  EA1,EA,Administration,11,Bea
+  EA2,EA,Administration,12,Cal
+  """
+
+const west = """
+  WA,W,Administration,20,Dee
+  WA1,WA,Administration,21,Eli
+  WA2,WA,Administration,22,Fay
+  """
+
+// Each of these people is a section by themselves.
+const gil = "G,W,Administration,31,Gil"
+const hal = "H,W,Administration,32,Hal"
+const ivy = "I,W,Administration,33,Ivy"
+
+// Returns a section with its manager's position vacant.
+fn vacant(section: Str) -> Text { section.replace("10,Al", ",").replace("20,Dee", ",") }
+
+// `people` has each listing as "employee>manager".
+fn findings(sections: [Str], people: Str, assigned: Str = "") -> List<Text> {
+  listings = people.words().map(pair => pair.replace(">", ",Someone,Administration,"))
+  run_files(branch_files(sections.join("\n"), listings.join("\n"), assigned)).numbered()
+}
+
+// Returns the finding for some people who went from East to West.
+fn moved(size: Int, whose: Str) -> Text {
+  "Moved: {size} people in \"Administration\", from Omar (2) to Sara (3). "
+    + "Change the manager of {whose}."
+}
+
+test "a move doesn't count the section that stayed" {
+  expect findings([vacant(east), west], "11>2 12>2 20>3 21>20 22>20") == [moved(2, "2 of them")]
+}
+
+test "nor does that section outvote the one that moved" {
+  expect findings([east, vacant(west)], "10>2 11>10 12>10 21>3 22>3") == [moved(3, "Al (10)")]
+}
+
+test "a team of one that stayed isn't counted either" {
+  expect findings([east, gil], "10>2 11>10 12>10 31>3") == [moved(3, "Al (10)")]
+  expect findings([vacant(east), gil], "11>2 12>2 31>3") == [moved(2, "2 of them")]
+}
+
+test "a section that was under the other one has moved, and has no new manager of its own" {
+  (section, people, whose, size) = each(
+    (copy east, "10>20 11>10 12>10", "Al (10)", 3),
+    (vacant(east), "11>20 12>20", "2 of them", 2),
+  )
+  expect findings([section, west], "{people} 20>3 21>20 22>20")
+    == [moved(size, whose).replace("Omar (2)", "Dee (20)")]
+}
+
+test "a section whose own manager has left hasn't moved" {
+  expect findings([vacant(east), vacant(west)], "10>3 11>10 12>10 21>3 22>3") == [
+    `New manager: 2 people in "Administration", from employee 10 to Sara (3). Change the manager of 2 of them.`,
+    "Someone (10): remove line 5. They hold no position.",
+  ]
+}
+
+test "sections that need the same change share a number, and others don't" {
+  expect findings([east, west, gil], "10>2 11>10 12>10 20>2 21>20 22>20 31>2")
+    == [moved(7, "3 of them")]
+  expect findings([east, west, gil, hal], "10>2 11>10 12>10 20>3 21>20 22>20 31>2 32>3")
+    == [moved(4, "2 of them")]
+  expect findings([east, west], "10>2 11>10 12>10 20>1 21>20 22>20")
+      .map(step => copy step.cut('.').0)
+    == [
+      `Moved: 3 people in "Administration", from Omar (2) to Sara (3)`,
+      `Moved: 3 people in "Administration", from Hélène (1) to Sara (3)`,
+    ]
+}
+
+test "half of a section's lines don't move it on its own, but it goes with its team" {
+  stray = "Eli (21): change manager from Omar (2) to Sara (3)."
+  expect findings([east, vacant(west)], "10>3 11>10 12>10 21>2 22>3") == [stray]
+  expect findings([vacant(east), vacant(west)], "11>2 12>2 21>2 22>3") == [moved(4, "3 of them")]
+
+  larger = "{vacant(west)}\nWA3,WA,Administration,23,Guy"
+  expect findings([vacant(east), larger], "11>2 12>2 21>2 22>3 23>3")
+    == [moved(2, "2 of them"), stray]
+}
+
+test "sections of one person move together, and never alone" {
+  expect findings([gil, hal, vacant(west)], "31>2 32>2 21>3 22>3") == [moved(2, "2 of them")]
+  expect findings([gil, hal, ivy, west], "31>2 32>2 33>2 20>3 21>20 22>20")
+    == [moved(3, "3 of them")]
+  expect findings([gil, hal, ivy], "31>2 32>2 33>3") == [moved(3, "2 of them")]
+  expect findings([gil, west], "31>2 20>3 21>20 22>20")
+    == ["Gil (31): change manager from Omar (2) to Sara (3)."]
+}
+
+test "someone on assignment in the other section counts where the directory has them" {
+  assigned = each("11,loan,WA,{january},", "11,acting,WA1,{january},")
+  west_listed = "20>3 21>20 22>20"
+  expect findings([vacant(east), west], "11>2 12>2 {west_listed}", assigned)
+    == [moved(2, "2 of them")]
+  expect findings([east, west], "10>2 11>10 12>10 {west_listed}", assigned) == [moved(3, "Al (10)")]
+  expect findings([east, west], "10>2 11>20 12>10 {west_listed}", assigned) == [moved(2, "Al (10)")]
+}
+
+test "for names, the sections are one team" {
+  listings = """
+    10,Al,Office Support,2
+    11,Bea,Office Support,10
+    12,Cal,Office Support,10
+    20,Dee,Administration,3
+    21,Eli,Administration,20
+    22,Fay,Administration,20
+    """
+  expect run_files(branch_files("{east}\n{west}", listings)).numbered() == [
+    `Merged: "Office Support" and "Administration" are one team. List 3 people under "Administration".`,
+    moved(3, "Al (10)"),
+  ]
+}
