@@ -15,6 +15,11 @@ fn scene_after_moves(edit rng: Rng, has_postings: Bool) -> Scene {
   for _ in 0..1 + rng.below(5) { world.move_a_unit(edit rng) }
   if rng.below(2) == 0 { world.share_names(edit rng) }
 
+  scene_left_behind(world, parents, edit rng)
+}
+
+// Gives a department the directory from when its positions had these parents.
+fn scene_left_behind(take world: World, parents: [Int?], edit rng: Rng) -> Scene {
   shown = world.postings.filter(posting => can_show(world, posting) and rng.below(3) > 0)
   var before = World { ..world, postings: shown }
   for at, parent in parents { before.jobs[at].parent = parent }
@@ -98,8 +103,14 @@ fn Scene.moves(self, stale: [Entry], after: [Entry]) -> List<Text> {
   expect Set.of(units).size == units.size  // No team is in two findings.
 
   by_route.map(((from, to), movers) => {
+    // Units of one name under one position are sections of a team, and share a number.
     teams = Set.of(movers.map(entry => @unit_of(entry)))
-      .map(unit => "{head_count(@members(unit).size)} in \"Team {@world.jobs[unit].name}\"")
+      .keys()
+      .group_by(unit => (@world.jobs[unit].name, @world.jobs[unit].parent))
+      .map(((name, _), sections) => {
+        "{head_count(sections.sum(unit => @members(unit).size))} in \"Team {name}\""
+      })
+
     whose = if movers is [only] { @world.called(only.employee) } else { "{movers.size} of them" }
     "Moved: {teams.sorted().join(", ")}, from {@world.called(from)} to {@world.called(to)}. "
       + "Change the manager of {whose}."
@@ -143,9 +154,8 @@ test "that's so whichever assignments the directory shows, unless one allows the
   check_moves(seed, has_postings: true)
 }
 
-// See the first open question in NOTES.md.
-test "a team that moved beside one of its name is judged with it, as one team" (seed: u64) {
-  var rng = random.new(seed), world = worlds.tidy_world(edit rng, max_size: 20)
+// Moves a unit beside another and gives it that one's name, so that each is a section of one team.
+fn join_two_units(edit world: World, edit rng: Rng) {
   tops = Set.of(world.jobs.map(job => job.unit)).keys().filter(top => top > 0)
   if tops.size < 2 { return }
 
@@ -153,32 +163,79 @@ test "a team that moved beside one of its name is judged with it, as one team" (
   (mover, host) = (tops[at], tops[rng.below(at)])
   world.jobs[mover].parent = world.jobs[host].parent
   for edit job in world.jobs {
-    if job.unit == mover { job = worlds.Job { ..job, unit: host, name: host } }
+    if job.unit == mover { job.name = host }
+  }
+}
+
+// Returns true if someone is a section by themselves, and the other section needs no such change.
+fn Scene.moves_alone(self, entry: Entry) -> Bool {
+  others = @world.entries.filter(other => other.team == entry.team and other != entry)
+  @members(@unit_of(entry)).size == 1
+    and not others.is_empty()
+    and others.all(other => other.manager != entry.manager or @world.is_right(other))
+}
+
+// An individual is corrected to that day's manager, whose own line may lead back to them. Breaking
+// that loop comes first, and rules.tests tries it.
+fn Scene.may_loop_through_loner(self) -> Bool {
+  loners = @stale().filter(entry => @moves_alone(entry)).map(entry => entry.employee)
+  everyone = List.filled_by(@world.jobs.size + 1, number => "e{number}")
+  possible = everyone.flat_map(employee => {
+    listed = @world.entries.filter(entry => entry.employee == employee and @world.is_right(entry))
+    lines = everyone.map(manager => Entry { employee, team: "", manager })
+    if listed.is_empty() { lines.filter(line => @world.allows(line)) } else { listed }
+  })
+
+  not loners.is_empty() and worlds.looping_lines(possible).any(line => loners.has(line.0))
+}
+
+// With an assignment, the line of a section of one may be right without saying whether it stayed:
+// it fits their other place, or it's to a colleague. NOTES.md then counts them with their team.
+fn Scene.has_unplaced_loner(self) -> Bool {
+  loners = @world.entries.filter(entry => @members(@unit_of(entry)).size == 1)
+  loners.any(entry => {
+    top = @world.jobs[@unit_of(entry)]
+    shares_team = @world.entries.any(other => other.team == entry.team and other != entry)
+    fits_elsewhere = not @world.may_manage(top.parent, entry.manager)
+    is_to_colleague = loners.any(boss => boss.employee == entry.manager and boss.team == entry.team)
+      or (@world.position_held(entry.manager) is some(at) and @world.jobs[at].name == top.name)
+    shares_team and @world.is_right(entry) and (fits_elsewhere or is_to_colleague)
+  })
+}
+
+test "so is a team that moved beside one of its name, whether or not that moved too" (seed: u64) {
+  var rng = random.new(seed), world = worlds.tidy_world(edit rng, max_size: 20)
+  if each(false, true) { world.add_postings(edit rng) }
+
+  parents = world.jobs.map(job => job.parent)
+  for _ in 0..each(0, 3) { world.move_a_unit(edit rng) }
+  join_two_units(edit world, edit rng)
+  scene = scene_left_behind(world, parents, edit rng)
+  if scene.seems_to_show_more() { return }
+
+  done = run(scene.world)
+  after = done.result()
+  expect after.all(entry => world.allows(entry))
+  if scene.may_loop_through_loner() or scene.has_unplaced_loner() { return }
+
+  var corrections = List<Text>()
+  for entry in scene.stale().filter(each => scene.moves_alone(each)) {
+    var to = manager_in(after, entry.employee)
+    corrections.push(
+      "{world.called(entry.employee)}: change manager "
+        + "from {world.called(entry.manager)} to {world.called(to)}."
+    )
+
+    // An individual goes to whoever is doing the job, who may be a visitor that has to be added.
+    while to != "" and scene.world.entries.all(other => other.employee != to) {
+      added = after.first_where(other => other.employee == to) else panic("a manager is listed")
+      corrections.push_unique(
+        "Visitor ({to}): add to \"{added.team}\", reporting to {world.called(added.manager)}."
+      )
+      to = added.manager
+    }
   }
 
-  for edit entry in world.entries { entry.team = "Team {world.jobs[entry.position()].name}" }
-
-  scene = Scene { world, shown: [] }
-  members = scene.members(host)
-
-  // If it was under the other team's people, that's a change of manager inside the one team.
-  if scene.stale().any(entry => members.any(boss => boss.employee == entry.manager)) { return }
-
-  lines_out = members.count(entry => {
-    not members.any(boss => boss.employee == world.official_manager(entry.position()))
-  })
-
-  var together = scene.stale(), alone = together.filter(entry => members.has(entry))
-  if 2 * alone.size > lines_out { alone.clear() }
-  together.retain(entry => not alone.has(entry))
-
-  corrections = alone.map(entry => {
-    (from, to) =
-      (world.called(entry.manager), world.called(world.official_manager(entry.position())))
-    "{world.called(entry.employee)}: change manager from {from} to {to}."
-  })
-
-  done = run(world)
-  expect done.result().all(entry => world.allows(entry))
-  expect findings(done) == (corrections + scene.moves(together, done.result())).sorted()
+  together = scene.stale().filter(entry => not scene.moves_alone(entry))
+  expect findings(done) == (corrections + scene.moves(together, after)).sorted()
 }
