@@ -1,7 +1,7 @@
 # Notes
 
 ## Open questions about the spec
-- **Is a team that moved beside one of its name still a team of its own?** We say no, since the rule for names makes the two one official team. So rule 1 doesn't cover it: if its lines are more than half of those that lead out of the two, the move counts the people of both, and otherwise each wrong line is an individual correction. The alternative is to report a move for part of a team.
+- **How do sections of one person move?** Only a section of two or more can move on its own, but a team with no manager's position is all sections of one. We judge those together (see Teams below). So rule 1 holds for such a team beside a larger section, but not beside another team like it, since nothing tells their people apart: three who moved beside two who stayed read as "Moved: 5 people", and two beside two get individual corrections. So does a team of one that moved beside one of its name. The alternative is to count only the sections that need the change, which would alter the number for any such team that's partly corrected.
 - **Has a team moved intact if an assignment mixes up who is in it and who is above it?** For example, its old manager now acts in it, one of its people acts above it, or some are listed under an acting head who is still listed in another team. We go by the rules for teams below, which may give a "New manager" finding or individual corrections. The alternative is to call these moves, which would do the same to some real changes of manager.
 - **Should a team get one "New manager" finding when its new manager is already listed in it?** We say no: each person under them gets an individual correction.
 - **Should a phrase in the glossary also match word by word?** We say no: the longest term wins, from the left. So with a row for "Internal Audit" and "Audit interne", "Vérification interne" needs a row too, even if both of its words have one.
@@ -9,7 +9,7 @@
 - **What if one old name covers several namesakes, and one of them also has people under another name?** We judge each on its own people: that one is reported as merged, and the rest as one outdated finding.
 
 ## Rules that must always hold
-1. A team that moved intact is reported once, as moved, with its own number of people and no finding for each member, whatever other teams are called.
+1. A team that moved intact is reported once, as moved, with its own number of people and no finding for each member, whatever other teams are called, and even beside one of its name.
 2. An acting appointment or a loan explains a difference only between its dates, both included.
 3. Corrections never create a reporting loop, even partway through them.
 4. Nobody is counted twice in the headcount, or listed twice in the corrected directory.
@@ -38,8 +38,11 @@ Teams
 - A directory team that goes as a whole to one official team is outdated, or merged if another directory team has that team's people too. One that keeps people of its own, or goes to several teams, is split.
 - Each namesake is judged and counted on its own people, and sharing a name never makes teams merged or split. One old name that covers several is one outdated finding, even if each has one person. Those that are merged from the same directory teams share a finding too, and a split gives one number for them all.
 - A team has moved if more than half of the lines that lead out of it need the same change of manager. Teams with the same change share a finding. One person is a team only if nobody else in their official team is listed.
-- A line to one of the team's own people who is shown away on assignment doesn't lead out of it, unless those who need the change could report to that person too.
-- That finding is called "New manager" if the old or the new manager is in the team itself, and not in a namesake. If only one person needs a "New manager" change, it's an individual correction. An old manager who has left or is in the wrong team is placed among namesakes by whom they're listed under.
+- A position that reports outside its team, filled or vacant, is a section, with the team's positions under it. For names, merges and splits, the sections are one team.
+- A section with two or more listed people moves on its own if more than half of the lines that lead out of it need the same change, and with its team if just half need the team's. Otherwise it stayed: a move doesn't count its people, and its wrong lines are individual corrections. Sections of one team that need the same change share one finding and one number.
+- A section of one person joins a larger one that needs the same change. Otherwise a team's sections of one go together. They move if two or more lines lead out of them and all need the same change. They're counted with their team's finding, unless that's a move that none of them needs, and one of their lines shows that they stayed.
+- A line to one of the team's own people who is shown away on assignment doesn't lead out of it, unless they're acting above it, or those who need the change could report to that person too.
+- That finding is called "New manager" if the old or the new manager is in the team itself, and not in a namesake. An old manager in a section that doesn't share the finding is outside it too. If only one person needs a "New manager" change, it's an individual correction. An old manager who has left or is in the wrong team is placed among namesakes and sections by whom they're listed under.
 - A team that was both renamed and moved has a finding for each. But if all of its people also work in one other team, nothing says which team it was, and they're corrected one by one.
 - A team that moved goes to an acting manager if the directory shows them acting: their listing needs the appointment, or it fits the appointment and someone is listed under them because of it. An individual is corrected to whoever is doing the manager's job that day.
 
@@ -50,7 +53,7 @@ People
 - A second listing is a duplicate, even if it's in the other language.
 - The headcount is the people who work in the department that day: those on loan from elsewhere count, and those on loan to elsewhere don't.
 - Of a person's listings, we keep the one with the right team, then the right manager, then the first.
-- Someone who is acting or on loan in a namesake of their usual team counts in the usual one, unless the directory shows them at the other: only the assignment allows their line, or else only the other team has someone listed just as they are, or rightly under them. A line that a usual colleague also has, and has to change, shows nothing.
+- Someone who is acting or on loan in a namesake of their usual team, or in another of its sections, counts in the usual one, unless the directory shows them at the other: only the assignment allows their line, or else only the other team has someone listed just as they are, or rightly under them. A line that a usual colleague also has, and has to change, shows nothing.
 - Someone on loan to another department may be left out of the directory, but then can't be anyone's manager. Someone from another department has to be listed only if people report to them.
 - If lines that are each acceptable form a loop, as when someone acts above their own boss, people in or under the loop get that day's managers, the most senior first, until it's broken.
 - Steps are numbered in one safe order across both sections.

@@ -44,6 +44,8 @@ Each is CSV in UTF-8, with a header row. Semicolons or tabs will do too, and oth
 
 Separate teams may share a name, as when each branch has its own "Administration". They're told apart by where their positions are in the tree, and each is judged on its own people. If someone is acting or on loan from one such team in another, and their listing could be for either, they count in their usual one.
 
+Teams of one name directly under the same position are sections of one team. A section of two or more people can move on its own, and a move doesn't count one that stayed.
+
 If a correct translation is reported as outdated or merged, add it to the glossary. NOTES.md has the finer rules.
 
 ## What's proved, and what's tested
@@ -62,7 +64,7 @@ Proved of the headcount and the dates (src/staffing.stet and src/staffing_rules.
 - A person's line that is accepted, or that the corrections end with, is the personnel system's, past any vacancies. The only exception is when an assignment covers the day for them, for that manager or for their official manager. Which lines it then allows, and that those are left alone, are only tested.
 
 Tested on random departments, most with and without teams that share a name, as well as by examples:
-- Teams that moved intact are each reported once, with their own number of people, and again if they were renamed (src/intact.tests). There are up to five moves among 40 positions, and each assignment is either shown in full or not at all. Of those between teams of one name, only a loan with one move is tried as shown (src/rules.tests). A team that moved beside one of its name is judged with it as one team. NOTES.md has open questions on what's left.
+- Teams that moved intact are each reported once, with their own number of people, and again if they were renamed (src/intact.tests). There are up to five moves among 40 positions, and each assignment is either shown in full or not at all. Of those between teams of one name, only a loan with one move is tried as shown (src/rules.tests). A team that moves beside one of its name is tried with two sections among 20 positions. More sections, and shown assignments between them, are tested by examples (src/sections.tests). NOTES.md has an open question on sections of one person.
 - Merged, split and outdated teams are told apart, and each has its own people (src/regrouping.tests, with no assignments).
 - Each step's wording and numbers agree with what it does to the file (src/wording.tests).
 - A line is corrected just if a plain model of the rules doesn't allow it that day, or there's a loop to break (src/rules.tests, as are the next five).

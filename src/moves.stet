@@ -2,6 +2,7 @@
 import ./comparison { Comparison }
 import ./directory { TeamId }
 import ./lines { Line }
+import ./namesakes
 import ./pairing { Pairing, is_majority }
 import ./positions { PositionId, UnitId }
 import ./roster { Roster }
@@ -15,11 +16,36 @@ pub data Route { from: Text?, to: PersonId?, is_internal: Bool }
 // `people` are those whose own manager changes. The rest of each team follows them.
 pub data Move { route: Route, teams: Map<UnitId, Int> = Map(), people: List<PersonId> = [] }
 
-// The people who are together in both versions: in one team of the directory, and in one unit.
-type Cohort { team: TeamId, unit: UnitId, people: Set<PersonId> }
+// The people who are together in both versions: in one team of the directory, and in one unit. Each
+// has the section that they count in.
+type Cohort { team: TeamId, unit: UnitId, people: Map<PersonId, PositionId> }
+
+// A change that someone needs. If their old manager is in the same section as a `colleague`, that
+// only makes the route internal if the section is among those that take it.
+type Change { route: Route, colleague: PersonId? }
+
+// What a person's line says about where their cohort is.
+type Standing =
+  | under(colleague: PersonId)         // They're in another section.
+  | under_absent(colleague: PersonId)  // They're listed elsewhere for an assignment.
+  | holds_up                           // It's right, and leads out of the cohort.
+  | leaves(Change)                     // It's wrong, and should lead out.
+  | says_nothing
+
+type Standings = Map<PersonId, Standing>
+
+// Of the lines that lead out of some people, how many need a given change.
+type Share { needing: Int, lines_out: Int }
+
+// The part of a cohort that took a route. `people` are those of them whose own manager changes.
+type Party { route: Route, size: Int = 0, people: List<PersonId> = [] }
 
 pub spec fn may_take(staff: Staffing, route: Route, people: [PersonId]) -> Bool {
   every person in people { is_explained(staff, person, route.to) }
+}
+
+spec fn may_follow(staff: Staffing, person: PersonId, standing: Standing) -> Bool {
+  if standing is :leaves(change) { is_explained(staff, person, change.route.to) } else { true }
 }
 
 // Teams that took the same route are one move.
@@ -33,82 +59,244 @@ pub fn find(both: Comparison, paired: Pairing) -> List<Move> {
       move.route == route and may_take(both.staff, route, move.people)
     }
 
-    // One person only makes a team if their unit has nobody else.
-    if cohort.people.size == 1 and paired.unit_sizes[cohort.unit] > 1 { continue }
+    standings = standings_in(both, paired, cohort, listed)
+    for party in parties(both.staff, cohort, standings) {
+      invariant every route, move in moves {
+        move.route == route and may_take(both.staff, route, move.people)
+      }
 
-    (route, people) = common_route(both, paired, cohort, listed) else continue
-    edit move = moves.get_or_insert(route, Move { route })
-    move.teams.get_or_insert(cohort.unit, 0) += cohort.people.size
-    move.people.extend(people)
+      // One person only makes a team if their unit has nobody else.
+      if party.size == 1 and paired.unit_sizes[cohort.unit] > 1 { continue }
+      if party.people.size < if party.route.is_internal { 2 } else { 1 } { continue }
+
+      edit move = moves.get_or_insert(party.route, Move { route: party.route })
+      move.teams.get_or_insert(cohort.unit, 0) += party.size
+      move.people.extend(party.people)
+    }
   }
 
   moves.values()
 }
 
 fn cohorts(both: Comparison, paired: Pairing) -> Map<(TeamId, UnitId), Cohort> {
+  placed = namesakes.place(both, :sections)
   var found = Map<(TeamId, UnitId), Cohort>()
   for person, unit in paired.unit_shown {
     team = both.directory.team_of(both.matches[person].listing)
-    found.get_or_insert((team, unit), Cohort { team, unit, people: Set() }).people.add(person)
+    seat = placed.get(person)
+      else both.staff.people[person].seat_in(unit)
+      else panic("people are shown in a unit of their own")
+    edit cohort = found.get_or_insert((team, unit), Cohort { team, unit, people: Map() })
+    cohort.people[person] = both.staff.section_of(seat)
   }
 
   found
 }
 
-// A cohort hangs from the lines that lead out of it: its manager's, or if that position is vacant,
-// everyone's. It has moved if most of those lines need the same change.
-fn common_route(
+fn Cohort.sections(self) -> Map<PositionId, Set<PersonId>> {
+  var sections = Map<PositionId, Set<PersonId>>()
+  for person, section in @people { sections.get_or_insert(section, Set()).add(person) }
+
+  sections
+}
+
+// Sections that go by the same change are one party.
+fn parties(staff: Staffing, cohort: Cohort, standings: Standings) -> List<Party> {
+  proved require every person, standing in standings { may_follow(staff, person, standing) }
+  claim every party in result { may_take(staff, party.route, party.people) }
+
+  if not standings.any((_, standing) => standing is :leaves(_)) { return [] }
+
+  followed = changes_followed(staff, cohort, standings)
+  var found = Map<Change, Party>()
+  for person, standing in standings {
+    invariant every change, party in found {
+      party.route.to == change.route.to and may_take(staff, party.route, party.people)
+    }
+
+    change = followed.get(person) else continue
+    edit party = found.get_or_insert(change, Party { route: change.route })
+    party.size += 1
+    if change.colleague == person { party.route.is_internal = true }
+    if standing == :leaves(change) { party.people.push(person) }
+  }
+
+  found.values()
+}
+
+// Returns the change that each person's section goes by, unless it stays where it is. A section of
+// two or more has its own, or else its team's if half of its lines need that.
+fn changes_followed(
+  staff: Staffing,
+  cohort: Cohort,
+  standings: Standings,
+) -> Map<PersonId, Change> {
+  of_team = common_change(staff, cohort, standings, Set.of(cohort.people.keys()))
+  var followed = Map<PersonId, Change>(), taken = Set<Change>(), loners = Set<PersonId>()
+  for _, section in cohort.sections() {
+    if section.size == 1 {
+      loners.add_all(section)
+      continue
+    }
+
+    change = common_change(staff, cohort, standings, section) else of_team else continue
+    share = share_needing(staff, cohort, standings, section, change)
+    if share.needing == 0 or 2 * share.needing < share.lines_out { continue }
+
+    taken.add(change)
+    for person in section { followed[person] = change }
+  }
+
+  of_loners = change_for_loners(staff, cohort, standings, loners, of_team)
+  for person in loners {
+    if standings[person] is :leaves(own) and taken.has(own) {
+      followed[person] = own
+    } else if of_loners is some(change) {
+      followed[person] = change
+    }
+  }
+
+  followed
+}
+
+// Sections of one person go together. They follow their team, unless it moved and their lines show
+// that they all stayed. They can leave it if they all need the same change.
+fn change_for_loners(
+  staff: Staffing,
+  cohort: Cohort,
+  standings: Standings,
+  loners: Set<PersonId>,
+  of_team: Change?,
+) -> Change? {
+  if common_change(staff, cohort, standings, loners) is some(own) {
+    share = share_needing(staff, cohort, standings, loners, own)
+    if share.needing > 1 and share.needing == share.lines_out { return own }
+  }
+
+  change = try of_team
+  have_stayed = loners.any(person => standings[person] is not :says_nothing)
+    and loners.all(person => standings[person] != :leaves(change))
+  if have_stayed and not change.route.is_internal { none } else { change }
+}
+
+// A team or a section hangs from the lines that lead out of it: its manager's, or if that position
+// is vacant, everyone's. It has moved if most of those lines need the same change.
+fn common_change(
+  staff: Staffing,
+  cohort: Cohort,
+  standings: Standings,
+  part: Set<PersonId>,
+) -> Change? {
+  var counts = Map<Change, Int>()
+  for person in part {
+    if standings[person] is :leaves(change) { counts.increment(change) }
+  }
+
+  best = (try counts.entry_list().max_by(entry => entry.value)).key
+  share = share_needing(staff, cohort, standings, part, best)
+  if is_majority(share.needing, share.lines_out) { best } else { none }
+}
+
+fn share_needing(
+  staff: Staffing,
+  cohort: Cohort,
+  standings: Standings,
+  part: Set<PersonId>,
+  change: Change,
+) -> Share {
+  var lines_out = 0, movers = List<PersonId>(), absent = List<PersonId>()
+  for person in part {
+    match standings[person] {
+      :under(colleague) => if not part.has(colleague) { lines_out += 1 }
+      :under_absent(colleague) => absent.push(colleague)
+      :holds_up => lines_out += 1
+      :leaves(own) => {
+        lines_out += 1
+        if own == change { movers.push(person) }
+      }
+      :says_nothing => {}
+    }
+  }
+
+  Share { needing: movers.size, lines_out: lines_out + count_above(staff, cohort, movers, absent) }
+}
+
+fn standings_in(both: Comparison, paired: Pairing, cohort: Cohort, listed: Roster) -> Standings {
+  claim every person, standing in result { may_follow(both.staff, person, standing) }
+
+  var standings = Map<PersonId, Standing>()
+  for person, _ in cohort.people {
+    standings[person] = match both.accepted_line(person) {
+      some(line) => standing_if_right(both, paired, cohort, person, line)
+      none => standing_if_wrong(both, paired, cohort, listed, person)
+    }
+  }
+
+  standings
+}
+
+fn standing_if_right(
+  both: Comparison,
+  paired: Pairing,
+  cohort: Cohort,
+  person: PersonId,
+  line: Line,
+) -> Standing {
+  claim result is not :leaves(_)
+
+  if line.manager is some(id) and cohort.people.get(id) == cohort.people[person] {
+    return :says_nothing
+  }
+
+  // The line may be due to a seat in another unit.
+  is_from_here = both.staff.people[person].seats.any(
+    seat => seat.unit == cohort.unit and lines.allows(both.staff, person, seat, line.manager)
+  )
+  if not is_from_here { return :says_nothing }
+
+  manager = line.manager else return :holds_up
+  if cohort.people.has(manager) { return :under(manager) }
+
+  is_absent = not line.is_to_actor() and is_away_from(both, paired, cohort, manager)
+  if is_absent { :under_absent(manager) } else { :holds_up }
+}
+
+fn standing_if_wrong(
   both: Comparison,
   paired: Pairing,
   cohort: Cohort,
   listed: Roster,
-) -> (Route, List<PersonId>)? {
-  claim if result is some((route, people)) { may_take(both.staff, route, people) }
+  person: PersonId,
+) -> Standing {
+  claim may_follow(both.staff, person, result)
 
-  var lines_out = 0, by_route = Map<Route, List<PersonId>>(), to_colleagues = List<PersonId>()
-  for person in cohort.people {
-    invariant every route, people in by_route { may_take(both.staff, route, people) }
-
-    if both.accepted_line(person) is some(line) {
-      if not holds_up(both.staff, cohort, person, line.manager) { continue }
-
-      if line.manager is some(manager) and is_away_from(both, paired, cohort, manager) {
-        to_colleagues.push(manager)
-      } else {
-        lines_out += 1
-      }
-
-      continue
-    }
-
-    from = both.listing(both.matches[person].listing).manager
-    is_from_inside =
-      from is some(employee) and listed.has(both, paired, cohort.team, cohort.unit, employee)
-    to = new_manager(both, paired, person, cohort.unit, is_from_inside)
-    is_to_inside = to is some(manager) and unit_managed_from(both, paired, manager) == cohort.unit
-    if is_to_inside and to is some(manager) and cohort.people.has(manager) { continue }
-
-    lines_out += 1
-    route = Route { from, to, is_internal: is_from_inside or is_to_inside }
-    by_route.get_or_insert(route, []).push(person)
+  from = both.listing(both.matches[person].listing).manager
+  is_from_inside =
+    from is some(employee) and listed.has(both, paired, cohort.team, cohort.unit, employee)
+  colleague = if is_from_inside { stand_in(both, cohort, listed, from) } else { none }
+  is_from_section = if colleague is some(id) {
+    cohort.people[id] == cohort.people[person]
+  } else {
+    is_from_inside
   }
 
-  best = try by_route.entry_list().max_by(entry => entry.value.size)
-  lines_out += count_above(both.staff, cohort, best.value, to_colleagues)
-  is_lone_change = best.key.is_internal and best.value.size == 1
-  if is_lone_change or not is_majority(best.value.size, lines_out) { return none }
+  to = new_manager(both, paired, person, cohort.unit, is_from_section)
+  is_to_inside = to is some(manager) and unit_managed_from(both, paired, manager) == cohort.unit
+  if is_to_inside and to is some(manager) and cohort.people.has(manager) { return :says_nothing }
 
-  (best.key, best.value)
+  is_internal = is_to_inside or (is_from_inside and colleague is none)
+  :leaves(Change { route: Route { from, to, is_internal }, colleague })
 }
 
-// Returns true if an accepted line leads out of the cohort, and isn't due to a seat in another
-// unit.
-fn holds_up(staff: Staffing, cohort: Cohort, person: PersonId, manager: PersonId?) -> Bool {
-  if manager is some(id) and cohort.people.has(id) { return false }
+// An old manager who has left, or is in the wrong team, goes with whom they're listed under.
+fn stand_in(both: Comparison, cohort: Cohort, listed: Roster, manager: Text?) -> PersonId? {
+  cohort.member(both.staff, manager)
+    else cohort.member(both.staff, listed.manager_of(both, cohort.team, try manager))
+}
 
-  staff.people[person].seats.any(
-    seat => seat.unit == cohort.unit and lines.allows(staff, person, seat, manager)
-  )
+fn Cohort.member(self, staff: Staffing, employee: Text?) -> PersonId? {
+  person = try staff.find(try employee)
+  if @people.has(person) { person } else { none }
 }
 
 // Returns true if someone's own position is in the cohort's unit, but they're shown on assignment.
@@ -131,7 +319,7 @@ fn count_above(staff: Staffing, cohort: Cohort, movers: [PersonId], colleagues: 
   colleagues.count(colleague => above.has(colleague))
 }
 
-// Returns the manager that a person should have as a member of `unit`. A line that left the team
+// Returns the manager that a person should have as a member of `unit`. A line that left the section
 // still does, if it may.
 fn new_manager(
   both: Comparison,

@@ -1,74 +1,99 @@
-// Places the people who are acting or on loan in a namesake of their usual unit. A team's name
-// can't say which of the two their listing is for, so its place in the directory has to.
+// Places the people who are acting or on loan in a namesake of their usual unit, or in another of
+// its sections. A team's name can't say which of the two their listing is for, so its place in the
+// directory has to.
 import ./comparison { Comparison }
 import ./directory { TeamId }
 import ./lines
 import ./positions { PositionId, UnitId }
 import ./staffing { PersonId, Seat, Staffing }
 
-// In one of the directory's teams, someone from a unit is listed under a manager. If that's wrong,
+// Which groups of one name to tell apart.
+pub type Scope = units | sections
+type Group = unit(UnitId) | section(PositionId)
+
+fn Scope.group_of(self, staff: Staffing, seat: Seat) -> Group {
+  match self {
+    :units => :unit(seat.unit)
+    :sections => :section(staff.section_of(seat))
+  }
+}
+
+// In one of the directory's teams, someone from a group is listed under a manager. If that's wrong,
 // `due` is the filled position that they belong under.
 type Link =
-  | right(TeamId, UnitId, manager: Text?)
-  | wrong(TeamId, UnitId, manager: Text?, due: PositionId?)
+  | right(TeamId, Group, manager: Text?)
+  | wrong(TeamId, Group, manager: Text?, due: PositionId?)
 
-// Returns the unit that each of these people is listed for.
-pub fn place(both: Comparison) -> Map<PersonId, UnitId> {
-  people = both.matches.keys().filter(person => is_in_both(both.staff, person))
+// Returns the seat that each of these people is listed for.
+pub fn place(both: Comparison, scope: Scope) -> Map<PersonId, Seat> {
+  people = both.matches.keys().filter(person => is_in_both(both.staff, scope, person))
   units = people.flat_map(person => both.staff.people[person].seats.map(seat => seat.unit))
-  links = links_in(both, Set.of(units))
+  links = links_in(both, scope, Set.of(units))
 
   Map.of(people, person => {
     [away, usual] = both.staff.people[person].seats else panic("they have two seats")
 
     // A line that needs the same change as a colleague's only fits the assignment by chance.
-    is_away = not links.has(wrong_link(both, person, usual))
-      and evidence(both, links, person, away) > evidence(both, links, person, usual)
-    (person, if is_away { away.unit } else { usual.unit })
+    is_away = not links.has(wrong_link(both, scope, person, usual))
+      and evidence(both, scope, links, person, away) > evidence(both, scope, links, person, usual)
+    (person, if is_away { away } else { usual })
   })
 }
 
 // Ranks a seat: first by whether it allows the person's line, and then by whether someone in its
-// unit is listed just as they are, or is rightly listed under them.
-fn evidence(both: Comparison, links: Set<Link>, person: PersonId, seat: Seat) -> (Bool, Bool) {
+// group is listed just as they are, or is rightly listed under them.
+fn evidence(
+  both: Comparison,
+  scope: Scope,
+  links: Set<Link>,
+  person: PersonId,
+  seat: Seat,
+) -> (Bool, Bool) {
   allows_line = both.accepted_line(person) is some(line)
     and lines.allows(both.staff, person, seat, line.manager)
   team = both.directory.team_of(both.matches[person].listing)
-  has_report = links.has(:right(team, seat.unit, both.staff.people[person].employee))
-  (allows_line, has_report or links.has(link(both, person, seat)))
+  group = scope.group_of(both.staff, seat)
+  has_report = links.has(:right(team, group, both.staff.people[person].employee))
+  (allows_line, has_report or links.has(link(both, scope, person, seat)))
 }
 
-fn is_in_both(staff: Staffing, person: PersonId) -> Bool {
-  staff.people[person].seats is [away, usual] and staff.tree.are_namesakes(away.unit, usual.unit)
+fn is_in_both(staff: Staffing, scope: Scope, person: PersonId) -> Bool {
+  [away, usual] = staff.people[person].seats else return false
+  match scope {
+    :units => staff.tree.are_namesakes(away.unit, usual.unit)
+    :sections => away.unit == usual.unit and staff.section_of(away) != staff.section_of(usual)
+  }
 }
 
 // Gathers the links of the people in `units`, apart from those who have yet to be placed.
-fn links_in(both: Comparison, units: Set<UnitId>) -> Set<Link> {
+fn links_in(both: Comparison, scope: Scope, units: Set<UnitId>) -> Set<Link> {
   var links = Set<Link>()
   for person, _ in both.matches {
-    if is_in_both(both.staff, person) { continue }
+    if is_in_both(both.staff, scope, person) { continue }
 
     for seat in both.staff.people[person].seats {
-      if units.has(seat.unit) { links.add(link(both, person, seat)) }
+      if units.has(seat.unit) { links.add(link(both, scope, person, seat)) }
     }
   }
 
   links
 }
 
-fn link(both: Comparison, person: PersonId, seat: Seat) -> Link {
-  if both.accepted_line(person) is none { return wrong_link(both, person, seat) }
+fn link(both: Comparison, scope: Scope, person: PersonId, seat: Seat) -> Link {
+  if both.accepted_line(person) is none { return wrong_link(both, scope, person, seat) }
 
   listing = both.matches[person].listing
-  :right(both.directory.team_of(listing), seat.unit, both.listing(listing).manager)
+  group = scope.group_of(both.staff, seat)
+  :right(both.directory.team_of(listing), group, both.listing(listing).manager)
 }
 
-fn wrong_link(both: Comparison, person: PersonId, seat: Seat) -> Link {
+fn wrong_link(both: Comparison, scope: Scope, person: PersonId, seat: Seat) -> Link {
   var due = seat.under
   while due is some(position) and both.staff.holder_of(position) is none {
     due = both.staff.tree.positions[position].parent
   }
 
   listing = both.matches[person].listing
-  :wrong(both.directory.team_of(listing), seat.unit, both.listing(listing).manager, due)
+  group = scope.group_of(both.staff, seat)
+  :wrong(both.directory.team_of(listing), group, both.listing(listing).manager, due)
 }

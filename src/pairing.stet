@@ -156,14 +156,14 @@ fn gather(both: Comparison) -> Map<TeamId, Members> {
     every id in members.to_remove { both.is_surplus(id) }
   }
 
-  placed = namesakes.place(both)
+  placed = namesakes.place(both, :units)
   seated = count_seated(both)
   var members_of = Map<TeamId, Members>()
   for id: ListingId, listing in both.directory.listings {
     edit members = members_of.get_or_insert(both.directory.team_of(id), Members {})
     members.employees.add(listing.employee)
     if both.staff.find(listing.employee) is some(person) and both.matches[person].listing == id {
-      voted = placed.get(person) else vote(both, seated, person, id)
+      voted = placed.get(person)?.unit else vote(both, seated, person, id)
       members.people.push((person, voted))
       unit = voted else continue
       members.votes.increment(unit)

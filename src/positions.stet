@@ -9,7 +9,17 @@ pub type UnitId = index of Tree.units
 pub type NameId = index of Tree.unit_names
 
 pub data Holder { employee: Number, written: Text, name: Text }
-pub data Position { code: Text, parent: PositionId?, unit: UnitId, holder: Holder? }
+
+// A section is a position that reports outside its unit, with the unit's positions under it. It's
+// known by that top position.
+pub data Position {
+  code: Text,
+  parent: PositionId?,
+  unit: UnitId,
+  section: PositionId,
+  holder: Holder?,
+}
+
 pub data Unit { name: NameId }
 
 // The positions are in depth-first order, so those below a position come straight after it.
@@ -141,7 +151,8 @@ fn Tree.add(edit self, entry: Entry) {
   parent = entry.reports_to.map(code => @by_code[code])
   unit = @find_unit(parent, name) else @add_unit(parent, name)
   id = PositionId(@positions.size)
-  @positions.push(Position { code: entry.code, parent, unit, holder: entry.holder })
+  section = if parent is some(above) and above.unit == unit { above.section } else { id }
+  @positions.push(Position { code: entry.code, parent, unit, section, holder: entry.holder })
   @last_below.push(id)
   @by_code[entry.code] = id
 }

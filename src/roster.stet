@@ -53,6 +53,11 @@ pub fn Roster.has(
   units.has(unit)
 }
 
+// Returns the manager that an employee is listed under in `team`.
+pub fn Roster.manager_of(self, both: Comparison, team: TeamId, employee: Str) -> Text? {
+  both.listing(try @listings.get((team, copy employee))).manager
+}
+
 fn unit_shown(both: Comparison, paired: Pairing, employee: Str) -> UnitId? {
   paired.unit_shown.get(try both.staff.find(employee))
 }

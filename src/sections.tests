@@ -57,6 +57,18 @@ test "a section that was under the other one has moved, and has no new manager o
     == [moved(size, whose).replace("Omar (2)", "Dee (20)")]
 }
 
+test "even if its manager is on loan under one of its own people" {
+  expect findings([east, west], "10>20 11>10 12>10 20>3 21>20 22>20", "10,loan,EA1,{january},")
+    == [moved(3, "Al (10)").replace("Omar (2)", "Dee (20)")]
+}
+
+test "so has one that was under someone in the other who has left" {
+  expect findings([east, west], "10>23 11>10 12>10 20>3 21>20 22>20 23>20") == [
+    moved(3, "Al (10)").replace("Omar (2)", "employee 23"),
+    "Someone (23): remove line 11. They hold no position.",
+  ]
+}
+
 test "a section whose own manager has left hasn't moved" {
   expect findings([vacant(east), vacant(west)], "10>3 11>10 12>10 21>3 22>3") == [
     `New manager: 2 people in "Administration", from employee 10 to Sara (3). Change the manager of 2 of them.`,
@@ -103,6 +115,33 @@ test "someone on assignment in the other section counts where the directory has 
     == [moved(2, "2 of them")]
   expect findings([east, west], "10>2 11>10 12>10 {west_listed}", assigned) == [moved(3, "Al (10)")]
   expect findings([east, west], "10>2 11>20 12>10 {west_listed}", assigned) == [moved(2, "Al (10)")]
+}
+
+test "a line to a colleague who acts above the team shows that a section stayed" {
+  // Fay is listed at West, which leaves one person in her section. Gil is the only one in his.
+  (section, stayer) = each(
+    (copy "WA,W,Administration,20,Dee\nWA2,WA,Administration,22,Fay", "20"),
+    ("WA,W,Administration,22,Fay\n{gil}", "31"),
+  )
+  listings = """
+    11,Bea,Administration,2
+    12,Cal,Administration,2
+    22,Fay,West,1
+    {stayer},Someone,Administration,22
+    """
+  files = branch_files("{vacant(east)}\n{section}", listings, "22,acting,W,{january},")
+  expect run_files(files).numbered() == [moved(2, "2 of them").replace("Sara (3)", "Fay (22)")]
+}
+
+test "a line into the other section counts against a move, unless it's due to a seat elsewhere" {
+  // Eli is rightly under Bea, who is acting as his manager but still listed in her own place.
+  expect findings([east, vacant(west)], "10>3 11>10 12>10 21>11 22>2", "11,acting,WA,{january},")
+    == ["Fay (22): change manager from Omar (2) to Bea (11)."]
+
+  // Jo's usual position is in Pay, under Dee.
+  sections: List<Str> = ["EA,W,Administration,10,Al", west, "J,WA,Pay,40,Jo"]
+  expect findings(sections, "10>2 40>20 20>3 21>20 22>20", "40,acting,EA,{january},")
+    == [moved(2, "Al (10)")]
 }
 
 test "for names, the sections are one team" {

@@ -297,6 +297,11 @@ pub fn Staffing.not_in_force(self, employee: Str) -> [Assignment] {
   @other_days.get(employee) else []
 }
 
+pub fn Staffing.section_of(self, seat: Seat) -> PositionId {
+  position = seat.position else seat.under else panic("a loan is under a position")
+  @tree.positions[position].section
+}
+
 pub fn Staffing.holder_of(self, position: PositionId) -> PersonId? {
   @by_employee[try position.holder?.employee]
 }
