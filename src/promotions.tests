@@ -1,6 +1,8 @@
 // Teams whose new manager is already listed in them.
-import ./runs { run_files }
+import random { Rng }
+import ./runs { run, run_files }
 import ./samples { branch_files, january }
+import ./worlds { World, english, head_count }
 
 // Al has left Pay, and Bea has his job.
 const pay = """
@@ -69,4 +71,55 @@ test "the new manager may be a member who is shown acting" {
   expect findings(positions, "10>2 11>2 12>3 13>3 14>3", "11,acting,P,{january},") == [
     `New manager: 5 people in "Pay", from Sara (3) to Bea (11). Change the manager of 3 of them.`,
   ]
+}
+
+// Lists most of some managers' people under someone else: a colleague, an outsider, someone who
+// has left, or nobody.
+fn world_with_old_managers(edit rng: Rng) -> World {
+  var world = worlds.tidy_world(edit rng, max_size: 20)
+  for _ in 0..rng.below(2) { world.move_a_unit(edit rng) }
+  if rng.below(2) == 0 { world.share_names(edit rng) }
+
+  for _ in 0..1 + rng.below(4) {
+    now = "e{rng.below(1 + rng.below(world.jobs.size))}"
+    was = if rng.below(8) == 0 { "" } else { world.anyone(edit rng) }
+    for edit entry in world.entries {
+      if (entry.manager == now or entry.employee == now) and rng.below(4) > 0 {
+        entry.manager = was
+      }
+    }
+  }
+
+  rng.shuffle(edit world.entries)
+  world
+}
+
+test "a wrong line inside a team is part of one finding just if enough others need that change" (
+  seed: u64,
+) {
+  var rng = random.new(seed)
+  world = world_with_old_managers(edit rng)
+  found = run(world).numbered().map(finding => english(finding))
+  for entry in world.entries {
+    (from, to) = (entry.manager, world.official_manager(entry.position()))
+    members = world.entries.filter(other => world.unit_of(other) == world.unit_of(entry))
+    if from == to or members.all(other => other.employee != to) { continue }
+
+    under_old = members.filter(other => other.manager == from and other.employee != to)
+    needing = under_old.count(other => world.official_manager(other.position()) == to)
+    is_shared = needing >= 2 and 2 * needing > under_old.size
+
+    change = "from {world.called(from)} to {world.called(to)}."
+    team = "{head_count(members.size)} in \"{english(entry.team)}\""
+    together = found.count(finding => {
+      finding.starts_with("New manager: ")
+        and finding.contains(" {team}")
+        and finding.contains(change)
+    })
+
+    alone = found.count(
+      finding => finding.starts_with("{world.called(entry.employee)}: change manager {change}")
+    )
+    expect if is_shared { together == 1 and alone == 0 } else { alone == 1 }
+  }
 }
