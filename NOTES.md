@@ -3,7 +3,7 @@
 ## Open questions about the spec
 - **How do sections of one person move?** Only a section of two or more can move on its own, but a team with no manager's position is all sections of one. We judge those together (see Teams below). So rule 1 holds for such a team beside a larger section, but not beside another team like it, since nothing tells their people apart: three who moved beside two who stayed read as "Moved: 5 people", and two beside two get individual corrections. So does a team of one that moved beside one of its name. The alternative is to count only the sections that need the change, which would alter the number for any such team that's partly corrected.
 - **Has a team moved intact if an assignment mixes up who is in it and who is above it?** For example, its old manager now acts in it, one of its people acts above it, or some are listed under an acting head who is still listed in another team. We go by the rules for teams below, which may give a "New manager" finding or individual corrections. The alternative is to call these moves, which would do the same to some real changes of manager.
-- **Should a team get one "New manager" finding when its new manager is already listed in it?** We say no: each person under them gets an individual correction.
+- **Whom does a promotion count in a team of several sections?** We leave out the sections of two or more that have no part in it, as we do for a new manager from another team. The alternative is to count the whole team.
 - **Should a phrase in the glossary also match word by word?** We say no: the longest term wins, from the left. So with a row for "Internal Audit" and "Audit interne", "Vérification interne" needs a row too, even if both of its words have one.
 - **Are linked positions one team if the personnel system has some in English and some in French?** We say no: official names are compared by spelling, so they're judged and counted as two. Either name is accepted for the people of both.
 - **What if one old name covers several namesakes, and one of them also has people under another name?** We judge each on its own people: that one is reported as merged, and the rest as one outdated finding.
@@ -43,6 +43,7 @@ Teams
 - A section of one person joins a larger one that needs the same change. Otherwise a team's sections of one go together. They move if two or more lines lead out of them and all need the same change. They're counted with their team's finding, unless that's a move that none of them needs, and one of their lines shows that they stayed.
 - A line to one of the team's own people who is shown away on assignment doesn't lead out of it, unless they're acting above it, or those who need the change could report to that person too.
 - That finding is called "New manager" if the old or the new manager is in the team itself, and not in a namesake. An old manager in a section that doesn't share the finding is outside it too. If only one person needs a "New manager" change, it's an individual correction. An old manager who has left or is in the wrong team is placed among namesakes and sections by whom they're listed under.
+- A new manager who is already listed in the team gets one "New manager" finding if at least two of its people need the same change, and they're more than half of its people listed under the old manager, not counting the new one. Its number is the team's, with the new manager. It may come as well as a move of that team.
 - A team that was both renamed and moved has a finding for each. But if all of its people also work in one other team, nothing says which team it was, and they're corrected one by one.
 - A team that moved goes to an acting manager if the directory shows them acting: their listing needs the appointment, or it fits the appointment and someone is listed under them because of it. An individual is corrected to whoever is doing the manager's job that day.
 

@@ -65,6 +65,7 @@ Proved of the headcount and the dates (src/staffing.stet and src/staffing_rules.
 
 Tested on random departments, most with and without teams that share a name, as well as by examples:
 - Teams that moved intact are each reported once, with their own number of people, and again if they were renamed (src/intact.tests). There are up to five moves among 40 positions, and each assignment is either shown in full or not at all. Of those between teams of one name, only a loan with one move is tried as shown (src/rules.tests). A team that moves beside one of its name is tried with two sections among 20 positions. More sections, and shown assignments between them, are tested by examples (src/sections.tests). NOTES.md has an open question on sections of one person.
+- A wrong line inside a team is part of one "New manager" finding just if enough others need the same change (src/promotions.tests, which has assignments and sections only in its examples).
 - Merged, split and outdated teams are told apart, and each has its own people (src/regrouping.tests, with no assignments).
 - Each step's wording and numbers agree with what it does to the file (src/wording.tests).
 - A line is corrected just if a plain model of the rules doesn't allow it that day, or there's a loop to break (src/rules.tests, as are the next five).

@@ -1,4 +1,5 @@
-// Finds the teams that moved together, so that each is reported once and not member by member.
+// Finds the teams that moved together or have a new manager, so that each is reported once and not
+// member by member.
 import ./comparison { Comparison }
 import ./directory { TeamId }
 import ./lines { Line }
@@ -12,6 +13,11 @@ import ./staffing_rules { is_explained }
 // A change of manager. `from` is the employee number that the directory shows. It's internal if
 // either manager belongs to the team, which then has a new manager but may be where it was.
 pub data Route { from: Text?, to: PersonId?, is_internal: Bool }
+
+// Returns true if enough people need a change for it to be their team's finding.
+pub fn Route.is_shared_by(self, people: [PersonId]) -> Bool {
+  people.size >= if @is_internal { 2 } else { 1 }
+}
 
 // `people` are those whose own manager changes. The rest of each team follows them.
 pub data Move { route: Route, teams: Map<UnitId, Int> = Map(), people: List<PersonId> = [] }
@@ -30,6 +36,7 @@ type Standing =
   | under_absent(colleague: PersonId)  // They're listed elsewhere for an assignment.
   | holds_up                           // It's right, and leads out of the cohort.
   | leaves(Change)                     // It's wrong, and should lead out.
+  | changes_inside(Route)              // It's wrong, and should be to one of the cohort.
   | says_nothing
 
 type Standings = Map<PersonId, Standing>
@@ -45,7 +52,10 @@ pub spec fn may_take(staff: Staffing, route: Route, people: [PersonId]) -> Bool 
 }
 
 spec fn may_follow(staff: Staffing, person: PersonId, standing: Standing) -> Bool {
-  if standing is :leaves(change) { is_explained(staff, person, change.route.to) } else { true }
+  match standing {
+    :leaves(Change { route, .. }) | :changes_inside(route) => is_explained(staff, person, route.to)
+    else => true
+  }
 }
 
 // Teams that took the same route are one move.
@@ -60,14 +70,14 @@ pub fn find(both: Comparison, paired: Pairing) -> List<Move> {
     }
 
     standings = standings_in(both, paired, cohort, listed)
-    for party in parties(both.staff, cohort, standings) {
+    for party in parties(both.staff, cohort, standings) + promotions(both, cohort, standings) {
       invariant every route, move in moves {
         move.route == route and may_take(both.staff, route, move.people)
       }
 
       // One person only makes a team if their unit has nobody else.
       if party.size == 1 and paired.unit_sizes[cohort.unit] > 1 { continue }
-      if party.people.size < if party.route.is_internal { 2 } else { 1 } { continue }
+      if not party.route.is_shared_by(party.people) { continue }
 
       edit move = moves.get_or_insert(party.route, Move { route: party.route })
       move.teams.get_or_insert(cohort.unit, 0) += party.size
@@ -124,6 +134,37 @@ fn parties(staff: Staffing, cohort: Cohort, standings: Standings) -> List<Party>
   found.values()
 }
 
+// A new manager who is in the cohort already has a party if most of the others under the old one
+// need that change. It leaves out the sections of two or more that have no part in it.
+fn promotions(both: Comparison, cohort: Cohort, standings: Standings) -> List<Party> {
+  proved require every person, standing in standings { may_follow(both.staff, person, standing) }
+  claim every party in result { may_take(both.staff, party.route, party.people) }
+
+  var by_route = Map<Route, List<PersonId>>()
+  for person, standing in standings {
+    invariant every route, people in by_route { may_take(both.staff, route, people) }
+
+    if standing is :changes_inside(route) { by_route.get_or_insert(route, []).push(person) }
+  }
+
+  if by_route.is_empty() { return [] }
+
+  var listed_under = Map<Text?, Int>()
+  for person, _ in cohort.people { listed_under.increment(listed_manager(both, person)) }
+
+  sections = cohort.sections()
+  loners = sections.count((_, section) => section.size == 1)
+  by_route.filter_map((route, people) => {
+    manager = route.to else panic("the route is to one of the cohort")
+    others = listed_under[route.from] - Int(listed_manager(both, manager) == route.from)
+    if not is_majority(people.size, others) { return none }
+
+    involved = Set.of((people + [manager]).map(person => cohort.people[person]))
+    larger = involved.map(section => sections[section].size).filter(size => size > 1)
+    Party { route, size: loners + larger.sum(), people }
+  })
+}
+
 // Returns the change that each person's section goes by, unless it stays where it is. A section of
 // two or more has its own, or else its team's if half of its lines need that.
 fn changes_followed(
@@ -174,7 +215,7 @@ fn change_for_loners(
   }
 
   change = try of_team
-  have_stayed = loners.any(person => standings[person] is not :says_nothing)
+  have_stayed = loners.any(person => standings[person] is not (:changes_inside(_) | :says_nothing))
     and loners.all(person => standings[person] != :leaves(change))
   if have_stayed and not change.route.is_internal { none } else { change }
 }
@@ -214,7 +255,7 @@ fn share_needing(
         lines_out += 1
         if own == change { movers.push(person) }
       }
-      :says_nothing => {}
+      :changes_inside(_) | :says_nothing => {}
     }
   }
 
@@ -270,7 +311,7 @@ fn standing_if_wrong(
 ) -> Standing {
   claim may_follow(both.staff, person, result)
 
-  from = both.listing(both.matches[person].listing).manager
+  from = listed_manager(both, person)
   is_from_inside =
     from is some(employee) and listed.has(both, paired, cohort.team, cohort.unit, employee)
   colleague = if is_from_inside { stand_in(both, cohort, listed, from) } else { none }
@@ -282,10 +323,16 @@ fn standing_if_wrong(
 
   to = new_manager(both, paired, person, cohort.unit, is_from_section)
   is_to_inside = to is some(manager) and unit_managed_from(both, paired, manager) == cohort.unit
-  if is_to_inside and to is some(manager) and cohort.people.has(manager) { return :says_nothing }
+  if is_to_inside and to is some(manager) and cohort.people.has(manager) {
+    return :changes_inside(Route { from, to, is_internal: true })
+  }
 
   is_internal = is_to_inside or (is_from_inside and colleague is none)
   :leaves(Change { route: Route { from, to, is_internal }, colleague })
+}
+
+fn listed_manager(both: Comparison, person: PersonId) -> Text? {
+  both.listing(both.matches[person].listing).manager
 }
 
 // An old manager who has left, or is in the wrong team, goes with whom they're listed under.

@@ -73,7 +73,9 @@ fn schedule(settled: Chart, take team_moves: List<Move>) -> Schedule {
 
     // Someone whose line had to change again to avoid a loop is corrected alone.
     move.people.retain(person => manager_in(settled, person) == move.route.to)
-    first = move.people.first() else continue
+    if not move.route.is_shared_by(move.people) { continue }
+
+    first = move.people[0]
     planned.moved.extend(move.people)
     planned.moves_at.get_or_insert(first, []).push(move)
   }

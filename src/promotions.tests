@@ -73,6 +73,13 @@ test "the new manager may be a member who is shown acting" {
   ]
 }
 
+test "someone whose change would close a loop is corrected alone, and so is one who is left" {
+  // Cal acts as Bea's manager, and she's listed under him.
+  assigned = "12,acting,E,{january},"
+  expect subjects(findings(pay, "11>12 12>3 13>3 14>3", assigned)) == ["Cal (12)", "New manager"]
+  expect subjects(findings(pay, "11>12 12>3 13>3 14>11", assigned)) == ["Cal (12)", "Dee (13)"]
+}
+
 // Lists most of some managers' people under someone else: a colleague, an outsider, someone who
 // has left, or nobody.
 fn world_with_old_managers(edit rng: Rng) -> World {

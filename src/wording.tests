@@ -97,6 +97,7 @@ fn check_move(world: World, finding: Str, changes: Changes, at_end: [Row]) {
   from = only(changes.reassigned.map(((was, _)) => world.called(was.manager)))
   to = only(changes.reassigned.map(((_, now)) => world.called(now.manager)))
   movers = changes.reassigned.map(((was, _)) => was.employee)
+  expect movers.size > 1 or not finding.starts_with("New manager")
   whose = if movers is [one] { world.called(one) } else { "{movers.size} of them" }
   expect finding.ends_with(", from {from} to {to}. Change the manager of {whose}.")
 
