@@ -30,3 +30,18 @@ test "the report has teams, then individuals, then what's explained" {
 test "an assignment that the directory doesn't show has nothing to explain" {
   expect not report_on([], "ed,acting,POL,{january},").contains("acting")
 }
+
+test "a report that names a line to remove ends by saying not to delete it" {
+  // The line is a leaver's, a duplicate, or that of a team that no longer exists.
+  changes = each(
+    ["x,X,Audit,bo", "y,Y,Audit,bo"],
+    ["ed,Ed,Payroll,cy", "ed,Ed,Paie,cy"],
+    ["x,X,Y2K,bo", "y,Y,Y2K,bo"],
+  )
+  expect report_on(changes, "").ends_with("""
+
+    Make the changes in the order of their numbers, so that none creates a reporting loop.
+    Line numbers are those of the original file, so blank a line and don't delete it.
+
+    """)
+}
