@@ -1,7 +1,7 @@
 // Writes the directories of random departments as a spreadsheet might, with other columns, and
 // expects the corrected file to differ only in the cells and rows that are corrected.
 import random { Rng }
-import ./runs { Run, run, run_files }
+import ./runs { run, run_files }
 import ./worlds { Files }
 
 // `columns` has the file's order for the four usual columns, numbered from 0, and the others.
@@ -45,21 +45,6 @@ fn rows_in(plain_file: Str) -> List<List<Text>> {
   plain_file.lines()[1..].map(line => line.split(',').map(cell => copy cell))
 }
 
-// Returns the numbers that follow "line" or "lines" in the report.
-fn lines_named(done: Run) -> List<Int> {
-  var numbers = List<Int>(), is_in_list = false
-  for word in done.printed.words() {
-    if word.trim_chars(ascii_set(",.;")).to_int() is some(number) and is_in_list {
-      numbers.push(number)
-      is_in_list = not word.ends_with(".")
-    } else if word != "and" {
-      is_in_list = word is "line" | "lines"
-    }
-  }
-
-  numbers
-}
-
 test "the corrected file keeps its layout and its other columns, byte for byte" (seed: u64) {
   var rng = random.new(seed)
   world = worlds.messy_world(seed, has_namesakes: each(false, true))
@@ -89,5 +74,5 @@ test "the corrected file keeps its layout and its other columns, byte for byte" 
   done = run_files(Files { ..world.files(), directory: file })
   expect done.corrected_file() == expected
   expect done.both.directory.listings.map(listing => listing.line) == lines
-  expect lines_named(done) == lines_named(plain).map(line => lines[line - 2])
+  expect done.lines_named() == plain.lines_named().map(line => lines[line - 2])
 }

@@ -46,6 +46,21 @@ pub fn Run.numbered(self) -> List<Text> {
   in_order.map(entry => entry.1)
 }
 
+// Returns the numbers that follow "line" or "lines" in the report.
+pub fn Run.lines_named(self) -> List<Int> {
+  var numbers = List<Int>(), is_in_list = false
+  for word in @printed.words() {
+    if word.trim_chars(ascii_set(",.;")).to_int() is some(number) and is_in_list {
+      numbers.push(number)
+      is_in_list = not word.ends_with(".")
+    } else if word != "and" {
+      is_in_list = word is "line" | "lines"
+    }
+  }
+
+  numbers
+}
+
 // Returns the items of a series such as "a, b and c", which lies between two phrases.
 pub fn series_between(text: Str, start: Str, end: Str) -> List<Text> {
   list = (text.cut_text(start).1 else "").cut_text(end).0

@@ -174,3 +174,16 @@ test "each step's wording and numbers agree with the changes that it makes" (see
     }
   }
 }
+
+test "a report says to blank lines just if it names some, and blanking those removes the right rows" (
+  seed: u64,
+) {
+  done = run(messy_world(seed, has_namesakes: each(false, true)))
+  named = done.lines_named()
+  warning = "Line numbers are those of the original file, so blank a line and don't delete it."
+  expect done.printed.count(warning) == Int(not named.is_empty())
+  expect named.is_empty() or done.printed.ends_with("creates a reporting loop.\n{warning}\n")
+
+  left = rows_after(done, done.steps.size).values().filter_map(row => row.line().to_int())
+  expect (named + left).sorted() == List.filled_by(done.file.lines().size - 1, at => at + 2)
+}
