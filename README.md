@@ -27,8 +27,9 @@ It prints:
       Paul Dubois (116) is on loan to another department from 2026-09-01 to 2027-08-31 (1 person).
 
     Make the changes in the order of their numbers, so that none creates a reporting loop.
+    Line numbers are those of the original file, so blank a line and don't delete it.
 
-Line numbers are those of the original file. If you make the changes by hand, blank a line and don't delete it, or the later numbers will be for other people.
+That last line is only there if the report names a line to remove.
 
 `--on` defaults to today. `--corrected` prints the corrected directory in place of the report, with its other columns untouched. Redirect that to a new file, and not to the directory itself. The exit code is 0 if there's nothing to correct, 1 if there is, and 2 for a bad file or option.
 
@@ -67,7 +68,7 @@ Tested on random departments, most with and without teams that share a name, as 
 - Teams that moved intact are each reported once, with their own number of people, and again if they were renamed (src/intact.tests). There are up to five moves among 40 positions, and each assignment is either shown in full or not at all. Of those between teams of one name, only a loan with one move is tried as shown (src/rules.tests). A team that moves beside one of its name is tried with two sections among 20 positions. More sections, and shown assignments between them, are tested by examples (src/sections.tests). NOTES.md has an open question on sections of one person.
 - A wrong line inside a team is part of one "New manager" finding just if enough others need the same change (src/promotions.tests, which has assignments and sections only in its examples).
 - Merged, split and outdated teams are told apart, and each has its own people (src/regrouping.tests, with no assignments).
-- Each step's wording and numbers agree with what it does to the file (src/wording.tests).
+- Each step's wording and numbers agree with what it does to the file, and the report warns about line numbers just if it names one (src/wording.tests).
 - A line is corrected just if a plain model of the rules doesn't allow it that day, or there's a loop to break (src/rules.tests, as are the next five).
 - With no assignments, and only managers wrong, sharing names changes no finding. An old name for several teams of one name is one outdated finding.
 - An assignment outside its dates changes no correction, and with none in force, the corrected directory matches the personnel system.

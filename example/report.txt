@@ -16,3 +16,4 @@ Explained, with nothing to correct
   Paul Dubois (116) is on loan to another department from 2026-09-01 to 2027-08-31 (1 person).
 
 Make the changes in the order of their numbers, so that none creates a reporting loop.
+Line numbers are those of the original file, so blank a line and don't delete it.

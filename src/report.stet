@@ -34,6 +34,11 @@ pub fn render(both: Comparison, plan: Plan) -> Text {
       "\nMake the changes in the order of their numbers, so that none creates a reporting loop.\n"
     }
   )
+
+  if plan.steps.any(step => step.edits.any(change => change is :remove(_))) {
+    out.add("Line numbers are those of the original file, so blank a line and don't delete it.\n")
+  }
+
   out
 }
 

@@ -23,6 +23,7 @@ test "the report has teams, then individuals, then what's explained" {
       Levels skipped for a vacancy in AUD (3 people).
 
     Make the changes in the order of their numbers, so that none creates a reporting loop.
+    Line numbers are those of the original file, so blank a line and don't delete it.
 
     """
 }
