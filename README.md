@@ -61,6 +61,7 @@ These are about a model of each row's employee and manager. That the corrected f
 
 Proved of the headcount and the dates (src/staffing.stet and src/staffing_rules.stet):
 - The headcount is exactly the number of different employee numbers among those who work here that day: those who hold a position and aren't on loan to another department, and visitors who are acting or on loan here.
+- Reading an employee number drops all its leading zeros if it's all digits, down to one digit, and changes nothing else (src/employees.stet). That every cell is read that way is only tested.
 - A person's assignment is one of their own rows, and covers the day. Every place that they're taken to work in is their own position, or is where that assignment puts them. Whoever is taken to be acting in a position has that appointment. That no assignment inside the department is overlooked is only tested.
 - A person's line that is accepted, or that the corrections end with, is the personnel system's, past any vacancies. The only exception is when an assignment covers the day for them, for that manager or for their official manager. Which lines it then allows, and that those are left alone, are only tested.
 
@@ -76,6 +77,7 @@ Tested on random departments, most with and without teams that share a name, as 
 - A second run finds nothing to correct.
 - A directory that agrees gets no corrections, in either language, and whether it shows all the assignments or none.
 - The glossary matches two names just if they have the same terms, in any order, case or language, and tells "Sector A" from "Sector D". With one move and no assignments, teams that share a translation get the same findings as in English (src/translation.tests). Phrases that overlap aren't tried.
+- Leading zeros, in any cell, change nothing in the report or the corrected file but how a number is written (src/zeros.tests).
 - The corrected file keeps its layout and its other columns, byte for byte (src/layout.tests).
 
-Which positions form a team is tested on random trees (src/positions.tests). The numbers in the report's explained differences, and most of its reasons, are tested by examples. test/large.sh runs 200,000 positions, also with 10,000 teams of one name, which take a second or two.
+Which positions form a team is tested on random trees (src/positions.tests). The numbers in the report's explained differences, and most of its reasons, are tested by examples. test/large.sh runs 200,000 positions, also with 10,000 teams of one name and with one team of 20,000 sections, which take a second or two.

@@ -1,6 +1,6 @@
 #!/bin/sh
 # Reconciles 200,000 positions, as a bushy tree and as one long chain, with a mistake in most teams.
-# Then does so with 10,000 teams of one name.
+# Then does so with 10,000 teams of one name, and with one team of 20,000 sections.
 set -eu
 
 # Each team of ten has a manager, who reports to the manager of team (n - 1) / $1.
@@ -49,6 +49,26 @@ generate_namesakes() {
   }'
 }
 
+# Each section has ten people, under position 0. The directory has dropped every leading zero.
+generate_sections() {
+  awk 'BEGIN {
+    print "position,reports_to,team,employee,name\n0,,Office,0000000,Head" > "positions.csv"
+    print "employee,name,team,manager\n0,Head,Office," > "directory.csv"
+    print "employee,kind,position,start,end" > "assignments.csv"
+    for (n = 10; n < 200010; n++) {
+      section = int(n / 10)
+      seat = n % 10
+      boss = seat == 0 ? 0 : n - seat
+      printf "%d,%d,Administration,%07d,Person %d\n", n, boss, n, n > "positions.csv"
+
+      if (section % 5 == 1 && seat == 0) boss = n + 10
+      if (section % 5 == 3 && seat > 0) boss = 1000000 + section
+      if (section % 5 == 4 && seat == 1) print "0" n ",loan," n - 31 ",2027-01-01,2027-12-31" > "assignments.csv"
+      print n ",Person " n ",Administration," boss > "directory.csv"
+    }
+  }'
+}
+
 run() {
   directory=$1
   shift
@@ -77,6 +97,16 @@ run directory.csv > report || [ $? = 1 ]
 [ "$(grep -c 'Outdated: "Old .* List 10 people' report)" = 2000 ]
 [ "$(grep -c 'Moved: 10 people in "Administration"' report)" = 2000 ]
 [ "$(grep -c 'is on loan under' report)" = 2000 ]
+
+run directory.csv --corrected > corrected.csv || [ $? = 1 ]
+run corrected.csv > report
+
+generate_sections
+run directory.csv > report || [ $? = 1 ]
+grep -qx 'Headcount: 200,001' report
+[ "$(grep -c '^  [0-9]*\. ' report)" = 8000 ]
+[ "$(grep -c 'Moved: 10 people in "Administration", .* to Head (0000000)' report)" = 4000 ]
+[ "$(grep -c 'New manager: 10 people in "Administration", .* 9 of them' report)" = 4000 ]
 
 run directory.csv --corrected > corrected.csv || [ $? = 1 ]
 run corrected.csv > report
