@@ -27,6 +27,8 @@ type Link =
 // Returns the seat that each of these people is listed for.
 pub fn place(both: Comparison, scope: Scope) -> Map<PersonId, Seat> {
   people = both.matches.keys().filter(person => is_in_both(both.staff, scope, person))
+  if people.is_empty() { return Map() }
+
   units = people.flat_map(person => both.staff.people[person].seats.map(seat => seat.unit))
   links = links_in(both, scope, Set.of(units))
 
