@@ -8,6 +8,9 @@ fn has_extra_zero(text: Str) -> Bool {
 }
 
 pub fn number(written: Str) -> Number {
+  // So the result is proved to be a Number, and not just checked.
+  claim never panics
+
   // Only leading zeros are dropped, and only from a number that's all digits.
   claim written.ends_with(result)
   claim every at in 0..written.size - result.size { written[at] == '0' }
