@@ -1,17 +1,18 @@
 # Notes
 
 ## Open questions about the spec
-- **How do sections of one person move?** Only a section of two or more can move on its own, but a team with no manager's position is all sections of one. We judge those together (see Teams below). So rule 1 holds for such a team beside a larger section, but not beside another team like it, since nothing tells their people apart: three who moved beside two who stayed read as "Moved: 5 people", and two beside two get individual corrections. So does a team of one that moved beside one of its name. The alternative is to count only the sections that need the change, which would alter the number for any such team that's partly corrected.
-- **Whom does a promotion count in a team of several sections?** We leave out the sections of two or more that have no part in it, as we do for a new manager from another team. The alternative is to count the whole team.
+- **By name, may a shared name in `manager` make a loop?** The ticket reads it as the only one listed in the row's team. But if a team with a Marie Roy in it has moved from another Marie Roy, that makes ours her own manager, or her own manager's, and the move is lost, against rule 1. So where that reading closes a loop inside the team, we let the name match nobody there. The alternative is to read it so anyway, and report a "New manager" or an individual correction.
 
 ## Rules that must always hold
-1. A team that moved intact is reported once, as moved, with its own number of people and no finding for each member, whatever other teams are called, and even beside one of its name.
+1. A team that moved intact is reported once, as moved, with its own number of people and no finding for each member, whatever other teams are called, and even beside one of its name. README.md gives the limits, where the files can't show who moved.
 2. An acting appointment or a loan explains a difference only between its dates, both included.
 3. Corrections never create a reporting loop, even partway through them.
 4. Nobody is counted twice in the headcount, or listed twice in the corrected directory.
-5. The corrections are complete: once they're made, a second run finds nothing to correct.
+5. The corrections are complete: once they're made, a second run finds nothing to correct. By name, it may be refused for people who can't be told apart.
 6. A directory that agrees with the personnel system, in either language, gets no corrections, also where teams share a name.
 7. Adding or dropping leading zeros changes nothing but how a number is written.
+8. Where nobody shares a name, a directory gets the same corrections by name as it would by number, in the same order.
+9. Corrections by name never write an employee number into the directory.
 
 ## Other rules
 Authority
@@ -40,15 +41,16 @@ Teams
 - A position that reports outside its team, filled or vacant, is a section, with the team's positions under it. For names, merges and splits, the sections are one team.
 - A section with two or more listed people moves on its own if more than half of the lines that lead out of it need the same change, and with its team if just half need the team's. Otherwise it stayed: a move doesn't count its people, and its wrong lines are individual corrections. Sections of one team that need the same change share one finding and one number.
 - A section of one person joins a larger one that needs the same change. Otherwise a team's sections of one go together. They move if two or more lines lead out of them and all need the same change. They're counted with their team's finding, unless that's a move that none of them needs, and one of their lines shows that they stayed.
+- A team with no manager's position is all sections of one. So two such teams of one name under the same position are judged together, and a team of one that moved beside one of its name gets an individual correction.
 - A line to one of the team's own people who is shown away on assignment doesn't lead out of it, unless they're acting above it, or those who need the change could report to that person too.
 - That finding is called "New manager" if the old or the new manager is in the team itself, and not in a namesake. An old manager in a section that doesn't share the finding is outside it too. If only one person needs a "New manager" change, it's an individual correction. An old manager who has left or is in the wrong team is placed among namesakes and sections by whom they're listed under.
-- A new manager who is already listed in the team gets one "New manager" finding if at least two of its people need the same change, and they're more than half of its people listed under the old manager, not counting the new one. Its number is the team's, with the new manager. It may come as well as a move of that team.
+- A new manager who is already listed in the team gets one "New manager" finding if at least two of its people need the same change, and they're more than half of its people listed under the old manager, not counting the new one. Its number is the team's, with the new manager, and without the sections of two or more that have no part in it. It may come as well as a move of that team.
 - A team hasn't moved intact if an assignment mixes up who is in it and who is above it: its old manager now acts in it, one of its people acts above it, or some are listed under an acting head who is still listed in another team. These rules apply as usual, and may give a "New manager" finding or individual corrections.
 - A team that was both renamed and moved has a finding for each. But if all of its people also work in one other team, nothing says which team it was, and they're corrected one by one.
 - A team that moved goes to an acting manager if the directory shows them acting: their listing needs the appointment, or it fits the appointment and someone is listed under them because of it. An individual is corrected to whoever is doing the manager's job that day.
 
 People
-- A person is recognized by an employee number that both files have. Names aren't compared.
+- Without `--by-name`, a person is recognized by an employee number that both files have, and names aren't compared.
 - A lost or extra zero needs no correction, and the corrected directory leaves that cell alone.
 - The report, and any cell that's changed or added, write a number as the positions file does, or else as the assignment in force does, unless it's ignored, or else as the directory does. There the person's first listing decides, or else the first listing under them.
 - A second listing is a duplicate, even if it's in the other language.
@@ -58,6 +60,16 @@ People
 - Someone on loan to another department may be left out of the directory, but then can't be anyone's manager. Someone from another department has to be listed only if people report to them.
 - If lines that are each acceptable form a loop, as when someone acts above their own boss, people in or under the loop get that day's managers, the most senior first, until it's broken. They're corrected one by one, even if their team has a finding.
 - Steps are numbered in one safe order across both sections.
+
+By name
+- Two names are the same if they have the same words, each as often, in any order. Case and accents don't matter, and punctuation counts as a space.
+- A name can match anyone who holds a position, or is acting or on loan here that day. They go by their position's name, or else their assignment's, and by their aliases.
+- A row whose name matches several people is narrowed to those for whom its team is right, then its manager, and then to those whom no other row matches alone after those two steps. A step that would leave nobody is skipped. If several remain, the run is refused.
+- In those steps, a shared name in `manager` is right if any of its people is. Rows with shared names have no say in which official name a team's name stands for, and in a tie it's right for each.
+- A shared name in `manager` means one who is right for that person, or else the only one listed in the row's team, under any of its names, or else nobody. If several are right, we prefer one who is listed, then one who makes no loop, and then one who needs no explanation.
+- A name that matches nobody is one person who has left. The report gives the name alone, as their first listing spells it, or else the first listing under them. A past or future assignment gives a reason if its own row has that name.
+- The removal of such a row suggests an alias if exactly one of the people to be added has the row's team as a right one and shares a word with its name. The words of their aliases count.
+- How a name is written needs no correction. An added row has the name that the report uses, and a changed or added `manager` cell has the name in the manager's own row.
 
 Input
 - Case, accents and punctuation don't matter in a heading. A file is refused if it has a needed column twice, or a row that isn't blank and has more or fewer cells than the header.

@@ -45,7 +45,7 @@ Each is CSV in UTF-8, with a header row. Semicolons or tabs will do too, and oth
 
 Separate teams may share a name, as when each branch has its own "Administration". They're told apart by where their positions are in the tree, and each is judged on its own people. If someone is acting or on loan from one such team in another, and their listing could be for either, they count in their usual one.
 
-Teams of one name directly under the same position are sections of one team. A section of two or more people can move on its own, and a move doesn't count one that stayed.
+Teams of one name directly under the same position are sections of one team. A section of two or more people can move on its own, and a move doesn't count one that stayed. That has a limit: if two such teams both have no manager's position, nothing tells their people apart. Three who moved beside two who stayed read as "Moved: 5 people", and two beside two get individual corrections. So does a team of one that moved beside one of its name.
 
 If a correct translation is reported as outdated or merged, add it to the glossary. NOTES.md has the finer rules.
 
@@ -66,7 +66,7 @@ Proved of the headcount and the dates (src/staffing.stet and src/staffing_rules.
 - A person's line that is accepted, or that the corrections end with, is the personnel system's, past any vacancies. The only exception is when an assignment covers the day for them, for that manager or for their official manager. Which lines it then allows, and that those are left alone, are only tested.
 
 Tested on random departments, most with and without teams that share a name, as well as by examples:
-- Teams that moved intact are each reported once, with their own number of people, and again if they were renamed (src/intact.tests). There are up to five moves among 40 positions, and each assignment is either shown in full or not at all. Of those between teams of one name, only a loan with one move is tried as shown (src/rules.tests). A team that moves beside one of its name is tried with two sections among 20 positions. More sections, and shown assignments between them, are tested by examples (src/sections.tests). NOTES.md has an open question on sections of one person.
+- Teams that moved intact are each reported once, with their own number of people, and again if they were renamed (src/intact.tests). There are up to five moves among 40 positions, and each assignment is either shown in full or not at all. Of those between teams of one name, only a loan with one move is tried as shown (src/rules.tests). A team that moves beside one of its name is tried with two sections among 20 positions. More sections, and shown assignments between them, are tested by examples (src/sections.tests).
 - A wrong line inside a team is part of one "New manager" finding just if enough others need the same change (src/promotions.tests, which has assignments and sections only in its examples).
 - Merged, split and outdated teams are told apart, and each has its own people (src/regrouping.tests, with no assignments).
 - Each step's wording and numbers agree with what it does to the file, and the report warns about line numbers just if it names one (src/wording.tests).
