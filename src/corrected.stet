@@ -1,7 +1,6 @@
 // Makes a plan's edits to the directory file, and leaves its other cells and columns as they are.
 import csv
 import ./comparison { Comparison }
-import ./directory
 import ./plan { Edit, Step }
 import ./sheet
 import ./staffing { PersonId }
@@ -9,7 +8,7 @@ import ./staffing { PersonId }
 // `text` has to be the file that the comparison's directory was read from.
 pub fn apply(text: Str, both: Comparison, steps: [Step]) -> Text {
   {
-    layout = sheet.layout(text, directory.columns)
+    layout = sheet.layout(text, both.directory.identifier.columns())
     changes =
       steps.flat_map(step => step.edits.map(change => to_csv(both, layout.headings, change)))
     csv.with_changes(text, csv.Writer.for_programs(layout.separator), changes)
@@ -23,7 +22,10 @@ fn to_csv(both: Comparison, columns: [Text], change: Edit) -> csv.Change {
     :add(id, label, manager) => {
       person = both.staff.people[id]
       var cells = List<Text>.filled(columns.size, "")
-      cells[column(columns, "employee")] = person.written
+      if both.directory.identifier is :number {
+        cells[column(columns, "employee")] = person.written
+      }
+
       cells[column(columns, "name")] = person.name
       cells[column(columns, "team")] = label
       cells[column(columns, "manager")] = manager_cell(both, manager)
@@ -37,9 +39,19 @@ fn to_csv(both: Comparison, columns: [Text], change: Edit) -> csv.Change {
 }
 
 fn column(columns: [Text], name: Str) -> Size {
-  columns.find_where(each => each == name) else panic("a directory has all four columns")
+  columns.find_where(each => each == name) else panic("a directory has the columns that it needs")
 }
 
 fn manager_cell(both: Comparison, manager: PersonId?) -> Text {
-  both.staff.people[manager else return ""].written
+  id = manager else return ""
+  match both.directory.identifier {
+    :number => both.staff.people[id].written
+    :full_name => name_in_own_row(both, id)
+  }
+}
+
+// Someone who has no listing is added under their official name.
+fn name_in_own_row(both: Comparison, person: PersonId) -> Text {
+  found = both.matches.get(person) else return both.staff.people[person].name
+  both.listing(found.listing).name
 }

@@ -9,9 +9,18 @@ import ./staffing { Staffing }
 pub type ListingId = index of Directory.listings
 pub type TeamId = index of Directory.teams
 
-pub const columns: [Str] = ["employee", "name", "team", "manager"]
+// What the file identifies people by.
+pub type Identifier = number | full_name
 
-// One row of the file. `label` is the team's name as it's written there.
+pub fn Identifier.columns(self) -> List<Str> {
+  match self {
+    :number => ["employee", "name", "team", "manager"]
+    :full_name => ["name", "team", "manager"]
+  }
+}
+
+// One row of the file. `label` is the team's name as it's written there. If the file has no
+// numbers, these are the numbers that its names were matched to.
 pub data Listing {
   line: Int,
   row_number: Size,
@@ -26,6 +35,7 @@ pub data Listing {
 pub data Team { labels: List<Text>, name: NameId? }
 
 pub type Directory {
+  pub readonly identifier: Identifier,
   pub readonly listings: List<Listing>,
   pub readonly teams: List<Team> = [],
   others_written: Map<Number, Text>,
@@ -47,12 +57,19 @@ pub fn Directory.label_for(self, staff: Staffing, name: NameId) -> Text {
   if @team_named(name) is some(team) { team.labels[0] } else { staff.tree.unit_names[name] }
 }
 
-// Returns the number of someone who isn't on the staff, as their first listing has it, or else as
-// the first listing under them does.
+// Returns the number or name that identifies someone who isn't on the staff, as their first listing
+// has it, or else as the first listing under them does.
 pub fn Directory.written(self, employee: Str) -> Text { @others_written[employee] }
 
-pub fn parse(text: Str, staff: Staffing, glossary: Glossary) -> Directory {
-  var directory = read_listings(text, staff)
+// Divides the listings into teams.
+pub fn Directory.new(
+  identifier: Identifier,
+  take listings: List<Listing>,
+  take others_written: Map<Number, Text>,
+  staff: Staffing,
+  glossary: Glossary,
+) -> Directory {
+  var directory = Directory { identifier, listings, others_written }
   var by_label = Map<(Text, NameId?), TeamId>(), unnamed_teams = Map<Text, TeamId>()
   for at, name in labels.official_names(staff, glossary, directory.listings) {
     label = directory.listings[at].label
@@ -72,11 +89,11 @@ pub fn parse(text: Str, staff: Staffing, glossary: Glossary) -> Directory {
   directory
 }
 
-// Returns a directory that has yet to be divided into teams.
-fn read_listings(text: Str, staff: Staffing) -> Directory {
+// Reads a directory that has employee numbers.
+pub fn parse(text: Str, staff: Staffing, glossary: Glossary) -> Directory {
   var listings = List<Listing>()
   var others = Map<Number, Text>(), other_managers = Map<Number, Text>()
-  sheet.each_row(text, columns, row => {
+  sheet.each_row(text, Identifier.number.columns(), row => {
     listings.push(Listing {
       line: row.line,
       row_number: row.number,
@@ -89,7 +106,7 @@ fn read_listings(text: Str, staff: Staffing) -> Directory {
 
   for manager, written in other_managers { _ = others.get_or_insert(manager, written) }
 
-  Directory { listings, others_written: others }
+  Directory(:number, listings, others, staff, glossary)
 }
 
 // Records how a number is first written, unless it's that of someone on the staff.

@@ -7,8 +7,10 @@ import zone
 import ./assignments
 import ./comparison { Comparison }
 import ./corrected
-import ./directory
+import ./directory { Directory }
 import ./glossary { Glossary }
+import ./known_names { KnownNames }
+import ./matching
 import ./plan
 import ./positions
 import ./report
@@ -22,6 +24,7 @@ data Options {
   directory: cli.File,     // CSV with employee, name, team and manager
   glossary: cli.File?,     // CSV with english and french
   assignments: cli.File?,  // CSV with employee, kind (acting or loan), position, start and end
+  by_name: Bool,           // match people by name, for a directory with no employee numbers
   on: Date?,               // the day to compare, such as 2027-03-31 (default: today)
   corrected: Bool,         // print the corrected directory in place of the report
 }
@@ -55,6 +58,16 @@ fn load_staffing(options: Options) -> Staffing {
   load(file, text => Staffing(tree, assignments.parse(text), day))
 }
 
+// Returns the directory's text too.
+fn load_directory(options: Options, staff: Staffing, terms: Glossary) -> (Text, Directory) {
+  if not options.by_name {
+    return load(options.directory, text => (copy text, directory.parse(text, staff, terms)))
+  }
+
+  known = KnownNames(staff)
+  load(options.directory, text => (copy text, matching.parse(text, staff, terms, known)))
+}
+
 fn run(options: Options) -> u8 {
   staff = load_staffing(options)
   terms = match options.glossary {
@@ -62,9 +75,7 @@ fn run(options: Options) -> u8 {
     none => Glossary.empty()
   }
 
-  (original, listed) =
-    load(options.directory, text => (copy text, directory.parse(text, staff, terms)))
-
+  (original, listed) = load_directory(options, staff, terms)
   both = Comparison(staff, listed)
   planned = plan.make(both)
   output = if options.corrected {

@@ -66,3 +66,28 @@ test "trouble is reported with its file and line, and exits with 2" with scenari
       == "orgdiff: assignments.csv: line 2: there's no position OLD\n"
   })
 }
+
+const named_directory = """
+  name,team,manager
+  ANN,Head Office,
+  Bo,Financial Services,Ann
+  Cy,Payroll,Bo
+  Di,Payroll,Cy
+  Ed,Payroll,Cy
+  Flo,Audit,Bo
+  Gus,Audit,Bo
+  Hal,Audit,Bo
+  Ivy,Policy,Ann
+  Jo,Policy,Ivy
+  """
+
+test "a directory with no numbers is only accepted with --by-name" with scenarios {
+  with_files([], () => {
+    write_file("directory.csv", named_directory)
+    expect run_command("{all_files} --by-name").exit_code == 0
+    expect run_command(all_files) == CommandResult {
+      exit_code: 2,
+      stderr: "orgdiff: directory.csv: line 1: there's no column called employee\n",
+    }
+  })
+}

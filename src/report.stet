@@ -1,7 +1,7 @@
 // Words a plan for the administrators who will carry it out.
 import printf
 import ./comparison { Comparison }
-import ./directory { TeamId }
+import ./directory { Listing, TeamId }
 import ./lines { Explanation }
 import ./moves { Move }
 import ./pairing { Regrouping, Transfer }
@@ -78,8 +78,7 @@ fn describe_finding(both: Comparison, step: Step) -> Text {
     }
     :departed(id) => {
       listing = both.listing(id)
-      number = both.directory.written(listing.employee)
-      "{listing.name} ({number}): remove line {listing.line}. They hold no position."
+      "{leaver_name(both, listing)}: remove line {listing.line}. They hold no position."
     }
   }
 }
@@ -175,7 +174,20 @@ fn name_of(both: Comparison, person: PersonId?) -> Text {
 fn listed_name(both: Comparison, manager: Text?) -> Text {
   employee = manager else return "nobody"
   if both.staff.find(employee) is some(person) { return name_of(both, person) }
-  "employee {both.directory.written(employee)}"
+
+  written = both.directory.written(employee)
+  match both.directory.identifier {
+    :number => "employee {written}"
+    :full_name => written
+  }
+}
+
+fn leaver_name(both: Comparison, listing: Listing) -> Text {
+  written = both.directory.written(listing.employee)
+  match both.directory.identifier {
+    :number => "{listing.name} ({written})"
+    :full_name => written
+  }
 }
 
 fn team_name(both: Comparison, team: TeamId) -> Text {

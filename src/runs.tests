@@ -2,8 +2,10 @@
 import ./assignments
 import ./comparison { Comparison }
 import ./corrected
-import ./directory
+import ./directory { Directory }
 import ./glossary
+import ./known_names { KnownNames }
+import ./matching
 import ./plan { Step }
 import ./positions
 import ./report
@@ -16,10 +18,27 @@ pub data Run { file: Text, both: Comparison, steps: List<Step>, printed: Text }
 pub fn run(world: World) -> Run { run_files(world.files()) }
 
 pub fn run_files(files: Files) -> Run {
+  staff = staff_in(files)
+  reconcile(
+    files.directory,
+    staff,
+    directory.parse(files.directory, staff, glossary.parse(files.glossary)),
+  )
+}
+
+pub fn run_by_name(files: Files) -> Run {
+  staff = staff_in(files)
+  listed = matching.parse(files.directory, staff, glossary.parse(files.glossary), KnownNames(staff))
+  reconcile(files.directory, staff, listed)
+}
+
+fn staff_in(files: Files) -> Staffing {
   tree = positions.parse(files.positions)
-  staff = Staffing(tree, assignments.parse(files.assignments), date(worlds.today))
-  file = files.directory
-  both = Comparison(staff, directory.parse(file, staff, glossary.parse(files.glossary)))
+  Staffing(tree, assignments.parse(files.assignments), date(worlds.today))
+}
+
+fn reconcile(file: Str, staff: Staffing, listed: Directory) -> Run {
+  both = Comparison(staff, listed)
   planned = plan.make(both)
   printed = report.render(both, planned)
   expect printed.contains("nothing to correct.") == planned.steps.is_empty()

@@ -109,3 +109,27 @@ pub fn branch_files(position_rows: Str, listing_rows: Str, assigned: Str = "") -
     glossary: "english,french\n",
   }
 }
+
+// The same, with full names, and a directory whose rows are name,team,manager.
+pub fn named_files(position_rows: Str, listing_rows: Str, assigned: Str = "") -> Files {
+  Files {
+    positions: """
+      position,reports_to,team,employee,name
+      DG,,Office,1,Hélène Gagnon
+      E,DG,East,2,Omar Haddad
+      W,DG,West,3,Jean-Luc Côté
+      {position_rows}
+
+      """,
+    directory: """
+      name,team,manager
+      Hélène Gagnon,Office,
+      Omar Haddad,East,Hélène Gagnon
+      Jean-Luc Côté,West,Hélène Gagnon
+      {listing_rows}
+
+      """,
+    assignments: "employee,kind,position,start,end,name\n{assigned}\n",
+    glossary: "english,french\nPay,Paie\n",
+  }
+}

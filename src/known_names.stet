@@ -1,0 +1,30 @@
+// The names that the staff go by, for a directory that has no employee numbers.
+import ./employees { Number }
+import ./names
+import ./staffing { PersonId, Staffing }
+
+// A person's name in the form that's compared: its words, sorted. It isn't for showing.
+pub data Name { words: Text }
+
+pub fn Name.of(written: Str) -> Name { Name { words: names.words(written).sorted().join(" ") } }
+
+// Returns what serves as the employee number of a name that matches nobody. Cells are trimmed, so
+// no real number starts with a space.
+pub fn Name.stand_in(self) -> Number { " {@words}" }
+
+pub type KnownNames { people: Map<Name, List<PersonId>> = Map() }
+
+pub fn KnownNames.new(staff: Staffing) -> KnownNames {
+  var known = KnownNames {}
+  for id: PersonId, person in staff.people {
+    known.people.get_or_insert(Name.of(person.name), []).push(id)
+  }
+
+  known
+}
+
+pub fn KnownNames.people_called(self, name: Name) -> [PersonId] { @people.get(name) else [] }
+
+expect Name.of(each("GAGNON, Helene", " gagnon-hélène.")) == Name.of("Hélène Gagnon")
+expect Name.of(each("H. Gagnon", "Gagnon", "HélèneGagnon")) != Name.of("Hélène Gagnon")
+expect Name.of("Li Li") != Name.of("Li")
