@@ -1,6 +1,8 @@
 // The directory's version of the organization: people listed under the names of teams.
+import ./assignments { Assignment }
 import ./employees { Number }
 import ./glossary { Glossary }
+import ./known_names { KnownNames }
 import ./labels
 import ./positions { NameId }
 import ./sheet
@@ -10,12 +12,15 @@ pub type ListingId = index of Directory.listings
 pub type TeamId = index of Directory.teams
 
 // What the file identifies people by.
-pub type Identifier = number | full_name
+pub type Identifier = number | full_name(KnownNames)
 
-pub fn Identifier.columns(self) -> List<Str> {
+const columns_by_number: [Str] = ["employee", "name", "team", "manager"]
+pub const columns_by_name: [Str] = ["name", "team", "manager"]
+
+pub fn Identifier.columns(self) -> [Str] {
   match self {
-    :number => ["employee", "name", "team", "manager"]
-    :full_name => ["name", "team", "manager"]
+    :number => columns_by_number
+    :full_name(_) => columns_by_name
   }
 }
 
@@ -61,9 +66,18 @@ pub fn Directory.label_for(self, staff: Staffing, name: NameId) -> Text {
 // has it, or else as the first listing under them does.
 pub fn Directory.written(self, employee: Str) -> Text { @others_written[employee] }
 
+// Returns the past and future assignments of anyone that a listing names.
+pub fn Directory.not_in_force(self, staff: Staffing, employee: Str) -> [Assignment] {
+  if @identifier is :full_name(known) and staff.find(employee) is none {
+    known.not_in_force(employee)
+  } else {
+    staff.not_in_force(employee)
+  }
+}
+
 // Divides the listings into teams.
 pub fn Directory.new(
-  identifier: Identifier,
+  take identifier: Identifier,
   take listings: List<Listing>,
   take others_written: Map<Number, Text>,
   staff: Staffing,
@@ -93,7 +107,7 @@ pub fn Directory.new(
 pub fn parse(text: Str, staff: Staffing, glossary: Glossary) -> Directory {
   var listings = List<Listing>()
   var others = Map<Number, Text>(), other_managers = Map<Number, Text>()
-  sheet.each_row(text, Identifier.number.columns(), row => {
+  sheet.each_row(text, columns_by_number, row => {
     listings.push(Listing {
       line: row.line,
       row_number: row.number,

@@ -1,4 +1,5 @@
 // The names that the staff go by, for a directory that has no employee numbers.
+import ./assignments { Assignment }
 import ./employees { Number }
 import ./names
 import ./staffing { PersonId, Staffing }
@@ -12,7 +13,10 @@ pub fn Name.of(written: Str) -> Name { Name { words: names.words(written).sorted
 // no real number starts with a space.
 pub fn Name.stand_in(self) -> Number { " {@words}" }
 
-pub type KnownNames { people: Map<Name, List<PersonId>> = Map() }
+pub type KnownNames {
+  people: Map<Name, List<PersonId>> = Map(),
+  other_days: Map<Number, List<Assignment>> = Map(),
+}
 
 pub fn KnownNames.new(staff: Staffing) -> KnownNames {
   var known = KnownNames {}
@@ -20,10 +24,20 @@ pub fn KnownNames.new(staff: Staffing) -> KnownNames {
     known.people.get_or_insert(Name.of(person.name), []).push(id)
   }
 
+  for assignment in staff.other_days.values().join([]) {
+    employee = Name.of(assignment.name else continue).stand_in()
+    known.other_days.get_or_insert(employee, []).push(Assignment { ..assignment, employee })
+  }
+
   known
 }
 
 pub fn KnownNames.people_called(self, name: Name) -> [PersonId] { @people.get(name) else [] }
+
+// Returns the past and future assignments that have a name, with its stand-in as their employee.
+pub fn KnownNames.not_in_force(self, stand_in: Str) -> [Assignment] {
+  @other_days.get(stand_in) else []
+}
 
 expect Name.of(each("GAGNON, Helene", " gagnon-hélène.")) == Name.of("Hélène Gagnon")
 expect Name.of(each("H. Gagnon", "Gagnon", "HélèneGagnon")) != Name.of("Hélène Gagnon")

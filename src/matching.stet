@@ -1,5 +1,5 @@
 // Reads a directory that has names and no employee numbers, and works out whom each name means.
-import ./directory { Directory, Identifier, Listing }
+import ./directory { Directory, Listing }
 import ./employees { Number }
 import ./glossary { Glossary }
 import ./known_names { KnownNames, Name }
@@ -19,13 +19,13 @@ pub fn parse(text: Str, staff: Staffing, glossary: Glossary, known: KnownNames) 
     }
   }
 
-  Directory(:full_name, listings(staff, rows), unmatched_names(rows), staff, glossary)
+  Directory(:full_name(known), listings(staff, rows), unmatched_names(rows), staff, glossary)
 }
 
 // At first, a name only means someone if nobody else goes by it.
 fn read_rows(text: Str, known: KnownNames) -> List<Row> {
   var rows = List<Row>()
-  sheet.each_row(text, Identifier.full_name.columns(), row => {
+  sheet.each_row(text, directory.columns_by_name, row => {
     rows.push(Row {
       line: row.line,
       number: row.number,

@@ -74,3 +74,46 @@ test "a corrected manager is spelled as in the row that's kept, and no number is
 
     """
 }
+
+test "moves, duplicates and leavers are found by name, and a past loan gives its reason" {
+  positions = "A,W,Audit,21,Di Lund\nA1,A,Audit,22,Ed Bello\n{pay}\nM2,H,Pay,13,Mei Chen"
+  listings = """
+    Di Lund,Audit,Omar Haddad
+    Ed Bello,Audit,Di Lund
+    Al Roy,Pay,Omar Haddad
+    Bea Wu,Pay,"ROY, Al"
+    Cy Ng,Pay,Al Roy
+    Mei Chen,Pay,al roy
+    "Bello, Ed",Audit,Di Lund
+    Vi Singh,West,Jean-Luc Côté
+    """
+  loan = "900,loan,W,2026-06-01,2026-12-31,{each("Vi Singh", "SINGH Vi")}"
+  expect run_by_name(named_files(positions, listings, loan)).printed == """
+    The directory against the personnel system on 2027-01-08
+    Headcount: 8
+
+    Teams
+      2. Moved: 2 people in "Audit", from Omar Haddad (2) to Jean-Luc Côté (3). Change the manager of Di Lund (21).
+      3. New manager: 3 people in "Pay", from Al Roy to Bea Wu (11). Change the manager of 2 of them.
+
+    Individual corrections
+      1. Bea Wu (11): change manager from Al Roy to Omar Haddad (2).
+      4. Ed Bello (22): remove the duplicate on line 11.
+      5. Al Roy: remove line 7. They hold no position.
+      6. Vi Singh: remove line 12. They hold no position. The loan of Vi Singh ended on 2026-12-31.
+
+    Make the changes in the order of their numbers, so that none creates a reporting loop.
+    Line numbers are those of the original file, so blank a line and don't delete it.
+
+    """
+}
+
+test "so does the future appointment of a manager who matches nobody" {
+  acting = "900,acting,H,2027-02-01,2027-02-28,Vi Singh"
+  expect run_by_name(named_files(pay, "Bea Wu,Pay,Omar Haddad\nCy Ng,Pay,SINGH Vi", acting))
+      .numbered()
+    == [
+      "Cy Ng (12): change manager from SINGH Vi to Bea Wu (11). "
+        + "The acting appointment of SINGH Vi doesn't start until 2027-02-01.",
+    ]
+}

@@ -17,21 +17,15 @@ pub fn for_step(both: Comparison, step: Step) -> Reason? {
     :regrouped(_) => none
     :moved(move) => for_manager(both, move.people[0], both.matches[move.people[0]].listing)
     :individual(person) => step.edits.filter_map(change => for_edit(both, person, change)).first()
-    :departed(listing) => outside_dates(
-      both.staff,
-      both.listing(listing).employee,
-      own => own.role is not :lent_outside,
-    )
+    :departed(listing) =>
+      outside_dates(both, both.listing(listing).employee, own => own.role is not :lent_outside)
   }
 }
 
 fn for_edit(both: Comparison, person: PersonId, change: Edit) -> Reason? {
   match change {
-    :add(_, _, _) => outside_dates(
-      both.staff,
-      both.staff.people[person].employee,
-      own => own.role is :lent_outside,
-    )
+    :add(_, _, _) =>
+      outside_dates(both, both.staff.people[person].employee, own => own.role is :lent_outside)
     :set_team(listing, _) => for_team(both, listing)
     :set_manager(listing, _) => for_manager(both, person, listing)
     :remove(_) => none
@@ -47,8 +41,8 @@ fn for_manager(both: Comparison, person: PersonId, listing: ListingId) -> Reason
   seat = staff.people[person].current_seat()
   manager = staff.find(employee)
 
-  outside_dates(staff, employee, theirs => would_manage(staff, theirs, seat))
-    else outside_dates(staff, staff.people[person].employee, own => {
+  outside_dates(both, employee, theirs => would_manage(staff, theirs, seat))
+    else outside_dates(both, staff.people[person].employee, own => {
       temporary_seat(staff.tree, own) is some(away)
         and manager is not none
         and lines.allows(staff, person, away, manager)
@@ -59,7 +53,7 @@ fn for_manager(both: Comparison, person: PersonId, listing: ListingId) -> Reason
 fn for_team(both: Comparison, listing: ListingId) -> Reason? {
   name = try both.directory.official_name(listing)
   outside_dates(
-    both.staff,
+    both,
     both.listing(listing).employee,
     own => temporary_seat(both.staff.tree, own) is some(seat)
       and both.staff.tree.name_of(seat.unit) == name,
@@ -67,13 +61,20 @@ fn for_team(both: Comparison, listing: ListingId) -> Reason? {
 }
 
 // Finds the nearest in time of an employee's past and future assignments that `would_explain`.
-fn outside_dates(staff: Staffing, employee: Str, would_explain: fn(Assignment) -> Bool) -> Reason? {
-  nearest = try staff.not_in_force(employee).filter(would_explain).min_by(assignment => {
-    max(
-      time.days_between(assignment.end, staff.day),
-      time.days_between(staff.day, assignment.start),
-    )
-  })
+fn outside_dates(
+  both: Comparison,
+  employee: Str,
+  would_explain: fn(Assignment) -> Bool,
+) -> Reason? {
+  staff = both.staff
+  nearest = try both.directory.not_in_force(staff, employee)
+    .filter(would_explain)
+    .min_by(assignment => {
+      max(
+        time.days_between(assignment.end, staff.day),
+        time.days_between(staff.day, assignment.start),
+      )
+    })
 
   :outside_dates(nearest)
 }

@@ -178,7 +178,7 @@ fn listed_name(both: Comparison, manager: Text?) -> Text {
   written = both.directory.written(employee)
   match both.directory.identifier {
     :number => "employee {written}"
-    :full_name => written
+    :full_name(_) => written
   }
 }
 
@@ -186,7 +186,7 @@ fn leaver_name(both: Comparison, listing: Listing) -> Text {
   written = both.directory.written(listing.employee)
   match both.directory.identifier {
     :number => "{listing.name} ({written})"
-    :full_name => written
+    :full_name(_) => written
   }
 }
 

@@ -40,7 +40,7 @@ pub type Staffing {
   pub readonly people: List<Person>,
   by_employee: Map<Text, PersonId>,
   actors: Map<PositionId, Text>,
-  other_days: Map<Number, List<Assignment>>,
+  pub readonly other_days: Map<Number, List<Assignment>>,
 }
   // Nobody is here twice, so the headcount can't count anyone twice.
   claim @people.all_distinct(person => person.employee)
