@@ -2,6 +2,7 @@
 import ./assignments { Assignment }
 import ./employees { Number }
 import ./names
+import ./sheet
 import ./staffing { PersonId, Staffing }
 
 // A person's name in the form that's compared: its words, sorted. It isn't for showing.
@@ -15,14 +16,13 @@ pub fn Name.stand_in(self) -> Number { " {@words}" }
 
 pub type KnownNames {
   people: Map<Name, List<PersonId>> = Map(),
+  names: Map<PersonId, List<Name>> = Map(),
   other_days: Map<Number, List<Assignment>> = Map(),
 }
 
 pub fn KnownNames.new(staff: Staffing) -> KnownNames {
   var known = KnownNames {}
-  for id: PersonId, person in staff.people {
-    known.people.get_or_insert(Name.of(person.name), []).push(id)
-  }
+  for id: PersonId, person in staff.people { known.add(id, Name.of(person.name)) }
 
   for assignment in staff.other_days.values().join([]) {
     employee = Name.of(assignment.name else continue).stand_in()
@@ -30,6 +30,26 @@ pub fn KnownNames.new(staff: Staffing) -> KnownNames {
   }
 
   known
+}
+
+// Returns the official names, and those in an aliases file.
+pub fn with_aliases(staff: Staffing, text: Str) -> KnownNames {
+  var known = KnownNames(staff)
+  sheet.each_row(text, ["employee", "name"], row => {
+    person = staff.find(employees.number(row.required("employee"))) else return
+    known.add(person, Name.of(row.required("name")))
+  })
+
+  known
+}
+
+// A name that someone is given twice isn't shared.
+fn KnownNames.add(edit self, person: PersonId, name: Name) {
+  edit own = @names.get_or_insert(person, [])
+  if own.has(name) { return }
+
+  own.push(name)
+  @people.get_or_insert(name, []).push(person)
 }
 
 pub fn KnownNames.people_called(self, name: Name) -> [PersonId] { @people.get(name) else [] }

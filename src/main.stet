@@ -25,9 +25,10 @@ data Options {
   glossary: cli.File?,     // CSV with english and french
   assignments: cli.File?,  // CSV with employee, kind (acting or loan), position, start and end
   by_name: Bool,           // match people by name, for a directory with no employee numbers
+  aliases: cli.File?,      // CSV with employee and name, for other names that people go by
   on: Date?,               // the day to compare, such as 2027-03-31 (default: today)
   corrected: Bool,         // print the corrected directory in place of the report
-}
+} where by_name or aliases is none, "--aliases needs --by-name"
 
 Options is cli.Cli {
   positions as "POSITIONS", directory as "DIRECTORY", on as "--on DATE"
@@ -64,7 +65,11 @@ fn load_directory(options: Options, staff: Staffing, terms: Glossary) -> (Text, 
     return load(options.directory, text => (copy text, directory.parse(text, staff, terms)))
   }
 
-  known = KnownNames(staff)
+  known = match options.aliases {
+    some(file) => load(file, text => known_names.with_aliases(staff, text))
+    none => KnownNames(staff)
+  }
+
   load(options.directory, text => (copy text, matching.parse(text, staff, terms, known)))
 }
 

@@ -91,3 +91,20 @@ test "a directory with no numbers is only accepted with --by-name" with scenario
     }
   })
 }
+
+test "aliases are read with --by-name, and refused without it" with scenarios {
+  with_files([], () => {
+    write_file("aliases.csv", "employee,name\ncy,Cyril\n")
+    refused = run_command("{all_files} --aliases aliases.csv")
+    expect refused.exit_code == 2 and refused.stdout == ""
+    expect refused.stderr.contains("--aliases needs --by-name")
+
+    write_file("directory.csv", named_directory.replace("Cy", "Cyril"))
+    expect run_command("{all_files} --by-name").exit_code == 1
+    expect run_command("{all_files} --by-name --aliases aliases.csv").exit_code == 0
+
+    write_file("aliases.csv", "employee,name\ncy,\n")
+    expect run_command("{all_files} --by-name --aliases aliases.csv")
+      == CommandResult { exit_code: 2, stderr: "orgdiff: aliases.csv: line 2: name is blank\n" }
+  })
+}

@@ -4,7 +4,7 @@ import ./comparison { Comparison }
 import ./corrected
 import ./directory { Directory }
 import ./glossary
-import ./known_names { KnownNames }
+import ./known_names
 import ./matching
 import ./plan { Step }
 import ./positions
@@ -26,9 +26,10 @@ pub fn run_files(files: Files) -> Run {
   )
 }
 
-pub fn run_by_name(files: Files) -> Run {
+pub fn run_by_name(files: Files, alias_rows: Str = "") -> Run {
   staff = staff_in(files)
-  listed = matching.parse(files.directory, staff, glossary.parse(files.glossary), KnownNames(staff))
+  known = known_names.with_aliases(staff, "employee,name\n{alias_rows}")
+  listed = matching.parse(files.directory, staff, glossary.parse(files.glossary), known)
   reconcile(files.directory, staff, listed)
 }
 
