@@ -54,6 +54,10 @@ fn KnownNames.add(edit self, person: PersonId, name: Name) {
 
 pub fn KnownNames.people_called(self, name: Name) -> [PersonId] { @people.get(name) else [] }
 
+pub fn KnownNames.is_shared(self, name: Name) -> Bool { @people_called(name).size > 1 }
+
+pub fn KnownNames.names_of(self, person: PersonId) -> [Name] { @names[person] }
+
 // Returns the past and future assignments that have a name, with its stand-in as their employee.
 pub fn KnownNames.not_in_force(self, stand_in: Str) -> [Assignment] {
   @other_days.get(stand_in) else []

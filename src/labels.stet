@@ -7,7 +7,8 @@ import ./positions { NameId }
 import ./staffing { Staffing }
 
 // `name` is what a label stands for unless its person works in another team that it translates.
-type Label { name: NameId, is_official_spelling: Bool }
+// `tied` has any other names that its members support just as well.
+type Label { name: NameId, is_official_spelling: Bool, tied: List<NameId> = [] }
 
 type Labels { known: Map<Text, Label> = Map(), readings: SideTable<NameId, Reading> }
 
@@ -30,6 +31,29 @@ pub fn official_names(staff: Staffing, glossary: Glossary, listings: [Listing]) 
     led = names_led.get(listings[at].employee) else label.name
     if labels.fits(label, led) { led } else { label.name }
   })
+}
+
+// Returns the official names whose members each label is right for. A tie isn't broken, since the
+// people who have yet to be matched may decide it.
+pub fn right_teams(
+  staff: Staffing,
+  glossary: Glossary,
+  listings: [Listing],
+) -> Map<Text, List<NameId>> {
+  labels = Labels(staff, glossary, listings)
+  by_meaning = List
+    .filled_by(staff.tree.unit_names.size, at => NameId(at))
+    .group_by(name => labels.readings[name].meaning)
+
+  var teams = Map<Text, List<NameId>>()
+  for text, label in labels.known {
+    teams[text] = ([label.name] + label.tied).flat_map(name => {
+      choice = Label { name, is_official_spelling: label.is_official_spelling }
+      by_meaning[labels.readings[name].meaning].filter(other => labels.fits(choice, other))
+    })
+  }
+
+  teams
 }
 
 fn Labels.new(staff: Staffing, glossary: Glossary, listings: [Listing]) -> Labels {
@@ -55,17 +79,20 @@ fn Labels.new(staff: Staffing, glossary: Glossary, listings: [Listing]) -> Label
       else by_meaning.get(glossary.loose_meaning(label))
       else by_loose_meaning.get(meaning)
       else []
-    name = choose_name(staff, candidates, members) else continue
-    labels.known[label] = Label { name, is_official_spelling: false }
+    best = best_names(staff, candidates, members)
+    name = best.first() else continue
+    labels.known[label] = Label { name, is_official_spelling: false, tied: best[1..] }
   }
 
   labels
 }
 
 // If a label could be a translation of several official names, its members decide among them.
-fn choose_name(staff: Staffing, candidates: [NameId], members: [Listing]) -> NameId? {
+fn best_names(staff: Staffing, candidates: [NameId], members: [Listing]) -> List<NameId> {
   people = members.filter_map(listing => staff.find(listing.employee))
-  candidates.max_by(name => people.count(person => staff.works_in(person, name)))
+  votes = Map.of(candidates, name => (name, people.count(person => staff.works_in(person, name))))
+  most = votes.values().max()
+  candidates.filter(name => votes[name] == most)
 }
 
 // A label only fits one of "Audit Policy" and "Policy Audit". One that's an official name doesn't

@@ -43,6 +43,13 @@ pub fn find_listed(staff: Staffing, person: PersonId, listed: Text?) -> Line? {
   find(staff, person, manager)
 }
 
+// Returns the lines that `person` may have from any of their seats, with the usual seat's first.
+pub fn all(staff: Staffing, person: PersonId) -> List<Line> {
+  staff.people[person].seats.reversed()
+    .flat_map(seat => from_seat(staff, person, seat))
+    .filter(line => line.manager != person)
+}
+
 // Returns true if `person` may report to `manager` from this one of their seats.
 pub fn allows(staff: Staffing, person: PersonId, seat: Seat, manager: PersonId?) -> Bool {
   from_seat(staff, person, seat).any(line => line.manager == manager)

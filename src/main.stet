@@ -10,7 +10,7 @@ import ./corrected
 import ./directory { Directory }
 import ./glossary { Glossary }
 import ./known_names { KnownNames }
-import ./matching
+import ./matching { UnclearRows }
 import ./plan
 import ./positions
 import ./report
@@ -34,18 +34,27 @@ Options is cli.Cli {
   positions as "POSITIONS", directory as "DIRECTORY", on as "--on DATE"
 }
 
-data Trouble { message: Text }
+data Trouble { messages: List<Text> }
+
+fn Trouble.new(message: Str) -> Trouble { Trouble { messages: [message] } }
 
 // Reads a file and parses it, naming the file in any failure.
-fn load<T: Owned>(file: cli.File, parse: fn(Str) -> T fails InvalidInput) -> T {
-  text = io.read_text(file.path()) catch e { fail Trouble { message: e.unquoted() } }
+fn load<T: Owned>(file: cli.File, parse: fn(Str) -> T fails InvalidInput | UnclearRows) -> T {
+  text = io.read_text(file.path()) catch e { fail Trouble(e.unquoted()) }
   parse(text) catch e {
-    fail Trouble { message: "{file.text()}: line {e.line}: {e.problem}" }
+    problems = match e {
+      InvalidInput(only) => [only]
+      UnclearRows(unclear) => unclear.problems
+    }
+
+    fail Trouble {
+      messages: problems.map(each => "{file.text()}: line {each.line}: {each.problem}"),
+    }
   }
 }
 
 fn today() -> Date {
-  local = zone.local(system.time_zone()) catch e { fail Trouble { message: "{e}" } }
+  local = zone.local(system.time_zone()) catch e { fail Trouble("{e}") }
   local.to_local(Clock.now()).date
 }
 
@@ -90,7 +99,7 @@ fn run(options: Options) -> u8 {
   }
 
   io.with_stdout(add => add(output)) catch e {
-    fail Trouble { message: "the output is incomplete: {e.unquoted()}" }
+    fail Trouble("the output is incomplete: {e.unquoted()}")
   }
 
   if planned.steps.is_empty() { 0 } else { 1 }
@@ -98,5 +107,8 @@ fn run(options: Options) -> u8 {
 
 fn main() -> u8 {
   options = cli.read<Options>("orgdiff") catch e { return cli.report(e) }
-  run(options) catch e { io.report(2, "orgdiff: {system.unquoted_line(e.message)}") }
+  run(options) catch e {
+    for message in e.messages { Log.line("orgdiff: {system.unquoted_line(message)}") }
+    2
+  }
 }

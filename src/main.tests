@@ -108,3 +108,15 @@ test "aliases are read with --by-name, and refused without it" with scenarios {
       == CommandResult { exit_code: 2, stderr: "orgdiff: aliases.csv: line 2: name is blank\n" }
   })
 }
+
+test "every row that could be for several people is named, and nothing is printed" with scenarios {
+  with_files([], () => {
+    write_file("directory.csv", named_directory.replace("Gus", "Flo"))
+    write_file("positions.csv", department.replace("Gus", "FLO"))
+    expect run_command("{all_files} --by-name{each("", " --corrected")}") == CommandResult {
+      exit_code: 2,
+      stderr: "orgdiff: directory.csv: line 7: Flo could be employee flo or gus\n"
+        + "orgdiff: directory.csv: line 8: Flo could be employee flo or gus\n",
+    }
+  })
+}

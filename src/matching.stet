@@ -3,22 +3,23 @@ import ./directory { Directory, Listing }
 import ./employees { Number }
 import ./glossary { Glossary }
 import ./known_names { KnownNames, Name }
+import ./labels
+import ./narrowing
 import ./sheet { InvalidInput }
 import ./staffing { PersonId, Staffing }
 
 // A name in a cell, and whom it has been found to mean.
-data Mention { written: Text, name: Name, person: PersonId? }
+pub data Mention { written: Text, name: Name, person: PersonId? }
 
-data Row { line: Int, number: Size, own: Mention, label: Text, manager: Mention? }
+pub data Row { line: Int, number: Size, own: Mention, label: Text, manager: Mention? }
+
+// The rows that could each be for several people.
+pub data UnclearRows { problems: List<InvalidInput> }
 
 pub fn parse(text: Str, staff: Staffing, glossary: Glossary, known: KnownNames) -> Directory {
-  rows = read_rows(text, known)
-  for row in rows {
-    if is_shared(known, row.own) {
-      fail InvalidInput { line: row.line, problem: "several people are called {row.own.written}" }
-    }
-  }
-
+  var rows = read_rows(text, known)
+  right_teams = labels.right_teams(staff, glossary, listings(staff, rows))
+  match_shared_rows(edit rows, staff, narrowing.narrow(staff, known, right_teams, rows))
   Directory(:full_name(known), listings(staff, rows), unmatched_names(rows), staff, glossary)
 }
 
@@ -43,8 +44,23 @@ fn Mention.new(known: KnownNames, written: Str) -> Mention {
   Mention { written, name, person: if known.people_called(name) is [only] { only } else { none } }
 }
 
-fn is_shared(known: KnownNames, mention: Mention) -> Bool {
-  known.people_called(mention.name).size > 1
+// Fails if several people remain for any row.
+fn match_shared_rows(edit rows: List<Row>, staff: Staffing, remaining: Map<Size, List<PersonId>>) {
+  var problems = List<InvalidInput>()
+  for at, people in remaining {
+    edit row = rows[at]
+    if people is [only] {
+      row.own.person = only
+    } else {
+      numbers = people.map(person => staff.people[person].written).join(" or ")
+      problems.push(InvalidInput {
+        line: row.line,
+        problem: "{row.own.written} could be employee {numbers}",
+      })
+    }
+  }
+
+  if not problems.is_empty() { fail UnclearRows { problems } }
 }
 
 fn Mention.employee(self, staff: Staffing) -> Number {
