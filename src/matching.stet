@@ -4,6 +4,7 @@ import ./employees { Number }
 import ./glossary { Glossary }
 import ./known_names { KnownNames, Name }
 import ./labels
+import ./managers
 import ./narrowing
 import ./sheet { InvalidInput }
 import ./staffing { PersonId, Staffing }
@@ -20,6 +21,7 @@ pub fn parse(text: Str, staff: Staffing, glossary: Glossary, known: KnownNames) 
   var rows = read_rows(text, known)
   right_teams = labels.right_teams(staff, glossary, listings(staff, rows))
   match_shared_rows(edit rows, staff, narrowing.narrow(staff, known, right_teams, rows))
+  managers.match_if_right(edit rows, staff, known)
   Directory(:full_name(known), listings(staff, rows), unmatched_names(rows), staff, glossary)
 }
 

@@ -1,0 +1,74 @@
+// Decides whom a manager cell means when several people go by its name. Every row's own name has
+// to be matched first.
+import ./known_names { KnownNames }
+import ./lines
+import ./matching { Row }
+import ./staffing { PersonId, Staffing }
+
+// Gives each such cell a manager who is right for the row's person, if there is one.
+pub fn match_if_right(edit rows: List<Row>, staff: Staffing, known: KnownNames) {
+  listed = Set.of(rows.filter_map(row => row.own.person))
+  choices = rows.map(row => choices_for(staff, known, listed, row))
+  placed = without_loops(rows, listed, choices)
+  for at, edit row in rows {
+    if edit row.manager is some(manager) {
+      manager.person = placed.get(at) else choices[at].first()
+    }
+  }
+}
+
+// Returns those whom a row's manager cell may mean, with the likeliest first.
+fn choices_for(
+  staff: Staffing,
+  known: KnownNames,
+  listed: Set<PersonId>,
+  row: Row,
+) -> List<PersonId> {
+  manager = row.manager else return []
+  if not known.is_shared(manager.name) { return known.people_called(manager.name) }
+
+  right = lines.all(staff, row.own.person else return [])
+    .sorted_by(line => line.explanation is not none)
+    .filter_map(line => line.manager)
+    .filter(person => known.names_of(person).has(manager.name))
+  if right.any(person => listed.has(person)) { return right.filter(person => listed.has(person)) }
+
+  // Someone who is left out for a loan can't be a manager.
+  right.sorted_by(person => staff.people[person].is_lent_outside())
+}
+
+// Returns a choice for each row that can reach the top, working down from there. A row only gets a
+// later choice when no more can be placed by their first. Otherwise a loop that's only in our
+// reading would be corrected on every run, since the cell would be left with the same name.
+fn without_loops(
+  rows: [Row],
+  listed: Set<PersonId>,
+  choices: [List<PersonId>],
+) -> Map<Size, PersonId> {
+  var pending = Deque<(Size, PersonId?)>(), reports = Map<PersonId, List<Size>>()
+  for at, managers in choices {
+    if not managers.any(manager => listed.has(manager)) {
+      pending.push_back((at, none))
+      continue
+    }
+
+    for manager in managers { reports.get_or_insert(manager, []).push(at) }
+  }
+
+  var placed = Map<Size, PersonId>()
+  while pending.pop_front() is some((at, above)) {
+    if placed.has(at) { continue }
+    if above is some(manager) { placed[at] = manager }
+
+    person = rows[at].own.person else continue
+    for below in reports.swap_remove(person) else [] {
+      if choices[below][0] == person {
+        pending.push_front((below, person))
+      } else {
+        pending.push_back((below, person))
+      }
+    }
+  }
+
+  placed
+}

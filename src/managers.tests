@@ -1,0 +1,84 @@
+import ./matching
+import ./runs { run_by_name }
+import ./samples { january, named_files }
+
+test "each team is under its own manager of a shared name" {
+  positions = """
+    H,E,Pay,511,Marie Roy
+    M1,H,Pay,12,Cy Ng
+    M2,H,Pay,13,Mei Chen
+    A,W,Audit,521,Marie Roy
+    A1,A,Audit,22,Ed Bello
+    O1,DG,Office,531,Marie Roy
+    L,DG,Legal,41,Sara Wolfe
+    L1,L,Legal,42,Tom Singh
+    """
+  listings = """
+    Marie Roy,Legal,Sara Wolfe
+    Marie Roy,Review,Jean-Luc Côté
+    Ed Bello,Review,Marie Roy
+    Marie Roy,Pay,Omar Haddad
+    Cy Ng,Pay,Marie Roy
+    Mei Chen,Pay,Marie Roy
+    Sara Wolfe,Legal,Hélène Gagnon
+    Tom Singh,Legal,Sara Wolfe
+    """
+  expect run_by_name(named_files(positions, listings)).numbered() == [
+    `Outdated: "Review" has the members of "Audit". List 2 people under that name.`,
+    `Marie Roy (531): change team from "Legal" to "Office"; `
+      + "change manager from Sara Wolfe (41) to Hélène Gagnon (1).",
+  ]
+
+  // In West, the third could also be under Jean-Luc Côté.
+  expect run_by_name(
+    named_files(positions.replace("O1,DG,Office", "W1,W,West"), listings)
+  ) fails matching.UnclearRows(unclear)
+    and unclear.problems.map(each => (each.line, each.problem)) == [
+      (5, "Marie Roy could be employee 521 or 531"),
+      (6, "Marie Roy could be employee 521 or 531"),
+    ]
+}
+
+test "a shared name that's right for neither matches nobody" {
+  positions = """
+    E1,E,Records,11,Marie Roy
+    W1,W,Legal,12,Marie Roy
+    A,DG,Audit,,
+    A1,A,Audit,21,Di Lund
+    A2,A,Audit,22,Ed Bello
+    """
+  listings = """
+    Marie Roy,Records,Omar Haddad
+    Marie Roy,Legal,Jean-Luc Côté
+    Di Lund,Audit,Marie Roy
+    Ed Bello,Audit,Marie Roy
+    """
+  expect run_by_name(named_files(positions, listings)).numbered() == [
+    `Moved: 2 people in "Audit", from Marie Roy to Hélène Gagnon (1). Change the manager of 2 of them.`,
+  ]
+}
+
+test "of two who are right, the one who is listed is meant" {
+  positions = "H,E,Pay,511,Marie Roy\nT,H,Tax,521,Marie Roy\nT1,T,Tax,12,Cy Ng"
+  listings = "Marie Roy,Pay,Omar Haddad\nCy Ng,Tax,Marie Roy"
+  expect run_by_name(named_files(positions, listings, "521,loan,,{january},")).numbered() == []
+}
+
+test "of two who are listed, the one who needs no explanation is meant" {
+  positions = "H,E,Pay,511,Marie Roy\nM,H,Pay,12,Cy Ng\nA,W,Audit,521,Marie Roy"
+  listings = "Marie Roy,Pay,Omar Haddad\nCy Ng,Pay,Marie Roy\nMarie Roy,Audit,Jean-Luc Côté"
+  done = run_by_name(named_files(positions, listings, "521,acting,H,{january},"))
+  expect done.steps.is_empty() and not done.printed.contains("Explained")
+}
+
+test "but not if that would make a loop" {
+  // Cy acts above Marie in Pay, and the other Marie is above them both.
+  positions = """
+    F,E,Finance,521,Marie Roy
+    G,F,Grants,,
+    H,G,Pay,511,Marie Roy
+    M,H,Pay,12,Cy Ng
+    """
+  listings = "Marie Roy,Finance,Omar Haddad\nCy Ng,Grants,Marie Roy\nMarie Roy,Pay,Cy Ng"
+  expect run_by_name(named_files(positions, listings, "12,acting,G,{january},")).numbered() == []
+}
