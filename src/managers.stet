@@ -1,6 +1,7 @@
 // Decides whom a manager cell means when several people go by its name. Every row's own name has
 // to be matched first.
-import ./known_names { KnownNames }
+import ./directory { Directory, ListingId, TeamId }
+import ./known_names { KnownNames, Name }
 import ./lines
 import ./matching { Row }
 import ./staffing { PersonId, Staffing }
@@ -71,4 +72,63 @@ fn without_loops(
   }
 
   placed
+}
+
+// Returns the name in a row's manager cell, if it's shared and has yet to be matched.
+pub fn open_name(known: KnownNames, row: Row) -> Name? {
+  manager = try row.manager
+  if manager.person is none and known.is_shared(manager.name) { manager.name } else { none }
+}
+
+// Who is listed in one of the directory's teams, each with the index of their first row there.
+type Members = Map<PersonId, Size>
+
+// Gives each open cell the only one of its name who is listed in the row's team, if there is one.
+// `directory` has to have been made from these rows.
+pub fn match_in_team(edit rows: List<Row>, known: KnownNames, directory: Directory) {
+  var teams = Map<TeamId, List<Size>>()
+  for id: ListingId, _ in directory.listings {
+    teams.get_or_insert(directory.team_of(id), []).push(Size(id))
+  }
+
+  for _, team in teams {
+    found = managers_among(rows, known, team)
+    for at in team {
+      name = open_name(known, rows[at]) else continue
+      if edit rows[at].manager is some(manager) { manager.person = found.get(name) }
+    }
+  }
+}
+
+fn managers_among(rows: [Row], known: KnownNames, team: [Size]) -> Map<Name, PersonId> {
+  var members = Members(), by_name = Map<Name, List<PersonId>>()
+  for at in team {
+    person = rows[at].own.person else continue
+    if members.has(person) { continue }
+
+    members[person] = at
+    for name in known.names_of(person) { by_name.get_or_insert(name, []).push(person) }
+  }
+
+  var found = Map<Name, PersonId>()
+  for name in Set.of(team.filter_map(at => open_name(known, rows[at]))) {
+    some([only]) = by_name.get(name) else continue
+
+    // If they're under that name themselves, it's another's, and their team may have moved.
+    if open_name(known, topmost(rows, members, only)) != name { found[name] = only }
+  }
+
+  found
+}
+
+// Returns the row at which a member's lines leave the team, or can't be followed any further.
+fn topmost(rows: [Row], members: Members, start: PersonId) -> read Row {
+  var person = start, seen = Set<PersonId>()
+  while seen.add(person)
+      and rows[members[person]].manager?.person is some(above)
+      and members.has(above) {
+    person = above
+  }
+
+  rows[members[person]]
 }

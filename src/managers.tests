@@ -82,3 +82,45 @@ test "but not if that would make a loop" {
   listings = "Marie Roy,Finance,Omar Haddad\nCy Ng,Grants,Marie Roy\nMarie Roy,Pay,Cy Ng"
   expect run_by_name(named_files(positions, listings, "12,acting,G,{january},")).numbered() == []
 }
+
+const promoted = "H,E,Pay,11,Bea Wu\nM1,H,Pay,12,Cy Ng\nM2,H,Pay,13,Mei Chen"
+
+test "a shared name that's wrong means the only one in the row's team, in either language" {
+  positions = "{promoted}\nA,W,Audit,521,Marie Roy\nM3,H,Pay,511,Marie Roy"
+  listings = """
+    Marie Roy,Audit,Jean-Luc Côté
+    Marie Roy,Paie,Omar Haddad
+    Bea Wu,Pay,Marie Roy
+    Cy Ng,Pay,Marie Roy
+    Mei Chen,Pay,ROY Marie
+    """
+  expect run_by_name(named_files(positions, listings)).numbered()[..2] == [
+    "Bea Wu (11): change manager from Marie Roy (511) to Omar Haddad (2).",
+    `New manager: 4 people in "Paie", from Marie Roy (511) to Bea Wu (11). Change the manager of 2 of them.`,
+  ]
+}
+
+test "with two in the team it matches nobody, and is spelled as in the first listing under it" {
+  positions = "{promoted}\nM3,H,Pay,511,Marie Roy\nM4,M2,Pay,521,Marie Roy"
+  listings = """
+    Marie Roy,Pay,Bea Wu
+    Marie Roy,Pay,Mei Chen
+    Bea Wu,Pay,Omar Haddad
+    Cy Ng,Pay,ROY Marie
+    Mei Chen,Pay,Bea Wu
+    """
+  expect run_by_name(named_files(positions, listings)).numbered()
+    == ["Cy Ng (12): change manager from ROY Marie to Bea Wu (11)."]
+}
+
+test "a team that moved from someone with the name of one of its own people is one move" {
+  (positions, listings) = each(
+    ("H,W,Pay,511,Marie Roy\nM,H,Pay,12,Cy Ng", "Marie Roy,Pay,Marie Roy\nCy Ng,Pay,Marie Roy"),
+    ("H,W,Pay,12,Cy Ng\nM,H,Pay,511,Marie Roy", "Marie Roy,Pay,Cy Ng\nCy Ng,Pay,Marie Roy"),
+    ("H,W,Pay,12,Cy Ng\nM,W,Pay,511,Marie Roy", "Marie Roy,Pay,Marie Roy\nCy Ng,Pay,Marie Roy"),
+  )
+  files =
+    named_files("A,E,Audit,521,Marie Roy\n{positions}", "Marie Roy,Audit,Omar Haddad\n{listings}")
+  expect run_by_name(files).numbered() is [only]
+    and only.starts_with(`Moved: 2 people in "Pay", from Marie Roy to Jean-Luc Côté (3).`)
+}

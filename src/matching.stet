@@ -22,6 +22,16 @@ pub fn parse(text: Str, staff: Staffing, glossary: Glossary, known: KnownNames) 
   right_teams = labels.right_teams(staff, glossary, listings(staff, rows))
   match_shared_rows(edit rows, staff, narrowing.narrow(staff, known, right_teams, rows))
   managers.match_if_right(edit rows, staff, known)
+
+  // The teams depend on the managers, so they're worked out again if those may have changed.
+  draft = to_directory(rows, staff, glossary, known)
+  if rows.all(row => managers.open_name(known, row) is none) { return draft }
+
+  managers.match_in_team(edit rows, known, draft)
+  to_directory(rows, staff, glossary, known)
+}
+
+fn to_directory(rows: [Row], staff: Staffing, glossary: Glossary, known: KnownNames) -> Directory {
   Directory(:full_name(known), listings(staff, rows), unmatched_names(rows), staff, glossary)
 }
 
