@@ -9,6 +9,11 @@ pub fn with_own_names(take world: World) -> NamedWorld {
   NamedWorld { names: List.filled_by(world.jobs.size + 1, at => at), world }
 }
 
+pub fn with_shared_names(take world: World, edit rng: Rng) -> NamedWorld {
+  count = 1 + rng.below(world.jobs.size + 1)
+  NamedWorld { names: List.filled_by(world.jobs.size + 1, _ => rng.below(count)), world }
+}
+
 // Returns "" for a blank manager.
 pub fn NamedWorld.name_of(self, employee: Str) -> Text {
   number = @names[employee.strip_prefix("e")?.to_int() else return ""]
