@@ -46,7 +46,7 @@ fn manager_cell(both: Comparison, manager: PersonId?) -> Text {
   id = manager else return ""
   match both.directory.identifier {
     :number => both.staff.people[id].written
-    :full_name(_) => name_in_own_row(both, id)
+    :full_name(_, _) => name_in_own_row(both, id)
   }
 }
 

@@ -11,8 +11,9 @@ import ./staffing { Staffing }
 pub type ListingId = index of Directory.listings
 pub type TeamId = index of Directory.teams
 
-// What the file identifies people by.
-pub type Identifier = number | full_name(KnownNames)
+// What the file identifies people by. `right_teams` has the official names that each label is right
+// for.
+pub type Identifier = number | full_name(KnownNames, right_teams: Map<Text, List<NameId>>)
 
 const columns_by_number: [Str] = ["employee", "name", "team", "manager"]
 pub const columns_by_name: [Str] = ["name", "team", "manager"]
@@ -20,7 +21,7 @@ pub const columns_by_name: [Str] = ["name", "team", "manager"]
 pub fn Identifier.columns(self) -> [Str] {
   match self {
     :number => columns_by_number
-    :full_name(_) => columns_by_name
+    :full_name(_, _) => columns_by_name
   }
 }
 
@@ -68,7 +69,7 @@ pub fn Directory.written(self, employee: Str) -> Text { @others_written[employee
 
 // Returns the past and future assignments of anyone that a listing names.
 pub fn Directory.not_in_force(self, staff: Staffing, employee: Str) -> [Assignment] {
-  if @identifier is :full_name(known) and staff.find(employee) is none {
+  if @identifier is :full_name(known, _) and staff.find(employee) is none {
     known.not_in_force(employee)
   } else {
     staff.not_in_force(employee)

@@ -1,5 +1,5 @@
 // Reads a directory that has names and no employee numbers, and works out whom each name means.
-import ./directory { Directory, Listing }
+import ./directory { Directory, Identifier, Listing }
 import ./employees { Number }
 import ./glossary { Glossary }
 import ./known_names { KnownNames, Name }
@@ -24,15 +24,21 @@ pub fn parse(text: Str, staff: Staffing, glossary: Glossary, known: KnownNames) 
   managers.match_if_right(edit rows, staff, known)
 
   // The teams depend on the managers, so they're worked out again if those may have changed.
-  draft = to_directory(rows, staff, glossary, known)
+  identifier = Identifier.full_name(known, right_teams)
+  draft = to_directory(rows, staff, glossary, identifier)
   if rows.all(row => managers.open_name(known, row) is none) { return draft }
 
   managers.match_in_team(edit rows, known, draft)
-  to_directory(rows, staff, glossary, known)
+  to_directory(rows, staff, glossary, identifier)
 }
 
-fn to_directory(rows: [Row], staff: Staffing, glossary: Glossary, known: KnownNames) -> Directory {
-  Directory(:full_name(known), listings(staff, rows), unmatched_names(rows), staff, glossary)
+fn to_directory(
+  rows: [Row],
+  staff: Staffing,
+  glossary: Glossary,
+  identifier: Identifier,
+) -> Directory {
+  Directory(identifier, listings(staff, rows), unmatched_names(rows), staff, glossary)
 }
 
 // At first, a name only means someone if nobody else goes by it.

@@ -4,6 +4,7 @@ import ./comparison { Comparison }
 import ./directory { Listing, TeamId }
 import ./lines { Explanation }
 import ./moves { Move }
+import ./nicknames
 import ./pairing { Regrouping, Transfer }
 import ./plan { Edit, Plan, Step }
 import ./positions { NameId }
@@ -14,6 +15,7 @@ pub fn render(both: Comparison, plan: Plan) -> Text {
   var out = "The directory against the personnel system on {both.staff.day}\n"
   out.add("Headcount: {both.staff.headcount().with_commas()}\n")
 
+  lookalikes = nicknames.find(both, plan.steps)
   var teams = List<Text>(), individuals = List<Text>()
   for at, step in plan.steps {
     edit section = match step.finding {
@@ -21,7 +23,12 @@ pub fn render(both: Comparison, plan: Plan) -> Text {
       :individual(_) | :departed(_) => individuals
     }
 
-    section.push("{at + 1}. {describe(both, step)}")
+    var entry = "{at + 1}. {describe(both, step)}"
+    if step.finding is :departed(id) and lookalikes.get(id) is some(person) {
+      entry.add(" If this is {name_of(both, person)}, add an alias instead.")
+    }
+
+    section.push(entry)
   }
 
   add_section(edit out, "Teams", teams)
@@ -178,7 +185,7 @@ fn listed_name(both: Comparison, manager: Text?) -> Text {
   written = both.directory.written(employee)
   match both.directory.identifier {
     :number => "employee {written}"
-    :full_name(_) => written
+    :full_name(_, _) => written
   }
 }
 
@@ -186,7 +193,7 @@ fn leaver_name(both: Comparison, listing: Listing) -> Text {
   written = both.directory.written(listing.employee)
   match both.directory.identifier {
     :number => "{listing.name} ({written})"
-    :full_name(_) => written
+    :full_name(_, _) => written
   }
 }
 
