@@ -39,7 +39,8 @@ Each is CSV in UTF-8, with a header row. Semicolons or tabs will do too, and oth
 | File | Columns | |
 |-|-|-|
 | Positions | `position`, `reports_to`, `team`, `employee`, `name` | `reports_to` is a position, or blank at the top. `employee` is blank for a vacancy. |
-| Directory | `employee`, `name`, `team`, `manager` | `manager` is an employee number, or blank at the top. |
+| Directory | `employee`, `name`, `team`, `manager` | `manager` is an employee number, or blank at the top. With `--by-name` it's a name, and `employee` is just another column. |
+| Aliases (optional) | `employee`, `name` | Only with `--by-name`. One further name to a row. A row for anyone who holds no position, and isn't acting or on loan here that day, is ignored. |
 | Glossary (optional) | `english`, `french` | Words, phrases or whole names. Give each form of a word, such as a plural, its own row. |
 | Assignments (optional) | `employee`, `kind`, `position`, `start`, `end` | `kind` is `acting` or `loan`. `position` is the one acted in, or the one that a borrowed person reports to. It's blank for a loan to another department. Someone who comes from another department also needs a `name`. |
 
@@ -49,8 +50,48 @@ Teams of one name directly under the same position are sections of one team. A s
 
 If a correct translation is reported as outdated or merged, add it to the glossary. NOTES.md has the finer rules.
 
+## A directory with no employee numbers
+`--by-name` matches people by their names, and then all the usual rules apply:
+
+    tmp/main example/positions.csv example/published.csv --by-name --aliases example/aliases.csv \
+      --glossary example/glossary.csv --assignments example/assignments.csv --on 2027-01-08
+
+It prints:
+
+    The directory against the personnel system on 2027-01-08
+    Headcount: 15
+
+    Teams
+      1. Outdated: "Pay Office" has the members of "Payroll". List 3 people under that name.
+      2. Merged: "Web Team" and "Help Desk" are one team. List 4 people under "Digital Services".
+      3. Moved: 3 people in "Vérification interne", from Omar Haddad (102) to Hélène Gagnon (101). Change the manager of 3 of them.
+
+    Individual corrections
+      4. Nina Okafor (112): change manager from Hélène Gagnon (101) to Sara Wolfe (109). The directory skips a level that isn't vacant.
+      5. Zoé Martin (115): add to "Strategic Policy", reporting to Raj Patel (114).
+      6. Zo Martin: remove line 16. They hold no position. If this is Zoé Martin (115), add an alias instead.
+      7. Gil Fortin: remove line 17. They hold no position.
+
+    Explained, with nothing to correct
+      Raj Patel (114) is acting in POL-1 from 2026-11-02 to 2027-02-26 (1 person).
+      Paul Dubois (116) is on loan to another department from 2026-09-01 to 2027-08-31 (1 person).
+
+    Make the changes in the order of their numbers, so that none creates a reporting loop.
+    Line numbers are those of the original file, so blank a line and don't delete it.
+
+Names are the same if they have the same words, in any order. Case and accents don't matter, and punctuation counts as a space. So "GAGNON, Helene" is Hélène Gagnon, but "H. Gagnon" needs an alias. A name that matches nobody is taken for someone who has left. `--corrected` writes names, and never an employee number.
+
+If several people share a row's name, its team decides, then its manager, and then who has no other row. If several still remain, the command prints no report, exits with 2, and names each such line:
+
+    orgdiff: directory.csv: line 5: Marie Roy could be employee 521 or 531
+
+Names have limits:
+- A leaver can't be told from someone of their name who stayed.
+- A move between two managers of one name can't be seen.
+- Two people with the same name, team and manager are refused, even on a second run, until the directory and the aliases give each a name of their own. Any team or manager that's right for them counts, such as an assignment's.
+
 ## What's proved, and what's tested
-The proofs start from the files as they were read, and are about runs that finish. Reading the files, which of them are refused, wording the report and writing the corrected file are only tested.
+The proofs start from the files as they were read, and are about runs that finish. Reading the files, matching names to people, which files are refused, wording the report and writing the corrected file are only tested.
 
 Proved of the changes that the numbered steps make, taken in order (src/outcome.stet):
 - No change creates a reporting loop, even in the middle of a step, and no loop is left at the end.
@@ -78,6 +119,8 @@ Tested on random departments, most with and without teams that share a name, as 
 - A directory that agrees gets no corrections, in either language, and whether it shows all the assignments or none.
 - The glossary matches two names just if they have the same terms, in any order, case or language, and tells "Sector A" from "Sector D". With one move and no assignments, teams that share a translation get the same findings as in English (src/translation.tests). Phrases that overlap aren't tried.
 - Leading zeros, in any cell, change nothing in the report or the corrected file but how a number is written (src/zeros.tests).
+- Where nobody shares a name, the report and the corrected file by name are those by number, with names in place of the file's numbers and the leavers'. A second run finds nothing (src/by_name.tests).
+- Where many share names, each row and manager means whom a plain model says, and a run is refused just if several remain. Otherwise a directory that agrees gets no corrections, a move that can be seen is reported once, and a second run finds the same people and nothing to correct (src/shared_names.tests). Aliases and the suggestions to add one are tested by examples.
 - The corrected file keeps its layout and its other columns, byte for byte (src/layout.tests).
 
-Which positions form a team is tested on random trees (src/positions.tests). The numbers in the report's explained differences, and most of its reasons, are tested by examples. test/large.sh runs 200,000 positions, also with 10,000 teams of one name and with one team of 20,000 sections, which take a second or two.
+Which positions form a team is tested on random trees (src/positions.tests). The numbers in the report's explained differences, and most of its reasons, are tested by examples. test/large.sh runs 200,000 positions, also with 10,000 teams of one name and with one team of 20,000 sections, which take a second or two. test/large_by_name.sh runs as many by name, also with names that 10,000 people share.

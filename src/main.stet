@@ -21,7 +21,7 @@ import ./staffing { Staffing }
 // nothing to correct, 1 if there is, and 2 for trouble.
 data Options {
   positions: cli.File,     // CSV with position, reports_to, team, employee and name
-  directory: cli.File,     // CSV with employee, name, team and manager
+  directory: cli.File,     // CSV with employee (unless --by-name), name, team and manager
   glossary: cli.File?,     // CSV with english and french
   assignments: cli.File?,  // CSV with employee, kind (acting or loan), position, start and end
   by_name: Bool,           // match people by name, for a directory with no employee numbers

@@ -1,5 +1,5 @@
 #!/bin/sh
-# Runs the example in README.md.
+# Runs the examples in README.md.
 set -eu
 
 example=$(dirname "$0")/../example
@@ -8,3 +8,10 @@ code=0
   --assignments "$example/assignments.csv" --on 2027-01-08 > report.txt || code=$?
 [ $code = 1 ]
 diff "$example/report.txt" report.txt
+
+code=0
+"$PROGRAM" "$example/positions.csv" "$example/published.csv" --by-name \
+  --aliases "$example/aliases.csv" --glossary "$example/glossary.csv" \
+  --assignments "$example/assignments.csv" --on 2027-01-08 > report.txt || code=$?
+[ $code = 1 ]
+diff "$example/report_by_name.txt" report.txt

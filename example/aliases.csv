@@ -1,0 +1,2 @@
+employee,name
+103,Lucie Roy-Tran
