@@ -91,7 +91,7 @@ Names have limits:
 - Two people with the same name, team and manager are refused, even on a second run, until the directory and the aliases give each a name of their own. Any team or manager that's right for them counts, such as an assignment's.
 
 ## What's proved, and what's tested
-The proofs start from the files as they were read, and are about runs that finish. Reading the files, matching names to people, which files are refused, wording the report and writing the corrected file are only tested.
+The proofs start from the files as they were read, and are about runs that finish. Reading the files, matching names to people, which files are refused, wording the report and writing the corrected file are only tested, apart from one rule below.
 
 Proved of the changes that the numbered steps make, taken in order (src/outcome.stet):
 - No change creates a reporting loop, even in the middle of a step, and no loop is left at the end.
@@ -99,6 +99,8 @@ Proved of the changes that the numbered steps make, taken in order (src/outcome.
 - Each row then has the manager in the plan's chart, which has no loop (src/chart.stet). Making that chart needs the people in top-down order, which is checked on every run.
 
 These are about a model of each row's employee and manager. That the corrected file has the model's rows, that its teams are right, and that every manager is listed, are only tested.
+
+By name, it's also proved that each cell that a change writes is blank, the change's team, or the name of a person or a listing (src/corrected.stet). That those come from the right columns, and so aren't employee numbers, is only tested.
 
 Proved of the headcount and the dates (src/staffing.stet and src/staffing_rules.stet):
 - The headcount is exactly the number of different employee numbers among those who work here that day: those who hold a position and aren't on loan to another department, and visitors who are acting or on loan here.

@@ -18,6 +18,15 @@ pub fn apply(text: Str, both: Comparison, steps: [Step]) -> Text {
 }
 
 fn to_csv(both: Comparison, columns: [Text], change: Edit) -> csv.Change {
+  // Employee numbers are confidential, so none is written to a directory that goes by names.
+  claim if both.directory.identifier is not :number {
+    match result {
+      :append(cells) => every cell in cells { is_public(both, change, cell) }
+      :set(_, _, cell) => is_public(both, change, cell)
+      else => result is :remove(_)
+    }
+  }
+
   match change {
     :add(id, label, manager) => {
       person = both.staff.people[id]
@@ -36,6 +45,14 @@ fn to_csv(both: Comparison, columns: [Text], change: Edit) -> csv.Change {
       :set(both.listing(id).row_number, column(columns, "manager"), manager_cell(both, manager))
     :remove(id) => :remove(both.listing(id).row_number)
   }
+}
+
+// True of a blank, the edit's team, and a person's name from either side.
+spec fn is_public(both: Comparison, change: Edit, cell: Text) -> Bool {
+  cell == ""
+    or (change is :add(_, label, _) | :set_team(_, label) and cell == label)
+    or (any person in both.staff.people { cell == person.name })
+    or any listing in both.directory.listings { cell == listing.name }
 }
 
 fn column(columns: [Text], name: Str) -> Size {
