@@ -67,6 +67,7 @@ By name
 - A row whose name matches several people is narrowed to those for whom its team is right, then its manager, and then to those whom no other row matches alone after those two steps. A step that would leave nobody is skipped. If several remain, the run is refused.
 - In those steps, a shared name in `manager` is right if any of its people is. Rows with shared names have no say in which official name a team's name stands for, and in a tie it's right for each.
 - A shared name in `manager` means one who is right for that person, or else the only one listed in the row's team, under any of its names, or else nobody. If several are right, we prefer one who is listed, then one who makes no loop, and then one who needs no explanation.
+- In matching, a manager who is left out for a loan to another department still counts as right. The line is then corrected as usual.
 - A name that matches nobody is one person who has left. The report gives the name alone, as their first listing spells it, or else the first listing under them. A past or future assignment gives a reason if its own row has that name.
 - The removal of such a row suggests an alias if exactly one of the people to be added has the row's team as a right one and shares a word with its name. The words of their aliases count.
 - How a name is written needs no correction. An added row has the name that the report uses, and a changed or added `manager` cell has the name in the manager's own row.
