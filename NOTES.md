@@ -1,7 +1,8 @@
 # Notes
 
 ## Open questions about the spec
-- **By name, may a shared name in `manager` make a loop?** The ticket reads it as the only one listed in the row's team. But if a team with a Marie Roy in it has moved from another Marie Roy, that makes ours her own manager, or her own manager's, and the move is lost, against rule 1. So where that reading closes a loop inside the team, we let the name match nobody there. The alternative is to read it so anyway, and report a "New manager" or an individual correction.
+- **What if a correction would close a loop through a kept row?** Say Lucie's row is kept under Tom, and the personnel system has Tom under Lucie. The ticket has Tom corrected as usual, but rule 3 outranks it. So we hold back that one change, and say so under "Explained, with nothing to correct", which alone doesn't make the exit code 1. The alternative is to refuse the run until Tom's row is marked too.
+- **Does a marked row that's right count as "Kept as listed" if it's a duplicate?** Without its mark it would have been removed, so we count it, though the personnel system doesn't differ from it.
 
 ## Rules that must always hold
 1. A team that moved intact is reported once, as moved, with its own number of people and no finding for each member, whatever other teams are called, and even beside one of its name. README.md gives the limits, where the files can't show who moved.
@@ -13,6 +14,8 @@
 7. Adding or dropping leading zeros changes nothing but how a number is written.
 8. Where nobody shares a name, a directory gets the same corrections by name as it would by number, in the same order.
 9. Corrections by name never write an employee number into the directory.
+10. A kept row is the same in the corrected directory, byte for byte.
+11. With no row marked, `--keep` changes no answer. Without `--keep`, marks change none.
 
 ## Other rules
 Authority
@@ -55,7 +58,7 @@ People
 - The report, and any cell that's changed or added, write a number as the positions file does, or else as the assignment in force does, unless it's ignored, or else as the directory does. There the person's first listing decides, or else the first listing under them.
 - A second listing is a duplicate, even if it's in the other language.
 - The headcount is the people who work in the department that day: those on loan from elsewhere count, and those on loan to elsewhere don't.
-- Of a person's listings, we keep the one with the right team, then the right manager, then the first.
+- Of a person's listings, the one that stays is the first marked, or else the one with the right team, then the right manager, then the first.
 - Someone who is acting or on loan in a namesake of their usual team, or in another of its sections, counts in the usual one, unless the directory shows them at the other: only the assignment allows their line, or else only the other team has someone listed just as they are, or rightly under them. A line that a usual colleague also has, and has to change, shows nothing.
 - Someone on loan to another department may be left out of the directory, but then can't be anyone's manager. Someone from another department has to be listed only if people report to them.
 - If lines that are each acceptable form a loop, as when someone acts above their own boss, people in or under the loop get that day's managers, the most senior first, until it's broken. They're corrected one by one, even if their team has a finding.
@@ -67,10 +70,22 @@ By name
 - A row whose name matches several people is narrowed to those for whom its team is right, then its manager, and then to those whom no other row matches alone after those two steps. A step that would leave nobody is skipped. If several remain, the run is refused.
 - In those steps, a shared name in `manager` is right if any of its people is. Rows with shared names have no say in which official name a team's name stands for, and in a tie it's right for each.
 - A shared name in `manager` means one who is right for that person, or else the only one listed in the row's team, under any of its names, or else nobody. If several are right, we prefer one who is listed, then one who makes no loop, and then one who needs no explanation.
+- Such a name isn't read as the only one in the row's team where that would close a loop inside the team. It matches nobody there, so a team that has a Marie Roy, and moved from another Marie Roy, is reported as moved.
 - In matching, a manager who is left out for a loan to another department still counts as right. The line is then corrected as usual.
 - A name that matches nobody is one person who has left. The report gives the name alone, as their first listing spells it, or else the first listing under them. A past or future assignment gives a reason if its own row has that name.
 - The removal of such a row suggests an alias if exactly one of the people to be added has the row's team as a right one and shares a word with its name. The words of their aliases count.
 - How a name is written needs no correction. An added row has the name that the report uses, and a changed or added `manager` cell has the name in the manager's own row.
+
+Kept rows
+- `--keep` takes a heading, and never a column's number. With `--by-name`, `employee` isn't needed, so it may be that column. A marked row needs the same cells as any other.
+- A person's first marked row is kept, and their other rows are duplicates. If they hold no position, each duplicate has its own step, with no reason and no alias suggestion.
+- Being kept doesn't add anyone to the headcount, or make them a right manager. But someone from another department is added if a kept row is under them, and not if it only should be.
+- Kept rows count as usual in deciding what happened to a team, in its size, and in the explained differences. What a step says to change leaves them out, and a step or a part of a split with nothing left is dropped.
+- A team that matches no official team isn't reported if every line that it would remove is kept, or if all of its rows are.
+- "Kept as listed" counts the kept rows that a run without `--keep` would change or remove.
+- Someone whose new manager would close a loop through a kept row gets another right manager, if one makes no loop. Otherwise the report names them, and they stay under the manager that they have, if that's nobody, or is one of the staff who is listed in the end and makes no loop. Failing that, they go to the nearest one above their own manager that day who makes no loop, or else to nobody. By name, those last two choices pass over anyone whose name is shared.
+- A loop through a kept row stays if the directory already has it and its other lines are right. It's only broken if that day's managers would do so, as with any loop of acceptable lines.
+- Steps are in the order that they'd have without `--keep`, but one that would close a loop at its turn waits until after the rest.
 
 Input
 - Case, accents and punctuation don't matter in a heading. A file is refused if it has a needed column twice, or a row that isn't blank and has more or fewer cells than the header.
