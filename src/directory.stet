@@ -34,6 +34,7 @@ pub data Listing {
   name: Text,
   label: Text,
   manager: Number?,
+  is_marked: Bool,
 }
 
 // The labels that mean the same thing, and the official name that they stand for, if any. They're
@@ -43,11 +44,14 @@ pub data Team { labels: List<Text>, name: NameId? }
 pub type Directory {
   pub readonly identifier: Identifier,
   pub readonly listings: List<Listing>,
+  pub readonly kept: Map<Number, ListingId>,  // Each employee's first marked listing.
   pub readonly teams: List<Team> = [],
   others_written: Map<Number, Text>,
   by_listing: SideTable<ListingId, TeamId> = SideTable.new(),
   by_name: Map<NameId, TeamId> = Map(),
 }
+
+pub fn Directory.is_kept(self, id: ListingId) -> Bool { @kept.get(@listings[id].employee) == id }
 
 pub fn Directory.team_of(self, listing: ListingId) -> TeamId { @by_listing[listing] }
 
@@ -84,7 +88,7 @@ pub fn Directory.new(
   staff: Staffing,
   glossary: Glossary,
 ) -> Directory {
-  var directory = Directory { identifier, listings, others_written }
+  var directory = Directory { identifier, kept: first_marked(listings), listings, others_written }
   var by_label = Map<(Text, NameId?), TeamId>(), unnamed_teams = Map<Text, TeamId>()
   for at, name in labels.official_names(staff, glossary, directory.listings) {
     label = directory.listings[at].label
@@ -104,11 +108,20 @@ pub fn Directory.new(
   directory
 }
 
-// Reads a directory that has employee numbers.
-pub fn parse(text: Str, staff: Staffing, glossary: Glossary) -> Directory {
+fn first_marked(listings: [Listing]) -> Map<Number, ListingId> {
+  var first = Map<Number, ListingId>()
+  for at, listing in listings {
+    if listing.is_marked { _ = first.get_or_insert(listing.employee, ListingId(at)) }
+  }
+
+  first
+}
+
+// Reads a directory that has employee numbers. `keep` is the heading of the column that marks rows.
+pub fn parse(text: Str, staff: Staffing, glossary: Glossary, keep: Text? = none) -> Directory {
   var listings = List<Listing>()
   var others = Map<Number, Text>(), other_managers = Map<Number, Text>()
-  sheet.each_row(text, columns_by_number, row => {
+  sheet.each_row_with_marks(text, columns_by_number, keep, row => {
     listings.push(Listing {
       line: row.line,
       row_number: row.number,
@@ -116,6 +129,7 @@ pub fn parse(text: Str, staff: Staffing, glossary: Glossary) -> Directory {
       name: row.required("name"),
       label: row.required("team"),
       manager: row.optional("manager").map(cell => read_number(cell, staff, edit other_managers)),
+      is_marked: row.is_marked,
     })
   })
 

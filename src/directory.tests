@@ -109,3 +109,18 @@ test "a letter that tells teams apart isn't taken for a linking word, nor the ot
   expect teams_in("ann,Ann,{label},", Staffing(tree, [], date("2027-01-08")), words)
     == ["{label}: {if is_right { official } else { "none" }}"]
 }
+
+test "each person's first marked row is kept, however their number is written" {
+  text = """
+    employee,name,team,manager,note
+    ann,Ann,Head Office,,
+    ann,Ann,Policy,,late
+    07,Zed,Policy,ann,student
+    7,Zed,Audit,ann,student
+    ann,Ann,Audit,,late
+    """
+  staff = samples.staffing_with("")
+  listed = parse(text, staff, Glossary.empty(), keep: "note")
+  expect listed.kept.values().map(id => listed.listings[id].line) == [3, 4]
+  expect parse(text, staff, Glossary.empty()).kept.is_empty()
+}

@@ -12,13 +12,26 @@ import ./staffing { PersonId, Staffing }
 // A name in a cell, and whom it has been found to mean.
 pub data Mention { written: Text, name: Name, person: PersonId? }
 
-pub data Row { line: Int, number: Size, own: Mention, label: Text, manager: Mention? }
+pub data Row {
+  line: Int,
+  number: Size,
+  own: Mention,
+  label: Text,
+  manager: Mention?,
+  is_marked: Bool,
+}
 
 // The rows that could each be for several people.
 pub data UnclearRows { problems: List<InvalidInput> }
 
-pub fn parse(text: Str, staff: Staffing, glossary: Glossary, known: KnownNames) -> Directory {
-  var rows = read_rows(text, known)
+pub fn parse(
+  text: Str,
+  staff: Staffing,
+  glossary: Glossary,
+  known: KnownNames,
+  keep: Text? = none,
+) -> Directory {
+  var rows = read_rows(text, known, keep)
   right_teams = labels.right_teams(staff, glossary, listings(staff, rows))
   match_shared_rows(edit rows, staff, narrowing.narrow(staff, known, right_teams, rows))
   managers.match_if_right(edit rows, staff, known)
@@ -42,15 +55,16 @@ fn to_directory(
 }
 
 // At first, a name only means someone if nobody else goes by it.
-fn read_rows(text: Str, known: KnownNames) -> List<Row> {
+fn read_rows(text: Str, known: KnownNames, keep: Text?) -> List<Row> {
   var rows = List<Row>()
-  sheet.each_row(text, directory.columns_by_name, row => {
+  sheet.each_row_with_marks(text, directory.columns_by_name, keep, row => {
     rows.push(Row {
       line: row.line,
       number: row.number,
       own: Mention(known, row.required("name")),
       label: row.required("team"),
       manager: row.optional("manager").map(cell => Mention(known, cell)),
+      is_marked: row.is_marked,
     })
   })
 
@@ -93,6 +107,7 @@ fn listings(staff: Staffing, rows: [Row]) -> List<Listing> {
     name: row.own.written,
     label: row.label,
     manager: row.manager.map(manager => manager.employee(staff)),
+    is_marked: row.is_marked,
   })
 }
 

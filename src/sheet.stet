@@ -8,7 +8,13 @@ import ./names
 pub data InvalidInput { line: Int, problem: Text }
 
 // One row of a file. `line` is where it starts, and `number` is what a spreadsheet shows beside it.
-pub type Row { pub readonly line: Int, pub readonly number: Size, headings: [Text], cells: [Text] }
+pub type Row {
+  pub readonly line: Int,
+  pub readonly number: Size,
+  pub readonly is_marked: Bool,
+  headings: [Text],
+  cells: [Text],
+}
 
 // Returns a cell without the space around it, or none if it's blank.
 pub fn Row.optional(self, column: Str) -> Text? {
@@ -26,9 +32,12 @@ pub fn Row.date(self, column: Str) -> time.Date {
 
 pub fn Row.invalid(self, problem: Str) -> InvalidInput { InvalidInput { line: @line, problem } }
 
-// Returns the headings, with one such as "Reports To" as reports_to, and moves past them.
+// Returns a heading such as "Reports To" as reports_to.
+fn column_name(heading: Str) -> Text { names.words(heading).join("_") }
+
+// Returns the columns' names, and moves past them.
 fn read_headings(edit rows: csv.Reader) -> List<Text> {
-  if rows.next() { rows.row.map(heading => names.words(heading).join("_")) } else { [] }
+  if rows.next() { rows.row.map(heading => column_name(heading)) } else { [] }
 }
 
 pub data Layout { separator: csv.Separator, headings: List<Text> }
@@ -52,6 +61,16 @@ pub fn layout(text: Str, columns: [Str]) -> Layout {
 // Calls `visit` with each row that isn't blank. The file must have each of `columns` once, and may
 // have any others.
 pub fn each_row(text: Str, columns: [Str], visit: fn(Row) fails InvalidInput) {
+  each_row_with_marks(text, columns, none, visit)
+}
+
+// The same, where a row is marked if it has anything but spaces under the heading `marks`.
+pub fn each_row_with_marks(
+  text: Str,
+  columns: [Str],
+  marks: Text?,
+  visit: fn(Row) fails InvalidInput,
+) {
   {
     var rows = csv.reader(text, layout(text, columns).separator)
     headings = read_headings(edit rows)
@@ -63,17 +82,34 @@ pub fn each_row(text: Str, columns: [Str], visit: fn(Row) fails InvalidInput) {
       }
     }
 
+    marks_at = marks.map(heading => find_marks(headings, columns, heading, rows.line))
     while rows.next() {
       if rows.row.all(cell => unicode.trim(cell).is_empty()) { continue }
 
-      row = Row { line: rows.line, number: rows.row_number, headings, cells: rows.row }
-      if row.cells.size != headings.size {
-        fail row.invalid("a row has a different number of cells than the header")
+      if rows.row.size != headings.size {
+        fail InvalidInput {
+          line: rows.line,
+          problem: "a row has a different number of cells than the header",
+        }
       }
 
-      visit(row)
+      is_marked = marks_at is some(at) and not unicode.trim(rows.row[at]).is_empty()
+      visit(Row { line: rows.line, number: rows.row_number, is_marked, headings, cells: rows.row })
     }
   } catch csv.ParseError(e) {
     fail InvalidInput { line: e.line, problem: "{e.kind.message()}" }
   }
+}
+
+fn find_marks(headings: [Text], needed: [Str], heading: Str, line: Int) -> Size {
+  name = column_name(heading)
+  if needed.any(column => column == name) {
+    fail InvalidInput { line, problem: "the column {heading} is needed, so it can't mark rows" }
+  }
+
+  if headings.count(each => each == name) > 1 {
+    fail InvalidInput { line, problem: "two columns have the same name, {heading}" }
+  }
+
+  headings.find(name) else fail InvalidInput { line, problem: "there's no column called {heading}" }
 }

@@ -43,3 +43,40 @@ test "other columns are ignored, even if they share a heading or are full of com
   )
   expect start_dates(text) == ["2 Ann 2027-01-02"]
 }
+
+fn marked_lines(text: Str, heading: Str) -> List<Int> {
+  var lines = List<Int>()
+  each_row_with_marks(text, ["who"], copy heading, row => {
+    if row.is_marked { lines.push(row.line) }
+  })
+
+  lines
+}
+
+test "anything but spaces marks a row, in a column that's matched like any other" {
+  text = "who;À garder?\nAnn;\nBo;no\nCy; \t\u{a0}\nDi; 0\nEd;\"\"\n"
+  expect marked_lines(text, each("a_garder", "A GARDER", "À garder?")) == [3, 5]
+}
+
+test "the column of marks can't be missing, repeated or needed anyway" {
+  text = "Who,Note,NOTE\n"
+  expect marked_lines(text, "Status") fails InvalidInput {
+    line: 1,
+    problem: "there's no column called Status",
+  }
+
+  expect marked_lines(text, "1") fails InvalidInput {
+    line: 1,
+    problem: "there's no column called 1",
+  }
+
+  expect marked_lines(text, "note") fails InvalidInput {
+    line: 1,
+    problem: "two columns have the same name, note",
+  }
+
+  expect marked_lines(text, "WHO") fails InvalidInput {
+    line: 1,
+    problem: "the column WHO is needed, so it can't mark rows",
+  }
+}
