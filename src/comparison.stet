@@ -11,9 +11,9 @@ pub type Comparison {
   pub readonly staff: Staffing,
   pub readonly directory: Directory,
   pub readonly matches: Map<PersonId, Match>,
-  pub readonly departed: List<ListingId>,  // These are for nobody who works here.
+  pub readonly departed: List<ListingId>,  // These are for nobody who works here, and aren't kept.
 }
-  // A match has the person's own listings, and the one that's kept isn't among those to go.
+  // A match has the person's own listings, and the one that stays isn't among those to go.
   claim every person, found in @matches { is_match_for(@staff, @directory, person, found) }
   claim every id in @departed { is_listing_for(@staff, @directory, id, none) }
   // No listing is overlooked. Each has an id, and those have 32 bits.
@@ -64,7 +64,7 @@ pub fn Comparison.new(take staff: Staffing, take directory: Directory) -> Compar
 
     match staff.find(listing.employee) {
       some(person) => listings_of.get_or_insert(person, []).push(id)
-      none => departed.push(id)
+      none => if not directory.is_kept(id) { departed.push(id) }
     }
   }
 
@@ -93,28 +93,40 @@ fn best_match(
   claim every id in result.duplicates { id != result.listing and listings.has(id) }
   claim every id in listings { id == result.listing or result.duplicates.has(id) }
 
-  best = listings.max_by(listing => accuracy(staff, directory, person, listing))
+  best = listings.max_by(listing => rank(staff, directory, person, listing))
     else panic("a person is only entered with a listing")
   Match { listing: best, duplicates: listings.filter(id => id != best) }
 }
 
-// Ranks a person's listings: first by whether the team is named for a unit in which they have a
-// seat, and then by whether the manager is right.
-fn accuracy(
+// Ranks a person's listings: first by whether it's kept, then by whether the team is named for a
+// unit in which they have a seat, and then by whether the manager is right.
+fn rank(
   staff: Staffing,
   directory: Directory,
   person: PersonId,
   id: ListingId,
-) -> (Bool, Bool) {
+) -> (Bool, Bool, Bool) {
   is_own_team = directory.official_name(id) is some(name) and staff.works_in(person, name)
-  (is_own_team, lines.find_listed(staff, person, directory.listings[id].manager) is not none)
+  is_right_line = lines.find_listed(staff, person, directory.listings[id].manager) is not none
+  (directory.is_kept(id), is_own_team, is_right_line)
 }
 
 pub fn Comparison.listing(self, id: ListingId) -> read Listing { @directory.listings[id] }
 
-// True of a duplicate, and of a listing for nobody who works here.
+pub fn Comparison.is_kept(self, person: PersonId) -> Bool {
+  @matches.get(person) is some(found) and @directory.is_kept(found.listing)
+}
+
+// Returns the manager in a listing, if they're on the staff and haven't rightly been dropped.
+pub fn Comparison.manager_listed(self, id: ListingId) -> PersonId? {
+  manager = try @staff.find(try @listing(id).manager)
+  if @is_gone_on_loan(manager) { none } else { manager }
+}
+
+// True of a duplicate, and of a listing for nobody who works here, unless it's kept.
 pub spec fn Comparison.is_surplus(self, id: ListingId) -> Bool {
   @directory.listings.get(Int(id)) is some(listing)
+    and not @directory.is_kept(id)
     and not (@staff.find(listing.employee) is some(person) and @matches.get(person)?.listing == id)
 }
 

@@ -19,8 +19,12 @@ pub fn Route.is_shared_by(self, people: [PersonId]) -> Bool {
   people.size >= if @is_internal { 2 } else { 1 }
 }
 
-// `people` are those whose own manager changes. The rest of each team follows them.
+// `people` are those whose own manager changed. The rest of each team follows them.
 pub data Move { route: Route, teams: Map<UnitId, Int> = Map(), people: List<PersonId> = [] }
+
+pub fn Move.people_to_change(self, both: Comparison) -> List<PersonId> {
+  @people.filter(person => not both.is_kept(person))
+}
 
 // The people who are together in both versions: in one team of the directory, and in one unit. Each
 // has the section that they count in.

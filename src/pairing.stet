@@ -8,6 +8,7 @@ import ./positions { NameId, Tree, UnitId }
 import ./staffing { PersonId }
 
 // People in one of the directory's teams who belong together under another official name.
+// `people` leaves out those whose rows are kept.
 pub data Transfer { team: TeamId, name: NameId, people: List<PersonId> }
 
 pub type Regrouping =
@@ -49,6 +50,7 @@ type Members {
   employees: Set<Text> = Set(),
   people: List<(PersonId, UnitId?)> = [],  // Each has the unit that they count for, if any.
   to_remove: List<ListingId> = [],
+  has_kept_outsider: Bool = false,  // A row is kept for someone who doesn't work here.
   votes: Map<UnitId, Int> = Map(),
   votes_by_name: Map<NameId, Int> = Map(),
 }
@@ -86,18 +88,25 @@ pub fn pair(both: Comparison) -> Pairing {
     units = destinations(both.staff.tree, named, successor, members, unit_sizes)
     leaving = pairing.assign(both, team, members, units)
     if leaving.is_empty() {
-      if named is not none { continue }
+      if named is not none or is_left_open(both, members) { continue }
       pairing.regroupings.push(:closed(team, members.to_remove))
       pairing.removed.extend(members.to_remove)
     } else if leaving.all((_, transfer) => transfer.name == successor) {
       for unit, transfer in leaving { absorbed.get_or_insert(unit, []).push(transfer) }
     } else {
-      pairing.regroupings.push(:split(team, combined(leaving.values())))
+      parts = combined(leaving.values()).filter(part => not part.people.is_empty())
+      if not parts.is_empty() { pairing.regroupings.push(:split(team, parts)) }
     }
   }
 
   pairing.regroupings.append(renamed_or_merged(both, members_of, absorbed))
   pairing
+}
+
+// Returns true if closing a team would only remove kept rows, or only correct them one by one.
+fn is_left_open(both: Comparison, members: Members) -> Bool {
+  members.to_remove.is_empty()
+    and (members.has_kept_outsider or members.people.all(((person, _)) => both.is_kept(person)))
 }
 
 fn acting_managers(both: Comparison) -> Set<PersonId> {
@@ -130,6 +139,7 @@ fn renamed_or_merged(
     alike.get_or_insert((name, teams), []).extend(transfers)
   }
 
+  alike.retain((_, parts) => parts.any(part => not part.people.is_empty()))
   alike.map(((name, teams), parts) => {
     transfers = combined(parts)
     if teams.size > 1 {
@@ -168,6 +178,8 @@ fn gather(both: Comparison) -> Map<TeamId, Members> {
       unit = voted else continue
       members.votes.increment(unit)
       members.votes_by_name.increment(both.staff.tree.name_of(unit))
+    } else if both.directory.is_kept(id) {
+      members.has_kept_outsider = true
     } else {
       members.to_remove.push(id)
     }
@@ -262,7 +274,8 @@ fn Pairing.assign(
     unit = seats.max_by(seat => seat.unit == voted)?.unit else continue
     name = both.staff.tree.name_of(unit)
     @unit_shown[person] = unit
-    leaving.get_or_insert(unit, Transfer { team, name, people: [] }).people.push(person)
+    edit transfer = leaving.get_or_insert(unit, Transfer { team, name, people: [] })
+    if not both.is_kept(person) { transfer.people.push(person) }
   }
 
   leaving

@@ -26,8 +26,8 @@ pub type Finding = regrouped(Regrouping) | moved(Move) | individual(PersonId) | 
 // One entry in the report, and the edits that it calls for.
 pub data Step { finding: Finding, edits: List<Edit> }
 
-// `chart` is where the steps lead. `explained` counts the people whose difference needs no
-// correction, by what explains it.
+// `chart` is where the steps lead, without the lines of kept rows. `explained` counts the people
+// whose difference needs no correction, by what explains it.
 pub data Plan { steps: List<Step>, chart: Chart, explained: Map<Explanation, Int> }
 
 // The steps go from the top of the chart down. So when one gives a person a manager, all the lines
@@ -45,7 +45,7 @@ pub fn make(both: Comparison) -> Plan {
   settled = settle_lines(both, team_moves)
 
   first = regrouping_steps(both, paired)
-  middle = top_down_steps(both, paired, settled, schedule(settled, team_moves))
+  middle = top_down_steps(both, paired, settled, schedule(both, settled, team_moves))
   last = departure_steps(both, paired)  // By then, nobody reports to these.
   proof parts_lead_to(
     both,
@@ -60,11 +60,11 @@ pub fn make(both: Comparison) -> Plan {
   Plan { steps: first + middle + last, chart: settled, explained }
 }
 
-// Each move is under its first person. All of its people are at one level, so any could stand for
-// it.
+// Each move is under the first person whom it changes. Those are all at one level, so any could
+// stand for it.
 type Schedule { moves_at: Map<PersonId, List<Move>> = Map(), moved: Set<PersonId> = Set() }
 
-fn schedule(settled: Chart, take team_moves: List<Move>) -> Schedule {
+fn schedule(both: Comparison, settled: Chart, take team_moves: List<Move>) -> Schedule {
   claim result.fits(settled)
 
   var planned = Schedule {}
@@ -72,10 +72,12 @@ fn schedule(settled: Chart, take team_moves: List<Move>) -> Schedule {
     invariant planned.fits(settled)
 
     // Someone whose line had to change again to avoid a loop is corrected alone.
-    move.people.retain(person => manager_in(settled, person) == move.route.to)
+    move.people.retain(
+      person => both.is_kept(person) or manager_in(settled, person) == move.route.to
+    )
     if not move.route.is_shared_by(move.people) { continue }
 
-    first = move.people[0]
+    first = move.people_to_change(both).first() else continue
     planned.moved.extend(move.people)
     planned.moves_at.get_or_insert(first, []).push(move)
   }
@@ -188,7 +190,8 @@ fn count_explained(both: Comparison, paired: Pairing, settled: Chart) -> Map<Exp
   var counts = Map<Explanation, Int>()
   for id: PersonId, _ in both.staff.people {
     var explanations = Set<Explanation>()
-    if both.accepted_line(id) is some(line) and line.manager == manager_in(settled, id) {
+    if both.accepted_line(id) is some(line)
+        and (both.is_kept(id) or line.manager == manager_in(settled, id)) {
       if line.explanation is some(explanation) { explanations.add(explanation) }
     }
 
@@ -217,7 +220,8 @@ fn relabel(both: Comparison, transfer: Transfer) -> List<Edit> {
 }
 
 fn move_step(both: Comparison, move: Move) -> Step {
-  edits = move.people.map(person => Edit.set_manager(both.matches[person].listing, move.route.to))
+  edits = move.people_to_change(both)
+    .map(person => Edit.set_manager(both.matches[person].listing, move.route.to))
   Step { finding: :moved(move), edits }
 }
 
@@ -247,6 +251,10 @@ fn settle_lines(both: Comparison, team_moves: [Move]) -> Chart {
     for person in move.people { wanted[Size(person)] = move.route.to.map(id => Size(id)) }
   }
 
+  for person, _ in both.matches {
+    if both.is_kept(person) { wanted[Size(person)] = none }
+  }
+
   chart.settle(wanted, fallback)
 }
 
@@ -272,7 +280,8 @@ fn missing_people(both: Comparison, settled: Chart) -> Set<PersonId> {
     result.has(id) or is_listed_if_due(both, [], id)
   }
 
-  var missing = Set<PersonId>(), managers = Set<PersonId>()
+  var missing = Set<PersonId>()
+  var managers = Set.of(both.directory.kept.values().filter_map(id => both.manager_listed(id)))
   order = top_down(both, settled)
   for at, person in reverse order {
     invariant every other in missing { not both.matches.has(other) }
@@ -314,6 +323,8 @@ fn corrections(
   var edits = found.duplicates
     .filter(listing => not paired.removed.has(listing))
     .map(listing => Edit.remove(listing))
+  if both.is_kept(person) { return edits }
+
   if not paired.unit_shown.has(person) {
     edits.push(:set_team(found.listing, current_label(both, person)))
   }

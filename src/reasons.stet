@@ -15,8 +15,12 @@ pub type Reason =
 pub fn for_step(both: Comparison, step: Step) -> Reason? {
   match step.finding {
     :regrouped(_) => none
-    :moved(move) => for_manager(both, move.people[0], both.matches[move.people[0]].listing)
+    :moved(move) => {
+      first = move.people_to_change(both)[0]
+      for_manager(both, first, both.matches[first].listing)
+    }
     :individual(person) => step.edits.filter_map(change => for_edit(both, person, change)).first()
+    :departed(listing) if both.directory.has_kept_row(both.listing(listing).employee) => none
     :departed(listing) =>
       outside_dates(both, both.listing(listing).employee, own => own.role is not :lent_outside)
   }

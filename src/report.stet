@@ -85,7 +85,11 @@ fn describe_finding(both: Comparison, step: Step) -> Text {
     }
     :departed(id) => {
       listing = both.listing(id)
-      "{leaver_name(both, listing)}: remove line {listing.line}. They hold no position."
+      if both.directory.has_kept_row(listing.employee) {
+        "{leaver_name(both, listing)}: {instruction(both, :remove(id))}."
+      } else {
+        "{leaver_name(both, listing)}: remove line {listing.line}. They hold no position."
+      }
     }
   }
 }
@@ -126,7 +130,8 @@ fn describe_move(both: Comparison, move: Move) -> Text {
 
   heading = if move.route.is_internal { "New manager" } else { "Moved" }
   (from, to) = (listed_name(both, move.route.from), name_of(both, move.route.to))
-  whose = if move.people is [only] { name_of(both, only) } else { "{move.people.size} of them" }
+  people = move.people_to_change(both)
+  whose = if people is [only] { name_of(both, only) } else { "{people.size} of them" }
   "{heading}: {series(teams)}, from {from} to {to}. Change the manager of {whose}."
 }
 

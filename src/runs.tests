@@ -17,19 +17,19 @@ pub data Run { file: Text, both: Comparison, steps: List<Step>, printed: Text }
 
 pub fn run(world: World) -> Run { run_files(world.files()) }
 
-pub fn run_files(files: Files) -> Run {
+pub fn run_files(files: Files, keep: Text? = none) -> Run {
   staff = staff_in(files)
   reconcile(
     files.directory,
     staff,
-    directory.parse(files.directory, staff, glossary.parse(files.glossary)),
+    directory.parse(files.directory, staff, glossary.parse(files.glossary), keep),
   )
 }
 
-pub fn run_by_name(files: Files, alias_rows: Str = "") -> Run {
+pub fn run_by_name(files: Files, alias_rows: Str = "", keep: Text? = none) -> Run {
   staff = staff_in(files)
   known = known_names.with_aliases(staff, "employee,name\n{alias_rows}")
-  listed = matching.parse(files.directory, staff, glossary.parse(files.glossary), known)
+  listed = matching.parse(files.directory, staff, glossary.parse(files.glossary), known, keep)
   reconcile(files.directory, staff, listed)
 }
 

@@ -1,0 +1,109 @@
+// Examples of what a run does with kept rows. A row that ends in ",keep" is marked.
+import ./runs { Run, run_by_name, run_files }
+import ./samples { department, directory_with, january, named_files, terms }
+import ./worlds { Files }
+
+fn with_notes(files: Files) -> Files {
+  lines = files.directory.lines()
+  rows = lines[1..].map(row => if row.ends_with(",keep") { "{row}\n" } else { "{row},\n" })
+  Files { ..files, directory: "{lines[0]},note\n{rows.join("")}" }
+}
+
+// Also expects a second run to find nothing.
+fn keeping(changes: [Str], assigned: Str = "") -> Run {
+  files = with_notes(Files {
+    positions: department,
+    assignments: "employee,kind,position,start,end,name\n{assigned}",
+    directory: directory_with(changes),
+    glossary: terms,
+  })
+
+  done = run_files(files, keep: "note")
+  expect run_files(Files { ..files, directory: done.corrected_file() }, keep: "note").steps
+    .is_empty()
+  done
+}
+
+test "a kept row stays, though its person or its manager has left" {
+  done = keeping(["jo,Jo,Old,zed,keep", "zed,Zed,Policy,ivy", "yan,Yan,Policy,zed,keep"])
+  expect done.numbered() == ["Zed (zed): remove line 12. They hold no position."]
+  expect done.printed.contains("Headcount: 10\n")
+}
+
+test "being kept doesn't make someone a right manager" {
+  expect keeping(["di,Di,Payroll,zed", "zed,Zed,Payroll,cy,keep"]).numbered()
+    == ["Di (di): change manager from employee zed to Cy (cy)."]
+}
+
+test "a kept person's other rows are duplicates, even if they're right or marked" {
+  done = keeping(
+    [
+      "jo,Jo,Policy,ivy", "jo,Jo,Audit,bo,keep", "zed,Zed,Policy,ivy", "zed,Zed,Audit,bo,keep",
+      "zed,Zed,Audit,bo,keep",
+    ],
+    "zed,loan,POL,2026-01-01,2026-12-31,Zed",
+  )
+
+  expect done.numbered() == [
+    "Jo (jo): remove the duplicate on line 11.",
+    "Zed (zed): remove the duplicate on line 13.",
+    "Zed (zed): remove the duplicate on line 15.",
+  ]
+}
+
+test "by name, the duplicate of a kept row gets no alias suggestion" {
+  files = named_files("E1,E,East,4,Robert Roy", "Bob Roy,East,Omar Haddad\nROY Bob,East,,keep")
+  expect run_by_name(with_notes(files), keep: "note").numbered() == [
+    `Robert Roy (4): add to "East", reporting to Omar Haddad (2).`,
+    "Bob Roy: remove the duplicate on line 5.",
+  ]
+}
+
+test "kept rows count towards a move and its size, but not in what it changes" {
+  expect keeping(["flo,Flo,Audit,ivy,keep", "gus,Gus,Audit,ivy,keep", "hal,Hal,Audit,ivy"])
+      .numbered()
+    == [`Moved: 3 people in "Audit", from Ivy (ivy) to Bo (bo). Change the manager of Hal (hal).`]
+  expect keeping(["cy,Cy,Payroll,ivy,keep"]).steps.is_empty()
+}
+
+test "a new manager is still the team's finding if only one row is left to change" {
+  expect keeping(["di,Di,Payroll,zed,keep", "ed,Ed,Payroll,zed"]).numbered() == [
+    `New manager: 3 people in "Payroll", from employee zed to Cy (cy). Change the manager of Ed (ed).`,
+  ]
+}
+
+test "kept rows count towards a merger, but not in what it changes" {
+  expect keeping(["flo,Flo,A,bo,keep", "gus,Gus,B,bo", "hal,Hal,B,bo"]).numbered()
+    == [`Merged: "A" and "B" are one team. List 2 people under "Audit".`]
+  expect keeping(["flo,Flo,A,bo,keep"]).steps.is_empty()
+}
+
+test "a split leaves out a part that's all kept" {
+  policy: List<Str> = ["ivy,Ivy,Old,ann,keep", "jo,Jo,Old,ivy,keep"]
+  expect keeping(policy + ["di,Di,Old,cy,keep", "ed,Ed,Old,cy"]).numbered()
+    == [`Split: "Old" combines separate teams. List 1 person under "Payroll".`]
+  expect keeping(policy + ["di,Di,Old,cy,keep", "ed,Ed,Old,cy,keep"]).steps.is_empty()
+}
+
+test "a team that matches none is only reported if there's something left to change" {
+  expect keeping(["yan,Yan,Old,bo,keep", "zed,Zed,Old,bo"]).numbered() == [
+    `Outdated: "Old" matches no official team. Remove line 13, for people who have left or are listed elsewhere.`,
+  ]
+
+  change = `Ed (ed): change team from "Old" to "Payroll".`
+  expect keeping(["yan,Yan,Old,bo,keep", "ed,Ed,Old,cy"]).numbered() == [change]
+  expect keeping(["flo,Flo,Old,bo,keep", "ed,Ed,Old,cy"]).numbered()
+    == [`Outdated: "Old" matches no official team. Its people are corrected one by one.`, change]
+  expect keeping(["flo,Flo,Old,bo,keep", "ed,Ed,Old,cy,keep"]).steps.is_empty()
+}
+
+test "a visitor is added if a kept row is under them, and not if it only should be" {
+  acting = "zed,acting,POL,{january},Zed"
+  expect keeping([each("jo,Jo,Policy,zed,keep", "yan,Yan,Policy,zed,keep")], acting).numbered()
+    == [`Zed (zed): add to "Policy", reporting to Ann (ann).`]
+  expect keeping(["jo,Jo,Policy,bo,keep"], acting).steps.is_empty()
+}
+
+test "a kept row that a vacancy explains is counted with the others" {
+  expect keeping(["flo,Flo,Audit,bo,keep"]).printed == keeping([]).printed
+}
