@@ -55,6 +55,8 @@ pub fn Directory.is_kept(self, id: ListingId) -> Bool { @kept.get(@listings[id].
 
 pub fn Directory.has_kept_row(self, employee: Str) -> Bool { @kept.has(employee) }
 
+pub fn Directory.with_none_kept(self) -> Directory { Directory { ..self, kept: Map() } }
+
 pub fn Directory.team_of(self, listing: ListingId) -> TeamId { @by_listing[listing] }
 
 pub fn Directory.official_name(self, listing: ListingId) -> NameId? {

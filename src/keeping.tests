@@ -107,3 +107,18 @@ test "a visitor is added if a kept row is under them, and not if it only should 
 test "a kept row that a vacancy explains is counted with the others" {
   expect keeping(["flo,Flo,Audit,bo,keep"]).printed == keeping([]).printed
 }
+
+fn kept_line(people: Str) -> Text {
+  "  Kept as listed, though the personnel system differs ({people}).\n\n"
+}
+
+test "the explained differences end with the kept rows that would have been changed or removed" {
+  done = keeping(["di,Di,Payroll,cy,keep", "ed,Ed,Policy,ivy,keep", "zed,Zed,Policy,ivy,keep"])
+  expect done.printed.ends_with("(3 people).\n{kept_line("2 people")}There's nothing to correct.\n")
+}
+
+test "a kept row that's right is counted if it would have been the duplicate" {
+  expect keeping(["jo,Jo,Policy,ivy", "jo,Jo,Policy,ivy,keep"]).printed
+    .contains(kept_line("1 person"))
+  expect not keeping(["jo,Jo,Policy,ivy,keep", "jo,Jo,Policy,ivy"]).printed.contains("Kept")
+}

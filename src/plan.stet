@@ -21,18 +21,39 @@ pub type Edit =
   | set_manager(ListingId, manager: PersonId?)
   | remove(ListingId)
 
+pub fn Edit.listing(self) -> ListingId? {
+  match self {
+    :add(_, _, _) => none
+    :set_team(id, _) | :set_manager(id, _) | :remove(id) => id
+  }
+}
+
 pub type Finding = regrouped(Regrouping) | moved(Move) | individual(PersonId) | departed(ListingId)
 
 // One entry in the report, and the edits that it calls for.
 pub data Step { finding: Finding, edits: List<Edit> }
 
 // `chart` is where the steps lead, without the lines of kept rows. `explained` counts the people
-// whose difference needs no correction, by what explains it.
-pub data Plan { steps: List<Step>, chart: Chart, explained: Map<Explanation, Int> }
+// whose difference needs no correction, by what explains it. `spared` counts the kept rows that
+// would otherwise have been changed or removed.
+pub data Plan { steps: List<Step>, chart: Chart, explained: Map<Explanation, Int>, spared: Int = 0 }
+
+pub fn make(both: Comparison) -> Plan {
+  planned = top_down_plan(both)
+  if both.directory.kept.is_empty() { return planned }
+
+  usual = top_down_plan(Comparison(both.staff, both.directory.with_none_kept()))
+  Plan { ..planned, spared: count_kept_rows(both, usual.steps) }
+}
+
+fn count_kept_rows(both: Comparison, steps: [Step]) -> Int {
+  edited = steps.flat_map(step => step.edits).filter_map(change => change.listing())
+  Set.of(edited).count(id => both.directory.is_kept(id))
+}
 
 // The steps go from the top of the chart down. So when one gives a person a manager, all the lines
 // above that manager are already final, and it can't close a loop.
-pub fn make(both: Comparison) -> Plan {
+fn top_down_plan(both: Comparison) -> Plan {
   claim leads_to(both, result.chart, edits_in(result.steps))
 
   // Whether a line is kept or corrected, only an assignment in force lets it differ.

@@ -33,7 +33,11 @@ pub fn render(both: Comparison, plan: Plan) -> Text {
 
   add_section(edit out, "Teams", teams)
   add_section(edit out, "Individual corrections", individuals)
-  add_section(edit out, "Explained, with nothing to correct", explanations(both, plan.explained))
+  add_section(
+    edit out,
+    "Explained, with nothing to correct",
+    explanations(both, plan.explained) + kept_entries(plan),
+  )
   out.add(
     if plan.steps.is_empty() {
       "\nThere's nothing to correct.\n"
@@ -154,6 +158,11 @@ pub fn explanations(both: Comparison, explained: Map<Explanation, Int>) -> List<
   }
 
   entries
+}
+
+fn kept_entries(plan: Plan) -> List<Text> {
+  if plan.spared == 0 { return [] }
+  ["Kept as listed, though the personnel system differs ({head_count(plan.spared)})."]
 }
 
 fn describe_assignment(both: Comparison, person: PersonId) -> Text {
