@@ -6,7 +6,7 @@ import ./known_names { KnownNames }
 import ./labels
 import ./positions { NameId }
 import ./sheet
-import ./staffing { Staffing }
+import ./staffing { PersonId, Staffing }
 
 pub type ListingId = index of Directory.listings
 pub type TeamId = index of Directory.teams
@@ -23,6 +23,12 @@ pub fn Identifier.columns(self) -> [Str] {
     :number => columns_by_number
     :full_name(_, _) => columns_by_name
   }
+}
+
+// Returns true if a cell that's meant for this person could be read as another.
+pub fn Identifier.is_shared(self, person: PersonId) -> Bool {
+  :full_name(known, _) = self else return false
+  known.names_of(person).any(name => known.is_shared(name))
 }
 
 // One row of the file. `label` is the team's name as it's written there. If the file has no

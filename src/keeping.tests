@@ -3,14 +3,14 @@ import ./runs { Run, run_by_name, run_files }
 import ./samples { department, directory_with, january, named_files, terms }
 import ./worlds { Files }
 
-fn with_notes(files: Files) -> Files {
+pub fn with_notes(files: Files) -> Files {
   lines = files.directory.lines()
   rows = lines[1..].map(row => if row.ends_with(",keep") { "{row}\n" } else { "{row},\n" })
   Files { ..files, directory: "{lines[0]},note\n{rows.join("")}" }
 }
 
 // Also expects a second run to find nothing.
-fn keeping(changes: [Str], assigned: Str = "") -> Run {
+pub fn keeping(changes: [Str], assigned: Str = "") -> Run {
   files = with_notes(Files {
     positions: department,
     assignments: "employee,kind,position,start,end,name\n{assigned}",

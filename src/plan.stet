@@ -3,6 +3,7 @@ part proofs/plan
 
 import ./chart { Chart }
 import ./comparison { Comparison }
+import ./detours { Settled }
 import ./directory { ListingId }
 import ./lines { Explanation }
 import ./moves { Move }
@@ -34,9 +35,16 @@ pub type Finding = regrouped(Regrouping) | moved(Move) | individual(PersonId) | 
 pub data Step { finding: Finding, edits: List<Edit> }
 
 // `chart` is where the steps lead, without the lines of kept rows. `explained` counts the people
-// whose difference needs no correction, by what explains it. `spared` counts the kept rows that
-// would otherwise have been changed or removed.
-pub data Plan { steps: List<Step>, chart: Chart, explained: Map<Explanation, Int>, spared: Int = 0 }
+// whose difference needs no correction, by what explains it. Those who are `held_back` can't have a
+// right manager because of a kept row. `spared` counts the kept rows that would
+// otherwise have been changed or removed.
+pub data Plan {
+  steps: List<Step>,
+  chart: Chart,
+  explained: Map<Explanation, Int>,
+  held_back: List<PersonId>,
+  spared: Int = 0,
+}
 
 pub fn make(both: Comparison) -> Plan {
   planned = top_down_plan(both)
@@ -63,7 +71,7 @@ fn top_down_plan(both: Comparison) -> Plan {
 
   paired = pairing.pair(both)
   team_moves = moves.find(both, paired)
-  settled = settle_lines(both, team_moves)
+  Settled { chart: settled, held_back } = detours.settle(both, settle_lines(both, team_moves))
 
   first = regrouping_steps(both, paired)
   middle = top_down_steps(both, paired, settled, schedule(both, settled, team_moves))
@@ -78,7 +86,7 @@ fn top_down_plan(both: Comparison) -> Plan {
   )
 
   explained = count_explained(both, paired, settled)
-  Plan { steps: first + middle + last, chart: settled, explained }
+  Plan { steps: first + middle + last, chart: settled, explained, held_back }
 }
 
 // Each move is under the first person whom it changes. Those are all at one level, so any could
@@ -272,14 +280,18 @@ fn settle_lines(both: Comparison, team_moves: [Move]) -> Chart {
     for person in move.people { wanted[Size(person)] = move.route.to.map(id => Size(id)) }
   }
 
-  for person, _ in both.matches {
-    if both.is_kept(person) { wanted[Size(person)] = none }
+  // A loop may be cut at a kept row, but only in the chart.
+  for person, found in both.matches {
+    if not both.is_kept(person) { continue }
+
+    wanted[Size(person)] = both.manager_listed(found.listing).map(id => Size(id))
+    fallback[Size(person)] = none
   }
 
   chart.settle(wanted, fallback)
 }
 
-fn manager_in(settled: Chart, person: PersonId) -> PersonId? {
+pub fn manager_in(settled: Chart, person: PersonId) -> PersonId? {
   claim Int(person) < settled.places.size and result == manager_of(settled, person)
 
   settled.place_of(Size(person)).manager.map(number => PersonId(number))

@@ -36,7 +36,7 @@ pub fn render(both: Comparison, plan: Plan) -> Text {
   add_section(
     edit out,
     "Explained, with nothing to correct",
-    explanations(both, plan.explained) + kept_entries(plan),
+    explanations(both, plan.explained) + kept_entries(both, plan),
   )
   out.add(
     if plan.steps.is_empty() {
@@ -160,9 +160,17 @@ pub fn explanations(both: Comparison, explained: Map<Explanation, Int>) -> List<
   entries
 }
 
-fn kept_entries(plan: Plan) -> List<Text> {
-  if plan.spared == 0 { return [] }
-  ["Kept as listed, though the personnel system differs ({head_count(plan.spared)})."]
+fn kept_entries(both: Comparison, plan: Plan) -> List<Text> {
+  var entries = plan.held_back.map(person => {
+    manager = name_of(both, both.staff.current_manager(person))
+    "{name_of(both, person)} can't be listed under {manager}, since a kept row would make that a loop."
+  })
+
+  if plan.spared > 0 {
+    entries.push("Kept as listed, though the personnel system differs ({head_count(plan.spared)}).")
+  }
+
+  entries
 }
 
 fn describe_assignment(both: Comparison, person: PersonId) -> Text {
