@@ -29,6 +29,12 @@ pub fn Hierarchy.add(edit self, link: Link) {
   @rows.push(link)
 }
 
+pub fn Hierarchy.set_manager(edit self, row: Size, manager: Text?) {
+  if manager is not none and @searched.has(@rows[row].employee) { @searched = Set() }
+
+  @rows[row].manager = manager
+}
+
 // Returns true if none of the links' employees is at or above any of their managers. Then no loop
 // can go through them.
 pub fn Hierarchy.can_take(edit self, links: [Link]) -> Bool {

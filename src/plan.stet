@@ -7,6 +7,7 @@ import ./detours { Settled }
 import ./directory { ListingId }
 import ./lines { Explanation }
 import ./moves { Move }
+import ./ordering
 import ./pairing { Pairing, Regrouping, Transfer }
 import ./plan_rules {
   are_in_order, are_right, edits_in, is_dealt_with, is_listed_if_due, is_right, leads_to, level_of,
@@ -51,7 +52,11 @@ pub fn make(both: Comparison) -> Plan {
   if both.directory.kept.is_empty() { return planned }
 
   usual = top_down_plan(Comparison(both.staff, both.directory.with_none_kept()))
-  Plan { ..planned, spared: count_kept_rows(both, usual.steps) }
+  Plan {
+    ..planned,
+    steps: ordering.safe_order(both, usual.chart, planned.steps),
+    spared: count_kept_rows(both, usual.steps),
+  }
 }
 
 fn count_kept_rows(both: Comparison, steps: [Step]) -> Int {
@@ -60,7 +65,7 @@ fn count_kept_rows(both: Comparison, steps: [Step]) -> Int {
 }
 
 // The steps go from the top of the chart down. So when one gives a person a manager, all the lines
-// above that manager are already final, and it can't close a loop.
+// above that manager are already final, and it can't close a loop, unless a row is kept.
 fn top_down_plan(both: Comparison) -> Plan {
   claim leads_to(both, result.chart, edits_in(result.steps))
 
