@@ -26,12 +26,13 @@ data Options {
   assignments: cli.File?,  // CSV with employee, kind (acting or loan), position, start and end
   by_name: Bool,           // match people by name, for a directory with no employee numbers
   aliases: cli.File?,      // CSV with employee and name, for other names that people go by
+  keep: Text?,             // leave rows as they are if they have anything in this directory column
   on: Date?,               // the day to compare, such as 2027-03-31 (default: today)
   corrected: Bool,         // print the corrected directory in place of the report
 } where by_name or aliases is none, "--aliases needs --by-name"
 
 Options is cli.Cli {
-  positions as "POSITIONS", directory as "DIRECTORY", on as "--on DATE"
+  positions as "POSITIONS", directory as "DIRECTORY", keep as "--keep COLUMN", on as "--on DATE"
 }
 
 data Trouble { messages: List<Text> }
@@ -71,7 +72,10 @@ fn load_staffing(options: Options) -> Staffing {
 // Returns the directory's text too.
 fn load_directory(options: Options, staff: Staffing, terms: Glossary) -> (Text, Directory) {
   if not options.by_name {
-    return load(options.directory, text => (copy text, directory.parse(text, staff, terms)))
+    return load(
+      options.directory,
+      text => (copy text, directory.parse(text, staff, terms, options.keep)),
+    )
   }
 
   known = match options.aliases {
@@ -79,7 +83,10 @@ fn load_directory(options: Options, staff: Staffing, terms: Glossary) -> (Text, 
     none => KnownNames(staff)
   }
 
-  load(options.directory, text => (copy text, matching.parse(text, staff, terms, known)))
+  load(
+    options.directory,
+    text => (copy text, matching.parse(text, staff, terms, known, options.keep)),
+  )
 }
 
 fn run(options: Options) -> u8 {

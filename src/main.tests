@@ -120,3 +120,214 @@ test "every row that could be for several people is named, and nothing is printe
     }
   })
 }
+
+const led_payroll = """
+  position,reports_to,team,employee,name
+  DM,,Office,1,Dana Fox
+  F,DM,Finance,2,Omar Haddad
+  P,DM,Payroll,3,Lucie Roy
+  P1,P,Payroll,4,Tom Singh
+  P2,P,Payroll,5,Mei Chen
+  """
+
+const vacant_payroll = """
+  position,reports_to,team,employee,name
+  DM,,Office,1,Dana Fox
+  F,DM,Finance,2,Omar Haddad
+  P,DM,Payroll,,
+  P1,P,Payroll,3,Lucie Roy
+  P2,P,Payroll,4,Tom Singh
+  P3,P,Payroll,5,Mei Chen
+  """
+
+fn run_on(positions_file: Str, directory_file: Str, options: Str) -> CommandResult {
+  write_file("positions.csv", "{positions_file}\n")
+  write_file("directory.csv", "{directory_file}\n")
+  run_command("positions.csv directory.csv --on 2027-01-08 {options}")
+}
+
+fn payroll_report(exit_code: u8, body: Str) -> CommandResult {
+  heading = "The directory against the personnel system on 2027-01-08\nHeadcount: 5"
+  CommandResult { exit_code, stdout: "{heading}\n\n{body}\n" }
+}
+
+test "students and contractors are kept, and a space isn't a mark" with scenarios {
+  listed = """
+    employee,name,team,manager,note
+    1,Dana Fox,Office,,
+    2,Omar Haddad,Finance,1,
+    3,Lucie Roy,Payroll,1,
+    4,Tom Singh,Payroll,3,
+    5,Mei Chen,Payroll,3,
+    901,Sam Lee,Payroll,3,student
+    99,Gil Fortin,Finance,2, 
+    902,Kim Park,Finance,2,contractor
+    """
+  body = """
+    Individual corrections
+      1. Gil Fortin (99): remove line 8. They hold no position.
+
+    Explained, with nothing to correct
+      Kept as listed, though the personnel system differs (2 people).
+
+    Make the changes in the order of their numbers, so that none creates a reporting loop.
+    Line numbers are those of the original file, so blank a line and don't delete it.
+    """
+
+  scenarios.run(main, autostart: false, () => {
+    expect run_on(led_payroll, listed, "--keep note") == payroll_report(1, body)
+  })
+}
+
+test "if only kept rows differ, there's nothing to correct" with scenarios {
+  listed = """
+    employee,name,team,manager,Catégorie
+    1,Dana Fox,Office,,
+    2,Omar Haddad,Finance,1,checked
+    3,Lucie Roy,Payroll,1,
+    4,Tom Singh,Payroll,1,
+    5,Mei Chen,Payroll,1,
+    901,Sam Lee,Summer Students,2,student
+    902,Kim Park,Summer Students,2,student
+    """
+  body = """
+    Explained, with nothing to correct
+      Levels skipped for a vacancy in P (3 people).
+      Kept as listed, though the personnel system differs (2 people).
+
+    There's nothing to correct.
+    """
+
+  scenarios.run(main, autostart: false, () => {
+    expect run_on(vacant_payroll, listed, "--keep categorie") == payroll_report(0, body)
+  })
+}
+
+test "a team that was renamed and moved is corrected around a kept row" with scenarios {
+  listed = """
+    employee,name,team,manager,note
+    1,Dana Fox,Office,,
+    2,Omar Haddad,Finance,1,
+    3,Lucie Roy,Pay Office,2,
+    4,Tom Singh,Pay Office,2,late paperwork
+    5,Mei Chen,Pay Office,2,
+    """
+  body = """
+    Teams
+      1. Outdated: "Pay Office" has the members of "Payroll". List 2 people under that name.
+      2. Moved: 3 people in "Payroll", from Omar Haddad (2) to Dana Fox (1). Change the manager of 2 of them.
+
+    Explained, with nothing to correct
+      Kept as listed, though the personnel system differs (1 person).
+
+    Make the changes in the order of their numbers, so that none creates a reporting loop.
+    """
+  after = """
+    employee,name,team,manager,note
+    1,Dana Fox,Office,,
+    2,Omar Haddad,Finance,1,
+    3,Lucie Roy,Payroll,1,
+    4,Tom Singh,Pay Office,2,late paperwork
+    5,Mei Chen,Payroll,1,
+    """
+
+  scenarios.run(main, autostart: false, () => {
+    expect run_on(vacant_payroll, listed, "--keep note") == payroll_report(1, body)
+    expect run_on(vacant_payroll, listed, "--keep note --corrected")
+      == CommandResult { exit_code: 1, stdout: "{after}\n" }
+  })
+}
+
+test "by name, a kept row stays though its manager is removed" with scenarios {
+  listed = """
+    name,team,manager,note
+    Dana Fox,Office,,
+    Omar Haddad,Finance,Dana Fox,
+    Lucie Roy,Payroll,Dana Fox,
+    Tom Singh,Payroll,Kim Park,
+    Mei Chen,Payroll,Lucie Roy,
+    Gil Fortin,Finance,Omar Haddad,
+    "PARK, Kim",Finance,Gil Fortin,contractor
+    """
+  after = """
+    name,team,manager,note
+    Dana Fox,Office,,
+    Omar Haddad,Finance,Dana Fox,
+    Lucie Roy,Payroll,Dana Fox,
+    Tom Singh,Payroll,Lucie Roy,
+    Mei Chen,Payroll,Lucie Roy,
+    "PARK, Kim",Finance,Gil Fortin,contractor
+    """
+
+  scenarios.run(main, autostart: false, () => {
+    expect run_on(led_payroll, listed, "--keep note --by-name --corrected")
+      == CommandResult { exit_code: 1, stdout: "{after}\n" }
+  })
+}
+
+test "the other rows of someone who is kept are duplicates" with scenarios {
+  listed = """
+    employee,name,team,manager,note
+    1,Dana Fox,Office,,
+    2,Omar Haddad,Finance,1,
+    3,Lucie Roy,Payroll,1,
+    4,Tom Singh,Payroll,3,
+    5,Mei Chen,Payroll,3,
+    5,Mei Chen,Finance,2,late paperwork
+    901,Sam Lee,Payroll,3,student
+    901,Sam Lee,Finance,2,student
+    """
+  body = """
+    Individual corrections
+      1. Mei Chen (5): remove the duplicate on line 6.
+      2. Sam Lee (901): remove the duplicate on line 9.
+
+    Explained, with nothing to correct
+      Kept as listed, though the personnel system differs (2 people).
+
+    Make the changes in the order of their numbers, so that none creates a reporting loop.
+    Line numbers are those of the original file, so blank a line and don't delete it.
+    """
+
+  scenarios.run(main, autostart: false, () => {
+    expect run_on(led_payroll, listed, "--keep note") == payroll_report(1, body)
+  })
+}
+
+test "someone is corrected to a manager whose own row is kept" with scenarios {
+  listed = """
+    employee,name,team,manager,note
+    1,Dana Fox,Office,,
+    2,Omar Haddad,Finance,1,
+    3,Lucie Roy,Payroll,2,late paperwork
+    4,Tom Singh,Payroll,3,
+    5,Mei Chen,Payroll,2,
+    """
+  body = """
+    Individual corrections
+      1. Mei Chen (5): change manager from Omar Haddad (2) to Lucie Roy (3).
+
+    Explained, with nothing to correct
+      Kept as listed, though the personnel system differs (1 person).
+
+    Make the changes in the order of their numbers, so that none creates a reporting loop.
+    """
+
+  scenarios.run(main, autostart: false, () => {
+    expect run_on(led_payroll, listed, "--keep note") == payroll_report(1, body)
+  })
+}
+
+test "a column that's missing or needed can't mark rows" with scenarios {
+  scenarios.run(main, autostart: false, () => {
+    listed = "employee,name,team,manager,note\n1,Dana Fox,Office,,"
+    expect run_on(led_payroll, listed, "--keep status") == CommandResult {
+      exit_code: 2,
+      stderr: "orgdiff: directory.csv: line 1: there's no column called status\n",
+    }
+
+    expect run_on(led_payroll, listed, "--keep employee").exit_code == 2
+    expect run_on(led_payroll, listed, "--keep Team --by-name").exit_code == 2
+    expect run_on(led_payroll, listed, "--keep employee --by-name").exit_code == 1
+  })
+}
