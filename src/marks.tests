@@ -1,0 +1,155 @@
+// Tries the rules for kept rows on random departments, with some of the directory's rows marked.
+import random
+import ./matching { UnclearRows }
+import ./named_worlds { with_own_names, with_shared_names }
+import ./runs { Run, run, run_by_name, run_files }
+import ./worlds { Entry, Files, World, looping_lines, messy_world }
+import ./plan
+
+// `marks` says which of the world's entries are marked.
+pub data Marked { world: World, marks: List<Bool> }
+
+pub fn marked_world(seed: u64) -> Marked {
+  var rng = random.new(seed ^ 1), world = messy_world(seed, has_namesakes: rng.below(2) == 0)
+  if rng.below(2) == 0 { world.damage(edit rng) }
+
+  odds = 2 + rng.below(5)
+  Marked { marks: world.entries.map(_ => rng.below(odds) == 0), world }
+}
+
+fn Marked.add_notes(self, files: Files) -> Files {
+  lines = files.directory.lines()
+  var directory = "{lines[0]},Note\n"
+  for at, is_marked in @marks {
+    note = if is_marked { "\" row {at}\"" } else { " " }
+    directory.add("{lines[at + 1]},{note}\n")
+  }
+
+  Files { ..files, directory }
+}
+
+fn Marked.files(self) -> Files { @add_notes(@world.files()) }
+
+pub fn Marked.run(self) -> Run { run_files(@files(), keep: "note") }
+
+// Returns the index of each person's first marked entry.
+fn Marked.kept(self) -> List<Int> {
+  var first = Map<Text, Int>()
+  for at, entry in @world.entries {
+    if @marks[at] { _ = first.get_or_insert(entry.employee, at) }
+  }
+
+  first.values()
+}
+
+test "the kept rows are the same at the end, byte for byte, and nobody is counted or listed twice" (
+  seed: u64,
+) {
+  marked = marked_world(seed)
+  done = marked.run()
+  expect done.corrected_file().lines().filter(line => line.contains(" row "))
+    == marked.kept().map(at => done.file.lines()[at + 1])
+  expect Set.of(done.result().map(entry => entry.employee)).size == done.result().size
+  expect done.printed.lines()[1] == run(marked.world).printed.lines()[1]
+}
+
+test "marks change nothing without the option, and nor does the option without marks" (seed: u64) {
+  marked = marked_world(seed)
+  blank = Marked { ..marked, marks: marked.marks.map(_ => false) }
+  usual = run(marked.world)
+  for done in [run_files(marked.files()), blank.run()] {
+    expect done.printed == usual.printed and done.result() == usual.result()
+  }
+}
+
+test "no step creates a loop, and a second run finds nothing to correct" (seed: u64) {
+  marked = marked_world(seed)
+  done = marked.run()
+  for count in 0..done.steps.size {
+    expect looping_lines(done.after(count)).has_all(looping_lines(done.after(count + 1)))
+  }
+
+  again = Files { ..marked.files(), directory: done.corrected_file() }
+  expect run_files(again, keep: "note").steps.is_empty()
+}
+
+test "every other row ends under a listed manager who is right, unless the report says why not" (
+  seed: u64,
+) {
+  marked = marked_world(seed)
+  done = marked.run()
+  after = World { ..marked.world, entries: done.result() }
+  kept = marked.kept().map(at => marked.world.entries[at])
+  for entry in after.entries.filter(each => not kept.has(each)) {
+    expect entry.manager == "" or after.entries.any(other => other.employee == entry.manager)
+
+    is_held_back = done.printed.contains("  {after.called(entry.employee)} can't be listed under ")
+    expect after.is_right(entry) != is_held_back
+    if not is_held_back { continue }
+
+    others = after.entries.filter(other => other != entry)
+    for manager in others.map(other => other.employee) + [""] {
+      choice = Entry { ..entry, manager }
+      expect not after.is_right(choice)
+        or looping_lines(others + [choice]).has((entry.employee, manager))
+    }
+  }
+}
+
+test "the kept rows that are counted are those that the usual run changes or removes" (seed: u64) {
+  marked = marked_world(seed)
+  usual = run(marked.world)
+  count =
+    marked.kept().count(at => not usual.corrected_file().lines().has(usual.file.lines()[at + 1]))
+  printed = marked.run().printed
+  line = "  Kept as listed, though the personnel system differs ({worlds.head_count(count)}).\n\n"
+  expect if count == 0 { not printed.contains("Kept") } else { printed.contains(line) }
+}
+
+// Assignments and duplicates are left out, since there a kept row changes what the others need.
+test "the steps are the usual ones without the kept rows, unless those would close a loop" (
+  seed: u64,
+) {
+  var marked = marked_world(seed)
+  marked.world.postings = []
+  for at, entry in marked.world.entries {
+    if marked.world.entries.count(other => other.employee == entry.employee) > 1 {
+      marked.marks[at] = false
+    }
+  }
+
+  var usual = run(marked.world), expected = List<plan.Step>()
+  for step in usual.steps {
+    edits =
+      step.edits.filter(change => not (change.listing() is some(id) and marked.marks[Int(id)]))
+    if not edits.is_empty() { expected.push(plan.Step { ..step, edits }) }
+  }
+
+  usual.steps = expected
+  for count in 0..expected.size {
+    if not looping_lines(usual.after(count)).has_all(looping_lines(usual.after(count + 1))) {
+      return
+    }
+  }
+
+  expect marked.run().steps.map(step => step.edits).filter(edits => not edits.is_empty())
+    == expected.map(step => step.edits)
+}
+
+test "where nobody shares a name, the corrections by name are those by number" (seed: u64) {
+  marked = marked_world(seed)
+  by_name = run_by_name(marked.add_notes(with_own_names(marked.world).files()), keep: "note")
+  expect by_name.steps.map(step => step.edits) == marked.run().steps.map(step => step.edits)
+}
+
+test "where many share names, a second run finds nothing to correct, unless it's refused" (
+  seed: u64,
+) {
+  var rng = random.new(seed)
+  marked = marked_world(seed)
+  files = marked.add_notes(with_shared_names(marked.world, edit rng).files())
+  first = run_by_name(files, keep: "note") catch UnclearRows(_) { return }
+  again = Files { ..files, directory: first.corrected_file() }
+  second = run_by_name(again, keep: "note") catch UnclearRows(_) { return }
+  expect second.steps.is_empty()
+}
