@@ -2,6 +2,7 @@
 
 ## Open questions about the spec
 - **What if a correction would close a loop through a kept row?** Say Lucie's row is kept under Tom, and the personnel system has Tom under Lucie. The ticket has Tom corrected as usual, but rule 3 outranks it. So we hold back that one change, and say so under "Explained, with nothing to correct", which alone doesn't make the exit code 1. The alternative is to refuse the run until Tom's row is marked too.
+- **By name, what if a shared name is part of such a loop?** Someone who is held back has a wrong manager, so a second run can take them for a teammate of their name. And where two managers of one name are both right for someone, a second run can pick the other. It may then find more to correct, against rule 5, until an alias gives each a name of their own. We keep rules 3 and 10 there. The alternative is to refuse the first run.
 - **Does a marked row that's right count as "Kept as listed" if it's a duplicate?** Without its mark it would have been removed, so we count it, though the personnel system doesn't differ from it.
 
 ## Rules that must always hold
@@ -9,7 +10,7 @@
 2. An acting appointment or a loan explains a difference only between its dates, both included.
 3. Corrections never create a reporting loop, even partway through them.
 4. Nobody is counted twice in the headcount, or listed twice in the corrected directory.
-5. The corrections are complete: once they're made, a second run finds nothing to correct. By name, it may be refused for people who can't be told apart.
+5. The corrections are complete: once they're made, a second run finds nothing to correct. By name, it may be refused for people who can't be told apart, and the second open question has two limits with kept rows.
 6. A directory that agrees with the personnel system, in either language, gets no corrections, also where teams share a name.
 7. Adding or dropping leading zeros changes nothing but how a number is written.
 8. Where nobody shares a name, a directory gets the same corrections by name as it would by number, in the same order.
@@ -84,6 +85,7 @@ Kept rows
 - A team that matches no official team isn't reported if every line that it would remove is kept, or if all of its rows are.
 - "Kept as listed" counts the kept rows that a run without `--keep` would change or remove.
 - Someone whose new manager would close a loop through a kept row gets another right manager, if one makes no loop. Otherwise the report names them, and they stay under the manager that they have, if that's nobody, or is one of the staff who is listed in the end and makes no loop. Failing that, they go to the nearest one above their own manager that day who makes no loop, or else to nobody. By name, those last two choices pass over anyone whose name is shared.
+- In looking for such loops by name, a kept row under a shared name is under everyone of that name, unless just one of them is right for it.
 - A loop through a kept row stays if the directory already has it and its other lines are right. It's only broken if that day's managers would do so, as with any loop of acceptable lines.
 - Steps are in the order that they'd have without `--keep`, but one that would close a loop at its turn waits until after the rest.
 

@@ -2,7 +2,9 @@
 // row can't change, so theirs has to give way.
 import ./chart { Chart }
 import ./comparison { Comparison }
+import ./directory { ListingId }
 import ./hierarchy { Hierarchy, Link }
+import ./known_names { Name }
 import ./lines
 import ./plan { manager_in }
 import ./staffing { PersonId }
@@ -10,20 +12,38 @@ import ./staffing { PersonId }
 // Those who are `held_back` can't have any manager who is right for them.
 pub data Settled { chart: Chart, held_back: List<PersonId> = [] }
 
-// The lines that are decided so far. Someone who is waiting for theirs has no row in `rows`.
-type Draft { rows: Hierarchy, managers: List<Size?> }
+// The lines that are decided so far. Those who are `waiting` for theirs have no row in `rows`.
+type Draft { rows: Hierarchy, managers: List<Size?>, waiting: List<PersonId> = [] }
 
-// Returns the chart that's nearest to `wanted`, in which kept rows have no line.
-pub fn settle(both: Comparison, wanted: Chart) -> Settled {
-  if both.directory.kept.is_empty() { return Settled { chart: wanted } }
+// Does what `chart.settle` does, and then makes way for the kept rows, which get no line.
+pub fn settle(both: Comparison, take wanted: List<Size?>, fallback: [Size?]) -> Settled {
+  if both.directory.kept.is_empty() { return Settled { chart: chart.settle(wanted, fallback) } }
 
-  var draft = Draft { rows: Hierarchy(), managers: List.filled(both.staff.people.size, none) }
-  for employee, id in both.directory.kept {
-    draft.rows.add(Link { employee, manager: both.listing(id).manager })
+  var draft = Draft(both, chart.settle(wanted, fallback))
+  loop {
+    // Whoever can't make their team's move tries their fallback, as a second run would have them
+    // do. That may lead into another loop, so everyone is settled again.
+    movers = draft.waiting.filter(
+      person => both.accepted_line(person) is none
+        and wanted[Size(person)] != fallback[Size(person)]
+    )
+    if movers.is_empty() { break }
+
+    for person in movers { wanted[Size(person)] = fallback[Size(person)] }
+    draft = Draft(both, chart.settle(wanted, fallback))
   }
 
+  draft.place_waiting(both, person => right_managers(both, person))
+  held_back = copy draft.waiting
+  draft.place_waiting(both, person => stand_ins(both, person))
+  Settled { chart: chart.settle(draft.managers, fallback), held_back }
+}
+
+// Gives everyone their manager in `wanted`, unless that would close a loop.
+fn Draft.new(both: Comparison, wanted: Chart) -> Draft {
+  var draft = Draft { rows: kept_rows(both), managers: List.filled(both.staff.people.size, none) }
+
   // A line that needs no change creates nothing, even if it's in a loop.
-  var waiting = List<PersonId>()
   for person: PersonId, _ in both.staff.people {
     if both.is_kept(person) or both.is_gone_on_loan(person) { continue }
 
@@ -31,20 +51,42 @@ pub fn settle(both: Comparison, wanted: Chart) -> Settled {
     if is_listed_under(both, person, manager) {
       draft.place(both, person, manager)
     } else {
-      waiting.push(person)
+      draft.waiting.push(person)
     }
   }
 
-  // Each round has everyone, so a line that's second best never gets in the way of a better one.
-  waiting = draft.place_each(both, waiting, person => [manager_in(wanted, person)])
-  held_back = draft.place_each(both, waiting, person => right_managers(both, person))
-  _ = draft.place_each(both, held_back, person => stand_ins(both, person))
+  draft.place_waiting(both, person => [manager_in(wanted, person)])
+  draft
+}
 
-  fallback = List.filled_by(
-    both.staff.people.size,
-    number => both.staff.current_manager(PersonId(number)).map(id => Size(id)),
-  )
-  Settled { chart: chart.settle(draft.managers, fallback), held_back }
+// A row with an unclear name for its manager is under everyone of that name, by way of its
+// stand-in.
+fn kept_rows(both: Comparison) -> Hierarchy {
+  var rows = Hierarchy(), unclear = Set<Name>()
+  for employee, id in both.directory.kept {
+    name = unclear_manager(both, id)
+    rows.add(Link { employee, manager: name?.stand_in() else both.listing(id).manager })
+    if name is some(shared) { unclear.add(shared) }
+  }
+
+  :full_name(known, _) = both.directory.identifier else return rows
+  for name in unclear {
+    for person in known.people_called(name) {
+      rows.add(Link { employee: name.stand_in(), manager: both.staff.people[person].employee })
+    }
+  }
+
+  rows
+}
+
+// Returns a shared name in a manager cell, unless just one of its people is right. Otherwise whom
+// it means depends on the other rows, and may change as they're corrected.
+pub fn unclear_manager(both: Comparison, id: ListingId) -> Name? {
+  :full_name(known, _) = both.directory.identifier else return none
+  name = try both.listing(id).shared_manager
+  person = both.staff.find(both.listing(id).employee) else return name
+  right = Set.of(lines.all(both.staff, person).filter_map(line => line.manager))
+  if right.count(manager => known.names_of(manager).has(name)) == 1 { none } else { name }
 }
 
 fn Draft.place(edit self, both: Comparison, person: PersonId, manager: PersonId?) {
@@ -52,23 +94,15 @@ fn Draft.place(edit self, both: Comparison, person: PersonId, manager: PersonId?
   @managers[Size(person)] = manager.map(id => Size(id))
 }
 
-// Gives each person the first of their choices that makes no loop, and returns those who have none.
-fn Draft.place_each(
-  edit self,
-  both: Comparison,
-  people: [PersonId],
-  choices: fn(PersonId) -> List<PersonId?>,
-) -> List<PersonId> {
-  var left = List<PersonId>()
-  for person in people {
+// Gives each person who is waiting the first of their choices that makes no loop, if any does.
+fn Draft.place_waiting(edit self, both: Comparison, choices: fn(PersonId) -> List<PersonId?>) {
+  for person in replace(edit @waiting, []) {
     managers = choices(person)
     match managers.find_where(manager => @rows.can_take([Link(both.staff, person, manager)])) {
       some(at) => @place(both, person, managers[at])
-      none => left.push(person)
+      none => @waiting.push(person)
     }
   }
-
-  left
 }
 
 fn is_listed_under(both: Comparison, person: PersonId, manager: PersonId?) -> Bool {

@@ -68,3 +68,23 @@ test "someone who acts above their own boss is only corrected if the boss's row 
     "Di (di): change manager from Cy (cy) to Ann (ann). Their usual line would lead into a loop while an assignment lasts.",
   ]
 }
+
+test "someone who can't make their team's move tries that day's manager, as on a second run" {
+  done = keeping(["ann,Ann,Head Office,di,keep", "cy,Cy,Payroll,ivy"], "di,acting,FIN,{january},")
+  expect done.numbered() == [
+    "Di (di): change manager from Cy (cy) to nobody. Their usual line would lead into a loop while an assignment lasts.",
+    "Cy (cy): change manager from Ivy (ivy) to Di (di).",
+  ]
+}
+
+test "by name, a kept row under a shared name that isn't right is under each of its people" {
+  positions = "E1,E,East,4,Al Roy\nE2,E1,East,5,Mei Chen\nE3,E2,East,6,Li Wu\nE4,E,East,7,Li Wu"
+  listings = "Al Roy,East,Li Wu,keep\nMei Chen,East,Omar Haddad\nLi Wu,East,Mei Chen"
+
+  // At first the name is read as the only one in the team, and once the other is added it isn't.
+  done = run_by_name(
+    with_notes(named_files(positions, listings + each("", "\nLi Wu,East,Omar Haddad"))),
+    keep: "note",
+  )
+  expect done.printed.contains("Mei Chen (5) can't be listed under Al Roy (4)")
+}

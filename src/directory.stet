@@ -2,7 +2,7 @@
 import ./assignments { Assignment }
 import ./employees { Number }
 import ./glossary { Glossary }
-import ./known_names { KnownNames }
+import ./known_names { KnownNames, Name }
 import ./labels
 import ./positions { NameId }
 import ./sheet
@@ -40,6 +40,7 @@ pub data Listing {
   name: Text,
   label: Text,
   manager: Number?,
+  shared_manager: Name? = none,  // The name in that cell, if several people go by it.
   is_marked: Bool,
 }
 

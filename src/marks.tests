@@ -1,5 +1,8 @@
 // Tries the rules for kept rows on random departments, with some of the directory's rows marked.
 import random
+import ./comparison { Comparison }
+import ./lines
+import ./staffing { PersonId }
 import ./matching { UnclearRows }
 import ./named_worlds { with_own_names, with_shared_names }
 import ./runs { Run, run, run_by_name, run_files }
@@ -18,11 +21,11 @@ pub fn marked_world(seed: u64) -> Marked {
 }
 
 fn Marked.add_notes(self, files: Files) -> Files {
-  lines = files.directory.lines()
-  var directory = "{lines[0]},Note\n"
+  rows = files.directory.lines()
+  var directory = "{rows[0]},Note\n"
   for at, is_marked in @marks {
     note = if is_marked { "\" row {at}\"" } else { " " }
-    directory.add("{lines[at + 1]},{note}\n")
+    directory.add("{rows[at + 1]},{note}\n")
   }
 
   Files { ..files, directory }
@@ -125,11 +128,20 @@ test "the steps are the usual ones without the kept rows, unless those would clo
     if not edits.is_empty() { expected.push(plan.Step { ..step, edits }) }
   }
 
-  usual.steps = expected
-  for count in 0..expected.size {
-    if not looping_lines(usual.after(count)).has_all(looping_lines(usual.after(count + 1))) {
-      return
+  // A new line counts even if it only closes a loop that a duplicate closed before.
+  usual.steps =
+    expected.flat_map(step => step.edits.map(change => plan.Step { ..step, edits: [change] }))
+  for at, step in usual.steps {
+    staff = usual.both.staff
+    line = match step.edits[0] {
+      :add(person, _, some(manager)) =>
+        (staff.people[person].employee, staff.people[manager].employee)
+      :set_manager(id, some(manager)) =>
+        (usual.both.listing(id).employee, staff.people[manager].employee)
+      else => continue
     }
+
+    if looping_lines(usual.after(at + 1)).has(line) { return }
   }
 
   expect marked.run().steps.map(step => step.edits).filter(edits => not edits.is_empty())
@@ -142,6 +154,16 @@ test "where nobody shares a name, the corrections by name are those by number" (
   expect by_name.steps.map(step => step.edits) == marked.run().steps.map(step => step.edits)
 }
 
+// These are the two limits on rule 5 in NOTES.md: someone who is held back shares their name, or
+// two managers of one name are both right for someone.
+fn is_beyond_names(both: Comparison) -> Bool {
+  plan.make(both).held_back.any(person => both.directory.identifier.is_shared(person))
+    or List.filled_by(both.staff.people.size, at => PersonId(at)).any(person => {
+      right = Set.of(lines.all(both.staff, person).filter_map(line => line.manager))
+      Set.of(right.map(manager => both.staff.people[manager].name)).size < right.size
+    })
+}
+
 test "where many share names, a second run finds nothing to correct, unless it's refused" (
   seed: u64,
 ) {
@@ -149,6 +171,8 @@ test "where many share names, a second run finds nothing to correct, unless it's
   marked = marked_world(seed)
   files = marked.add_notes(with_shared_names(marked.world, edit rng).files())
   first = run_by_name(files, keep: "note") catch UnclearRows(_) { return }
+  if is_beyond_names(first.both) { return }
+
   again = Files { ..files, directory: first.corrected_file() }
   second = run_by_name(again, keep: "note") catch UnclearRows(_) { return }
   expect second.steps.is_empty()

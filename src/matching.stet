@@ -10,7 +10,7 @@ import ./sheet { InvalidInput }
 import ./staffing { PersonId, Staffing }
 
 // A name in a cell, and whom it has been found to mean.
-pub data Mention { written: Text, name: Name, person: PersonId? }
+pub data Mention { written: Text, name: Name, is_shared: Bool, person: PersonId? }
 
 pub data Row {
   line: Int,
@@ -73,7 +73,12 @@ fn read_rows(text: Str, known: KnownNames, keep: Text?) -> List<Row> {
 
 fn Mention.new(known: KnownNames, written: Str) -> Mention {
   name = Name.of(written)
-  Mention { written, name, person: if known.people_called(name) is [only] { only } else { none } }
+  Mention {
+    written,
+    name,
+    is_shared: known.is_shared(name),
+    person: if known.people_called(name) is [only] { only } else { none },
+  }
 }
 
 // Fails if several people remain for any row.
@@ -107,6 +112,11 @@ fn listings(staff: Staffing, rows: [Row]) -> List<Listing> {
     name: row.own.written,
     label: row.label,
     manager: row.manager.map(manager => manager.employee(staff)),
+    shared_manager: if row.manager is some(manager) and manager.is_shared {
+      manager.name
+    } else {
+      none
+    },
     is_marked: row.is_marked,
   })
 }

@@ -76,7 +76,7 @@ fn top_down_plan(both: Comparison) -> Plan {
 
   paired = pairing.pair(both)
   team_moves = moves.find(both, paired)
-  Settled { chart: settled, held_back } = detours.settle(both, settle_lines(both, team_moves))
+  Settled { chart: settled, held_back } = settle_lines(both, team_moves)
 
   first = regrouping_steps(both, paired)
   middle = top_down_steps(both, paired, settled, schedule(both, settled, team_moves))
@@ -261,11 +261,11 @@ fn move_step(both: Comparison, move: Move) -> Step {
 
 // Keeps the lines that are accepted, makes the moves, and gives everyone else their current
 // manager.
-fn settle_lines(both: Comparison, team_moves: [Move]) -> Chart {
+fn settle_lines(both: Comparison, team_moves: [Move]) -> Settled {
   proved require every move in team_moves { moves.may_take(both.staff, move.route, move.people) }
-  claim places_everyone(both, result)
+  claim places_everyone(both, result.chart)
   claim every person: PersonId, _ in both.staff.people {
-    is_explained(both.staff, person, manager_of(result, person))
+    is_explained(both.staff, person, manager_of(result.chart, person))
   }
 
   var wanted = List<Size?>(), fallback = List<Size?>()
@@ -289,11 +289,13 @@ fn settle_lines(both: Comparison, team_moves: [Move]) -> Chart {
   for person, found in both.matches {
     if not both.is_kept(person) { continue }
 
-    wanted[Size(person)] = both.manager_listed(found.listing).map(id => Size(id))
+    is_clear = detours.unclear_manager(both, found.listing) is none
+    manager = if is_clear { both.manager_listed(found.listing) } else { none }
+    wanted[Size(person)] = manager.map(id => Size(id))
     fallback[Size(person)] = none
   }
 
-  chart.settle(wanted, fallback)
+  detours.settle(both, wanted, fallback)
 }
 
 pub fn manager_in(settled: Chart, person: PersonId) -> PersonId? {
