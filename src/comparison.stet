@@ -15,14 +15,16 @@ pub type Comparison {
 }
   // A match has the person's own listings, and the one that stays isn't among those to go.
   claim every person, found in @matches { is_match_for(@staff, @directory, person, found) }
-  claim every id in @departed { is_listing_for(@staff, @directory, id, none) }
+  claim every id in @departed {
+    is_listing_for(@staff, @directory, id, none) and not @directory.is_kept(id)
+  }
   // No listing is overlooked. Each has an id, and those have 32 bits.
   claim @directory.listings.size <= 1 << 32
   claim every id: ListingId, listing in @directory.listings {
     match @staff.find(listing.employee) {
       some(person) =>
         @matches.get(person) is some(found) and (found.listing == id or found.duplicates.has(id))
-      none => @departed.has(id)
+      none => @departed.has(id) or @directory.is_kept(id)
     }
   }
 
@@ -42,7 +44,9 @@ spec fn is_match_for(
   found: Match,
 ) -> Bool {
   is_listing_for(staff, directory, found.listing, person) and every id in found.duplicates {
-    id != found.listing and is_listing_for(staff, directory, id, person)
+    id != found.listing
+      and is_listing_for(staff, directory, id, person)
+      and not directory.is_kept(id)
   }
 }
 
@@ -58,7 +62,7 @@ pub fn Comparison.new(take staff: Staffing, take directory: Directory) -> Compar
     invariant every earlier: ListingId, row in directory.listings {
       Int(earlier) >= id or match staff.find(row.employee) {
         some(person) => listings_of.get(person) is some(listings) and listings.has(earlier)
-        none => departed.has(earlier)
+        none => departed.has(earlier) or directory.is_kept(earlier)
       }
     }
 
@@ -89,8 +93,12 @@ fn best_match(
   person: PersonId,
   listings: [ListingId],
 ) -> Match {
+  proved require every id in listings { is_listing_for(staff, directory, id, person) }
   claim listings.has(result.listing)
-  claim every id in result.duplicates { id != result.listing and listings.has(id) }
+  claim every id in result.duplicates {
+    id != result.listing and listings.has(id) and not directory.is_kept(id)
+  }
+
   claim every id in listings { id == result.listing or result.duplicates.has(id) }
 
   best = listings.max_by(listing => rank(staff, directory, person, listing))

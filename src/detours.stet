@@ -6,21 +6,39 @@ import ./directory { ListingId }
 import ./hierarchy { Hierarchy, Link }
 import ./known_names { Name }
 import ./lines
-import ./plan { manager_in }
+import ./plan { are_explained, manager_in }
+import ./plan_rules { explains_lines, places_everyone }
 import ./staffing { PersonId }
+import ./staffing_rules { is_explained }
 
 // Those who are `held_back` can't have any manager who is right for them.
 pub data Settled { chart: Chart, held_back: List<PersonId> = [] }
 
-// The lines that are decided so far. Those who are `waiting` for theirs have no row in `rows`.
+// Everyone's manager so far. Those who are `waiting` may not get theirs, and have no row in `rows`.
 type Draft { rows: Hierarchy, managers: List<Size?>, waiting: List<PersonId> = [] }
+
+// Which managers to try. Each round has everyone who is waiting, so that a line that's second best
+// never gets in the way of a better one.
+type Round = wanted | right | stand_ins
+
+spec fn Draft.explains(self, both: Comparison, except: [PersonId]) -> Bool {
+  @managers.size == both.staff.people.size and are_explained(both, @managers, except)
+}
 
 // Does what `chart.settle` does, and then makes way for the kept rows, which get no line.
 pub fn settle(both: Comparison, take wanted: List<Size?>, fallback: [Size?]) -> Settled {
+  proved require wanted.size == both.staff.people.size and fallback.size == wanted.size
+  proved require are_explained(both, wanted, []) and are_explained(both, fallback, [])
+  claim places_everyone(both, result.chart) and explains_lines(both, result.chart, result.held_back)
+
   if both.directory.kept.is_empty() { return Settled { chart: chart.settle(wanted, fallback) } }
 
   var draft = Draft(both, chart.settle(wanted, fallback))
   loop {
+    invariant draft.explains(both, [])
+      and wanted.size == fallback.size
+      and are_explained(both, wanted, [])
+
     // Whoever can't make their team's move tries their fallback, as a second run would have them
     // do. That may lead into another loop, so everyone is settled again.
     movers = draft.waiting.filter(
@@ -29,33 +47,47 @@ pub fn settle(both: Comparison, take wanted: List<Size?>, fallback: [Size?]) -> 
     )
     if movers.is_empty() { break }
 
-    for person in movers { wanted[Size(person)] = fallback[Size(person)] }
+    for person in movers {
+      invariant wanted.size == fallback.size and are_explained(both, wanted, [])
+
+      wanted[Size(person)] = fallback[Size(person)]
+    }
+
     draft = Draft(both, chart.settle(wanted, fallback))
   }
 
-  draft.place_waiting(both, person => right_managers(both, person))
+  draft.place_waiting(both, :right)
   held_back = copy draft.waiting
-  draft.place_waiting(both, person => stand_ins(both, person))
+  draft.place_waiting(both, :stand_ins)
   Settled { chart: chart.settle(draft.managers, fallback), held_back }
 }
 
 // Gives everyone their manager in `wanted`, unless that would close a loop.
 fn Draft.new(both: Comparison, wanted: Chart) -> Draft {
-  var draft = Draft { rows: kept_rows(both), managers: List.filled(both.staff.people.size, none) }
+  proved require places_everyone(both, wanted) and explains_lines(both, wanted, [])
+  claim result.explains(both, [])
+
+  var draft = Draft {
+    rows: kept_rows(both),
+    managers: List.filled_by(both.staff.people.size, at => wanted.place_of(at).manager),
+  }
 
   // A line that needs no change creates nothing, even if it's in a loop.
   for person: PersonId, _ in both.staff.people {
+    invariant draft.explains(both, [])
+
+    if both.is_kept(person) { draft.managers[Size(person)] = none }
     if both.is_kept(person) or both.is_gone_on_loan(person) { continue }
 
     manager = manager_in(wanted, person)
     if is_listed_under(both, person, manager) {
-      draft.place(both, person, manager)
+      draft.rows.add(Link(both.staff, person, manager))
     } else {
       draft.waiting.push(person)
     }
   }
 
-  draft.place_waiting(both, person => [manager_in(wanted, person)])
+  draft.place_waiting(both, :wanted)
   draft
 }
 
@@ -89,18 +121,27 @@ pub fn unclear_manager(both: Comparison, id: ListingId) -> Name? {
   if right.count(manager => known.names_of(manager).has(name)) == 1 { none } else { name }
 }
 
-fn Draft.place(edit self, both: Comparison, person: PersonId, manager: PersonId?) {
-  @rows.add(Link(both.staff, person, manager))
-  @managers[Size(person)] = manager.map(id => Size(id))
-}
-
 // Gives each person who is waiting the first of their choices that makes no loop, if any does.
-fn Draft.place_waiting(edit self, both: Comparison, choices: fn(PersonId) -> List<PersonId?>) {
-  for person in replace(edit @waiting, []) {
-    managers = choices(person)
-    match managers.find_where(manager => @rows.can_take([Link(both.staff, person, manager)])) {
-      some(at) => @place(both, person, managers[at])
-      none => @waiting.push(person)
+fn Draft.place_waiting(edit self, both: Comparison, round: Round) {
+  proved require @explains(both, [])
+  claim @explains(both, if round is :stand_ins { old @waiting } else { [] })
+
+  people = replace(edit @waiting, [])
+  for person in people {
+    invariant @explains(both, if round is :stand_ins { people } else { [] })
+
+    choices: List<PersonId?> = match round {
+      :wanted => [@managers[Size(person)].map(number => PersonId(number))]
+      :right => right_managers(both, person)
+      :stand_ins => stand_ins(both, person)
+    }
+
+    if choices.find_where(manager => @rows.can_take([Link(both.staff, person, manager)]))
+        is some(at) {
+      @rows.add(Link(both.staff, person, choices[at]))
+      @managers[Size(person)] = choices[at].map(id => Size(id))
+    } else {
+      @waiting.push(person)
     }
   }
 }
@@ -111,6 +152,8 @@ fn is_listed_under(both: Comparison, person: PersonId, manager: PersonId?) -> Bo
 }
 
 fn right_managers(both: Comparison, person: PersonId) -> List<PersonId?> {
+  claim every manager in result { is_explained(both.staff, person, manager) }
+
   lines.all(both.staff, person)
     .map(line => line.manager)
     .filter(manager => not (manager is some(id) and both.is_gone_on_loan(id)))

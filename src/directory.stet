@@ -99,6 +99,8 @@ pub fn Directory.new(
   staff: Staffing,
   glossary: Glossary,
 ) -> Directory {
+  claim are_first_marked(result.kept, result.listings)
+
   var directory = Directory { identifier, kept: first_marked(listings), listings, others_written }
   var by_label = Map<(Text, NameId?), TeamId>(), unnamed_teams = Map<Text, TeamId>()
   for at, name in labels.official_names(staff, glossary, directory.listings) {
@@ -119,7 +121,22 @@ pub fn Directory.new(
   directory
 }
 
+spec fn are_first_marked(kept: Map<Number, ListingId>, listings: [Listing]) -> Bool {
+  (every employee, id in kept {
+    listings.get(Int(id)) is some(listing) and listing.is_marked and listing.employee == employee
+  })
+    and every at, listing in listings {
+      if listing.is_marked {
+        kept.get(listing.employee) is some(id) and Int(id) <= at
+      } else {
+        true
+      }
+    }
+}
+
 fn first_marked(listings: [Listing]) -> Map<Number, ListingId> {
+  claim are_first_marked(result, listings)
+
   var first = Map<Number, ListingId>()
   for at, listing in listings {
     if listing.is_marked { _ = first.get_or_insert(listing.employee, ListingId(at)) }

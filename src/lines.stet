@@ -45,6 +45,8 @@ pub fn find_listed(staff: Staffing, person: PersonId, listed: Text?) -> Line? {
 
 // Returns the lines that `person` may have from any of their seats, with the usual seat's first.
 pub fn all(staff: Staffing, person: PersonId) -> List<Line> {
+  claim every line in result { is_explained(staff, person, line.manager) }
+
   staff.people[person].seats.reversed()
     .flat_map(seat => from_seat(staff, person, seat))
     .filter(line => line.manager != person)

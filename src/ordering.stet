@@ -1,25 +1,44 @@
 // Orders the steps for a directory with kept rows. Going from the top down isn't safe there, since
 // a kept row may lead to anyone, even someone whose own row has yet to be corrected or removed.
+part proofs/ordering
+
 import ./chart { Chart }
 import ./comparison { Comparison }
-import ./hierarchy { Hierarchy, Link }
+import ./hierarchy { Hierarchy, Link, is_closed }
+import ./outcome { Row, is_loop, rows_after }
 import ./plan { Edit, Step }
+import ./plan_rules { edits_in }
+import ./staffing_rules { employee_of }
 
 // Takes the steps as they would be for the `usual` chart, but one that would close a loop waits
 // until after the rest.
 pub fn safe_order(both: Comparison, usual: Chart, steps: [Step]) -> List<Step> {
+  claim is_permutation(result, steps) and create_no_loop(both, edits_in(result))
+
   var listed = Hierarchy()
-  for listing in both.directory.listings {
+  for at, listing in both.directory.listings {
+    invariant listed.rows == both.directory.listings[..at].map(row => Link {
+      employee: row.employee,
+      manager: row.manager,
+    })
+
     listed.add(Link { employee: listing.employee, manager: listing.manager })
   }
 
   var taken = List<Step>(), waiting = steps.sorted_by(step => turn(usual, step))
   while not waiting.is_empty() {
+    invariant is_permutation(taken + waiting, steps)
+      and has_followed(listed.rows, both, edits_in(taken))
+
     var later = List<Step>()
-    for step in waiting {
-      if listed.can_take(step.edits.filter_map(change => new_link(both, change))) {
-        for change in step.edits { apply(edit listed, both, change) }
+    for at, step in waiting {
+      invariant is_permutation(taken + later + waiting[at..], steps)
+        and has_followed(listed.rows, both, edits_in(taken))
+
+      spec done = edits_in(taken)
+      if try_edits(edit listed, both, step.edits, proof_only(done)) {
         taken.push(step)
+        prove edits_in(taken) == done + step.edits
       } else {
         later.push(step)
       }
@@ -45,6 +64,30 @@ fn turn(usual: Chart, step: Step) -> (Int, Int, Int, Bool) {
   (1, usual.place_of(Size(person)).level, Int(person), step.finding is :individual(_))
 }
 
+// Makes all of the edits, unless one would close a loop.
+fn try_edits(
+  edit listed: Hierarchy,
+  both: Comparison,
+  edits: [Edit],
+  done: ProofOnly<List<Edit>>,
+) -> Bool {
+  proved require has_followed(listed.rows, both, done)
+  claim has_followed(listed.rows, both, if result { done + edits } else { done })
+
+  if not listed.can_take(edits.filter_map(change => new_link(both, change))) { return false }
+
+  for at, change in edits {
+    invariant every each in edits { leads_into(both, each, listed.searched) }
+    invariant has_followed(listed.rows, both, done + edits[..at])
+
+    spec before = listed.rows
+    apply(edit listed, both, change)
+    proof follows_edit(both, before, listed.searched, done + edits[..at], change)
+  }
+
+  true
+}
+
 fn new_link(both: Comparison, change: Edit) -> Link? {
   match change {
     :add(person, _, manager) => Link(both.staff, person, manager)
@@ -57,6 +100,15 @@ fn new_link(both: Comparison, change: Edit) -> Link? {
 }
 
 fn apply(edit listed: Hierarchy, both: Comparison, change: Edit) {
+  proved require every at, listing in both.directory.listings {
+    listed.rows.get(at)?.employee == listing.employee
+  }
+
+  claim listed.rows == links_after(both, old listed.rows, change)
+  claim if leads_into(both, change, old listed.searched) {
+    identical(listed.searched, old listed.searched)
+  }
+
   match change {
     :add(person, _, manager) => listed.add(Link(both.staff, person, manager))
     :set_manager(id, _) | :remove(id) =>

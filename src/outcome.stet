@@ -6,8 +6,8 @@ import ./comparison { Comparison }
 import ./directory { ListingId }
 import ./plan { Edit }
 import ./plan_rules {
-  are_in_order, are_right, edits_in, given_a_manager, is_right, leads_to, level_of, manager_of,
-  owner_of, places_everyone, whose_line,
+  add_nobody_twice, added_person, are_in_order, are_right, edits_in, given_a_manager, is_kept,
+  is_right, leads_to, level_of, manager_of, owner_of, places_everyone, whose_line,
 }
 import ./staffing { PersonId }
 import ./staffing_rules { employee_of }
@@ -60,18 +60,34 @@ pub proof fn no_edit_creates_a_loop(both: Comparison, count: Int, chain: [Text])
     }
   }
 
-  if plan.make(both) returns planned and 0 <= count < edits_in(planned.steps).size {
+  if plan.make(both) returns planned
+      and both.directory.kept.is_empty()
+      and 0 <= count < edits_in(planned.steps).size {
     closes_no_loop(both, planned.chart, edits_in(planned.steps), count, chain)
   }
 }
 
+// The only loops that can stay are those through a kept row.
 pub proof fn no_loop_is_left(both: Comparison, chain: [Text]) {
   claim if plan.make(both) returns planned {
-    not is_loop(rows_after(both, edits_in(planned.steps)), chain)
+    not is_loop(rows_after(both, edits_in(planned.steps)), chain) or has_kept_employee(both, chain)
   }
 
   if plan.make(both) returns planned {
     ends_with_no_loop(both, planned.chart, edits_in(planned.steps), chain)
+  }
+}
+
+spec fn has_kept_employee(both: Comparison, chain: [Text]) -> Bool {
+  any employee, _ in both.directory.kept { chain.has(employee) }
+}
+
+// No edit changes or removes a kept row, not even its team, which `rows_after` leaves out.
+pub proof fn kept_rows_are_left_alone(both: Comparison) {
+  claim if plan.make(both) returns planned {
+    every change in edits_in(planned.steps) {
+      not (change is :set_team(id, _) | :set_manager(id, _) | :remove(id) and is_kept(both, id))
+    }
   }
 }
 
@@ -97,8 +113,8 @@ spec fn has_no_repeat(rows: [Row?]) -> Bool {
   }
 }
 
-// Every row is that of one of the staff, under their manager in the chart. Only a visitor or
-// someone on loan to another department may have none.
+// Every row is a kept one, or that of one of the staff, under their manager in the chart. Only a
+// visitor or someone on loan to another department may have none.
 pub proof fn the_directory_is_the_chart(both: Comparison) {
   claim if plan.make(both) returns planned {
     shows_chart(both, planned.chart, rows_after(both, edits_in(planned.steps)))
@@ -108,12 +124,29 @@ pub proof fn the_directory_is_the_chart(both: Comparison) {
 }
 
 spec fn shows_chart(both: Comparison, chart: Chart, rows: [Row?]) -> Bool {
-  (every row in rows {
-    row is none or any id: PersonId, _ in both.staff.people { row == row_in(both, chart, id) }
+  (every at, row in rows {
+    row is none
+      or row == kept_row(both, at)
+      or any id: PersonId, _ in both.staff.people { row == row_in(both, chart, id) }
   })
     and every id: PersonId, person in both.staff.people {
-      person.is_visitor() or person.is_lent_outside() or rows.has(row_in(both, chart, id))
+      person.is_visitor() or person.is_lent_outside() or has_row(both, chart, rows, id)
     }
+}
+
+spec fn has_row(both: Comparison, chart: Chart, rows: [Row?], person: PersonId) -> Bool {
+  if both.matches.get(person) is some(found) and is_kept(both, found.listing) {
+    rows.has(kept_row(both, Int(found.listing)))
+  } else {
+    rows.has(row_in(both, chart, person))
+  }
+}
+
+// Returns one of the original rows, if it's kept.
+spec fn kept_row(both: Comparison, at: Int) -> Row? {
+  listing = try both.directory.listings.get(at)
+  if Int(try both.directory.kept.get(listing.employee)) != at { return none }
+  Row { employee: listing.employee, manager: listing.manager }
 }
 
 spec fn row_in(both: Comparison, chart: Chart, person: PersonId) -> Row {

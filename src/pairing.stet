@@ -69,8 +69,23 @@ pub spec fn Pairing.removes_surplus(self, both: Comparison) -> Bool {
     }
 }
 
+pub spec fn leaves_out_kept(both: Comparison, transfer: Transfer) -> Bool {
+  every person in transfer.people { not both.is_kept(person) }
+}
+
+pub spec fn Regrouping.leaves_out_kept(self, both: Comparison) -> Bool {
+  match self {
+    :renamed(transfer) => leaves_out_kept(both, transfer)
+    :merged(_, _, transfers) | :split(_, transfers) => every transfer in transfers {
+      leaves_out_kept(both, transfer)
+    }
+    :closed(_, _) => true
+  }
+}
+
 pub fn pair(both: Comparison) -> Pairing {
   claim result.removes_surplus(both)
+  claim every regrouping in result.regroupings { regrouping.leaves_out_kept(both) }
 
   members_of = gather(both)
   var unit_sizes = Map<UnitId, Int>()
@@ -82,6 +97,10 @@ pub fn pair(both: Comparison) -> Pairing {
   var absorbed = Map<UnitId, List<Transfer>>()
   for team, members in members_of {
     invariant pairing.removes_surplus(both)
+    invariant every regrouping in pairing.regroupings { regrouping.leaves_out_kept(both) }
+    invariant every _, transfers in absorbed {
+      every transfer in transfers { leaves_out_kept(both, transfer) }
+    }
 
     named = both.directory.teams[team].name
     successor = successor_name(named, members)
@@ -126,10 +145,20 @@ fn renamed_or_merged(
   members_of: Map<TeamId, Members>,
   absorbed: Map<UnitId, List<Transfer>>,
 ) -> List<Regrouping> {
-  claim every regrouping in result { regrouping is not :closed(_, _) }
+  proved require every _, transfers in absorbed {
+    every transfer in transfers { leaves_out_kept(both, transfer) }
+  }
+
+  claim every regrouping in result {
+    regrouping is not :closed(_, _) and regrouping.leaves_out_kept(both)
+  }
 
   var alike = Map<(NameId, List<TeamId>), List<Transfer>>()
   for unit, transfers in absorbed {
+    invariant every _, parts in alike {
+      every part in parts { leaves_out_kept(both, part) }
+    }
+
     name = both.staff.tree.name_of(unit)
     var teams = transfers.map(transfer => transfer.team)
     if both.directory.team_named(name) is some(own) and members_of[own].votes.has(unit) {
@@ -152,6 +181,12 @@ fn renamed_or_merged(
 
 // Joins the transfers that go from one team to namesakes, since they call for the same change.
 fn combined(transfers: [Transfer]) -> List<Transfer> {
+  claim every joined in result {
+    every person in joined.people {
+      any transfer in transfers { transfer.people.has(person) }
+    }
+  }
+
   transfers
     .group_by(transfer => (transfer.team, transfer.name))
     .map(((team, name), parts) => Transfer {
@@ -261,6 +296,7 @@ fn Pairing.assign(
   units: Set<UnitId>,
 ) -> Map<UnitId, Transfer> {
   claim identical(@regroupings, old @regroupings) and identical(@removed, old @removed)
+  claim every _, transfer in result { leaves_out_kept(both, transfer) }
 
   var leaving = Map<UnitId, Transfer>()
   for (person, voted) in members.people {

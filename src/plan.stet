@@ -10,8 +10,9 @@ import ./moves { Move }
 import ./ordering
 import ./pairing { Pairing, Regrouping, Transfer }
 import ./plan_rules {
-  are_in_order, are_right, edits_in, is_dealt_with, is_listed_if_due, is_right, leads_to, level_of,
-  manager_of, places_everyone, whose_line,
+  add_nobody_twice, added_person, are_in_order, are_right, edits_in, explains_lines, is_kept,
+  is_dealt_with, is_listed_if_due, is_right, leads_to, level_of, manager_of, places_everyone,
+  whose_line,
 }
 import ./staffing { PersonId }
 import ./staffing_rules { is_explained }
@@ -48,15 +49,24 @@ pub data Plan {
 }
 
 pub fn make(both: Comparison) -> Plan {
+  claim leads_to(both, result.chart, edits_in(result.steps))
+  claim if both.directory.kept.is_empty() {
+    are_in_order(both, result.chart, edits_in(result.steps))
+  } else {
+    ordering.create_no_loop(both, edits_in(result.steps))
+  }
+
+  // Whether a line is accepted or corrected, only an assignment in force lets it differ, or else a
+  // kept row.
+  claim explains_lines(both, result.chart, result.held_back)
+
   planned = top_down_plan(both)
   if both.directory.kept.is_empty() { return planned }
 
   usual = top_down_plan(Comparison(both.staff, both.directory.with_none_kept()))
-  Plan {
-    ..planned,
-    steps: ordering.safe_order(both, usual.chart, planned.steps),
-    spared: count_kept_rows(both, usual.steps),
-  }
+  steps = ordering.safe_order(both, usual.chart, planned.steps)
+  proof any_order_leads_to(both, planned.chart, planned.steps, steps)
+  Plan { ..planned, steps, spared: count_kept_rows(both, usual.steps) }
 }
 
 fn count_kept_rows(both: Comparison, steps: [Step]) -> Int {
@@ -68,11 +78,8 @@ fn count_kept_rows(both: Comparison, steps: [Step]) -> Int {
 // above that manager are already final, and it can't close a loop, unless a row is kept.
 fn top_down_plan(both: Comparison) -> Plan {
   claim leads_to(both, result.chart, edits_in(result.steps))
-
-  // Whether a line is kept or corrected, only an assignment in force lets it differ.
-  claim every person: PersonId, _ in both.staff.people {
-    is_explained(both.staff, person, manager_of(result.chart, person))
-  }
+  claim are_in_order(both, result.chart, edits_in(result.steps))
+  claim explains_lines(both, result.chart, result.held_back)
 
   paired = pairing.pair(both)
   team_moves = moves.find(both, paired)
@@ -99,11 +106,11 @@ fn top_down_plan(both: Comparison) -> Plan {
 type Schedule { moves_at: Map<PersonId, List<Move>> = Map(), moved: Set<PersonId> = Set() }
 
 fn schedule(both: Comparison, settled: Chart, take team_moves: List<Move>) -> Schedule {
-  claim result.fits(settled)
+  claim result.fits(both, settled)
 
   var planned = Schedule {}
   for edit move in team_moves {
-    invariant planned.fits(settled)
+    invariant planned.fits(both, settled)
 
     // Someone whose line had to change again to avoid a loop is corrected alone.
     move.people.retain(
@@ -125,7 +132,7 @@ fn top_down_steps(
   settled: Chart,
   planned: Schedule,
 ) -> List<Step> {
-  proved require places_everyone(both, settled) and planned.fits(settled)
+  proved require places_everyone(both, settled) and planned.fits(both, settled)
   claim are_right(both, settled, edits_in(result)) and are_in_order(both, settled, edits_in(result))
   claim every person: PersonId, _ in both.staff.people {
     is_corrected(both, settled, paired.removed, edits_in(result), person)
@@ -161,7 +168,7 @@ fn steps_at(
   is_missing: Bool,
 ) -> List<Step> {
   proved require places_everyone(both, settled)
-    and planned.fits(settled)
+    and planned.fits(both, settled)
     and Int(person) < both.staff.people.size
   proved require if is_missing {
     not both.matches.has(person)
@@ -191,7 +198,7 @@ fn steps_at(
 
 fn move_steps(both: Comparison, settled: Chart, listed: [Move], first: PersonId) -> List<Step> {
   proved require places_everyone(both, settled)
-  proved require every move in listed { move.people.has(first) and agrees_with(settled, move) }
+  proved require every move in listed { may_stand_for(both, settled, first, move) }
   claim every change in edits_in(result) {
     change is :set_manager(_, _) and is_at_level(both, settled, change, first)
   }
@@ -200,11 +207,17 @@ fn move_steps(both: Comparison, settled: Chart, listed: [Move], first: PersonId)
     every person in move.people { gets_manager(both, settled, edits_in(result), person) }
   }
 
-  listed.map(move => move_step(both, move))
+  steps = listed.map(move => move_step(both, move))
+  prove every at, move in listed { takes_turn(both, settled, first, move, steps[at].edits) } by {
+    move_takes_turn(both, settled, first, move, steps[at].edits)
+  }
+
+  steps
 }
 
 fn regrouping_steps(both: Comparison, paired: Pairing) -> List<Step> {
   proved require paired.removes_surplus(both)
+  proved require every regrouping in paired.regroupings { regrouping.leaves_out_kept(both) }
   claim only_regroup(both, edits_in(result))
   claim every id in paired.removed { edits_in(result).has(:remove(id)) }
 
@@ -254,6 +267,8 @@ fn relabel(both: Comparison, transfer: Transfer) -> List<Edit> {
 }
 
 fn move_step(both: Comparison, move: Move) -> Step {
+  claim makes_move(both, move, result.edits)
+
   edits = move.people_to_change(both)
     .map(person => Edit.set_manager(both.matches[person].listing, move.route.to))
   Step { finding: :moved(move), edits }
@@ -264,14 +279,12 @@ fn move_step(both: Comparison, move: Move) -> Step {
 fn settle_lines(both: Comparison, team_moves: [Move]) -> Settled {
   proved require every move in team_moves { moves.may_take(both.staff, move.route, move.people) }
   claim places_everyone(both, result.chart)
-  claim every person: PersonId, _ in both.staff.people {
-    is_explained(both.staff, person, manager_of(result.chart, person))
-  }
+  claim explains_lines(both, result.chart, result.held_back)
 
   var wanted = List<Size?>(), fallback = List<Size?>()
   for person: PersonId, _ in both.staff.people {
-    invariant wanted.size == Int(person) and are_explained(both, wanted)
-    invariant fallback.size == Int(person) and are_explained(both, fallback)
+    invariant wanted.size == Int(person) and are_explained(both, wanted, [])
+    invariant fallback.size == Int(person) and are_explained(both, fallback, [])
 
     current = both.staff.current_manager(person)
     manager = if both.accepted_line(person) is some(line) { line.manager } else { current }
@@ -280,13 +293,16 @@ fn settle_lines(both: Comparison, team_moves: [Move]) -> Settled {
   }
 
   for move in team_moves {
-    invariant wanted.size == fallback.size and are_explained(both, wanted)
+    invariant wanted.size == fallback.size and are_explained(both, wanted, [])
 
     for person in move.people { wanted[Size(person)] = move.route.to.map(id => Size(id)) }
   }
 
   // A loop may be cut at a kept row, but only in the chart.
   for person, found in both.matches {
+    invariant wanted.size == fallback.size and wanted.size == both.staff.people.size
+    invariant are_explained(both, wanted, []) and are_explained(both, fallback, [])
+
     if not both.is_kept(person) { continue }
 
     is_clear = detours.unclear_manager(both, found.listing) is none

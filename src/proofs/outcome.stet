@@ -45,29 +45,32 @@ proof fn describe_rows(both: Comparison, chart: Chart, edits: [Edit]) {
   if edits.size > 0 { describe_rows(both, chart, edits[..edits.size - 1]) }
 }
 
-proof fn adds_nobody_twice(both: Comparison, chart: Chart, edits: [Edit]) {
-  require are_in_order(both, chart, edits)
+proof fn adds_nobody_twice(edits: [Edit]) {
+  require add_nobody_twice(edits)
   claim added_by(edits).all_distinct(person => person)
 
-  if edits.size > 0 { adds_nobody_twice(both, chart, edits[..edits.size - 1]) }
+  if edits.size > 0 { adds_nobody_twice(edits[..edits.size - 1]) }
 }
 
-// At the end, an original row is gone if it was surplus, and otherwise is the chart's.
+// At the end, an original row is gone if it was surplus, is as it was if it's kept, and
+// otherwise is the chart's.
 proof fn originals_end_right(both: Comparison, chart: Chart, edits: [Edit], id: ListingId) {
   require leads_to(both, chart, edits) and Int(id) < both.directory.listings.size
   claim if both.is_surplus(id) {
     original_after(both, chart, edits, id) is none
+  } else if is_kept(both, id) {
+    original_after(both, chart, edits, id) == kept_row(both, Int(id))
   } else {
     owner_of(both, id) is some(person)
       and original_after(both, chart, edits, id) == row_in(both, chart, person)
   }
 }
 
-// Returns the person whose row this is at the end.
+// Returns the person whose row this is at the end, unless it's kept.
 spec fn person_at(both: Comparison, edits: [Edit], at: Int) -> PersonId? {
   count = both.directory.listings.size
   if at >= count { return added_by(edits).get(at - count) }
-  if at < 0 or at >= 1 << 32 or both.is_surplus(ListingId(at)) {
+  if at < 0 or at >= 1 << 32 or both.is_surplus(ListingId(at)) or is_kept(both, ListingId(at)) {
     none
   } else {
     owner_of(both, ListingId(at))
@@ -79,7 +82,7 @@ proof fn row_ends_right(both: Comparison, chart: Chart, edits: [Edit], at: Int) 
   claim match person_at(both, edits, at) {
     some(person) => Int(person) < both.staff.people.size
       and rows_after(both, edits)[at] == row_in(both, chart, person)
-    none => rows_after(both, edits)[at] is none
+    none => rows_after(both, edits)[at] == kept_row(both, at)
   }
 
   describe_rows(both, chart, edits)
@@ -92,13 +95,15 @@ proof fn ends_at_chart(both: Comparison, chart: Chart, edits: [Edit]) {
   rows = rows_after(both, edits)
   describe_rows(both, chart, edits)
   prove every at, row in rows {
-    row is none or any id: PersonId, _ in both.staff.people { row == row_in(both, chart, id) }
+    row is none
+      or row == kept_row(both, at)
+      or any id: PersonId, _ in both.staff.people { row == row_in(both, chart, id) }
   } by {
     row_ends_right(both, chart, edits, at)
   }
 
   prove every id: PersonId, person in both.staff.people {
-    person.is_visitor() or person.is_lent_outside() or rows.has(row_in(both, chart, id))
+    person.is_visitor() or person.is_lent_outside() or has_row(both, chart, rows, id)
   } by {
     if both.matches.get(id) is some(found) {
       originals_end_right(both, chart, edits, found.listing)
@@ -137,7 +142,7 @@ proof fn are_different_people(
   claim person_at(both, edits, earlier) is none
     or person_at(both, edits, earlier) != person_at(both, edits, later)
 
-  adds_nobody_twice(both, chart, edits)
+  adds_nobody_twice(edits)
 }
 
 spec fn is_above(both: Comparison, chart: Chart, employee: Text?, level: Int) -> Bool {
@@ -210,15 +215,52 @@ proof fn is_in_no_loop(
 
 proof fn ends_with_no_loop(both: Comparison, chart: Chart, edits: [Edit], chain: [Text]) {
   require leads_to(both, chart, edits)
-  claim not is_loop(rows_after(both, edits), chain)
+  claim not is_loop(rows_after(both, edits), chain) or has_kept_employee(both, chain)
 
   rows = rows_after(both, edits)
-  if is_loop(rows, chain) and rows.find(Row { employee: chain[0], manager: chain[1] }) is some(at) {
-    row_ends_right(both, chart, edits, at)
-    if person_at(both, edits, at) is some(person) {
-      is_final_above(both, chart, edits, edits.size, level_of(chart, person))
-      is_in_no_loop(both, chart, rows, chain, person, 1)
+  if is_loop(rows, chain) and not has_kept_employee(both, chain) {
+    // Without the kept rows, the loop is still there, and every row is the chart's.
+    unkept = range_list(0, rows.size)
+      .map(at => if person_at(both, edits, at) is none { none } else { rows[at] })
+    prove every at, row in unkept {
+      row is none or any id: PersonId, _ in both.staff.people { row == row_in(both, chart, id) }
+    } by {
+      row_ends_right(both, chart, edits, at)
     }
+
+    prove every at in 1..chain.size {
+      unkept.has(Row { employee: chain[at - 1], manager: chain[at] })
+    } by {
+      if rows.find(Row { employee: chain[at - 1], manager: chain[at] }) is some(found) {
+        row_ends_right(both, chart, edits, found)
+        prove unkept[found] == rows[found]
+      }
+    }
+
+    chart_has_no_loop(both, chart, unkept, chain)
+  }
+}
+
+proof fn chart_has_no_loop(both: Comparison, chart: Chart, rows: [Row?], chain: [Text]) {
+  require places_everyone(both, chart)
+  require every row in rows {
+    row is none or any id: PersonId, _ in both.staff.people { row == row_in(both, chart, id) }
+  }
+
+  claim not is_loop(rows, chain)
+
+  if is_loop(rows, chain) and both.staff.find(chain[0]) is some(person) {
+    level = level_of(chart, person)
+    prove every id: PersonId, _ in both.staff.people {
+      row = row_in(both, chart, id)
+      row.manager is none
+        or not is_above(both, chart, row.employee, level)
+        or is_above(both, chart, row.manager, level)
+    } by {
+      row_leads_up(both, chart, id, level)
+    }
+
+    is_in_no_loop(both, chart, rows, chain, person, 1)
   }
 }
 
@@ -240,7 +282,9 @@ spec fn leaves_alone_above(
 
 // If no later edit touches the people above a level, their rows are already the chart's.
 proof fn is_final_above(both: Comparison, chart: Chart, edits: [Edit], count: Int, level: Int) {
-  require leads_to(both, chart, edits) and 0 <= count <= edits.size
+  require leads_to(both, chart, edits)
+    and both.directory.kept.is_empty()
+    and 0 <= count <= edits.size
   require leaves_alone_above(both, chart, edits, count, level)
   claim is_closed_above(both, chart, rows_after(both, edits[..count]), level)
 
@@ -270,7 +314,9 @@ proof fn original_is_final(
   level: Int,
   id: ListingId,
 ) {
-  require leads_to(both, chart, edits) and 0 <= count <= edits.size
+  require leads_to(both, chart, edits)
+    and both.directory.kept.is_empty()
+    and 0 <= count <= edits.size
   require leaves_alone_above(both, chart, edits, count, level)
     and Int(id) < both.directory.listings.size
   claim if original_after(both, chart, edits[..count], id) is some(row)
@@ -293,6 +339,7 @@ proof fn brings_in_one_row(both: Comparison, chart: Chart, before: [Edit], chang
 
 proof fn closes_no_loop(both: Comparison, chart: Chart, edits: [Edit], count: Int, chain: [Text]) {
   require leads_to(both, chart, edits) and 0 <= count < edits.size
+  require both.directory.kept.is_empty() and are_in_order(both, chart, edits)
   claim if is_loop(rows_after(both, edits[..count + 1]), chain) {
     is_loop(rows_after(both, edits[..count]), chain)
   }

@@ -21,14 +21,55 @@ proof fn parts_lead_to(
   }
 
   claim leads_to(both, settled, first + middle + last)
+  claim are_in_order(both, settled, first + middle + last)
 
   all = first + middle + last
   prove are_in_order(both, settled, all)
+  order_adds_nobody_twice(both, settled, all)
+}
+
+proof fn order_adds_nobody_twice(both: Comparison, settled: Chart, edits: [Edit]) {
+  require are_in_order(both, settled, edits)
+  claim add_nobody_twice(edits)
+
+  if edits.size > 0 {
+    order_adds_nobody_twice(both, settled, edits[..edits.size - 1])
+  }
+}
+
+proof fn any_order_leads_to(both: Comparison, settled: Chart, steps: [Step], reordered: [Step]) {
+  require leads_to(both, settled, edits_in(steps)) and is_permutation(reordered, steps)
+  claim leads_to(both, settled, edits_in(reordered))
+
+  have_same_edits(reordered, steps)
+  (before, after) = (edits_in(steps), edits_in(reordered))
+  permutation_filter(after, before, change => change is :add(_, _, _))
+  permutation_distinct(
+    after.filter(change => change is :add(_, _, _)),
+    before.filter(change => change is :add(_, _, _)),
+    change => added_person(change),
+  )
+}
+
+proof fn have_same_edits(a: [Step], b: [Step]) {
+  require is_permutation(a, b)
+  claim is_permutation(edits_in(a), edits_in(b))
+  decreases a.size
+
+  if a.last() is some(last) and b.find_where(step => identical(step, last)) is some(at) {
+    (rest, others) = (a[..a.size - 1], b[..at] + b[at + 1..])
+    prove identical(a, rest + [last]) and identical(b, b[..at] + [last] + b[at + 1..])
+    have_same_edits(rest, others)
+    prove edits_in(a) == edits_in(rest) + last.edits
+    prove edits_in(others) == edits_in(b[..at]) + edits_in(b[at + 1..])
+    prove edits_in(b) == edits_in(b[..at]) + last.edits + edits_in(b[at + 1..])
+  }
 }
 
 spec fn only_regroup(both: Comparison, edits: [Edit]) -> Bool {
   every change in edits {
-    change is :set_team(_, _) or (change is :remove(id) and both.is_surplus(id))
+    (change is :set_team(id, _) and not is_kept(both, id))
+      or (change is :remove(row) and both.is_surplus(row))
   }
 }
 
@@ -63,9 +104,9 @@ spec fn gets_manager(both: Comparison, settled: Chart, edits: [Edit], person: Pe
   is_dealt_with(both, settled, edits, found.listing)
 }
 
-spec fn Schedule.fits(self, settled: Chart) -> Bool {
+spec fn Schedule.fits(self, both: Comparison, settled: Chart) -> Bool {
   (every first, listed in @moves_at {
-    every move in listed { move.people.has(first) and agrees_with(settled, move) }
+    every move in listed { may_stand_for(both, settled, first, move) }
   })
     and every person in @moved {
       any _, listed in @moves_at {
@@ -74,9 +115,55 @@ spec fn Schedule.fits(self, settled: Chart) -> Bool {
     }
 }
 
-spec fn agrees_with(settled: Chart, move: Move) -> Bool {
-  every person in move.people {
-    Int(person) < settled.places.size and manager_of(settled, person) == move.route.to
+// `first` is one of those whom the move changes, and it gives them all the chart's manager.
+spec fn may_stand_for(both: Comparison, settled: Chart, first: PersonId, move: Move) -> Bool {
+  move.people.has(first) and not both.is_kept(first) and every person in move.people {
+    both.is_kept(person)
+      or (Int(person) < settled.places.size and manager_of(settled, person) == move.route.to)
+  }
+}
+
+// The edits give the move's manager to just those of its people who aren't kept.
+spec fn makes_move(both: Comparison, move: Move, edits: [Edit]) -> Bool {
+  (every change in edits {
+    any person in move.people {
+      not both.is_kept(person)
+        and both.matches.get(person) is some(found)
+        and change == :set_manager(found.listing, move.route.to)
+    }
+  })
+    and every person in move.people {
+      both.is_kept(person)
+        or (both.matches.get(person) is some(found)
+          and edits.has(:set_manager(found.listing, move.route.to)))
+    }
+}
+
+spec fn takes_turn(
+  both: Comparison,
+  settled: Chart,
+  first: PersonId,
+  move: Move,
+  edits: [Edit],
+) -> Bool {
+  (every change in edits {
+    change is :set_manager(_, _) and is_at_level(both, settled, change, first)
+  }) and every person in move.people { gets_manager(both, settled, edits, person) }
+}
+
+proof fn move_takes_turn(
+  both: Comparison,
+  settled: Chart,
+  first: PersonId,
+  move: Move,
+  edits: [Edit],
+) {
+  require places_everyone(both, settled) and may_stand_for(both, settled, first, move)
+  require makes_move(both, move, edits)
+  claim takes_turn(both, settled, first, move, edits)
+
+  prove every person in move.people {
+    both.is_kept(person) or level_of(settled, person) == level_of(settled, first)
   }
 }
 
@@ -178,7 +265,7 @@ proof fn all_are_corrected(
 ) {
   require places_everyone(both, settled)
     and is_top_down(both, settled, order)
-    and planned.fits(settled)
+    and planned.fits(both, settled)
   require every person in order { has_had_turn(both, settled, removed, planned, edits, person) }
   claim every person: PersonId, _ in both.staff.people {
     is_corrected(both, settled, removed, edits, person)
@@ -196,11 +283,14 @@ proof fn all_are_corrected(
 }
 
 // `managers` has a number for each person's manager, as a chart does.
-spec fn are_explained(both: Comparison, managers: [Size?]) -> Bool {
+pub spec fn are_explained(both: Comparison, managers: [Size?], except: [PersonId]) -> Bool {
   every person: PersonId, _ in both.staff.people {
-    Int(person) >= managers.size or match managers[Int(person)] {
-      some(number) => number < 1 << 32 and is_explained(both.staff, person, PersonId(number))
-      none => is_explained(both.staff, person, none)
-    }
+    Int(person) >= managers.size
+      or both.is_kept(person)
+      or except.has(person)
+      or match managers[Int(person)] {
+        some(number) => number < 1 << 32 and is_explained(both.staff, person, PersonId(number))
+        none => is_explained(both.staff, person, none)
+      }
   }
 }
