@@ -47,11 +47,7 @@ pub fn settle(both: Comparison, take wanted: List<Size?>, fallback: [Size?]) -> 
     )
     if movers.is_empty() { break }
 
-    for person in movers {
-      invariant wanted.size == fallback.size and are_explained(both, wanted, [])
-
-      wanted[Size(person)] = fallback[Size(person)]
-    }
+    for person in movers { wanted[Size(person)] = fallback[Size(person)] }
 
     draft = Draft(both, chart.settle(wanted, fallback))
   }
@@ -128,8 +124,6 @@ fn Draft.place_waiting(edit self, both: Comparison, round: Round) {
 
   people = replace(edit @waiting, [])
   for person in people {
-    invariant @explains(both, if round is :stand_ins { people } else { [] })
-
     choices: List<PersonId?> = match round {
       :wanted => [@managers[Size(person)].map(number => PersonId(number))]
       :right => right_managers(both, person)

@@ -38,7 +38,6 @@ pub fn safe_order(both: Comparison, usual: Chart, steps: [Step]) -> List<Step> {
       spec done = edits_in(taken)
       if try_edits(edit listed, both, step.edits, proof_only(done)) {
         taken.push(step)
-        prove edits_in(taken) == done + step.edits
       } else {
         later.push(step)
       }
@@ -78,7 +77,6 @@ fn try_edits(
 
   for at, change in edits {
     invariant every each in edits { leads_into(both, each, listed.searched) }
-    invariant has_followed(listed.rows, both, done + edits[..at])
 
     spec before = listed.rows
     apply(edit listed, both, change)

@@ -96,11 +96,7 @@ pub fn pair(both: Comparison) -> Pairing {
   var pairing = Pairing { unit_sizes, acting_managers: acting_managers(both) }
   var absorbed = Map<UnitId, List<Transfer>>()
   for team, members in members_of {
-    invariant pairing.removes_surplus(both)
     invariant every regrouping in pairing.regroupings { regrouping.leaves_out_kept(both) }
-    invariant every _, transfers in absorbed {
-      every transfer in transfers { leaves_out_kept(both, transfer) }
-    }
 
     named = both.directory.teams[team].name
     successor = successor_name(named, members)

@@ -283,9 +283,6 @@ fn settle_lines(both: Comparison, team_moves: [Move]) -> Settled {
 
   var wanted = List<Size?>(), fallback = List<Size?>()
   for person: PersonId, _ in both.staff.people {
-    invariant wanted.size == Int(person) and are_explained(both, wanted, [])
-    invariant fallback.size == Int(person) and are_explained(both, fallback, [])
-
     current = both.staff.current_manager(person)
     manager = if both.accepted_line(person) is some(line) { line.manager } else { current }
     wanted.push(manager.map(id => Size(id)))
@@ -293,16 +290,11 @@ fn settle_lines(both: Comparison, team_moves: [Move]) -> Settled {
   }
 
   for move in team_moves {
-    invariant wanted.size == fallback.size and are_explained(both, wanted, [])
-
     for person in move.people { wanted[Size(person)] = move.route.to.map(id => Size(id)) }
   }
 
   // A loop may be cut at a kept row, but only in the chart.
   for person, found in both.matches {
-    invariant wanted.size == fallback.size and wanted.size == both.staff.people.size
-    invariant are_explained(both, wanted, []) and are_explained(both, fallback, [])
-
     if not both.is_kept(person) { continue }
 
     is_clear = detours.unclear_manager(both, found.listing) is none

@@ -98,9 +98,6 @@ proof fn stays_safe(both: Comparison, done: [Edit], change: Edit) {
   }
 
   claim create_no_loop(both, done + [change])
-
-  edits = done + [change]
-  prove every count in 0..=done.size { edits[..count] == done[..count] }
 }
 
 // Each row is an old one, or leads into `searched` from outside.

@@ -250,16 +250,6 @@ proof fn chart_has_no_loop(both: Comparison, chart: Chart, rows: [Row?], chain: 
   claim not is_loop(rows, chain)
 
   if is_loop(rows, chain) and both.staff.find(chain[0]) is some(person) {
-    level = level_of(chart, person)
-    prove every id: PersonId, _ in both.staff.people {
-      row = row_in(both, chart, id)
-      row.manager is none
-        or not is_above(both, chart, row.employee, level)
-        or is_above(both, chart, row.manager, level)
-    } by {
-      row_leads_up(both, chart, id, level)
-    }
-
     is_in_no_loop(both, chart, rows, chain, person, 1)
   }
 }

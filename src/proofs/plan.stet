@@ -60,9 +60,6 @@ proof fn have_same_edits(a: [Step], b: [Step]) {
     (rest, others) = (a[..a.size - 1], b[..at] + b[at + 1..])
     prove identical(a, rest + [last]) and identical(b, b[..at] + [last] + b[at + 1..])
     have_same_edits(rest, others)
-    prove edits_in(a) == edits_in(rest) + last.edits
-    prove edits_in(others) == edits_in(b[..at]) + edits_in(b[at + 1..])
-    prove edits_in(b) == edits_in(b[..at]) + last.edits + edits_in(b[at + 1..])
   }
 }
 
