@@ -34,7 +34,7 @@ That last line is only there if the report names a line to remove.
 `--on` defaults to today. `--corrected` prints the corrected directory in place of the report, with its other columns untouched. Redirect that to a new file, and not to the directory itself. The exit code is 0 if there's nothing to correct, 1 if there is, and 2 for a bad file or option.
 
 ## The files
-Each is CSV in UTF-8, with a header row. Semicolons or tabs will do too, and other columns are ignored. Employee numbers that are all digits are the same if they differ only in leading zeros, as 099 and 99 do. Other numbers, such as E07 and E7, and position codes, are compared as text.
+Each is CSV in UTF-8, with a header row. Semicolons or tabs will do too, and other columns are ignored, apart from one that `--keep` names. Employee numbers that are all digits are the same if they differ only in leading zeros, as 099 and 99 do. Other numbers, such as E07 and E7, and position codes, are compared as text.
 
 | File | Columns | |
 |-|-|-|
@@ -90,15 +90,58 @@ Names have limits:
 - A move between two managers of one name can't be seen.
 - Two people with the same name, team and manager are refused, even on a second run, until the directory and the aliases give each a name of their own. Any team or manager that's right for them counts, such as an assignment's.
 
+## Leaving marked rows as they are
+Students and contractors hold no position, and late paperwork puts a listing ahead of the personnel system. To stop such rows being removed or corrected, mark them in any other column of the directory, and name it with `--keep`. It works with or without `--by-name`.
+
+    tmp/main example/positions.csv example/marked.csv --keep note --glossary example/glossary.csv \
+      --assignments example/assignments.csv --on 2027-01-08
+
+There Tom Singh's row is marked, and so is a student's. It prints:
+
+    The directory against the personnel system on 2027-01-08
+    Headcount: 15
+
+    Teams
+      1. Outdated: "Pay Office" has the members of "Payroll". List 2 people under that name.
+      2. Merged: "Web Team" and "Help Desk" are one team. List 4 people under "Digital Services".
+      3. Moved: 3 people in "Vérification interne", from Omar Haddad (102) to Hélène Gagnon (101). Change the manager of 3 of them.
+
+    Individual corrections
+      4. Nina Okafor (112): change manager from Hélène Gagnon (101) to Sara Wolfe (109). The directory skips a level that isn't vacant.
+      5. Zoé Martin (115): remove the duplicate on line 17.
+      6. Gil Fortin (099): remove line 18. They hold no position.
+
+    Explained, with nothing to correct
+      Raj Patel (114) is acting in POL-1 from 2026-11-02 to 2027-02-26 (2 people).
+      Paul Dubois (116) is on loan to another department from 2026-09-01 to 2027-08-31 (1 person).
+      Kept as listed, though the personnel system differs (2 people).
+
+    Make the changes in the order of their numbers, so that none creates a reporting loop.
+    Line numbers are those of the original file, so blank a line and don't delete it.
+
+The column is matched like any heading. If it's missing, repeated or one that the directory needs anyway, the command exits with 2. A row with anything but spaces there is marked, even "no".
+
+A person's first marked row is kept. It's neither changed nor removed, even if its team is renamed or its manager has left, and their other rows are removed as duplicates. Being kept doesn't add anyone to the headcount, or make them a right manager. Kept rows count in what happened to a team and in its size, but not in what a step says to change. A step with nothing left to change is dropped, and if none is left the exit code is 0. "Kept as listed" counts the kept rows that would otherwise have been changed or removed.
+
+A correction never closes a loop through a kept row. If Lucie's row is kept under Tom, and Tom belongs under Lucie, he stays under the manager that he has, or if he can't, goes to the nearest one above her. The explained differences then include:
+
+    Tom Singh (104) can't be listed under Lucie Roy (103), since a kept row would make that a loop.
+
+Keeping rows has limits:
+- A loop through a kept row stays, unreported, if the directory already has it and its other lines are right.
+- By name, two students of one name are one person, so the second is removed as a duplicate. A student with the name of someone on the staff is taken for them, and that person's own row is the duplicate.
+- By name, if a shared name is part of a loop through a kept row, a second run may find more to correct. Give each of those people a name of their own, in the directory and the aliases.
+
 ## What's proved, and what's tested
 The proofs start from the files as they were read, and are about runs that finish. Reading the files, matching names to people, which files are refused, wording the report and writing the corrected file are only tested, apart from one rule below.
 
 Proved of the changes that the numbered steps make, taken in order (src/outcome.stet):
-- No change creates a reporting loop, even in the middle of a step, and no loop is left at the end.
-- At the end, nobody is listed twice, and every row is for someone who holds a position, or is acting or on loan here. Everyone who holds a position is listed, unless they're on loan to another department.
-- Each row then has the manager in the plan's chart, which has no loop (src/chart.stet). Making that chart needs the people in top-down order, which is checked on every run.
+- No change creates a reporting loop, even in the middle of a step, and any loop that's left at the end goes through a kept row. Where a row is kept, each step is checked for that on every run, and waits if it has to. That one can always be taken is only tested.
+- No change touches a kept row. Those are each person's first marked row (src/directory.stet). Which rows are marked is only tested.
+- At the end, nobody is listed twice, and every row is kept or is for someone who holds a position, or is acting or on loan here. Everyone who holds a position is listed, unless they're on loan to another department.
+- Each row that isn't kept then has the manager in the plan's chart, which has no loop (src/chart.stet). Making that chart needs the people in top-down order, which is checked on every run.
 
-These are about a model of each row's employee and manager. That the corrected file has the model's rows, that its teams are right, and that every manager is listed, are only tested.
+These are about a model of each row's employee and manager. That the corrected file has the model's rows, that its teams are right, and that the manager of every row that isn't kept is listed, are only tested.
 
 By name, it's also proved that each cell that a change writes is blank, the change's team, or the name of a person or a listing (src/corrected.stet). That those come from the right columns, and so aren't employee numbers, is only tested.
 
@@ -106,7 +149,7 @@ Proved of the headcount and the dates (src/staffing.stet and src/staffing_rules.
 - The headcount is exactly the number of different employee numbers among those who work here that day: those who hold a position and aren't on loan to another department, and visitors who are acting or on loan here.
 - Reading an employee number drops all its leading zeros if it's all digits, down to one digit, and changes nothing else (src/employees.stet). That every cell is read that way is only tested.
 - A person's assignment is one of their own rows, and covers the day. Every place that they're taken to work in is their own position, or is where that assignment puts them. Whoever is taken to be acting in a position has that appointment. That no assignment inside the department is overlooked is only tested.
-- A person's line that is accepted, or that the corrections end with, is the personnel system's, past any vacancies. The only exception is when an assignment covers the day for them, for that manager or for their official manager. Which lines it then allows, and that those are left alone, are only tested.
+- A person's line that is accepted, or that the corrections end with, is the personnel system's, past any vacancies. One exception is when an assignment covers the day for them, for that manager or for their official manager. The other is when their row is kept, or they're held back, which takes a kept row. That the report names those, and that nobody is held back without need, are only tested. Which lines an assignment allows, and that those are left alone, are only tested.
 
 Tested on random departments, most with and without teams that share a name, as well as by examples:
 - Teams that moved intact are each reported once, with their own number of people, and again if they were renamed (src/intact.tests). There are up to five moves among 40 positions, and each assignment is either shown in full or not at all. Of those between teams of one name, only a loan with one move is tried as shown (src/rules.tests). A team that moves beside one of its name is tried with two sections among 20 positions. More sections, and shown assignments between them, are tested by examples (src/sections.tests).
@@ -123,6 +166,7 @@ Tested on random departments, most with and without teams that share a name, as 
 - Leading zeros, in any cell, change nothing in the report or the corrected file but how a number is written (src/zeros.tests).
 - Where nobody shares a name, the report and the corrected file by name are those by number, with names in place of the file's numbers and the leavers'. A second run finds nothing (src/by_name.tests).
 - Where many share names, each row and manager means whom a plain model says, and a run is refused just if several remain. Otherwise a directory that agrees gets no corrections, a move that can be seen is reported once, and a second run finds the same people and nothing to correct (src/shared_names.tests). Aliases and the suggestions to add one are tested by examples.
+- With marked rows, the kept ones are the same at the end, byte for byte, the headcount is unchanged, and the count is that of the rows which a usual run changes. With no assignments and no marked duplicates, the steps make the usual changes without the kept rows, in the usual order, unless those would close a loop. A second run finds nothing, by name too, apart from the limit on shared names (src/marks.tests). With no row marked, nothing changes. The wording of steps around kept rows is tested by examples (src/keeping.tests).
 - The corrected file keeps its layout and its other columns, byte for byte (src/layout.tests).
 
-Which positions form a team is tested on random trees (src/positions.tests). The numbers in the report's explained differences, and most of its reasons, are tested by examples. test/large.sh runs 200,000 positions, also with 10,000 teams of one name and with one team of 20,000 sections, which take a second or two. test/large_by_name.sh runs as many by name, also with names that 10,000 people share.
+Which positions form a team is tested on random trees (src/positions.tests). The numbers in the report's explained differences, and most of its reasons, are tested by examples. test/large.sh runs 200,000 positions, also with 10,000 teams of one name and with one team of 20,000 sections, which take a second or two. test/large_by_name.sh runs as many by name, also with names that 10,000 people share, and test/large_kept.sh with 16,000 kept rows, which takes about three seconds.

@@ -15,3 +15,10 @@ code=0
   --assignments "$example/assignments.csv" --on 2027-01-08 > report.txt || code=$?
 [ $code = 1 ]
 diff "$example/report_by_name.txt" report.txt
+
+code=0
+"$PROGRAM" "$example/positions.csv" "$example/marked.csv" --keep note \
+  --glossary "$example/glossary.csv" --assignments "$example/assignments.csv" --on 2027-01-08 \
+  > report.txt || code=$?
+[ $code = 1 ]
+diff "$example/report_kept.txt" report.txt
