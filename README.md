@@ -133,23 +133,29 @@ Keeping rows has limits:
 - By name, if a shared name is part of a loop through a kept row, a second run may find more to correct. Give each of those people a name of their own, in the directory and the aliases.
 
 ## What's proved, and what's tested
-The proofs start from the files as they were read, and are about runs that finish. Reading the files, matching names to people, which files are refused, wording the report and writing the corrected file are only tested, apart from one rule below.
+The proofs start from the files as they were read, and are about runs that finish. Reading and refusing files, finding the marks, matching names to people, wording the report and writing the corrected file are only tested, except where a rule below says otherwise. So by name, "a person" below is whoever a name was matched to, rightly or not.
 
-Proved of the changes that the numbered steps make, taken in order (src/outcome.stet):
-- No change creates a reporting loop, even in the middle of a step, and any loop that's left at the end goes through a kept row. Where a row is kept, each step is checked for that on every run, and waits if it has to. That one can always be taken is only tested.
-- No change touches a kept row. Those are each person's first marked row (src/directory.stet). Which rows are marked is only tested.
-- At the end, nobody is listed twice, and every row is kept or is for someone who holds a position, or is acting or on loan here. Everyone who holds a position is listed, unless they're on loan to another department.
-- Each row that isn't kept then has the manager in the plan's chart, which has no loop (src/chart.stet). Making that chart needs the people in top-down order, which is checked on every run.
+Proved of the numbered changes, made in order (src/outcome.stet):
+- No change creates a reporting loop, even in the middle of a step. Any loop that's left at the end goes through a kept row. With kept rows, every run checks each step for a loop, and puts it off if it would make one. That a safe order is always found is only tested.
+- Each person's first marked row is kept (src/directory.stet), and no change touches it.
+- At the end, nobody is listed twice. Every row is either kept, or is for someone who holds a position or is acting or on loan here.
+- At the end, everyone who holds a position is listed, unless they're on loan to another department.
+- If no row is kept, everyone ends under their manager in the personnel system, skipping vacancies. The exception is when they, that manager or the one they end under is acting or on loan that day (src/plan.stet).
 
-These are about a model of each row's employee and manager. That the corrected file has the model's rows, that its teams are right, and that the manager of every row that isn't kept is listed, are only tested.
+Only tested:
+- That everyone ends in the right team, and under a manager who is listed.
+- Which managers an acting appointment or a loan allows, and that a row with one of those is left alone.
+- Once any row is kept, that the other rows end under the right managers. The proof lets anyone be held back, meaning left under a wrong manager, without showing that a loop calls for it or that the report says so.
 
-By name, it's also proved that each cell that a change writes is blank, the change's team, or the name of a person or a listing (src/corrected.stet). That those come from the right columns, and so aren't employee numbers, is only tested.
+REVIEWS.md has cases with `--keep` where the last two don't hold.
 
 Proved of the headcount and the dates (src/staffing.stet and src/staffing_rules.stet):
-- The headcount is exactly the number of different employee numbers among those who work here that day: those who hold a position and aren't on loan to another department, and visitors who are acting or on loan here.
-- Reading an employee number drops all its leading zeros if it's all digits, down to one digit, and changes nothing else (src/employees.stet). That every cell is read that way is only tested.
-- A person's assignment is one of their own rows, and covers the day. Every place that they're taken to work in is their own position, or is where that assignment puts them. Whoever is taken to be acting in a position has that appointment. That no assignment inside the department is overlooked is only tested.
-- A person's line that is accepted, or that the corrections end with, is the personnel system's, past any vacancies. One exception is when an assignment covers the day for them, for that manager or for their official manager. The other is when their row is kept, or they're held back, which takes a kept row. That the report names those, and that nobody is held back without need, are only tested. Which lines an assignment allows, and that those are left alone, are only tested.
+- The headcount counts each employee number once, for exactly those who work here that day. They're the people who hold a position and aren't on loan to another department, and those from elsewhere who are acting or on loan here.
+- Someone is only treated as acting or on loan if a row of their own says so and covers the day, and only in the place that it names. That no such row inside the department is overlooked is only tested.
+
+Proved of reading and writing cells:
+- An employee number that's all digits loses its leading zeros, down to one digit, and no other number is changed (src/employees.stet). That every file's numbers are read that way is only tested.
+- By name, a correction only writes a blank, its team or someone's name (src/corrected.stet). That those are read from the right columns, and so aren't employee numbers, is only tested.
 
 Tested on random departments, most with and without teams that share a name, as well as by examples:
 - Teams that moved intact are each reported once, with their own number of people, and again if they were renamed (src/intact.tests). There are up to five moves among 40 positions, and each assignment is either shown in full or not at all. Of those between teams of one name, only a loan with one move is tried as shown (src/rules.tests). A team that moves beside one of its name is tried with two sections among 20 positions. More sections, and shown assignments between them, are tested by examples (src/sections.tests).
