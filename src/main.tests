@@ -331,3 +331,68 @@ test "a column that's missing or needed can't mark rows" with scenarios {
     expect run_on(led_payroll, listed, "--keep employee --by-name").exit_code == 1
   })
 }
+
+fn refusal(problems: [Str]) -> CommandResult {
+  lines = problems.map(problem => "orgdiff: directory.csv: {problem}\n")
+  CommandResult { exit_code: 2, stderr: lines.join("") }
+}
+
+test "a number that's mistyped as a colleague's is refused" with scenarios {
+  listed = """
+    employee,name,team,manager
+    1,Dana Fox,Office,
+    2,Omar Haddad,Finance,1
+    3,Lucie Roy,Payroll,1
+    5,Tom Singh,Payroll,3
+    5,Mei Chen,Payroll,3
+    """
+
+  scenarios.run(main, autostart: false, () => {
+    expect run_on(led_payroll, listed, each("", "--corrected")) == refusal([
+      "line 5: Tom Singh has the same number as Mei Chen on line 6",
+      "line 6: Mei Chen has the same number as Tom Singh on line 5",
+    ])
+  })
+}
+
+test "so are contractors who share a number, if one of them would be kept" with scenarios {
+  listed = """
+    employee,name,team,manager,note
+    N/A,Sam Lee,Payroll,3,
+    N/A,Kim Park,Finance,2,contractor
+    N/A,"PARK, K.",Finance,2,contractor
+    N/A,Gil Fortin,Finance,2,contractor
+    """
+
+  scenarios.run(main, autostart: false, () => {
+    expect run_on(led_payroll, listed, "--keep note") == refusal([
+      "line 2: Sam Lee has the same number as Kim Park on line 3",
+      "line 3: Kim Park has the same number as Sam Lee on line 2",
+      "line 5: Gil Fortin has the same number as Kim Park on line 3",
+    ])
+    expect run_on(led_payroll, listed, "").exit_code == 1
+  })
+}
+
+test "by name, so is a marked student with the name of someone on the staff" with scenarios {
+  listed = """
+    name,team,manager,note
+    Dana Fox,Office,,
+    Omar Haddad,Finance,Dana Fox,
+    Lucie Roy,Payroll,Dana Fox,
+    Tom Singh,Payroll,Lucie Roy,
+    Mei Chen,Payroll,Lucie Roy,
+    Tom Singh,Finance,Omar Haddad,student
+    """
+
+  scenarios.run(main, autostart: false, () => {
+    expect run_on(led_payroll, listed, "--by-name --keep note") == refusal([
+      "line 5: Tom Singh may not be the same person as Tom Singh on line 7, and one is marked",
+      "line 7: Tom Singh may not be the same person as Tom Singh on line 5, and one is marked",
+    ])
+
+    // README.md gives this way past the refusal.
+    renamed = listed.replace("Tom Singh,Finance", "Tom Singh (student),Finance")
+    expect run_on(led_payroll, renamed, "--by-name --keep note").exit_code == 0
+  })
+}
