@@ -20,7 +20,7 @@ pub fn marked_world(seed: u64) -> Marked {
   Marked { marks: world.entries.map(_ => rng.below(odds) == 0), world }
 }
 
-fn Marked.add_notes(self, files: Files) -> Files {
+pub fn Marked.add_notes(self, files: Files) -> Files {
   rows = files.directory.lines()
   var directory = "{rows[0]},Note\n"
   for at, is_marked in @marks {
@@ -31,7 +31,7 @@ fn Marked.add_notes(self, files: Files) -> Files {
   Files { ..files, directory }
 }
 
-fn Marked.files(self) -> Files { @add_notes(@world.files()) }
+pub fn Marked.files(self) -> Files { @add_notes(@world.files()) }
 
 pub fn Marked.run(self) -> Run { run_files(@files(), keep: "note") }
 
