@@ -13,10 +13,11 @@
 5. The corrections are complete: once they're made, a second run finds nothing to correct. By name, it may be refused for people who can't be told apart, and the second open question has two limits with kept rows.
 6. A directory that agrees with the personnel system, in either language, gets no corrections, also where teams share a name.
 7. Adding or dropping leading zeros changes nothing but how a number is written.
-8. Where nobody shares a name, a directory gets the same corrections by name as it would by number, in the same order.
+8. Where nobody shares a name, a directory gets the same corrections by name as it would by number, in the same order, unless either run is refused.
 9. Corrections by name never write an employee number into the directory.
 10. A kept row is the same in the corrected directory, byte for byte.
 11. With no row marked, `--keep` changes no answer. Without `--keep`, marks change none.
+12. By number, a row is only removed as a duplicate if its name shares a word with that of the row that stays. By name, it only is if neither is marked. Otherwise the run is refused.
 
 ## Other rules
 Authority
@@ -54,7 +55,7 @@ Teams
 - A team that moved goes to an acting manager if the directory shows them acting: their listing needs the appointment, or it fits the appointment and someone is listed under them because of it. An individual is corrected to whoever is doing the manager's job that day.
 
 People
-- Without `--by-name`, a person is recognized by an employee number that both files have, and names aren't compared.
+- Without `--by-name`, a person is recognized by an employee number that both files have. Names are only compared between rows with one number, and never with the personnel system's.
 - A lost or extra zero needs no correction, and the corrected directory leaves that cell alone.
 - The report, and any cell that's changed or added, write a number as the positions file does, or else as the assignment in force does, unless it's ignored, or else as the directory does. There the person's first listing decides, or else the first listing under them.
 - A second listing is a duplicate, even if it's in the other language.
@@ -79,7 +80,7 @@ By name
 
 Kept rows
 - `--keep` takes a heading, and never a column's number. With `--by-name`, `employee` isn't needed, so it may be that column. A marked row needs the same cells as any other.
-- A person's first marked row is kept, and their other rows are duplicates. If they hold no position, each duplicate has its own step, with no reason and no alias suggestion.
+- By number, a person's first marked row is kept, and their other rows are duplicates. If they hold no position, each duplicate has its own step, with no reason.
 - Being kept doesn't add anyone to the headcount, or make them a right manager. But someone from another department is added if a kept row is under them, and not if it only should be.
 - Kept rows count as usual in deciding what happened to a team, in its size, and in the explained differences. What a step says to change leaves them out, and a step or a part of a split with nothing left is dropped.
 - A team that matches no official team isn't reported if every line that it would remove is kept, or if all of its rows are.

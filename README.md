@@ -31,7 +31,7 @@ It prints:
 
 That last line is only there if the report names a line to remove.
 
-`--on` defaults to today. `--corrected` prints the corrected directory in place of the report, with its other columns untouched. Redirect that to a new file, and not to the directory itself. The exit code is 0 if there's nothing to correct, 1 if there is, and 2 for a bad file or option.
+`--on` defaults to today. `--corrected` prints the corrected directory in place of the report, with its other columns untouched. Redirect that to a new file, and not to the directory itself. The exit code is 0 if there's nothing to correct, 1 if there is, and 2 for a bad file or option, or if the files can't show who is meant.
 
 ## The files
 Each is CSV in UTF-8, with a header row. Semicolons or tabs will do too, and other columns are ignored, apart from one that `--keep` names. Employee numbers that are all digits are the same if they differ only in leading zeros, as 099 and 99 do. Other numbers, such as E07 and E7, and position codes, are compared as text.
@@ -43,6 +43,19 @@ Each is CSV in UTF-8, with a header row. Semicolons or tabs will do too, and oth
 | Aliases (optional) | `employee`, `name` | Only with `--by-name`. One further name to a row. A row for anyone who holds no position, and isn't acting or on loan here that day, is ignored. |
 | Glossary (optional) | `english`, `french` | Words, phrases or whole names. Give each form of a word, such as a plural, its own row. |
 | Assignments (optional) | `employee`, `kind`, `position`, `start`, `end` | `kind` is `acting` or `loan`. `position` is the one acted in, or the one that a borrowed person reports to. It's blank for a loan to another department. Someone who comes from another department also needs a `name`. |
+
+Of several rows with one number, at most one stays, and the others are removed as its duplicates. If one of those has a name that shares no word with the name in the row that stays, they may be two people. The command then prints no report, exits with 2, and names each such line:
+
+    orgdiff: directory.csv: line 5: Tom Singh has the same number as Mei Chen on line 6
+    orgdiff: directory.csv: line 6: Mei Chen has the same number as Tom Singh on line 5
+
+To get past that, give each person a number of their own. A marked student or contractor can have a made-up one, such as C1 or C2 in place of N/A. If it is one person, who has changed their name, remove a row or give both the same name.
+
+Some mistyped numbers still go unnoticed:
+- If the two names share a word, as Tom Singh and Mei Singh do, or "Sam Lee (student)" and "Kim Park (student)", one row is removed as a duplicate.
+- If it's the number of someone on the staff who has no other row, the row is taken for theirs, since its name isn't compared with the personnel system's.
+- If it's nobody's number, the row is removed unless it's marked, and the person is added again without their other columns.
+- In `manager`, it's just a wrong manager. In the assignments, with a name beside it, it's someone from another department, who adds to the headcount.
 
 Separate teams may share a name, as when each branch has its own "Administration". They're told apart by where their positions are in the tree, and each is judged on its own people. If someone is acting or on loan from one such team in another, and their listing could be for either, they count in their usual one.
 
@@ -121,7 +134,14 @@ There Tom Singh's row is marked, and so is a student's. It prints:
 
 The column is matched like any heading. If it's missing, repeated or one that the directory needs anyway, the command exits with 2. A row with anything but spaces there is marked, even "no".
 
-A person's first marked row is kept. It's neither changed nor removed, even if its team is renamed or its manager has left, and their other rows are removed as duplicates. Being kept doesn't add anyone to the headcount, or make them a right manager. Kept rows count in what happened to a team and in its size, but not in what a step says to change. A step with nothing left to change is dropped, and if none is left the exit code is 0. "Kept as listed" counts the kept rows that would otherwise have been changed or removed.
+A person's first marked row is kept. It's neither changed nor removed, even if its team is renamed or its manager has left, and by number, their other rows are removed as duplicates. Being kept doesn't add anyone to the headcount, or make them a right manager. Kept rows count in what happened to a team and in its size, but not in what a step says to change. A step with nothing left to change is dropped, and if none is left the exit code is 0. "Kept as listed" counts the kept rows that would otherwise have been changed or removed.
+
+By name, a run is refused if two rows are taken for one person and either is marked, since one may be a student's or a contractor's:
+
+    orgdiff: directory.csv: line 5: Tom Singh may not be the same person as Tom Singh on line 7, and one is marked
+    orgdiff: directory.csv: line 7: Tom Singh may not be the same person as Tom Singh on line 5, and one is marked
+
+If they're two people, give one a name of their own in the directory, such as "Tom Singh (student)", and add an alias for it if they're on the staff. If they're one person, remove a row.
 
 A correction never closes a loop through a kept row. If Lucie's row is kept under Tom, and Tom belongs under Lucie, he stays under the manager that he has, or if he can't, goes to the nearest one above her. The explained differences then include:
 
@@ -129,7 +149,8 @@ A correction never closes a loop through a kept row. If Lucie's row is kept unde
 
 Keeping rows has limits:
 - A loop through a kept row stays, unreported, if the directory already has it and its other lines are right.
-- By name, two students of one name are one person, so the second is removed as a duplicate. A student with the name of someone on the staff is taken for them, and that person's own row is the duplicate.
+- By name, a student with the name of someone on the staff still goes unnoticed in two cases. If that person has no row, the student's is taken for theirs, so they aren't added. If neither row is marked, or there's no `--keep`, one is removed as a duplicate.
+- By name, someone whose row is marked under a nickname is added beside it, unless they have that alias.
 - By name, if a shared name is part of a loop through a kept row, a second run may find more to correct. Give each of those people a name of their own, in the directory and the aliases.
 
 ## What's proved, and what's tested
@@ -173,6 +194,7 @@ Tested on random departments, most with and without teams that share a name, as 
 - Where nobody shares a name, the report and the corrected file by name are those by number, with names in place of the file's numbers and the leavers'. A second run finds nothing (src/by_name.tests).
 - Where many share names, each row and manager means whom a plain model says, and a run is refused just if several remain. Otherwise a directory that agrees gets no corrections, a move that can be seen is reported once, and a second run finds the same people and nothing to correct (src/shared_names.tests). Aliases and the suggestions to add one are tested by examples.
 - With marked rows, the kept ones are the same at the end, byte for byte, the headcount is unchanged, and the count is that of the rows which a usual run changes. With no assignments and no marked duplicates, the steps make the usual changes without the kept rows, in the usual order, unless those would close a loop. A second run finds nothing, by name too, apart from the limit on shared names (src/marks.tests). With no row marked, nothing changes. The wording of steps around kept rows is tested by examples (src/keeping.tests).
+- A run is refused for a false duplicate just if a plain model says so, and names just those lines (src/duplicates.tests).
 - The corrected file keeps its layout and its other columns, byte for byte (src/layout.tests).
 
 Which positions form a team is tested on random trees (src/positions.tests). The numbers in the report's explained differences, and most of its reasons, are tested by examples. test/large.sh runs 200,000 positions, also with 10,000 teams of one name and with one team of 20,000 sections, which take a second or two. test/large_by_name.sh runs as many by name, also with names that 10,000 people share, and test/large_kept.sh with 16,000 kept rows, which takes about three seconds.

@@ -64,13 +64,14 @@ test "by number, a run is refused just if it would remove a row for one with no 
     files.directory = files.directory.replace("Line {at + 2},", "{written},")
   }
 
-  expect refused_lines(files, name_at: 1, () => {
-    expect run_files(files, keep).steps.map(step => step.edits)
-      == usual.steps.map(step => step.edits)
+  refused = refused_lines(files, name_at: 1, () => {
+    done = run_files(files, keep)
+    expect done.steps.map(step => step.edits) == usual.steps.map(step => step.edits)
   })
-    == clashing_lines(marked, (at, other) => {
-      (stays[at] or stays[other]) and not names[at].any(word => names[other].has(word))
-    })
+
+  expect refused == clashing_lines(marked, (at, other) => {
+    (stays[at] or stays[other]) and not names[at].any(word => names[other].has(word))
+  })
 }
 
 test "by name, a run is refused just if one of a person's several rows is marked" (seed: u64) {

@@ -2,6 +2,7 @@
 import ./runs { Run, run_by_name, run_files }
 import ./samples { department, directory_with, january, named_files, terms }
 import ./worlds { Files }
+import ./matching
 
 pub fn with_notes(files: Files) -> Files {
   lines = files.directory.lines()
@@ -51,12 +52,10 @@ test "a kept person's other rows are duplicates, even if they're right or marked
   ]
 }
 
-test "by name, the duplicate of a kept row gets no alias suggestion" {
+test "by name, a second row for a kept student is refused" {
   files = named_files("E1,E,East,4,Robert Roy", "Bob Roy,East,Omar Haddad\nROY Bob,East,,keep")
-  expect run_by_name(with_notes(files), keep: "note").numbered() == [
-    `Robert Roy (4): add to "East", reporting to Omar Haddad (2).`,
-    "Bob Roy: remove the duplicate on line 5.",
-  ]
+  expect run_by_name(with_notes(files), keep: "note") fails matching.UnclearRows(unclear)
+    and unclear.problems.map(each => each.line) == [5, 6]
 }
 
 test "kept rows count towards a move and its size, but not in what it changes" {

@@ -11,8 +11,8 @@ import ./directory { Directory }
 import ./glossary { Glossary }
 import ./known_names { KnownNames }
 import ./matching { UnclearRows }
-import ./plan
 import ./positions
+import ./refusals
 import ./report
 import ./sheet { InvalidInput }
 import ./staffing { Staffing }
@@ -39,6 +39,10 @@ data Trouble { messages: List<Text> }
 
 fn Trouble.new(message: Str) -> Trouble { Trouble { messages: [message] } }
 
+fn Trouble.in_file(file: cli.File, problems: [InvalidInput]) -> Trouble {
+  Trouble { messages: problems.map(each => "{file.text()}: line {each.line}: {each.problem}") }
+}
+
 // Reads a file and parses it, naming the file in any failure.
 fn load<T: Owned>(file: cli.File, parse: fn(Str) -> T fails InvalidInput | UnclearRows) -> T {
   text = io.read_text(file.path()) catch e { fail Trouble(e.unquoted()) }
@@ -48,9 +52,7 @@ fn load<T: Owned>(file: cli.File, parse: fn(Str) -> T fails InvalidInput | Uncle
       UnclearRows(unclear) => unclear.problems
     }
 
-    fail Trouble {
-      messages: problems.map(each => "{file.text()}: line {each.line}: {each.problem}"),
-    }
+    fail Trouble.in_file(file, problems)
   }
 }
 
@@ -98,7 +100,10 @@ fn run(options: Options) -> u8 {
 
   (original, listed) = load_directory(options, staff, terms)
   both = Comparison(staff, listed)
-  planned = plan.make(both)
+  planned = refusals.checked_plan(both) catch e {
+    fail Trouble.in_file(options.directory, e.problems)
+  }
+
   output = if options.corrected {
     corrected.apply(original, both, planned.steps)
   } else {

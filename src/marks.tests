@@ -20,6 +20,14 @@ pub fn marked_world(seed: u64) -> Marked {
   Marked { marks: world.entries.map(_ => rng.below(odds) == 0), world }
 }
 
+fn Marked.without_marked_duplicates(take self) -> Marked {
+  for at, entry in @world.entries {
+    if @world.entries.count(other => other.employee == entry.employee) > 1 { @marks[at] = false }
+  }
+
+  self
+}
+
 pub fn Marked.add_notes(self, files: Files) -> Files {
   rows = files.directory.lines()
   var directory = "{rows[0]},Note\n"
@@ -113,13 +121,8 @@ test "the kept rows that are counted are those that the usual run changes or rem
 test "the steps are the usual ones without the kept rows, unless those would close a loop" (
   seed: u64,
 ) {
-  var marked = marked_world(seed)
+  var marked = marked_world(seed).without_marked_duplicates()
   marked.world.postings = []
-  for at, entry in marked.world.entries {
-    if marked.world.entries.count(other => other.employee == entry.employee) > 1 {
-      marked.marks[at] = false
-    }
-  }
 
   var usual = run(marked.world), expected = List<plan.Step>()
   for step in usual.steps {
@@ -149,7 +152,7 @@ test "the steps are the usual ones without the kept rows, unless those would clo
 }
 
 test "where nobody shares a name, the corrections by name are those by number" (seed: u64) {
-  marked = marked_world(seed)
+  marked = marked_world(seed).without_marked_duplicates()
   by_name = run_by_name(marked.add_notes(with_own_names(marked.world).files()), keep: "note")
   expect by_name.steps.map(step => step.edits) == marked.run().steps.map(step => step.edits)
 }
@@ -167,8 +170,8 @@ fn is_beyond_names(both: Comparison) -> Bool {
 test "where many share names, a second run finds nothing to correct, unless it's refused" (
   seed: u64,
 ) {
-  var rng = random.new(seed)
-  marked = marked_world(seed)
+  var rng = random.new(seed), marked = marked_world(seed)
+  if each(false, true) { marked = marked.without_marked_duplicates() }
   files = marked.add_notes(with_shared_names(marked.world, edit rng).files())
   first = run_by_name(files, keep: "note") catch UnclearRows(_) { return }
   if is_beyond_names(first.both) { return }

@@ -24,8 +24,6 @@ pub fn find(both: Comparison, steps: [Step]) -> Map<ListingId, PersonId> {
   var found = Map<ListingId, PersonId>()
   for id in both.departed {
     listing = both.listing(id)
-    if both.directory.has_kept_row(listing.employee) { continue }
-
     var alike = Set<PersonId>()
     for team in right_teams.get(listing.label) else [] {
       for word in names.words(listing.name) {

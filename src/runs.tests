@@ -8,6 +8,7 @@ import ./known_names
 import ./matching
 import ./plan { Step }
 import ./positions
+import ./refusals
 import ./report
 import ./samples { date }
 import ./staffing { Staffing }
@@ -40,7 +41,7 @@ fn staff_in(files: Files) -> Staffing {
 
 fn reconcile(file: Str, staff: Staffing, listed: Directory) -> Run {
   both = Comparison(staff, listed)
-  planned = plan.make(both)
+  planned = refusals.checked_plan(both)
   printed = report.render(both, planned)
   expect printed.contains("nothing to correct.") == planned.steps.is_empty()
   Run { file, both, steps: planned.steps, printed }
