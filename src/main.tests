@@ -396,3 +396,73 @@ test "by name, so is a marked student with the name of someone on the staff" wit
     expect run_on(led_payroll, renamed, "--by-name --keep note").exit_code == 0
   })
 }
+
+test "someone who is listed in their usual team is corrected to their usual manager"
+    with scenarios {
+  listed = """
+    employee,name,team,manager
+    1,Dana Fox,Office,
+    2,Omar Haddad,Finance,1
+    3,Lucie Roy,Payroll,1
+    4,Tom Singh,Payroll,5
+    5,Mei Chen,Payroll,3
+    """
+  body = """
+    Individual corrections
+      1. Tom Singh (4): change manager from Mei Chen (5) to Lucie Roy (3).
+
+    Make the changes in the order of their numbers, so that none creates a reporting loop.
+    """
+
+  scenarios.run(main, autostart: false, () => {
+    write_file("acting.csv", "employee,kind,position,start,end\n4,acting,A,2027-01-01,2027-03-31\n")
+    expect run_on("{led_payroll}\nA,F,Audit,,", listed, "--assignments acting.csv")
+      == payroll_report(1, body)
+  })
+}
+
+test "a move is found though the acting head's usual manager is the team's old one" with scenarios {
+  official = """
+    position,reports_to,team,employee,name
+    DM,,Office,1,Dana Fox
+    E,DM,East,2,Omar Haddad
+    E1,E,East,6,Al Wu
+    W,DM,West,3,Lucie Roy
+    A,W,Audit,,
+    A1,A,Audit,4,Tom Singh
+    A2,A,Audit,5,Mei Chen
+    """
+  listed = """
+    employee,name,team,manager
+    1,Dana Fox,Office,
+    2,Omar Haddad,East,1
+    3,Lucie Roy,West,1
+    6,Al Wu,Audit,2
+    4,Tom Singh,Audit,6
+    5,Mei Chen,Audit,6
+    """
+  printed = """
+    The directory against the personnel system on 2027-01-08
+    Headcount: 6
+
+    Teams
+      1. Moved: 3 people in "Audit", from Omar Haddad (2) to Lucie Roy (3). Change the manager of Al Wu (6).
+
+    Explained, with nothing to correct
+      Al Wu (6) is acting in A from 2027-01-01 to 2027-03-31 (3 people).
+
+    Make the changes in the order of their numbers, so that none creates a reporting loop.
+
+    """
+
+  scenarios.run(main, autostart: false, () => {
+    write_file("acting.csv", "employee,kind,position,start,end\n6,acting,A,2027-01-01,2027-03-31\n")
+    expect run_on(official, listed, "--assignments acting.csv")
+      == CommandResult { exit_code: 1, stdout: printed }
+
+    // It's found under an old name too.
+    renamed = run_on(official, listed.replace("Audit", "Review"), "--assignments acting.csv").stdout
+    expect renamed.contains(`1. Outdated: "Review" has the members of "Audit". List 3 people `)
+    expect renamed.contains(`2. Moved: 3 people in "Audit", from Omar Haddad (2) to Lucie Roy (3).`)
+  })
+}
