@@ -137,11 +137,13 @@ fn check_moves(seed: u64, has_postings: Bool) {
   var rng = random.new(seed), scene = scene_after_moves(edit rng, has_postings)
   if scene.seems_to_show_more() { return }
 
+  // A line is judged by the team that the row is for, whatever that's called.
+  stale = scene.stale()
   renames = scene.rename_some(edit rng)
   done = run(scene.world)
   after = done.result()
   expect after.all(entry => scene.world.allows(entry))
-  expect findings(done) == (renames + scene.moves(scene.stale(), after)).sorted()
+  expect findings(done) == (renames + scene.moves(stale, after)).sorted()
 }
 
 test "teams that moved intact are each reported once, and again if they were renamed" (seed: u64) {

@@ -95,12 +95,12 @@ test "every other row ends under a listed manager who is right, unless the repor
     expect entry.manager == "" or after.entries.any(other => other.employee == entry.manager)
 
     is_held_back = done.printed.contains("  {after.called(entry.employee)} can't be listed under ")
-    expect after.is_right(entry) != is_held_back
+    expect after.is_right(entry) != is_held_back and after.is_right_team(entry)
     if not is_held_back { continue }
 
     others = after.entries.filter(other => other != entry)
     for manager in others.map(other => other.employee) + [""] {
-      choice = Entry { ..entry, manager }
+      choice = Entry { ..entry, team: "", manager }
       expect not after.is_right(choice)
         or looping_lines(others + [choice]).has((entry.employee, manager))
     }

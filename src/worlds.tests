@@ -171,16 +171,30 @@ pub fn World.is_right(self, entry: Entry) -> Bool {
   @allows(entry) and (is_listed or not @is_lent_outside(entry.manager))
 }
 
-// Returns true if NOTES.md accepts an entry's line, from the person's usual or temporary place.
-pub fn World.allows(self, entry: Entry) -> Bool {
-  if entry.manager == entry.employee { return false }
-  if @position_held(entry.employee) is some(at) and @may_manage(@jobs[at].parent, entry.manager) {
-    return true
+// Returns the team and the position to report to, for an employee's usual and temporary jobs.
+pub fn World.places_of(self, employee: Str) -> List<(Text, Int?)> {
+  var places = List<(Text, Int?)>()
+  if @position_held(employee) is some(at) {
+    places.push(("Team {@jobs[at].name}", @jobs[at].parent))
   }
 
-  posting = @posting_of(entry.employee) else return false
-  at = posting.position else return false
-  @may_manage(if posting.is_acting { @jobs[at].parent } else { at }, entry.manager)
+  if @posting_of(employee) is some(posting) and posting.position is some(at) {
+    places.push(("Team {@jobs[at].name}", if posting.is_acting { @jobs[at].parent } else { at }))
+  }
+
+  places
+}
+
+pub fn World.is_right_team(self, entry: Entry) -> Bool {
+  @places_of(entry.employee).any(((team, _)) => team == english(entry.team))
+}
+
+// Returns true if NOTES.md accepts an entry's line, from a job that its team is right for. If it's
+// right for neither, either will do.
+pub fn World.allows(self, entry: Entry) -> Bool {
+  entry.manager != entry.employee and @places_of(entry.employee).any(((team, under)) => {
+    (team == english(entry.team) or not @is_right_team(entry)) and @may_manage(under, entry.manager)
+  })
 }
 
 // Returns true if those who report to a position may be listed under `manager`.
