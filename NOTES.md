@@ -18,12 +18,15 @@
 10. A kept row is the same in the corrected directory, byte for byte.
 11. With no row marked, `--keep` changes no answer. Without `--keep`, marks change none.
 12. By number, a row is only removed as a duplicate if its name shares a word with that of the row that stays. By name, it only is if neither is marked. Otherwise the run is refused.
+13. Once corrected, a row's team and manager fit the same job, usual or temporary, unless it's kept or its person is held back for a kept row.
 
 ## Other rules
 Authority
 - The personnel system is the authority, so every correction is to the directory.
 - A skipped level is allowed when the skipped manager's position is vacant, or its holder is acting elsewhere or on loan. Skipping a manager who is there gets a correction.
-- The directory needn't show an acting appointment or a loan. Between its dates, either the temporary or the usual arrangement is accepted.
+- The directory needn't show an acting appointment or a loan. Between its dates, either the temporary or the usual arrangement is accepted, but not a mix of them.
+- If a row's team is right for just one of its person's two jobs, its manager is corrected to that job's. If it's right for both, as between namesakes, either job's manager is accepted, and an individual's wrong one is corrected to the temporary job's.
+- If it's right for neither, and the person goes with a team that's outdated, merged or split, the row is judged in its new team. Otherwise a manager who is right for either job stays, and decides the team. If both or neither fit that manager, the temporary job does.
 
 Names
 - Case and accents never matter in a team's name, and punctuation counts as a space. So "I.T." isn't "IT".
@@ -52,7 +55,7 @@ Teams
 - A new manager who is already listed in the team gets one "New manager" finding if at least two of its people need the same change, and they're more than half of its people listed under the old manager, not counting the new one. Its number is the team's, with the new manager, and without the sections of two or more that have no part in it. It may come as well as a move of that team.
 - A team hasn't moved intact if an assignment mixes up who is in it and who is above it: its old manager now acts in it, one of its people acts above it, or some are listed under an acting head who is still listed in another team. These rules apply as usual, and may give a "New manager" finding or individual corrections.
 - A team that was both renamed and moved has a finding for each. But if all of its people also work in one other team, nothing says which team it was, and they're corrected one by one.
-- A team that moved goes to an acting manager if the directory shows them acting: their listing needs the appointment, or it fits the appointment and someone is listed under them because of it. An individual is corrected to whoever is doing the manager's job that day.
+- A team that moved goes to an acting manager if the directory shows them acting: their listing needs the appointment, or it fits the appointment and someone is listed under them because of it. An individual is corrected to whoever is doing the manager's job that day. If that's themselves, it's that position's holder, or the next one up if the holder is missing or away.
 
 People
 - Without `--by-name`, a person is recognized by an employee number that both files have. Names are only compared between rows with one number, and never with the personnel system's.
@@ -60,18 +63,18 @@ People
 - The report, and any cell that's changed or added, write a number as the positions file does, or else as the assignment in force does, unless it's ignored, or else as the directory does. There the person's first listing decides, or else the first listing under them.
 - A second listing is a duplicate, even if it's in the other language.
 - The headcount is the people who work in the department that day: those on loan from elsewhere count, and those on loan to elsewhere don't.
-- Of a person's listings, the one that stays is the first marked, or else the one with the right team, then the right manager, then the first.
+- Of a person's listings, the one that stays is the first marked, or else the one with the right team, then the right manager for that team, then the first.
 - Someone who is acting or on loan in a namesake of their usual team, or in another of its sections, counts in the usual one, unless the directory shows them at the other: only the assignment allows their line, or else only the other team has someone listed just as they are, or rightly under them. A line that a usual colleague also has, and has to change, shows nothing.
 - Someone on loan to another department may be left out of the directory, but then can't be anyone's manager. Someone from another department has to be listed only if people report to them.
-- If lines that are each acceptable form a loop, as when someone acts above their own boss, people in or under the loop get that day's managers, the most senior first, until it's broken. They're corrected one by one, even if their team has a finding.
+- If lines that are each acceptable form a loop, as when someone acts above their own boss, people in or under the loop get that day's managers, the most senior first, until it's broken. They're corrected one by one, even if their team has a finding. If the manager is their other job's, their team changes too, and a step that renames the old one leaves them out.
 - Steps are numbered in one safe order across both sections.
 
 By name
 - Two names are the same if they have the same words, each as often, in any order. Case and accents don't matter, and punctuation counts as a space.
 - A name can match anyone who holds a position, or is acting or on loan here that day. They go by their position's name, or else their assignment's, and by their aliases.
-- A row whose name matches several people is narrowed to those for whom its team is right, then its manager, and then to those whom no other row matches alone after those two steps. A step that would leave nobody is skipped. If several remain, the run is refused.
+- A row whose name matches several people is narrowed to those for whom its team is right, then its manager, from the same job, and then to those whom no other row matches alone after those two steps. A step that would leave nobody is skipped. If several remain, the run is refused.
 - In those steps, a shared name in `manager` is right if any of its people is. Rows with shared names have no say in which official name a team's name stands for, and in a tie it's right for each.
-- A shared name in `manager` means one who is right for that person, or else the only one listed in the row's team, under any of its names, or else nobody. If several are right, we prefer one who is listed, then one who makes no loop, and then one who needs no explanation.
+- A shared name in `manager` means one who is right for that person, or else the only one listed in the row's team, under any of its names, or else nobody. One from either of the person's jobs will do. If several are right, we prefer one who fits the row's team, then one who is listed, then one who makes no loop, and then one who needs no explanation.
 - Such a name isn't read as the only one in the row's team where that would close a loop inside the team. It matches nobody there, so a team that has a Marie Roy, and moved from another Marie Roy, is reported as moved.
 - In matching, a manager who is left out for a loan to another department still counts as right. The line is then corrected as usual.
 - A name that matches nobody is one person who has left. The report gives the name alone, as their first listing spells it, or else the first listing under them. A past or future assignment gives a reason if its own row has that name.
@@ -85,7 +88,7 @@ Kept rows
 - Kept rows count as usual in deciding what happened to a team, in its size, and in the explained differences. What a step says to change leaves them out, and a step or a part of a split with nothing left is dropped.
 - A team that matches no official team isn't reported if every line that it would remove is kept, or if all of its rows are.
 - "Kept as listed" counts the kept rows that a run without `--keep` would change or remove.
-- Someone whose new manager would close a loop through a kept row gets another right manager, if one makes no loop. Otherwise the report names them, and they stay under the manager that they have, if that's nobody, or is one of the staff who is listed in the end and makes no loop. Failing that, they go to the nearest one above their own manager that day who makes no loop, or else to nobody. By name, those last two choices pass over anyone whose name is shared.
+- Someone whose new manager would close a loop through a kept row gets another right manager, if one makes no loop. Their other job's managers are tried last, and change their team too. Otherwise the report names them, and they stay under the manager that they have, if that's nobody, or is one of the staff who is listed in the end and makes no loop. Failing that, they go to the nearest one above their own manager that day who makes no loop, or else to nobody. By name, those last two choices pass over anyone whose name is shared.
 - In looking for such loops by name, a kept row under a shared name is under everyone of that name, unless just one of them is right for it.
 - A loop through a kept row stays if the directory already has it and its other lines are right. It's only broken if that day's managers would do so, as with any loop of acceptable lines.
 - Steps are in the order that they'd have without `--keep`, but one that would close a loop at its turn waits until after the rest.

@@ -57,6 +57,8 @@ Some mistyped numbers still go unnoticed:
 - If it's nobody's number, the row is removed unless it's marked, and the person is added again without their other columns.
 - In `manager`, it's just a wrong manager. In the assignments, with a name beside it, it's someone from another department, who adds to the headcount.
 
+During an acting appointment or a loan, a row may show the usual job or the temporary one, but its team and its manager have to fit the same job. If its team is right for just one, the manager is corrected to that job's. The team only changes too if that manager would make a loop.
+
 Separate teams may share a name, as when each branch has its own "Administration". They're told apart by where their positions are in the tree, and each is judged on its own people. If someone is acting or on loan from one such team in another, and their listing could be for either, they count in their usual one.
 
 Teams of one name directly under the same position are sections of one team. A section of two or more people can move on its own, and a move doesn't count one that stayed. That has a limit: if two such teams both have no manager's position, nothing tells their people apart. Three who moved beside two who stayed read as "Moved: 5 people", and two beside two get individual corrections. So does a team of one that moved beside one of its name.
@@ -164,7 +166,7 @@ Proved of the numbered changes, made in order (src/outcome.stet):
 - If no row is kept, everyone ends under their manager in the personnel system, skipping vacancies. The exception is when they, that manager or the one they end under is acting or on loan that day (src/plan.stet).
 
 Only tested:
-- That everyone ends in the right team, and under a manager who is listed.
+- That everyone ends in the right team, and under a manager who is listed and fits the same job.
 - Which managers an acting appointment or a loan allows, and that a row with one of those is left alone.
 - Once any row is kept, that the other rows end under the right managers. The proof lets anyone be held back, meaning left under a wrong manager, without showing that a loop calls for it or that the report says so.
 
@@ -194,6 +196,7 @@ Tested on random departments, most with and without teams that share a name, as 
 - Where nobody shares a name, the report and the corrected file by name are those by number, with names in place of the file's numbers and the leavers'. A second run finds nothing (src/by_name.tests).
 - Where many share names, each row and manager means whom a plain model says, and a run is refused just if several remain. Otherwise a directory that agrees gets no corrections, a move that can be seen is reported once, and a second run finds the same people and nothing to correct (src/shared_names.tests). Aliases and the suggestions to add one are tested by examples.
 - With marked rows, the kept ones are the same at the end, byte for byte, the headcount is unchanged, and the count is that of the rows which a usual run changes. With no assignments and no marked duplicates, the steps make the usual changes without the kept rows, in the usual order, unless those would close a loop. A second run finds nothing, by name too, apart from the limit on shared names (src/marks.tests). With no row marked, nothing changes. The wording of steps around kept rows is tested by examples (src/keeping.tests).
+- Where rows mix a usual job with a temporary one, each ends up fitting one of them, and a right team stays unless there may be a loop (src/jobs.tests).
 - A run is refused for a false duplicate just if a plain model says so, and names just those lines (src/duplicates.tests).
 - The corrected file keeps its layout and its other columns, byte for byte (src/layout.tests).
 

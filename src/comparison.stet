@@ -107,7 +107,7 @@ fn best_match(
 }
 
 // Ranks a person's listings: first by whether it's kept, then by whether the team is named for a
-// unit in which they have a seat, and then by whether the manager is right.
+// unit in which they have a seat, and then by whether the manager is right for that seat.
 fn rank(
   staff: Staffing,
   directory: Directory,
@@ -115,8 +115,14 @@ fn rank(
   id: ListingId,
 ) -> (Bool, Bool, Bool) {
   is_own_team = directory.official_name(id) is some(name) and staff.works_in(person, name)
-  is_right_line = lines.find_listed(staff, person, directory.listings[id].manager) is not none
-  (directory.is_kept(id), is_own_team, is_right_line)
+  (directory.is_kept(id), is_own_team, right_line(staff, directory, person, id) is not none)
+}
+
+fn right_line(staff: Staffing, directory: Directory, person: PersonId, id: ListingId) -> Line? {
+  claim if result is some(found) { is_explained(staff, person, found.manager) }
+
+  line = try lines.find_listed(staff, person, directory.listings[id].manager)
+  if lines.fits_job(staff, person, directory.sole_job(id), line.manager) { line } else { none }
 }
 
 pub fn Comparison.listing(self, id: ListingId) -> read Listing { @directory.listings[id] }
@@ -138,12 +144,11 @@ pub spec fn Comparison.is_surplus(self, id: ListingId) -> Bool {
     and not (@staff.find(listing.employee) is some(person) and @matches.get(person)?.listing == id)
 }
 
-// Returns the line that the directory shows for a person, if it may stay.
+// Returns the line that the directory shows for a person, if it may stay in the team that it shows.
 pub fn Comparison.accepted_line(self, person: PersonId) -> Line? {
   claim if result is some(found) { is_explained(@staff, person, found.manager) }
 
-  listing = @listing((try @matches.get(person)).listing)
-  line = try lines.find_listed(@staff, person, listing.manager)
+  line = try right_line(@staff, @directory, person, (try @matches.get(person)).listing)
   if line.manager is some(manager) and @is_gone_on_loan(manager) { none } else { line }
 }
 

@@ -6,6 +6,7 @@ import ./directory { ListingId }
 import ./hierarchy { Hierarchy, Link }
 import ./known_names { Name }
 import ./lines
+import ./pairing { Pairing }
 import ./plan { are_explained, manager_in }
 import ./plan_rules { explains_lines, places_everyone }
 import ./staffing { PersonId }
@@ -26,40 +27,47 @@ spec fn Draft.explains(self, both: Comparison, except: [PersonId]) -> Bool {
 }
 
 // Does what `chart.settle` does, and then makes way for the kept rows, which get no line.
-pub fn settle(both: Comparison, take wanted: List<Size?>, fallback: [Size?]) -> Settled {
+pub fn settle(
+  both: Comparison,
+  paired: Pairing,
+  take wanted: List<Size?>,
+  fallback: [Size?],
+) -> Settled {
   proved require wanted.size == both.staff.people.size and fallback.size == wanted.size
   proved require are_explained(both, wanted, []) and are_explained(both, fallback, [])
   claim places_everyone(both, result.chart) and explains_lines(both, result.chart, result.held_back)
 
   if both.directory.kept.is_empty() { return Settled { chart: chart.settle(wanted, fallback) } }
 
-  var draft = Draft(both, chart.settle(wanted, fallback))
+  var draft = Draft(both, paired, chart.settle(wanted, fallback))
   loop {
     invariant draft.explains(both, [])
       and wanted.size == fallback.size
       and are_explained(both, wanted, [])
 
-    // Whoever can't make their team's move tries their fallback, as a second run would have them
-    // do. That may lead into another loop, so everyone is settled again.
+    // Whoever can't make their team's move tries the manager who is due, as a second run would have
+    // them do. That may lead into another loop, so everyone is settled again.
     movers = draft.waiting.filter(
-      person => both.accepted_line(person) is none
-        and wanted[Size(person)] != fallback[Size(person)]
+      person => paired.accepted_line(both, person) is none
+        and wanted[Size(person)] != paired.due_manager(both, person).map(id => Size(id))
     )
     if movers.is_empty() { break }
 
-    for person in movers { wanted[Size(person)] = fallback[Size(person)] }
+    for person in movers {
+      wanted[Size(person)] = paired.due_manager(both, person).map(id => Size(id))
+    }
 
-    draft = Draft(both, chart.settle(wanted, fallback))
+    draft = Draft(both, paired, chart.settle(wanted, fallback))
   }
 
-  draft.place_waiting(both, :right)
+  draft.place_waiting(both, paired, :right)
   held_back = copy draft.waiting
-  draft.place_waiting(both, :stand_ins)
+  draft.place_waiting(both, paired, :stand_ins)
   Settled { chart: chart.settle(draft.managers, fallback), held_back }
 }
 
 // Gives everyone their manager in `wanted`, unless that would close a loop.
-fn Draft.new(both: Comparison, wanted: Chart) -> Draft {
+fn Draft.new(both: Comparison, paired: Pairing, wanted: Chart) -> Draft {
   proved require places_everyone(both, wanted) and explains_lines(both, wanted, [])
   claim result.explains(both, [])
 
@@ -83,7 +91,7 @@ fn Draft.new(both: Comparison, wanted: Chart) -> Draft {
     }
   }
 
-  draft.place_waiting(both, :wanted)
+  draft.place_waiting(both, paired, :wanted)
   draft
 }
 
@@ -118,7 +126,7 @@ pub fn unclear_manager(both: Comparison, id: ListingId) -> Name? {
 }
 
 // Gives each person who is waiting the first of their choices that makes no loop, if any does.
-fn Draft.place_waiting(edit self, both: Comparison, round: Round) {
+fn Draft.place_waiting(edit self, both: Comparison, paired: Pairing, round: Round) {
   proved require @explains(both, [])
   claim @explains(both, if round is :stand_ins { old @waiting } else { [] })
 
@@ -126,7 +134,7 @@ fn Draft.place_waiting(edit self, both: Comparison, round: Round) {
   for person in people {
     choices: List<PersonId?> = match round {
       :wanted => [@managers[Size(person)].map(number => PersonId(number))]
-      :right => right_managers(both, person)
+      :right => right_managers(both, paired, person)
       :stand_ins => stand_ins(both, person)
     }
 
@@ -145,12 +153,17 @@ fn is_listed_under(both: Comparison, person: PersonId, manager: PersonId?) -> Bo
   both.listing(found.listing).manager == Link(both.staff, person, manager).manager
 }
 
-fn right_managers(both: Comparison, person: PersonId) -> List<PersonId?> {
+// Those who need no change of team are first, and then one who needs no change of manager.
+fn right_managers(both: Comparison, paired: Pairing, person: PersonId) -> List<PersonId?> {
   claim every manager in result { is_explained(both.staff, person, manager) }
 
   lines.all(both.staff, person)
     .map(line => line.manager)
     .filter(manager => not (manager is some(id) and both.is_gone_on_loan(id)))
+    .sorted_by(manager => {
+      if paired.fits_team(both, person, manager) { return 0 }
+      if is_listed_under(both, person, manager) { 1 } else { 2 }
+    })
 }
 
 // Returns the manager that a person has, and then those above the one that they should have. The

@@ -65,7 +65,8 @@ test "someone who acts above their own boss is only corrected if the boss's row 
   acting = "di,acting,FIN,{january},"
   expect keeping(["cy,Cy,Payroll,ivy,keep"], acting).steps.is_empty()
   expect keeping([cy_under_di], acting).numbered() == [
-    "Di (di): change manager from Cy (cy) to Ann (ann). Their usual line would lead into a loop while an assignment lasts.",
+    `Di (di): change team from "Paie" to "Services financiers"; change manager from Cy (cy) to Ann (ann). `
+      + "Their usual line would lead into a loop while an assignment lasts.",
   ]
 }
 

@@ -6,7 +6,7 @@ import ./known_names { KnownNames, Name }
 import ./labels
 import ./positions { NameId }
 import ./sheet
-import ./staffing { PersonId, Staffing }
+import ./staffing { PersonId, Seat, Staffing }
 
 pub type ListingId = index of Directory.listings
 pub type TeamId = index of Directory.teams
@@ -56,6 +56,7 @@ pub type Directory {
   others_written: Map<Number, Text>,
   by_listing: SideTable<ListingId, TeamId> = SideTable.new(),
   by_name: Map<NameId, TeamId> = Map(),
+  sole_jobs: Map<ListingId, Seat> = Map(),
 }
 
 pub fn Directory.is_kept(self, id: ListingId) -> Bool { @kept.get(@listings[id].employee) == id }
@@ -69,6 +70,10 @@ pub fn Directory.team_of(self, listing: ListingId) -> TeamId { @by_listing[listi
 pub fn Directory.official_name(self, listing: ListingId) -> NameId? {
   @teams[@team_of(listing)].name
 }
+
+// Returns the one of a person's two seats that a listing's team is right for, unless it's right for
+// both or for neither.
+pub fn Directory.sole_job(self, listing: ListingId) -> Seat? { @sole_jobs.get(listing) }
 
 pub fn Directory.team_named(self, name: NameId) -> TeamId? { @by_name.get(name) }
 
@@ -103,8 +108,10 @@ pub fn Directory.new(
 
   var directory = Directory { identifier, kept: first_marked(listings), listings, others_written }
   var by_label = Map<(Text, NameId?), TeamId>(), unnamed_teams = Map<Text, TeamId>()
-  for at, name in labels.official_names(staff, glossary, directory.listings) {
-    label = directory.listings[at].label
+  for at, fit in labels.fit_all(staff, glossary, directory.listings) {
+    if fit.sole_job is some(seat) { directory.sole_jobs[ListingId(at)] = seat }
+
+    (label, name) = (directory.listings[at].label, fit.name)
     directory.by_listing.push(by_label.get_or_insert_by((label, name), () => {
       new_team = TeamId(directory.teams.size)
       team = match name {

@@ -4,7 +4,7 @@ import ./directory { Listing }
 import ./glossary { Glossary, Reading }
 import ./lines
 import ./positions { NameId }
-import ./staffing { Staffing }
+import ./staffing { Seat, Staffing }
 
 // `name` is what a label stands for unless its person works in another team that it translates.
 // `tied` has any other names that its members support just as well.
@@ -12,24 +12,28 @@ type Label { name: NameId, is_official_spelling: Bool, tied: List<NameId> = [] }
 
 type Labels { known: Map<Text, Label> = Map(), readings: SideTable<NameId, Reading> }
 
-// Returns a name for each listing, or none if its label matches no official name.
-pub fn official_names(staff: Staffing, glossary: Glossary, listings: [Listing]) -> List<NameId?> {
+// What a listing's label stands for. It has no `name` if it matches no official one. If its person
+// has two seats and it's right for just one, that's their `sole_job`.
+pub data Fit { name: NameId?, sole_job: Seat? = none }
+
+// Returns a fit for each listing.
+pub fn fit_all(staff: Staffing, glossary: Glossary, listings: [Listing]) -> List<Fit> {
   labels = Labels(staff, glossary, listings)
-  own_names = listings.map(listing => labels.own_name(staff, listing))
+  own_fits = listings.map(listing => labels.own_fit(staff, listing))
 
   // Someone who has left, or is in the wrong team, goes by the first person listed under them.
   var names_led = Map<Text, NameId>()
   for at, listing in listings {
-    (some(manager), some(name)) = (listing.manager, own_names[at]) else continue
+    (some(manager), some(name)) = (listing.manager, own_fits[at]?.name) else continue
     _ = names_led.get_or_insert(manager, name)
   }
 
   List.filled_by(listings.size, at => {
-    if own_names[at] is some(own) { return some(own) }
+    if own_fits[at] is some(own) { return own }
 
-    label = try labels.known.get(listings[at].label)
+    label = labels.known.get(listings[at].label) else return Fit { name: none }
     led = names_led.get(listings[at].employee) else label.name
-    if labels.fits(label, led) { led } else { label.name }
+    Fit { name: if labels.fits(label, led) { led } else { label.name } }
   })
 }
 
@@ -108,13 +112,16 @@ fn Labels.fits(self, label: Label, name: NameId) -> Bool {
     and (is_other_language or not label.is_official_spelling)
 }
 
-// Returns the name of the person's own team, if their label fits it. If it fits both of their
-// teams, their line decides, then its spelling, and otherwise it's the usual one.
-fn Labels.own_name(self, staff: Staffing, listing: Listing) -> NameId? {
+// Names the person's own team, if their label fits it. If it fits both of their teams, their line
+// decides, then its spelling, and otherwise it's the usual one.
+fn Labels.own_fit(self, staff: Staffing, listing: Listing) -> Fit? {
   label = try @known.get(listing.label)
   person = try staff.find(listing.employee)
   seats = staff.people[person].seats.filter(seat => @fits(label, staff.tree.name_of(seat.unit)))
-  if seats is [only] { return staff.tree.name_of(only.unit) }
+  if seats is [only] {
+    has_two = staff.people[person].seats.size > 1
+    return Fit { name: staff.tree.name_of(only.unit), sole_job: if has_two { only } else { none } }
+  }
 
   shown = lines.find_listed(staff, person, listing.manager)
   best = try seats.max_by(seat => {
@@ -123,5 +130,5 @@ fn Labels.own_name(self, staff: Staffing, listing: Listing) -> NameId? {
     (allows_line, is_spelled, not seat.is_temporary)
   })
 
-  staff.tree.name_of(best.unit)
+  Fit { name: staff.tree.name_of(best.unit) }
 }

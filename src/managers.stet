@@ -4,12 +4,19 @@ import ./directory { Directory, ListingId, TeamId }
 import ./known_names { KnownNames, Name }
 import ./lines
 import ./matching { Row }
-import ./staffing { PersonId, Staffing }
+import ./staffing { PersonId, Seat, Staffing }
 
-// Gives each such cell a manager who is right for the row's person, if there is one.
-pub fn match_if_right(edit rows: List<Row>, staff: Staffing, known: KnownNames) {
+// Gives each such cell a manager who is right for the row's person, if there is one. `sole_jobs`
+// has the seat that a row's team is right for, by the row's index, if that's one of two.
+pub fn match_if_right(
+  edit rows: List<Row>,
+  staff: Staffing,
+  known: KnownNames,
+  sole_jobs: Map<Size, Seat>,
+) {
   listed = Set.of(rows.filter_map(row => row.own.person))
-  choices = rows.map(row => choices_for(staff, known, listed, row))
+  choices =
+    List.filled_by(rows.size, at => choices_for(staff, known, listed, rows[at], sole_jobs.get(at)))
   placed = without_loops(rows, listed, choices)
   for at, edit row in rows {
     if edit row.manager is some(manager) {
@@ -24,14 +31,18 @@ fn choices_for(
   known: KnownNames,
   listed: Set<PersonId>,
   row: Row,
+  sole_job: Seat?,
 ) -> List<PersonId> {
   manager = row.manager else return []
   if not known.is_shared(manager.name) { return known.people_called(manager.name) }
 
-  right = lines.all(staff, row.own.person else return [])
+  own = row.own.person else return []
+  of_either_job = lines.all(staff, own)
     .sorted_by(line => line.explanation is not none)
     .filter_map(line => line.manager)
     .filter(person => known.names_of(person).has(manager.name))
+  fitting = of_either_job.filter(person => lines.fits_job(staff, own, sole_job, person))
+  right = if fitting.is_empty() { of_either_job } else { fitting }
   if right.any(person => listed.has(person)) { return right.filter(person => listed.has(person)) }
 
   // Someone who is left out for a loan can't be a manager.

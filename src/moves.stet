@@ -271,7 +271,7 @@ fn standings_in(both: Comparison, paired: Pairing, cohort: Cohort, listed: Roste
 
   var standings = Map<PersonId, Standing>()
   for person, _ in cohort.people {
-    standings[person] = match both.accepted_line(person) {
+    standings[person] = match paired.accepted_line(both, person) {
       some(line) => standing_if_right(both, paired, cohort, person, line)
       none => standing_if_wrong(both, paired, cohort, listed, person)
     }
@@ -387,13 +387,14 @@ fn new_manager(
   for under in [preferred, seat.under] {
     for line in lines.from_seat(staff, person, Seat { ..seat, under }) {
       if fits_directory(both, paired, line)
-          and lines.find(staff, person, line.manager) is not none {
+          and lines.find(staff, person, line.manager) is not none
+          and paired.fits_team(both, person, line.manager) {
         return line.manager
       }
     }
   }
 
-  staff.current_manager(person)
+  paired.due_manager(both, person)
 }
 
 // A team goes to an acting manager only if the directory shows them acting, and to an absent one
@@ -411,7 +412,7 @@ fn is_shown_assigned(both: Comparison, paired: Pairing, person: PersonId) -> Boo
   seat = both.staff.people[person].current_seat()
   paired.acting_managers.has(person)
     and paired.unit_shown.get(person) == seat.unit
-    and both.accepted_line(person) is some(line)
+    and paired.accepted_line(both, person) is some(line)
     and lines.allows(both.staff, person, seat, line.manager)
 }
 

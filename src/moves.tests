@@ -35,13 +35,14 @@ test "a team goes to an acting manager whom the directory shows" {
   expect findings(["cy,Cy,Payroll,ivy", "jo,Jo,Financial Services,ann"], "jo,acting,FIN,{january},")
     == [`Moved: 3 people in "Payroll", from Ivy (ivy) to Jo (jo). Change the manager of Cy (cy).`]
 
-  // Flo's own line, to Ann, shows that she's acting.
-  changes = ["flo,Flo,Audit,ann", "gus,Gus,Audit,ann", "hal,Hal,Audit,ann"]
+  // Flo's line, to Ann, only shows that she's acting if her team does too.
+  (team, size, to) = each(("Financial Services", 2, "Flo (flo)"), ("Audit", 3, "Bo (bo)"))
+  changes: List<Str> = ["flo,Flo,{team},ann", "gus,Gus,Audit,ann", "hal,Hal,Audit,ann"]
   expect findings(changes, "flo,acting,FIN,{january},").map(step => copy step.cut('.').0)
-    == [`Moved: 3 people in "Audit", from Ann (ann) to Flo (flo)`]
+    == ["Moved: {size} people in \"Audit\", from Ann (ann) to {to}"]
 }
 
-test "a member whose line is explained by acting elsewhere doesn't count against a move" {
+test "a member whose line only fits their job elsewhere moves with the team that they're listed in" {
   changes = ["flo,Flo,Audit,ann", "gus,Gus,Audit,ann", "hal,Hal,Audit,ann"]
   assigned = "flo,acting,POL,{january},\ngus,loan,DM,{january},"
   expect findings(changes, assigned).map(step => copy step.cut('.').0)

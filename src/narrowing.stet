@@ -3,7 +3,7 @@ import ./known_names { KnownNames, Name }
 import ./lines
 import ./matching { Row }
 import ./positions { NameId }
-import ./staffing { PersonId, Staffing }
+import ./staffing { PersonId, Seat, Staffing }
 
 // The people who share a name, by the cells that would be right for them. A team of none is any
 // team, and a manager of none is a blank cell.
@@ -44,11 +44,13 @@ fn Sharers.new(staff: Staffing, known: KnownNames) -> Sharers {
     for name in known.names_of(id) {
       if not known.is_shared(name) { continue }
 
-      managers = right_managers(staff, known, id)
-      for team in person.seats.map(seat => some(staff.tree.name_of(seat.unit))) + [none] {
-        sharers.by_team.get_or_insert((name, team), []).push(id)
-        for manager in managers {
-          sharers.by_manager.get_or_insert((name, team, manager), []).push(id)
+      for seat in person.seats {
+        managers = right_managers(staff, known, id, seat)
+        for team in [some(staff.tree.name_of(seat.unit)), none] {
+          sharers.by_team.get_or_insert((name, team), []).push(id)
+          for manager in managers {
+            sharers.by_manager.get_or_insert((name, team, manager), []).push(id)
+          }
         }
       }
     }
@@ -57,9 +59,9 @@ fn Sharers.new(staff: Staffing, known: KnownNames) -> Sharers {
   sharers
 }
 
-fn right_managers(staff: Staffing, known: KnownNames, person: PersonId) -> Set<Name?> {
+fn right_managers(staff: Staffing, known: KnownNames, person: PersonId, seat: Seat) -> Set<Name?> {
   var found = Set<Name?>()
-  for line in lines.all(staff, person) {
+  for line in lines.from_seat(staff, person, seat).filter(each => each.manager != person) {
     match line.manager {
       some(manager) => for name in known.names_of(manager) { found.add(name) }
       none => found.add(none)

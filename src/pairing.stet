@@ -2,13 +2,14 @@
 // were renamed, merged, split or closed.
 import ./comparison { Comparison }
 import ./directory { ListingId, TeamId }
-import ./lines
+import ./lines { Line }
 import ./namesakes
 import ./positions { NameId, Tree, UnitId }
-import ./staffing { PersonId }
+import ./staffing { PersonId, Seat }
+import ./staffing_rules { is_explained }
 
 // People in one of the directory's teams who belong together under another official name.
-// `people` leaves out those whose rows are kept.
+// `people` leaves out those whose rows are kept, or whose team is corrected alone.
 pub data Transfer { team: TeamId, name: NameId, people: List<PersonId> }
 
 pub type Regrouping =
@@ -24,7 +25,41 @@ pub data Pairing {
   unit_shown: Map<PersonId, UnitId> = Map(),
   unit_sizes: Map<UnitId, Int>,  // How many listings are evidence for each unit.
   removed: Set<ListingId> = Set(),
-  acting_managers: Set<PersonId>,  // Those whose acting appointment explains a line to them.
+  // Those whose acting appointment explains a line to them.
+  acting_managers: Set<PersonId> = Set(),
+}
+
+// Returns the one of a person's two seats that their team is right for once it's regrouped, unless
+// it's right for both or for neither.
+pub fn Pairing.sole_job(self, both: Comparison, person: PersonId) -> Seat? {
+  seats = both.staff.people[person].seats
+  if seats.size == 1 { return none }
+
+  listing = (try both.matches.get(person)).listing
+  name = both.staff.tree.name_of(try @unit_shown.get(person))
+  if name == both.directory.official_name(listing) { return both.directory.sole_job(listing) }
+
+  named = seats.filter(seat => both.staff.tree.name_of(seat.unit) == name)
+  if named is [only] { only } else { none }
+}
+
+// Returns true if a manager doesn't call for another team than the one that a person is shown in.
+pub fn Pairing.fits_team(self, both: Comparison, person: PersonId, manager: PersonId?) -> Bool {
+  lines.fits_job(both.staff, person, @sole_job(both, person), manager)
+}
+
+// Returns the line that the directory shows for a person, if it may stay once they're regrouped.
+pub fn Pairing.accepted_line(self, both: Comparison, person: PersonId) -> Line? {
+  claim if result is some(found) { is_explained(both.staff, person, found.manager) }
+
+  line = try both.accepted_line(person)
+  if @fits_team(both, person, line.manager) { line } else { none }
+}
+
+pub fn Pairing.due_manager(self, both: Comparison, person: PersonId) -> PersonId? {
+  claim is_explained(both.staff, person, result)
+
+  lines.due_manager(both.staff, person, @sole_job(both, person))
 }
 
 // Returns true if the directory has someone in their assignment's team, or has dropped them for a
@@ -39,7 +74,7 @@ pub fn Pairing.shows_assigned(self, both: Comparison, person: PersonId) -> Bool 
   if both.staff.people[person].assignment is none { return false }
   if @shows_away(both, person) { return true }
 
-  line = both.accepted_line(person) else return false
+  line = @accepted_line(both, person) else return false
   both.staff.people[person].seats.all(
     seat => seat.is_temporary or not lines.allows(both.staff, person, seat, line.manager)
   )
@@ -83,7 +118,8 @@ pub spec fn Regrouping.leaves_out_kept(self, both: Comparison) -> Bool {
   }
 }
 
-pub fn pair(both: Comparison) -> Pairing {
+// Those who are `set_apart` count for their team, but are shown in no unit, and don't go with it.
+pub fn pair(both: Comparison, set_apart: Set<PersonId> = Set()) -> Pairing {
   claim result.removes_surplus(both)
   claim every regrouping in result.regroupings { regrouping.leaves_out_kept(both) }
 
@@ -93,7 +129,7 @@ pub fn pair(both: Comparison) -> Pairing {
     for unit, votes in members.votes { unit_sizes.get_or_insert(unit, 0) += votes }
   }
 
-  var pairing = Pairing { unit_sizes, acting_managers: acting_managers(both) }
+  var pairing = Pairing { unit_sizes }
   var absorbed = Map<UnitId, List<Transfer>>()
   for team, members in members_of {
     invariant every regrouping in pairing.regroupings { regrouping.leaves_out_kept(both) }
@@ -101,7 +137,7 @@ pub fn pair(both: Comparison) -> Pairing {
     named = both.directory.teams[team].name
     successor = successor_name(named, members)
     units = destinations(both.staff.tree, named, successor, members, unit_sizes)
-    leaving = pairing.assign(both, team, members, units)
+    leaving = pairing.assign(both, team, members, units, set_apart)
     if leaving.is_empty() {
       if named is not none or is_left_open(both, members) { continue }
       pairing.regroupings.push(:closed(team, members.to_remove))
@@ -115,6 +151,8 @@ pub fn pair(both: Comparison) -> Pairing {
   }
 
   pairing.regroupings.append(renamed_or_merged(both, members_of, absorbed))
+  pairing.unit_shown.retain((person, _) => not set_apart.has(person))
+  pairing.acting_managers = acting_managers(both, pairing)
   pairing
 }
 
@@ -124,10 +162,10 @@ fn is_left_open(both: Comparison, members: Members) -> Bool {
     and (members.has_kept_outsider or members.people.all(((person, _)) => both.is_kept(person)))
 }
 
-fn acting_managers(both: Comparison) -> Set<PersonId> {
+fn acting_managers(both: Comparison, paired: Pairing) -> Set<PersonId> {
   var managers = Set<PersonId>()
   for person, _ in both.matches {
-    line = both.accepted_line(person) else continue
+    line = paired.accepted_line(both, person) else continue
     if line.is_to_actor() and line.manager is some(manager) { managers.add(manager) }
   }
 
@@ -290,6 +328,7 @@ fn Pairing.assign(
   team: TeamId,
   members: Members,
   units: Set<UnitId>,
+  set_apart: Set<PersonId>,
 ) -> Map<UnitId, Transfer> {
   claim identical(@regroupings, old @regroupings) and identical(@removed, old @removed)
   claim every _, transfer in result { leaves_out_kept(both, transfer) }
@@ -307,7 +346,7 @@ fn Pairing.assign(
     name = both.staff.tree.name_of(unit)
     @unit_shown[person] = unit
     edit transfer = leaving.get_or_insert(unit, Transfer { team, name, people: [] })
-    if not both.is_kept(person) { transfer.people.push(person) }
+    if not both.is_kept(person) and not set_apart.has(person) { transfer.people.push(person) }
   }
 
   leaving

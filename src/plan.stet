@@ -33,8 +33,9 @@ pub fn Edit.listing(self) -> ListingId? {
 
 pub type Finding = regrouped(Regrouping) | moved(Move) | individual(PersonId) | departed(ListingId)
 
-// One entry in the report, and the edits that it calls for.
-pub data Step { finding: Finding, edits: List<Edit> }
+// One entry in the report, and the edits that it calls for. If it's for one person who
+// `had_right_line`, only a loop can make it change their manager.
+pub data Step { finding: Finding, edits: List<Edit>, had_right_line: Bool = false }
 
 // `chart` is where the steps lead, without the lines of kept rows. `explained` counts the people
 // whose difference needs no correction, by what explains it. Those who are `held_back` can't have a
@@ -81,9 +82,12 @@ fn top_down_plan(both: Comparison) -> Plan {
   claim are_in_order(both, result.chart, edits_in(result.steps))
   claim explains_lines(both, result.chart, result.held_back)
 
-  paired = pairing.pair(both)
+  var paired = pairing.pair(both)
   team_moves = moves.find(both, paired)
-  Settled { chart: settled, held_back } = settle_lines(both, team_moves)
+  Settled { chart: settled, held_back } = settle_lines(both, paired, team_moves)
+
+  switching = switching_jobs(both, paired, settled)
+  if not switching.is_empty() { paired = pairing.pair(both, set_apart: switching) }
 
   first = regrouping_steps(both, paired)
   middle = top_down_steps(both, paired, settled, schedule(both, settled, team_moves))
@@ -99,6 +103,17 @@ fn top_down_plan(both: Comparison) -> Plan {
 
   explained = count_explained(both, paired, settled)
   Plan { steps: first + middle + last, chart: settled, explained, held_back }
+}
+
+// Returns those whom a loop has put under their other job's manager, so that their team has to
+// change too. Someone who is held back has a manager who fits neither job.
+fn switching_jobs(both: Comparison, paired: Pairing, settled: Chart) -> Set<PersonId> {
+  Set.of(paired.unit_shown.keys().filter(person => {
+    manager = manager_in(settled, person)
+    not both.is_kept(person)
+      and not paired.fits_team(both, person, manager)
+      and lines.find(both.staff, person, manager) is not none
+  }))
 }
 
 // Each move is under the first person whom it changes. Those are all at one level, so any could
@@ -185,13 +200,17 @@ fn steps_at(
   }
 
   edits = if is_missing {
-    [:add(person, current_label(both, person), manager_in(settled, person))]
+    [:add(person, label_under(both, settled, person), manager_in(settled, person))]
   } else {
     corrections(both, paired, settled, person, is_moved: planned.moved.has(person))
   }
 
   spec all = edits_in(steps) + edits
-  if not edits.is_empty() { steps.push(Step { finding: :individual(person), edits }) }
+  if not edits.is_empty() {
+    had_right_line = paired.accepted_line(both, person) is not none
+    steps.push(Step { finding: :individual(person), edits, had_right_line })
+  }
+
   prove edits_in(steps) == all
   steps
 }
@@ -237,7 +256,7 @@ fn count_explained(both: Comparison, paired: Pairing, settled: Chart) -> Map<Exp
   var counts = Map<Explanation, Int>()
   for id: PersonId, _ in both.staff.people {
     var explanations = Set<Explanation>()
-    if both.accepted_line(id) is some(line)
+    if paired.accepted_line(both, id) is some(line)
         and (both.is_kept(id) or line.manager == manager_in(settled, id)) {
       if line.explanation is some(explanation) { explanations.add(explanation) }
     }
@@ -274,19 +293,22 @@ fn move_step(both: Comparison, move: Move) -> Step {
   Step { finding: :moved(move), edits }
 }
 
-// Keeps the lines that are accepted, makes the moves, and gives everyone else their current
-// manager.
-fn settle_lines(both: Comparison, team_moves: [Move]) -> Settled {
+// Keeps the lines that are accepted, makes the moves, and gives everyone else the manager who is
+// due. A loop is broken by the managers of the jobs that people are doing today.
+fn settle_lines(both: Comparison, paired: Pairing, team_moves: [Move]) -> Settled {
   proved require every move in team_moves { moves.may_take(both.staff, move.route, move.people) }
   claim places_everyone(both, result.chart)
   claim explains_lines(both, result.chart, result.held_back)
 
   var wanted = List<Size?>(), fallback = List<Size?>()
   for person: PersonId, _ in both.staff.people {
-    current = both.staff.current_manager(person)
-    manager = if both.accepted_line(person) is some(line) { line.manager } else { current }
+    manager = match paired.accepted_line(both, person) {
+      some(line) => line.manager
+      none => paired.due_manager(both, person)
+    }
+
     wanted.push(manager.map(id => Size(id)))
-    fallback.push(current.map(id => Size(id)))
+    fallback.push(both.staff.current_manager(person).map(id => Size(id)))
   }
 
   for move in team_moves {
@@ -303,7 +325,7 @@ fn settle_lines(both: Comparison, team_moves: [Move]) -> Settled {
     fallback[Size(person)] = none
   }
 
-  detours.settle(both, wanted, fallback)
+  detours.settle(both, paired, wanted, fallback)
 }
 
 pub fn manager_in(settled: Chart, person: PersonId) -> PersonId? {
@@ -347,8 +369,9 @@ fn missing_people(both: Comparison, settled: Chart) -> Set<PersonId> {
   missing
 }
 
-fn current_label(both: Comparison, person: PersonId) -> Text {
-  unit = both.staff.people[person].current_seat().unit
+// Returns the team of the job that fits a person's manager in the chart, or else of today's job.
+fn label_under(both: Comparison, settled: Chart, person: PersonId) -> Text {
+  unit = lines.seat_under(both.staff, person, manager_in(settled, person)).unit
   both.directory.label_for(both.staff, both.staff.tree.name_of(unit))
 }
 
@@ -374,7 +397,7 @@ fn corrections(
   if both.is_kept(person) { return edits }
 
   if not paired.unit_shown.has(person) {
-    edits.push(:set_team(found.listing, current_label(both, person)))
+    edits.push(:set_team(found.listing, label_under(both, settled, person)))
   }
 
   manager = manager_in(settled, person)

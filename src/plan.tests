@@ -47,7 +47,8 @@ test "people who are the wrong way round are corrected from the top" {
 test "a correction doesn't close a loop with a line that an acting appointment allows" {
   // Di acts as Cy's boss, and is still listed under Cy. Correcting just Cy would close a loop.
   expect findings(["cy,Cy,Payroll,ed"], "di,acting,FIN,{january},") == [
-    "Di (di): change manager from Cy (cy) to Ann (ann). Their usual line would lead into a loop while an assignment lasts.",
+    `Di (di): change team from "Paie" to "Services financiers"; change manager from Cy (cy) to Ann (ann). `
+      + "Their usual line would lead into a loop while an assignment lasts.",
     "Cy (cy): change manager from Ed (ed) to Di (di).",
   ]
 }

@@ -17,32 +17,31 @@ pub fn for_step(both: Comparison, step: Step) -> Reason? {
     :regrouped(_) => none
     :moved(move) => {
       first = move.people_to_change(both)[0]
-      for_manager(both, first, both.matches[first].listing)
+      for_manager(both, first, both.matches[first].listing, move.route.to)
     }
-    :individual(person) => step.edits.filter_map(change => for_edit(both, person, change)).first()
+    :individual(person) =>
+      step.edits.filter_map(change => for_edit(both, step, person, change)).first()
     :departed(listing) if both.directory.has_kept_row(both.listing(listing).employee) => none
     :departed(listing) =>
       outside_dates(both, both.listing(listing).employee, own => own.role is not :lent_outside)
   }
 }
 
-fn for_edit(both: Comparison, person: PersonId, change: Edit) -> Reason? {
+fn for_edit(both: Comparison, step: Step, person: PersonId, change: Edit) -> Reason? {
   match change {
     :add(_, _, _) =>
       outside_dates(both, both.staff.people[person].employee, own => own.role is :lent_outside)
     :set_team(listing, _) => for_team(both, listing)
-    :set_manager(listing, _) => for_manager(both, person, listing)
+    :set_manager(_, _) if step.had_right_line => :would_loop
+    :set_manager(listing, due) => for_manager(both, person, listing, due)
     :remove(_) => none
   }
 }
 
-fn for_manager(both: Comparison, person: PersonId, listing: ListingId) -> Reason? {
-  // The only reason to change an accepted line is that the chart couldn't take it.
-  if both.accepted_line(person) is not none { return :would_loop }
-
+fn for_manager(both: Comparison, person: PersonId, listing: ListingId, due: PersonId?) -> Reason? {
   staff = both.staff
   employee = try both.listing(listing).manager
-  seat = staff.people[person].current_seat()
+  seat = lines.seat_under(staff, person, due)
   manager = staff.find(employee)
 
   outside_dates(both, employee, theirs => would_manage(staff, theirs, seat))

@@ -133,15 +133,17 @@ test "a line to a colleague who acts above the team shows that a section stayed"
   expect run_files(files).numbered() == [moved(2, "2 of them").replace("Sara (3)", "Fay (22)")]
 }
 
-test "a line into the other section counts against a move, unless it's due to a seat elsewhere" {
+test "a line into the other section counts against a move, and so does one from another job" {
   // Eli is rightly under Bea, who is acting as his manager but still listed in her own place.
   expect findings([east, vacant(west)], "10>3 11>10 12>10 21>11 22>2", "11,acting,WA,{january},")
     == ["Fay (22): change manager from Omar (2) to Bea (11)."]
 
-  // Jo's usual position is in Pay, under Dee.
+  // Jo's usual position is in Pay, under Dee, so her row mixes her two jobs.
   sections: List<Str> = ["EA,W,Administration,10,Al", west, "J,WA,Pay,40,Jo"]
-  expect findings(sections, "10>2 40>20 20>3 21>20 22>20", "40,acting,EA,{january},")
-    == [moved(2, "Al (10)")]
+  expect findings(sections, "10>2 40>20 20>3 21>20 22>20", "40,acting,EA,{january},") == [
+    "Al (10): change manager from Omar (2) to Sara (3).",
+    "Jo (40): change manager from Dee (20) to Sara (3).",
+  ]
 }
 
 test "for names, the sections are one team" {

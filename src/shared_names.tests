@@ -13,16 +13,10 @@ fn staff_called(named: NamedWorld, employee: Str) -> List<Text> {
   })
 }
 
-fn is_right_team(world: World, employee: Str, label: Str) -> Bool {
-  [world.position_held(employee), world.posting_of(employee)?.position].any(
-    position => position is some(at) and english(label) == "Team {world.jobs[at].name}"
-  )
-}
-
 // Returns those with the name of an entry's manager whom an employee may be listed under.
 fn right_managers(named: NamedWorld, employee: Str, entry: Entry) -> List<Text> {
   managers: List<Text> = if entry.manager == "" { [""] } else { staff_called(named, entry.manager) }
-  managers.filter(manager => named.world.allows(Entry { employee, team: "", manager }))
+  managers.filter(manager => named.world.allows(Entry { employee, team: entry.team, manager }))
 }
 
 fn narrowed(people: [Text], is_kept: fn(Text) -> Bool) -> List<Text> {
@@ -35,7 +29,7 @@ fn remaining(named: NamedWorld) -> List<List<Text>> {
   after_two = named.world.entries.map(entry => {
     by_team = narrowed(
       staff_called(named, entry.employee),
-      each => is_right_team(named.world, each, entry.team),
+      each => named.world.is_right_team(Entry { ..entry, employee: each }),
     )
     narrowed(by_team, each => not right_managers(named, each, entry).is_empty())
   })
@@ -94,7 +88,10 @@ test "each name means whom the rules say, and a run is refused just if several r
     right = if on_staff(done, listings[at].employee) == "" {
       []
     } else {
-      right_managers(named, listings[at].employee, entry)
+      // Failing one who fits the row's team, it may be one from the person's other job.
+      fitting = right_managers(named, listings[at].employee, entry)
+      either = right_managers(named, listings[at].employee, Entry { ..entry, team: "" })
+      if fitting.is_empty() { either } else { fitting }
     }
 
     team = listings.filter(other => english(other.label) == english(entry.team))
