@@ -1,0 +1,83 @@
+// Tries random departments whose French names are linked by "à", against the same ones with "de".
+import random { Rng }
+import unicode
+import ./runs { run_files }
+import ./worlds { Files, World }
+
+// Each team's name has a noun, one or two complements, and maybe a sector's letter.
+data TeamName { noun: Int, complements: List<Int>, letter: Text? }
+
+const nouns: List<(Text, Text)> = [("Support", "Soutien"), ("Access", "Accès")]
+
+// The last is in no row of the glossary.
+const complements: List<(Text, Text)> = [
+  ("Home", "domicile"),
+  ("Remote", "distance"),
+  ("Gatineau", "Gatineau"),
+]
+
+const terms =
+  "english,french\nSupport,Soutien\nAccess,Accès\nHome,domicile\nRemote,distance\nSector,secteur\n"
+
+fn any_name(edit rng: Rng) -> TeamName {
+  var chosen = List.filled_by(1 + rng.below(2), _ => rng.below(complements.size)).sorted()
+  chosen.dedup()
+  letters: List<Text?> = [none, none, "A", "D"]
+  TeamName { noun: rng.below(nouns.size), complements: chosen, letter: letters[rng.below(4)] }
+}
+
+// Writes a name in either language, with "~" for each link.
+fn TeamName.written(self, edit rng: Rng) -> Text {
+  if rng.below(2) == 0 {
+    words = @complements.map(at => complements[at].0) + [nouns[@noun].0]
+    return (@letter.map(letter => "Sector {letter} ") else "") + words.join(" ")
+  }
+
+  words = [nouns[@noun].1] + @complements.map(at => complements[at].1)
+  name = words.join(" ~ ") + (@letter.map(letter => " du secteur {letter}") else "")
+  if rng.below(4) == 0 { unicode.upper(name) } else { name }
+}
+
+// Teams often have the same name, which the personnel system may have in both languages. Old names
+// are written in both too, and are like the official ones.
+fn with_names(world: World, edit rng: Rng) -> Files {
+  few = List.filled_by(2 + rng.below(5), _ => any_name(edit rng))
+  var files = Files { ..world.files(), glossary: terms }
+  var rows = worlds.english(files.directory).lines().map(row => copy row)
+  for label in List.filled_by(world.jobs.size, at => "Team {at}") + ["Old 0", "Old 1"] {
+    name = if label.starts_with("Old") { any_name(edit rng) } else { few[rng.below(few.size)] }
+    files.positions = files.positions.replace(",{label},", ",{name.written(edit rng)},")
+    for edit row in rows { row = row.replace(",{label},", ",{name.written(edit rng)},") }
+  }
+
+  files.directory = rows.join("\n")
+  if rng.below(3) == 0 { files.glossary.add("Home Support,Soutien ~ domicile\n") }
+  files
+}
+
+// Returns the report, with "~" for each link in a name.
+fn report_with(files: Files, link: Str, glossary_link: Str) -> Text {
+  done = run_files(Files {
+    ..files,
+    positions: files.positions.replace("~", link),
+    directory: files.directory.replace("~", link),
+    glossary: files.glossary.replace("~", glossary_link),
+  })
+
+  parts = done.printed.split('"').list()
+  List
+    .filled_by(parts.size, at => if at % 2 == 1 {
+      parts[at].replace(" {link} ", " ~ ")
+    } else {
+      copy parts[at]
+    })
+    .join("\"")
+}
+
+test "names that are linked by à get the same findings as with de" (seed: u64) {
+  var rng = random.new(seed)
+  files = with_names(worlds.messy_world(seed, has_namesakes: false), edit rng)
+  link = each("à", "À", "a\u{300}", "a")
+  expect report_with(files, link, glossary_link: ["à", "a", "de"][rng.below(3)])
+    == report_with(files, "de", glossary_link: "de")
+}
