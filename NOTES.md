@@ -29,13 +29,14 @@ Authority
 - If it's right for neither, and the person goes with a team that's outdated, merged or split, the row is judged in its new team. Otherwise a manager who is right for either job stays, and decides the team. If both or neither fit that manager, the temporary job does.
 
 Names
-- Case and accents never matter in a team's name, and punctuation counts as a space. So "I.T." isn't "IT".
+- Case and accents don't matter in a team's name, except that "à" between two words is never the letter A. Punctuation counts as a space. So "I.T." isn't "IT".
 - Glossary rows chain: two terms that share a translation mean the same.
 - A phrase in the glossary doesn't also match word by word: the longest term wins, from the left. So with a row for "Internal Audit" and "Audit interne", "Vérification interne" needs a row too, even if both of its words have one.
 - Positions with the same team name are one official team if one reports directly to the other, both report directly to the same position, or both are at the top. These links chain, and vacant positions count. Otherwise they're separate teams that share a name, which we call namesakes.
 - Official names are compared by spelling. So linked positions with some in English and some in French are judged and counted as two teams. Either name is accepted for the people of both.
 - A directory name that's spelled like an official one stands for it. Otherwise the glossary is tried, ignoring word order and linking words such as "of" and "de". The name is then right for the members of every team that has it.
-- A lone A, D, L or S inside a name is part of it. It's only taken for a linking word if nothing else matches, and then in just one of the two names. So "Sector A Support" isn't right for "Sector D Support", though "Sector Support" is.
+- "à" between two words links them, as "de" does. Without its accent it may be a link or the letter A, unless the glossary shows that the name is English. The name then matches either way, and its members decide, with a tie going to the letter. Among names that match no official one, it's a link if another of them is its translation, or is the same with the accent.
+- Any other lone A, D, L or S inside a name is part of it. It's only taken for a linking word if nothing else matches, and then in just one of the two names. So "Sector A Support" isn't right for "Sector D Support", though "Sector Support" is.
 - A name that translates several official ones is right for the members of each, as "Sécurité" is for "Safety" and "Security". If those only differ in word order or linking words, the members decide on one. An official name is only right for another if the glossary has them in different languages. Under such a name, someone who works in both teams counts in the one that allows their line, or else the one spelled so, or else their usual one, and a manager who has left counts with the first person under them.
 - A correction names a team by the first name that the directory has for it, or else by its official one. Namesakes are all called the same. The report is in English.
 

@@ -63,6 +63,8 @@ Separate teams may share a name, as when each branch has its own "Administration
 
 Teams of one name directly under the same position are sections of one team. A section of two or more people can move on its own, and a move doesn't count one that stayed. That has a limit: if two such teams both have no manager's position, nothing tells their people apart. Three who moved beside two who stayed read as "Moved: 5 people", and two beside two get individual corrections. So does a team of one that moved beside one of its name.
 
+Linking words such as "of", "de" and "à" are ignored, so "Soutien à domicile" is "Home Support". Without its accent, "a" may also be a team's letter, so "Soutien a domicile" could be taken for a team called "Home Support A".
+
 If a correct translation is reported as outdated or merged, add it to the glossary. NOTES.md has the finer rules.
 
 ## A directory with no employee numbers
@@ -192,6 +194,7 @@ Tested on random departments, most with and without teams that share a name, as 
 - A second run finds nothing to correct.
 - A directory that agrees gets no corrections, in either language, and whether it shows all the assignments or none.
 - The glossary matches two names just if they have the same terms, in any order, case or language, and tells "Sector A" from "Sector D". With one move and no assignments, teams that share a translation get the same findings as in English (src/translation.tests). Phrases that overlap aren't tried.
+- Names that are linked by "à", with or without its accent, get the same report as with "de", also beside a sector's letter (src/linking.tests).
 - Leading zeros, in any cell, change nothing in the report or the corrected file but how a number is written (src/zeros.tests).
 - Where nobody shares a name, the report and the corrected file by name are those by number, with names in place of the file's numbers and the leavers'. A second run finds nothing (src/by_name.tests).
 - Where many share names, each row and manager means whom a plain model says, and a run is refused just if several remain. Otherwise a directory that agrees gets no corrections, a move that can be seen is reported once, and a second run finds the same people and nothing to correct (src/shared_names.tests). Aliases and the suggestions to add one are tested by examples.

@@ -108,7 +108,14 @@ pub fn Directory.new(
 
   var directory = Directory { identifier, kept: first_marked(listings), listings, others_written }
   var by_label = Map<(Text, NameId?), TeamId>(), unnamed_teams = Map<Text, TeamId>()
-  for at, fit in labels.fit_all(staff, glossary, directory.listings) {
+  fits = labels.fit_all(staff, glossary, directory.listings)
+  var unnamed = Set<Text>()
+  for at, fit in fits {
+    if fit.name is none { unnamed.add(directory.listings[at].label) }
+  }
+
+  meanings = glossary.meanings_among(unnamed.keys())
+  for at, fit in fits {
     if fit.sole_job is some(seat) { directory.sole_jobs[ListingId(at)] = seat }
 
     (label, name) = (directory.listings[at].label, fit.name)
@@ -116,7 +123,7 @@ pub fn Directory.new(
       new_team = TeamId(directory.teams.size)
       team = match name {
         some(named) => directory.by_name.get_or_insert(named, new_team)
-        none => unnamed_teams.get_or_insert(glossary.meaning(label), new_team)
+        none => unnamed_teams.get_or_insert(meanings[label], new_team)
       }
 
       if team == new_team { directory.teams.push(Team { labels: [], name }) }

@@ -110,6 +110,56 @@ test "a letter that tells teams apart isn't taken for a linking word, nor the ot
     == ["{label}: {if is_right { official } else { "none" }}"]
 }
 
+test "a lone a links two old names only if one is a translation, or has the accent" {
+  words = each("english,french\nSector,secteur\nSupport,soutien", "english,french\n")
+  expect teams_in(
+    "a,A,Sector A Support,\nb,B,Sector D Support,\nc,C,Sector Support,",
+    staffing_with(""),
+    words,
+  ) == ["Sector A Support: none", "Sector D Support: none", "Sector Support: none"]
+  expect teams_in(
+    "a,A,Support a Hull,\nb,B,Support à Hull,\nc,C,Hull Support,",
+    staffing_with(""),
+    words,
+  ) == ["Support a Hull / Support à Hull / Hull Support: none"]
+}
+
+test "à isn't the letter of another team, and a letter isn't à" {
+  tree = positions.parse("""
+    position,reports_to,team,employee,name
+    A,,Home Support A,ann,Ann
+    B,,Home Support,bo,Bo
+    C,,Secteur A Soutien,cy,Cy
+    D,,Sector Support,di,Di
+    E,,Soutien a domicile du secteur A Est,ed,Ed
+    """)
+  (employee, label, official) = each(
+    ("ann", "Soutien à domicile", "Home Support"),
+    ("bo", "Soutien a domicile", "Home Support"),
+    ("bo", "Soutien à domicile A", "Home Support A"),
+    ("cy", "Sector A Support", "Secteur A Soutien"),
+    ("cy", "Sector D Support", "Sector Support"),
+    ("di", "Soutien du secteur A", "Secteur A Soutien"),
+    ("ed", "Est Sector A Home Support", "Soutien a domicile du secteur A Est"),
+    ("ed", "Est Sector D Home Support", "none"),
+  )
+  words = "english,french\nSector,secteur\nSupport,soutien\nHome,domicile"
+  expect teams_in("{employee},X,{label},", Staffing(tree, [], date("2027-01-08")), words)
+    == ["{label}: {official}"]
+}
+
+test "a term may begin with à, or have it between its words" {
+  tree = positions.parse("position,reports_to,team,employee,name\nA,,Home Support,ann,Ann")
+  (written, listed) = (each("à", "a"), each("à", "a"))
+  rows = each("Support,Soutien\nHome,{written} domicile", "Home Support,Soutien {written} domicile")
+  label = "Soutien {listed} domicile"
+  expect teams_in(
+    "ann,Ann,{label},",
+    Staffing(tree, [], date("2027-01-08")),
+    "english,french\n{rows}",
+  ) == ["{label}: Home Support"]
+}
+
 test "each person's first marked row is kept, however their number is written" {
   text = """
     employee,name,team,manager,note

@@ -7,10 +7,19 @@ import ./positions { NameId }
 import ./staffing { Seat, Staffing }
 
 // `name` is what a label stands for unless its person works in another team that it translates.
-// `tied` has any other names that its members support just as well.
-type Label { name: NameId, is_official_spelling: Bool, tied: List<NameId> = [] }
+// `tied` has any other names that its members support just as well. `meanings` are the label's own.
+type Label {
+  name: NameId,
+  meanings: List<Text>,
+  is_official_spelling: Bool,
+  tied: List<NameId> = [],
+}
 
-type Labels { known: Map<Text, Label> = Map(), readings: SideTable<NameId, Reading> }
+type Labels {
+  known: Map<Text, Label> = Map(),
+  readings: SideTable<NameId, Reading>,
+  by_meaning: Map<Text, List<NameId>> = Map(),
+}
 
 // What a listing's label stands for. It has no `name` if it matches no official one. If its person
 // has two seats and it's right for just one, that's their `sole_job`.
@@ -45,15 +54,13 @@ pub fn right_teams(
   listings: [Listing],
 ) -> Map<Text, List<NameId>> {
   labels = Labels(staff, glossary, listings)
-  by_meaning = List
-    .filled_by(staff.tree.unit_names.size, at => NameId(at))
-    .group_by(name => labels.readings[name].meaning)
-
   var teams = Map<Text, List<NameId>>()
   for text, label in labels.known {
+    var choice = copy label
     teams[text] = ([label.name] + label.tied).flat_map(name => {
-      choice = Label { name, is_official_spelling: label.is_official_spelling }
-      by_meaning[labels.readings[name].meaning].filter(other => labels.fits(choice, other))
+      choice.name = name
+      labels.names_meaning(labels.readings[name].meanings)
+        .filter(other => labels.fits(choice, other))
     })
   }
 
@@ -65,30 +72,49 @@ fn Labels.new(staff: Staffing, glossary: Glossary, listings: [Listing]) -> Label
     readings: SideTable.filled_by(staff.tree.unit_names, name => glossary.reading(name)),
   }
 
-  var by_meaning = Map<Text, List<NameId>>(), by_loose_meaning = Map<Text, List<NameId>>()
+  var by_loose_meaning = Map<Text, List<NameId>>()
   for id: NameId, name in staff.tree.unit_names {
-    by_meaning.get_or_insert(labels.readings[id].meaning, []).push(id)
+    for meaning in labels.readings[id].meanings {
+      labels.by_meaning.get_or_insert(meaning, []).push(id)
+    }
+
     by_loose_meaning.get_or_insert(glossary.loose_meaning(name), []).push(id)
   }
 
   for label, members in listings.group_by(listing => listing.label) {
+    meanings = glossary.reading(label).meanings
     if staff.tree.find_name(label) is some(name) {
-      labels.known[label] = Label { name, is_official_spelling: true }
+      labels.known[label] = Label { name, meanings, is_official_spelling: true }
       continue
     }
 
+    var candidates = labels.names_meaning(meanings)
+
     // Only one side may lose its letters, or "Sector A Support" would be "Sector D Support".
-    meaning = glossary.meaning(label)
-    candidates = by_meaning.get(meaning)
-      else by_meaning.get(glossary.loose_meaning(label))
-      else by_loose_meaning.get(meaning)
-      else []
+    if candidates.is_empty() {
+      loose = glossary.loose_meaning(label)
+      candidates =
+        labels.names_meaning([loose]).filter(name => labels.readings[name].meaning() == loose)
+    }
+
+    if candidates.is_empty() { candidates = by_loose_meaning.get(meanings[0]) else [] }
+
     best = best_names(staff, candidates, members)
     name = best.first() else continue
-    labels.known[label] = Label { name, is_official_spelling: false, tied: best[1..] }
+    labels.known[label] = Label { name, meanings, is_official_spelling: false, tied: best[1..] }
   }
 
   labels
+}
+
+// Returns the official names that may have any of these meanings, in the file's order. But if an
+// "a" may be a letter, those that surely have that letter are first.
+fn Labels.names_meaning(self, meanings: [Text]) -> List<NameId> {
+  var found = Set<NameId>()
+  for meaning in meanings { found.extend(@by_meaning.get(meaning) else []) }
+
+  found.keys()
+    .sorted_by(name => (meanings.size == 1 or @readings[name].meanings != meanings[..1], name))
 }
 
 // If a label could be a translation of several official names, its members decide among them.
@@ -107,7 +133,9 @@ fn Labels.fits(self, label: Label, name: NameId) -> Bool {
   first = @readings[label.name]
   other = @readings[name]
   is_other_language = (first.language, other.language) is (some(a), some(b)) and a != b
-  first.meaning == other.meaning
+  means_the_same = first.meaning() == other.meaning()
+    or label.meanings.any(meaning => first.meanings.has(meaning) and other.meanings.has(meaning))
+  means_the_same
     and first.sorted_words != other.sorted_words
     and (is_other_language or not label.is_official_spelling)
 }

@@ -55,29 +55,29 @@ fn with_names(world: World, edit rng: Rng) -> Files {
   files
 }
 
-// Returns the report, with "~" for each link in a name.
-fn report_with(files: Files, link: Str, glossary_link: Str) -> Text {
+// Returns the report, with "~" for each link in a name. Each file has its own link.
+fn report_with(files: Files, links: [Text]) -> Text {
   done = run_files(Files {
     ..files,
-    positions: files.positions.replace("~", link),
-    directory: files.directory.replace("~", link),
-    glossary: files.glossary.replace("~", glossary_link),
+    positions: files.positions.replace("~", links[0]),
+    directory: files.directory.replace("~", links[1]),
+    glossary: files.glossary.replace("~", links[2]),
   })
 
-  parts = done.printed.split('"').list()
-  List
-    .filled_by(parts.size, at => if at % 2 == 1 {
-      parts[at].replace(" {link} ", " ~ ")
-    } else {
-      copy parts[at]
-    })
-    .join("\"")
+  var parts = done.printed.split('"').map(part => copy part)
+  for at in 1..parts.size by 2 {
+    for link in links { parts[at] = parts[at].replace(" {link} ", " ~ ") }
+  }
+
+  parts.join("\"")
 }
 
 test "names that are linked by à get the same findings as with de" (seed: u64) {
   var rng = random.new(seed)
   files = with_names(worlds.messy_world(seed, has_namesakes: false), edit rng)
-  link = each("à", "À", "a\u{300}", "a")
-  expect report_with(files, link, glossary_link: ["à", "a", "de"][rng.below(3)])
-    == report_with(files, "de", glossary_link: "de")
+  forms: List<Text> = ["à", "À", "a\u{300}", "a", "a"]
+  var links = List.filled_by(3, _ => forms[rng.below(forms.size)])
+  if rng.below(3) == 0 { links[2] = "de" }
+
+  expect report_with(files, links) == report_with(files, ["de", "de", "de"])
 }
