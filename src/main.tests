@@ -516,3 +516,46 @@ test "a French name with à and its translation are one name, official or not" w
       == CommandResult { exit_code: 1, stdout: printed.replace("à", link) }
   })
 }
+
+test "a right line isn't changed for a loop that it's only under" with scenarios {
+  official = """
+    position,reports_to,team,employee,name
+    DM,,Office,1,Dana Fox
+    F,DM,Finance,2,Omar Haddad
+    F1,F,Finance,6,Al Wu
+    P,DM,Payroll,5,Mei Chen
+    P1,P,Payroll,3,Lucie Roy
+    P2,P1,Payroll,4,Tom Singh
+    """
+  listed = """
+    employee,name,team,manager,note
+    1,Dana Fox,Office,,
+    2,Omar Haddad,Payroll,3,
+    6,Al Wu,Finance,2,
+    5,Mei Chen,Payroll,1,
+    3,Lucie Roy,Payroll,4,late
+    4,Tom Singh,Payroll,5,
+    """
+  printed = """
+    The directory against the personnel system on 2027-01-08
+    Headcount: 6
+
+    Explained, with nothing to correct
+      Omar Haddad (2) is on loan under P1 from 2027-01-01 to 2027-03-31 (1 person).
+      Tom Singh (4) can't be listed under Lucie Roy (3), since a kept row would make that a loop.
+      Kept as listed, though the personnel system differs (1 person).
+
+    There's nothing to correct.
+
+    """
+
+  options = "--assignments loans.csv --keep note"
+  scenarios.run(main, autostart: false, () => {
+    write_file("loans.csv", "employee,kind,position,start,end\n2,loan,P1,2027-01-01,2027-03-31\n")
+    expect run_on(official, listed, options) == CommandResult { exit_code: 0, stdout: printed }
+
+    // Nor is it if that loop is already there, since it would stay.
+    looping = listed.replace("Tom Singh,Payroll,5", "Tom Singh,Payroll,3")
+    expect run_on(official, looping, options).exit_code == 0
+  })
+}
