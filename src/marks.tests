@@ -1,6 +1,7 @@
 // Tries the rules for kept rows on random departments, with some of the directory's rows marked.
 import random
 import ./comparison { Comparison }
+import ./jobs
 import ./lines
 import ./staffing { PersonId }
 import ./matching { UnclearRows }
@@ -12,7 +13,31 @@ import ./plan
 // `marks` says which of the world's entries are marked.
 pub data Marked { world: World, marks: List<Bool> }
 
+// Many people have two jobs, and a marked row is often under someone who belongs below it.
+pub fn tangled_world(seed: u64) -> Marked {
+  var rng = random.new(seed ^ 1), world = jobs.mixed_world(seed), marks = List<Bool>()
+  odds = 3 + rng.below(5)
+  for at in 0..world.entries.size {
+    marks.push(rng.below(odds) == 0)
+    if rng.below(if marks[at] { 1 } else { 6 }) > 0 { continue }
+
+    below = world.entries.filter(other => {
+      world.allows(Entry { ..other, team: "", manager: world.entries[at].employee })
+    })
+
+    world.entries[at].manager = if below.is_empty() or rng.below(3) == 0 {
+      world.anyone(edit rng)
+    } else {
+      below[rng.below(below.size)].employee
+    }
+  }
+
+  Marked { world, marks }
+}
+
 pub fn marked_world(seed: u64) -> Marked {
+  if seed % 3 == 0 { return tangled_world(seed) }
+
   var rng = random.new(seed ^ 1), world = messy_world(seed, has_namesakes: rng.below(2) == 0)
   if rng.below(2) == 0 { world.damage(edit rng) }
 
@@ -104,6 +129,44 @@ test "every other row ends under a listed manager who is right, unless the repor
       expect not after.is_right(choice)
         or looping_lines(others + [choice]).has((entry.employee, manager))
     }
+  }
+}
+
+// Returns true if someone's lines lead up to `top`. A visitor who isn't listed would be added.
+fn could_lead_to(world: World, rows: [Entry], employee: Text, top: Text) -> Bool {
+  added = world.entries_as_assigned()
+    .filter(entry => rows.all(row => row.employee != entry.employee) and entry.employee != top)
+  looping_lines(rows + added + [Entry { employee: top, team: "", manager: employee }])
+    .has((top, employee))
+}
+
+// Checks that each right line or team that a run changes would otherwise be in a loop.
+fn expect_no_needless_change(world: World, done: Run) {
+  after = done.result()
+  for row in after {
+    [before] = world.entries.filter(entry => entry.employee == row.employee) else continue
+    if row == before or not world.is_right_team(before) { continue }
+
+    others = after.filter(other => other != row)
+    if world.is_right(before) {
+      expect looping_lines(others + [before]).has((before.employee, before.manager))
+    } else if row.team != before.team {
+      expect List
+        .filled_by(world.jobs.size + 1, number => Entry { ..before, manager: "e{number}" })
+        .any(
+          choice => world.allows(choice)
+            and could_lead_to(world, others, choice.manager, row.employee)
+        )
+    }
+  }
+}
+
+test "a right line or team only changes if it would otherwise be in a loop" (seed: u64) {
+  // Few departments have a loop, so each run tries several.
+  for next in 0..20 {
+    marked = tangled_world(seed +% u64(next))
+    expect_no_needless_change(marked.world, marked.run())
+    expect_no_needless_change(marked.world, run(marked.world))
   }
 }
 
