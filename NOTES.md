@@ -19,6 +19,7 @@
 11. With no row marked, `--keep` changes no answer. Without `--keep`, marks change none.
 12. By number, a row is only removed as a duplicate if its name shares a word with that of the row that stays. By name, it only is if neither is marked. Otherwise the run is refused.
 13. Once corrected, a row's team and manager fit the same job, usual or temporary, unless it's kept or its person is held back for a kept row.
+14. A right line only changes if it would otherwise be in a loop, with or without kept rows.
 
 ## Other rules
 Authority
@@ -67,7 +68,7 @@ People
 - Of a person's listings, the one that stays is the first marked, or else the one with the right team, then the right manager for that team, then the first.
 - Someone who is acting or on loan in a namesake of their usual team, or in another of its sections, counts in the usual one, unless the directory shows them at the other: only the assignment allows their line, or else only the other team has someone listed just as they are, or rightly under them. A line that a usual colleague also has, and has to change, shows nothing.
 - Someone on loan to another department may be left out of the directory, but then can't be anyone's manager. Someone from another department has to be listed only if people report to them.
-- If lines that are each acceptable form a loop, as when someone acts above their own boss, people in or under the loop get that day's managers, the most senior first, until it's broken. They're corrected one by one, even if their team has a finding. If the manager is their other job's, their team changes too, and a step that renames the old one leaves them out.
+- If lines that are each acceptable form a loop, as when someone acts above their own boss, the most senior person in the loop gets that day's manager, until no loop is left. Someone who is only under it keeps their line. They're corrected one by one, even if their team has a finding. If the manager is their other job's, their team changes too, and a step that renames the old one leaves them out.
 - Steps are numbered in one safe order across both sections.
 
 By name
@@ -91,7 +92,7 @@ Kept rows
 - "Kept as listed" counts the kept rows that a run without `--keep` would change or remove.
 - Someone whose new manager would close a loop through a kept row gets another right manager, if one makes no loop. Their other job's managers are tried last, and change their team too. Otherwise the report names them, and they stay under the manager that they have, if that's nobody, or is one of the staff who is listed in the end and makes no loop. Failing that, they go to the nearest one above their own manager that day who makes no loop, or else to nobody. By name, those last two choices pass over anyone whose name is shared.
 - In looking for such loops by name, a kept row under a shared name is under everyone of that name, unless just one of them is right for it.
-- A loop through a kept row stays if the directory already has it and its other lines are right. It's only broken if that day's managers would do so, as with any loop of acceptable lines.
+- A loop through a kept row stays if the directory already has it and its other lines are right. It's only broken if its most senior person isn't kept, and so can give way, as in any loop of acceptable lines.
 - Steps are in the order that they'd have without `--keep`, but one that would close a loop at its turn waits until after the rest.
 
 Input

@@ -198,7 +198,7 @@ Tested on random departments, most with and without teams that share a name, as 
 - Leading zeros, in any cell, change nothing in the report or the corrected file but how a number is written (src/zeros.tests).
 - Where nobody shares a name, the report and the corrected file by name are those by number, with names in place of the file's numbers and the leavers'. A second run finds nothing (src/by_name.tests).
 - Where many share names, each row and manager means whom a plain model says, and a run is refused just if several remain. Otherwise a directory that agrees gets no corrections, a move that can be seen is reported once, and a second run finds the same people and nothing to correct (src/shared_names.tests). Aliases and the suggestions to add one are tested by examples.
-- With marked rows, the kept ones are the same at the end, byte for byte, the headcount is unchanged, and the count is that of the rows which a usual run changes. With no assignments and no marked duplicates, the steps make the usual changes without the kept rows, in the usual order, unless those would close a loop. A second run finds nothing, by name too, apart from the limit on shared names (src/marks.tests). With no row marked, nothing changes. The wording of steps around kept rows is tested by examples (src/keeping.tests).
+- With marked rows, the kept ones are the same at the end, byte for byte, the headcount is unchanged, and the count is that of the rows which a usual run changes. With no assignments and no marked duplicates, the steps make the usual changes without the kept rows, in the usual order, unless those would close a loop. With or without marks, a right line or team only changes if it would otherwise be in a loop. A second run finds nothing, by name too, apart from the limit on shared names (src/marks.tests). With no row marked, nothing changes. The wording of steps around kept rows is tested by examples (src/keeping.tests).
 - Where rows mix a usual job with a temporary one, each ends up fitting one of them, and a right team stays unless there may be a loop (src/jobs.tests).
 - A run is refused for a false duplicate just if a plain model says so, and names just those lines (src/duplicates.tests).
 - The corrected file keeps its layout and its other columns, byte for byte (src/layout.tests).

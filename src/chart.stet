@@ -55,8 +55,9 @@ fn Chart.try_place(edit self, person: Size, manager: Size?) {
   @places[person] = Place { manager, level }
 }
 
-// Gives each person the manager that's `wanted` for them. Where that leads into a loop, the person
-// with the lowest number takes their `fallback`, which must be someone with a lower number still.
+// Gives each person the manager that's `wanted` for them. Where that makes a loop, the person in
+// it with the lowest number takes their `fallback`, which must be someone with a lower number
+// still.
 pub fn settle(wanted: [Size?], fallback: [Size?]) -> Chart {
   require fallback.size == wanted.size
   require every person in 0..fallback.size {
@@ -69,15 +70,24 @@ pub fn settle(wanted: [Size?], fallback: [Size?]) -> Chart {
       and (place.manager == wanted[person] or place.manager == fallback[person])
   }
 
-  var chart = Chart { places: List.filled(wanted.size, none) }
+  var chart = Chart { places: List.filled(wanted.size, none) }, lines = copy wanted
   for person in 0..wanted.size {
-    for _, member in reverse unplaced_chain(chart, wanted, person) {
+    while not chart.has(person) {
       invariant is_settled_below(chart.places, person, wanted, fallback)
 
-      chart.try_place(member, wanted[member])
-    }
+      chain = unplaced_chain(chart, lines, person)
+      if lines[chain[chain.size - 1]] is some(next) and chain.find(next) is some(start) {
+        first = chain[start..].min() else panic("a loop has someone in it")
+        lines[first] = fallback[first]
+        continue
+      }
 
-    chart.try_place(person, fallback[person])
+      for _, member in reverse chain {
+        invariant is_settled_below(chart.places, person, wanted, fallback)
+
+        chart.try_place(member, lines[member])
+      }
+    }
   }
 
   chart
@@ -92,11 +102,11 @@ spec fn is_settled_below(places: [Place?], end: Int, wanted: [Size?], fallback: 
   }
 }
 
-// Follows the wanted lines up from `person`, for as long as they lead to new people with no place.
-fn unplaced_chain(chart: Chart, wanted: [Size?], person: Size) -> List<Size> {
+// Follows the lines up from `person`, for as long as they lead to new people with no place.
+fn unplaced_chain(chart: Chart, lines: [Size?], person: Size) -> List<Size> {
   var chain = Set<Size>(), next: Size? = person
   while next is some(member) and not chart.has(member) and chain.add(member) {
-    next = wanted[member]
+    next = lines[member]
   }
 
   chain.keys()

@@ -60,6 +60,12 @@ pub fn settle(
     draft = Draft(both, paired, chart.settle(wanted, fallback))
   }
 
+  while draft.restore(both, wanted) {
+    invariant draft.explains(both, [])
+
+    draft.place_waiting(both, paired, :wanted)
+  }
+
   draft.place_waiting(both, paired, :right)
   held_back = copy draft.waiting
   draft.place_waiting(both, paired, :stand_ins)
@@ -93,6 +99,34 @@ fn Draft.new(both: Comparison, paired: Pairing, wanted: Chart) -> Draft {
 
   draft.place_waiting(both, paired, :wanted)
   draft
+}
+
+// A line may have given way for a loop that isn't there after all, since another in it is waiting.
+// Puts such lines back, and returns true if there were any.
+fn Draft.restore(edit self, both: Comparison, wanted: [Size?]) -> Bool {
+  proved require @explains(both, [])
+  proved require wanted.size == both.staff.people.size and are_explained(both, wanted, [])
+  claim @explains(both, [])
+
+  var restored = Set<PersonId>()
+  for person: PersonId, _ in both.staff.people {
+    invariant @explains(both, [])
+
+    manager = wanted[Size(person)]
+    if manager == @managers[Size(person)] or both.is_kept(person) or both.is_gone_on_loan(person) {
+      continue
+    }
+
+    link = Link(both.staff, person, manager.map(number => PersonId(number)))
+    if not @rows.can_take([link]) { continue }
+
+    @rows.put(link)
+    @managers[Size(person)] = manager
+    restored.add(person)
+  }
+
+  @waiting.retain(person => not restored.has(person))
+  not restored.is_empty()
 }
 
 // A row with an unclear name for its manager is under everyone of that name, by way of its

@@ -63,6 +63,14 @@ pub fn Hierarchy.set_manager(edit self, row: Size, manager: Text?) {
   @rows[row].manager = manager
 }
 
+// Changes an employee's first row, or adds one if they have none.
+pub fn Hierarchy.put(edit self, link: Link) {
+  match @rows_of.get(link.employee)?.first() {
+    some(row) => @set_manager(row, link.manager)
+    none => @add(link)
+  }
+}
+
 // Returns true if none of the links' employees is at or above any of their managers. Then no loop
 // can go through them.
 pub fn Hierarchy.can_take(edit self, links: [Link]) -> Bool {

@@ -149,7 +149,7 @@ fn expect_no_needless_change(world: World, done: Run) {
 
     others = after.filter(other => other != row)
     if world.is_right(before) {
-      expect looping_lines(others + [before]).has((before.employee, before.manager))
+      expect could_lead_to(world, others, before.manager, row.employee)
     } else if row.team != before.team {
       expect List
         .filled_by(world.jobs.size + 1, number => Entry { ..before, manager: "e{number}" })

@@ -31,7 +31,7 @@ fn for_edit(both: Comparison, step: Step, person: PersonId, change: Edit) -> Rea
   match change {
     :add(_, _, _) =>
       outside_dates(both, both.staff.people[person].employee, own => own.role is :lent_outside)
-    :set_team(listing, _) => for_team(both, listing)
+    :set_team(listing, _) => for_team(both, person, listing)
     :set_manager(_, _) if step.had_right_line => :would_loop
     :set_manager(listing, due) => for_manager(both, person, listing, due)
     :remove(_) => none
@@ -53,8 +53,12 @@ fn for_manager(both: Comparison, person: PersonId, listing: ListingId, due: Pers
     else if is_further_up(staff, try manager, seat) { Reason.skipped_level } else { none }
 }
 
-fn for_team(both: Comparison, listing: ListingId) -> Reason? {
+fn for_team(both: Comparison, person: PersonId, listing: ListingId) -> Reason? {
   name = try both.directory.official_name(listing)
+
+  // A team that's right only changes for a loop.
+  if both.staff.works_in(person, name) { return none }
+
   outside_dates(
     both,
     both.listing(listing).employee,

@@ -32,6 +32,12 @@ test "an old assignment that has nothing to do with a difference isn't named" {
     == ["Jo (jo): change manager from Ed (ed) to Ivy (ivy)."]
 }
 
+test "nor is one that would allow a team which is right anyway, and changes for a loop" {
+  assigned = "di,acting,FIN,{january},\ndi,acting,PAY,2026-01-01,2026-01-31,"
+  expect findings(["cy,Cy,Payroll,di"], assigned) is [only]
+    and only.ends_with("(ann). Their usual line would lead into a loop while an assignment lasts.")
+}
+
 test "a line that skips a manager who is there says so" {
   expect findings(["jo,Jo,Policy,ann"]) == [
     "Jo (jo): change manager from Ann (ann) to Ivy (ivy). The directory skips a level that isn't vacant.",
