@@ -559,3 +559,36 @@ test "a right line isn't changed for a loop that it's only under" with scenarios
     expect run_on(official, looping, options).exit_code == 0
   })
 }
+
+test "by name, a loop through a kept row and a shared name is refused" with scenarios {
+  official = """
+    position,reports_to,team,employee,name
+    DM,,Office,1,Dana Fox
+    F,DM,Payroll,6,Marie Roy
+    P,DM,Payroll,3,Lucie Roy
+    P1,P,Payroll,7,Marie Roy
+    """
+  listed = """
+    name,team,manager,note
+    Dana Fox,Office,,
+    Marie Roy,Payroll,Dana Fox,
+    Lucie Roy,Payroll,Marie Roy,late
+    """
+
+  scenarios.run(main, autostart: false, () => {
+    expect run_on(official, listed, "--by-name --keep note") == refusal([
+      "line 4: a loop through this kept row would run through Marie Roy, a name that's shared",
+    ])
+
+    // README.md gives this way past the refusal.
+    write_file("aliases.csv", "employee,name\n6,Marie A. Roy\n7,Marie B. Roy\n")
+    for above in ["Marie A. Roy", "Marie B. Roy"] {
+      renamed = listed
+          .replace("Marie Roy,late", "{above},late")
+          .replace("Marie Roy", "Marie A. Roy")
+        + "\nMarie B. Roy,Payroll,Dana Fox,"
+      done = run_on(official, renamed, "--by-name --keep note --aliases aliases.csv")
+      expect done.exit_code == if above == "Marie A. Roy" { 1 } else { 0 }
+    }
+  })
+}
