@@ -1,11 +1,8 @@
 // Tries the rules for kept rows on random departments, with some of the directory's rows marked.
 import random
-import ./comparison { Comparison }
 import ./jobs
-import ./lines
-import ./staffing { PersonId }
 import ./matching { UnclearRows }
-import ./named_worlds { with_own_names, with_shared_names }
+import ./named_worlds { NamedWorld, with_own_names, with_shared_names }
 import ./runs { Run, run, run_by_name, run_files }
 import ./worlds { Entry, Files, World, looping_lines, messy_world }
 import ./plan
@@ -220,14 +217,50 @@ test "where nobody shares a name, the corrections by name are those by number" (
   expect by_name.steps.map(step => step.edits) == marked.run().steps.map(step => step.edits)
 }
 
-// These are the two limits on rule 5 in NOTES.md: someone who is held back shares their name, or
-// two managers of one name are both right for someone.
-fn is_beyond_names(both: Comparison) -> Bool {
-  plan.make(both).held_back.any(person => both.directory.identifier.is_shared(person))
-    or List.filled_by(both.staff.people.size, at => PersonId(at)).any(person => {
-      right = Set.of(lines.all(both.staff, person).filter_map(line => line.manager))
-      Set.of(right.map(manager => both.staff.people[manager].name)).size < right.size
+// A refusal for a loop takes a name that's shared, and a kept row that could be in a loop if
+// everyone of one name were one person.
+fn check_refusal(marked: Marked, named: NamedWorld, unclear: UnclearRows) {
+  first = unclear.problems[0]
+  name = first.problem.cut_text("would run through ").1?.cut(',').0 else return
+  everyone = List.filled_by(named.names.size, at => "e{at}")
+  expect everyone.count(employee => named.name_of(employee) == name) > 1
+  expect marked.marks[first.line - 2]
+
+  by_name = everyone
+    .flat_map(employee => everyone.map(manager => Entry { employee, team: "", manager }))
+    .filter(
+      line => marked.world.allows(line) or marked.kept().any(at => {
+        marked.world.entries[at].employee == line.employee
+          and marked.world.entries[at].manager == line.manager
+      })
+    )
+    .map(line => Entry {
+      ..line,
+      employee: named.name_of(line.employee),
+      manager: named.name_of(line.manager),
     })
+
+  row = marked.world.entries[first.line - 2]
+  expect looping_lines(by_name).has((named.name_of(row.employee), named.name_of(row.manager)))
+}
+
+fn check_second_run(marked: Marked, named: NamedWorld) {
+  files = marked.add_notes(named.files())
+  first = run_by_name(files, keep: "note") catch UnclearRows(unclear) {
+    check_refusal(marked, named, unclear)
+    return
+  }
+
+  // Under a wrong manager, nothing may show which of those with a name a row is for.
+  staff = first.both.staff
+  for person in staff.people {
+    if staff.people.count(other => other.name == person.name) == 1 { continue }
+    expect not first.printed.contains("({person.written}) can't be listed")
+  }
+
+  again = Files { ..files, directory: first.corrected_file() }
+  second = run_by_name(again, keep: "note") catch UnclearRows(_) { return }
+  expect second.steps.is_empty()
 }
 
 test "where many share names, a second run finds nothing to correct, unless it's refused" (
@@ -235,11 +268,19 @@ test "where many share names, a second run finds nothing to correct, unless it's
 ) {
   var rng = random.new(seed), marked = marked_world(seed)
   if each(false, true) { marked = marked.without_marked_duplicates() }
-  files = marked.add_notes(with_shared_names(marked.world, edit rng).files())
-  first = run_by_name(files, keep: "note") catch UnclearRows(_) { return }
-  if is_beyond_names(first.both) { return }
+  check_second_run(marked, with_shared_names(marked.world, edit rng))
+}
 
-  again = Files { ..files, directory: first.corrected_file() }
-  second = run_by_name(again, keep: "note") catch UnclearRows(_) { return }
-  expect second.steps.is_empty()
+// So few share a name that most rows can be matched, and the loops are reached.
+test "nor does it where just a few do, and kept rows are in their way" (seed: u64) {
+  var rng = random.new(seed)
+  for next in 0..40 {
+    marked = tangled_world(seed +% u64(next)).without_marked_duplicates()
+    var named = with_own_names(marked.world)
+    for _ in 0..1 + rng.below(3) {
+      named.names[rng.below(named.names.size)] = rng.below(named.names.size)
+    }
+
+    check_second_run(marked, named)
+  }
 }
