@@ -1,16 +1,14 @@
 # Notes
 
 ## Open questions about the spec
-- **What if a correction would close a loop through a kept row?** Say Lucie's row is kept under Tom, and the personnel system has Tom under Lucie. The ticket has Tom corrected as usual, but rule 3 outranks it. So we hold back that one change, and say so under "Explained, with nothing to correct", which alone doesn't make the exit code 1. The alternative is to refuse the run until Tom's row is marked too.
-- **By name, what if a shared name is part of such a loop?** Someone who is held back has a wrong manager, so a second run can take them for a teammate of their name. And where two managers of one name are both right for someone, a second run can pick the other. It may then find more to correct, against rule 5, until an alias gives each a name of their own. We keep rules 3 and 10 there. The alternative is to refuse the first run.
-- **Does a marked row that's right count as "Kept as listed" if it's a duplicate?** Without its mark it would have been removed, so we count it, though the personnel system doesn't differ from it.
+- **By name, should a loop that the directory may already have be refused too?** Say Lucie's row is kept under "Marie Roy", and one of the two Maries is rightly listed under Lucie. We take the ticket's "would run through a shared name" to be about loops that a correction would close or break. No correction depends on this one, so the run goes ahead, as it does for any loop that stays. Refusing would stop a run whenever a kept manager has a namesake of their own manager somewhere under them.
 
 ## Rules that must always hold
 1. A team that moved intact is reported once, as moved, with its own number of people and no finding for each member, whatever other teams are called, and even beside one of its name. README.md gives the limits, where the files can't show who moved.
 2. An acting appointment or a loan explains a difference only between its dates, both included.
 3. Corrections never create a reporting loop, even partway through them.
 4. Nobody is counted twice in the headcount, or listed twice in the corrected directory.
-5. The corrections are complete: once they're made, a second run finds nothing to correct. By name, it may be refused for people who can't be told apart, and the second open question has two limits with kept rows.
+5. The corrections are complete: once they're made, a second run finds nothing to correct. By name, it may be refused for people who can't be told apart.
 6. A directory that agrees with the personnel system, in either language, gets no corrections, also where teams share a name.
 7. Adding or dropping leading zeros changes nothing but how a number is written.
 8. Where nobody shares a name, a directory gets the same corrections by name as it would by number, in the same order, unless either run is refused.
@@ -89,9 +87,10 @@ Kept rows
 - Being kept doesn't add anyone to the headcount, or make them a right manager. But someone from another department is added if a kept row is under them, and not if it only should be.
 - Kept rows count as usual in deciding what happened to a team, in its size, and in the explained differences. What a step says to change leaves them out, and a step or a part of a split with nothing left is dropped.
 - A team that matches no official team isn't reported if every line that it would remove is kept, or if all of its rows are.
-- "Kept as listed" counts the kept rows that a run without `--keep` would change or remove.
-- Someone whose new manager would close a loop through a kept row gets another right manager, if one makes no loop. Their other job's managers are tried last, and change their team too. Otherwise the report names them, and they stay under the manager that they have, if that's nobody, or is one of the staff who is listed in the end and makes no loop. Failing that, they go to the nearest one above their own manager that day who makes no loop, or else to nobody. By name, those last two choices pass over anyone whose name is shared.
+- "Kept as listed" counts the kept rows that a run without `--keep` would change or remove. That includes a marked duplicate that's right.
+- A correction that would close a loop through a kept row isn't made, and that alone doesn't make the exit code 1. The person gets another right manager, if one makes no loop. Their other job's managers are tried last, and change their team too. Otherwise the report names them, and they stay under the manager that they have, if that's nobody, or is one of the staff who is listed in the end and makes no loop. Failing that, they go to the nearest one above their own manager that day who makes no loop, or else to nobody. By name, those last two choices pass over anyone whose name is shared.
 - In looking for such loops by name, a kept row under a shared name is under everyone of that name, unless just one of them is right for it.
+- By name, a run is refused if a right manager is passed over for a loop through a kept row, and that loop has a shared name in a `name` or `manager` cell, or in a row to be added. Loops that overlap count as one, and the line given is that of its first kept row.
 - A loop through a kept row stays if the directory already has it and its other lines are right. It's only broken if its most senior person isn't kept, and so can give way, as in any loop of acceptable lines.
 - Steps are in the order that they'd have without `--keep`, but one that would close a loop at its turn waits until after the rest.
 

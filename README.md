@@ -151,11 +151,16 @@ A correction never closes a loop through a kept row. If Lucie's row is kept unde
 
     Tom Singh (104) can't be listed under Lucie Roy (103), since a kept row would make that a loop.
 
+By name, the run is refused if such a loop would run through a name that several people share, since the files can't show who is in it:
+
+    orgdiff: directory.csv: line 4: a loop through this kept row would run through Marie Roy, a name that's shared
+
+To get past that, give each of those people a name of their own in the aliases. Use it in their row, adding one if they have none, and in the `manager` cells under them, including the kept row's. Or else correct the kept row's manager by hand, or remove its mark.
+
 Keeping rows has limits:
 - A loop through a kept row stays, unreported, if the directory already has it and its other lines are right.
 - By name, a student with the name of someone on the staff still goes unnoticed in two cases. If that person has no row, the student's is taken for theirs, so they aren't added. If neither row is marked, or there's no `--keep`, one is removed as a duplicate.
 - By name, someone whose row is marked under a nickname is added beside it, unless they have that alias.
-- By name, if a shared name is part of a loop through a kept row, a second run may find more to correct. Give each of those people a name of their own, in the directory and the aliases.
 
 ## What's proved, and what's tested
 The proofs start from the files as they were read, and are about runs that finish. Reading and refusing files, finding the marks, matching names to people, wording the report and writing the corrected file are only tested, except where a rule below says otherwise. So by name, "a person" below is whoever a name was matched to, rightly or not.
@@ -198,7 +203,7 @@ Tested on random departments, most with and without teams that share a name, as 
 - Leading zeros, in any cell, change nothing in the report or the corrected file but how a number is written (src/zeros.tests).
 - Where nobody shares a name, the report and the corrected file by name are those by number, with names in place of the file's numbers and the leavers'. A second run finds nothing (src/by_name.tests).
 - Where many share names, each row and manager means whom a plain model says, and a run is refused just if several remain. Otherwise a directory that agrees gets no corrections, a move that can be seen is reported once, and a second run finds the same people and nothing to correct (src/shared_names.tests). Aliases and the suggestions to add one are tested by examples.
-- With marked rows, the kept ones are the same at the end, byte for byte, the headcount is unchanged, and the count is that of the rows which a usual run changes. With no assignments and no marked duplicates, the steps make the usual changes without the kept rows, in the usual order, unless those would close a loop. With or without marks, a right line or team only changes if it would otherwise be in a loop. A second run finds nothing, by name too, apart from the limit on shared names (src/marks.tests). With no row marked, nothing changes. The wording of steps around kept rows is tested by examples (src/keeping.tests).
+- With marked rows, the kept ones are the same at the end, byte for byte, the headcount is unchanged, and the count is that of the rows which a usual run changes. With no assignments and no marked duplicates, the steps make the usual changes without the kept rows, in the usual order, unless those would close a loop. With or without marks, a right line or team only changes if it would otherwise be in a loop. A second run finds nothing, by name too, and whoever shares a name, unless it's refused (src/marks.tests). With no row marked, nothing changes. The wording of steps around kept rows is tested by examples (src/keeping.tests).
 - Where rows mix a usual job with a temporary one, each ends up fitting one of them, and a right team stays unless there may be a loop (src/jobs.tests).
 - A run is refused for a false duplicate just if a plain model says so, and names just those lines (src/duplicates.tests).
 - The corrected file keeps its layout and its other columns, byte for byte (src/layout.tests).

@@ -1,5 +1,6 @@
 // Finds other managers for the people whose correction would close a loop through a kept row. That
 // row can't change, so theirs has to give way.
+import graph
 import ./chart { Chart }
 import ./comparison { Comparison }
 import ./directory { ListingId }
@@ -12,11 +13,18 @@ import ./plan_rules { explains_lines, places_everyone }
 import ./staffing { PersonId }
 import ./staffing_rules { is_explained }
 
-// Those who are `held_back` can't have any manager who is right for them.
-pub data Settled { chart: Chart, held_back: List<PersonId> = [] }
+// Those who are `held_back` can't have any manager who is right for them. Each of the `loops`
+// has the employees who would be in one, had a right line not been passed over.
+pub data Settled { chart: Chart, held_back: List<PersonId> = [], loops: List<Set<Text>> = [] }
 
 // Everyone's manager so far. Those who are `waiting` may not get theirs, and have no row in `rows`.
-type Draft { rows: Hierarchy, managers: List<Size?>, waiting: List<PersonId> = [] }
+// The `blocked` lines are right, and would have closed a loop.
+type Draft {
+  rows: Hierarchy,
+  managers: List<Size?>,
+  waiting: List<PersonId> = [],
+  blocked: Set<Link> = Set(),
+}
 
 // Which managers to try. Each round has everyone who is waiting, so that a line that's second best
 // never gets in the way of a better one.
@@ -69,7 +77,7 @@ pub fn settle(
   draft.place_waiting(both, paired, :right)
   held_back = copy draft.waiting
   draft.place_waiting(both, paired, :stand_ins)
-  Settled { chart: chart.settle(draft.managers, fallback), held_back }
+  Settled { chart: chart.settle(draft.managers, fallback), held_back, loops: draft.loops() }
 }
 
 // Gives everyone their manager in `wanted`, unless that would close a loop.
@@ -118,7 +126,10 @@ fn Draft.restore(edit self, both: Comparison, wanted: [Size?]) -> Bool {
     }
 
     link = Link(both.staff, person, manager.map(number => PersonId(number)))
-    if not @rows.can_take([link]) { continue }
+    if not @rows.can_take([link]) {
+      @blocked.add(link)
+      continue
+    }
 
     @rows.put(link)
     @managers[Size(person)] = manager
@@ -172,14 +183,30 @@ fn Draft.place_waiting(edit self, both: Comparison, paired: Pairing, round: Roun
       :stand_ins => stand_ins(both, person)
     }
 
-    if choices.find_where(manager => @rows.can_take([Link(both.staff, person, manager)]))
-        is some(at) {
+    taken = choices.find_where(manager => @rows.can_take([Link(both.staff, person, manager)]))
+    if round is not :stand_ins {
+      passed_over = choices[..taken else choices.size]
+      @blocked.extend(passed_over.map(manager => Link(both.staff, person, manager)))
+    }
+
+    if taken is some(at) {
       @rows.add(Link(both.staff, person, choices[at]))
       @managers[Size(person)] = choices[at].map(id => Size(id))
     } else {
       @waiting.push(person)
     }
   }
+}
+
+// Loops that overlap count as one.
+fn Draft.loops(self) -> List<Set<Text>> {
+  if @blocked.is_empty() { return [] }
+
+  edges = (@rows.rows + @blocked.keys()).filter_map(link => (link.employee, try link.manager))
+  passed_over = Set.of(@blocked.map(link => link.employee))
+  graph.strongly_connected_components(edges.map(edge => edge.0), edges)
+    .filter(group => group.size > 1 and group.any(employee => passed_over.has(employee)))
+    .map(group => Set.of(group))
 }
 
 fn is_listed_under(both: Comparison, person: PersonId, manager: PersonId?) -> Bool {

@@ -1,6 +1,8 @@
 import ./keeping { keeping, with_notes }
+import ./matching { UnclearRows }
 import ./runs { run_by_name }
 import ./samples { january, named_files }
+import ./worlds { Files }
 
 const cy_under_di = "cy,Cy,Payroll,di,keep"
 
@@ -83,9 +85,45 @@ test "by name, a kept row under a shared name that isn't right is under each of 
   listings = "Al Roy,East,Li Wu,keep\nMei Chen,East,Omar Haddad\nLi Wu,East,Mei Chen"
 
   // At first the name is read as the only one in the team, and once the other is added it isn't.
-  done = run_by_name(
-    with_notes(named_files(positions, listings + each("", "\nLi Wu,East,Omar Haddad"))),
-    keep: "note",
-  )
-  expect done.printed.contains("Mei Chen (5) can't be listed under Al Roy (4)")
+  files = named_files(positions, listings + each("", "\nLi Wu,East,Omar Haddad"))
+  expect refused_for(files) == ["5 Li Wu"]
+}
+
+// Returns the line and the name in each refusal for a loop.
+fn refused_for(files: Files) -> List<Text> {
+  _ = run_by_name(with_notes(files), keep: "note") catch UnclearRows(unclear) {
+    return unclear.problems.map(
+      each => "{each.line} {(each.problem.cut_text("run through ").1 else "").cut(',').0}"
+    )
+  }
+
+  []
+}
+
+test "a loop is refused for a shared name anywhere in it, and not for one beside it" {
+  chain = "E1,E,East,4,Al Roy\nE2,E1,East,5,Li Wu\nE3,E2,East,6,Mei Chen"
+  listings = "Al Roy,East,Mei Chen,keep\nLi Wu,East,Al Roy\nMei Chen,East,Omar Haddad"
+  (name, expected) = each(("Al Roy", 1), ("Li Wu", 1), ("Mei Chen", 1), ("Omar Haddad", 0))
+  files = named_files("{chain}\nW1,W,West,7,{name}", "{listings}\n{name},West,Jean-Luc Côté")
+  expect refused_for(files) == List<Text>.filled(expected, "5 {name}")
+}
+
+test "so is one through either of two managers of one name who are both right" {
+  positions = "A,E,Pay,4,Al Roy\nB,A,Pay,5,Li Wu\nW1,W,West,6,Al Roy"
+  listings = "Al Roy,Pay,Omar Haddad\nAl Roy,West,Li Wu,keep\nLi Wu,Pay,Omar Haddad"
+  expect refused_for(named_files(positions, listings, "6,acting,A,{january},")) == ["6 Al Roy"]
+}
+
+test "but not one that the directory may already have, if no correction depends on it" {
+  positions = "E1,E,East,4,Al Roy\nE2,E1,East,5,Li Wu\nW1,W,West,6,Li Wu"
+  listings = "Al Roy,East,Li Wu,keep\nLi Wu,East,Al Roy\nLi Wu,West,Jean-Luc Côté"
+  expect run_by_name(with_notes(named_files(positions, listings)), keep: "note").steps.is_empty()
+}
+
+test "under such a loop, a shared name is still read as the manager who makes no other" {
+  // Mei may be under either Al Roy, but the one in Tax is on loan under her.
+  positions = "A,E,Pay,4,Al Roy\nA1,A,Pay,8,Li Wu\nB,A,Tax,5,Al Roy\nC,B,Law,6,Mei Chen"
+  listings = "Al Roy,Pay,Li Wu,keep\nLi Wu,Pay,Al Roy\nAl Roy,Law,Mei Chen\nMei Chen,Law,Al Roy"
+  files = named_files(positions, listings, "5,loan,C,{january},")
+  expect run_by_name(with_notes(files), keep: "note").steps.is_empty()
 }

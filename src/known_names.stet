@@ -17,12 +17,13 @@ pub fn Name.stand_in(self) -> Number { " {@words}" }
 pub type KnownNames {
   people: Map<Name, List<PersonId>> = Map(),
   names: Map<PersonId, List<Name>> = Map(),
+  shared: Map<Name, Text> = Map(),  // How each name that's shared is written.
   other_days: Map<Number, List<Assignment>> = Map(),
 }
 
 pub fn KnownNames.new(staff: Staffing) -> KnownNames {
   var known = KnownNames {}
-  for id: PersonId, person in staff.people { known.add(id, Name.of(person.name)) }
+  for id: PersonId, person in staff.people { known.add(id, person.name) }
 
   for assignment in staff.other_days.values().join([]) {
     employee = Name.of(assignment.name else continue).stand_in()
@@ -37,24 +38,29 @@ pub fn with_aliases(staff: Staffing, text: Str) -> KnownNames {
   var known = KnownNames(staff)
   sheet.each_row(text, ["employee", "name"], row => {
     person = staff.find(employees.number(row.required("employee"))) else return
-    known.add(person, Name.of(row.required("name")))
+    known.add(person, row.required("name"))
   })
 
   known
 }
 
 // A name that someone is given twice isn't shared.
-fn KnownNames.add(edit self, person: PersonId, name: Name) {
+fn KnownNames.add(edit self, person: PersonId, written: Str) {
+  name = Name.of(written)
   edit own = @names.get_or_insert(person, [])
   if own.has(name) { return }
 
   own.push(name)
   @people.get_or_insert(name, []).push(person)
+  if @is_shared(name) { _ = @shared.get_or_insert(name, written) }
 }
 
 pub fn KnownNames.people_called(self, name: Name) -> [PersonId] { @people.get(name) else [] }
 
 pub fn KnownNames.is_shared(self, name: Name) -> Bool { @people_called(name).size > 1 }
+
+// Returns a name as the positions or the aliases have it, if it's shared.
+pub fn KnownNames.written_if_shared(self, name: Name) -> Text? { @shared.get(name) }
 
 pub fn KnownNames.names_of(self, person: PersonId) -> [Name] { @names[person] }
 

@@ -67,8 +67,15 @@ fn without_loops(
     for manager in managers { reports.get_or_insert(manager, []).push(at) }
   }
 
+  // A loop through a kept row may stay, so those under one are worked down from that row.
+  // A loop through a kept row may stay, so the rows under one are worked down from that row.
+  var kept = List<(Size, PersonId?)>()
+  for at, row in rows {
+    if row.is_marked { kept.push((at, none)) }
+  }
+
   var placed = Map<Size, PersonId>()
-  while pending.pop_front() is some((at, above)) {
+  while (pending.pop_front() else kept.pop()) is some((at, above)) {
     if placed.has(at) { continue }
     if above is some(manager) { placed[at] = manager }
 

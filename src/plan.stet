@@ -39,13 +39,14 @@ pub data Step { finding: Finding, edits: List<Edit>, had_right_line: Bool = fals
 
 // `chart` is where the steps lead, without the lines of kept rows. `explained` counts the people
 // whose difference needs no correction, by what explains it. Those who are `held_back` can't have a
-// right manager because of a kept row. `spared` counts the kept rows that would
-// otherwise have been changed or removed.
+// right manager because of a kept row. `loops` has the employees in each loop that was avoided, if
+// any row is kept. `spared` counts the kept rows that would otherwise have been changed or removed.
 pub data Plan {
   steps: List<Step>,
   chart: Chart,
   explained: Map<Explanation, Int>,
   held_back: List<PersonId>,
+  loops: List<Set<Text>>,
   spared: Int = 0,
 }
 
@@ -84,7 +85,7 @@ fn top_down_plan(both: Comparison) -> Plan {
 
   var paired = pairing.pair(both)
   team_moves = moves.find(both, paired)
-  Settled { chart: settled, held_back } = settle_lines(both, paired, team_moves)
+  Settled { chart: settled, held_back, loops } = settle_lines(both, paired, team_moves)
 
   switching = switching_jobs(both, paired, settled)
   if not switching.is_empty() { paired = pairing.pair(both, set_apart: switching) }
@@ -102,7 +103,7 @@ fn top_down_plan(both: Comparison) -> Plan {
   )
 
   explained = count_explained(both, paired, settled)
-  Plan { steps: first + middle + last, chart: settled, explained, held_back }
+  Plan { steps: first + middle + last, chart: settled, explained, held_back, loops }
 }
 
 // Returns those whom a loop has put under their other job's manager, so that their team has to

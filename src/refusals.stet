@@ -1,6 +1,7 @@
 // Refuses a run where the files can't show who is meant, and a wrong guess would do harm.
 import ./comparison { Comparison }
 import ./directory { Listing, ListingId }
+import ./known_names { Name }
 import ./matching { UnclearRows }
 import ./names
 import ./plan { Plan }
@@ -9,7 +10,9 @@ import ./sheet { InvalidInput }
 // Returns the plan, unless it rests on such a guess.
 pub fn checked_plan(both: Comparison) -> Plan {
   refuse(false_duplicates(both))
-  plan.make(both)
+  planned = plan.make(both)
+  refuse(planned.loops.flat_map(members => shared_names_in(both, members)))
+  planned
 }
 
 fn refuse(problems: [InvalidInput]) {
@@ -34,7 +37,7 @@ fn false_duplicates(both: Comparison) -> List<InvalidInput> {
 
 fn staying_listing(both: Comparison, employee: Str) -> ListingId? {
   person = both.staff.find(employee) else return both.directory.kept.get(employee)
-  both.matches[person].listing
+  both.matches.get(person)?.listing
 }
 
 // If any of a person's rows is marked, then so is the one that stays.
@@ -43,6 +46,36 @@ fn may_be_another(both: Comparison, duplicate: Listing, staying: Listing) -> Boo
     :number => not Set.of(names.words(duplicate.name)).has_any(Set.of(names.words(staying.name)))
     :full_name(_, _) => staying.is_marked
   }
+}
+
+// Whether a loop through a kept row is real may depend on whom a shared name means, and a second
+// run could read that name another way. Each is given with the line of the loop's first kept row.
+fn shared_names_in(both: Comparison, members: Set<Text>) -> List<InvalidInput> {
+  :full_name(known, _) = both.directory.identifier else return []
+  kept = members.filter_map(employee => both.directory.kept.get(employee)).min() else return []
+  cells = Set.of(members.keys().flat_map(employee => names_in_row(both, members, employee)))
+  cells.filter_map(name => known.written_if_shared(name)).map(name => InvalidInput {
+    line: both.listing(kept).line,
+    problem: "a loop through this kept row would run through {name}, a name that's shared",
+  })
+}
+
+// Returns the name that a member of a loop is listed by, or would be added by. If their row has a
+// shared name for a manager who is in the loop too, it also returns that.
+fn names_in_row(both: Comparison, members: Set<Text>, employee: Str) -> List<Name> {
+  listing = both.listing(staying_listing(both, employee) else {
+    person = both.staff.find(employee) else return []
+    return [Name.of(both.staff.people[person].name)]
+  })
+
+  var found: List<Name> = [Name.of(listing.name)]
+  if listing.shared_manager is some(name)
+      and listing.manager is some(manager)
+      and (members.has(manager) or members.has(name.stand_in())) {
+    found.push(name)
+  }
+
+  found
 }
 
 fn clash(both: Comparison, listing: Listing, other: Listing) -> InvalidInput {
