@@ -127,3 +127,18 @@ test "under such a loop, a shared name is still read as the manager who makes no
   files = named_files(positions, listings, "5,loan,C,{january},")
   expect run_by_name(with_notes(files), keep: "note").steps.is_empty()
 }
+
+test "a right line doesn't give way so that someone else needn't be held back" {
+  // Bo is on loan under Jo, whose kept row is under Flo, who belongs under Bo.
+  rows: List<Str> = ["bo,Bo,Policy,jo", "jo,Jo,Policy,flo,keep", "flo,Flo,Audit,ann"]
+  expect keeping(rows, "bo,loan,POL1,{january},").steps.is_empty()
+
+  // Ed acts as Jo's manager, and is listed in his usual job, under Cy's kept row.
+  done = keeping(["cy,Cy,Payroll,jo,keep", "jo,Jo,Policy,gus"], "ed,acting,POL,{january},")
+  expect done.numbered() == ["Jo (jo): change manager from Gus (gus) to Ivy (ivy)."]
+}
+
+test "a loop that's already there stays if that day's manager would only make another" {
+  rows: List<Str> = ["ann,Ann,Head Office,di,keep", cy_under_di]
+  expect keeping(rows, "di,acting,FIN,{january},").steps.is_empty()
+}
