@@ -158,10 +158,38 @@ fn expect_no_needless_change(world: World, done: Run) {
   }
 }
 
+test "in a loop through a kept row, a right line only changes to break one that's already there" (
+  seed: u64,
+) {
+  for next in 0..20 {
+    marked = tangled_world(seed *% 40 +% u64(next)).without_marked_duplicates()
+    after = World { ..marked.world, entries: marked.run().result() }
+    kept = marked.kept().map(at => marked.world.entries[at])
+    for row in after.entries {
+      [before] = marked.world.entries.filter(entry => entry.employee == row.employee) else continue
+      if row.manager == before.manager or not marked.world.is_right(before) { continue }
+      if not marked.world.is_right_team(before) { continue }
+
+      others = after.entries.filter(other => other != row)
+      if could_lead_to(
+        marked.world,
+        others.filter(other => not kept.has(other)),
+        before.manager,
+        row.employee,
+      ) {
+        continue
+      }
+
+      expect after.is_right(row)
+      expect looping_lines(marked.world.entries).has((before.employee, before.manager))
+    }
+  }
+}
+
 test "a right line or team only changes if it would otherwise be in a loop" (seed: u64) {
   // Few departments have a loop, so each run tries several.
   for next in 0..20 {
-    marked = tangled_world(seed +% u64(next))
+    marked = tangled_world(seed *% 40 +% u64(next))
     expect_no_needless_change(marked.world, marked.run())
     expect_no_needless_change(marked.world, run(marked.world))
   }
@@ -275,7 +303,7 @@ test "where many share names, a second run finds nothing to correct, unless it's
 test "nor does it where just a few do, and kept rows are in their way" (seed: u64) {
   var rng = random.new(seed)
   for next in 0..40 {
-    marked = tangled_world(seed +% u64(next)).without_marked_duplicates()
+    marked = tangled_world(seed *% 40 +% u64(next)).without_marked_duplicates()
     var named = with_own_names(marked.world)
     for _ in 0..1 + rng.below(3) {
       named.names[rng.below(named.names.size)] = rng.below(named.names.size)
