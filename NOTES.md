@@ -91,7 +91,7 @@ Kept rows
 - A correction that would close a loop through a kept row isn't made, and that alone doesn't make the exit code 1. The person gets another right manager, if one makes no loop. Their other job's managers are tried last, and change their team too. Otherwise the report names them, and they stay under the manager that they have, if that's nobody, or is one of the staff who is listed in the end and makes no loop. Failing that, they go to the nearest one above their own manager that day who makes no loop, or else to nobody. By name, those last two choices pass over anyone whose name is shared.
 - In looking for such loops by name, a kept row under a shared name is under everyone of that name, unless just one of them is right for it.
 - By name, a run is refused if a right manager is passed over for a loop through a kept row, and that loop has a shared name in a `name` or `manager` cell, or in a row to be added. Loops that overlap count as one, and the line given is that of its first kept row.
-- A loop through a kept row stays if the directory already has it and its other lines are right. It's only broken if its most senior person isn't kept, and so can give way, as in any loop of acceptable lines.
+- A loop through a kept row stays if the directory already has it and its other lines are right. It's only broken if its most senior person isn't kept, and their manager that day makes no other loop. Nobody's right line gives way for a loop through a kept row that only a correction would close.
 - Steps are in the order that they'd have without `--keep`, but one that would close a loop at its turn waits until after the rest.
 
 Input

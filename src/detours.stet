@@ -13,17 +13,17 @@ import ./plan_rules { explains_lines, places_everyone }
 import ./staffing { PersonId }
 import ./staffing_rules { is_explained }
 
-// Those who are `held_back` can't have any manager who is right for them. Each of the `loops`
-// has the employees who would be in one, had a right line not been passed over.
+// Those who are `held_back` can't have any manager who is right for them. Each of the `loops` has
+// the employees who would be in one, had a right line not been given up.
 pub data Settled { chart: Chart, held_back: List<PersonId> = [], loops: List<Set<Text>> = [] }
 
 // Everyone's manager so far. Those who are `waiting` may not get theirs, and have no row in `rows`.
-// The `blocked` lines are right, and would have closed a loop.
+// `passed_over` has the right lines that were tried, and given up.
 type Draft {
   rows: Hierarchy,
   managers: List<Size?>,
   waiting: List<PersonId> = [],
-  blocked: Set<Link> = Set(),
+  passed_over: Set<Link> = Set(),
 }
 
 // Which managers to try. Each round has everyone who is waiting, so that a line that's second best
@@ -34,7 +34,8 @@ spec fn Draft.explains(self, both: Comparison, except: [PersonId]) -> Bool {
   @managers.size == both.staff.people.size and are_explained(both, @managers, except)
 }
 
-// Does what `chart.settle` does, and then makes way for the kept rows, which get no line.
+// Does what `chart.settle` does, and then makes way for the kept rows, which have no line in
+// `wanted` or in the chart.
 pub fn settle(
   both: Comparison,
   paired: Pairing,
@@ -47,37 +48,90 @@ pub fn settle(
 
   if both.directory.kept.is_empty() { return Settled { chart: chart.settle(wanted, fallback) } }
 
+  // Someone who is held back has a wrong line on a second run, and may be part of any move then. So
+  // that both runs agree, it's always the manager who is due that they're tried with.
+  var unmoved = copy wanted
+  if want_due(both, paired, edit unmoved, with_wrong_lines(both, paired, both.matches.keys())) {
+    stuck = right_lines(both, paired, unmoved, fallback).waiting
+    _ = want_due(both, paired, edit wanted, with_wrong_lines(both, paired, stuck))
+  }
+
+  var draft = right_lines(both, paired, wanted, fallback)
+  while want_due(both, paired, edit wanted, draft.waiting) {
+    invariant wanted.size == fallback.size and are_explained(both, wanted, [])
+
+    draft = right_lines(both, paired, wanted, fallback)
+  }
+
+  held_back = copy draft.waiting
+  draft.place_waiting(both, paired, :stand_ins)
+  draft.break_kept_loops(both, fallback, held_back)
+  Settled { chart: chart.settle(draft.managers, fallback), held_back, loops: draft.loops() }
+}
+
+fn with_wrong_lines(both: Comparison, paired: Pairing, people: [PersonId]) -> List<PersonId> {
+  people.filter(person => not both.is_kept(person) and paired.accepted_line(both, person) is none)
+}
+
+// Has each of these people want the manager who is due. Returns true if any wanted another.
+fn want_due(
+  both: Comparison,
+  paired: Pairing,
+  edit wanted: List<Size?>,
+  people: [PersonId],
+) -> Bool {
+  proved require wanted.size == both.staff.people.size and are_explained(both, wanted, [])
+  claim wanted.size == both.staff.people.size and are_explained(both, wanted, [])
+
+  var has_changed = false
+  for person in people {
+    invariant wanted.size == both.staff.people.size and are_explained(both, wanted, [])
+
+    due = paired.due_manager(both, person).map(id => Size(id))
+    if wanted[Size(person)] != due { has_changed = true }
+    wanted[Size(person)] = due
+  }
+
+  has_changed
+}
+
+// Gives everyone a right manager, apart from those who have to be held back. They're left waiting.
+fn right_lines(
+  both: Comparison,
+  paired: Pairing,
+  take wanted: List<Size?>,
+  fallback: [Size?],
+) -> Draft {
+  proved require wanted.size == both.staff.people.size and fallback.size == wanted.size
+  proved require are_explained(both, wanted, []) and are_explained(both, fallback, [])
+  claim result.explains(both, [])
+
+  // Whoever can't make their team's move tries the manager who is due, as a second run would have
+  // them do. That may lead into another loop, so everyone is settled again.
   var draft = Draft(both, paired, chart.settle(wanted, fallback))
-  loop {
-    invariant draft.explains(both, [])
-      and wanted.size == fallback.size
-      and are_explained(both, wanted, [])
-
-    // Whoever can't make their team's move tries the manager who is due, as a second run would have
-    // them do. That may lead into another loop, so everyone is settled again.
-    movers = draft.waiting.filter(
-      person => paired.accepted_line(both, person) is none
-        and wanted[Size(person)] != paired.due_manager(both, person).map(id => Size(id))
-    )
-    if movers.is_empty() { break }
-
-    for person in movers {
-      wanted[Size(person)] = paired.due_manager(both, person).map(id => Size(id))
-    }
+  while want_due(both, paired, edit wanted, with_wrong_lines(both, paired, draft.waiting)) {
+    invariant wanted.size == fallback.size and are_explained(both, wanted, [])
 
     draft = Draft(both, paired, chart.settle(wanted, fallback))
   }
 
-  while draft.restore(both, wanted) {
+  // A line may have given way for a loop that isn't there after all, since another in it is
+  // waiting.
+  for person, _ in both.matches {
+    invariant wanted.size == fallback.size and are_explained(both, wanted, [])
+
+    line = paired.accepted_line(both, person) else continue
+    wanted[Size(person)] = line.manager.map(id => Size(id))
+  }
+
+  while draft.adopt(both, wanted, []) {
     invariant draft.explains(both, [])
 
     draft.place_waiting(both, paired, :wanted)
   }
 
   draft.place_waiting(both, paired, :right)
-  held_back = copy draft.waiting
-  draft.place_waiting(both, paired, :stand_ins)
-  Settled { chart: chart.settle(draft.managers, fallback), held_back, loops: draft.loops() }
+  draft
 }
 
 // Gives everyone their manager in `wanted`, unless that would close a loop.
@@ -109,35 +163,62 @@ fn Draft.new(both: Comparison, paired: Pairing, wanted: Chart) -> Draft {
   draft
 }
 
-// A line may have given way for a loop that isn't there after all, since another in it is waiting.
-// Puts such lines back, and returns true if there were any.
-fn Draft.restore(edit self, both: Comparison, wanted: [Size?]) -> Bool {
-  proved require @explains(both, [])
-  proved require wanted.size == both.staff.people.size and are_explained(both, wanted, [])
-  claim @explains(both, [])
+// The only loops by now were already in the directory. The most senior person in each takes their
+// fallback, unless they're kept or that would make another.
+fn Draft.break_kept_loops(edit self, both: Comparison, fallback: [Size?], held_back: [PersonId]) {
+  proved require @explains(both, held_back)
+  proved require fallback.size == both.staff.people.size and are_explained(both, fallback, [])
+  claim @explains(both, held_back)
 
-  var restored = Set<PersonId>()
+  var listed = copy @managers
+  for person, found in both.matches {
+    if both.is_kept(person) and unclear_manager(both, found.listing) is none {
+      listed[Size(person)] = both.manager_listed(found.listing).map(id => Size(id))
+    }
+  }
+
+  // With no fallback, the chart just cuts each loop at that person.
+  cut = chart.settle(listed, List.filled(listed.size, none))
+  managers = List.filled_by(fallback.size, at => {
+    if cut.place_of(at).manager == listed[at] { @managers[at] } else { fallback[at] }
+  })
+
+  _ = @adopt(both, managers, held_back)
+}
+
+// Gives each person their line in `managers`, unless it would close a loop. Returns true if any
+// line changed.
+fn Draft.adopt(edit self, both: Comparison, managers: [Size?], held_back: [PersonId]) -> Bool {
+  proved require @explains(both, held_back)
+  proved require managers.size == both.staff.people.size
+    and are_explained(both, managers, held_back)
+  claim @explains(both, held_back)
+
+  var changed = Set<PersonId>()
   for person: PersonId, _ in both.staff.people {
-    invariant @explains(both, [])
+    invariant @explains(both, held_back)
 
-    manager = wanted[Size(person)]
+    manager = managers[Size(person)]
     if manager == @managers[Size(person)] or both.is_kept(person) or both.is_gone_on_loan(person) {
       continue
     }
 
     link = Link(both.staff, person, manager.map(number => PersonId(number)))
     if not @rows.can_take([link]) {
-      @blocked.add(link)
+      @passed_over.add(link)
       continue
     }
 
+    @passed_over.add(
+      Link(both.staff, person, @managers[Size(person)].map(number => PersonId(number)))
+    )
     @rows.put(link)
     @managers[Size(person)] = manager
-    restored.add(person)
+    changed.add(person)
   }
 
-  @waiting.retain(person => not restored.has(person))
-  not restored.is_empty()
+  @waiting.retain(person => not changed.has(person))
+  not changed.is_empty()
 }
 
 // A row with an unclear name for its manager is under everyone of that name, by way of its
@@ -162,7 +243,7 @@ fn kept_rows(both: Comparison) -> Hierarchy {
 
 // Returns a shared name in a manager cell, unless just one of its people is right. Otherwise whom
 // it means depends on the other rows, and may change as they're corrected.
-pub fn unclear_manager(both: Comparison, id: ListingId) -> Name? {
+fn unclear_manager(both: Comparison, id: ListingId) -> Name? {
   :full_name(known, _) = both.directory.identifier else return none
   name = try both.listing(id).shared_manager
   person = both.staff.find(both.listing(id).employee) else return name
@@ -185,8 +266,9 @@ fn Draft.place_waiting(edit self, both: Comparison, paired: Pairing, round: Roun
 
     taken = choices.find_where(manager => @rows.can_take([Link(both.staff, person, manager)]))
     if round is not :stand_ins {
-      passed_over = choices[..taken else choices.size]
-      @blocked.extend(passed_over.map(manager => Link(both.staff, person, manager)))
+      @passed_over.extend(
+        choices[..taken else choices.size].map(manager => Link(both.staff, person, manager))
+      )
     }
 
     if taken is some(at) {
@@ -200,12 +282,12 @@ fn Draft.place_waiting(edit self, both: Comparison, paired: Pairing, round: Roun
 
 // Loops that overlap count as one.
 fn Draft.loops(self) -> List<Set<Text>> {
-  if @blocked.is_empty() { return [] }
+  if @passed_over.is_empty() { return [] }
 
-  edges = (@rows.rows + @blocked.keys()).filter_map(link => (link.employee, try link.manager))
-  passed_over = Set.of(@blocked.map(link => link.employee))
+  edges = (@rows.rows + @passed_over.keys()).filter_map(link => (link.employee, try link.manager))
+  diverted = Set.of(@passed_over.map(link => link.employee))
   graph.strongly_connected_components(edges.map(edge => edge.0), edges)
-    .filter(group => group.size > 1 and group.any(employee => passed_over.has(employee)))
+    .filter(group => group.size > 1 and group.any(employee => diverted.has(employee)))
     .map(group => Set.of(group))
 }
 
@@ -214,7 +296,8 @@ fn is_listed_under(both: Comparison, person: PersonId, manager: PersonId?) -> Bo
   both.listing(found.listing).manager == Link(both.staff, person, manager).manager
 }
 
-// Those who need no change of team are first, and then one who needs no change of manager.
+// Those who need no change of team are first. Of the other job's, the one who is listed is first,
+// and then the one who is due.
 fn right_managers(both: Comparison, paired: Pairing, person: PersonId) -> List<PersonId?> {
   claim every manager in result { is_explained(both.staff, person, manager) }
 
@@ -223,7 +306,10 @@ fn right_managers(both: Comparison, paired: Pairing, person: PersonId) -> List<P
     .filter(manager => not (manager is some(id) and both.is_gone_on_loan(id)))
     .sorted_by(manager => {
       if paired.fits_team(both, person, manager) { return 0 }
-      if is_listed_under(both, person, manager) { 1 } else { 2 }
+      if is_listed_under(both, person, manager) { return 1 }
+
+      seat = lines.seat_under(both.staff, person, manager)
+      if manager == lines.due_manager(both.staff, person, seat) { 2 } else { 3 }
     })
 }
 

@@ -1,6 +1,6 @@
 import ./keeping { keeping, with_notes }
 import ./matching { UnclearRows }
-import ./runs { run_by_name }
+import ./runs { run_by_name, run_files }
 import ./samples { january, named_files }
 import ./worlds { Files }
 
@@ -141,4 +141,70 @@ test "a right line doesn't give way so that someone else needn't be held back" {
 test "a loop that's already there stays if that day's manager would only make another" {
   rows: List<Str> = ["ann,Ann,Head Office,di,keep", cy_under_di]
   expect keeping(rows, "di,acting,FIN,{january},").steps.is_empty()
+}
+
+// Position n is held by employee n, unless it has no name. `tree` has each as "n>parent:team:name",
+// `assigned` has "employee,kind,position", and `rows` has "employee,name,team,manager,note".
+fn small_files(tree: Str, assigned: Str, rows: Str) -> Files {
+  positions = tree.words().map(word => {
+    cells = word.replace(">", ":").split(':').map(cell => copy cell)
+    employee = if cells[3] == "" { "" } else { cells[0] }
+    "{cells[0]},{cells[1]},{cells[2]},{employee},{cells[3]}"
+  })
+
+  assignments = assigned.words().map(row => "{row},{january},Vi")
+  Files {
+    positions: "position,reports_to,team,employee,name\n{positions.join("\n")}",
+    assignments: "employee,kind,position,start,end,name\n{assignments.join("\n")}",
+    directory: "employee,name,team,manager,note\n{rows.words().list().join("\n")}\n",
+    glossary: "english,french\n",
+  }
+}
+
+test "a second run finds nothing, whatever it then tries for someone who is held back" {
+  files = each(
+    // It sees a move for 3.
+    small_files(
+      "0>:A:Al 1>0:B:Bo 3>1:A:Cy 4>0:A:Di 7>3:A:Ed",
+      "3,acting,7 4,acting,3 7,acting,0",
+      "0,Al,A,, 1,Bo,B,7, 3,Cy,A,7, 4,Di,A,3,keep 7,Ed,A,3,",
+    ),
+    // The manager who is due for 3 isn't the one whom they had.
+    small_files(
+      "0>:A:Al 1>0:A:Bo 2>1:A:Cy 3>2:B:Di 4>1:A:",
+      "8,acting,2 3,acting,4 2,loan,4 0,loan,1",
+      "0,Al,A,1, 1,Bo,A,3,keep 2,Cy,A,3, 3,Di,B,2,",
+    ),
+    // Breaking the loop of 0 and 2 by moving 4 would make room for 7.
+    small_files(
+      "0>:A:Al 1>0:A:Bo 2>0:A:Cy 3>2:B:Di 4>3:C:Ed 5>0:A:Flo 6>4:C:Gus",
+      "0,loan,3 4,acting,0 5,loan, 7,acting,6",
+      "0,Al,A,2,keep 1,Bo,A,7,keep 2,Cy,A,0, 3,Di,B,5,keep 4,Ed,C,6, 5,Flo,A,1,keep 6,Gus,C,6,keep",
+    ),
+  )
+
+  again = Files { ..files, directory: run_files(files, keep: "note").corrected_file() }
+  expect run_files(again, keep: "note").steps.is_empty()
+}
+
+test "by name, a loop that would be broken by a line to the same name is refused" {
+  files = small_files(
+    "0>:A:Al 1>0:A:Al 2>1:A:Cy 3>0:A:Di",
+    "1,loan,2",
+    ",Al,A,Di,keep ,Al,A,Cy,keep ,Cy,A,Al, ,Di,A,Al,",
+  )
+
+  expect run_by_name(files, keep: "note") fails UnclearRows(unclear)
+    and unclear.problems.all(each => each.problem.contains("would run through Al"))
+}
+
+test "and so is one that's only there until a line which gave way is put back" {
+  files = small_files(
+    "0>:A:Vi 1>0:A:Bo 2>1:A:Cy 3>2:A:Di 4>2:B:Di 6>2:A:Ed",
+    "7,acting,2 6,acting,0 0,acting,4",
+    ",Vi,B,Vi, ,Bo,A,Vi, ,Cy,A,Di,keep ,Di,A,Vi, ,Di,B,Cy,keep ,Ed,A,Cy,",
+  )
+
+  expect run_by_name(files, keep: "note") fails UnclearRows(unclear)
+    and unclear.problems.any(each => each.problem.contains("would run through Vi"))
 }

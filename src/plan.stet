@@ -316,13 +316,10 @@ fn settle_lines(both: Comparison, paired: Pairing, team_moves: [Move]) -> Settle
     for person in move.people { wanted[Size(person)] = move.route.to.map(id => Size(id)) }
   }
 
-  // A loop may be cut at a kept row, but only in the chart.
-  for person, found in both.matches {
+  for person, _ in both.matches {
     if not both.is_kept(person) { continue }
 
-    is_clear = detours.unclear_manager(both, found.listing) is none
-    manager = if is_clear { both.manager_listed(found.listing) } else { none }
-    wanted[Size(person)] = manager.map(id => Size(id))
+    wanted[Size(person)] = none
     fallback[Size(person)] = none
   }
 
