@@ -592,3 +592,23 @@ test "by name, a loop through a kept row and a shared name is refused" with scen
     }
   })
 }
+
+test "a column with no letter or digit in its heading isn't taken for another" with scenarios {
+  listed = """
+    #,employee,name,team,manager
+    1,1,Dana Fox,Office,
+    2,99,Gil Fortin,Payroll,1
+    3,4,Tom Singh,Payroll,99
+    """
+
+  scenarios.run(main, autostart: false, () => {
+    expect run_on(led_payroll, listed, "--keep '*'")
+      == refusal(["line 1: there's no column called *"])
+    for file in [copy listed, listed.replace("#", "")] {
+      expect run_on(led_payroll, file, "--keep ''")
+        == refusal(["line 1: a column with a blank name can't mark rows"])
+    }
+
+    expect run_on(led_payroll, listed, "--keep '#'").stdout.contains("Kept as listed")
+  })
+}
