@@ -80,3 +80,32 @@ test "the column of marks can't be missing, repeated or needed anyway" {
     problem: "the column WHO is needed, so it can't mark rows",
   }
 }
+
+// The headings in each group are the same, and no others are.
+const heading_groups: List<List<Text>> = [
+  ["Note", " NOTE? "],
+  ["# 1", "1"],
+  ["No"],
+  ["#", " # "],
+  ["*", "*\u{a0}"],
+  ["**"],
+  ["* *"],
+  ["_"],
+  ["№"],
+  ["✓"],
+  ["✗"],
+  ["", " "],
+]
+
+test "of any two columns, a name finds just the one with its heading, and a blank one finds none" {
+  groups = heading_groups.size
+  (first, second, asked) = (each(0..groups), each(0..groups), each(0..groups))
+  text = "who,{heading_groups[first][0]},{heading_groups[second].last() else ""}\nAnn,x,\nBo,,x\n"
+  for name in heading_groups[asked] {
+    if name.is_blank() or (asked == first) == (asked == second) {
+      expect marked_lines(text, name) fails InvalidInput { line: 1, .. }
+    } else {
+      expect marked_lines(text, name) == [if asked == first { 2 } else { 3 }]
+    }
+  }
+}
