@@ -95,7 +95,7 @@ Kept rows
 - Steps are in the order that they'd have without `--keep`, but one that would close a loop at its turn waits until after the rest.
 
 Input
-- Case, accents and punctuation don't matter in a heading. A file is refused if it has a needed column twice, or a row that isn't blank and has more or fewer cells than the header.
+- Case, accents and punctuation don't matter in a heading, but one with no letter or digit only matches itself, apart from the spaces around it. A file is refused if it has a needed column twice, or a row that isn't blank and has more or fewer cells than the header.
 - The positions file is refused if it has a loop, a repeated position, an unknown `reports_to`, or one employee in two positions.
 - An assignment needs both dates. One in force is refused if it names an unknown position, or shares its person or its acting position with another in force.
 - An acting appointment in the person's own position is ignored, and so is a loan to another department of someone who holds no position.

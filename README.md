@@ -136,7 +136,7 @@ There Tom Singh's row is marked, and so is a student's. It prints:
     Make the changes in the order of their numbers, so that none creates a reporting loop.
     Line numbers are those of the original file, so blank a line and don't delete it.
 
-The column is matched like any heading. If it's missing, repeated or one that the directory needs anyway, the command exits with 2. A row with anything but spaces there is marked, even "no".
+The column is matched like any heading, so one with no letter or digit, such as `#` or `*`, has to be given exactly. If its name is blank, or it's missing, repeated or one that the directory needs anyway, the command exits with 2. A row with anything but spaces there is marked, even "no".
 
 A person's first marked row is kept. It's neither changed nor removed, even if its team is renamed or its manager has left, and by number, their other rows are removed as duplicates. Being kept doesn't add anyone to the headcount, or make them a right manager. Kept rows count in what happened to a team and in its size, but not in what a step says to change. A step with nothing left to change is dropped, and if none is left the exit code is 0. "Kept as listed" counts the kept rows that would otherwise have been changed or removed.
 

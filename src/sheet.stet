@@ -32,8 +32,12 @@ pub fn Row.date(self, column: Str) -> time.Date {
 
 pub fn Row.invalid(self, problem: Str) -> InvalidInput { InvalidInput { line: @line, problem } }
 
-// Returns a heading such as "Reports To" as reports_to.
-fn column_name(heading: Str) -> Text { names.words(heading).join("_") }
+// Returns a heading such as "Reports To" as reports_to. One with no words, such as "#", is only
+// trimmed.
+fn column_name(heading: Str) -> Text {
+  words = names.words(heading)
+  if words.is_empty() { unicode.trim(heading) } else { words.join("_") }
+}
 
 // Returns the columns' names, and moves past them.
 fn read_headings(edit rows: csv.Reader) -> List<Text> {
@@ -103,6 +107,10 @@ pub fn each_row_with_marks(
 
 fn find_marks(headings: [Text], needed: [Str], heading: Str, line: Int) -> Size {
   name = column_name(heading)
+  if name.is_empty() {
+    fail InvalidInput { line, problem: "a column with a blank name can't mark rows" }
+  }
+
   if needed.any(column => column == name) {
     fail InvalidInput { line, problem: "the column {heading} is needed, so it can't mark rows" }
   }
