@@ -72,8 +72,11 @@ pub fn settle(wanted: [Size?], fallback: [Size?]) -> Chart {
 
   var chart = Chart { places: List.filled(wanted.size, none) }, lines = copy wanted
   for person in 0..wanted.size {
+    invariant are_either(lines, wanted, fallback)
+
     while not chart.has(person) {
       invariant is_settled_below(chart.places, person, wanted, fallback)
+        and are_either(lines, wanted, fallback)
 
       chain = unplaced_chain(chart, lines, person)
       if lines[chain[chain.size - 1]] is some(next) and chain.find(next) is some(start) {
@@ -91,6 +94,12 @@ pub fn settle(wanted: [Size?], fallback: [Size?]) -> Chart {
   }
 
   chart
+}
+
+spec fn are_either(lines: [Size?], wanted: [Size?], fallback: [Size?]) -> Bool {
+  lines.size == wanted.size
+    and lines.size == fallback.size
+    and every person, line in lines { line == wanted[person] or line == fallback[person] }
 }
 
 spec fn is_settled_below(places: [Place?], end: Int, wanted: [Size?], fallback: [Size?]) -> Bool {
