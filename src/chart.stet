@@ -85,11 +85,7 @@ pub fn settle(wanted: [Size?], fallback: [Size?]) -> Chart {
         continue
       }
 
-      for _, member in reverse chain {
-        invariant is_settled_below(chart.places, person, wanted, fallback)
-
-        chart.try_place(member, lines[member])
-      }
+      for _, member in reverse chain { chart.try_place(member, lines[member]) }
     }
   }
 

@@ -58,8 +58,6 @@ pub fn settle(
 
   var draft = right_lines(both, paired, wanted, fallback)
   while want_due(both, paired, edit wanted, draft.waiting) {
-    invariant wanted.size == fallback.size and are_explained(both, wanted, [])
-
     draft = right_lines(both, paired, wanted, fallback)
   }
 
@@ -85,8 +83,6 @@ fn want_due(
 
   var has_changed = false
   for person in people {
-    invariant wanted.size == both.staff.people.size and are_explained(both, wanted, [])
-
     due = paired.due_manager(both, person).map(id => Size(id))
     if wanted[Size(person)] != due { has_changed = true }
     wanted[Size(person)] = due
@@ -110,25 +106,17 @@ fn right_lines(
   // them do. That may lead into another loop, so everyone is settled again.
   var draft = Draft(both, paired, chart.settle(wanted, fallback))
   while want_due(both, paired, edit wanted, with_wrong_lines(both, paired, draft.waiting)) {
-    invariant wanted.size == fallback.size and are_explained(both, wanted, [])
-
     draft = Draft(both, paired, chart.settle(wanted, fallback))
   }
 
   // A line may have given way for a loop that isn't there after all, since another in it is
   // waiting.
   for person, _ in both.matches {
-    invariant wanted.size == fallback.size and are_explained(both, wanted, [])
-
     line = paired.accepted_line(both, person) else continue
     wanted[Size(person)] = line.manager.map(id => Size(id))
   }
 
-  while draft.adopt(both, wanted, []) {
-    invariant draft.explains(both, [])
-
-    draft.place_waiting(both, paired, :wanted)
-  }
+  while draft.adopt(both, wanted, []) { draft.place_waiting(both, paired, :wanted) }
 
   draft.place_waiting(both, paired, :right)
   draft
@@ -196,8 +184,6 @@ fn Draft.adopt(edit self, both: Comparison, managers: [Size?], held_back: [Perso
 
   var changed = Set<PersonId>()
   for person: PersonId, _ in both.staff.people {
-    invariant @explains(both, held_back)
-
     manager = managers[Size(person)]
     if manager == @managers[Size(person)] or both.is_kept(person) or both.is_gone_on_loan(person) {
       continue

@@ -27,6 +27,7 @@ pub fn safe_order(both: Comparison, usual: Chart, steps: [Step]) -> List<Step> {
 
   var taken = List<Step>(), waiting = steps.sorted_by(step => turn(usual, step))
   while not waiting.is_empty() {
+    // No step is lost, and those that have been taken made no loop.
     invariant is_permutation(taken + waiting, steps)
       and has_followed(listed.rows, both, edits_in(taken))
 
