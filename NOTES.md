@@ -1,6 +1,7 @@
 # Notes
 
 ## Open questions about the spec
+- **Does "a right line should change only for a loop that would otherwise be there" hold without `--keep` too?** The ticket says it under kept rows. We apply it to every run (rule 14), since the same needless correction happened there: someone who was only under a loop was given that day's manager.
 - **By name, should a loop that the directory may already have be refused too?** Say Lucie's row is kept under "Marie Roy", and one of the two Maries is rightly listed under Lucie. We take the ticket's "would run through a shared name" to be about loops that a correction would close or break. No correction depends on this one, so the run goes ahead, as it does for any loop that stays. Refusing would stop a run whenever a kept manager has a namesake of their own manager somewhere under them.
 
 ## Rules that must always hold
@@ -66,7 +67,7 @@ People
 - Of a person's listings, the one that stays is the first marked, or else the one with the right team, then the right manager for that team, then the first.
 - Someone who is acting or on loan in a namesake of their usual team, or in another of its sections, counts in the usual one, unless the directory shows them at the other: only the assignment allows their line, or else only the other team has someone listed just as they are, or rightly under them. A line that a usual colleague also has, and has to change, shows nothing.
 - Someone on loan to another department may be left out of the directory, but then can't be anyone's manager. Someone from another department has to be listed only if people report to them.
-- If lines that are each acceptable form a loop, as when someone acts above their own boss, the most senior person in the loop gets that day's manager, until no loop is left. Someone who is only under it keeps their line. They're corrected one by one, even if their team has a finding. If the manager is their other job's, their team changes too, and a step that renames the old one leaves them out.
+- If lines that are each acceptable form a loop, as when someone acts above their own boss, the most senior person in the loop gets that day's manager, until no loop is left. They're corrected one by one, even if their team has a finding. If the manager is their other job's, their team changes too, and a step that renames the old one leaves them out. Someone who is only under the loop keeps their line.
 - Steps are numbered in one safe order across both sections.
 
 By name

@@ -163,7 +163,7 @@ Keeping rows has limits:
 - By name, someone whose row is marked under a nickname is added beside it, unless they have that alias.
 
 ## What's proved, and what's tested
-The proofs start from the files as they were read, and are about runs that finish. Reading and refusing files, finding the marks, matching names to people, wording the report and writing the corrected file are only tested, except where a rule below says otherwise. So by name, "a person" below is whoever a name was matched to, rightly or not.
+The proofs start from the files as they were read, and are about runs that finish. Reading files, refusing a run, finding the marks, matching names to people, wording the report and writing the corrected file are only tested, except where a rule below says otherwise. So by name, "a person" below is whoever a name was matched to, rightly or not.
 
 Proved of the numbered changes, made in order (src/outcome.stet):
 - No change creates a reporting loop, even in the middle of a step. Any loop that's left at the end goes through a kept row. With kept rows, every run checks each step for a loop, and puts it off if it would make one. That a safe order is always found is only tested.
@@ -174,10 +174,8 @@ Proved of the numbered changes, made in order (src/outcome.stet):
 
 Only tested:
 - That everyone ends in the right team, and under a manager who is listed and fits the same job.
-- Which managers an acting appointment or a loan allows, and that a row with one of those is left alone.
+- Which managers an acting appointment or a loan allows, and that a row with one of those is left alone unless it would be in a loop.
 - Once any row is kept, that the other rows end under the right managers. The proof lets anyone be held back, meaning left under a wrong manager, without showing that a loop calls for it or that the report says so.
-
-REVIEWS.md has cases with `--keep` where the last two don't hold.
 
 Proved of the headcount and the dates (src/staffing.stet and src/staffing_rules.stet):
 - The headcount counts each employee number once, for exactly those who work here that day. They're the people who hold a position and aren't on loan to another department, and those from elsewhere who are acting or on loan here.
