@@ -1,3 +1,5 @@
+import server/scenarios { CommandResult, write_file }
+import ./commands { on_machine, refused, run_on }
 import ./keeping { keeping, with_notes }
 import ./matching { UnclearRows }
 import ./runs { run_by_name, run_files }
@@ -207,4 +209,80 @@ test "and so is one that's only there until a line which gave way is put back" {
 
   expect run_by_name(files, keep: "note") fails UnclearRows(unclear)
     and unclear.problems.any(each => each.problem.contains("would run through Vi"))
+}
+
+test "a right line isn't changed for a loop that it's only under" with scenarios {
+  official = """
+    position,reports_to,team,employee,name
+    DM,,Office,1,Dana Fox
+    F,DM,Finance,2,Omar Haddad
+    F1,F,Finance,6,Al Wu
+    P,DM,Payroll,5,Mei Chen
+    P1,P,Payroll,3,Lucie Roy
+    P2,P1,Payroll,4,Tom Singh
+    """
+  listed = """
+    employee,name,team,manager,note
+    1,Dana Fox,Office,,
+    2,Omar Haddad,Payroll,3,
+    6,Al Wu,Finance,2,
+    5,Mei Chen,Payroll,1,
+    3,Lucie Roy,Payroll,4,late
+    4,Tom Singh,Payroll,5,
+    """
+  printed = """
+    The directory against the personnel system on 2027-01-08
+    Headcount: 6
+
+    Explained, with nothing to correct
+      Omar Haddad (2) is on loan under P1 from 2027-01-01 to 2027-03-31 (1 person).
+      Tom Singh (4) can't be listed under Lucie Roy (3), since a kept row would make that a loop.
+      Kept as listed, though the personnel system differs (1 person).
+
+    There's nothing to correct.
+
+    """
+
+  options = "--assignments loans.csv --keep note"
+  on_machine(() => {
+    write_file("loans.csv", "employee,kind,position,start,end\n2,loan,P1,2027-01-01,2027-03-31\n")
+    expect run_on(official, listed, options) == CommandResult { exit_code: 0, stdout: printed }
+
+    // Nor is it if that loop is already there, since it would stay.
+    looping = listed.replace("Tom Singh,Payroll,5", "Tom Singh,Payroll,3")
+    expect run_on(official, looping, options).exit_code == 0
+  })
+}
+
+test "by name, a loop through a kept row and a shared name is refused" with scenarios {
+  official = """
+    position,reports_to,team,employee,name
+    DM,,Office,1,Dana Fox
+    F,DM,Payroll,6,Marie Roy
+    P,DM,Payroll,3,Lucie Roy
+    P1,P,Payroll,7,Marie Roy
+    """
+  listed = """
+    name,team,manager,note
+    Dana Fox,Office,,
+    Marie Roy,Payroll,Dana Fox,
+    Lucie Roy,Payroll,Marie Roy,late
+    """
+
+  on_machine(() => {
+    expect run_on(official, listed, "--by-name --keep note") == refused([
+      "line 4: a loop through this kept row would run through Marie Roy, a name that's shared",
+    ])
+
+    // README.md gives this way past the refusal.
+    write_file("aliases.csv", "employee,name\n6,Marie A. Roy\n7,Marie B. Roy\n")
+    for above in ["Marie A. Roy", "Marie B. Roy"] {
+      renamed = listed
+          .replace("Marie Roy,late", "{above},late")
+          .replace("Marie Roy", "Marie A. Roy")
+        + "\nMarie B. Roy,Payroll,Dana Fox,"
+      done = run_on(official, renamed, "--by-name --keep note --aliases aliases.csv")
+      expect done.exit_code == if above == "Marie A. Roy" { 1 } else { 0 }
+    }
+  })
 }

@@ -1,11 +1,74 @@
-// Tries random departments in which rows for different people may be taken for one person's.
+// Rows for different people mustn't be taken for one person's. Tries examples, and then random
+// departments.
 import random
+import server/scenarios
+import ./commands { led_payroll, on_machine, refused, run_on }
 import ./marks { Marked, marked_world }
 import ./matching { UnclearRows }
 import ./named_worlds { with_own_names }
 import ./runs { run_by_name, run_files }
-import ./worlds { Files }
 import ./sheet
+import ./worlds { Files }
+
+test "a number that's mistyped as a colleague's is refused" with scenarios {
+  listed = """
+    employee,name,team,manager
+    1,Dana Fox,Office,
+    2,Omar Haddad,Finance,1
+    3,Lucie Roy,Payroll,1
+    5,Tom Singh,Payroll,3
+    5,Mei Chen,Payroll,3
+    """
+
+  on_machine(() => {
+    expect run_on(led_payroll, listed, each("", "--corrected")) == refused([
+      "line 5: Tom Singh has the same number as Mei Chen on line 6",
+      "line 6: Mei Chen has the same number as Tom Singh on line 5",
+    ])
+  })
+}
+
+test "so are contractors who share a number, if one of them would be kept" with scenarios {
+  listed = """
+    employee,name,team,manager,note
+    N/A,Sam Lee,Payroll,3,
+    N/A,Kim Park,Finance,2,contractor
+    N/A,"PARK, K.",Finance,2,contractor
+    N/A,Gil Fortin,Finance,2,contractor
+    """
+
+  on_machine(() => {
+    expect run_on(led_payroll, listed, "--keep note") == refused([
+      "line 2: Sam Lee has the same number as Kim Park on line 3",
+      "line 3: Kim Park has the same number as Sam Lee on line 2",
+      "line 5: Gil Fortin has the same number as Kim Park on line 3",
+    ])
+    expect run_on(led_payroll, listed, "").exit_code == 1
+  })
+}
+
+test "by name, so is a marked student with the name of someone on the staff" with scenarios {
+  listed = """
+    name,team,manager,note
+    Dana Fox,Office,,
+    Omar Haddad,Finance,Dana Fox,
+    Lucie Roy,Payroll,Dana Fox,
+    Tom Singh,Payroll,Lucie Roy,
+    Mei Chen,Payroll,Lucie Roy,
+    Tom Singh,Finance,Omar Haddad,student
+    """
+
+  on_machine(() => {
+    expect run_on(led_payroll, listed, "--by-name --keep note") == refused([
+      "line 5: Tom Singh may not be the same person as Tom Singh on line 7, and one is marked",
+      "line 7: Tom Singh may not be the same person as Tom Singh on line 5, and one is marked",
+    ])
+
+    // README.md gives this way past the refusal.
+    renamed = listed.replace("Tom Singh,Finance", "Tom Singh (student),Finance")
+    expect run_on(led_payroll, renamed, "--by-name --keep note").exit_code == 0
+  })
+}
 
 // Each word has several spellings.
 const words: List<List<Text>> = [

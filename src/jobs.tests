@@ -1,5 +1,7 @@
 // A row has to fit one job, usual or temporary. Tries examples, and then random departments.
 import random
+import server/scenarios { write_file }
+import ./commands { led_payroll, on_machine, reported, run_on }
 import ./runs { run, run_files }
 import ./samples { branch_files, findings, january }
 import ./worlds { Entry, World, english, looping_lines }
@@ -60,6 +62,30 @@ test "someone whose team has to change for a loop doesn't also go with their ren
     `Di (di): change team from "Old" to "Services financiers"; change manager from Cy (cy) to Ann (ann). `
       + "Their usual line would lead into a loop while an assignment lasts.",
   ]
+}
+
+test "someone who is listed in their usual team is corrected to their usual manager"
+    with scenarios {
+  listed = """
+    employee,name,team,manager
+    1,Dana Fox,Office,
+    2,Omar Haddad,Finance,1
+    3,Lucie Roy,Payroll,1
+    4,Tom Singh,Payroll,5
+    5,Mei Chen,Payroll,3
+    """
+  body = """
+    Individual corrections
+      1. Tom Singh (4): change manager from Mei Chen (5) to Lucie Roy (3).
+
+    Make the changes in the order of their numbers, so that none creates a reporting loop.
+    """
+
+  on_machine(() => {
+    write_file("acting.csv", "employee,kind,position,start,end\n4,acting,A,2027-01-01,2027-03-31\n")
+    expect run_on("{led_payroll}\nA,F,Audit,,", listed, "--assignments acting.csv")
+      == reported(1, 5, body)
+  })
 }
 
 // Each row's team and manager are drawn apart, from the usual directory and from today's.

@@ -1,8 +1,10 @@
 // Examples of what a run does with kept rows. A row that ends in ",keep" is marked.
+import server/scenarios { CommandResult }
+import ./commands { led_payroll, on_machine, reported, run_on, vacant_payroll }
+import ./matching
 import ./runs { Run, run_by_name, run_files }
 import ./samples { department, directory_with, january, named_files, terms }
 import ./worlds { Files }
-import ./matching
 
 pub fn with_notes(files: Files) -> Files {
   lines = files.directory.lines()
@@ -120,4 +122,171 @@ test "a kept row that's right is counted if it would have been the duplicate" {
   expect keeping(["jo,Jo,Policy,ivy", "jo,Jo,Policy,ivy,keep"]).printed
     .contains(kept_line("1 person"))
   expect not keeping(["jo,Jo,Policy,ivy,keep", "jo,Jo,Policy,ivy"]).printed.contains("Kept")
+}
+
+test "students and contractors are kept, and a space isn't a mark" with scenarios {
+  listed = """
+    employee,name,team,manager,note
+    1,Dana Fox,Office,,
+    2,Omar Haddad,Finance,1,
+    3,Lucie Roy,Payroll,1,
+    4,Tom Singh,Payroll,3,
+    5,Mei Chen,Payroll,3,
+    901,Sam Lee,Payroll,3,student
+    99,Gil Fortin,Finance,2, 
+    902,Kim Park,Finance,2,contractor
+    """
+  body = """
+    Individual corrections
+      1. Gil Fortin (99): remove line 8. They hold no position.
+
+    Explained, with nothing to correct
+      Kept as listed, though the personnel system differs (2 people).
+
+    Make the changes in the order of their numbers, so that none creates a reporting loop.
+    Line numbers are those of the original file, so blank a line and don't delete it.
+    """
+
+  on_machine(() => {
+    expect run_on(led_payroll, listed, "--keep note") == reported(1, 5, body)
+  })
+}
+
+test "if only kept rows differ, there's nothing to correct" with scenarios {
+  listed = """
+    employee,name,team,manager,Catégorie
+    1,Dana Fox,Office,,
+    2,Omar Haddad,Finance,1,checked
+    3,Lucie Roy,Payroll,1,
+    4,Tom Singh,Payroll,1,
+    5,Mei Chen,Payroll,1,
+    901,Sam Lee,Summer Students,2,student
+    902,Kim Park,Summer Students,2,student
+    """
+  body = """
+    Explained, with nothing to correct
+      Levels skipped for a vacancy in P (3 people).
+      Kept as listed, though the personnel system differs (2 people).
+
+    There's nothing to correct.
+    """
+
+  on_machine(() => {
+    expect run_on(vacant_payroll, listed, "--keep categorie") == reported(0, 5, body)
+  })
+}
+
+test "a team that was renamed and moved is corrected around a kept row" with scenarios {
+  listed = """
+    employee,name,team,manager,note
+    1,Dana Fox,Office,,
+    2,Omar Haddad,Finance,1,
+    3,Lucie Roy,Pay Office,2,
+    4,Tom Singh,Pay Office,2,late paperwork
+    5,Mei Chen,Pay Office,2,
+    """
+  body = """
+    Teams
+      1. Outdated: "Pay Office" has the members of "Payroll". List 2 people under that name.
+      2. Moved: 3 people in "Payroll", from Omar Haddad (2) to Dana Fox (1). Change the manager of 2 of them.
+
+    Explained, with nothing to correct
+      Kept as listed, though the personnel system differs (1 person).
+
+    Make the changes in the order of their numbers, so that none creates a reporting loop.
+    """
+  after = """
+    employee,name,team,manager,note
+    1,Dana Fox,Office,,
+    2,Omar Haddad,Finance,1,
+    3,Lucie Roy,Payroll,1,
+    4,Tom Singh,Pay Office,2,late paperwork
+    5,Mei Chen,Payroll,1,
+    """
+
+  on_machine(() => {
+    expect run_on(vacant_payroll, listed, "--keep note") == reported(1, 5, body)
+    expect run_on(vacant_payroll, listed, "--keep note --corrected")
+      == CommandResult { exit_code: 1, stdout: "{after}\n" }
+  })
+}
+
+test "by name, a kept row stays though its manager is removed" with scenarios {
+  listed = """
+    name,team,manager,note
+    Dana Fox,Office,,
+    Omar Haddad,Finance,Dana Fox,
+    Lucie Roy,Payroll,Dana Fox,
+    Tom Singh,Payroll,Kim Park,
+    Mei Chen,Payroll,Lucie Roy,
+    Gil Fortin,Finance,Omar Haddad,
+    "PARK, Kim",Finance,Gil Fortin,contractor
+    """
+  after = """
+    name,team,manager,note
+    Dana Fox,Office,,
+    Omar Haddad,Finance,Dana Fox,
+    Lucie Roy,Payroll,Dana Fox,
+    Tom Singh,Payroll,Lucie Roy,
+    Mei Chen,Payroll,Lucie Roy,
+    "PARK, Kim",Finance,Gil Fortin,contractor
+    """
+
+  on_machine(() => {
+    expect run_on(led_payroll, listed, "--keep note --by-name --corrected")
+      == CommandResult { exit_code: 1, stdout: "{after}\n" }
+  })
+}
+
+test "the other rows of someone who is kept are duplicates" with scenarios {
+  listed = """
+    employee,name,team,manager,note
+    1,Dana Fox,Office,,
+    2,Omar Haddad,Finance,1,
+    3,Lucie Roy,Payroll,1,
+    4,Tom Singh,Payroll,3,
+    5,Mei Chen,Payroll,3,
+    5,Mei Chen,Finance,2,late paperwork
+    901,Sam Lee,Payroll,3,student
+    901,Sam Lee,Finance,2,student
+    """
+  body = """
+    Individual corrections
+      1. Mei Chen (5): remove the duplicate on line 6.
+      2. Sam Lee (901): remove the duplicate on line 9.
+
+    Explained, with nothing to correct
+      Kept as listed, though the personnel system differs (2 people).
+
+    Make the changes in the order of their numbers, so that none creates a reporting loop.
+    Line numbers are those of the original file, so blank a line and don't delete it.
+    """
+
+  on_machine(() => {
+    expect run_on(led_payroll, listed, "--keep note") == reported(1, 5, body)
+  })
+}
+
+test "someone is corrected to a manager whose own row is kept" with scenarios {
+  listed = """
+    employee,name,team,manager,note
+    1,Dana Fox,Office,,
+    2,Omar Haddad,Finance,1,
+    3,Lucie Roy,Payroll,2,late paperwork
+    4,Tom Singh,Payroll,3,
+    5,Mei Chen,Payroll,2,
+    """
+  body = """
+    Individual corrections
+      1. Mei Chen (5): change manager from Omar Haddad (2) to Lucie Roy (3).
+
+    Explained, with nothing to correct
+      Kept as listed, though the personnel system differs (1 person).
+
+    Make the changes in the order of their numbers, so that none creates a reporting loop.
+    """
+
+  on_machine(() => {
+    expect run_on(led_payroll, listed, "--keep note") == reported(1, 5, body)
+  })
 }

@@ -1,8 +1,61 @@
-// Tries random departments whose French names are linked by "à", against the same ones with "de".
+// French names that are linked by "à". Tries an example, and then random departments against the
+// same ones with "de".
 import random { Rng }
 import unicode
+import server/scenarios { CommandResult, write_file }
+import ./commands { on_machine, run_on }
 import ./runs { run_files }
 import ./worlds { Files, World }
+
+test "a French name with à and its translation are one name, official or not" with scenarios {
+  official = """
+    position,reports_to,team,employee,name
+    DM,,Office,1,Dana Fox
+    W,DM,West,2,Omar Haddad
+    W1,W,Home Support,3,Lucie Roy
+    W2,W1,Home Support,4,Tom Singh
+    Q,DM,Quebec,5,Mei Chen
+    Q1,Q,Soutien à domicile,6,Al Wu
+    Q2,Q1,Soutien à domicile,7,Zoé Martin
+    N,DM,Networks,8,Raj Patel
+    N1,N,Networks,9,Sara Wolfe
+    N2,N,Networks,10,Nina Okafor
+    """
+  listed = """
+    employee,name,team,manager
+    1,Dana Fox,Office,
+    2,Omar Haddad,West,1
+    3,Lucie Roy,Home Support,2
+    4,Tom Singh,Home Support,3
+    5,Mei Chen,Quebec,1
+    6,Al Wu,Home Support,5
+    7,Zoé Martin,Home Support,6
+    8,Raj Patel,Remote Access,2
+    9,Sara Wolfe,Accès à distance,8
+    10,Nina Okafor,Accès à distance,8
+    """
+  printed = """
+    The directory against the personnel system on 2027-01-08
+    Headcount: 10
+
+    Teams
+      1. Outdated: "Remote Access" / "Accès à distance" has the members of "Networks". List 3 people under that name.
+      2. Moved: 3 people in "Networks", from Omar Haddad (2) to Dana Fox (1). Change the manager of Raj Patel (8).
+
+    Make the changes in the order of their numbers, so that none creates a reporting loop.
+
+    """
+
+  link = each("à", "a")
+  on_machine(() => {
+    write_file(
+      "terms.csv",
+      "english,french\nHome,domicile\nSupport,Soutien\nRemote,distance\nAccess,Accès\n",
+    )
+    expect run_on(official.replace("à", link), listed.replace("à", link), "--glossary terms.csv")
+      == CommandResult { exit_code: 1, stdout: printed.replace("à", link) }
+  })
+}
 
 // Each team's name has a noun, one or two complements, and maybe a sector's letter.
 data TeamName { noun: Int, complements: List<Int>, letter: Text? }

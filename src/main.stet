@@ -117,7 +117,7 @@ fn run(options: Options) -> u8 {
   if planned.steps.is_empty() { 0 } else { 1 }
 }
 
-fn main() -> u8 {
+pub fn main() -> u8 {
   options = cli.read<Options>("orgdiff") catch e { return cli.report(e) }
   run(options) catch e {
     for message in e.messages { Log.line("orgdiff: {system.unquoted_line(message)}") }

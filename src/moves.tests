@@ -1,4 +1,6 @@
+import server/scenarios { CommandResult, write_file }
 import ./assignments
+import ./commands { on_machine, run_on }
 import ./glossary { Glossary }
 import ./plan
 import ./report
@@ -169,4 +171,50 @@ test "or who acts as the head of their own team, and has its people listed under
   both = Comparison(staff, directory.parse(text, staff, glossary.parse(samples.terms)))
   expect plan.make(both).steps.map(step => copy report.describe(both, step).cut('.').0)
     == [`Moved: 2 people in "Policy", from Ann (ann) to Flo (flo)`]
+}
+
+test "a move is found though the acting head's usual manager is the team's old one" with scenarios {
+  official = """
+    position,reports_to,team,employee,name
+    DM,,Office,1,Dana Fox
+    E,DM,East,2,Omar Haddad
+    E1,E,East,6,Al Wu
+    W,DM,West,3,Lucie Roy
+    A,W,Audit,,
+    A1,A,Audit,4,Tom Singh
+    A2,A,Audit,5,Mei Chen
+    """
+  listed = """
+    employee,name,team,manager
+    1,Dana Fox,Office,
+    2,Omar Haddad,East,1
+    3,Lucie Roy,West,1
+    6,Al Wu,Audit,2
+    4,Tom Singh,Audit,6
+    5,Mei Chen,Audit,6
+    """
+  printed = """
+    The directory against the personnel system on 2027-01-08
+    Headcount: 6
+
+    Teams
+      1. Moved: 3 people in "Audit", from Omar Haddad (2) to Lucie Roy (3). Change the manager of Al Wu (6).
+
+    Explained, with nothing to correct
+      Al Wu (6) is acting in A from 2027-01-01 to 2027-03-31 (3 people).
+
+    Make the changes in the order of their numbers, so that none creates a reporting loop.
+
+    """
+
+  on_machine(() => {
+    write_file("acting.csv", "employee,kind,position,start,end\n6,acting,A,2027-01-01,2027-03-31\n")
+    expect run_on(official, listed, "--assignments acting.csv")
+      == CommandResult { exit_code: 1, stdout: printed }
+
+    // It's found under an old name too.
+    renamed = run_on(official, listed.replace("Audit", "Review"), "--assignments acting.csv").stdout
+    expect renamed.contains(`1. Outdated: "Review" has the members of "Audit". List 3 people `)
+    expect renamed.contains(`2. Moved: 3 people in "Audit", from Omar Haddad (2) to Lucie Roy (3).`)
+  })
 }

@@ -1,3 +1,6 @@
+import server/scenarios { CommandResult }
+import ./commands { led_payroll, on_machine, refused, run_on }
+
 fn start_dates(text: Str) -> List<Text> {
   var found = List<Text>()
   each_row(text, ["who", "start_date"], row => {
@@ -108,4 +111,38 @@ test "of any two columns, a name finds just the one with its heading, and a blan
       expect marked_lines(text, name) == [if asked == first { 2 } else { 3 }]
     }
   }
+}
+
+test "a column that's missing or needed can't mark rows" with scenarios {
+  on_machine(() => {
+    listed = "employee,name,team,manager,note\n1,Dana Fox,Office,,"
+    expect run_on(led_payroll, listed, "--keep status") == CommandResult {
+      exit_code: 2,
+      stderr: "orgdiff: directory.csv: line 1: there's no column called status\n",
+    }
+
+    expect run_on(led_payroll, listed, "--keep employee").exit_code == 2
+    expect run_on(led_payroll, listed, "--keep Team --by-name").exit_code == 2
+    expect run_on(led_payroll, listed, "--keep employee --by-name").exit_code == 1
+  })
+}
+
+test "a column with no letter or digit in its heading isn't taken for another" with scenarios {
+  listed = """
+    #,employee,name,team,manager
+    1,1,Dana Fox,Office,
+    2,99,Gil Fortin,Payroll,1
+    3,4,Tom Singh,Payroll,99
+    """
+
+  on_machine(() => {
+    expect run_on(led_payroll, listed, "--keep '*'")
+      == refused(["line 1: there's no column called *"])
+    for file in [copy listed, listed.replace("#", "")] {
+      expect run_on(led_payroll, file, "--keep ''")
+        == refused(["line 1: a column with a blank name can't mark rows"])
+    }
+
+    expect run_on(led_payroll, listed, "--keep '#'").stdout.contains("Kept as listed")
+  })
 }
