@@ -1,5 +1,5 @@
 import server/scenarios { CommandResult, write_file }
-import ./commands { on_machine, refused, run_on }
+import ./commands { on_machine, refused, reported, run_on }
 import ./keeping { keeping, with_notes }
 import ./matching { UnclearRows }
 import ./runs { run_by_name, run_files }
@@ -284,5 +284,69 @@ test "by name, a loop through a kept row and a shared name is refused" with scen
       done = run_on(official, renamed, "--by-name --keep note --aliases aliases.csv")
       expect done.exit_code == if above == "Marie A. Roy" { 1 } else { 0 }
     }
+  })
+}
+
+test "someone who is held back from under a leaver goes to the manager above the kept row"
+    with scenarios {
+  official = """
+    position,reports_to,team,employee,name
+    DM,,Office,1,Dana Fox
+    F,DM,Finance,2,Omar Haddad
+    P,F,Payroll,3,Lucie Roy
+    P1,P,Payroll,4,Tom Singh
+    P2,P,Payroll,5,Mei Chen
+    """
+  listed = """
+    employee,name,team,manager,note
+    1,Dana Fox,Office,,
+    2,Omar Haddad,Finance,1,
+    3,Lucie Roy,Payroll,4,late
+    4,Tom Singh,Payroll,99,
+    5,Mei Chen,Payroll,3,
+    """
+  body = """
+    Individual corrections
+      1. Tom Singh (4): change manager from employee 99 to Omar Haddad (2).
+
+    Explained, with nothing to correct
+      Tom Singh (4) can't be listed under Lucie Roy (3), since a kept row would make that a loop.
+      Kept as listed, though the personnel system differs (1 person).
+
+    Make the changes in the order of their numbers, so that none creates a reporting loop.
+    """
+
+  on_machine(() => {
+    expect run_on(official, listed, "--keep note") == reported(1, 5, body)
+  })
+}
+
+test "by name, a loop through a kept row and a shared name is left if no correction depends on it"
+    with scenarios {
+  official = """
+    position,reports_to,team,employee,name
+    DM,,Office,1,Dana Fox
+    F,DM,Finance,2,Omar Haddad
+    F1,F,Finance,7,Marie Roy
+    P,F,Payroll,3,Lucie Roy
+    P1,P,Payroll,6,Marie Roy
+    """
+  listed = """
+    name,team,manager,note
+    Dana Fox,Office,,
+    Omar Haddad,Finance,Dana Fox,
+    Marie Roy,Finance,Omar Haddad,
+    Lucie Roy,Payroll,Marie Roy,late
+    Marie Roy,Payroll,Lucie Roy,
+    """
+  body = """
+    Explained, with nothing to correct
+      Kept as listed, though the personnel system differs (1 person).
+
+    There's nothing to correct.
+    """
+
+  on_machine(() => {
+    expect run_on(official, listed, "--by-name --keep note") == reported(0, 5, body)
   })
 }

@@ -3,7 +3,7 @@
 import random { Rng }
 import unicode
 import server/scenarios { CommandResult, write_file }
-import ./commands { on_machine, run_on }
+import ./commands { on_machine, reported, run_on }
 import ./runs { run_files }
 import ./worlds { Files, World }
 
@@ -54,6 +54,47 @@ test "a French name with à and its translation are one name, official or not" w
     )
     expect run_on(official.replace("à", link), listed.replace("à", link), "--glossary terms.csv")
       == CommandResult { exit_code: 1, stdout: printed.replace("à", link) }
+  })
+}
+
+test "a lone letter may be à or name a sector, and one translation may fit two teams"
+    with scenarios {
+  official = """
+    position,reports_to,team,employee,name
+    DM,,Office,1,Dana Fox
+    H,DM,Home Support,2,Omar Haddad
+    S,DM,Sector D Support,3,Lucie Roy
+    S1,S,Sector D Support,4,Tom Singh
+    A,DM,Safety,5,Mei Chen
+    B,DM,Security,6,Al Wu
+    """
+  listed = """
+    employee,name,team,manager
+    1,Dana Fox,Office,
+    2,Omar Haddad,SOUTIEN A DOMICILE,1
+    3,Lucie Roy,Sector A Support,1
+    4,Tom Singh,Soutien du secteur A,3
+    5,Mei Chen,Sécurité,1
+    6,Al Wu,Sécurité,1
+    """
+  words = """
+    english,french
+    Home,domicile
+    Support,Soutien
+    Sector,secteur
+    Safety,Sécurité
+    Security,Sécurité
+    """
+  body = """
+    Teams
+      1. Outdated: "Sector A Support" / "Soutien du secteur A" has the members of "Sector D Support". List 2 people under that name.
+
+    Make the changes in the order of their numbers, so that none creates a reporting loop.
+    """
+
+  on_machine(() => {
+    write_file("glossary.csv", words)
+    expect run_on(official, listed, "--glossary glossary.csv") == reported(1, 6, body)
   })
 }
 

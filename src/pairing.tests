@@ -1,3 +1,5 @@
+import server/scenarios
+import ./commands { on_machine, reported, run_on }
 import ./samples { findings, january }
 
 test "a team with an old name is paired by its members" {
@@ -57,4 +59,44 @@ test "a team that was renamed and moved stays together, though one of its two pe
     `Outdated: "Plans" has the members of "Policy". List 2 people under that name.`,
     `Moved: 2 people in "Policy", from Cy (cy) to Ann (ann). Change the manager of Ivy (ivy).`,
   ]
+}
+
+test "splits and closed teams are reported before mergers" with scenarios {
+  official = """
+    position,reports_to,team,employee,name
+    DM,,Office,1,Dana Fox
+    D,DM,Digital Services,2,Omar Haddad
+    D1,D,Digital Services,3,Lucie Roy
+    D2,D,Digital Services,4,Tom Singh
+    D3,D,Digital Services,5,Mei Chen
+    P,DM,Payroll,6,Al Wu
+    P1,P,Payroll,7,Zoé Martin
+    L,DM,Law,8,Raj Patel
+    L1,L,Law,9,Sara Wolfe
+    """
+  listed = """
+    employee,name,team,manager
+    1,Dana Fox,Office,
+    2,Omar Haddad,Web Team,1
+    3,Lucie Roy,Web Team,2
+    4,Tom Singh,Help Desk,2
+    5,Mei Chen,Help Desk,2
+    6,Al Wu,Payroll,1
+    7,Zoé Martin,Payroll,6
+    8,Raj Patel,Payroll,1
+    9,Sara Wolfe,Payroll,8
+    98,Gil Fortin,Y2K,1
+    99,Kim Park,Y2K,98
+    """
+  body = """
+    Teams
+      1. Split: "Payroll" combines separate teams. List 2 people under "Law".
+      2. Outdated: "Y2K" matches no official team. Remove lines 11 and 12, for people who have left or are listed elsewhere.
+      3. Merged: "Web Team" and "Help Desk" are one team. List 4 people under "Digital Services".
+
+    Make the changes in the order of their numbers, so that none creates a reporting loop.
+    Line numbers are those of the original file, so blank a line and don't delete it.
+    """
+
+  on_machine(() => { expect run_on(official, listed, "") == reported(1, 9, body) })
 }

@@ -1,3 +1,5 @@
+import server/scenarios { write_file }
+import ./commands { on_machine, reported, run_on }
 import ./samples { findings, january }
 
 test "a directory that agrees needs nothing, whoever is acting or on loan" {
@@ -51,4 +53,47 @@ test "a correction doesn't close a loop with a line that an acting appointment a
       + "Their usual line would lead into a loop while an assignment lasts.",
     "Cy (cy): change manager from Ed (ed) to Di (di).",
   ]
+}
+
+test "someone who is only under a loop keeps their line, though no row is kept" with scenarios {
+  official = """
+    position,reports_to,team,employee,name
+    DM,,Office,1,Dana Fox
+    A,DM,Audit,6,Sara Wolfe
+    A1,A,Audit,7,Al Wu
+    F,DM,Finance,2,Omar Haddad
+    P,F,Payroll,3,Lucie Roy
+    P1,P,Payroll,4,Tom Singh
+    P2,P,Payroll,5,Mei Chen
+    """
+  listed = """
+    employee,name,team,manager
+    1,Dana Fox,Office,
+    2,Omar Haddad,Finance,1
+    3,Lucie Roy,Payroll,4
+    4,Tom Singh,Payroll,3
+    5,Mei Chen,Payroll,3
+    6,Sara Wolfe,Payroll,5
+    7,Al Wu,Audit,6
+    """
+  assigned = """
+    employee,kind,position,start,end
+    4,acting,F,2027-01-01,2027-03-31
+    6,loan,P2,2027-01-01,2027-03-31
+    """
+  body = """
+    Individual corrections
+      1. Tom Singh (4): change team from "Payroll" to "Finance"; change manager from Lucie Roy (3) to Dana Fox (1). Their usual line would lead into a loop while an assignment lasts.
+
+    Explained, with nothing to correct
+      Tom Singh (4) is acting in F from 2027-01-01 to 2027-03-31 (1 person).
+      Sara Wolfe (6) is on loan under P2 from 2027-01-01 to 2027-03-31 (1 person).
+
+    Make the changes in the order of their numbers, so that none creates a reporting loop.
+    """
+
+  on_machine(() => {
+    write_file("assignments.csv", assigned)
+    expect run_on(official, listed, "--assignments assignments.csv") == reported(1, 7, body)
+  })
 }

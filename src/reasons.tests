@@ -1,3 +1,5 @@
+import server/scenarios { write_file }
+import ./commands { on_machine, reported, run_on }
 import ./samples { findings, january }
 
 test "an acting manager who is shown too early or too late is named, with the date" {
@@ -42,4 +44,47 @@ test "a line that skips a manager who is there says so" {
   expect findings(["jo,Jo,Policy,ann"]) == [
     "Jo (jo): change manager from Ann (ann) to Ivy (ivy). The directory skips a level that isn't vacant.",
   ]
+}
+
+test "a loan explains a line on its first day, and an appointment explains none the day before"
+    with scenarios {
+  official = """
+    position,reports_to,team,employee,name
+    DM,,Office,1,Dana Fox
+    F,DM,Finance,2,Omar Haddad
+    P,F,Payroll,3,Lucie Roy
+    P1,P,Payroll,4,Tom Singh
+    P2,P,Payroll,5,Mei Chen
+    P3,P,Payroll,6,Al Wu
+    P4,P,Payroll,7,Zoé Martin
+    """
+  listed = """
+    employee,name,team,manager
+    1,Dana Fox,Office,
+    2,Omar Haddad,Finance,1
+    4,Tom Singh,Payroll,2
+    5,Mei Chen,Payroll,2
+    6,Al Wu,Payroll,1
+    7,Zoé Martin,Payroll,4
+    """
+  assigned = """
+    employee,kind,position,start,end
+    3,loan,,2027-01-08,2027-06-30
+    4,acting,P,2027-01-09,2027-06-30
+    """
+  body = """
+    Individual corrections
+      1. Al Wu (6): change manager from Dana Fox (1) to Omar Haddad (2). The directory skips a level that isn't vacant.
+      2. Zoé Martin (7): change manager from Tom Singh (4) to Omar Haddad (2). The acting appointment of Tom Singh (4) doesn't start until 2027-01-09.
+
+    Explained, with nothing to correct
+      Lucie Roy (3) is on loan to another department from 2027-01-08 to 2027-06-30 (3 people).
+
+    Make the changes in the order of their numbers, so that none creates a reporting loop.
+    """
+
+  on_machine(() => {
+    write_file("assignments.csv", assigned)
+    expect run_on(official, listed, "--assignments assignments.csv") == reported(1, 6, body)
+  })
 }
