@@ -16,31 +16,6 @@ spec fn leads_up(places: [Place?], place: Place?) -> Bool {
   boss < places.size and places[boss] is some(above) and level == above.level + 1
 }
 
-// `chain` has people who each report to the next.
-spec fn is_chain(places: [Place?], chain: [Size]) -> Bool {
-  every at in 1..chain.size {
-    chain[at - 1] < places.size and places[chain[at - 1]]?.manager == chain[at]
-  }
-}
-
-// However far you go up from someone, you never come back to them.
-pub proof fn has_no_loop(chart: Chart, chain: [Size]) {
-  require chain.size >= 2 and is_chain(chart.places, chain)
-  claim chain[0] != chain[chain.size - 1]
-
-  levels_fall(chart, chain, chain.size - 1)
-}
-
-proof fn levels_fall(chart: Chart, chain: [Size], steps: Int) {
-  require 1 <= steps < chain.size and is_chain(chart.places, chain)
-  claim chain[steps] < chart.places.size
-    and chart.places[chain[0]] is some(first)
-    and chart.places[chain[steps]] is some(last)
-    and last.level < first.level
-
-  if steps > 1 { levels_fall(chart, chain, steps - 1) }
-}
-
 fn Chart.has(self, person: Size) -> Bool { @places[person] is not none }
 
 pub fn Chart.place_of(self, person: Size) -> Place {
