@@ -1,15 +1,21 @@
-fn managers(chart: Chart) -> List<Size?> {
-  List.filled_by(chart.places.size, person => chart.place_of(person).manager)
+fn with_ids(numbers: [Size?]) -> Managers {
+  Managers { items: numbers.map(manager => manager.map(number => PersonId(number))) }
+}
+
+// Does what `settle` does, for people who are numbered from 0.
+fn settled_lines(wanted: [Size?], fallback: [Size?]) -> List<Size?> {
+  chart = settle(with_ids(wanted), with_ids(fallback))
+  List.filled_by(chart.places.size, at => chart.place_of(PersonId(at)).manager.map(id => Size(id)))
 }
 
 test "a loop is broken at its most senior member" {
-  expect managers(settle([none, 3, 1, 2], [none, 0, 0, 0])) == [none, 0, 1, 2]
-  expect managers(settle([0], [none])) == [none]
+  expect settled_lines([none, 3, 1, 2], [none, 0, 0, 0]) == [none, 0, 1, 2]
+  expect settled_lines([0], [none]) == [none]
 }
 
 test "someone who is only under a loop keeps their line, unless breaking it makes another" {
-  expect managers(settle([none, 3, 3, 2], [none, 0, 0, 0])) == [none, 3, 0, 2]
-  expect managers(settle([none, 3, 3, 2], [none, 0, 1, 0])) == [none, 0, 1, 2]
+  expect settled_lines([none, 3, 3, 2], [none, 0, 0, 0]) == [none, 3, 0, 2]
+  expect settled_lines([none, 3, 3, 2], [none, 0, 1, 0]) == [none, 0, 1, 2]
 }
 
 fn reaches_top(lines: [Size?], person: Size) -> Bool {
@@ -22,7 +28,7 @@ test "for all lines among four people, no loop is left, and a line only changes 
   choices: List<Size?> = [none, 0, 1, 2, 3]
   for code in 0..625 {
     wanted = [1, 5, 25, 125].map(weight => choices[code / weight % 5])
-    settled = managers(settle(wanted, [none, 0, 1, 1]))
+    settled = settled_lines(wanted, [none, 0, 1, 1])
     for person in 0..4 {
       expect reaches_top(settled, person)
       if reaches_top(wanted, person) { expect settled[person] == wanted[person] }

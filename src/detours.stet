@@ -1,7 +1,7 @@
 // Finds other managers for the people whose correction would close a loop through a kept row. That
 // row can't change, so theirs has to give way.
 import graph
-import ./chart { Chart }
+import ./chart { Chart, Managers }
 import ./comparison { Comparison }
 import ./directory { ListingId }
 import ./hierarchy { Hierarchy, Link }
@@ -21,7 +21,7 @@ pub data Settled { chart: Chart, held_back: List<PersonId> = [], loops: List<Set
 // `passed_over` has the right lines that were tried, and given up.
 type Draft {
   rows: Hierarchy,
-  managers: List<Size?>,
+  managers: Managers,
   waiting: List<PersonId> = [],
   passed_over: Set<Link> = Set(),
 }
@@ -31,7 +31,7 @@ type Draft {
 type Round = wanted | right | stand_ins
 
 spec fn Draft.explains(self, both: Comparison, except: [PersonId]) -> Bool {
-  @managers.size == both.staff.people.size and are_explained(both, @managers, except)
+  @managers.items.size == both.staff.people.size and are_explained(both, @managers, except)
 }
 
 // Does what `chart.settle` does, and then makes way for the kept rows, which have no line in
@@ -39,10 +39,11 @@ spec fn Draft.explains(self, both: Comparison, except: [PersonId]) -> Bool {
 pub fn settle(
   both: Comparison,
   paired: Pairing,
-  take wanted: List<Size?>,
-  fallback: [Size?],
+  take wanted: Managers,
+  fallback: Managers,
 ) -> Settled {
-  proved require wanted.size == both.staff.people.size and fallback.size == wanted.size
+  proved require wanted.items.size == both.staff.people.size
+    and fallback.items.size == wanted.items.size
   proved require are_explained(both, wanted, []) and are_explained(both, fallback, [])
   claim places_everyone(both, result.chart) and explains_lines(both, result.chart, result.held_back)
 
@@ -72,20 +73,15 @@ fn with_wrong_lines(both: Comparison, paired: Pairing, people: [PersonId]) -> Li
 }
 
 // Has each of these people want the manager who is due. Returns true if any wanted another.
-fn want_due(
-  both: Comparison,
-  paired: Pairing,
-  edit wanted: List<Size?>,
-  people: [PersonId],
-) -> Bool {
-  proved require wanted.size == both.staff.people.size and are_explained(both, wanted, [])
-  claim wanted.size == both.staff.people.size and are_explained(both, wanted, [])
+fn want_due(both: Comparison, paired: Pairing, edit wanted: Managers, people: [PersonId]) -> Bool {
+  proved require wanted.items.size == both.staff.people.size and are_explained(both, wanted, [])
+  claim wanted.items.size == both.staff.people.size and are_explained(both, wanted, [])
 
   var has_changed = false
   for person in people {
-    due = paired.due_manager(both, person).map(id => Size(id))
-    if wanted[Size(person)] != due { has_changed = true }
-    wanted[Size(person)] = due
+    due = paired.due_manager(both, person)
+    if wanted[person] != due { has_changed = true }
+    wanted[person] = due
   }
 
   has_changed
@@ -95,10 +91,11 @@ fn want_due(
 fn right_lines(
   both: Comparison,
   paired: Pairing,
-  take wanted: List<Size?>,
-  fallback: [Size?],
+  take wanted: Managers,
+  fallback: Managers,
 ) -> Draft {
-  proved require wanted.size == both.staff.people.size and fallback.size == wanted.size
+  proved require wanted.items.size == both.staff.people.size
+    and fallback.items.size == wanted.items.size
   proved require are_explained(both, wanted, []) and are_explained(both, fallback, [])
   claim result.explains(both, [])
 
@@ -113,7 +110,7 @@ fn right_lines(
   // waiting.
   for person, _ in both.matches {
     line = paired.accepted_line(both, person) else continue
-    wanted[Size(person)] = line.manager.map(id => Size(id))
+    wanted[person] = line.manager
   }
 
   while draft.adopt(both, wanted, []) { draft.place_waiting(both, paired, :wanted) }
@@ -129,14 +126,16 @@ fn Draft.new(both: Comparison, paired: Pairing, wanted: Chart) -> Draft {
 
   var draft = Draft {
     rows: kept_rows(both),
-    managers: List.filled_by(both.staff.people.size, at => wanted.place_of(at).manager),
+    managers: Managers {
+      items: List.filled_by(both.staff.people.size, at => manager_in(wanted, PersonId(at))),
+    },
   }
 
   // A line that needs no change creates nothing, even if it's in a loop.
   for person: PersonId, _ in both.staff.people {
     invariant draft.explains(both, [])
 
-    if both.is_kept(person) { draft.managers[Size(person)] = none }
+    if both.is_kept(person) { draft.managers[person] = none }
     if both.is_kept(person) or both.is_gone_on_loan(person) { continue }
 
     manager = manager_in(wanted, person)
@@ -153,53 +152,52 @@ fn Draft.new(both: Comparison, paired: Pairing, wanted: Chart) -> Draft {
 
 // The only loops by now were already in the directory. The most senior person in each takes their
 // fallback, unless they're kept or that would make another.
-fn Draft.break_kept_loops(edit self, both: Comparison, fallback: [Size?], held_back: [PersonId]) {
+fn Draft.break_kept_loops(edit self, both: Comparison, fallback: Managers, held_back: [PersonId]) {
   proved require @explains(both, held_back)
-  proved require fallback.size == both.staff.people.size and are_explained(both, fallback, [])
+  proved require fallback.items.size == both.staff.people.size and are_explained(both, fallback, [])
   claim @explains(both, held_back)
 
   var listed = copy @managers
   for person, found in both.matches {
     if both.is_kept(person) and unclear_manager(both, found.listing) is none {
-      listed[Size(person)] = both.manager_listed(found.listing).map(id => Size(id))
+      listed[person] = both.manager_listed(found.listing)
     }
   }
 
   // With no fallback, the chart just cuts each loop at that person.
-  cut = chart.settle(listed, List.filled(listed.size, none))
-  managers = List.filled_by(fallback.size, at => {
-    if cut.place_of(at).manager == listed[at] { @managers[at] } else { fallback[at] }
-  })
+  cut = chart.settle(listed, Managers.filled(both.staff.people, none))
+  var managers = copy @managers
+  for person: PersonId, _ in both.staff.people {
+    if manager_in(cut, person) != listed[person] { managers[person] = fallback[person] }
+  }
 
   _ = @adopt(both, managers, held_back)
 }
 
 // Gives each person their line in `managers`, unless it would close a loop. Returns true if any
 // line changed.
-fn Draft.adopt(edit self, both: Comparison, managers: [Size?], held_back: [PersonId]) -> Bool {
+fn Draft.adopt(edit self, both: Comparison, managers: Managers, held_back: [PersonId]) -> Bool {
   proved require @explains(both, held_back)
-  proved require managers.size == both.staff.people.size
+  proved require managers.items.size == both.staff.people.size
     and are_explained(both, managers, held_back)
   claim @explains(both, held_back)
 
   var changed = Set<PersonId>()
   for person: PersonId, _ in both.staff.people {
-    manager = managers[Size(person)]
-    if manager == @managers[Size(person)] or both.is_kept(person) or both.is_gone_on_loan(person) {
+    manager = managers[person]
+    if manager == @managers[person] or both.is_kept(person) or both.is_gone_on_loan(person) {
       continue
     }
 
-    link = Link(both.staff, person, manager.map(number => PersonId(number)))
+    link = Link(both.staff, person, manager)
     if not @rows.can_take([link]) {
       @passed_over.add(link)
       continue
     }
 
-    @passed_over.add(
-      Link(both.staff, person, @managers[Size(person)].map(number => PersonId(number)))
-    )
+    @passed_over.add(Link(both.staff, person, @managers[person]))
     @rows.put(link)
-    @managers[Size(person)] = manager
+    @managers[person] = manager
     changed.add(person)
   }
 
@@ -245,7 +243,7 @@ fn Draft.place_waiting(edit self, both: Comparison, paired: Pairing, round: Roun
   people = replace(edit @waiting, [])
   for person in people {
     choices: List<PersonId?> = match round {
-      :wanted => [@managers[Size(person)].map(number => PersonId(number))]
+      :wanted => [@managers[person]]
       :right => right_managers(both, paired, person)
       :stand_ins => stand_ins(both, person)
     }
@@ -259,7 +257,7 @@ fn Draft.place_waiting(edit self, both: Comparison, paired: Pairing, round: Roun
 
     if taken is some(at) {
       @rows.add(Link(both.staff, person, choices[at]))
-      @managers[Size(person)] = choices[at].map(id => Size(id))
+      @managers[person] = choices[at]
     } else {
       @waiting.push(person)
     }

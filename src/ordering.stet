@@ -61,7 +61,7 @@ fn turn(usual: Chart, step: Step) -> (Int, Int, Int, Bool) {
     :departed(_) => return (2, 0, 0, false)
   }
 
-  (1, usual.place_of(Size(person)).level, Int(person), step.finding is :individual(_))
+  (1, usual.place_of(person).level, Int(person), step.finding is :individual(_))
 }
 
 // Makes all of the edits, unless one would close a loop.

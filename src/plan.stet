@@ -1,7 +1,7 @@
 // Works out the steps that bring the directory into line with the personnel system.
 part proofs/plan
 
-import ./chart { Chart }
+import ./chart { Chart, Managers }
 import ./comparison { Comparison }
 import ./detours { Settled }
 import ./directory { ListingId }
@@ -301,26 +301,26 @@ fn settle_lines(both: Comparison, paired: Pairing, team_moves: [Move]) -> Settle
   claim places_everyone(both, result.chart)
   claim explains_lines(both, result.chart, result.held_back)
 
-  var wanted = List<Size?>(), fallback = List<Size?>()
+  var wanted = Managers.new(), fallback = Managers.new()
   for person: PersonId, _ in both.staff.people {
     manager = match paired.accepted_line(both, person) {
       some(line) => line.manager
       none => paired.due_manager(both, person)
     }
 
-    wanted.push(manager.map(id => Size(id)))
-    fallback.push(both.staff.current_manager(person).map(id => Size(id)))
+    wanted.push(manager)
+    fallback.push(both.staff.current_manager(person))
   }
 
   for move in team_moves {
-    for person in move.people { wanted[Size(person)] = move.route.to.map(id => Size(id)) }
+    for person in move.people { wanted[person] = move.route.to }
   }
 
   for person, _ in both.matches {
     if not both.is_kept(person) { continue }
 
-    wanted[Size(person)] = none
-    fallback[Size(person)] = none
+    wanted[person] = none
+    fallback[person] = none
   }
 
   detours.settle(both, paired, wanted, fallback)
@@ -329,7 +329,7 @@ fn settle_lines(both: Comparison, paired: Pairing, team_moves: [Move]) -> Settle
 pub fn manager_in(settled: Chart, person: PersonId) -> PersonId? {
   claim Int(person) < settled.places.size and result == manager_of(settled, person)
 
-  settled.place_of(Size(person)).manager.map(number => PersonId(number))
+  settled.place_of(person).manager
 }
 
 fn top_down(both: Comparison, settled: Chart) -> List<PersonId> {
@@ -337,7 +337,7 @@ fn top_down(both: Comparison, settled: Chart) -> List<PersonId> {
 
   List
     .filled_by(both.staff.people.size, number => PersonId(number))
-    .sorted_by(person => settled.place_of(Size(person)).level)
+    .sorted_by(person => settled.place_of(person).level)
 }
 
 // Returns the people whom the directory lacks. It needn't show a loan, so it needn't list someone

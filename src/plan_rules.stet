@@ -38,13 +38,7 @@ pub spec fn level_of(chart: Chart, person: PersonId) -> Int {
 }
 
 pub spec fn manager_of(chart: Chart, person: PersonId) -> PersonId? {
-  if chart.places.get(Int(person)) is some(some(place))
-      and place.manager is some(manager)
-      and manager < 1 << 32 {
-    PersonId(manager)
-  } else {
-    none
-  }
+  if chart.places.get(Int(person)) is some(some(place)) { place.manager } else { none }
 }
 
 pub spec fn owner_of(both: Comparison, id: ListingId) -> PersonId? {

@@ -279,15 +279,11 @@ proof fn all_are_corrected(
   prove every person in planned.moved { gets_manager(both, settled, edits, person) }
 }
 
-// `managers` has a number for each person's manager, as a chart does.
-pub spec fn are_explained(both: Comparison, managers: [Size?], except: [PersonId]) -> Bool {
+pub spec fn are_explained(both: Comparison, managers: Managers, except: [PersonId]) -> Bool {
   every person: PersonId, _ in both.staff.people {
-    Int(person) >= managers.size
+    Int(person) >= managers.items.size
       or both.is_kept(person)
       or except.has(person)
-      or match managers[Int(person)] {
-        some(number) => number < 1 << 32 and is_explained(both.staff, person, PersonId(number))
-        none => is_explained(both.staff, person, none)
-      }
+      or is_explained(both.staff, person, managers.items[Int(person)])
   }
 }
