@@ -137,6 +137,11 @@ pub fn Comparison.manager_listed(self, id: ListingId) -> PersonId? {
   if @is_gone_on_loan(manager) { none } else { manager }
 }
 
+pub fn Comparison.is_listed_under(self, person: PersonId, manager: PersonId?) -> Bool {
+  found = @matches.get(person) else return false
+  @listing(found.listing).manager == manager.map(id => @staff.people[id].employee)
+}
+
 // True of a duplicate, and of a listing for nobody who works here, unless it's kept.
 pub spec fn Comparison.is_surplus(self, id: ListingId) -> Bool {
   @directory.listings.get(Int(id)) is some(listing)

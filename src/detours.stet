@@ -1,14 +1,17 @@
 // Finds other managers for the people whose correction would close a loop through a kept row. That
 // row can't change, so theirs has to give way.
-import graph
+//
+// Everyone begins with their first choice. Someone who can't have it gives it up for good, and
+// everything is drafted again with the manager who is due for them. That's the one that a second
+// run would try, so the two runs agree. Each new draft takes at least one more person giving up,
+// which is why the drafting ends.
 import ./chart { Chart, Managers }
+import ./choices { Choices, are_explained }
 import ./comparison { Comparison }
-import ./directory { ListingId }
-import ./hierarchy { Hierarchy, Link }
-import ./known_names { Name }
+import ./draft { Draft, unclear_manager }
 import ./lines
 import ./pairing { Pairing }
-import ./plan { are_explained, manager_in }
+import ./plan { manager_in }
 import ./plan_rules { explains_lines, places_everyone }
 import ./staffing { PersonId }
 import ./staffing_rules { is_explained }
@@ -17,147 +20,108 @@ import ./staffing_rules { is_explained }
 // the employees who would be in one, had a right line not been given up.
 pub data Settled { chart: Chart, held_back: List<PersonId> = [], loops: List<Set<Text>> = [] }
 
-// Everyone's manager so far. Those who are `waiting` may not get theirs, and have no row in `rows`.
-// `passed_over` has the right lines that were tried, and given up.
-type Draft {
-  rows: Hierarchy,
-  managers: Managers,
-  waiting: List<PersonId> = [],
-  passed_over: Set<Link> = Set(),
-}
-
-// Which managers to try. Each round has everyone who is waiting, so that a line that's second best
-// never gets in the way of a better one.
-type Round = wanted | right | stand_ins
-
-spec fn Draft.explains(self, both: Comparison, except: [PersonId]) -> Bool {
-  @managers.items.size == both.staff.people.size and are_explained(both, @managers, except)
-}
-
-// Does what `chart.settle` does, and then makes way for the kept rows, which have no line in
-// `wanted` or in the chart.
-pub fn settle(
-  both: Comparison,
-  paired: Pairing,
-  take wanted: Managers,
-  fallback: Managers,
-) -> Settled {
-  proved require wanted.items.size == both.staff.people.size
-    and fallback.items.size == wanted.items.size
-  proved require are_explained(both, wanted, []) and are_explained(both, fallback, [])
+// Does what `chart.settle` does, and then makes way for the kept rows.
+pub fn settle(both: Comparison, paired: Pairing, choices: Choices) -> Settled {
+  proved require choices.are_right(both)
   claim places_everyone(both, result.chart) and explains_lines(both, result.chart, result.held_back)
 
-  if both.directory.kept.is_empty() { return Settled { chart: chart.settle(wanted, fallback) } }
-
-  // Someone who is held back has a wrong line on a second run, and may be part of any move then. So
-  // that both runs agree, it's always the manager who is due that they're tried with.
-  var unmoved = copy wanted
-  if want_due(both, paired, edit unmoved, with_wrong_lines(both, paired, both.matches.keys())) {
-    stuck = right_lines(both, paired, unmoved, fallback).waiting
-    _ = want_due(both, paired, edit wanted, with_wrong_lines(both, paired, stuck))
+  if both.directory.kept.is_empty() {
+    return Settled { chart: chart.settle(choices.first, choices.fallback) }
   }
 
-  var draft = right_lines(both, paired, wanted, fallback)
-  while want_due(both, paired, edit wanted, draft.waiting) {
-    draft = right_lines(both, paired, wanted, fallback)
+  var draft = best_draft(both, paired, choices)
+  held_back = draft.take_waiting()
+  for person in held_back { draft.hold_back(both, person, last_resorts(both, person)) }
+
+  // The only loops by now were already in the directory.
+  for person in most_senior_in_loops(both, draft.managers) {
+    _ = draft.switch(both, person, choices.fallback[person])
   }
 
-  held_back = copy draft.waiting
-  draft.place_waiting(both, paired, :stand_ins)
-  draft.break_kept_loops(both, fallback, held_back)
-  Settled { chart: chart.settle(draft.managers, fallback), held_back, loops: draft.loops() }
+  Settled { chart: chart.settle(draft.managers, choices.fallback), held_back, loops: draft.loops() }
 }
 
-fn with_wrong_lines(both: Comparison, paired: Pairing, people: [PersonId]) -> List<PersonId> {
-  people.filter(person => not both.is_kept(person) and paired.accepted_line(both, person) is none)
-}
+// Gives everyone a right manager, apart from those who have to be held back. They're left waiting,
+// and only once they've been tried with the manager who is due.
+fn best_draft(both: Comparison, paired: Pairing, choices: Choices) -> Draft {
+  proved require choices.are_right(both)
+  claim are_explained(both, result.managers, [])
 
-// Has each of these people want the manager who is due. Returns true if any wanted another.
-fn want_due(both: Comparison, paired: Pairing, edit wanted: Managers, people: [PersonId]) -> Bool {
-  proved require wanted.items.size == both.staff.people.size and are_explained(both, wanted, [])
-  claim wanted.items.size == both.staff.people.size and are_explained(both, wanted, [])
+  var giving_up = movers_held_back_anyway(both, paired, choices)
+  loop {
+    draft = right_lines(both, paired, choices, giving_up)
+    more = draft.waiting.filter(person => {
+      not giving_up.has(person) and choices.first[person] != paired.due_manager(both, person)
+    })
 
-  var has_changed = false
-  for person in people {
-    due = paired.due_manager(both, person)
-    if wanted[person] != due { has_changed = true }
-    wanted[person] = due
+    if more.is_empty() { return draft }
+    giving_up.extend(more)
   }
-
-  has_changed
 }
 
-// Gives everyone a right manager, apart from those who have to be held back. They're left waiting.
+// Returns the movers who would be held back if there were no moves. Someone who is held back still
+// has a wrong line on a second run, which may see a move for them, so it mustn't change their fate.
+fn movers_held_back_anyway(both: Comparison, paired: Pairing, choices: Choices) -> Set<PersonId> {
+  proved require choices.are_right(both)
+
+  if choices.movers.is_empty() { return Set() }
+
+  unmoved = right_lines(both, paired, choices, giving_up: choices.movers)
+  Set.of(unmoved.waiting.filter(person => choices.movers.has(person)))
+}
+
+// Makes one draft, in which whoever is left waiting has no right manager who makes no loop. Each
+// pass has everyone, so that a line that's second best never gets in the way of a better one.
 fn right_lines(
   both: Comparison,
   paired: Pairing,
-  take wanted: Managers,
-  fallback: Managers,
+  choices: Choices,
+  giving_up: Set<PersonId>,
 ) -> Draft {
-  proved require wanted.items.size == both.staff.people.size
-    and fallback.items.size == wanted.items.size
-  proved require are_explained(both, wanted, []) and are_explained(both, fallback, [])
-  claim result.explains(both, [])
+  proved require choices.are_right(both)
+  claim are_explained(both, result.managers, [])
 
-  // Whoever can't make their team's move tries the manager who is due, as a second run would have
-  // them do. That may lead into another loop, so everyone is settled again.
-  var draft = Draft(both, paired, chart.settle(wanted, fallback))
-  while want_due(both, paired, edit wanted, with_wrong_lines(both, paired, draft.waiting)) {
-    draft = Draft(both, paired, chart.settle(wanted, fallback))
-  }
-
-  // A line may have given way for a loop that isn't there after all, since another in it is
+  // First, the chart's lines. In this draft, a move is also given up by those whom it leaves
   // waiting.
-  for person, _ in both.matches {
-    line = paired.accepted_line(both, person) else continue
-    wanted[person] = line.manager
+  var given_up = copy giving_up, draft = draft_chart(both, paired, choices, giving_up)
+  loop {
+    blocked =
+      draft.waiting.filter(person => choices.movers.has(person) and not given_up.has(person))
+    if blocked.is_empty() { break }
+
+    given_up.extend(blocked)
+    draft = draft_chart(both, paired, choices, given_up)
   }
 
-  while draft.adopt(both, wanted, []) { draft.place_waiting(both, paired, :wanted) }
+  // Second, a right line only changes for a loop that's really there. It may have given way for one
+  // with a line that was then refused.
+  not_moving = given_up.intersection(choices.movers)
+  draft.restore(both, choices.wanted(both, paired, giving_up: not_moving))
 
-  draft.place_waiting(both, paired, :right)
+  // Third, any other right manager is better than being held back.
+  for person in draft.take_waiting() {
+    draft.place(both, person, right_managers(both, paired, person))
+  }
+
   draft
 }
 
-// Gives everyone their manager in `wanted`, unless that would close a loop.
-fn Draft.new(both: Comparison, paired: Pairing, wanted: Chart) -> Draft {
-  proved require places_everyone(both, wanted) and explains_lines(both, wanted, [])
-  claim result.explains(both, [])
+// The chart breaks the loops that have no kept row, and the draft refuses those that do.
+fn draft_chart(
+  both: Comparison,
+  paired: Pairing,
+  choices: Choices,
+  giving_up: Set<PersonId>,
+) -> Draft {
+  proved require choices.are_right(both)
+  claim are_explained(both, result.managers, [])
 
-  var draft = Draft {
-    rows: kept_rows(both),
-    managers: Managers {
-      items: List.filled_by(both.staff.people.size, at => manager_in(wanted, PersonId(at))),
-    },
-  }
-
-  // A line that needs no change creates nothing, even if it's in a loop.
-  for person: PersonId, _ in both.staff.people {
-    invariant draft.explains(both, [])
-
-    if both.is_kept(person) { draft.managers[person] = none }
-    if both.is_kept(person) or both.is_gone_on_loan(person) { continue }
-
-    manager = manager_in(wanted, person)
-    if is_listed_under(both, person, manager) {
-      draft.rows.add(Link(both.staff, person, manager))
-    } else {
-      draft.waiting.push(person)
-    }
-  }
-
-  draft.place_waiting(both, paired, :wanted)
-  draft
+  Draft(both, chart.settle(choices.wanted(both, paired, giving_up), choices.fallback))
 }
 
-// The only loops by now were already in the directory. The most senior person in each takes their
-// fallback, unless they're kept or that would make another.
-fn Draft.break_kept_loops(edit self, both: Comparison, fallback: Managers, held_back: [PersonId]) {
-  proved require @explains(both, held_back)
-  proved require fallback.items.size == both.staff.people.size and are_explained(both, fallback, [])
-  claim @explains(both, held_back)
-
-  var listed = copy @managers
+// Returns the most senior person in each loop that `managers` makes with the kept rows.
+fn most_senior_in_loops(both: Comparison, managers: Managers) -> List<PersonId> {
+  var listed = copy managers
   for person, found in both.matches {
     if both.is_kept(person) and unclear_manager(both, found.listing) is none {
       listed[person] = both.manager_listed(found.listing)
@@ -166,118 +130,7 @@ fn Draft.break_kept_loops(edit self, both: Comparison, fallback: Managers, held_
 
   // With no fallback, the chart just cuts each loop at that person.
   cut = chart.settle(listed, Managers.filled(both.staff.people, none))
-  var managers = copy @managers
-  for person: PersonId, _ in both.staff.people {
-    if manager_in(cut, person) != listed[person] { managers[person] = fallback[person] }
-  }
-
-  _ = @adopt(both, managers, held_back)
-}
-
-// Gives each person their line in `managers`, unless it would close a loop. Returns true if any
-// line changed.
-fn Draft.adopt(edit self, both: Comparison, managers: Managers, held_back: [PersonId]) -> Bool {
-  proved require @explains(both, held_back)
-  proved require managers.items.size == both.staff.people.size
-    and are_explained(both, managers, held_back)
-  claim @explains(both, held_back)
-
-  var changed = Set<PersonId>()
-  for person: PersonId, _ in both.staff.people {
-    manager = managers[person]
-    if manager == @managers[person] or both.is_kept(person) or both.is_gone_on_loan(person) {
-      continue
-    }
-
-    link = Link(both.staff, person, manager)
-    if not @rows.can_take([link]) {
-      @passed_over.add(link)
-      continue
-    }
-
-    @passed_over.add(Link(both.staff, person, @managers[person]))
-    @rows.put(link)
-    @managers[person] = manager
-    changed.add(person)
-  }
-
-  @waiting.retain(person => not changed.has(person))
-  not changed.is_empty()
-}
-
-// A row with an unclear name for its manager is under everyone of that name, by way of its
-// stand-in.
-fn kept_rows(both: Comparison) -> Hierarchy {
-  var rows = Hierarchy(), unclear = Set<Name>()
-  for employee, id in both.directory.kept {
-    name = unclear_manager(both, id)
-    rows.add(Link { employee, manager: name?.stand_in() else both.listing(id).manager })
-    if name is some(shared) { unclear.add(shared) }
-  }
-
-  :full_name(known, _) = both.directory.identifier else return rows
-  for name in unclear {
-    for person in known.people_called(name) {
-      rows.add(Link { employee: name.stand_in(), manager: both.staff.people[person].employee })
-    }
-  }
-
-  rows
-}
-
-// Returns a shared name in a manager cell, unless just one of its people is right. Otherwise whom
-// it means depends on the other rows, and may change as they're corrected.
-fn unclear_manager(both: Comparison, id: ListingId) -> Name? {
-  :full_name(known, _) = both.directory.identifier else return none
-  name = try both.listing(id).shared_manager
-  person = both.staff.find(both.listing(id).employee) else return name
-  right = Set.of(lines.all(both.staff, person).filter_map(line => line.manager))
-  if right.count(manager => known.names_of(manager).has(name)) == 1 { none } else { name }
-}
-
-// Gives each person who is waiting the first of their choices that makes no loop, if any does.
-fn Draft.place_waiting(edit self, both: Comparison, paired: Pairing, round: Round) {
-  proved require @explains(both, [])
-  claim @explains(both, if round is :stand_ins { old @waiting } else { [] })
-
-  people = replace(edit @waiting, [])
-  for person in people {
-    choices: List<PersonId?> = match round {
-      :wanted => [@managers[person]]
-      :right => right_managers(both, paired, person)
-      :stand_ins => stand_ins(both, person)
-    }
-
-    taken = choices.find_where(manager => @rows.can_take([Link(both.staff, person, manager)]))
-    if round is not :stand_ins {
-      @passed_over.extend(
-        choices[..taken else choices.size].map(manager => Link(both.staff, person, manager))
-      )
-    }
-
-    if taken is some(at) {
-      @rows.add(Link(both.staff, person, choices[at]))
-      @managers[person] = choices[at]
-    } else {
-      @waiting.push(person)
-    }
-  }
-}
-
-// Loops that overlap count as one.
-fn Draft.loops(self) -> List<Set<Text>> {
-  if @passed_over.is_empty() { return [] }
-
-  edges = (@rows.rows + @passed_over.keys()).filter_map(link => (link.employee, try link.manager))
-  diverted = Set.of(@passed_over.map(link => link.employee))
-  graph.strongly_connected_components(edges.map(edge => edge.0), edges)
-    .filter(group => group.size > 1 and group.any(employee => diverted.has(employee)))
-    .map(group => Set.of(group))
-}
-
-fn is_listed_under(both: Comparison, person: PersonId, manager: PersonId?) -> Bool {
-  found = both.matches.get(person) else return false
-  both.listing(found.listing).manager == Link(both.staff, person, manager).manager
+  both.staff.ids().filter(person => manager_in(cut, person) != listed[person])
 }
 
 // Those who need no change of team are first. Of the other job's, the one who is listed is first,
@@ -290,19 +143,19 @@ fn right_managers(both: Comparison, paired: Pairing, person: PersonId) -> List<P
     .filter(manager => not (manager is some(id) and both.is_gone_on_loan(id)))
     .sorted_by(manager => {
       if paired.fits_team(both, person, manager) { return 0 }
-      if is_listed_under(both, person, manager) { return 1 }
+      if both.is_listed_under(person, manager) { return 1 }
 
       seat = lines.seat_under(both.staff, person, manager)
       if manager == lines.due_manager(both.staff, person, seat) { 2 } else { 3 }
     })
 }
 
-// Returns the manager that a person has, and then those above the one that they should have. The
-// last is nobody, which never makes a loop.
-fn stand_ins(both: Comparison, person: PersonId) -> List<PersonId?> {
+// Returns the managers to try for someone who is held back: the one that they have, and then those
+// above the one that they should have. Someone who is under nobody stays there.
+fn last_resorts(both: Comparison, person: PersonId) -> List<PersonId> {
   var managers = List<PersonId>()
   if both.matches.get(person) is some(found) {
-    if both.listing(found.listing).manager is none { return [none] }
+    if both.listing(found.listing).manager is none { return [] }
     if both.manager_listed(found.listing) is some(listed) { managers.push(listed) }
   }
 
@@ -313,5 +166,5 @@ fn stand_ins(both: Comparison, person: PersonId) -> List<PersonId?> {
   }
 
   // In a line that isn't right, nothing would say whom a shared name means.
-  managers.filter(id => not both.directory.identifier.is_shared(id)).map(id => some(id)) + [none]
+  managers.filter(id => not both.directory.identifier.is_shared(id))
 }

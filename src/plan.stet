@@ -1,7 +1,8 @@
 // Works out the steps that bring the directory into line with the personnel system.
 part proofs/plan
 
-import ./chart { Chart, Managers }
+import ./chart { Chart }
+import ./choices { Choices }
 import ./comparison { Comparison }
 import ./detours { Settled }
 import ./directory { ListingId }
@@ -15,7 +16,6 @@ import ./plan_rules {
   whose_line,
 }
 import ./staffing { PersonId }
-import ./staffing_rules { is_explained }
 
 // A change to one row of the directory.
 pub type Edit =
@@ -85,7 +85,8 @@ fn top_down_plan(both: Comparison) -> Plan {
 
   var paired = pairing.pair(both)
   team_moves = moves.find(both, paired)
-  Settled { chart: settled, held_back, loops } = settle_lines(both, paired, team_moves)
+  Settled { chart: settled, held_back, loops } =
+    detours.settle(both, paired, Choices(both, paired, team_moves))
 
   switching = switching_jobs(both, paired, settled)
   if not switching.is_empty() { paired = pairing.pair(both, set_apart: switching) }
@@ -294,38 +295,6 @@ fn move_step(both: Comparison, move: Move) -> Step {
   Step { finding: :moved(move), edits }
 }
 
-// Keeps the lines that are accepted, makes the moves, and gives everyone else the manager who is
-// due. A loop is broken by the managers of the jobs that people are doing today.
-fn settle_lines(both: Comparison, paired: Pairing, team_moves: [Move]) -> Settled {
-  proved require every move in team_moves { moves.may_take(both.staff, move.route, move.people) }
-  claim places_everyone(both, result.chart)
-  claim explains_lines(both, result.chart, result.held_back)
-
-  var wanted = Managers.new(), fallback = Managers.new()
-  for person: PersonId, _ in both.staff.people {
-    manager = match paired.accepted_line(both, person) {
-      some(line) => line.manager
-      none => paired.due_manager(both, person)
-    }
-
-    wanted.push(manager)
-    fallback.push(both.staff.current_manager(person))
-  }
-
-  for move in team_moves {
-    for person in move.people { wanted[person] = move.route.to }
-  }
-
-  for person, _ in both.matches {
-    if not both.is_kept(person) { continue }
-
-    wanted[person] = none
-    fallback[person] = none
-  }
-
-  detours.settle(both, paired, wanted, fallback)
-}
-
 pub fn manager_in(settled: Chart, person: PersonId) -> PersonId? {
   claim Int(person) < settled.places.size and result == manager_of(settled, person)
 
@@ -335,9 +304,7 @@ pub fn manager_in(settled: Chart, person: PersonId) -> PersonId? {
 fn top_down(both: Comparison, settled: Chart) -> List<PersonId> {
   claim is_top_down(both, settled, result)
 
-  List
-    .filled_by(both.staff.people.size, number => PersonId(number))
-    .sorted_by(person => settled.place_of(person).level)
+  both.staff.ids().sorted_by(person => settled.place_of(person).level)
 }
 
 // Returns the people whom the directory lacks. It needn't show a loan, so it needn't list someone

@@ -287,6 +287,8 @@ pub fn Staffing.find(self, employee: Str) -> PersonId? {
   @by_employee.get(employee)
 }
 
+pub fn Staffing.ids(self) -> List<PersonId> { List.filled_by(@people.size, at => PersonId(at)) }
+
 // Returns true if a person has a seat in any unit of that name.
 pub fn Staffing.works_in(self, person: PersonId, name: NameId) -> Bool {
   @people[person].seats.any(seat => @tree.name_of(seat.unit) == name)

@@ -278,12 +278,3 @@ proof fn all_are_corrected(
 
   prove every person in planned.moved { gets_manager(both, settled, edits, person) }
 }
-
-pub spec fn are_explained(both: Comparison, managers: Managers, except: [PersonId]) -> Bool {
-  every person: PersonId, _ in both.staff.people {
-    Int(person) >= managers.items.size
-      or both.is_kept(person)
-      or except.has(person)
-      or is_explained(both.staff, person, managers.items[Int(person)])
-  }
-}
