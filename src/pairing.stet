@@ -118,8 +118,7 @@ pub spec fn Regrouping.leaves_out_kept(self, both: Comparison) -> Bool {
   }
 }
 
-// Those who are `set_apart` count for their team, but are shown in no unit, and don't go with it.
-pub fn pair(both: Comparison, set_apart: Set<PersonId> = Set()) -> Pairing {
+pub fn pair(both: Comparison) -> Pairing {
   claim result.removes_surplus(both)
   claim every regrouping in result.regroupings { regrouping.leaves_out_kept(both) }
 
@@ -137,7 +136,7 @@ pub fn pair(both: Comparison, set_apart: Set<PersonId> = Set()) -> Pairing {
     named = both.directory.teams[team].name
     successor = successor_name(named, members)
     units = destinations(both.staff.tree, named, successor, members, unit_sizes)
-    leaving = pairing.assign(both, team, members, units, set_apart)
+    leaving = pairing.assign(both, team, members, units)
     if leaving.is_empty() {
       if named is not none or is_left_open(both, members) { continue }
       pairing.regroupings.push(:closed(team, members.to_remove))
@@ -151,9 +150,48 @@ pub fn pair(both: Comparison, set_apart: Set<PersonId> = Set()) -> Pairing {
   }
 
   pairing.regroupings.append(renamed_or_merged(both, members_of, absorbed))
-  pairing.unit_shown.retain((person, _) => not set_apart.has(person))
   pairing.acting_managers = acting_managers(both, pairing)
   pairing
+}
+
+// Has some people's teams corrected alone. They still count in what happened to the team that they
+// were listed in, but are shown in no unit, and don't go with it.
+pub fn Pairing.set_apart(edit self, both: Comparison, people: Set<PersonId>) {
+  proved require @removes_surplus(both)
+  proved require every regrouping in @regroupings { regrouping.leaves_out_kept(both) }
+  claim @removes_surplus(both)
+  claim every regrouping in @regroupings { regrouping.leaves_out_kept(both) }
+
+  if people.is_empty() { return }
+
+  @regroupings = @regroupings.filter_map(regrouping => regrouping.without(people))
+  @unit_shown.retain((person, _) => not people.has(person))
+  @acting_managers = acting_managers(both, self)
+}
+
+// Returns none if nobody else is left to change.
+fn Regrouping.without(self, people: Set<PersonId>) -> Regrouping? {
+  match self {
+    :renamed(transfer) => :renamed(try transfers_without([transfer], people).first())
+    :merged(name, teams, transfers) => {
+      left = transfers_without(transfers, people)
+      if left.is_empty() { none } else { :merged(name, teams, left) }
+    }
+    :split(team, transfers) => {
+      left = transfers_without(transfers, people)
+      if left.is_empty() { none } else { :split(team, left) }
+    }
+    :closed(_, _) => self
+  }
+}
+
+fn transfers_without(transfers: [Transfer], people: Set<PersonId>) -> List<Transfer> {
+  transfers
+    .map(transfer => Transfer {
+      ..transfer,
+      people: transfer.people.filter(each => not people.has(each)),
+    })
+    .filter(transfer => not transfer.people.is_empty())
 }
 
 // Returns true if closing a team would only remove kept rows, or only correct them one by one.
@@ -328,7 +366,6 @@ fn Pairing.assign(
   team: TeamId,
   members: Members,
   units: Set<UnitId>,
-  set_apart: Set<PersonId>,
 ) -> Map<UnitId, Transfer> {
   claim identical(@regroupings, old @regroupings) and identical(@removed, old @removed)
   claim every _, transfer in result { leaves_out_kept(both, transfer) }
@@ -346,7 +383,7 @@ fn Pairing.assign(
     name = both.staff.tree.name_of(unit)
     @unit_shown[person] = unit
     edit transfer = leaving.get_or_insert(unit, Transfer { team, name, people: [] })
-    if not both.is_kept(person) and not set_apart.has(person) { transfer.people.push(person) }
+    if not both.is_kept(person) { transfer.people.push(person) }
   }
 
   leaving

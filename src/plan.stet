@@ -88,8 +88,7 @@ fn top_down_plan(both: Comparison) -> Plan {
   Settled { chart: settled, held_back, loops } =
     detours.settle(both, paired, Choices(both, paired, team_moves))
 
-  switching = switching_jobs(both, paired, settled)
-  if not switching.is_empty() { paired = pairing.pair(both, set_apart: switching) }
+  paired.set_apart(both, switching_jobs(both, paired, settled))
 
   first = regrouping_steps(both, paired)
   middle = top_down_steps(both, paired, settled, schedule(both, settled, team_moves))
