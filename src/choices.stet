@@ -33,7 +33,7 @@ pub fn Choices.new(both: Comparison, paired: Pairing, team_moves: [Move]) -> Cho
   for person: PersonId, _ in both.staff.people {
     first.push(match paired.accepted_line(both, person) {
       some(line) => line.manager
-      none => paired.due_manager(both, person)
+      none => paired.job_of(both, person).due_manager(both.staff, person)
     })
 
     fallback.push(both.staff.current_manager(person))
@@ -68,7 +68,9 @@ pub fn Choices.wanted(
   claim are_explained(both, result, [])
 
   var managers = copy @first
-  for person in giving_up { managers[person] = paired.due_manager(both, person) }
+  for person in giving_up {
+    managers[person] = paired.job_of(both, person).due_manager(both.staff, person)
+  }
 
   managers
 }

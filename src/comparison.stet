@@ -1,5 +1,6 @@
 // Puts the two versions side by side, with one listing for each person.
 import ./directory { Directory, Listing, ListingId }
+import ./jobs { Job }
 import ./lines { Line }
 import ./staffing { PersonId, Staffing }
 import ./staffing_rules { is_explained }
@@ -115,14 +116,15 @@ fn rank(
   id: ListingId,
 ) -> (Bool, Bool, Bool) {
   is_own_team = directory.official_name(id) is some(name) and staff.works_in(person, name)
-  (directory.is_kept(id), is_own_team, right_line(staff, directory, person, id) is not none)
+  line = fitting_line(staff, person, directory.listings[id], directory.job_of(id))
+  (directory.is_kept(id), is_own_team, line is not none)
 }
 
-fn right_line(staff: Staffing, directory: Directory, person: PersonId, id: ListingId) -> Line? {
+fn fitting_line(staff: Staffing, person: PersonId, listing: Listing, job: Job) -> Line? {
   claim if result is some(found) { is_explained(staff, person, found.manager) }
 
-  line = try lines.find_listed(staff, person, directory.listings[id].manager)
-  if lines.fits_job(staff, person, directory.sole_job(id), line.manager) { line } else { none }
+  line = try lines.find_listed(staff, person, listing.manager)
+  if job.fits(staff, person, line.manager) { line } else { none }
 }
 
 pub fn Comparison.listing(self, id: ListingId) -> read Listing { @directory.listings[id] }
@@ -149,11 +151,11 @@ pub spec fn Comparison.is_surplus(self, id: ListingId) -> Bool {
     and not (@staff.find(listing.employee) is some(person) and @matches.get(person)?.listing == id)
 }
 
-// Returns the line that the directory shows for a person, if it may stay in the team that it shows.
-pub fn Comparison.accepted_line(self, person: PersonId) -> Line? {
+// Returns the line that the directory shows for a person, if it's right for this job.
+pub fn Comparison.line_for(self, person: PersonId, job: Job) -> Line? {
   claim if result is some(found) { is_explained(@staff, person, found.manager) }
 
-  line = try right_line(@staff, @directory, person, (try @matches.get(person)).listing)
+  line = try fitting_line(@staff, person, @listing((try @matches.get(person)).listing), job)
   if line.manager is some(manager) and @is_gone_on_loan(manager) { none } else { line }
 }
 

@@ -18,7 +18,7 @@ test "a listing for someone with no position or assignment is set apart" {
 
 test "a manager who is on loan elsewhere is accepted only while the directory lists them" {
   listed = compare([], "cy,loan,,{january},")
-  expect listed.accepted_line(person(listed.staff, "di")) is not none
+  expect listed.line_for(person(listed.staff, "di"), :open) is not none
   dropped = compare(["cy"], "cy,loan,,{january},")
-  expect dropped.accepted_line(person(dropped.staff, "di")) is none
+  expect dropped.line_for(person(dropped.staff, "di"), :open) is none
 }

@@ -9,6 +9,7 @@ import ./chart { Chart, Managers }
 import ./choices { Choices, are_explained }
 import ./comparison { Comparison }
 import ./draft { Draft, unclear_manager }
+import ./jobs { Job }
 import ./lines
 import ./pairing { Pairing }
 import ./plan { manager_in }
@@ -51,7 +52,8 @@ fn best_draft(both: Comparison, paired: Pairing, choices: Choices) -> Draft {
   loop {
     draft = right_lines(both, paired, choices, giving_up)
     more = draft.waiting.filter(person => {
-      not giving_up.has(person) and choices.first[person] != paired.due_manager(both, person)
+      not giving_up.has(person)
+        and choices.first[person] != paired.job_of(both, person).due_manager(both.staff, person)
     })
 
     if more.is_empty() { return draft }
@@ -138,15 +140,16 @@ fn most_senior_in_loops(both: Comparison, managers: Managers) -> List<PersonId> 
 fn right_managers(both: Comparison, paired: Pairing, person: PersonId) -> List<PersonId?> {
   claim every manager in result { is_explained(both.staff, person, manager) }
 
+  job = paired.job_of(both, person)
   lines.all(both.staff, person)
     .map(line => line.manager)
     .filter(manager => not (manager is some(id) and both.is_gone_on_loan(id)))
     .sorted_by(manager => {
-      if paired.fits_team(both, person, manager) { return 0 }
+      if job.fits(both.staff, person, manager) { return 0 }
       if both.is_listed_under(person, manager) { return 1 }
 
-      seat = lines.seat_under(both.staff, person, manager)
-      if manager == lines.due_manager(both.staff, person, seat) { 2 } else { 3 }
+      other_job = Job.only(lines.seat_under(both.staff, person, manager))
+      if manager == other_job.due_manager(both.staff, person) { 2 } else { 3 }
     })
 }
 

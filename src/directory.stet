@@ -2,11 +2,12 @@
 import ./assignments { Assignment }
 import ./employees { Number }
 import ./glossary { Glossary }
+import ./jobs { Job }
 import ./known_names { KnownNames, Name }
 import ./labels
 import ./positions { NameId }
 import ./sheet
-import ./staffing { PersonId, Seat, Staffing }
+import ./staffing { PersonId, Staffing }
 
 pub type ListingId = index of Directory.listings
 pub type TeamId = index of Directory.teams
@@ -56,7 +57,7 @@ pub type Directory {
   others_written: Map<Number, Text>,
   by_listing: SideTable<ListingId, TeamId> = SideTable.new(),
   by_name: Map<NameId, TeamId> = Map(),
-  sole_jobs: Map<ListingId, Seat> = Map(),
+  jobs: Map<ListingId, Job> = Map(),  // Only those that aren't open.
 }
 
 pub fn Directory.is_kept(self, id: ListingId) -> Bool { @kept.get(@listings[id].employee) == id }
@@ -71,9 +72,8 @@ pub fn Directory.official_name(self, listing: ListingId) -> NameId? {
   @teams[@team_of(listing)].name
 }
 
-// Returns the one of a person's two seats that a listing's team is right for, unless it's right for
-// both or for neither.
-pub fn Directory.sole_job(self, listing: ListingId) -> Seat? { @sole_jobs.get(listing) }
+// Returns the job that a listing is for, going by its label.
+pub fn Directory.job_of(self, listing: ListingId) -> Job { @jobs.get(listing) else :open }
 
 pub fn Directory.team_named(self, name: NameId) -> TeamId? { @by_name.get(name) }
 
@@ -116,7 +116,7 @@ pub fn Directory.new(
 
   meanings = glossary.meanings_among(unnamed.keys())
   for at, fit in fits {
-    if fit.sole_job is some(seat) { directory.sole_jobs[ListingId(at)] = seat }
+    if fit.job is not :open { directory.jobs[ListingId(at)] = fit.job }
 
     (label, name) = (directory.listings[at].label, fit.name)
     directory.by_listing.push(by_label.get_or_insert_by((label, name), () => {

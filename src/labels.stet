@@ -2,9 +2,10 @@
 // "Sécurité" does for "Safety" and "Security".
 import ./directory { Listing }
 import ./glossary { Glossary, Reading }
+import ./jobs { Job }
 import ./lines
 import ./positions { NameId }
-import ./staffing { Seat, Staffing }
+import ./staffing { Staffing }
 
 // `name` is what a label stands for unless its person works in another team that it translates.
 // `tied` has any other names that its members support just as well. `meanings` are the label's own.
@@ -21,9 +22,8 @@ type Labels {
   by_meaning: Map<Text, List<NameId>> = Map(),
 }
 
-// What a listing's label stands for. It has no `name` if it matches no official one. If its person
-// has two seats and it's right for just one, that's their `sole_job`.
-pub data Fit { name: NameId?, sole_job: Seat? = none }
+// What a listing's label stands for. It has no `name` if it matches no official one.
+pub data Fit { name: NameId?, job: Job = :open }
 
 // Returns a fit for each listing.
 pub fn fit_all(staff: Staffing, glossary: Glossary, listings: [Listing]) -> List<Fit> {
@@ -147,8 +147,7 @@ fn Labels.own_fit(self, staff: Staffing, listing: Listing) -> Fit? {
   person = try staff.find(listing.employee)
   seats = staff.people[person].seats.filter(seat => @fits(label, staff.tree.name_of(seat.unit)))
   if seats is [only] {
-    has_two = staff.people[person].seats.size > 1
-    return Fit { name: staff.tree.name_of(only.unit), sole_job: if has_two { only } else { none } }
+    return Fit { name: staff.tree.name_of(only.unit), job: Job.of(staff.people[person], seats) }
   }
 
   shown = lines.find_listed(staff, person, listing.manager)

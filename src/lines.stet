@@ -57,27 +57,6 @@ pub fn allows(staff: Staffing, person: PersonId, seat: Seat, manager: PersonId?)
   from_seat(staff, person, seat).any(line => line.manager == manager)
 }
 
-// Returns true if a manager fits the only job that a row's team is right for, or there's no such
-// job.
-pub fn fits_job(staff: Staffing, person: PersonId, sole_job: Seat?, manager: PersonId?) -> Bool {
-  allows(staff, person, sole_job else return true, manager)
-}
-
-// Returns the manager to correct someone to: whoever is doing the job above theirs today. Those who
-// act as their own manager get the next one.
-pub fn due_manager(staff: Staffing, person: PersonId, sole_job: Seat?) -> PersonId? {
-  claim is_explained(staff, person, result)
-
-  usual = staff.people[person].seats.first_where(seat => seat == sole_job and not seat.is_temporary)
-    else return staff.current_manager(person)
-  line = from_seat(staff, person, usual).first_where(each => {
-    manager = each.manager else return true
-    manager != person and (each.is_to_actor() or staff.people[manager].assignment is none)
-  }) else panic("the last line is to nobody, or to someone who is there")
-
-  line.manager
-}
-
 // Returns the seat from which someone reports to a manager. It's today's if both or neither will
 // do.
 pub fn seat_under(staff: Staffing, person: PersonId, manager: PersonId?) -> Seat {

@@ -1,22 +1,19 @@
 // Decides whom a manager cell means when several people go by its name. Every row's own name has
 // to be matched first.
 import ./directory { Directory, ListingId, TeamId }
+import ./jobs { Job }
 import ./known_names { KnownNames, Name }
+import ./labels { Fit }
 import ./lines
 import ./matching { Row }
-import ./staffing { PersonId, Seat, Staffing }
+import ./staffing { PersonId, Staffing }
 
-// Gives each such cell a manager who is right for the row's person, if there is one. `sole_jobs`
-// has the seat that a row's team is right for, by the row's index, if that's one of two.
-pub fn match_if_right(
-  edit rows: List<Row>,
-  staff: Staffing,
-  known: KnownNames,
-  sole_jobs: Map<Size, Seat>,
-) {
+// Gives each such cell a manager who is right for the row's person, if there is one. There's a fit
+// for each row.
+pub fn match_if_right(edit rows: List<Row>, staff: Staffing, known: KnownNames, fits: [Fit]) {
   listed = Set.of(rows.filter_map(row => row.own.person))
   choices =
-    List.filled_by(rows.size, at => choices_for(staff, known, listed, rows[at], sole_jobs.get(at)))
+    List.filled_by(rows.size, at => choices_for(staff, known, listed, rows[at], fits[at].job))
   placed = without_loops(rows, listed, choices)
   for at, edit row in rows {
     if edit row.manager is some(manager) {
@@ -31,7 +28,7 @@ fn choices_for(
   known: KnownNames,
   listed: Set<PersonId>,
   row: Row,
-  sole_job: Seat?,
+  job: Job,
 ) -> List<PersonId> {
   manager = row.manager else return []
   if not known.is_shared(manager.name) { return known.people_called(manager.name) }
@@ -41,7 +38,7 @@ fn choices_for(
     .sorted_by(line => line.explanation is not none)
     .filter_map(line => line.manager)
     .filter(person => known.names_of(person).has(manager.name))
-  fitting = of_either_job.filter(person => lines.fits_job(staff, own, sole_job, person))
+  fitting = of_either_job.filter(person => job.fits(staff, own, person))
   right = if fitting.is_empty() { of_either_job } else { fitting }
   if right.any(person => listed.has(person)) { return right.filter(person => listed.has(person)) }
 

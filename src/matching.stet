@@ -7,7 +7,7 @@ import ./labels
 import ./managers
 import ./narrowing
 import ./sheet { InvalidInput }
-import ./staffing { PersonId, Seat, Staffing }
+import ./staffing { PersonId, Staffing }
 
 // A name in a cell, and whom it has been found to mean.
 pub data Mention { written: Text, name: Name, is_shared: Bool, person: PersonId? }
@@ -34,7 +34,12 @@ pub fn parse(
   var rows = read_rows(text, known, keep)
   right_teams = labels.right_teams(staff, glossary, listings(staff, rows))
   match_shared_rows(edit rows, staff, narrowing.narrow(staff, known, right_teams, rows))
-  managers.match_if_right(edit rows, staff, known, sole_jobs(rows, staff, glossary))
+  managers.match_if_right(
+    edit rows,
+    staff,
+    known,
+    labels.fit_all(staff, glossary, listings(staff, rows)),
+  )
 
   // The teams depend on the managers, so they're worked out again if those may have changed.
   identifier = Identifier.full_name(known, right_teams)
@@ -43,24 +48,6 @@ pub fn parse(
 
   managers.match_in_team(edit rows, known, draft)
   to_directory(rows, staff, glossary, identifier)
-}
-
-// These only matter where someone with two seats is listed under a shared name.
-fn sole_jobs(rows: [Row], staff: Staffing, glossary: Glossary) -> Map<Size, Seat> {
-  var jobs = Map<Size, Seat>()
-  are_needed = rows.any(row => {
-    row.manager?.is_shared == true
-      and row.own.person is some(own)
-      and staff.people[own].seats.size > 1
-  })
-
-  if not are_needed { return jobs }
-
-  for at, fit in labels.fit_all(staff, glossary, listings(staff, rows)) {
-    if fit.sole_job is some(seat) { jobs[at] = seat }
-  }
-
-  jobs
 }
 
 fn to_directory(

@@ -382,19 +382,20 @@ fn new_manager(
   claim is_explained(both.staff, person, result)
 
   staff = both.staff
+  job = paired.job_of(both, person)
   seat = staff.people[person].seat_in(unit) else panic("people are shown in a unit of their own")
   preferred = if is_from_inside { seat.under } else { position_outside(staff, seat) }
   for under in [preferred, seat.under] {
     for line in lines.from_seat(staff, person, Seat { ..seat, under }) {
       if fits_directory(both, paired, line)
           and lines.find(staff, person, line.manager) is not none
-          and paired.fits_team(both, person, line.manager) {
+          and job.fits(staff, person, line.manager) {
         return line.manager
       }
     }
   }
 
-  paired.due_manager(both, person)
+  job.due_manager(staff, person)
 }
 
 // A team goes to an acting manager only if the directory shows them acting, and to an absent one

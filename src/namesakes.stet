@@ -3,7 +3,7 @@
 // directory has to.
 import ./comparison { Comparison }
 import ./directory { TeamId }
-import ./lines
+import ./lines { Line }
 import ./positions { PositionId, UnitId }
 import ./staffing { PersonId, Seat, Staffing }
 
@@ -51,12 +51,17 @@ fn evidence(
   person: PersonId,
   seat: Seat,
 ) -> (Bool, Bool) {
-  allows_line = both.accepted_line(person) is some(line)
+  allows_line = line_as_listed(both, person) is some(line)
     and lines.allows(both.staff, person, seat, line.manager)
   team = both.directory.team_of(both.matches[person].listing)
   group = scope.group_of(both.staff, seat)
   has_report = links.has(:right(team, group, both.staff.people[person].employee))
   (allows_line, has_report or links.has(link(both, scope, person, seat)))
+}
+
+// People are placed before the teams are paired, so the name in the row has to say which job it is.
+fn line_as_listed(both: Comparison, person: PersonId) -> Line? {
+  both.line_for(person, both.directory.job_of(both.matches[person].listing))
 }
 
 fn is_in_both(staff: Staffing, scope: Scope, person: PersonId) -> Bool {
@@ -82,7 +87,7 @@ fn links_in(both: Comparison, scope: Scope, units: Set<UnitId>) -> Set<Link> {
 }
 
 fn link(both: Comparison, scope: Scope, person: PersonId, seat: Seat) -> Link {
-  if both.accepted_line(person) is none { return wrong_link(both, scope, person, seat) }
+  if line_as_listed(both, person) is none { return wrong_link(both, scope, person, seat) }
 
   listing = both.matches[person].listing
   group = scope.group_of(both.staff, seat)

@@ -2,10 +2,11 @@
 // were renamed, merged, split or closed.
 import ./comparison { Comparison }
 import ./directory { ListingId, TeamId }
+import ./jobs { Job }
 import ./lines { Line }
 import ./namesakes
 import ./positions { NameId, Tree, UnitId }
-import ./staffing { PersonId, Seat }
+import ./staffing { PersonId }
 import ./staffing_rules { is_explained }
 
 // People in one of the directory's teams who belong together under another official name.
@@ -29,37 +30,25 @@ pub data Pairing {
   acting_managers: Set<PersonId> = Set(),
 }
 
-// Returns the one of a person's two seats that their team is right for once it's regrouped, unless
-// it's right for both or for neither.
-pub fn Pairing.sole_job(self, both: Comparison, person: PersonId) -> Seat? {
-  seats = both.staff.people[person].seats
-  if seats.size == 1 { return none }
+// Returns the job that a person's row is for, once their team is regrouped.
+pub fn Pairing.job_of(self, both: Comparison, id: PersonId) -> Job {
+  person = both.staff.people[id]
+  if person.seats.size == 1 { return :open }
 
-  listing = (try both.matches.get(person)).listing
-  name = both.staff.tree.name_of(try @unit_shown.get(person))
-  if name == both.directory.official_name(listing) { return both.directory.sole_job(listing) }
+  listing = both.matches.get(id)?.listing else return :open
+  shown = @unit_shown.get(id).map(unit => both.staff.tree.name_of(unit))
+  if shown is none or shown == both.directory.official_name(listing) {
+    return both.directory.job_of(listing)
+  }
 
-  named = seats.filter(seat => both.staff.tree.name_of(seat.unit) == name)
-  if named is [only] { only } else { none }
+  Job.of(person, person.seats.filter(seat => both.staff.tree.name_of(seat.unit) == shown))
 }
 
-// Returns true if a manager doesn't call for another team than the one that a person is shown in.
-pub fn Pairing.fits_team(self, both: Comparison, person: PersonId, manager: PersonId?) -> Bool {
-  lines.fits_job(both.staff, person, @sole_job(both, person), manager)
-}
-
-// Returns the line that the directory shows for a person, if it may stay once they're regrouped.
+// Returns the line that the directory shows for a person, if it needs no correction by itself.
 pub fn Pairing.accepted_line(self, both: Comparison, person: PersonId) -> Line? {
   claim if result is some(found) { is_explained(both.staff, person, found.manager) }
 
-  line = try both.accepted_line(person)
-  if @fits_team(both, person, line.manager) { line } else { none }
-}
-
-pub fn Pairing.due_manager(self, both: Comparison, person: PersonId) -> PersonId? {
-  claim is_explained(both.staff, person, result)
-
-  lines.due_manager(both.staff, person, @sole_job(both, person))
+  both.line_for(person, @job_of(both, person))
 }
 
 // Returns true if the directory has someone in their assignment's team, or has dropped them for a

@@ -112,7 +112,7 @@ fn switching_jobs(both: Comparison, paired: Pairing, settled: Chart) -> Set<Pers
   Set.of(paired.unit_shown.keys().filter(person => {
     manager = manager_in(settled, person)
     not both.is_kept(person)
-      and not paired.fits_team(both, person, manager)
+      and not paired.job_of(both, person).fits(both.staff, person, manager)
       and lines.find(both.staff, person, manager) is not none
   }))
 }
