@@ -1,13 +1,13 @@
 import ./samples { compare, january, person }
 
-fn kept_line(both: Comparison, employee: Str) -> Int {
+fn staying_line(both: Comparison, employee: Str) -> Int {
   both.listing(both.matches[person(both.staff, employee)].listing).line
 }
 
-test "of a person's listings, the most accurate is kept, and the first if they're equal" {
-  expect kept_line(compare(["ann,Ann,Policy,", "ann,Ann,Head Office,bo"]), "ann") == 3
-  expect kept_line(compare(["ann,Ann,Head Office,bo", "ann,Ann,Head Office,"]), "ann") == 3
-  expect kept_line(compare(["ann,Ann,Administration centrale,", "ann,Ann,Head Office,"]), "ann")
+test "of a person's listings, the most accurate stays, and the first if they're equal" {
+  expect staying_line(compare(["ann,Ann,Policy,", "ann,Ann,Head Office,bo"]), "ann") == 3
+  expect staying_line(compare(["ann,Ann,Head Office,bo", "ann,Ann,Head Office,"]), "ann") == 3
+  expect staying_line(compare(["ann,Ann,Administration centrale,", "ann,Ann,Head Office,"]), "ann")
     == 2
 }
 

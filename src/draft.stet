@@ -161,19 +161,19 @@ pub fn Draft.loops(self) -> List<Set<Text>> {
 }
 
 // A row with an unclear name for its manager is under everyone of that name, by way of its
-// stand-in.
+// placeholder.
 fn kept_rows(both: Comparison) -> Hierarchy {
   var rows = Hierarchy(), unclear = Set<Name>()
   for employee, id in both.directory.kept {
     name = unclear_manager(both, id)
-    rows.add(Link { employee, manager: name?.stand_in() else both.listing(id).manager })
+    rows.add(Link { employee, manager: name?.placeholder() else both.listing(id).manager })
     if name is some(shared) { unclear.add(shared) }
   }
 
   :full_name(known, _) = both.directory.identifier else return rows
   for name in unclear {
     for person in known.people_called(name) {
-      rows.add(Link { employee: name.stand_in(), manager: both.staff.people[person].employee })
+      rows.add(Link { employee: name.placeholder(), manager: both.staff.people[person].employee })
     }
   }
 

@@ -12,7 +12,7 @@ pub fn Name.of(written: Str) -> Name { Name { words: names.words(written).sorted
 
 // Returns what serves as the employee number of a name that matches nobody. Cells are trimmed, so
 // no real number starts with a space.
-pub fn Name.stand_in(self) -> Number { " {@words}" }
+pub fn Name.placeholder(self) -> Number { " {@words}" }
 
 pub type KnownNames {
   people: Map<Name, List<PersonId>> = Map(),
@@ -26,7 +26,7 @@ pub fn KnownNames.new(staff: Staffing) -> KnownNames {
   for id: PersonId, person in staff.people { known.add(id, person.name) }
 
   for assignment in staff.other_days.values().join([]) {
-    employee = Name.of(assignment.name else continue).stand_in()
+    employee = Name.of(assignment.name else continue).placeholder()
     known.other_days.get_or_insert(employee, []).push(Assignment { ..assignment, employee })
   }
 
@@ -64,9 +64,9 @@ pub fn KnownNames.written_if_shared(self, name: Name) -> Text? { @shared.get(nam
 
 pub fn KnownNames.names_of(self, person: PersonId) -> [Name] { @names[person] }
 
-// Returns the past and future assignments that have a name, with its stand-in as their employee.
-pub fn KnownNames.not_in_force(self, stand_in: Str) -> [Assignment] {
-  @other_days.get(stand_in) else []
+// Returns the past and future assignments that have a name, with its placeholder as their employee.
+pub fn KnownNames.not_in_force(self, placeholder: Str) -> [Assignment] {
+  @other_days.get(placeholder) else []
 }
 
 expect Name.of(each("GAGNON, Helene", " gagnon-hélène.")) == Name.of("Hélène Gagnon")

@@ -64,7 +64,6 @@ fn without_loops(
     for manager in managers { reports.get_or_insert(manager, []).push(at) }
   }
 
-  // A loop through a kept row may stay, so those under one are worked down from that row.
   // A loop through a kept row may stay, so the rows under one are worked down from that row.
   var kept = List<(Size, PersonId?)>()
   for at, row in rows {

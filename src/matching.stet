@@ -106,7 +106,7 @@ fn match_shared_rows(edit rows: List<Row>, staff: Staffing, remaining: Map<Size,
 }
 
 fn Mention.employee(self, staff: Staffing) -> Number {
-  staff.people[@person else return @name.stand_in()].employee
+  staff.people[@person else return @name.placeholder()].employee
 }
 
 fn listings(staff: Staffing, rows: [Row]) -> List<Listing> {
@@ -139,5 +139,5 @@ fn unmatched_names(rows: [Row]) -> Map<Number, Text> {
 }
 
 fn Mention.note_if_unmatched(self, edit spellings: Map<Number, Text>) {
-  if @person is none { _ = spellings.get_or_insert(@name.stand_in(), @written) }
+  if @person is none { _ = spellings.get_or_insert(@name.placeholder(), @written) }
 }

@@ -53,7 +53,7 @@ test "a name is never taken for an employee number" {
     == ["Cy Ng (12): change manager from 11 to Bea Wu (11)."]
 }
 
-test "a corrected manager is spelled as in the row that's kept, and no number is written" {
+test "a corrected manager is spelled as in the row that stays, and no number is written" {
   listed = """
     name;team;manager;employee
     Helene Gagnon;Office;;

@@ -318,7 +318,7 @@ fn standing_if_wrong(
   from = listed_manager(both, person)
   is_from_inside =
     from is some(employee) and listed.has(both, paired, cohort.team, cohort.unit, employee)
-  colleague = if is_from_inside { stand_in(both, cohort, listed, from) } else { none }
+  colleague = if is_from_inside { colleague_for(both, cohort, listed, from) } else { none }
   is_from_section = if colleague is some(id) {
     cohort.people[id] == cohort.people[person]
   } else {
@@ -340,7 +340,7 @@ fn listed_manager(both: Comparison, person: PersonId) -> Text? {
 }
 
 // An old manager who has left, or is in the wrong team, goes with whom they're listed under.
-fn stand_in(both: Comparison, cohort: Cohort, listed: Roster, manager: Text?) -> PersonId? {
+fn colleague_for(both: Comparison, cohort: Cohort, listed: Roster, manager: Text?) -> PersonId? {
   cohort.member(both.staff, manager)
     else cohort.member(both.staff, listed.manager_of(both, cohort.team, try manager))
 }

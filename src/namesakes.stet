@@ -18,9 +18,9 @@ fn Scope.group_of(self, staff: Staffing, seat: Seat) -> Group {
   }
 }
 
-// In one of the directory's teams, someone from a group is listed under a manager. If that's wrong,
-// `due` is the filled position that they belong under.
-type Link =
+// What a listing shows about where a group is: in one of the directory's teams, someone from it is
+// under a manager. If that's wrong, `due` is the filled position that they belong under.
+type Clue =
   | right(TeamId, Group, manager: Text?)
   | wrong(TeamId, Group, manager: Text?, due: PositionId?)
 
@@ -30,14 +30,14 @@ pub fn place(both: Comparison, scope: Scope) -> Map<PersonId, Seat> {
   if people.is_empty() { return Map() }
 
   units = people.flat_map(person => both.staff.people[person].seats.map(seat => seat.unit))
-  links = links_in(both, scope, Set.of(units))
+  clues = clues_in(both, scope, Set.of(units))
 
   Map.of(people, person => {
     [away, usual] = both.staff.people[person].seats else panic("they have two seats")
 
     // A line that needs the same change as a colleague's only fits the assignment by chance.
-    is_away = not links.has(wrong_link(both, scope, person, usual))
-      and evidence(both, scope, links, person, away) > evidence(both, scope, links, person, usual)
+    is_away = not clues.has(wrong_clue(both, scope, person, usual))
+      and evidence(both, scope, clues, person, away) > evidence(both, scope, clues, person, usual)
     (person, if is_away { away } else { usual })
   })
 }
@@ -47,7 +47,7 @@ pub fn place(both: Comparison, scope: Scope) -> Map<PersonId, Seat> {
 fn evidence(
   both: Comparison,
   scope: Scope,
-  links: Set<Link>,
+  clues: Set<Clue>,
   person: PersonId,
   seat: Seat,
 ) -> (Bool, Bool) {
@@ -55,8 +55,8 @@ fn evidence(
     and lines.allows(both.staff, person, seat, line.manager)
   team = both.directory.team_of(both.matches[person].listing)
   group = scope.group_of(both.staff, seat)
-  has_report = links.has(:right(team, group, both.staff.people[person].employee))
-  (allows_line, has_report or links.has(link(both, scope, person, seat)))
+  has_report = clues.has(:right(team, group, both.staff.people[person].employee))
+  (allows_line, has_report or clues.has(clue(both, scope, person, seat)))
 }
 
 // People are placed before the teams are paired, so the name in the row has to say which job it is.
@@ -72,29 +72,29 @@ fn is_in_both(staff: Staffing, scope: Scope, person: PersonId) -> Bool {
   }
 }
 
-// Gathers the links of the people in `units`, apart from those who have yet to be placed.
-fn links_in(both: Comparison, scope: Scope, units: Set<UnitId>) -> Set<Link> {
-  var links = Set<Link>()
+// Gathers the clues of the people in `units`, apart from those who have yet to be placed.
+fn clues_in(both: Comparison, scope: Scope, units: Set<UnitId>) -> Set<Clue> {
+  var clues = Set<Clue>()
   for person, _ in both.matches {
     if is_in_both(both.staff, scope, person) { continue }
 
     for seat in both.staff.people[person].seats {
-      if units.has(seat.unit) { links.add(link(both, scope, person, seat)) }
+      if units.has(seat.unit) { clues.add(clue(both, scope, person, seat)) }
     }
   }
 
-  links
+  clues
 }
 
-fn link(both: Comparison, scope: Scope, person: PersonId, seat: Seat) -> Link {
-  if line_as_listed(both, person) is none { return wrong_link(both, scope, person, seat) }
+fn clue(both: Comparison, scope: Scope, person: PersonId, seat: Seat) -> Clue {
+  if line_as_listed(both, person) is none { return wrong_clue(both, scope, person, seat) }
 
   listing = both.matches[person].listing
   group = scope.group_of(both.staff, seat)
   :right(both.directory.team_of(listing), group, both.listing(listing).manager)
 }
 
-fn wrong_link(both: Comparison, scope: Scope, person: PersonId, seat: Seat) -> Link {
+fn wrong_clue(both: Comparison, scope: Scope, person: PersonId, seat: Seat) -> Clue {
   var due = seat.under
   while due is some(position) and both.staff.holder_of(position) is none {
     due = both.staff.tree.positions[position].parent

@@ -52,16 +52,28 @@ pub fn safe_order(both: Comparison, usual: Chart, steps: [Step]) -> List<Step> {
   taken
 }
 
-// Regroupings are first and departures last. In between, a person's move is before their own step.
-fn turn(usual: Chart, step: Step) -> (Int, Int, Int, Bool) {
+type Stage = regroupings | people | departures
+
+// When a step is usually taken. People go from the top down, and each one's move is before their
+// own step.
+type Turn { stage: Int, level: Size = 0, person: Int = 0, is_own_step: Bool = false }
+
+Turn is Ordered
+
+fn turn(usual: Chart, step: Step) -> Turn {
   person = match step.finding {
-    :regrouped(_) => return (0, 0, 0, false)
+    :regrouped(_) => return Turn { stage: Int(Stage.regroupings) }
     :moved(move) => move.people[0]
     :individual(person) => person
-    :departed(_) => return (2, 0, 0, false)
+    :departed(_) => return Turn { stage: Int(Stage.departures) }
   }
 
-  (1, usual.place_of(person).level, Int(person), step.finding is :individual(_))
+  Turn {
+    stage: Int(Stage.people),
+    level: usual.place_of(person).level,
+    person: Int(person),
+    is_own_step: step.finding is :individual(_),
+  }
 }
 
 // Makes all of the edits, unless one would close a loop.

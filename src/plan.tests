@@ -27,7 +27,7 @@ test "a newcomer is added before anyone reports to them, and a leaver is removed
   ]
 }
 
-test "someone listed in both languages is kept once" {
+test "someone listed in both languages is left with one row" {
   expect findings(["ed,Ed,Payroll,cy", "ed,Ed,Paie,cy"])
     == ["Ed (ed): remove the duplicate on line 7."]
 }

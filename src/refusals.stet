@@ -71,7 +71,7 @@ fn names_in_row(both: Comparison, members: Set<Text>, employee: Str) -> List<Nam
   var found: List<Name> = [Name.of(listing.name)]
   if listing.shared_manager is some(name)
       and listing.manager is some(manager)
-      and (members.has(manager) or members.has(name.stand_in())) {
+      and (members.has(manager) or members.has(name.placeholder())) {
     found.push(name)
   }
 

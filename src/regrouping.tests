@@ -5,11 +5,11 @@ import ./worlds { World, english, head_count }
 
 // What the directory does with an official team's people.
 type Fate =
-  | kept
+  | own_name
   | old_name
   | two_old_names
   | partly_old_name
-  | under_another_name  // That of a team which is kept.
+  | under_another_name  // That of a team which has its own.
   | shared_old_name     // With teams of other names.
 
 fn World.members(self, unit: Int) -> List<Int> {
@@ -67,7 +67,7 @@ test "merged, split and outdated teams are told apart, and each has its own peop
 
   units = Set.of(world.entries.map(entry => world.unit_of(entry))).keys()
   fates = Map.of(units, unit => (unit, Fate.all[rng.below(Fate.all.size)]))
-  hosts = units.filter(unit => fates[unit] == :kept).map(unit => world.jobs[unit].name)
+  hosts = units.filter(unit => fates[unit] == :own_name).map(unit => world.jobs[unit].name)
   sharing = units.filter(unit => fates[unit] == :shared_old_name and world.members(unit).size > 1)
 
   var expected = List<Text>(), guests = Map<Text, List<Int>>()

@@ -176,8 +176,8 @@ test "a line is corrected just if nothing allows it that day, or it leads into a
 
   has_loop = not looping_lines(possible).is_empty()
   for entry in world.entries {
-    is_kept = after.any(row => row.employee == entry.employee and row.manager == entry.manager)
-    expect if world.is_right(entry) { is_kept or has_loop } else { not is_kept }
+    is_unchanged = after.any(row => row.employee == entry.employee and row.manager == entry.manager)
+    expect if world.is_right(entry) { is_unchanged or has_loop } else { not is_unchanged }
   }
 }
 

@@ -19,9 +19,9 @@ fn right_managers(named: NamedWorld, employee: Str, entry: Entry) -> List<Text> 
   managers.filter(manager => named.world.allows(Entry { employee, team: entry.team, manager }))
 }
 
-fn narrowed(people: [Text], is_kept: fn(Text) -> Bool) -> List<Text> {
-  kept = people.filter(is_kept)
-  if kept.is_empty() { people } else { kept }
+fn narrowed(people: [Text], fits: fn(Text) -> Bool) -> List<Text> {
+  fitting = people.filter(fits)
+  if fitting.is_empty() { people } else { fitting }
 }
 
 // Returns those who remain for each entry after the three steps.

@@ -154,9 +154,9 @@ test "leading zeros, in any cell, change nothing but how a number is written" (s
     [employee, name, team, manager] = row else panic("a row has four cells")
     line = name.strip_prefix("Line ")?.to_int()
       else return [written[employee], name, team, written[manager]].join(",")
-    is_kept = world.entries[line - 2].manager == manager
+    is_unchanged = world.entries[line - 2].manager == manager
     was = listed[line - 1]
-    [was[0], name, team, if is_kept { was[3] } else { written[manager] }].join(",")
+    [was[0], name, team, if is_unchanged { was[3] } else { written[manager] }].join(",")
   })
 
   expect done.corrected_file().lines()[1..].map(line => copy line) == expected
