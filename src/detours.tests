@@ -1,7 +1,7 @@
 import server/scenarios { CommandResult, write_file }
 import ./commands { on_machine, refused, reported, run_on }
 import ./keeping { keeping, with_notes }
-import ./matching { UnclearRows }
+import ./refusals { Refusal }
 import ./runs { run_by_name, run_files }
 import ./samples { january, named_files }
 import ./worlds { Files }
@@ -93,8 +93,8 @@ test "by name, a kept row under a shared name that isn't right is under each of 
 
 // Returns the line and the name in each refusal for a loop.
 fn refused_for(files: Files) -> List<Text> {
-  _ = run_by_name(with_notes(files), keep: "note") catch UnclearRows(unclear) {
-    return unclear.problems.map(
+  _ = run_by_name(with_notes(files), keep: "note") catch Refusal(refusal) {
+    return refusal.problems.map(
       each => "{each.line} {(each.problem.cut_text("run through ").1 else "").cut(',').0}"
     )
   }
@@ -196,8 +196,8 @@ test "by name, a loop that would be broken by a line to the same name is refused
     ",Al,A,Di,keep ,Al,A,Cy,keep ,Cy,A,Al, ,Di,A,Al,",
   )
 
-  expect run_by_name(files, keep: "note") fails UnclearRows(unclear)
-    and unclear.problems.all(each => each.problem.contains("would run through Al"))
+  expect run_by_name(files, keep: "note") fails Refusal(refusal)
+    and refusal.problems.all(each => each.problem.contains("would run through Al"))
 }
 
 test "and so is one that's only there until a line which gave way is put back" {
@@ -207,8 +207,8 @@ test "and so is one that's only there until a line which gave way is put back" {
     ",Vi,B,Vi, ,Bo,A,Vi, ,Cy,A,Di,keep ,Di,A,Vi, ,Di,B,Cy,keep ,Ed,A,Cy,",
   )
 
-  expect run_by_name(files, keep: "note") fails UnclearRows(unclear)
-    and unclear.problems.any(each => each.problem.contains("would run through Vi"))
+  expect run_by_name(files, keep: "note") fails Refusal(refusal)
+    and refusal.problems.any(each => each.problem.contains("would run through Vi"))
 }
 
 test "a right line isn't changed for a loop that it's only under" with scenarios {

@@ -4,7 +4,7 @@ import ./employees { Number }
 import ./glossary { Glossary }
 import ./jobs { Job }
 import ./known_names { KnownNames, Name }
-import ./labels
+import ./labels { Fit, Labels }
 import ./positions { NameId }
 import ./sheet
 import ./staffing { PersonId, Staffing }
@@ -33,7 +33,7 @@ pub fn Identifier.is_shared(self, person: PersonId) -> Bool {
 }
 
 // One row of the file. `label` is the team's name as it's written there. If the file has no
-// numbers, these are the numbers that its names were matched to.
+// numbers, these are the numbers that its names were matched to, or else their placeholders.
 pub data Listing {
   line: Int,
   row_number: Size,
@@ -96,19 +96,18 @@ pub fn Directory.not_in_force(self, staff: Staffing, employee: Str) -> [Assignme
   }
 }
 
-// Divides the listings into teams.
+// Divides the listings into teams, given a fit for each.
 pub fn Directory.new(
   take identifier: Identifier,
   take listings: List<Listing>,
   take others_written: Map<Number, Text>,
-  staff: Staffing,
+  fits: [Fit],
   glossary: Glossary,
 ) -> Directory {
   claim are_first_marked(result.kept, result.listings)
 
   var directory = Directory { identifier, kept: first_marked(listings), listings, others_written }
   var by_label = Map<(Text, NameId?), TeamId>(), unnamed_teams = Map<Text, TeamId>()
-  fits = labels.fit_all(staff, glossary, directory.listings)
   var unnamed = Set<Text>()
   for at, fit in fits {
     if fit.name is none { unnamed.add(directory.listings[at].label) }
@@ -177,7 +176,8 @@ pub fn parse(text: Str, staff: Staffing, glossary: Glossary, keep: Text? = none)
 
   for manager, written in other_managers { _ = others.get_or_insert(manager, written) }
 
-  Directory(:number, listings, others, staff, glossary)
+  fits = Labels(staff, glossary, listings).fit_all(staff, listings)
+  Directory(:number, listings, others, fits, glossary)
 }
 
 // Records how a number is first written, unless it's that of someone on the staff.

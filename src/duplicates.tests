@@ -4,8 +4,8 @@ import random
 import server/scenarios
 import ./commands { led_payroll, on_machine, refused, run_on }
 import ./marks { Marked, marked_world }
-import ./matching { UnclearRows }
 import ./named_worlds { with_own_names }
+import ./refusals { Refusal }
 import ./runs { run_by_name, run_files }
 import ./sheet
 import ./worlds { Files }
@@ -83,14 +83,14 @@ const words: List<List<Text>> = [
 fn refused_lines(
   files: Files,
   name_at: Int,
-  run: fn() fails UnclearRows | sheet.InvalidInput,
+  run: fn() fails Refusal | sheet.InvalidInput,
 ) -> List<Int> {
-  run() catch UnclearRows(unclear) {
+  run() catch Refusal(refusal) {
     rows = files.directory.lines()
-    expect unclear.problems.all(
+    expect refusal.problems.all(
       each => each.problem.starts_with(rows[each.line - 1].split(',').list()[name_at])
     )
-    return unclear.problems.map(each => each.line)
+    return refusal.problems.map(each => each.line)
   }
 
   []

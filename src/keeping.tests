@@ -1,7 +1,7 @@
 // Examples of what a run does with kept rows. A row that ends in ",keep" is marked.
 import server/scenarios { CommandResult }
 import ./commands { led_payroll, on_machine, reported, run_on, vacant_payroll }
-import ./matching
+import ./refusals { Refusal }
 import ./runs { Run, run_by_name, run_files }
 import ./samples { department, directory_with, january, named_files, terms }
 import ./worlds { Files }
@@ -56,8 +56,8 @@ test "a kept person's other rows are duplicates, even if they're right or marked
 
 test "by name, a second row for a kept student is refused" {
   files = named_files("E1,E,East,4,Robert Roy", "Bob Roy,East,Omar Haddad\nROY Bob,East,,keep")
-  expect run_by_name(with_notes(files), keep: "note") fails matching.UnclearRows(unclear)
-    and unclear.problems.map(each => each.line) == [5, 6]
+  expect run_by_name(with_notes(files), keep: "note") fails Refusal(refusal)
+    and refusal.problems.map(each => each.line) == [5, 6]
 }
 
 test "kept rows count towards a move and its size, but not in what it changes" {

@@ -10,9 +10,11 @@ pub data Name { words: Text }
 
 pub fn Name.of(written: Str) -> Name { Name { words: names.words(written).sorted().join(" ") } }
 
-// Returns what serves as the employee number of a name that matches nobody. Cells are trimmed, so
-// no real number starts with a space.
+// Returns what serves as the employee number of a name that isn't matched to anyone. Cells are
+// trimmed, so no real number starts with a space.
 pub fn Name.placeholder(self) -> Number { " {@words}" }
+
+pub fn is_placeholder(employee: Str) -> Bool { employee.starts_with(" ") }
 
 pub type KnownNames {
   people: Map<Name, List<PersonId>> = Map(),
@@ -58,6 +60,11 @@ fn KnownNames.add(edit self, person: PersonId, written: Str) {
 pub fn KnownNames.people_called(self, name: Name) -> [PersonId] { @people.get(name) else [] }
 
 pub fn KnownNames.is_shared(self, name: Name) -> Bool { @people_called(name).size > 1 }
+
+// Returns the number of the only person who goes by a name, or else its placeholder.
+pub fn KnownNames.number_for(self, staff: Staffing, name: Name) -> Number {
+  if @people_called(name) is [only] { staff.people[only].employee } else { name.placeholder() }
+}
 
 // Returns a name as the positions or the aliases have it, if it's shared.
 pub fn KnownNames.written_if_shared(self, name: Name) -> Text? { @shared.get(name) }

@@ -5,7 +5,7 @@ import ./glossary { Glossary, Reading }
 import ./jobs { Job }
 import ./lines
 import ./positions { NameId }
-import ./staffing { Staffing }
+import ./staffing { PersonId, Seat, Staffing }
 
 // `name` is what a label stands for unless its person works in another team that it translates.
 // `tied` has any other names that its members support just as well. `meanings` are the label's own.
@@ -16,7 +16,7 @@ type Label {
   tied: List<NameId> = [],
 }
 
-type Labels {
+pub type Labels {
   known: Map<Text, Label> = Map(),
   readings: SideTable<NameId, Reading>,
   by_meaning: Map<Text, List<NameId>> = Map(),
@@ -26,9 +26,8 @@ type Labels {
 pub data Fit { name: NameId?, job: Job = :open }
 
 // Returns a fit for each listing.
-pub fn fit_all(staff: Staffing, glossary: Glossary, listings: [Listing]) -> List<Fit> {
-  labels = Labels(staff, glossary, listings)
-  own_fits = listings.map(listing => labels.own_fit(staff, listing))
+pub fn Labels.fit_all(self, staff: Staffing, listings: [Listing]) -> List<Fit> {
+  own_fits = listings.map(listing => @own_fit(staff, listing))
 
   // Someone who has left, or is in the wrong team, goes by the first person listed under them.
   var names_led = Map<Text, NameId>()
@@ -40,34 +39,28 @@ pub fn fit_all(staff: Staffing, glossary: Glossary, listings: [Listing]) -> List
   List.filled_by(listings.size, at => {
     if own_fits[at] is some(own) { return own }
 
-    label = labels.known.get(listings[at].label) else return Fit { name: none }
+    label = @known.get(listings[at].label) else return Fit { name: none }
     led = names_led.get(listings[at].employee) else label.name
-    Fit { name: if labels.fits(label, led) { led } else { label.name } }
+    Fit { name: if @fits(label, led) { led } else { label.name } }
   })
 }
 
 // Returns the official names whose members each label is right for. A tie isn't broken, since the
 // people who have yet to be matched may decide it.
-pub fn right_teams(
-  staff: Staffing,
-  glossary: Glossary,
-  listings: [Listing],
-) -> Map<Text, List<NameId>> {
-  labels = Labels(staff, glossary, listings)
+pub fn Labels.right_teams(self) -> Map<Text, List<NameId>> {
   var teams = Map<Text, List<NameId>>()
-  for text, label in labels.known {
+  for text, label in @known {
     var choice = copy label
     teams[text] = ([label.name] + label.tied).flat_map(name => {
       choice.name = name
-      labels.names_meaning(labels.readings[name].meanings)
-        .filter(other => labels.fits(choice, other))
+      @names_meaning(@readings[name].meanings).filter(other => @fits(choice, other))
     })
   }
 
   teams
 }
 
-fn Labels.new(staff: Staffing, glossary: Glossary, listings: [Listing]) -> Labels {
+pub fn Labels.new(staff: Staffing, glossary: Glossary, listings: [Listing]) -> Labels {
   var labels = Labels {
     readings: SideTable.filled_by(staff.tree.unit_names, name => glossary.reading(name)),
   }
@@ -140,12 +133,24 @@ fn Labels.fits(self, label: Label, name: NameId) -> Bool {
     and (is_other_language or not label.is_official_spelling)
 }
 
+fn Labels.right_seats(self, staff: Staffing, person: PersonId, label: Label) -> List<Seat> {
+  staff.people[person].seats.filter(seat => @fits(label, staff.tree.name_of(seat.unit)))
+}
+
+// Returns the job that a person's row is for, if it has this label.
+pub fn Labels.job_of(self, staff: Staffing, person: PersonId, label: Str) -> Job {
+  if staff.people[person].seats.size == 1 { return :open }
+
+  known = @known.get(label) else return :open
+  Job.of(staff.people[person], @right_seats(staff, person, known))
+}
+
 // Names the person's own team, if their label fits it. If it fits both of their teams, their line
 // decides, then its spelling, and otherwise it's the usual one.
 fn Labels.own_fit(self, staff: Staffing, listing: Listing) -> Fit? {
   label = try @known.get(listing.label)
   person = try staff.find(listing.employee)
-  seats = staff.people[person].seats.filter(seat => @fits(label, staff.tree.name_of(seat.unit)))
+  seats = @right_seats(staff, person, label)
   if seats is [only] {
     return Fit { name: staff.tree.name_of(only.unit), job: Job.of(staff.people[person], seats) }
   }

@@ -10,9 +10,9 @@ import ./corrected
 import ./directory { Directory }
 import ./glossary { Glossary }
 import ./known_names { KnownNames }
-import ./matching { UnclearRows }
+import ./matching
 import ./positions
-import ./refusals
+import ./refusals { Refusal }
 import ./report
 import ./sheet { InvalidInput }
 import ./staffing { Staffing }
@@ -44,12 +44,12 @@ fn Trouble.in_file(file: cli.File, problems: [InvalidInput]) -> Trouble {
 }
 
 // Reads a file and parses it, naming the file in any failure.
-fn load<T: Owned>(file: cli.File, parse: fn(Str) -> T fails InvalidInput | UnclearRows) -> T {
+fn load<T: Owned>(file: cli.File, parse: fn(Str) -> T fails InvalidInput | Refusal) -> T {
   text = io.read_text(file.path()) catch e { fail Trouble(e.unquoted()) }
   parse(text) catch e {
     problems = match e {
       InvalidInput(only) => [only]
-      UnclearRows(unclear) => unclear.problems
+      Refusal(refusal) => refusal.problems
     }
 
     fail Trouble.in_file(file, problems)

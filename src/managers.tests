@@ -1,4 +1,4 @@
-import ./matching
+import ./refusals { Refusal }
 import ./runs { run_by_name }
 import ./samples { january, named_files }
 
@@ -32,8 +32,8 @@ test "each team is under its own manager of a shared name" {
   // In West, the third could also be under Jean-Luc Côté.
   expect run_by_name(
     named_files(positions.replace("O1,DG,Office", "W1,W,West"), listings)
-  ) fails matching.UnclearRows(unclear)
-    and unclear.problems.map(each => (each.line, each.problem)) == [
+  ) fails Refusal(refusal)
+    and refusal.problems.map(each => (each.line, each.problem)) == [
       (5, "Marie Roy could be employee 521 or 531"),
       (6, "Marie Roy could be employee 521 or 531"),
     ]

@@ -1,11 +1,11 @@
 // Tries the rules for kept rows on random departments, with some of the directory's rows marked.
 import random
 import ./jobs
-import ./matching { UnclearRows }
 import ./named_worlds { NamedWorld, with_own_names, with_shared_names }
+import ./plan
+import ./refusals { Refusal }
 import ./runs { Run, run, run_by_name, run_files }
 import ./worlds { Entry, Files, World, looping_lines, messy_world }
-import ./plan
 
 // `marks` says which of the world's entries are marked.
 pub data Marked { world: World, marks: List<Bool> }
@@ -247,8 +247,8 @@ test "where nobody shares a name, the corrections by name are those by number" (
 
 // A refusal for a loop takes a name that's shared, and a kept row that could be in a loop if
 // everyone of one name were one person.
-fn check_refusal(marked: Marked, named: NamedWorld, unclear: UnclearRows) {
-  first = unclear.problems[0]
+fn check_refusal(marked: Marked, named: NamedWorld, refusal: Refusal) {
+  first = refusal.problems[0]
   name = first.problem.cut_text("would run through ").1?.cut(',').0 else return
   everyone = List.filled_by(named.names.size, at => "e{at}")
   expect everyone.count(employee => named.name_of(employee) == name) > 1
@@ -274,8 +274,8 @@ fn check_refusal(marked: Marked, named: NamedWorld, unclear: UnclearRows) {
 
 fn check_second_run(marked: Marked, named: NamedWorld) {
   files = marked.add_notes(named.files())
-  first = run_by_name(files, keep: "note") catch UnclearRows(unclear) {
-    check_refusal(marked, named, unclear)
+  first = run_by_name(files, keep: "note") catch Refusal(refusal) {
+    check_refusal(marked, named, refusal)
     return
   }
 
@@ -287,7 +287,7 @@ fn check_second_run(marked: Marked, named: NamedWorld) {
   }
 
   again = Files { ..files, directory: first.corrected_file() }
-  second = run_by_name(again, keep: "note") catch UnclearRows(_) { return }
+  second = run_by_name(again, keep: "note") catch Refusal(_) { return }
   expect second.steps.is_empty()
 }
 

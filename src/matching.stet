@@ -1,28 +1,17 @@
 // Reads a directory that has names and no employee numbers, and works out whom each name means.
+//
+// Each name is read as the number of the only person who goes by it, or else as its placeholder.
+// Those that are shared are then replaced, first in the rows' own cells and then in the managers'.
 import ./directory { Directory, Identifier, Listing }
 import ./employees { Number }
 import ./glossary { Glossary }
-import ./known_names { KnownNames, Name }
-import ./labels
+import ./known_names { KnownNames, Name, is_placeholder }
+import ./labels { Labels }
 import ./managers
 import ./narrowing
+import ./refusals
 import ./sheet { InvalidInput }
 import ./staffing { PersonId, Staffing }
-
-// A name in a cell, and whom it has been found to mean.
-pub data Mention { written: Text, name: Name, is_shared: Bool, person: PersonId? }
-
-pub data Row {
-  line: Int,
-  number: Size,
-  own: Mention,
-  label: Text,
-  manager: Mention?,
-  is_marked: Bool,
-}
-
-// The rows that could each be for several people.
-pub data UnclearRows { problems: List<InvalidInput> }
 
 pub fn parse(
   text: Str,
@@ -31,113 +20,100 @@ pub fn parse(
   known: KnownNames,
   keep: Text? = none,
 ) -> Directory {
-  var rows = read_rows(text, known, keep)
-  right_teams = labels.right_teams(staff, glossary, listings(staff, rows))
-  match_shared_rows(edit rows, staff, narrowing.narrow(staff, known, right_teams, rows))
-  managers.match_if_right(
-    edit rows,
-    staff,
-    known,
-    labels.fit_all(staff, glossary, listings(staff, rows)),
-  )
+  var manager_cells = Map<Size, Text>()
+  var listings = read_listings(text, staff, known, keep, edit manager_cells)
+  right_teams = Labels(staff, glossary, listings).right_teams()
+  match_shared_rows(edit listings, staff, narrowing.narrow(staff, known, right_teams, listings))
 
-  // The teams depend on the managers, so they're worked out again if those may have changed.
+  // Now that every row has its person, they all have a say in what their labels stand for.
+  labels = Labels(staff, glossary, listings)
+  managers.match_if_right(edit listings, staff, known, labels)
+
+  // The teams depend on the managers, so these are only those of the managers found so far.
   identifier = Identifier.full_name(known, right_teams)
-  draft = to_directory(rows, staff, glossary, identifier)
-  if rows.all(row => managers.open_name(known, row) is none) { return draft }
+  if listings.any(listing => managers.open_name(listing) is not none) {
+    so_far = Directory(identifier, listings, Map(), labels.fit_all(staff, listings), glossary)
+    managers.match_in_team(edit listings, staff, known, so_far)
+  }
 
-  managers.match_in_team(edit rows, known, draft)
-  to_directory(rows, staff, glossary, identifier)
+  unmatched = unmatched_names(listings, manager_cells)
+  fits = labels.fit_all(staff, listings)
+  Directory(identifier, listings, unmatched, fits, glossary)
 }
 
-fn to_directory(
-  rows: [Row],
+// Records each manager cell that's read as a placeholder, by its row's index.
+fn read_listings(
+  text: Str,
   staff: Staffing,
-  glossary: Glossary,
-  identifier: Identifier,
-) -> Directory {
-  Directory(identifier, listings(staff, rows), unmatched_names(rows), staff, glossary)
-}
-
-// At first, a name only means someone if nobody else goes by it.
-fn read_rows(text: Str, known: KnownNames, keep: Text?) -> List<Row> {
-  var rows = List<Row>()
+  known: KnownNames,
+  keep: Text?,
+  edit manager_cells: Map<Size, Text>,
+) -> List<Listing> {
+  var listings = List<Listing>()
   sheet.each_row_with_marks(text, directory.columns_by_name, keep, row => {
-    rows.push(Row {
+    name = row.required("name")
+    var listing = Listing {
       line: row.line,
-      number: row.number,
-      own: Mention(known, row.required("name")),
+      row_number: row.number,
+      employee: known.number_for(staff, Name.of(name)),
+      name,
       label: row.required("team"),
-      manager: row.optional("manager").map(cell => Mention(known, cell)),
+      manager: none,
       is_marked: row.is_marked,
-    })
+    }
+
+    if row.optional("manager") is some(cell) {
+      manager_name = Name.of(cell)
+      manager = known.number_for(staff, manager_name)
+      if is_placeholder(manager) { manager_cells[listings.size] = cell }
+      if known.is_shared(manager_name) { listing.shared_manager = manager_name }
+      listing.manager = manager
+    }
+
+    listings.push(listing)
   })
 
-  rows
+  listings
 }
 
-fn Mention.new(known: KnownNames, written: Str) -> Mention {
-  name = Name.of(written)
-  Mention {
-    written,
-    name,
-    is_shared: known.is_shared(name),
-    person: if known.people_called(name) is [only] { only } else { none },
-  }
-}
-
-// Fails if several people remain for any row.
-fn match_shared_rows(edit rows: List<Row>, staff: Staffing, remaining: Map<Size, List<PersonId>>) {
+// Refuses the run if several people remain for any row.
+fn match_shared_rows(
+  edit listings: List<Listing>,
+  staff: Staffing,
+  remaining: Map<Size, List<PersonId>>,
+) {
   var problems = List<InvalidInput>()
   for at, people in remaining {
-    edit row = rows[at]
+    edit listing = listings[at]
     if people is [only] {
-      row.own.person = only
+      listing.employee = staff.people[only].employee
     } else {
       numbers = people.map(person => staff.people[person].written).join(" or ")
       problems.push(InvalidInput {
-        line: row.line,
-        problem: "{row.own.written} could be employee {numbers}",
+        line: listing.line,
+        problem: "{listing.name} could be employee {numbers}",
       })
     }
   }
 
-  if not problems.is_empty() { fail UnclearRows { problems } }
-}
-
-fn Mention.employee(self, staff: Staffing) -> Number {
-  staff.people[@person else return @name.placeholder()].employee
-}
-
-fn listings(staff: Staffing, rows: [Row]) -> List<Listing> {
-  rows.map(row => Listing {
-    line: row.line,
-    row_number: row.number,
-    employee: row.own.employee(staff),
-    name: row.own.written,
-    label: row.label,
-    manager: row.manager.map(manager => manager.employee(staff)),
-    shared_manager: if row.manager is some(manager) and manager.is_shared {
-      manager.name
-    } else {
-      none
-    },
-    is_marked: row.is_marked,
-  })
+  refusals.refuse(problems)
 }
 
 // Returns how each name that matches nobody is spelled in its first listing, or else in the first
 // listing under it.
-fn unmatched_names(rows: [Row]) -> Map<Number, Text> {
+fn unmatched_names(listings: [Listing], manager_cells: Map<Size, Text>) -> Map<Number, Text> {
   var spellings = Map<Number, Text>()
-  for row in rows { row.own.note_if_unmatched(edit spellings) }
-  for row in rows {
-    if row.manager is some(manager) { manager.note_if_unmatched(edit spellings) }
+  for listing in listings {
+    if is_placeholder(listing.employee) {
+      _ = spellings.get_or_insert(listing.employee, listing.name)
+    }
+  }
+
+  for at, cell in manager_cells {
+    if listings[at].manager is some(manager) and is_placeholder(manager) {
+      _ = spellings.get_or_insert(manager, cell)
+    }
   }
 
   spellings
-}
-
-fn Mention.note_if_unmatched(self, edit spellings: Map<Number, Text>) {
-  if @person is none { _ = spellings.get_or_insert(@name.placeholder(), @written) }
 }

@@ -1,12 +1,12 @@
-import ./matching { UnclearRows }
+import ./refusals { Refusal }
 import ./runs { run_by_name }
 import ./samples { named_files }
 import ./worlds { Files }
 
 // Returns the number that each of these rows is matched to, or else the problems.
 fn matched(files: Files, aliases: Str = "") -> List<Text> {
-  done = run_by_name(files, aliases) catch UnclearRows(unclear) {
-    return unclear.problems.map(each => "line {each.line}: {each.problem}")
+  done = run_by_name(files, aliases) catch Refusal(refusal) {
+    return refusal.problems.map(each => "line {each.line}: {each.problem}")
   }
 
   done.both.directory.listings[3..].map(listing => listing.employee)

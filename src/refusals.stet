@@ -2,10 +2,12 @@
 import ./comparison { Comparison }
 import ./directory { Listing, ListingId }
 import ./known_names { Name }
-import ./matching { UnclearRows }
 import ./names
 import ./plan { Plan }
 import ./sheet { InvalidInput }
+
+// The directory's rows that a run is refused for, in the order of their lines.
+pub data Refusal { problems: List<InvalidInput> }
 
 // Returns the plan, unless it rests on such a guess.
 pub fn checked_plan(both: Comparison) -> Plan {
@@ -15,9 +17,10 @@ pub fn checked_plan(both: Comparison) -> Plan {
   planned
 }
 
-fn refuse(problems: [InvalidInput]) {
+// Fails if there are any problems.
+pub fn refuse(problems: [InvalidInput]) {
   if not problems.is_empty() {
-    fail UnclearRows { problems: problems.sorted_by(each => each.line) }
+    fail Refusal { problems: problems.sorted_by(each => each.line) }
   }
 }
 

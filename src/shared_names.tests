@@ -1,7 +1,7 @@
 // Tries random departments in which many people share a name, against a plain model of the rules.
 import random
-import ./matching { UnclearRows }
 import ./named_worlds { NamedWorld, with_shared_names }
+import ./refusals { Refusal }
 import ./runs { Run, run, run_by_name }
 import ./worlds { Entry, Files, World, english }
 
@@ -45,8 +45,8 @@ fn run_unless_unclear(named: NamedWorld, files: Files) -> Run? {
     if people.size > 1 { expected.push((at + 2, people.sorted())) }
   }
 
-  done = run_by_name(files) catch UnclearRows(unclear) {
-    expect expected == unclear.problems.map(each => {
+  done = run_by_name(files) catch Refusal(refusal) {
+    expect expected == refusal.problems.map(each => {
       numbers = each.problem.cut_text(" could be employee ").1 else ""
       (each.line, numbers.split_text(" or ").map(number => copy number).sorted())
     })
