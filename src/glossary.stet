@@ -1,5 +1,6 @@
 // Recognizes a team's name in either language.
 import graph
+import ./linking { Word }
 import ./names
 import ./sheet
 
@@ -10,16 +11,16 @@ pub type Language = english | french
 // One that's in both columns has no language.
 type Term { concept: Int, language: Language? }
 
-pub type Glossary { terms: Map<List<Text>, Term>, longest_term: Int }
+pub type Glossary { terms: Map<List<Word>, Term>, longest_term: Int }
 
 pub fn Glossary.empty() -> Glossary { Glossary { terms: Map(), longest_term: 0 } }
 
 // A term may be a word, a phrase or a whole name, and may be on several rows.
 pub fn parse(text: Str) -> Glossary {
-  var terms = Map<List<Text>, Term>(), synonyms = graph.UnionFind.new(), longest_term = 0
+  var terms = Map<List<Word>, Term>(), synonyms = graph.UnionFind.new(), longest_term = 0
   sheet.each_row(text, ["english", "french"], row => {
     [english, french] = Language.all.map(language => {
-      words = unaccented(main_words(row.required(language.name)))
+      words = linking.as_term(linking.main_words(row.required(language.name)))
 
       // A placeholder such as a dash would make synonyms of all the terms beside it.
       if words.is_empty() { fail row.invalid("{language.name} has no words") }
@@ -38,113 +39,76 @@ pub fn parse(text: Str) -> Glossary {
   Glossary { terms, longest_term }
 }
 
-const linking_words: List<Text> = [
-  "and", "au", "aux", "de", "des", "du", "en", "et", "for", "la", "le", "les", "of", "pour", "the",
-  "to",
-]
-
-// These link words in "Accès à l'information" and "Minister's Office", but not in "D Division".
-const linking_letters: List<Text> = ["a", "d", "l", "s"]
-
-// Between two words, this surely links them. It's left among them, since a term may have it too.
-const link = "à"
-
-fn unaccented(words: [Text]) -> List<Text> { words.map(word => word.replace(link, "a")) }
-
-// Returns a name's words without the small ones that surely link them, unless it has no others. A
-// letter only does if an apostrophe joins it to a word, or it starts "à la" or "à l'".
-fn main_words(name: Str) -> List<Text> {
-  words = names.words_with_joins(name)
-  var kept = List<Text>()
-  for at, (word, is_joined) in words {
-    is_before_article = word is "a" | "à" and words.get(at + 1) is some(("la" | "l", _))
-    is_elided = is_joined and (linking_letters.has(word) or word == link)
-    if not (linking_words.has(word) or is_elided or is_before_article) { kept.push(word) }
-  }
-
-  if kept.is_empty() { kept = names.words(name) }
-  for at in 0..kept.size {
-    if kept[at] == link and not is_inside(kept, at) { kept[at] = "a" }
-  }
-
-  kept
-}
-
-fn is_inside(words: [Text], at: Int) -> Bool { 0 < at < words.size - 1 }
-
 // What the glossary makes of a name. It shares one of its `meanings` with its translations. Order
-// is left out, since English and French put terms in different orders.
-//
-// A name only has several meanings if a lone "a" in it may be "à" without its accent. The first
-// takes that for a letter.
-pub data Reading { meanings: List<Text>, sorted_words: List<Text>, language: Language? }
+// is left out, since English and French put terms in different orders. It only has several if it's
+// in doubt, as linking.stet describes, and then the first is the one with the letter.
+pub data Reading {
+  words: List<Word>,
+  sorted_words: List<Text>,
+  meanings: List<Text>,
+  language: Language?,
+}
 
 pub fn Reading.meaning(self) -> Text { @meanings[0] }
 
-pub fn Glossary.reading(self, name: Str) -> Reading {
-  words = main_words(name)
-  as_written = @read_words(words)
-  doubtful =
-    List.filled_by(words.size, at => at).filter(at => words[at] == "a" and is_inside(words, at))
-  if doubtful.is_empty() { return as_written }
-
-  var linked = copy words
-  for at in doubtful { linked[at] = link }
-
-  as_linked = @read_words(linked)
-  if as_linked.language == :english { return as_written }
-
-  // One may still be a letter, as in "Soutien a domicile du secteur A Est".
-  var meanings = Set.of(as_written.meanings)
-  for at in doubtful {
-    linked[at] = "a"
-    meanings.add(@read_words(linked).meaning())
-    linked[at] = link
-  }
-
-  meanings.add(as_linked.meaning())
-  Reading { ..as_linked, meanings: meanings.keys() }
+// Returns true if this name is in doubt, and the other can only mean what it does with the letter.
+pub fn Reading.has_letter_of(self, other: Reading) -> Bool {
+  @meanings.size > 1 and other.meanings == @meanings[..1]
 }
 
-pub fn Glossary.meaning(self, name: Str) -> Text { @reading(name).meaning() }
+pub fn Glossary.reading(self, name: Str) -> Reading {
+  words = linking.main_words(name)
+  (meaning, language) = @translate(words)
+  sorted_words = linking.sure_words(words.filter_map(word => word.text())).sorted()
+  as_written = Reading { words, sorted_words, meanings: [meaning], language }
+  doubts = linking.doubts(as_written.words)
+  if doubts.is_empty() { return as_written }
 
-// Gives each of these names one meaning. A lone "a" is taken for "à" if another of them shows that
-// it is: the same name with the accent, or a translation. Just leaving it out shows nothing.
+  @in_doubt(as_written, doubts)
+}
+
+// Adds the meanings that a name has with prepositions at these places, unless it's English.
+fn Glossary.in_doubt(self, take reading: Reading, doubts: [Int]) -> Reading {
+  (with_no_letter, language) = @translate(linking.with_prepositions(reading.words, doubts))
+  if language == :english { return reading }
+
+  // One may still be a letter, as in "Soutien a domicile du secteur A Est".
+  for letter in doubts {
+    others = doubts.filter(at => at != letter)
+    reading.meanings.push_unique(@translate(linking.with_prepositions(reading.words, others)).0)
+  }
+
+  reading.meanings.push_unique(with_no_letter)
+  Reading { ..reading, language }
+}
+
+// Returns what a name means if all the lone letters inside it link its words. It's a last resort.
+pub fn Glossary.loose_meaning(self, reading: Reading) -> Text {
+  @translate(linking.with_letters_linking(reading.words, reading.language == :english)).0
+}
+
+// Gives each of these names one meaning, where no official name can settle a doubt. Another of them
+// may: the same name with the accent, or a translation. Just leaving the word out shows nothing.
 pub fn Glossary.meanings_among(self, all: [Text]) -> Map<Text, Text> {
   readings = Map.of(all, name => (name, @reading(name)))
   var accented = Map<Text, Text>(), spellings = Map<Text, Set<List<Text>>>()
   for name, reading in readings {
     [only] = reading.meanings else continue
     spellings.get_or_insert(only, Set()).add(names.words(name))
-    if main_words(name).has(link) { accented[names.spelling(name)] = only }
+    if reading.words.has(:preposition) { accented[names.spelling(name)] = only }
   }
 
   Map.of(all, name => {
-    bare = names.words(name).filter(word => word != "a")
-    shared = readings[name].meanings.first_where(
+    bare = linking.sure_words(names.words(name))
+    translated = readings[name].meanings.first_where(
       meaning => spellings.get(meaning) is some(others) and others.any(other => other != bare)
     )
-    (name, accented.get(names.spelling(name)) else shared else readings[name].meaning())
+    (name, accented.get(names.spelling(name)) else translated else readings[name].meaning())
   })
 }
 
-// Returns what a name means if all the letters inside it link its words, as in "Soutien d equipe".
-pub fn Glossary.loose_meaning(self, name: Str) -> Text {
-  words = main_words(name)
-  is_english = @reading(name).language == :english
-  var kept = List<Text>()
-  for at, word in words {
-    if not (is_inside(words, at) and linking_letters.has(word)) {
-      kept.push(word)
-    } else if word == "a" and not is_english {
-      kept.push(link)
-    }
-  }
-
-  @read_words(kept).meaning()
-}
-
-fn Glossary.read_words(self, words: [Text]) -> Reading {
+// Returns what some words mean, and their language if their terms have just one.
+fn Glossary.translate(self, words: [Word]) -> (Text, Language?) {
   var concepts = List<Text>(), languages = List<Language>(), at = 0
   while at < words.size {
     if @first_term(words[at..]) is some((term, size)) {
@@ -152,27 +116,23 @@ fn Glossary.read_words(self, words: [Text]) -> Reading {
       if term.language is some(language) { _ = languages.push_unique(language) }
       at += size
     } else {
-      if words[at] != link { concepts.push(words[at]) }  // An unknown word stands for itself.
+      if words[at] is :plain(unknown) { concepts.push(unknown) }  // It stands for itself.
       at += 1
     }
   }
 
-  Reading {
-    meanings: [concepts.sorted().join(" ")],
-    sorted_words: words.filter(word => word is not ("a" | "à")).sorted(),
-    language: if languages is [only] { only } else { none },
-  }
+  (concepts.sorted().join(" "), if languages is [only] { only } else { none })
 }
 
 // Returns the longest term that `words` begins with, and how many of them it covers. A term may
-// have the links that are among them, or leave them out.
-fn Glossary.first_term(self, words: [Text]) -> (Term, Int)? {
+// have the prepositions that are among them, or leave them out, but can't end with one.
+fn Glossary.first_term(self, words: [Word]) -> (Term, Int)? {
   for size in reverse 1..min(2 * @longest_term, words.size) + 1 {
     phrase = words[..size]
-    if phrase[size - 1] == link { continue }
+    if phrase[size - 1] is :preposition { continue }
 
-    term = if phrase.has(link) {
-      @terms.get(unaccented(phrase)) else @terms.get(phrase.filter(word => word != link))
+    term = if phrase.has(:preposition) {
+      @terms.get(linking.as_term(phrase)) else @terms.get(phrase.filter(word => word is :plain(_)))
     } else {
       @terms.get(phrase)
     }

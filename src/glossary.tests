@@ -10,9 +10,10 @@ const terms = """
   Office,Cabinet
   """
 
-fn are_same(first: Str, second: Str) -> Bool {
-  glossary = parse(terms)
-  glossary.meaning(first) == glossary.meaning(second)
+// Returns true if a directory that has both names takes them for one team's.
+fn are_same(first: Text, second: Text) -> Bool {
+  meanings = parse(terms).meanings_among([first, second])
+  meanings[first] == meanings[second]
 }
 
 test "a name is recognized by its terms, in any order" {
@@ -32,7 +33,8 @@ test "different teams stay different" {
 }
 
 test "with no glossary, nothing is translated" {
-  expect Glossary.empty().meaning("Planning") != Glossary.empty().meaning("Planification")
+  meanings = Glossary.empty().meanings_among(["Planning", "Planification"])
+  expect meanings["Planning"] != meanings["Planification"]
 }
 
 test "a placeholder for a missing translation is refused" {

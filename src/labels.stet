@@ -53,7 +53,7 @@ pub fn Labels.right_teams(self) -> Map<Text, List<NameId>> {
     var choice = copy label
     teams[text] = ([label.name] + label.tied).flat_map(name => {
       choice.name = name
-      @names_meaning(@readings[name].meanings).filter(other => @fits(choice, other))
+      @names_like(@readings[name]).filter(other => @fits(choice, other))
     })
   }
 
@@ -66,31 +66,33 @@ pub fn Labels.new(staff: Staffing, glossary: Glossary, listings: [Listing]) -> L
   }
 
   var by_loose_meaning = Map<Text, List<NameId>>()
-  for id: NameId, name in staff.tree.unit_names {
+  for id: NameId, _ in staff.tree.unit_names {
     for meaning in labels.readings[id].meanings {
       labels.by_meaning.get_or_insert(meaning, []).push(id)
     }
 
-    by_loose_meaning.get_or_insert(glossary.loose_meaning(name), []).push(id)
+    by_loose_meaning.get_or_insert(glossary.loose_meaning(labels.readings[id]), []).push(id)
   }
 
   for label, members in listings.group_by(listing => listing.label) {
-    meanings = glossary.reading(label).meanings
+    reading = glossary.reading(label)
+    meanings = reading.meanings
     if staff.tree.find_name(label) is some(name) {
       labels.known[label] = Label { name, meanings, is_official_spelling: true }
       continue
     }
 
-    var candidates = labels.names_meaning(meanings)
+    var candidates = labels.names_like(reading)
 
     // Only one side may lose its letters, or "Sector A Support" would be "Sector D Support".
     if candidates.is_empty() {
-      loose = glossary.loose_meaning(label)
-      candidates =
-        labels.names_meaning([loose]).filter(name => labels.readings[name].meaning() == loose)
+      loose = glossary.loose_meaning(reading)
+      candidates = (labels.by_meaning.get(loose) else []).filter(
+        name => labels.readings[name].meaning() == loose
+      )
     }
 
-    if candidates.is_empty() { candidates = by_loose_meaning.get(meanings[0]) else [] }
+    if candidates.is_empty() { candidates = by_loose_meaning.get(reading.meaning()) else [] }
 
     best = best_names(staff, candidates, members)
     name = best.first() else continue
@@ -100,14 +102,13 @@ pub fn Labels.new(staff: Staffing, glossary: Glossary, listings: [Listing]) -> L
   labels
 }
 
-// Returns the official names that may have any of these meanings, in the file's order. But if an
-// "a" may be a letter, those that surely have that letter are first.
-fn Labels.names_meaning(self, meanings: [Text]) -> List<NameId> {
+// Returns the official names that share a meaning with a name, in the file's order. But a tie goes
+// to the letter, so those that have it are first.
+fn Labels.names_like(self, reading: Reading) -> List<NameId> {
   var found = Set<NameId>()
-  for meaning in meanings { found.extend(@by_meaning.get(meaning) else []) }
+  for meaning in reading.meanings { found.extend(@by_meaning.get(meaning) else []) }
 
-  found.keys()
-    .sorted_by(name => (meanings.size == 1 or @readings[name].meanings != meanings[..1], name))
+  found.keys().sorted_by(name => (not reading.has_letter_of(@readings[name]), name))
 }
 
 // If a label could be a translation of several official names, its members decide among them.

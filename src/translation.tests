@@ -57,7 +57,9 @@ test "two names match just if they have the same concepts" (seed: u64) {
   var rng = random.new(seed)
   terms = glossary.parse(glossary_file(edit rng))
   meanings = List.filled_by(20, _ => any_meaning(edit rng))
-  keys = meanings.map(meaning => terms.meaning(written(edit rng, meaning)))
+  labels = meanings.map(meaning => written(edit rng, meaning))
+  found = terms.meanings_among(labels)
+  keys = labels.map(label => found[label])
   expect keys.map(key => keys.find(key)) == meanings.map(meaning => meanings.find(meaning))
 }
 
