@@ -160,6 +160,10 @@ pub fn Pairing.set_apart(edit self, both: Comparison, people: Set<PersonId>) {
 
 // Returns none if nobody else is left to change.
 fn Regrouping.without(self, people: Set<PersonId>) -> Regrouping? {
+  claim every both: Comparison {
+    if @leaves_out_kept(both) and result is some(left) { left.leaves_out_kept(both) }
+  }
+
   match self {
     :renamed(transfer) => :renamed(try transfers_without([transfer], people).first())
     :merged(name, teams, transfers) => {
@@ -175,6 +179,12 @@ fn Regrouping.without(self, people: Set<PersonId>) -> Regrouping? {
 }
 
 fn transfers_without(transfers: [Transfer], people: Set<PersonId>) -> List<Transfer> {
+  claim every left in result {
+    every person in left.people {
+      any transfer in transfers { transfer.people.has(person) }
+    }
+  }
+
   transfers
     .map(transfer => Transfer {
       ..transfer,
