@@ -1,10 +1,7 @@
 import server/scenarios { CommandResult, write_file }
-import ./assignments
 import ./commands { on_machine, run_on }
-import ./glossary { Glossary }
-import ./plan
-import ./report
-import ./samples { date, findings, january }
+import ./runs { run_files }
+import ./samples { files_of, findings, january }
 
 const audit_under_ivy: [Str] = [
   "flo,Flo,Audit,ivy", "gus,Gus,Vérification,ivy", "hal,Hal,Audit,ivy",
@@ -53,7 +50,7 @@ test "a member whose line only fits their job elsewhere moves with the team that
 
 test "nor does a line to a colleague who is listed elsewhere for an assignment" {
   // Di and Ed are still listed under Cy, and Cy is listed at Policy.
-  tree = positions.parse("""
+  official = """
     position,reports_to,team,employee,name
     A,,Office,ann,Ann
     B,A,Policy,bo,Bo
@@ -63,10 +60,8 @@ test "nor does a line to a colleague who is listed elsewhere for an assignment" 
     E,C,Pay,ed,Ed
     F,P,Pay,flo,Flo
     G,P,Pay,gus,Gus
-    """)
-  all = assignments.parse("employee,kind,position,start,end\ncy,loan,B,{january}")
-  staff = Staffing(tree, all, date("2027-01-08"))
-  text = """
+    """
+  listed = """
     employee,name,team,manager
     ann,Ann,Office,
     bo,Bo,Policy,ann
@@ -76,8 +71,7 @@ test "nor does a line to a colleague who is listed elsewhere for an assignment" 
     flo,Flo,Pay,bo
     gus,Gus,Pay,bo
     """
-  both = Comparison(staff, directory.parse(text, staff, Glossary.empty()))
-  expect plan.make(both).steps.map(step => report.describe(both, step))
+  expect run_files(files_of(official, listed, "cy,loan,B,{january},")).numbered()
     == [`Moved: 4 people in "Pay", from Bo (bo) to Ann (ann). Change the manager of 2 of them.`]
 }
 
@@ -136,7 +130,7 @@ test "a move waits for the correction that keeps it from closing a loop" {
 
 test "a team goes to an acting manager who is listed under another acting manager" {
   // Flo acts as the head of Audit, and Gus as her deputy, to whom Pay now reports.
-  tree = positions.parse("""
+  official = """
     position,reports_to,team,employee,name
     A,,Office,ann,Ann
     HEAD,A,Audit,,
@@ -145,11 +139,8 @@ test "a team goes to an acting manager who is listed under another acting manage
     H,HEAD,Audit,hal,Hal
     G,H,Audit,gus,Gus
     C,DEPUTY,Pay,cy,Cy
-    """)
-  rows = "flo,acting,HEAD,{january}\ngus,acting,DEPUTY,{january}"
-  all = assignments.parse("employee,kind,position,start,end\n{rows}")
-  staff = Staffing(tree, all, date("2027-01-08"))
-  text = """
+    """
+  listed = """
     employee,name,team,manager
     ann,Ann,Office,
     flo,Flo,Audit,ann
@@ -157,19 +148,17 @@ test "a team goes to an acting manager who is listed under another acting manage
     hal,Hal,Audit,flo
     cy,Cy,Pay,hal
     """
-  both = Comparison(staff, directory.parse(text, staff, Glossary.empty()))
-  printed = report.render(both, plan.make(both))
+  assigned = "flo,acting,HEAD,{january},\ngus,acting,DEPUTY,{january},"
+  printed = run_files(files_of(official, listed, assigned)).printed
   expect printed.contains(`1. Moved: 1 person in "Pay", from Hal (hal) to Gus (gus).`)
   expect printed.contains("Gus (gus) is acting in DEPUTY")
 }
 
 test "or who acts as the head of their own team, and has its people listed under them" {
-  tree = positions.parse(samples.department.replace("POL,DM", "POL,AUD"))
-  all = assignments.parse("employee,kind,position,start,end\nflo,acting,AUD,{january}")
-  staff = Staffing(tree, all, date("2027-01-08"))
-  text = samples.directory_with(["gus,Gus,Audit,flo", "hal,Hal,Audit,flo"])
-  both = Comparison(staff, directory.parse(text, staff, glossary.parse(samples.terms)))
-  expect plan.make(both).steps.map(step => copy report.describe(both, step).cut('.').0)
+  official = samples.department.replace("POL,DM", "POL,AUD")
+  listed = samples.directory_with(["gus,Gus,Audit,flo", "hal,Hal,Audit,flo"])
+  files = files_of(official, listed, "flo,acting,AUD,{january},", samples.terms)
+  expect run_files(files).numbered().map(step => copy step.cut('.').0)
     == [`Moved: 2 people in "Policy", from Ann (ann) to Flo (flo)`]
 }
 

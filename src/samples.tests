@@ -86,6 +86,21 @@ pub fn findings(changes: [Str], assigned: Str = "", day: Str = "2027-01-08") -> 
   plan.make(both).steps.map(step => report.describe(both, step))
 }
 
+// Each row of `assigned` is employee,kind,position,start,end,name.
+pub fn files_of(
+  official: Str,
+  listed: Str,
+  assigned: Str = "",
+  words: Str = "english,french",
+) -> Files {
+  Files {
+    positions: official,
+    directory: listed,
+    assignments: "employee,kind,position,start,end,name\n{assigned}",
+    glossary: words,
+  }
+}
+
 // Returns the files of a department that has these rows as well as its head office, East and West.
 pub fn branch_files(position_rows: Str, listing_rows: Str, assigned: Str = "") -> Files {
   Files {

@@ -1,5 +1,6 @@
 // Examples in which East's Administration has gone to West, which has one already. The two are then
 // sections of one team.
+import ./branches { findings, vacant, west }
 import ./runs { run_files }
 import ./samples { branch_files, january }
 
@@ -9,25 +10,10 @@ const east = """
   EA2,EA,Administration,12,Cal
   """
 
-const west = """
-  WA,W,Administration,20,Dee
-  WA1,WA,Administration,21,Eli
-  WA2,WA,Administration,22,Fay
-  """
-
 // Each of these people is a section by themselves.
 const gil = "G,W,Administration,31,Gil"
 const hal = "H,W,Administration,32,Hal"
 const ivy = "I,W,Administration,33,Ivy"
-
-// Returns a section with its manager's position vacant.
-fn vacant(section: Str) -> Text { section.replace("10,Al", ",").replace("20,Dee", ",") }
-
-// `people` has each listing as "employee>manager".
-fn findings(sections: [Str], people: Str, assigned: Str = "") -> List<Text> {
-  listings = people.words().map(pair => pair.replace(">", ",Someone,Administration,"))
-  run_files(branch_files(sections.join("\n"), listings.join("\n"), assigned)).numbered()
-}
 
 // Returns the finding for some people who went from East to West.
 fn moved(size: Int, whose: Str) -> Text {
@@ -65,14 +51,14 @@ test "even if its manager is on loan under one of its own people" {
 test "so has one that was under someone in the other who has left" {
   expect findings([east, west], "10>23 11>10 12>10 20>3 21>20 22>20 23>20") == [
     moved(3, "Al (10)").replace("Omar (2)", "employee 23"),
-    "Someone (23): remove line 11. They hold no position.",
+    "Someone (23): remove line 12. They hold no position.",
   ]
 }
 
 test "a section whose own manager has left hasn't moved" {
   expect findings([vacant(east), vacant(west)], "10>3 11>10 12>10 21>3 22>3") == [
     `New manager: 2 people in "Administration", from employee 10 to Sara (3). Change the manager of 2 of them.`,
-    "Someone (10): remove line 5. They hold no position.",
+    "Someone (10): remove line 6. They hold no position.",
   ]
 }
 
