@@ -1,9 +1,8 @@
 import server/scenarios { CommandResult, write_file }
 import ./commands { on_machine, refused, reported, run_on }
-import ./keeping { keeping, with_notes }
 import ./refusals { Refusal }
-import ./runs { run_by_name, run_files }
-import ./samples { january, named_files }
+import ./runs { keeping, run_by_name, run_files }
+import ./samples { january, named_files, with_notes }
 import ./worlds { Files }
 
 const cy_under_di = "cy,Cy,Payroll,di,keep"

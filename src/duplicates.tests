@@ -3,7 +3,7 @@
 import random
 import server/scenarios
 import ./commands { led_payroll, on_machine, refused, run_on }
-import ./marks { Marked, marked_world }
+import ./marked_worlds { Marked, marked_world }
 import ./named_worlds { with_own_names }
 import ./refusals { Refusal }
 import ./runs { run_by_name, run_files }

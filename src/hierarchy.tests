@@ -1,4 +1,5 @@
-import ./worlds { Entry, looping_lines }
+import ./loops { looping_lines }
+import ./worlds { Entry }
 
 type Employee = Int where 0 <= it < 6
 

@@ -1,5 +1,6 @@
 // Tries rule 1 of NOTES.md on random departments: a team that moved intact is reported once.
 import random { Rng }
+import ./loops { possible_loops }
 import ./runs { Run, run }
 import ./worlds { Entry, Posting, World, english, head_count }
 
@@ -181,14 +182,7 @@ fn Scene.moves_alone(self, entry: Entry) -> Bool {
 // that loop comes first, and rules.tests tries it.
 fn Scene.may_loop_through_loner(self) -> Bool {
   loners = @stale().filter(entry => @moves_alone(entry)).map(entry => entry.employee)
-  everyone = List.filled_by(@world.jobs.size + 1, number => "e{number}")
-  possible = everyone.flat_map(employee => {
-    listed = @world.entries.filter(entry => entry.employee == employee and @world.is_right(entry))
-    lines = everyone.map(manager => Entry { employee, team: "", manager })
-    if listed.is_empty() { lines.filter(line => @world.allows(line)) } else { listed }
-  })
-
-  not loners.is_empty() and worlds.looping_lines(possible).any(line => loners.has(line.0))
+  not loners.is_empty() and possible_loops(@world).any(line => loners.has(line.0))
 }
 
 // With an assignment, the line of a section of one may be right without saying whether it stayed:

@@ -1,10 +1,10 @@
 // A row has to fit one job, usual or temporary. Tries examples, and then random departments.
-import random
 import server/scenarios { write_file }
 import ./commands { led_payroll, on_machine, reported, run_on }
+import ./loops { allowed_lines, looping_lines }
 import ./runs { run, run_files }
 import ./samples { branch_files, findings, january }
-import ./worlds { Entry, World, english, looping_lines }
+import ./worlds { World, mixed_world }
 
 // Ed of Payroll acts in Policy, under Ivy.
 fn for_ed(rows: [Str]) -> List<Text> { findings(rows, "ed,acting,POL1,{january},") }
@@ -88,23 +88,6 @@ test "someone who is listed in their usual team is corrected to their usual mana
   })
 }
 
-// Each row's team and manager are drawn apart, from the usual directory and from today's.
-pub fn mixed_world(seed: u64) -> World {
-  var rng = random.new(seed), world = worlds.tidy_world(edit rng)
-  for _ in 0..1 + rng.below(4) { world.add_postings(edit rng) }
-  if rng.below(3) == 0 { world.share_names(edit rng) }
-
-  today = world.entries_as_assigned()
-  for edit entry in world.entries {
-    shown = today.first_where(other => other.employee == entry.employee) else continue
-    if rng.below(2) == 0 { entry.team = shown.team }
-    if rng.below(2) == 0 { entry.manager = shown.manager }
-  }
-
-  if rng.below(2) == 0 { world.damage(edit rng) }
-  world
-}
-
 test "every corrected row fits one job, and a second run finds nothing" (seed: u64) {
   world = mixed_world(seed)
   after = World { ..world, entries: run(world).result() }
@@ -112,19 +95,11 @@ test "every corrected row fits one job, and a second run finds nothing" (seed: u
   expect run(after).steps.is_empty()
 }
 
-// Returns true if any of the lines that people may have, from either job, could form a loop.
-fn could_loop(world: World) -> Bool {
-  everyone = List.filled_by(world.jobs.size + 1, number => "e{number}")
-  lines =
-    everyone.flat_map(employee => everyone.map(manager => Entry { employee, team: "", manager }))
-  not looping_lines(lines.filter(line => world.allows(line))).is_empty()
-}
-
 test "a right team stays, and so does a manager of the same job, unless there may be a loop" (
   seed: u64,
 ) {
   world = mixed_world(seed)
-  if could_loop(world) { return }
+  if not looping_lines(allowed_lines(world)).is_empty() { return }
 
   for row in run(world).result() {
     [before] = world.entries.filter(entry => entry.employee == row.employee) else continue

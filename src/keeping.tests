@@ -2,30 +2,8 @@
 import server/scenarios { CommandResult }
 import ./commands { led_payroll, on_machine, reported, run_on, vacant_payroll }
 import ./refusals { Refusal }
-import ./runs { Run, run_by_name, run_files }
-import ./samples { department, directory_with, january, named_files, terms }
-import ./worlds { Files }
-
-pub fn with_notes(files: Files) -> Files {
-  lines = files.directory.lines()
-  rows = lines[1..].map(row => if row.ends_with(",keep") { "{row}\n" } else { "{row},\n" })
-  Files { ..files, directory: "{lines[0]},note\n{rows.join("")}" }
-}
-
-// Also expects a second run to find nothing.
-pub fn keeping(changes: [Str], assigned: Str = "") -> Run {
-  files = with_notes(Files {
-    positions: department,
-    assignments: "employee,kind,position,start,end,name\n{assigned}",
-    directory: directory_with(changes),
-    glossary: terms,
-  })
-
-  done = run_files(files, keep: "note")
-  expect run_files(Files { ..files, directory: done.corrected_file() }, keep: "note").steps
-    .is_empty()
-  done
-}
+import ./runs { keeping, run_by_name }
+import ./samples { january, named_files, with_notes }
 
 test "a kept row stays, though its person or its manager has left" {
   done = keeping(["jo,Jo,Old,zed,keep", "zed,Zed,Policy,ivy", "yan,Yan,Policy,zed,keep"])

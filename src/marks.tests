@@ -1,79 +1,12 @@
 // Tries the rules for kept rows on random departments, with some of the directory's rows marked.
 import random
-import ./jobs
+import ./loops { allowed_lines, could_lead_to, looping_lines }
+import ./marked_worlds { Marked, marked_world, tangled_world }
 import ./named_worlds { NamedWorld, with_own_names, with_shared_names }
 import ./plan
 import ./refusals { Refusal }
 import ./runs { Run, run, run_by_name, run_files }
-import ./worlds { Entry, Files, World, looping_lines, messy_world }
-
-// `marks` says which of the world's entries are marked.
-pub data Marked { world: World, marks: List<Bool> }
-
-// Many people have two jobs, and a marked row is often under someone who belongs below it.
-pub fn tangled_world(seed: u64) -> Marked {
-  var rng = random.new(seed ^ 1), world = jobs.mixed_world(seed), marks = List<Bool>()
-  odds = 3 + rng.below(5)
-  for at in 0..world.entries.size {
-    marks.push(rng.below(odds) == 0)
-    if rng.below(if marks[at] { 1 } else { 6 }) > 0 { continue }
-
-    below = world.entries.filter(other => {
-      world.allows(Entry { ..other, team: "", manager: world.entries[at].employee })
-    })
-
-    world.entries[at].manager = if below.is_empty() or rng.below(3) == 0 {
-      world.anyone(edit rng)
-    } else {
-      below[rng.below(below.size)].employee
-    }
-  }
-
-  Marked { world, marks }
-}
-
-pub fn marked_world(seed: u64) -> Marked {
-  if seed % 3 == 0 { return tangled_world(seed) }
-
-  var rng = random.new(seed ^ 1), world = messy_world(seed, has_namesakes: rng.below(2) == 0)
-  if rng.below(2) == 0 { world.damage(edit rng) }
-
-  odds = 2 + rng.below(5)
-  Marked { marks: world.entries.map(_ => rng.below(odds) == 0), world }
-}
-
-fn Marked.without_marked_duplicates(take self) -> Marked {
-  for at, entry in @world.entries {
-    if @world.entries.count(other => other.employee == entry.employee) > 1 { @marks[at] = false }
-  }
-
-  self
-}
-
-pub fn Marked.add_notes(self, files: Files) -> Files {
-  rows = files.directory.lines()
-  var directory = "{rows[0]},Note\n"
-  for at, is_marked in @marks {
-    note = if is_marked { "\" row {at}\"" } else { " " }
-    directory.add("{rows[at + 1]},{note}\n")
-  }
-
-  Files { ..files, directory }
-}
-
-pub fn Marked.files(self) -> Files { @add_notes(@world.files()) }
-
-pub fn Marked.run(self) -> Run { run_files(@files(), keep: "note") }
-
-// Returns the index of each person's first marked entry.
-fn Marked.kept(self) -> List<Int> {
-  var first = Map<Text, Int>()
-  for at, entry in @world.entries {
-    if @marks[at] { _ = first.get_or_insert(entry.employee, at) }
-  }
-
-  first.values()
-}
+import ./worlds { Entry, Files, World }
 
 test "the kept rows are the same at the end, byte for byte, and nobody is counted or listed twice" (
   seed: u64,
@@ -129,14 +62,6 @@ test "every other row ends under a listed manager who is right, unless the repor
   }
 }
 
-// Returns true if someone's lines lead up to `top`. A visitor who isn't listed would be added.
-fn could_lead_to(world: World, rows: [Entry], employee: Text, top: Text) -> Bool {
-  added = world.entries_as_assigned()
-    .filter(entry => rows.all(row => row.employee != entry.employee) and entry.employee != top)
-  looping_lines(rows + added + [Entry { employee: top, team: "", manager: employee }])
-    .has((top, employee))
-}
-
 // Checks that each right line or team that a run changes would otherwise be in a loop.
 fn expect_no_needless_change(world: World, done: Run) {
   after = done.result()
@@ -148,12 +73,10 @@ fn expect_no_needless_change(world: World, done: Run) {
     if world.is_right(before) {
       expect could_lead_to(world, others, before.manager, row.employee)
     } else if row.team != before.team {
-      expect List
-        .filled_by(world.jobs.size + 1, number => Entry { ..before, manager: "e{number}" })
-        .any(
-          choice => world.allows(choice)
-            and could_lead_to(world, others, choice.manager, row.employee)
-        )
+      expect world.everyone().any(manager => {
+        world.allows(Entry { ..before, manager })
+          and could_lead_to(world, others, manager, row.employee)
+      })
     }
   }
 }
@@ -250,23 +173,16 @@ test "where nobody shares a name, the corrections by name are those by number" (
 fn check_refusal(marked: Marked, named: NamedWorld, refusal: Refusal) {
   first = refusal.problems[0]
   name = first.problem.cut_text("would run through ").1?.cut(',').0 else return
-  everyone = List.filled_by(named.names.size, at => "e{at}")
-  expect everyone.count(employee => named.name_of(employee) == name) > 1
+  expect marked.world.everyone().count(employee => named.name_of(employee) == name) > 1
   expect marked.marks[first.line - 2]
 
-  by_name = everyone
-    .flat_map(employee => everyone.map(manager => Entry { employee, team: "", manager }))
-    .filter(
-      line => marked.world.allows(line) or marked.kept().any(at => {
-        marked.world.entries[at].employee == line.employee
-          and marked.world.entries[at].manager == line.manager
-      })
-    )
-    .map(line => Entry {
+  by_name = (allowed_lines(marked.world) + marked.kept().map(at => marked.world.entries[at])).map(
+    line => Entry {
       ..line,
       employee: named.name_of(line.employee),
       manager: named.name_of(line.manager),
-    })
+    }
+  )
 
   row = marked.world.entries[first.line - 2]
   expect looping_lines(by_name).has((named.name_of(row.employee), named.name_of(row.manager)))

@@ -1,6 +1,6 @@
 import server/scenarios
 import ./commands { on_machine, reported, run_on }
-import ./keeping { keeping }
+import ./runs { keeping }
 
 test "the steps are in their usual order, wherever a kept row is listed" {
   others: List<Str> = ["di,Di,Payroll,ed", "jo,Jo,Policy,bo", "zed,Zed,Policy,ivy"]

@@ -1,5 +1,5 @@
 // The proofs are about `rows_after`. This checks that the corrected file has those rows.
-import ./marks { marked_world }
+import ./marked_worlds { marked_world }
 import ./plan { Step }
 import ./runs { run }
 import ./worlds { Entry, messy_world }

@@ -1,9 +1,10 @@
 // Tries each rule in NOTES.md on random departments, from the files in to the corrected file out.
 import random
+import ./loops { looping_lines, possible_loops }
 import ./plan { Step }
 import ./report
 import ./runs { run }
-import ./worlds { Entry, Posting, World, looping_lines, messy_world }
+import ./worlds { Entry, Posting, World, messy_world }
 
 test "a team that moved intact is reported once, whatever other teams are called" (seed: u64) {
   var rng = random.new(seed), world = worlds.tidy_world(edit rng)
@@ -166,15 +167,7 @@ test "a line is corrected just if nothing allows it that day, or it leads into a
   after = run(world).result()
   expect after.all(entry => world.allows(entry))
 
-  // The loop may go through a line that would replace a wrong one, or be given to a visitor.
-  everyone = List.filled_by(world.jobs.size + 1, number => "e{number}")
-  possible = everyone.flat_map(employee => {
-    listed = world.entries.filter(entry => entry.employee == employee and world.is_right(entry))
-    lines = everyone.map(manager => Entry { employee, team: "", manager })
-    if listed.is_empty() { lines.filter(line => world.allows(line)) } else { listed }
-  })
-
-  has_loop = not looping_lines(possible).is_empty()
+  has_loop = not possible_loops(world).is_empty()
   for entry in world.entries {
     is_unchanged = after.any(row => row.employee == entry.employee and row.manager == entry.manager)
     expect if world.is_right(entry) { is_unchanged or has_loop } else { not is_unchanged }

@@ -1,4 +1,4 @@
-// Runs the program on a random department, from the files in to the report and corrected file out.
+// Runs the program on a department, from the files in to the report and corrected file out.
 import ./assignments
 import ./comparison { Comparison }
 import ./corrected
@@ -10,7 +10,7 @@ import ./plan { Step }
 import ./positions
 import ./refusals
 import ./report
-import ./samples { date }
+import ./samples { date, department, directory_with, files_of, terms, with_notes }
 import ./staffing { Staffing }
 import ./worlds { Entry, Files, World }
 
@@ -32,6 +32,16 @@ pub fn run_by_name(files: Files, alias_rows: Str = "", keep: Text? = none) -> Ru
   known = known_names.with_aliases(staff, "employee,name\n{alias_rows}")
   listed = matching.parse(files.directory, staff, glossary.parse(files.glossary), known, keep)
   reconcile(files.directory, staff, listed)
+}
+
+// Runs the sample department with these changes, where a row that ends in ",keep" is marked. Also
+// expects a second run to find nothing.
+pub fn keeping(changes: [Str], assigned: Str = "") -> Run {
+  files = with_notes(files_of(department, directory_with(changes), assigned, terms))
+  done = run_files(files, keep: "note")
+  expect run_files(Files { ..files, directory: done.corrected_file() }, keep: "note").steps
+    .is_empty()
+  done
 }
 
 fn staff_in(files: Files) -> Staffing {

@@ -148,3 +148,10 @@ pub fn named_files(position_rows: Str, listing_rows: Str, assigned: Str = "") ->
     glossary: "english,french\nPay,Paie\n",
   }
 }
+
+// Adds a column of notes to the directory. A row that ends in ",keep" is marked there.
+pub fn with_notes(files: Files) -> Files {
+  lines = files.directory.lines()
+  rows = lines[1..].map(row => if row.ends_with(",keep") { "{row}\n" } else { "{row},\n" })
+  Files { ..files, directory: "{lines[0]},note\n{rows.join("")}" }
+}

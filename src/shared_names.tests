@@ -1,12 +1,13 @@
 // Tries random departments in which many people share a name, against a plain model of the rules.
 import random
+import ./loops { looping_lines }
 import ./named_worlds { NamedWorld, with_shared_names }
 import ./refusals { Refusal }
 import ./runs { Run, run, run_by_name }
 import ./worlds { Entry, Files, World, english }
 
 fn staff_called(named: NamedWorld, employee: Str) -> List<Text> {
-  List.filled_by(named.names.size, at => "e{at}").filter(other => {
+  named.world.everyone().filter(other => {
     is_here =
       named.world.position_held(other) is not none or named.world.posting_of(other) is not none
     is_here and named.name_of(other) == named.name_of(employee)
@@ -112,8 +113,7 @@ test "each name means whom the rules say, and a run is refused just if several r
         }
       })
 
-      expect found == only
-        or (found == "" and worlds.looping_lines(lines).any(line => line.1 == only))
+      expect found == only or (found == "" and looping_lines(lines).any(line => line.1 == only))
     } else {
       expect found == ""
     }

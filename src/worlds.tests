@@ -210,6 +210,9 @@ pub fn World.may_manage(self, position: Int?, manager: Str) -> Bool {
   not is_there and @may_manage(@jobs[at].parent, manager)
 }
 
+// The last of these holds no position.
+pub fn World.everyone(self) -> List<Text> { List.filled_by(@jobs.size + 1, number => "e{number}") }
+
 // This may be an employee who holds no position.
 pub fn World.anyone(self, edit rng: Rng) -> Text { "e{rng.below(@jobs.size + 1)}" }
 
@@ -253,22 +256,21 @@ pub fn messy_world(seed: u64, has_namesakes: Bool) -> World {
   world
 }
 
-// Returns the lines that are part of a loop. Every row counts, even a duplicate.
-pub fn looping_lines(entries: [Entry]) -> Set<(Text, Text)> {
-  Set.of(
-    entries
-      .filter(entry => {
-        var above = Set.of([entry.manager])
-        for _ in entries {
-          for other in entries {
-            if above.has(other.employee) { above.add(other.manager) }
-          }
-        }
+// Each row's team and manager are drawn apart, from the usual directory and from today's.
+pub fn mixed_world(seed: u64) -> World {
+  var rng = random.new(seed), world = tidy_world(edit rng)
+  for _ in 0..1 + rng.below(4) { world.add_postings(edit rng) }
+  if rng.below(3) == 0 { world.share_names(edit rng) }
 
-        above.has(entry.employee)
-      })
-      .map(entry => (entry.employee, entry.manager))
-  )
+  assigned = world.entries_as_assigned()
+  for edit entry in world.entries {
+    shown = assigned.first_where(other => other.employee == entry.employee) else continue
+    if rng.below(2) == 0 { entry.team = shown.team }
+    if rng.below(2) == 0 { entry.manager = shown.manager }
+  }
+
+  if rng.below(2) == 0 { world.damage(edit rng) }
+  world
 }
 
 pub fn World.files(self) -> Files {
