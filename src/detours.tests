@@ -16,12 +16,12 @@ test "a change that would close a loop through a kept row is held back, and the 
   expect done.printed.contains("{di_held_back}  Kept as listed, ")
 }
 
-test "that's so too if the loop would go through a kept row for someone who doesn't work here" {
+test "a change is held back if its loop would go through a kept row for someone who doesn't work here" {
   done = keeping(["cy,Cy,Payroll,zed,keep", "zed,Zed,Payroll,di,keep", "di,Di,Payroll,bo"])
   expect done.steps.is_empty() and done.printed.contains(di_held_back)
 }
 
-test "the rest of the row is corrected, and so is the rest of a team that moved" {
+test "when someone is held back, the rest of their row and of their team's move is still corrected" {
   expect keeping([cy_under_di, "di,Di,Policy,ivy"]).numbered()
     == [`Di (di): change team from "Policy" to "Payroll".`]
   expect keeping([
@@ -44,7 +44,7 @@ test "someone who can't stay where they are goes to the nearest manager above wh
     == [`Di (di): add to "Payroll", reporting to nobody.`]
 }
 
-test "by name, that passes over a manager whose name is shared" {
+test "by name, someone who is held back isn't put under a manager whose name is shared" {
   files = named_files(
     "E1,E,East,4,Al Roy\nE2,E1,East,5,Mei Chen\nW1,W,West,6,Omar Haddad",
     "Al Roy,East,Mei Chen,keep\nOmar Haddad,West,Jean-Luc Côté",
@@ -54,7 +54,7 @@ test "by name, that passes over a manager whose name is shared" {
     == [`Mei Chen (5): add to "East", reporting to Hélène Gagnon (1).`]
 }
 
-test "another manager who is right is used if there is one" {
+test "nobody is held back who has another right manager that makes no loop" {
   done = keeping(["jo,Jo,Policy,cy,keep", "cy,Cy,Payroll,ed"], "jo,acting,FIN,{january},")
   expect done.numbered() == ["Cy (cy): change manager from Ed (ed) to Bo (bo)."]
   expect not done.printed.contains("can't be listed")
@@ -109,19 +109,19 @@ test "a loop is refused for a shared name anywhere in it, and not for one beside
   expect refused_for(files) == List<Text>.filled(expected, "5 {name}")
 }
 
-test "so is one through either of two managers of one name who are both right" {
+test "a loop through either of two right managers of one name is refused" {
   positions = "A,E,Pay,4,Al Roy\nB,A,Pay,5,Li Wu\nW1,W,West,6,Al Roy"
   listings = "Al Roy,Pay,Omar Haddad\nAl Roy,West,Li Wu,keep\nLi Wu,Pay,Omar Haddad"
   expect refused_for(named_files(positions, listings, "6,acting,A,{january},")) == ["6 Al Roy"]
 }
 
-test "but not one that the directory may already have, if no correction depends on it" {
+test "a loop with a shared name isn't refused if it may be there already and no correction depends on it" {
   positions = "E1,E,East,4,Al Roy\nE2,E1,East,5,Li Wu\nW1,W,West,6,Li Wu"
   listings = "Al Roy,East,Li Wu,keep\nLi Wu,East,Al Roy\nLi Wu,West,Jean-Luc Côté"
   expect run_by_name(with_notes(named_files(positions, listings)), keep: "note").steps.is_empty()
 }
 
-test "under such a loop, a shared name is still read as the manager who makes no other" {
+test "under a loop that stays, a shared name is still read as the manager who makes no other" {
   // Mei may be under either Al Roy, but the one in Tax is on loan under her.
   positions = "A,E,Pay,4,Al Roy\nA1,A,Pay,8,Li Wu\nB,A,Tax,5,Al Roy\nC,B,Law,6,Mei Chen"
   listings = "Al Roy,Pay,Li Wu,keep\nLi Wu,Pay,Al Roy\nAl Roy,Law,Mei Chen\nMei Chen,Law,Al Roy"
@@ -199,7 +199,7 @@ test "by name, a loop that would be broken by a line to the same name is refused
     and refusal.problems.all(each => each.problem.contains("would run through Al"))
 }
 
-test "and so is one that's only there until a line which gave way is put back" {
+test "by name, a loop is refused even if it's only there until a line which gave way is put back" {
   files = small_files(
     "0>:A:Vi 1>0:A:Bo 2>1:A:Cy 3>2:A:Di 4>2:B:Di 6>2:A:Ed",
     "7,acting,2 6,acting,0 0,acting,4",

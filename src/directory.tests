@@ -88,7 +88,7 @@ test "under a shared translation, a manager who has left is in the team of their
   expect last_name("cy,Cy,Sécurité,x\nx,X,Sécurité,") == "Security"
 }
 
-test "and someone on loan between the two is in the usual one, unless their line shows the loan" {
+test "under a shared translation, someone on loan is in their usual team unless their line shows it" {
   loan = "bo,loan,B1,{samples.january}"
   expect last_name("bo,Bo,Sécurité,{each("ann", "x")}", loan) == "Safety"
   expect last_name("bo,Bo,Sécurité,cy", loan) == "Security"

@@ -28,7 +28,7 @@ test "a number that's mistyped as a colleague's is refused" with scenarios {
   })
 }
 
-test "so are contractors who share a number, if one of them would be kept" with scenarios {
+test "contractors who share a number are refused, if one of them would be kept" with scenarios {
   listed = """
     employee,name,team,manager,note
     N/A,Sam Lee,Payroll,3,
@@ -47,7 +47,7 @@ test "so are contractors who share a number, if one of them would be kept" with 
   })
 }
 
-test "by name, so is a marked student with the name of someone on the staff" with scenarios {
+test "by name, a marked student with the name of someone on the staff is refused" with scenarios {
   listed = """
     name,team,manager,note
     Dana Fox,Office,,

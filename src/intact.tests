@@ -151,7 +151,7 @@ test "teams that moved intact are each reported once, and again if they were ren
   check_moves(seed, has_postings: false)
 }
 
-test "that's so whichever assignments the directory shows, unless one allows the old line" (
+test "an intact move is reported once whichever assignments are shown, unless one allows the old line" (
   seed: u64,
 ) {
   check_moves(seed, has_postings: true)
@@ -199,7 +199,9 @@ fn Scene.has_unplaced_loner(self) -> Bool {
   })
 }
 
-test "so is a team that moved beside one of its name, whether or not that moved too" (seed: u64) {
+test "a team that moved beside one of its name is reported once, whether or not that moved too" (
+  seed: u64,
+) {
   var rng = random.new(seed), world = worlds.tidy_world(edit rng, max_size: 20)
   if each(false, true) { world.add_postings(edit rng) }
 

@@ -18,7 +18,7 @@ test "if the team is right for one job, the manager is corrected to that job's" 
   ]
 }
 
-test "if it's right for neither, it follows a right manager, or else both are today's" {
+test "a team that's right for neither job follows a right manager, or else both are today's" {
   expect for_ed(["ed,Ed,Audit,cy"]) == [`Ed (ed): change team from "Audit" to "Payroll".`]
   expect for_ed(["ed,Ed,Audit,ivy"]) == [`Ed (ed): change team from "Audit" to "Policy".`]
   expect for_ed(["ed,Ed,Audit,di"])
@@ -32,7 +32,7 @@ test "someone who goes with a renamed team gets that job's manager, and no loop 
   ]
 }
 
-test "if it's right for both, either manager is accepted, and a wrong one is corrected to today's" {
+test "a team that's right for both jobs takes either manager, and a wrong one becomes today's" {
   (east, west, label) = each(("Pay", "Pay", "Pay"), ("Safety", "Security", "Sécurité"))
   for (manager, expected) in [("2", 0), ("3", 0), ("9", 1)] {
     var files = branch_files(

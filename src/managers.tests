@@ -58,20 +58,20 @@ test "a shared name that's right for neither matches nobody" {
   ]
 }
 
-test "of two who are right, the one who is listed is meant" {
+test "of two right managers of one name, the one who is listed is meant" {
   positions = "H,E,Pay,511,Marie Roy\nT,H,Tax,521,Marie Roy\nT1,T,Tax,12,Cy Ng"
   listings = "Marie Roy,Pay,Omar Haddad\nCy Ng,Tax,Marie Roy"
   expect run_by_name(named_files(positions, listings, "521,loan,,{january},")).numbered() == []
 }
 
-test "of two who are listed, the one who needs no explanation is meant" {
+test "of two listed managers of one name, the one who needs no explanation is meant" {
   positions = "H,E,Pay,511,Marie Roy\nM,H,Pay,12,Cy Ng\nA,W,Audit,521,Marie Roy"
   listings = "Marie Roy,Pay,Omar Haddad\nCy Ng,Pay,Marie Roy\nMarie Roy,Audit,Jean-Luc Côté"
   done = run_by_name(named_files(positions, listings, "521,acting,H,{january},"))
   expect done.steps.is_empty() and not done.printed.contains("Explained")
 }
 
-test "but not if that would make a loop" {
+test "of two listed managers of one name, one who would make a loop isn't meant" {
   // Cy acts above Marie in Pay, and the other Marie is above them both.
   positions = """
     F,E,Finance,521,Marie Roy
@@ -100,7 +100,7 @@ test "a shared name that's wrong means the only one in the row's team, in either
   ]
 }
 
-test "with two in the team it matches nobody, and is spelled as in the first listing under it" {
+test "a wrong name that two in the team share matches nobody, and is spelled as first listed" {
   positions = "{promoted}\nM3,H,Pay,511,Marie Roy\nM4,M2,Pay,521,Marie Roy"
   listings = """
     Marie Roy,Pay,Bea Wu

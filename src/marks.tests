@@ -28,7 +28,9 @@ test "marks change nothing without the option, and nor does the option without m
   }
 }
 
-test "no step creates a loop, and a second run finds nothing to correct" (seed: u64) {
+test "with kept rows, no step creates a loop, and a second run finds nothing to correct" (
+  seed: u64,
+) {
   marked = marked_world(seed)
   done = marked.run()
   for count in 0..done.steps.size {
@@ -39,7 +41,7 @@ test "no step creates a loop, and a second run finds nothing to correct" (seed: 
   expect run_files(again, keep: "note").steps.is_empty()
 }
 
-test "every other row ends under a listed manager who is right, unless the report says why not" (
+test "a row that isn't kept ends under a right manager who is listed, unless the report says why not" (
   seed: u64,
 ) {
   marked = marked_world(seed)
@@ -216,7 +218,9 @@ test "where many share names, a second run finds nothing to correct, unless it's
 }
 
 // So few share a name that most rows can be matched, and the loops are reached.
-test "nor does it where just a few do, and kept rows are in their way" (seed: u64) {
+test "where a few share names and kept rows are in their way, a second run finds nothing or is refused" (
+  seed: u64,
+) {
   var rng = random.new(seed)
   for next in 0..40 {
     marked = tangled_world(seed *% 40 +% u64(next)).without_marked_duplicates()

@@ -108,7 +108,7 @@ test "moves, duplicates and leavers are found by name, and a past loan gives its
     """
 }
 
-test "so does the future appointment of a manager who matches nobody" {
+test "the future appointment of a manager who matches nobody is given as the reason" {
   acting = "900,acting,H,2027-02-01,2027-02-28,Vi Singh"
   expect run_by_name(named_files(pay, "Bea Wu,Pay,Omar Haddad\nCy Ng,Pay,SINGH Vi", acting))
       .numbered()

@@ -12,7 +12,7 @@ test "a team that moved with its manager is reported once" {
     == [`Moved: 3 people in "Payroll", from Ivy (ivy) to Bo (bo). Change the manager of Cy (cy).`]
 }
 
-test "so is a team with no manager, in two languages, even if someone is acting in it" {
+test "a team with no manager moves as one, in two languages, even if someone is acting in it" {
   assigned = each(
     "",
     "flo,acting,AUD,{january},",
@@ -23,7 +23,7 @@ test "so is a team with no manager, in two languages, even if someone is acting 
     == [`Moved: 3 people in "Audit", from Ivy (ivy) to Bo (bo). Change the manager of 3 of them.`]
 }
 
-test "so is a team that moved under the position in which one of its members acts" {
+test "a team that moved under the position in which one of its members acts is reported once" {
   expect findings(audit_under_ivy, "flo,acting,FIN,{january},")
     == [`Moved: 3 people in "Audit", from Ivy (ivy) to Bo (bo). Change the manager of 3 of them.`]
   expect findings(["cy,Cy,Payroll,ivy"], "di,acting,FIN,{january},")
@@ -48,7 +48,7 @@ test "a member whose line only fits their job elsewhere moves with the team that
     == [`Moved: 3 people in "Audit", from Ann (ann) to Bo (bo)`]
 }
 
-test "nor does a line to a colleague who is listed elsewhere for an assignment" {
+test "a line to a colleague who is listed elsewhere for an assignment doesn't count against a move" {
   // Di and Ed are still listed under Cy, and Cy is listed at Policy.
   official = """
     position,reports_to,team,employee,name
@@ -75,12 +75,12 @@ test "nor does a line to a colleague who is listed elsewhere for an assignment" 
     == [`Moved: 4 people in "Pay", from Bo (bo) to Ann (ann). Change the manager of 2 of them.`]
 }
 
-test "but it does if that colleague is the team's own manager" {
+test "a line to the team's own manager counts against a move, though they're listed elsewhere" {
   expect findings(["cy,Cy,Policy,ivy", "di,Di,Payroll,jo"], "cy,loan,POL,{january},")
     == ["Di (di): change manager from Jo (jo) to Bo (bo)."]
 }
 
-test "or is acting as its manager, and has yet to be listed in it" {
+test "a line to the team's acting manager counts against a move, if they aren't listed in it yet" {
   changes = ["cy,Cy,Payroll,ivy", "di,Di,Payroll,jo", "ed,Ed,Payroll,jo"]
   expect findings(changes, "jo,acting,PAY,{january},")
     == ["Cy (cy): change manager from Ivy (ivy) to Bo (bo)."]
@@ -154,7 +154,7 @@ test "a team goes to an acting manager who is listed under another acting manage
   expect printed.contains("Gus (gus) is acting in DEPUTY")
 }
 
-test "or who acts as the head of their own team, and has its people listed under them" {
+test "a team goes to someone who acts as their own team's head, and has its people listed under them" {
   official = samples.department.replace("POL,DM", "POL,AUD")
   listed = samples.directory_with(["gus,Gus,Audit,flo", "hal,Hal,Audit,flo"])
   files = files_of(official, listed, "flo,acting,AUD,{january},", samples.terms)

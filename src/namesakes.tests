@@ -27,13 +27,13 @@ test "a team with no manager has moved, though its namesake hasn't" {
     """
 }
 
-test "so has a team with its manager in place" {
+test "a team with its manager in place has moved, though its namesake hasn't" {
   expect findings([east, west], "10>4 11>10 12>10; {west_listed}") == [
     `Moved: 3 people in "Administration", from Nia (4) to Omar (2). Change the manager of Al (10).`,
   ]
 }
 
-test "so has a team with no manager's position" {
+test "a team with no manager's position has moved, though its namesake hasn't" {
   teams: List<Str> = [
     "EA1,E,Administration,11,Bea", "EA2,E,Administration,12,Cal", "WA1,W,Administration,21,Eli",
     "WA2,W,Administration,22,Fay",
@@ -65,7 +65,7 @@ test "a team with an old name hasn't merged with its namesake" {
   ]
 }
 
-test "one old name for both is one finding" {
+test "one old name for two namesakes is one finding" {
   listings = "Office Support: 10>2 11>10 12>10 20>3 21>20 22>20"
   expect findings([east, west], listings) == [
     `Outdated: "Office Support" has the members of "Administration". List 6 people under that name.`,
@@ -137,7 +137,7 @@ test "a team has moved from under its namesake's manager, even if that manager h
   ]
 }
 
-test "or from under another member of its namesake who has left" {
+test "a team has moved from under an ordinary member of its namesake who has left" {
   listings = "11>23 12>23 23>20"
   expect findings([vacant(east), west], "{listings}; {west_listed}") == [
     `Moved: 2 people in "Administration", from employee 23 to Omar (2). Change the manager of 2 of them.`,
@@ -175,7 +175,7 @@ test "someone who is listed beside the namesake's people moves with them" {
   ]
 }
 
-test "so does someone who is listed as their manager" {
+test "someone who is listed as the manager of the namesake's people moves with them" {
   listings = "10>2 12>10 11>4 21>11 22>11"
   expect findings([east, vacant(west)], listings, "11,acting,WA,{january},") == [
     `Moved: 3 people in "Administration", from Nia (4) to Sara (3). Change the manager of Bea (11).`,
@@ -189,7 +189,7 @@ test "someone who is listed at the namesake doesn't merge it with their own team
   ]
 }
 
-test "a wrong line to or from the namesake's people doesn't show someone to be there" {
+test "a wrong line to or from the namesake's people doesn't show someone to be at the namesake" {
   // Al is a team of one, which was under Dee or beside her.
   assigned = each("10,loan,WA1,{january},", "20,loan,EA,{january},")
   (line, from) = each(("10>20", "Dee (20)"), ("10>3", "Sara (3)"))
@@ -199,7 +199,7 @@ test "a wrong line to or from the namesake's people doesn't show someone to be t
     == ["Moved: 1 person in \"Administration\", from {from} to Omar (2)"]
 }
 
-test "nor does a line that their usual colleagues still have too, though the assignment allows it" {
+test "a line that their usual colleagues still have too doesn't show someone to be at the namesake" {
   listings = "11>3 12>3"
   expect findings([vacant(east), west], "{listings}; {west_listed}", "11,acting,WA,{january},") == [
     `Moved: 2 people in "Administration", from Sara (3) to Omar (2). Change the manager of Cal (12).`,

@@ -14,7 +14,7 @@ fn matched(files: Files, aliases: Str = "") -> List<Text> {
 
 const three_maries = "H,E,Pay,511,Marie Roy\nA,W,Audit,521,Marie Roy\nB,W,Legal,531,Marie Roy"
 
-test "the team decides first, in either language, and then the manager" {
+test "a row's team decides among those of its name first, in either language, and then its manager" {
   listings = "Marie Roy,Paie,Jean-Luc Côté\nMarie Roy,Audit,Omar Haddad\nMarie Roy,Old,Omar Haddad"
   expect matched(named_files(three_maries, listings)) == ["511", "521", "511"]
 }
@@ -42,13 +42,13 @@ test "a row goes to the one whom no other row matches alone, even by an alias" {
   expect matched(named_files(three_maries, listings), "531,M Roy") == ["521", "511", "531"]
 }
 
-test "a row that the third step settles doesn't settle another" {
+test "a row that's only settled by the other rows doesn't settle another" {
   listings = "Marie Roy,Audit,\nMarie Roy,Old,Jean-Luc Côté\nMarie Roy,Old,"
   expect matched(named_files(three_maries, listings))
     == ["line 7: Marie Roy could be employee 511 or 531"]
 }
 
-test "if other rows match them all, they all remain" {
+test "if other rows match everyone of a name, they all remain" {
   listings = "Marie Roy,Audit,\nMarie Roy,Legal,\nROY Marie,Old,Jean-Luc Côté"
   expect matched(named_files(three_maries, listings))
     == ["line 7: ROY Marie could be employee 521 or 531"]

@@ -22,13 +22,13 @@ fn suggests_robert(files: Files, aliases: Str = "") -> Bool {
   done.printed.contains(" If this is Robert Tremblay (12), add an alias instead.\n")
 }
 
-test "any number of whole words will do, and those of an alias too" {
+test "an alias is suggested for any number of whole words in common, counting an alias's own" {
   expect suggests_robert(named_files(robert, "{each("TREMBLAY Bob", "Robert J. Tremblay")},Paie,"))
   expect not suggests_robert(named_files(robert, "Rob Trembley,Pay,"))
   expect suggests_robert(named_files(robert, "Bob T,Pay,"), "12,Bob Tremblay")
 }
 
-test "there's no suggestion if two are to be added who fit, or if he isn't to be added" {
+test "no alias is suggested if two are to be added who fit, or if the person isn't to be added" {
   bob = "Bob Tremblay,Pay,"
   other = each("Anne Tremblay", "Bob Ng")
   with_other = "{robert}\nM,H,Pay,13,{other}"
@@ -38,7 +38,7 @@ test "there's no suggestion if two are to be added who fit, or if he isn't to be
   expect not suggests_robert(named_files(robert, bob, "12,loan,,{january},"))
 }
 
-test "the team may be his assignment's, or a translation that his shares with another" {
+test "an alias is suggested in an assignment's team, or under a translation that teams share" {
   expect suggests_robert(named_files(robert, "Bob Tremblay,West,", "12,loan,W,{january},"))
   expect not suggests_robert(named_files(robert, "Bob Tremblay,{each("West", "Old")},"))
 
@@ -46,11 +46,11 @@ test "the team may be his assignment's, or a translation that his shares with an
   expect suggests_robert(Files { ..files, glossary: "english,french\nPay,Paie\nSalaries,Paie" })
 }
 
-test "the suggestion comes after a reason" {
+test "a suggested alias comes after a reason" {
   files = named_files(robert, "Bob Tremblay,Pay,", "900,loan,H,2026-01-01,2026-12-31,Bob Tremblay")
   expect run_by_name(files).printed.contains("ended on 2026-12-31. If this is Robert Tremblay (12)")
 }
 
-test "there's none by number" {
+test "no alias is suggested by number" {
   expect not run_files(branch_files(robert, "13,Bob Tremblay,Pay,2")).printed.contains("alias")
 }

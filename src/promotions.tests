@@ -24,7 +24,7 @@ test "a promotion is one finding, which waits for the new manager's own line" {
   ]
 }
 
-test "so is the end of a member's acting appointment" {
+test "the end of a member's acting appointment is one finding of a new manager" {
   positions = pay.replace("11,Bea", "10,Al").replace("P1,P,Pay,,", "P1,P,Pay,11,Bea")
   reason = "The acting appointment of Bea (11) ended on 2026-12-31."
   expect findings([positions], "10>2 11>2 12>11 13>11 14>11", "11,acting,P,2026-06-01,2026-12-31,")
@@ -35,14 +35,14 @@ test "so is the end of a member's acting appointment" {
     ]
 }
 
-test "the team may have moved as well" {
+test "a team with a new manager may have moved as well" {
   expect findings([pay], "11>3 12>3 13>3 14>3") == [
     `Moved: 4 people in "Pay", from Sara (3) to Omar (2). Change the manager of Bea (11).`,
     `New manager: 4 people in "Pay", from Sara (3) to Bea (11). Change the manager of 3 of them.`,
   ]
 }
 
-test "it takes two people, and more than half of the others under the old manager" {
+test "a new manager's finding takes two people, and more than half of the others under the old one" {
   expect subjects(findings([pay], "11>2 12>3 13>11 14>11")) == ["Cal (12)"]
   expect subjects(findings([pay], "11>2 12>3 13>3 14>11")) == ["New manager"]
 
@@ -54,7 +54,7 @@ test "it takes two people, and more than half of the others under the old manage
     == ["Cal (12)", "Dee (13)"]
 }
 
-test "it doesn't count a section of two or more that has no part in it" {
+test "a new manager's finding doesn't count a section of two or more that has no part in it" {
   positions = "{pay}\nQ,E,Pay,20,Gil\nQ1,Q,Pay,21,Hal\nR,E,Pay,30,Ivy"
   expect findings([positions], "11>2 12>3 13>3 14>3 20>2 21>20 30>2") == [
     `New manager: 5 people in "Pay", from Sara (3) to Bea (11). Change the manager of 3 of them.`,

@@ -34,7 +34,7 @@ test "an old assignment that has nothing to do with a difference isn't named" {
     == ["Jo (jo): change manager from Ed (ed) to Ivy (ivy)."]
 }
 
-test "nor is one that would allow a team which is right anyway, and changes for a loop" {
+test "an old assignment isn't named for a team that's right anyway, and changes for a loop" {
   assigned = "di,acting,FIN,{january},\ndi,acting,PAY,2026-01-01,2026-01-31,"
   expect findings(["cy,Cy,Payroll,di"], assigned) is [only]
     and only.ends_with("(ann). Their usual line would lead into a loop while an assignment lasts.")

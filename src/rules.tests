@@ -275,7 +275,7 @@ test "a directory that agrees gets no corrections, whatever the assignments" (se
   expect run(world).steps.is_empty()
 }
 
-test "nor does one that shows every assignment in force" (seed: u64) {
+test "a directory that shows every assignment in force gets no corrections" (seed: u64) {
   var rng = random.new(seed), world = worlds.tidy_world(edit rng)
   world.add_postings(edit rng)
   if each(false, true) { world.share_names(edit rng) }

@@ -25,11 +25,11 @@ test "a move doesn't count the section that stayed" {
   expect findings([vacant(east), west], "11>2 12>2 20>3 21>20 22>20") == [moved(2, "2 of them")]
 }
 
-test "nor does that section outvote the one that moved" {
+test "a section that stayed doesn't outvote the one that moved" {
   expect findings([east, vacant(west)], "10>2 11>10 12>10 21>3 22>3") == [moved(3, "Al (10)")]
 }
 
-test "a team of one that stayed isn't counted either" {
+test "a move doesn't count a section of one that stayed" {
   expect findings([east, gil], "10>2 11>10 12>10 31>3") == [moved(3, "Al (10)")]
   expect findings([vacant(east), gil], "11>2 12>2 31>3") == [moved(2, "2 of them")]
 }
@@ -43,12 +43,12 @@ test "a section that was under the other one has moved, and has no new manager o
     == [moved(size, whose).replace("Omar (2)", "Dee (20)")]
 }
 
-test "even if its manager is on loan under one of its own people" {
+test "a section has moved from under the other, even if its manager is on loan under its own people" {
   expect findings([east, west], "10>20 11>10 12>10 20>3 21>20 22>20", "10,loan,EA1,{january},")
     == [moved(3, "Al (10)").replace("Omar (2)", "Dee (20)")]
 }
 
-test "so has one that was under someone in the other who has left" {
+test "a section has moved from under someone in the other who has left" {
   expect findings([east, west], "10>23 11>10 12>10 20>3 21>20 22>20 23>20") == [
     moved(3, "Al (10)").replace("Omar (2)", "employee 23"),
     "Someone (23): remove line 12. They hold no position.",

@@ -37,7 +37,7 @@ test "an assignment that events have overtaken is ignored" {
   expect staff.people.size == 10 and staff.people.all(each => each.assignment is none)
 }
 
-test "so is a visitor's loan to another department, whichever of their rows comes first" {
+test "a visitor's loan to another department is ignored, whichever of their rows comes first" {
   (visit, loan) = ("zed,acting,AUD,{january},Zed", "zed,loan,,{january},Zed")
   expect staffing_with(each("{visit}\n{loan}", "{loan}\n{visit}")).headcount() == 11
 }
