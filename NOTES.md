@@ -59,9 +59,10 @@ A *line* is who someone is listed under. *Namesakes* are separate teams that sha
 - A team hasn't moved intact if an assignment mixes up who is in it and who is above it: its old manager now acts in it, one of its people acts above it, or some are listed under an acting head who is still listed in another team. It may then get a "New manager" finding or individual corrections.
 - A team that was both renamed and moved has a finding for each. But if all of its people also work in one other team, nothing says which team it was, and they're corrected one by one.
 
-### Rows and numbers
+### Rows, numbers and the report
 - Of a person's rows, in either language, the one that stays is the first marked, or else the one with the right team, then the right manager for that team, then the first. The others are duplicates.
 - A lost or extra zero needs no correction. The report, and any cell that's changed or added, write a number as the positions file does, or else as the assignment in force does, unless it's ignored, or else as the directory does. There the person's first listing decides, or else the first listing under them.
+- The report is in English, and only ends with the warning about line numbers if it names a line to remove.
 
 ### By name
 - A name can match anyone who holds a position, or is acting or on loan here that day. They go by their position's name, or else their assignment's, and by their aliases. An alias for anyone else is ignored. A word that's repeated in a name has to be repeated as often.
