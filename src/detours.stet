@@ -1,10 +1,10 @@
 // Finds other managers for the people whose correction would close a loop through a kept row. That
 // row can't change, so theirs has to give way.
 //
-// Everyone begins with their first choice. Someone who can't have it gives it up for good, and
-// everything is drafted again with the manager who is due for them. That's the one that a second
-// run would try, so the two runs agree. Each new draft takes at least one more person giving up,
-// which is why the drafting ends.
+// Everyone begins with their first choice. If someone can't have it, they give it up, and
+// everything is drafted again with the manager who is due for them. That's whom a second run would
+// try, so it finds nothing to correct (rule 5 of NOTES.md). Each retry adds to the set of those who
+// have given up, and that's why the retries end.
 import ./chart { Chart, Managers }
 import ./choices { Choices, are_explained }
 import ./comparison { Comparison }
@@ -38,7 +38,7 @@ pub fn settle(both: Comparison, paired: Pairing, choices: Choices) -> Settled {
     draft.hold_back(both, person, last_resorts(both, person))
   }
 
-  // The only loops by now were already in the directory.
+  // The only loops by now were already in the directory. Each is broken, unless that makes another.
   for person in most_senior_in_loops(both, draft.managers) {
     invariant are_explained(both, draft.managers, held_back)
 
@@ -89,21 +89,21 @@ fn right_lines(
   proved require choices.are_right(both)
   claim are_explained(both, result.managers, [])
 
-  // First, the chart's lines. In this draft, a move is also given up by those whom it leaves
-  // waiting.
-  var given_up = copy giving_up, draft = draft_chart(both, paired, choices, giving_up)
+  // First, the chart's lines. Those who can't make their team's move give it up, but only for this
+  // draft, since the loop that's in their way may not be in the next.
+  var giving_up_here = copy giving_up, draft = draft_chart(both, paired, choices, giving_up)
   loop {
     blocked =
-      draft.waiting.filter(person => choices.movers.has(person) and not given_up.has(person))
+      draft.waiting.filter(person => choices.movers.has(person) and not giving_up_here.has(person))
     if blocked.is_empty() { break }
 
-    given_up.extend(blocked)
-    draft = draft_chart(both, paired, choices, given_up)
+    giving_up_here.extend(blocked)
+    draft = draft_chart(both, paired, choices, giving_up_here)
   }
 
-  // Second, a right line only changes for a loop that's really there. It may have given way for one
-  // with a line that was then refused.
-  not_moving = given_up.intersection(choices.movers)
+  // Second, a right line only changes for a loop that's really there (rule 14). It may have given
+  // way for a loop in which another line was then refused, so each is put back if it can be.
+  not_moving = giving_up_here.intersection(choices.movers)
   draft.restore(both, choices.wanted(both, paired, giving_up: not_moving))
 
   // Third, any other right manager is better than being held back.

@@ -88,6 +88,7 @@ fn top_down_plan(both: Comparison) -> Plan {
   Settled { chart: settled, held_back, loops } =
     detours.settle(both, paired, Choices(both, paired, team_moves))
 
+  // The moves still stand, since `schedule` leaves out anyone whose line a loop has changed.
   paired.set_apart(both, switching_jobs(both, paired, settled))
 
   first = regrouping_steps(both, paired)
