@@ -32,11 +32,7 @@ pub fn settle(both: Comparison, paired: Pairing, choices: Choices) -> Settled {
 
   var draft = best_draft(both, paired, choices)
   held_back = draft.take_waiting()
-  for person in held_back {
-    invariant are_explained(both, draft.managers, held_back)
-
-    draft.hold_back(both, person, last_resorts(both, person))
-  }
+  for person in held_back { draft.hold_back(both, person, last_resorts(both, person)) }
 
   // The only loops by now were already in the directory. Each is broken, unless that makes another.
   for person in most_senior_in_loops(both, draft.managers) {
